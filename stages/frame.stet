@@ -1,0 +1,14 @@
+// The size of a picture.
+
+// JPEG has the same limit.
+pub type Side = Int where 1 <= it <= 65_535
+
+// A width and a height, in pixels.
+pub data Frame { width: Side, height: Side }
+
+pub fn Frame.area(self) -> Size { @width * @height }
+
+pub fn Frame.short_side(self) -> Side { min(@width, @height) }
+
+// Each pixel of the result stands for two by two. An odd side is rounded up.
+pub fn Frame.halved(self) -> Frame { Frame { width: (@width + 1) / 2, height: (@height + 1) / 2 } }
