@@ -1,0 +1,181 @@
+// Improves a rough placement to a fraction of a pixel, by Newton's method on the correlation of one
+// band of detail.
+//
+// The usual method shrinks the difference between two pictures. Here that difference is mostly
+// focus and exposure. Neither moves the peak of the correlation, or changes the length of a step.
+
+import arrays
+import parallel
+import ./frame { Frame }
+import ./placement { Placement, pixel_before }
+
+// The turn is in radians, about the center. It's measured only so that a turned shot is noticed.
+pub data Fit { placement: Placement, turn: F64 = 0.0 }
+
+pub fn Fit.resized(self, factor: F64) -> Fit {
+  Fit { ..self, placement: @placement.resized(factor) }
+}
+
+const most_steps = 10
+const settled = 0.01  // In pixels.
+
+// Below this agreement, the shots have too little in common in this band to steer by.
+const least_agreement = 0.15
+
+// Returns the improved fit, and how well the bands then agree, from 0.15 to 1. `start` has to be
+// within about a pixel.
+pub fn refine(frame: Frame, picture: [F32], shot: [F32], start: Fit) -> (Fit, F64)? {
+  var fit = start, agreement = 0.0
+  for _ in 0..most_steps {
+    sums = compare(frame, picture, shot, fit)
+    if sums.strength == 0.0 { return none }
+    agreement = sums.product / sums.strength
+    if agreement < least_agreement { return none }
+
+    step = try sums.newton_step()
+    length = step[..].sum(part => part.abs())
+    fit = fit.moved(frame, arrays.map(step, part => part / max(length, 1.0)))
+    if length < settled { break }
+  }
+
+  (fit, agreement)
+}
+
+// A movement across, down, outward and around. The last two are in pixels at a corner.
+type Motion = [F64; 4]
+
+fn Fit.moved(self, frame: Frame, step: Motion) -> Fit {
+  growth = step[2] / frame.radius()
+  placement = Placement {
+    scale: @placement.scale + growth,
+    shift_x: @placement.shift_x + step[0] - growth * F64(frame.width) / 2.0,
+    shift_y: @placement.shift_y + step[1] - growth * F64(frame.height) / 2.0,
+  }
+
+  Fit { placement, turn: @turn + step[3] / frame.radius() }
+}
+
+// `product` is the correlation, with its `slope` and `curvature` for each motion. `strength` is
+// what it would be if the bands matched perfectly.
+type Sums {
+  product: F64 = 0.0,
+  strength: F64 = 0.0,
+  slope: Motion = [0.0; 4],
+  curvature: [Motion; 4] = [[0.0; 4]; 4],
+}
+
+fn Sums.add(edit self, other: Sums) {
+  @product += other.product
+  @strength += other.strength
+  for i in 0..4 {
+    @slope[i] += other.slope[i]
+    for j in 0..4 { @curvature[i][j] += other.curvature[i][j] }
+  }
+}
+
+// Solves curvature * step = slope. Returns none if the correlation has no peak here.
+fn Sums.newton_step(self) -> Motion? {
+  var rows = @curvature, step = @slope
+
+  // Stripes say nothing about motion along them, and a round plate nothing about turning. A little
+  // stiffness keeps such a motion still.
+  stiffness = 0.005 * (rows[0][0] + rows[1][1])
+  for i in 0..4 { rows[i][i] += stiffness }
+
+  for i in 0..4 {
+    if rows[i][i] <= 0.0 { return none }
+    for other in 0..4 {
+      if other == i { continue }
+      factor = rows[other][i] / rows[i][i]
+      for j in 0..4 { rows[other][j] -= factor * rows[i][j] }
+      step[other] -= factor * step[i]
+    }
+  }
+
+  for i in 0..4 { step[i] /= rows[i][i] }
+  step
+}
+
+// A large band is compared in this many tiles, which are spread evenly over it.
+const most_tiles = 400
+const tile_side = 8
+
+fn compare(frame: Frame, picture: [F32], shot: [F32], fit: Fit) -> Sums {
+  spacing = max(tile_side, (frame.area() / most_tiles).isqrt())
+  (across, down) = (frame.width.ceil_div(spacing), frame.height.ceil_div(spacing))
+  parallel.fold(
+    across * down,
+    16,
+    Sums {},
+    (edit sums, tile) => {
+      corner = (tile % across * spacing, tile / across * spacing)
+      sums.add(compare_tile(frame, picture, shot, fit, corner))
+    },
+    (edit sums, take part) => sums.add(part),
+  )
+}
+
+fn compare_tile(frame: Frame, picture: [F32], shot: [F32], fit: Fit, corner: (Int, Int)) -> Sums {
+  radius = frame.radius()
+  var sums = Sums {}, picture_energy = 0.0, shot_energy = 0.0
+  for row in corner.1..corner.1 + tile_side {
+    for column in corner.0..corner.0 + tile_side {
+      (x, y) = (F64(column) + 0.5, F64(row) + 0.5)
+      (right, down) = (x - F64(frame.width) / 2.0, y - F64(frame.height) / 2.0)
+      shot_x = fit.placement.x_of(column) - fit.turn * down
+      shot_y = fit.placement.y_of(row) + fit.turn * right
+      ours = sample(frame, picture, x, y) else continue
+      theirs = sample(frame, shot, shot_x, shot_y) else continue
+
+      our_change = ours.change(right / radius, down / radius)
+      their_change = theirs.change(right / radius, down / radius)
+      for i in 0..4 {
+        sums.slope[i] += ours.value * their_change[i] - theirs.value * our_change[i]
+        for j in 0..4 {
+          sums.curvature[i][j] += our_change[i] * their_change[j] + their_change[i] * our_change[j]
+        }
+      }
+
+      sums.product += ours.value * theirs.value
+      picture_energy += ours.value * ours.value
+      shot_energy += theirs.value * theirs.value
+    }
+  }
+
+  // This is taken tile by tile, since each shot is the weaker one somewhere.
+  sums.strength = (picture_energy * shot_energy).sqrt()
+  sums
+}
+
+type Sample { value: F64, slope_x: F64, slope_y: F64 }
+
+// How fast the value changes with each motion, at this offset from the center.
+fn Sample.change(self, right: F64, down: F64) -> Motion {
+  [@slope_x, @slope_y, @slope_x * right + @slope_y * down, @slope_y * right - @slope_x * down]
+}
+
+// Reads a quadratic B-spline, which is about equally smooth on and between pixels. Returns none
+// near an edge, where a band depends on where the frame ends.
+inline fn sample(frame: Frame, plane: [F32], x: F64, y: F64) -> Sample? {
+  if not (2.0 <= x < F64(frame.width - 2) and 2.0 <= y < F64(frame.height - 2)) { return none }
+
+  (left, past_x) = pixel_before(x - 0.5)
+  (top, past_y) = pixel_before(y - 0.5)
+  (weights_x, slopes_x) = spline(F64(past_x))
+  (weights_y, slopes_y) = spline(F64(past_y))
+  var total = Sample { value: 0.0, slope_x: 0.0, slope_y: 0.0 }
+  for j in 0..3 {
+    for i in 0..3 {
+      value = F64(plane[(top + j) * frame.width + left + i])
+      total.value += weights_y[j] * weights_x[i] * value
+      total.slope_x += weights_y[j] * slopes_x[i] * value
+      total.slope_y += slopes_y[j] * weights_x[i] * value
+    }
+  }
+
+  total
+}
+
+fn spline(t: F64) -> ([F64; 3], [F64; 3]) {
+  ([0.5 * (1.0 - t) * (1.0 - t), 0.5 + t * (1.0 - t), 0.5 * t * t], [t - 1.0, 1.0 - 2.0 * t, t])
+}

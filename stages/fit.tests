@@ -1,0 +1,55 @@
+import ./luma
+import ./placement { unmoved }
+import ./pyramid
+import ./scenes { Camera, misplacement, photograph }
+
+const band = Frame { width: 72, height: 48 }
+
+fn finest_band(seed: Int, camera: Camera) -> List<F32> {
+  var bands = List.filled(pyramid.size(band), F32(0))
+  luma.split(band, photograph(band, seed, camera), edit bands)
+  bands
+}
+
+fn refined(picture: [F32], shot: [F32]) -> (Fit, F64)? {
+  refine(band, picture, shot, Fit { placement: unmoved })
+}
+
+test "a band fits itself exactly" {
+  plane = finest_band(1, Camera {})
+  (fit, agreement) = try refined(plane, plane)
+  expect fit == Fit { placement: unmoved }
+  expect agreement.is_near(1.0, 1e-9)
+}
+
+test "a fit is good to a tenth of a pixel, whatever the focus and exposure" {
+  picture = Camera { left_blur: each(0.0, 1.2) }
+  shot = Camera {
+    zoom: 1.01,
+    shift_x: 0.6,
+    shift_y: -0.3,
+    right_blur: picture.left_blur,
+    exposure: each(0.5, 1.0),
+  }
+
+  (fit, agreement) = try refined(finest_band(1, picture), finest_band(1, shot))
+  expect misplacement(band, fit.placement, picture, shot) < 0.1
+  expect agreement > 0.8
+}
+
+test "a turn is measured" {
+  turn = each(-0.015, 0.01)
+  (fit, _) = try refined(finest_band(1, Camera {}), finest_band(1, Camera { turn }))
+  expect fit.turn.is_near(turn, 0.001)
+}
+
+test "stripes are fitted across, and left alone along their length" {
+  picture = List.filled_by(band.area(), at => F32(at % 72).sin())
+  shot = List.filled_by(band.area(), at => (F32(at % 72) - 0.4).sin())
+  (fit, _) = try refined(picture, shot)
+  expect fit.placement.shift_x.is_near(0.4, 0.03) and fit.placement.shift_y.is_near(0.0, 0.03)
+}
+
+test "a blank band has no fit" {
+  expect refined(finest_band(1, Camera {}), List.filled(band.area(), F32(0))) is none
+}

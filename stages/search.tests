@@ -1,0 +1,33 @@
+import ./luma
+import ./pyramid
+import ./scenes { Camera, misplacement, photograph }
+
+const band = Frame { width: 60, height: 40 }
+
+fn finest_band(camera: Camera) -> List<F32> {
+  var bands = List.filled(pyramid.size(band), F32(0))
+  luma.split(band, photograph(band, 1, camera), edit bands)
+  bands
+}
+
+// Half a step in each direction is 0.71 pixels, and half a step of scale is 0.45 more at a corner.
+test "the search lands within half a step of the truth" {
+  camera = Camera {
+    zoom: each(0.92, 1.0, 1.06),
+    shift_x: each(-5.3, 0.0, 2.6),
+    shift_y: each(-3.0, 1.4),
+    left_blur: 1.0,
+  }
+
+  found = best_placement(band, finest_band(Camera {}), finest_band(camera))
+  expect misplacement(band, found, Camera {}, camera) < 1.16
+}
+
+test "a repeating pattern gets the shortest shift that matches" {
+  checks = List.filled_by(band.area(), at => F32((at % 60 / 2 + at / 60 / 2) % 2) - 0.5)
+  expect best_placement(band, checks, checks) == unmoved
+}
+
+test "a blank shot stays where it is" {
+  expect best_placement(band, finest_band(Camera {}), List.filled(band.area(), F32(0))) == unmoved
+}
