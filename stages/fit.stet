@@ -20,10 +20,10 @@ const most_steps = 10
 const settled = 0.01  // In pixels.
 
 // Below this agreement, the shots have too little in common in this band to steer by.
-const least_agreement = 0.15
+const least_agreement = 0.4
 
-// Returns the improved fit, and how well the bands then agree, from 0.15 to 1. `start` has to be
-// within about a pixel.
+// Returns the improved fit, and how well the bands then agree, where 1 is perfect. `start` has to
+// be within about a pixel.
 pub fn refine(frame: Frame, picture: [F32], shot: [F32], start: Fit) -> (Fit, F64)? {
   var fit = start, agreement = 0.0
   for _ in 0..most_steps {
@@ -144,6 +144,14 @@ fn compare_tile(frame: Frame, picture: [F32], shot: [F32], fit: Fit, corner: (In
 
   // This is taken tile by tile, since each shot is the weaker one somewhere.
   sums.strength = (picture_energy * shot_energy).sqrt()
+
+  // A tile that matches badly, as at the rim of a blurred edge or where steam drifted, steers less.
+  trust = if sums.product > 0.0 { (sums.product / sums.strength).powi(2) } else { 0.0 }
+  for i in 0..4 {
+    sums.slope[i] *= trust
+    for j in 0..4 { sums.curvature[i][j] *= trust }
+  }
+
   sums
 }
 

@@ -5,6 +5,8 @@ import ./pyramid
 
 // Fills a pyramid with the bands of a shot's brightness.
 pub fn split(frame: Frame, shot: [u8], edit bands: [F32]) {
+  require shot.size == 3 * frame.area()
+
   bands[..frame.area()].parallel_chunks(frame.width, (start, edit row) => {
     write_row(shot[3 * start..3 * (start + row.size)], edit row)
   })
