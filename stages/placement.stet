@@ -27,6 +27,16 @@ pub fn Placement.resized(self, factor: F64) -> Placement {
   Placement { scale: @scale, shift_x: @shift_x * factor, shift_y: @shift_y * factor }
 }
 
+// Given where one picture lies in two shots, returns where the other shot lies in this one.
+pub fn Placement.seen_from(self, other: Placement) -> Placement {
+  scale = @scale / other.scale
+  Placement {
+    scale,
+    shift_x: @shift_x - scale * other.shift_x,
+    shift_y: @shift_y - scale * other.shift_y,
+  }
+}
+
 // The pixel whose center is at or just before a position, and how far the position is past it.
 pub fn pixel_before(position: F64) -> (Int, F32) {
   before = (position - 0.5).floor()

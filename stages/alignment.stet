@@ -1,0 +1,89 @@
+// Aligns a whole stack. No shot is taken on trust: the stack is the largest group that match.
+
+import math
+import ./frame { Frame }
+import ./luma
+import ./pair
+import ./placement { unmoved }
+import ./pyramid
+import ./verdict { Verdict }
+
+// There's a verdict for each shot, in order. The merged picture is framed like the shot whose index
+// is `reference`, so each placement leads from that shot into another.
+pub data Alignment { reference: Size, verdicts: List<Verdict> }
+
+pub fn workspace_size(frame: Frame) -> Size { 2 * pyramid.size(frame) }
+
+pub fn align(frame: Frame, shots: [[u8]], edit workspace: [F32]) -> Alignment {
+  require shots.size > 0
+
+  // The middle of a stack is nearest in focus to all the rest, so it's tried first. Others are
+  // tried only until most shots agree, and only if they're in no group yet.
+  anchors =
+    List.filled_by(shots.size, index => index).sorted_by(index => (index - shots.size / 2).abs())
+  var best = group_around(frame, shots, anchors[0], edit workspace)
+  var is_grouped = best.alignment.verdicts.map(verdict => verdict is :accepted(_))
+  for anchor in anchors[1..] {
+    if 2 * best.support() > shots.size { break }
+    if is_grouped[anchor] { continue }
+
+    group = group_around(frame, shots, anchor, edit workspace)
+    for index, verdict in group.alignment.verdicts {
+      if verdict is :accepted(_) { is_grouped[index] = true }
+    }
+
+    if (group.support(), group.contrast) > (best.support(), best.contrast) { best = group }
+  }
+
+  best.alignment.tightest()
+}
+
+// The shots that match one shot, their anchor. Its contrast settles a tie, as between one good shot
+// and one of a lens cap.
+type Group { alignment: Alignment, contrast: F32 }
+
+// Blank shots don't outvote real ones, however many there are.
+fn Group.support(self) -> Int {
+  if @contrast == 0.0 {
+    0
+  } else {
+    @alignment.verdicts.count(verdict => verdict is :accepted(_))
+  }
+}
+
+fn group_around(frame: Frame, shots: [[u8]], anchor: Size, edit workspace: [F32]) -> Group {
+  size = pyramid.size(frame)
+  luma.split(frame, shots[anchor], edit workspace[..size])
+  var verdicts = List<Verdict>()
+  for shot in shots {
+    // A copy is in place, even if it has no detail to align by.
+    if shot == shots[anchor] {
+      verdicts.push(:accepted(unmoved))
+    } else {
+      luma.split(frame, shot, edit workspace[size..])
+      verdicts.push(pair.align(frame, workspace[..size], workspace[size..]))
+    }
+  }
+
+  band = pair.searched_band(frame, workspace)
+  Group { alignment: Alignment { reference: anchor, verdicts }, contrast: math.dot(band, band) }
+}
+
+// A lens magnifies more at some distances than at others. Framing the picture like the most
+// magnified shot lets the others cover it to the edges, where it would otherwise have a soft
+// border.
+fn Alignment.tightest(self) -> Alignment {
+  var reference = @reference, framing = unmoved
+  for index, verdict in @verdicts {
+    if verdict is :accepted(placement) and placement.scale > framing.scale {
+      (reference, framing) = (index, placement)
+    }
+  }
+
+  verdicts = @verdicts.map(verdict => match verdict {
+    :accepted(placement) => Verdict.accepted(placement.seen_from(framing))
+    :excluded(_) => verdict
+  })
+
+  Alignment { reference, verdicts }
+}

@@ -1,0 +1,59 @@
+import ./scenes { Camera, misplacement, photograph }
+
+const shape = Frame { width: 72, height: 48 }
+
+const cameras = [
+  Camera { zoom: 0.98, shift_x: 1.5, left_blur: 1.0 },
+  Camera { left_blur: 0.5, right_blur: 0.5 },
+  Camera { zoom: 1.03, shift_y: -0.7, right_blur: 1.0 },
+]
+
+fn aligned(shots: [List<u8>]) -> Alignment {
+  var workspace = List.filled(workspace_size(shape), F32(0))
+  align(shape, shots.map(shot => shot[..]), edit workspace)
+}
+
+fn accepted(alignment: Alignment) -> List<Bool> {
+  alignment.verdicts.map(verdict => verdict is :accepted(_))
+}
+
+fn blank() -> List<u8> { List.filled(3 * shape.area(), u8(7)) }
+
+test "the picture is framed like the most magnified shot" {
+  alignment = aligned(cameras.map(camera => photograph(shape, 1, camera)))
+  expect alignment.reference == 2 and alignment.verdicts[2] == :accepted(unmoved)
+  for index, verdict in alignment.verdicts {
+    :accepted(placement) = verdict else panic("shot {index} was excluded")
+    expect misplacement(shape, placement, cameras[2], cameras[index]) < 0.2
+  }
+}
+
+test "a stray shot is the only one excluded, wherever it is" {
+  var shots = cameras.map(camera => photograph(shape, 1, camera))
+  stray = each(0..4)
+  shots.insert(stray, each(photograph(shape, 2), blank()))
+  expect accepted(aligned(shots)) == List.filled_by(4, index => index != stray)
+}
+
+test "the largest group wins, even if it's less than half" {
+  good = cameras.map(camera => photograph(shape, 1, camera))
+  shots = [good[0], photograph(shape, 2), photograph(shape, 3), blank(), good[2]]
+  expect accepted(aligned(shots)) == [true, false, false, false, true]
+}
+
+test "one real shot wins over any number of blank ones" {
+  var shots = List.filled(each(1, 3), blank())
+  real = each(0, 1)
+  shots.insert(real, photograph(shape, 1))
+  expect accepted(aligned(shots)) == List.filled_by(shots.size, index => index == real)
+}
+
+test "one real shot wins over a lens cap" {
+  (real, cap) = (photograph(shape, 1), photograph(shape, 1, Camera { exposure: 0.0, noise: 4.0 }))
+  expect accepted(aligned([real, cap])) == [true, false]
+  expect accepted(aligned([cap, real])) == [false, true]
+}
+
+test "copies of a blank shot are all accepted" {
+  expect aligned([blank(), blank()]).verdicts == [:accepted(unmoved), :accepted(unmoved)]
+}
