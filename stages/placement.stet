@@ -27,6 +27,12 @@ pub fn Placement.resized(self, factor: F64) -> Placement {
   Placement { scale: @scale, shift_x: @shift_x * factor, shift_y: @shift_y * factor }
 }
 
+// The same placement, into a plane that has one value for each square of the shot's pixels.
+pub fn Placement.into_cells(self, cell_side: Int) -> Placement {
+  side = F64(cell_side)
+  Placement { scale: @scale / side, shift_x: @shift_x / side, shift_y: @shift_y / side }
+}
+
 // Given where one picture lies in two shots, returns where the other shot lies in this one.
 pub fn Placement.seen_from(self, other: Placement) -> Placement {
   scale = @scale / other.scale

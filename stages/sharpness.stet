@@ -1,0 +1,71 @@
+// Measures how much fine detail a shot has around each point.
+//
+// It's measured before the shot is moved into place, since interpolation would soften some shots
+// and not others.
+
+import ./frame { Frame }
+import ./luma
+import ./pyramid
+
+// The weight of the energy of the second and third bands. Coarser ones hardly change with focus.
+const band_weights = [F32(0.5), 0.125]
+
+// A grid has at most this many cells on its short side, so that a cell covers about the same part
+// of a dish on any camera, and is wide enough to average out the sensor's noise.
+const most_cells = 256
+
+// How much each coarser plane adds to the one before it. A smooth area has no sharpness of its own,
+// and this gives it that of the nearest detail.
+const spread_weight: F32 = 0.25
+
+// A plane with a value for each cell, which starts at an index of the workspace. A cell's side is
+// in the shot's pixels.
+pub data Grid { start: Size, cells: Frame, cell_side: Int }
+
+pub fn workspace_size(frame: Frame) -> Size { pyramid.size(frame.halved()) + pyramid.size(frame) }
+
+pub fn measure(frame: Frame, shot: [u8], edit workspace: [F32]) -> Grid {
+  require shot.size == 3 * frame.area()
+
+  bands_start = pyramid.size(frame.halved())
+  luma.split(frame, shot, edit workspace[bands_start..])
+  pool_energy(frame, workspace[bands_start..], edit workspace[..bands_start])
+}
+
+// Fills a pyramid of the halved frame with the energy of the bands, averaged ever more widely.
+fn pool_energy(frame: Frame, bands: [F32], edit energy: [F32]) -> Grid {
+  pyramid.halve(frame, edit energy, (y, weight, edit sums) => {
+    add_squares(bands.chunk(y, frame.width), weight, edit sums)
+  })
+
+  var grid = Grid { start: 0, cells: frame.halved(), cell_side: 2 }, level = 0
+  while not pyramid.is_top(grid.cells) {
+    (start, end) = (grid.start, grid.start + grid.cells.area())
+    if band_weights[..].get(level) is some(weight) {
+      add_squares(bands[frame.area()..][start..end], weight, edit energy[start..end])
+    } else if grid.cells.short_side() <= most_cells {
+      break
+    }
+
+    pyramid.halve_plane(grid.cells, energy[start..end], edit energy[end..])
+    grid = Grid { start: end, cells: grid.cells.halved(), cell_side: 2 * grid.cell_side }
+    level += 1
+  }
+
+  spread(grid.cells, edit energy[grid.start..])
+  grid
+}
+
+fn spread(frame: Frame, edit planes: [F32]) {
+  if pyramid.is_top(frame) { return }
+  area = frame.area()
+  pyramid.halve_plane(frame, planes[..area], edit planes[area..])
+  spread(frame.halved(), edit planes[area..])
+  pyramid.add_doubled(frame, planes[area..], spread_weight, edit planes[..area])
+}
+
+simd fn add_squares(values: [F32], weight: F32, edit sums: [F32]) {
+  require values.size == sums.size
+
+  for x in 0..sums.size { sums[x] += weight * values[x] * values[x] }
+}

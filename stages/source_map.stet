@@ -1,0 +1,68 @@
+// Decides which shot supplies each pixel: the sharpest of the accepted shots that cover it.
+
+import parallel
+import ./alignment { Alignment }
+import ./frame { Frame }
+import ./placement { Placement }
+import ./resampler { Resampler }
+import ./sharpness
+
+pub fn workspace_size(frame: Frame) -> Size { frame.area() + sharpness.workspace_size(frame) }
+
+pub fn choose(
+  frame: Frame,
+  shots: [[u8]],
+  alignment: Alignment,
+  edit workspace: [F32],
+  edit sources: [u16],
+) {
+  require sources.size == frame.area()
+
+  // The reference covers every pixel. It bids first, so it also keeps those where there's a tie.
+  area = frame.area()
+  sources.fill(u16(alignment.reference))
+  workspace[..area].fill(-1.0)
+  for turn in 0..shots.size {
+    index = (alignment.reference + turn) % shots.size
+    :accepted(placement) = alignment.verdicts[index] else continue
+    grid = sharpness.measure(frame, shots[index], edit workspace[area..])
+    bid(frame, u16(index), placement, grid, workspace[area..], edit workspace[..area], edit sources)
+  }
+}
+
+// Gives a shot each pixel that it covers, where it's sharper than the best so far.
+fn bid(
+  frame: Frame,
+  shot: u16,
+  placement: Placement,
+  grid: sharpness.Grid,
+  measured: [F32],
+  edit best: [F32],
+  edit sources: [u16],
+) {
+  resampler = Resampler(grid.cells, placement.into_cells(grid.cell_side), frame.width)
+  is_covered = List.filled_by(frame.width, x => placement.covers_column(frame, x))
+  parallel.each_index(frame.height, y => {
+    if placement.covers_row(frame, y) {
+      var ours = List.filled(frame.width, F32(0))
+      resampler.write_row(measured[grid.start..], y, edit ours)
+      bid_row(
+        shot,
+        is_covered,
+        ours,
+        edit best.chunk(y, frame.width),
+        edit sources.chunk(y, frame.width),
+      )
+    }
+  })
+}
+
+simd fn bid_row(shot: u16, is_covered: [Bool], ours: [F32], edit best: [F32], edit sources: [u16]) {
+  require is_covered.size == sources.size, ours.size == sources.size, best.size == sources.size
+
+  for x in 0..sources.size {
+    wins = is_covered[x] & (ours[x] > best[x])
+    best[x] = if wins { ours[x] } else { best[x] }
+    sources[x] = if wins { shot } else { sources[x] }
+  }
+}

@@ -1,0 +1,42 @@
+import ./placement { unmoved }
+import ./scenes { Camera, photograph }
+import ./verdict { Verdict }
+
+const shape = Frame { width: 96, height: 48 }
+
+fn chosen(cameras: [Camera], verdicts: [Verdict], reference: Size = 0) -> List<u16> {
+  shots = cameras.map(camera => photograph(shape, 1, camera))
+  var workspace = List.filled(workspace_size(shape), F32.nan())
+  var sources = List.filled(shape.area(), u16(999))
+  alignment = Alignment { reference, verdicts }
+  choose(shape, shots.map(shot => shot[..]), alignment, edit workspace, edit sources)
+  sources
+}
+
+test "each side comes from the shot that's sharp there" {
+  blur = each(0.7, 3.0)
+  cameras = [Camera { right_blur: blur, noise: 2.0 }, Camera { left_blur: blur, noise: 2.0 }]
+  for at, source in chosen(cameras, [:accepted(unmoved), :accepted(unmoved)], each(0, 1)) {
+    if at % 96 < 42 { expect source == 0 }
+    if at % 96 >= 54 { expect source == 1 }
+  }
+}
+
+test "a sharp shot supplies just the pixels that it covers" {
+  cameras = [Camera { left_blur: 2.0, right_blur: 2.0 }, Camera { shift_x: 5.0, shift_y: -3.0 }]
+  moved = Placement { scale: 1.0, shift_x: 5.0, shift_y: -3.0 }
+  for at, source in chosen(cameras, [:accepted(unmoved), :accepted(moved)]) {
+    expect source == if at % 96 < 91 and at / 96 >= 3 { 1 } else { 0 }
+  }
+}
+
+test "an excluded shot supplies nothing, however sharp it is" {
+  cameras = [Camera {}, Camera { left_blur: 2.0, right_blur: 2.0 }]
+  expect chosen(cameras, [:excluded(:turned), :accepted(unmoved)], 1).all(source => source == 1)
+}
+
+test "the reference wins a tie" {
+  reference = each(0, 1)
+  sources = chosen([Camera {}, Camera {}], [:accepted(unmoved), :accepted(unmoved)], reference)
+  expect sources.all(source => source == reference)
+}
