@@ -77,3 +77,18 @@ pub fn misplacement(frame: Frame, found: Placement, picture: Camera, shot: Camer
 
   worst
 }
+
+// The root of the mean squared difference between two pictures, in levels out of 255.
+pub fn difference(a: [u8], b: [u8]) -> F64 {
+  require a.size == b.size
+
+  var sum = 0
+  for at in 0..a.size { sum += (Int(a[at]) - b[at]).pow(2) }
+  (F64(sum) / F64(a.size)).sqrt()
+}
+
+// A picture of random pixels.
+pub fn snow(frame: Frame, seed: Int) -> List<u8> {
+  var rng = random.new(seed)
+  List.filled_by(3 * frame.area(), _ => u8(rng.below(256)))
+}
