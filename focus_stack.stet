@@ -1,6 +1,7 @@
 // Merges photographs that are focused at different depths into one sharp picture.
 
 import ./stages/alignment { Alignment }
+import ./stages/blend
 import ./stages/frame { Frame }
 import ./stages/paste { paste }
 import ./stages/source_map
@@ -37,7 +38,9 @@ Refusal is Shown {
 
 // How many items `merge` needs in its workspace, for any number of shots of this size.
 export fn workspace_size(frame: Frame) -> Size {
-  max(alignment.workspace_size(frame), source_map.workspace_size(frame))
+  // The stages take turns with it.
+  for_deciding = max(alignment.workspace_size(frame), source_map.workspace_size(frame))
+  max(for_deciding, blend.workspace_size(frame))
 }
 
 // Merges a stack of shots, and says which were accepted and where each of those lies.
@@ -64,5 +67,6 @@ export fn merge(
   aligned = alignment.align(frame, shots, edit workspace)
   source_map.choose(frame, shots, aligned, edit workspace, edit sources)
   paste(frame, shots, aligned.verdicts, sources, edit merged)
+  blend.hide_seams(frame, shots, aligned, sources, edit workspace, edit merged)
   aligned
 }

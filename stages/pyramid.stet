@@ -32,6 +32,14 @@ pub fn collapse(frame: Frame, edit planes: [F32]) {
   add_doubled(frame, planes[area..], 1.0, edit planes[..area])
 }
 
+// Starts from a picture in the first plane, and fills the others with ever smaller copies of it.
+pub fn halve_repeatedly(frame: Frame, edit planes: [F32]) {
+  if is_top(frame) { return }
+  area = frame.area()
+  halve_plane(frame, planes[..area], edit planes[area..])
+  halve_repeatedly(frame.halved(), edit planes[area..])
+}
+
 pub fn halve_plane(frame: Frame, plane: [F32], edit half: [F32]) {
   halve(frame, edit half, (y, weight, edit sums) => {
     add_weighted(plane.chunk(y, frame.width), weight, edit sums)
