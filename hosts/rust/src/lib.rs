@@ -1,0 +1,29 @@
+//! A small photo tool. It keeps the files and the memory, and the library does the merging.
+
+pub mod ppm;
+
+use stet_focus_stack::{self as focus_stack, stet, Alignment, Frame, Refusal};
+
+pub struct Merged {
+    pub alignment: Alignment,
+    pub pixels: Vec<u8>,
+    pub sources: Vec<u16>,
+}
+
+/// Merges RGB shots of one size, in buffers that are made for the occasion.
+pub fn merge(frame: &Frame, shots: &[Vec<u8>]) -> Result<Merged, stet::Error<Refusal>> {
+    let mut workspace = vec![0.0; focus_stack::workspace_size(frame)?];
+    let area = (frame.width * frame.height) as usize;
+    let (mut pixels, mut sources) = (vec![0; 3 * area], vec![0; area]);
+    let alignment = focus_stack::merge(frame, shots, &mut workspace, &mut pixels, &mut sources)?;
+    Ok(Merged { alignment, pixels, sources })
+}
+
+/// Draws a source map, with a color for each shot. Neighbors in the stack get unlike colors.
+pub fn draw_sources(sources: &[u16]) -> Vec<u8> {
+    let color = |shot: u16| {
+        let hue = 2.4 * f32::from(shot);
+        [0.0, 2.1, 4.2].map(|phase| (150.0 + 90.0 * (hue - phase).cos()) as u8)
+    };
+    sources.iter().flat_map(|&shot| color(shot)).collect()
+}

@@ -1,0 +1,58 @@
+use stack_photos::{draw_sources, merge, ppm};
+use std::{env, error::Error, fs, process::ExitCode};
+use stet_focus_stack::{Frame, Verdict};
+
+const USAGE: &str = "usage: stack_photos SHOT.ppm... -o MERGED.ppm SOURCES.ppm";
+
+fn main() -> ExitCode {
+    match run(&env::args().skip(1).collect::<Vec<_>>()) {
+        Ok(()) => ExitCode::SUCCESS,
+        Err(error) => {
+            eprintln!("{error}");
+            ExitCode::FAILURE
+        }
+    }
+}
+
+fn run(arguments: &[String]) -> Result<(), Box<dyn Error>> {
+    // Without the flag, a forgotten output would overwrite one of the shots.
+    let [paths @ .., flag, merged_path, sources_path] = arguments else { return Err(USAGE.into()) };
+    if flag != "-o" || paths.is_empty() {
+        return Err(USAGE.into());
+    }
+
+    let (frame, first) = read(&paths[0])?;
+    let mut shots = vec![first];
+    for path in &paths[1..] {
+        let (size, pixels) = read(path)?;
+        if size != frame {
+            return Err(format!("{path} isn't the same size as {}", paths[0]).into());
+        }
+        shots.push(pixels);
+    }
+
+    let merged = merge(&frame, &shots)?;
+    write(merged_path, &frame, &merged.pixels)?;
+    write(sources_path, &frame, &draw_sources(&merged.sources))?;
+
+    let mut supplied = vec![0.0; shots.len()];
+    for &source in &merged.sources {
+        supplied[usize::from(source)] += 100.0 / merged.sources.len() as f64;
+    }
+    for ((path, verdict), share) in paths.iter().zip(&merged.alignment.verdicts).zip(supplied) {
+        match verdict {
+            Verdict::Accepted(_) => println!("{path}: supplied {share:.0}%"),
+            Verdict::Excluded(reason) => println!("{path}: excluded, because {reason}"),
+        }
+    }
+    Ok(())
+}
+
+fn read(path: &str) -> Result<(Frame, Vec<u8>), String> {
+    let file = fs::read(path).map_err(|error| format!("{path}: {error}"))?;
+    ppm::decode(file).ok_or(format!("{path} isn't an 8-bit binary PPM file"))
+}
+
+fn write(path: &str, frame: &Frame, pixels: &[u8]) -> Result<(), String> {
+    fs::write(path, ppm::encode(frame, pixels)).map_err(|error| format!("{path}: {error}"))
+}

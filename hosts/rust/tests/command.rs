@@ -1,0 +1,57 @@
+//! Runs the built tool on files.
+
+use stack_photos::ppm;
+use std::{fs, path::PathBuf, process::Command};
+use stet_focus_stack::Frame;
+
+const FRAME: Frame = Frame { width: 48, height: 32 };
+
+fn picture(frame: &Frame, byte_at: fn(i64) -> i64) -> Vec<u8> {
+    let pixels: Vec<u8> = (0..3 * 48 * 32).map(|at| byte_at(at) as u8).collect();
+    ppm::encode(frame, &pixels)
+}
+
+/// Runs the tool in a new folder of sample shots. Returns the folder, and what the tool printed.
+fn run(test: &str, arguments: &str) -> (PathBuf, Result<String, String>) {
+    let folder = PathBuf::from(env!("CARGO_TARGET_TMPDIR")).join(test);
+    if folder.exists() {
+        fs::remove_dir_all(&folder).unwrap();
+    }
+    fs::create_dir_all(&folder).unwrap();
+    fs::write(folder.join("tart.ppm"), picture(&FRAME, |at| at * at / 7)).unwrap();
+    fs::write(folder.join("cap.ppm"), picture(&FRAME, |_| 0)).unwrap();
+    fs::write(folder.join("tall.ppm"), picture(&Frame { width: 32, height: 48 }, |_| 0)).unwrap();
+
+    let mut tool = Command::new(env!("CARGO_BIN_EXE_stack_photos"));
+    let output = tool.current_dir(&folder).args(arguments.split(' ')).output().unwrap();
+    let text = |bytes| String::from_utf8(bytes).unwrap();
+    (
+        folder,
+        if output.status.success() { Ok(text(output.stdout)) } else { Err(text(output.stderr)) },
+    )
+}
+
+#[test]
+fn an_excluded_shot_is_named_by_its_file() {
+    let (folder, printed) = run("excluded", "cap.ppm tart.ppm -o merged.ppm sources.ppm");
+    assert_eq!(
+        printed.unwrap(),
+        "cap.ppm: excluded, because it doesn't match the other shots\ntart.ppm: supplied 100%\n"
+    );
+    let read = |name| fs::read(folder.join(name)).unwrap();
+    assert_eq!(read("merged.ppm"), read("tart.ppm"));
+    assert_eq!(ppm::decode(read("sources.ppm")).unwrap().0, FRAME);
+}
+
+#[test]
+fn a_shot_of_another_shape_is_refused() {
+    let (folder, printed) = run("shape", "tart.ppm tall.ppm -o merged.ppm sources.ppm");
+    assert_eq!(printed.unwrap_err(), "tall.ppm isn't the same size as tart.ppm\n");
+    assert!(!folder.join("merged.ppm").exists());
+}
+
+#[test]
+fn forgetting_the_outputs_overwrites_no_shot() {
+    let (_, printed) = run("usage", "tart.ppm tart.ppm tart.ppm cap.ppm");
+    assert!(printed.unwrap_err().starts_with("usage: "));
+}
