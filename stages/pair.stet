@@ -11,6 +11,10 @@ import ./verdict { Verdict }
 const search_side = 32
 const matching_agreement = 0.6
 
+// A lens's blur turns some fine detail into its negative, which pulls a fit to the wrong place. So
+// a finer band is used only if it agrees nearly as well as the searched one did.
+const share_of_agreement = 0.9
+
 // A fit that has wandered this far from the scales that were searched has found nothing.
 const most_magnification = 1.25
 
@@ -22,7 +26,7 @@ pub fn align(frame: Frame, picture: [F32], shot: [F32]) -> Verdict {
   // So small a frame has no band of detail.
   if pyramid.is_top(frame) { return :excluded(:no_match) }
 
-  Fit { placement, turn } = fit_bands(frame, picture, shot) else return :excluded(:no_match)
+  (Fit { placement, turn }, _) = fit_bands(frame, picture, shot) else return :excluded(:no_match)
   if not 1.0 / most_magnification <= placement.scale <= most_magnification {
     return :excluded(:no_match)
   }
@@ -39,17 +43,18 @@ pub fn searched_band(frame: Frame, bands: [F32]) -> [F32] {
 
 fn is_searched(frame: Frame) -> Bool { frame.halved().short_side() < search_side }
 
-fn fit_bands(frame: Frame, picture: [F32], shot: [F32]) -> Fit? {
+// Returns the fit, and how well the searched band agreed.
+fn fit_bands(frame: Frame, picture: [F32], shot: [F32]) -> (Fit, F64)? {
   if is_searched(frame) {
     start = Fit { placement: search.best_placement(frame, picture, shot) }
     (found, agreement) = try refine(frame, picture, shot, start)
-    return if agreement >= matching_agreement { found } else { none }
+    return if agreement >= matching_agreement { (found, agreement) } else { none }
   }
 
-  coarse = try fit_bands(frame.halved(), picture[frame.area()..], shot[frame.area()..])
+  (coarse, searched) = try fit_bands(frame.halved(), picture[frame.area()..], shot[frame.area()..])
   start = coarse.resized(2.0)
-
-  // Shots that are focused far apart share no fine detail, and then the coarser fit stands.
-  (found, _) = refine(frame, picture, shot, start) else return start
-  found
+  match refine(frame, picture, shot, start) {
+    some((found, agreement)) if agreement >= share_of_agreement * searched => (found, searched)
+    else => (start, searched)
+  }
 }

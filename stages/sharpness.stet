@@ -16,7 +16,7 @@ const most_cells = 256
 
 // How much each coarser plane adds to the one before it. A smooth area has no sharpness of its own,
 // and this gives it that of the nearest detail.
-const spread_weight: F32 = 0.25
+const spread_weight: F32 = 0.125
 
 // A plane with a value for each cell, which starts at an index of the workspace. A cell's side is
 // in the shot's pixels.

@@ -1,5 +1,6 @@
 //! A small photo tool. It keeps the files and the memory, and the library does the merging.
 
+pub mod cake;
 pub mod ppm;
 
 use stet_focus_stack::{self as focus_stack, stet, Alignment, Frame, Refusal};
