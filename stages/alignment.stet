@@ -38,8 +38,8 @@ pub fn align(frame: Frame, shots: [[u8]], edit workspace: [F32]) -> Alignment {
   best.alignment.tightest()
 }
 
-// The shots that match one shot, their anchor. Its contrast settles a tie, as between one good shot
-// and one of a lens cap.
+// The shots that can be reached from one shot, their anchor. Its contrast settles a tie, as between
+// one good shot and one of a lens cap.
 type Group { alignment: Alignment, contrast: F32 }
 
 // Blank shots don't outvote real ones, however many there are.
@@ -51,22 +51,50 @@ fn Group.support(self) -> Int {
   }
 }
 
+// Aligns each shot with the anchor. The ends of a deep stack may be too unlike it in focus, so a
+// shot that fails gets a second try, against the nearest accepted shot on the way there.
 fn group_around(frame: Frame, shots: [[u8]], anchor: Size, edit workspace: [F32]) -> Group {
-  size = pyramid.size(frame)
-  luma.split(frame, shots[anchor], edit workspace[..size])
-  var verdicts = List<Verdict>()
-  for shot in shots {
-    // A copy is in place, even if it has no detail to align by.
-    if shot == shots[anchor] {
-      verdicts.push(:accepted(unmoved))
-    } else {
-      luma.split(frame, shot, edit workspace[size..])
-      verdicts.push(pair.align(frame, workspace[..size], workspace[size..]))
+  var matcher = Matcher { frame, shots }
+  matcher.load(0, anchor, edit workspace)
+  band = pair.searched_band(frame, workspace)
+  contrast = math.dot(band, band)
+
+  var verdicts = List.filled(shots.size, Verdict.accepted(unmoved))
+  for direction in [-1, 1] {
+    var neighbor = anchor, to_neighbor = unmoved, index = anchor + direction
+    while 0 <= index < shots.size {
+      verdicts[index] = matcher.align(anchor, index, edit workspace)
+      if verdicts[index] is :excluded(_)
+          and neighbor != anchor
+          and matcher.align(neighbor, index, edit workspace) is :accepted(step) {
+        verdicts[index] = :accepted(to_neighbor.then(step))
+      }
+
+      if verdicts[index] is :accepted(placement) { (neighbor, to_neighbor) = (index, placement) }
+      index += direction
     }
   }
 
-  band = pair.searched_band(frame, workspace)
-  Group { alignment: Alignment { reference: anchor, verdicts }, contrast: math.dot(band, band) }
+  Group { alignment: Alignment { reference: anchor, verdicts }, contrast }
+}
+
+// Remembers whose bands are in each half of the workspace, so that few shots are split twice.
+type Matcher { frame: Frame, shots: [[u8]], loaded: [Int?; 2] = [none, none] }
+
+fn Matcher.align(edit self, picture: Int, shot: Int, edit workspace: [F32]) -> Verdict {
+  // A copy is in place, even if it has no detail to align by.
+  if @shots[picture] == @shots[shot] { return :accepted(unmoved) }
+
+  @load(0, picture, edit workspace)
+  @load(1, shot, edit workspace)
+  size = pyramid.size(@frame)
+  pair.align(@frame, workspace[..size], workspace[size..])
+}
+
+fn Matcher.load(edit self, half: Int, shot: Int, edit workspace: [F32]) {
+  if @loaded[half] == shot { return }
+  luma.split(@frame, @shots[shot], edit workspace.chunk(half, pyramid.size(@frame)))
+  @loaded[half] = shot
 }
 
 // A lens magnifies more at some distances than at others. Framing the picture like the most

@@ -57,3 +57,17 @@ test "one real shot wins over a lens cap" {
 test "copies of a blank shot are all accepted" {
   expect aligned([blank(), blank()]).verdicts == [:accepted(unmoved), :accepted(unmoved)]
 }
+
+test "shots that are too far from the anchor are reached through their neighbors" {
+  drifting = List.filled_by(7, index => Camera { shift_x: 6.0 * F64(index) })
+  alignment = aligned(drifting.map(camera => photograph(shape, 1, camera)))
+  for index, verdict in alignment.verdicts {
+    :accepted(placement) = verdict else panic("shot {index} was excluded")
+    expect misplacement(shape, placement, drifting[alignment.reference], drifting[index]) < 0.2
+  }
+}
+
+test "the shots may be in any order" {
+  shuffled = [7.0, -7.0, 0.0, 7.0, -7.0].map(shift_x => photograph(shape, 1, Camera { shift_x }))
+  expect accepted(aligned(shuffled)).all(is_accepted => is_accepted)
+}

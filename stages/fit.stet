@@ -41,6 +41,16 @@ pub fn refine(frame: Frame, picture: [F32], shot: [F32], start: Fit) -> (Fit, F6
   (fit, agreement)
 }
 
+// How well a band and the next coarser one agree, taken together. Both slices start with that band.
+pub fn agreement_with_coarser(frame: Frame, picture: [F32], shot: [F32], fit: Fit) -> F64 {
+  area = frame.area()
+  fine = compare(frame, picture, shot, fit)
+  coarse = compare(frame.halved(), picture[area..], shot[area..], fit.resized(0.5))
+
+  // Each coarse pixel stands for four fine ones.
+  (fine.product + 4.0 * coarse.product) / (fine.strength + 4.0 * coarse.strength)
+}
+
 // A movement across, down, outward and around. The last two are in pixels at a corner.
 type Motion = [F64; 4]
 

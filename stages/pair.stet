@@ -1,6 +1,6 @@
 // Aligns one shot with another, from a coarse band of detail down to the finest that they share.
 
-import ./fit { Fit, refine }
+import ./fit { Fit, agreement_with_coarser, refine }
 import ./frame { Frame }
 import ./pyramid
 import ./search
@@ -10,6 +10,7 @@ import ./verdict { Verdict }
 // hardly shows there, so that's also where two shots are judged to match.
 const search_side = 32
 const matching_agreement = 0.6
+const matching_with_coarser = 0.7
 
 // A lens's blur turns some fine detail into its negative, which pulls a fit to the wrong place. So
 // a finer band is used only if it agrees nearly as well as the searched one did.
@@ -48,7 +49,15 @@ fn fit_bands(frame: Frame, picture: [F32], shot: [F32]) -> (Fit, F64)? {
   if is_searched(frame) {
     start = Fit { placement: search.best_placement(frame, picture, shot) }
     (found, agreement) = try refine(frame, picture, shot, start)
-    return if agreement >= matching_agreement { (found, agreement) } else { none }
+    if agreement < matching_agreement { return none }
+
+    // A pattern can look alike in the wrong place, but seldom in two bands at once.
+    if not pyramid.is_top(frame.halved())
+        and agreement_with_coarser(frame, picture, shot, found) < matching_with_coarser {
+      return none
+    }
+
+    return (found, agreement)
   }
 
   (coarse, searched) = try fit_bands(frame.halved(), picture[frame.area()..], shot[frame.area()..])

@@ -61,3 +61,13 @@ test "a turned shot is excluded, unless the turn is too slight to see" {
   expect verdict_of(picture, photograph(shape, 1, Camera { turn: 0.03 })) == :excluded(:turned)
   expect verdict_of(picture, photograph(shape, 1, Camera { turn: 0.005 })) is :accepted(_)
 }
+
+// So few waves are fine enough for the searched band that it often looks alike in two places.
+test "a pattern that nearly repeats doesn't lead to the wrong place" {
+  small = Frame { width: 72, height: 48 }
+  (seed, far) = (each(1..7), Camera { shift_x: each(-24.0, -18.0, -12.0, 12.0, 18.0, 24.0) })
+  var picture = List.filled(pyramid.size(small), F32(0)), shot = copy picture
+  luma.split(small, photograph(small, seed), edit picture)
+  luma.split(small, photograph(small, seed, far), edit shot)
+  expect align(small, picture, shot) == :excluded(:no_match)
+}

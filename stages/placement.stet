@@ -33,6 +33,15 @@ pub fn Placement.into_cells(self, cell_side: Int) -> Placement {
   Placement { scale: @scale / side, shift_x: @shift_x / side, shift_y: @shift_y / side }
 }
 
+// Leads from the picture into a shot, and on from that shot into another.
+pub fn Placement.then(self, next: Placement) -> Placement {
+  Placement {
+    scale: next.scale * @scale,
+    shift_x: next.scale * @shift_x + next.shift_x,
+    shift_y: next.scale * @shift_y + next.shift_y,
+  }
+}
+
 // Given where one picture lies in two shots, returns where the other shot lies in this one.
 pub fn Placement.seen_from(self, other: Placement) -> Placement {
   scale = @scale / other.scale

@@ -32,3 +32,18 @@ fn the_cake_and_the_berries_both_come_out_sharp() {
     assert!(difference(&shots[0], &pinhole) > 8.0);
     assert!(difference(&merged.pixels, &pinhole) < 2.5);
 }
+
+#[test]
+fn a_deep_stack_at_a_wide_aperture_loses_no_shot() {
+    let wide_open = |index| Camera { aperture: 0.16, ..Camera::in_series(index, 9) };
+    let cameras: Vec<_> = (0..9).map(wide_open).collect();
+    let alignment = merge(&FRAME, &photograph(&cameras)).unwrap().alignment;
+    for (camera, verdict) in cameras.iter().zip(&alignment.verdicts) {
+        let Verdict::Accepted(placement) = verdict else { panic!("{verdict:?}") };
+        let true_scale = camera.zoom / cameras[alignment.reference].zoom;
+
+        // A blur of up to 64 pixels turns the tablecloth into its negative, so the fit is rough.
+        let error_at_corner = (placement.scale - f64::from(true_scale)).abs() * 360.0;
+        assert!(error_at_corner < 6.4, "{placement:?}");
+    }
+}
