@@ -1,0 +1,72 @@
+//! Merges stacks as large as a camera's, and at the limits of a frame's shape.
+
+use std::time::Instant;
+use stet_focus_stack::{borrowed, stet, workspace_size, Frame, Verdict};
+
+/// A plaid of ten octaves, which is quick to draw. Only one stripe of the scene has the finest three.
+fn photograph(frame: &Frame, index: usize, count: usize) -> Vec<u8> {
+    let (zoom, shift) = (1.0 - 0.002 * index as f64, 1.3 * index as f64);
+    let profile = |side: i64, first_octave: i32| -> Vec<f32> {
+        let value = |at: f64| -> f64 {
+            let wave = |octave| (at * 1.1 / 1.93_f64.powi(octave) + f64::from(octave)).sin();
+            (first_octave..10).map(wave).sum()
+        };
+        (0..side).map(|at| value((at as f64 - side as f64 / 2.0 - shift) / zoom) as f32).collect()
+    };
+    let sharp = (profile(frame.width, 0), profile(frame.height, 0));
+    let soft = (profile(frame.width, 3), profile(frame.height, 3));
+
+    let mut pixels = Vec::with_capacity((3 * frame.width * frame.height) as usize);
+    for y in 0..frame.height as usize {
+        let (columns, rows) =
+            if y * count / frame.height as usize == index { &sharp } else { &soft };
+        for column in columns {
+            let value = 6.0 * (column + rows[y]);
+            pixels.extend([140.0, 120.0, 100.0].map(|base| (base + value) as u8));
+        }
+    }
+    pixels
+}
+
+/// Returns the source map. The library may allocate only this much memory of its own.
+fn merge_within(memory: usize, frame: &Frame, shots: &[&[u8]]) -> (Vec<Verdict>, Vec<u16>) {
+    let area = (frame.width * frame.height) as usize;
+    let mut workspace = vec![f32::NAN; workspace_size(frame).unwrap()];
+    let (mut merged, mut sources) = (vec![1; 3 * area], vec![1; area]);
+    let start = Instant::now();
+    let alignment = stet::Limits::new()
+        .memory(memory as _)
+        .run(|| borrowed::merge(frame, shots, &mut workspace, &mut merged, &mut sources))
+        .unwrap();
+    let megabytes = workspace.len() * 4 / 1_000_000;
+    println!("{} of {frame:?}: {:?}, {megabytes} MB of workspace", shots.len(), start.elapsed());
+    (alignment.verdicts, sources)
+}
+
+#[test]
+fn ten_shots_of_24_megapixels_are_merged_in_the_callers_memory() {
+    let frame = Frame { width: 6000, height: 4000 };
+    let shots: Vec<_> = (0..10).map(|index| photograph(&frame, index, 10)).collect();
+    let slices: Vec<&[u8]> = shots.iter().map(Vec::as_slice).collect();
+    let (verdicts, sources) = merge_within(16 << 20, &frame, &slices);
+
+    for (index, verdict) in verdicts.iter().enumerate() {
+        let Verdict::Accepted(placement) = verdict else { panic!("{index}: {verdict:?}") };
+        assert!((placement.scale - (1.0 - 0.002 * index as f64)).abs() < 1e-4, "{placement:?}");
+        let middle_of_stripe = &sources[(400 * index + 200) * 6000..][100..5900];
+        assert!(middle_of_stripe.iter().all(|&source| usize::from(source) == index));
+    }
+}
+
+#[test]
+fn the_longest_and_thinnest_frames_are_merged() {
+    for (width, height) in [(65_535, 1), (1, 65_535), (65_535, 62), (15, 65_535)] {
+        let frame = Frame { width, height };
+        let shot = photograph(&frame, 0, 1);
+        let dimmer: Vec<u8> = shot.iter().map(|value| value / 2).collect();
+        let (verdicts, sources) = merge_within(64 << 20, &frame, &[&shot, &dimmer]);
+        let accepted = verdicts.iter().filter(|it| matches!(it, Verdict::Accepted(_))).count();
+        assert_eq!(accepted, if width.min(height) == 1 { 1 } else { 2 });
+        assert_eq!(sources[sources.len() / 2], 0);
+    }
+}
