@@ -4,7 +4,7 @@ import ./stages/alignment { Alignment }
 import ./stages/blend
 import ./stages/frame { Frame }
 import ./stages/paste { paste }
-import ./stages/source_map
+import ./stages/source_map { can_supply }
 
 // The source map has 16 bits for a shot's index.
 const most_shots = 65_536
@@ -54,6 +54,31 @@ export fn merge(
   edit merged: [u8],
   edit sources: [u16],
 ) -> Alignment fails Refusal {
+  // A call is refused only if a size is wrong, and then it changes nothing.
+  spec pixels = frame.width * frame.height
+  claim succeeds
+    == (1 <= shots.size <= 65_536
+      and shots.all(shot => shot.size == 3 * pixels)
+      and workspace.size >= workspace_size(frame)
+      and merged.size == 3 * pixels
+      and sources.size == pixels)
+  claim if fails {
+    merged == old merged and sources == old sources and identical(workspace, old workspace)
+  }
+
+  // Every shot gets a verdict. Each pixel's source was accepted, and has that pixel in its frame.
+  claim if succeeds { result.verdicts.size == shots.size }
+  claim if succeeds {
+    every at, source in sources {
+      can_supply(frame, result.verdicts, source, at % frame.width, at / frame.width)
+    }
+  }
+
+  // Identical frames are all accepted, and give that frame back.
+  claim if succeeds and every shot in shots { shot == shots[0] } {
+    merged == shots[0] and every verdict in result.verdicts { verdict is :accepted(_) }
+  }
+
   if shots.is_empty() { fail :no_shots }
   if shots.size > most_shots { fail :too_many_shots }
   if shots.find_where(shot => shot.size != 3 * frame.area()) is some(index) {
@@ -65,6 +90,12 @@ export fn merge(
   if sources.size != frame.area() { fail :wrong_sources_size(frame.area()) }
 
   aligned = alignment.align(frame, shots, edit workspace)
+  if aligned.accepts_only_copies(shots) {
+    merged.copy_from(shots[aligned.reference])
+    sources.fill(u16(aligned.reference))
+    return aligned
+  }
+
   source_map.choose(frame, shots, aligned, edit workspace, edit sources)
   paste(frame, shots, aligned.verdicts, sources, edit merged)
   blend.hide_seams(frame, shots, aligned, sources, edit workspace, edit merged)

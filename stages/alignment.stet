@@ -12,10 +12,39 @@ import ./verdict { Verdict }
 // is `reference`, so each placement leads from that shot into another.
 pub data Alignment { reference: Size, verdicts: List<Verdict> }
 
+// Whether every accepted shot is the same as the reference, so that there's nothing to merge.
+pub fn Alignment.accepts_only_copies(self, shots: [[u8]]) -> Bool {
+  require @verdicts.size == shots.size, @reference < shots.size
+  claim if are_copies(shots) { result }
+
+  for index, verdict in @verdicts {
+    if verdict is :accepted(_) and shots[index] != shots[@reference] { return false }
+  }
+
+  true
+}
+
+// There's a verdict for each shot, and the reference is accepted just where it is.
+pub spec fn Alignment.is_sound(self, shot_count: Int) -> Bool {
+  @verdicts.size == shot_count
+    and @reference < shot_count
+    and @verdicts[@reference] == :accepted(unmoved)
+}
+
+spec fn are_copies(shots: [[u8]]) -> Bool {
+  every shot in shots { shot == shots[0] }
+}
+
+spec fn are_accepted(verdicts: [Verdict]) -> Bool {
+  every verdict in verdicts { verdict is :accepted(_) }
+}
+
 pub fn workspace_size(frame: Frame) -> Size { 2 * pyramid.size(frame) }
 
 pub fn align(frame: Frame, shots: [[u8]], edit workspace: [F32]) -> Alignment {
   require shots.size > 0
+  claim result.is_sound(shots.size)
+  claim if are_copies(shots) { are_accepted(result.verdicts) }
 
   // The middle of a stack is nearest in focus to all the rest, so it's tried first. Others are
   // tried only until most shots agree, and only if they're in no group yet.
@@ -24,6 +53,9 @@ pub fn align(frame: Frame, shots: [[u8]], edit workspace: [F32]) -> Alignment {
   var best = group_around(frame, shots, anchors[0], edit workspace)
   var is_grouped = best.alignment.verdicts.map(verdict => verdict is :accepted(_))
   for anchor in anchors[1..] {
+    invariant best.alignment.is_sound(shots.size)
+    invariant if are_copies(shots) { are_accepted(best.alignment.verdicts) }
+
     if 2 * best.support() > shots.size { break }
     if is_grouped[anchor] { continue }
 
@@ -54,6 +86,10 @@ fn Group.support(self) -> Int {
 // Aligns each shot with the anchor. The ends of a deep stack may be too unlike it in focus, so a
 // shot that fails gets a second try, against the nearest accepted shot on the way there.
 fn group_around(frame: Frame, shots: [[u8]], anchor: Size, edit workspace: [F32]) -> Group {
+  require anchor < shots.size
+  claim result.alignment.is_sound(shots.size)
+  claim if are_copies(shots) { are_accepted(result.alignment.verdicts) }
+
   var matcher = Matcher { frame, shots }
   matcher.load(0, anchor, edit workspace)
   band = pair.searched_band(frame, workspace)
@@ -61,8 +97,14 @@ fn group_around(frame: Frame, shots: [[u8]], anchor: Size, edit workspace: [F32]
 
   var verdicts = List.filled(shots.size, Verdict.accepted(unmoved))
   for direction in [-1, 1] {
+    invariant verdicts[anchor] == :accepted(unmoved)
+    invariant if are_copies(shots) { are_accepted(verdicts) }
+
     var neighbor = anchor, to_neighbor = unmoved, index = anchor + direction
     while 0 <= index < shots.size {
+      invariant (index - anchor) * direction > 0 and verdicts[anchor] == :accepted(unmoved)
+      invariant if are_copies(shots) { are_accepted(verdicts) }
+
       verdicts[index] = matcher.align(anchor, index, edit workspace)
       if verdicts[index] is :excluded(_)
           and neighbor != anchor
@@ -101,6 +143,9 @@ fn Matcher.load(edit self, half: Int, shot: Int, edit workspace: [F32]) {
 // magnified shot lets the others cover it to the edges, where it would otherwise have a soft
 // border.
 fn Alignment.tightest(self) -> Alignment {
+  claim result.is_sound(@verdicts.size)
+  claim if are_accepted(@verdicts) { are_accepted(result.verdicts) }
+
   var reference = @reference, framing = unmoved
   for index, verdict in @verdicts {
     if verdict is :accepted(placement) and placement.scale > framing.scale {
@@ -108,10 +153,11 @@ fn Alignment.tightest(self) -> Alignment {
     }
   }
 
-  verdicts = @verdicts.map(verdict => match verdict {
+  var verdicts = @verdicts.map(verdict => match verdict {
     :accepted(placement) => Verdict.accepted(placement.seen_from(framing))
     :excluded(_) => verdict
   })
 
+  verdicts[reference] = :accepted(unmoved)
   Alignment { reference, verdicts }
 }

@@ -6,6 +6,15 @@ import ./frame { Frame }
 import ./placement { Placement }
 import ./resampler { Resampler }
 import ./sharpness
+import ./verdict { Verdict }
+
+// The shot was accepted, and the center of the picture's pixel (x, y) falls inside its frame.
+pub spec fn can_supply(frame: Frame, verdicts: [Verdict], shot: Int, x: Int, y: Int) -> Bool {
+  0 <= shot < verdicts.size
+    and verdicts[shot] is :accepted(placement)
+    and 0.0 <= placement.scale * (F64(x) + 0.5) + placement.shift_x <= F64(frame.width)
+    and 0.0 <= placement.scale * (F64(y) + 0.5) + placement.shift_y <= F64(frame.height)
+}
 
 pub fn workspace_size(frame: Frame) -> Size { frame.area() + sharpness.workspace_size(frame) }
 
@@ -17,6 +26,11 @@ pub fn choose(
   edit sources: [u16],
 ) {
   require sources.size == frame.area()
+  claim if alignment.is_sound(shots.size) {
+    every at, source in sources {
+      can_supply(frame, alignment.verdicts, source, at % frame.width, at / frame.width)
+    }
+  }
 
   // The reference covers every pixel. It bids first, so it also keeps those where there's a tie.
   area = frame.area()
@@ -40,6 +54,14 @@ fn bid(
   edit best: [F32],
   edit sources: [u16],
 ) {
+  require sources.size == frame.area(), best.size == frame.area()
+  claim every at, source in sources {
+    source == (old sources)[at]
+      or (source == shot
+        and placement.covers_column(frame, at % frame.width)
+        and placement.covers_row(frame, at / frame.width))
+  }
+
   resampler = Resampler(grid.cells, placement.into_cells(grid.cell_side), frame.width)
   is_covered = List.filled_by(frame.width, x => placement.covers_column(frame, x))
   parallel.each_index(frame.height, y => {
@@ -59,6 +81,9 @@ fn bid(
 
 simd fn bid_row(shot: u16, is_covered: [Bool], ours: [F32], edit best: [F32], edit sources: [u16]) {
   require is_covered.size == sources.size, ours.size == sources.size, best.size == sources.size
+  claim every x, source in sources {
+    source == (old sources)[x] or (source == shot and is_covered[x])
+  }
 
   for x in 0..sources.size {
     wins = is_covered[x] & (ours[x] > best[x])
