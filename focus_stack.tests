@@ -82,3 +82,38 @@ test "a stack can have as many shots as the source map can name" {
   expect merge_with_sizes(List.filled(65_536, 18)) succeeds
   expect merge_with_sizes(List.filled(65_537, 18)) fails :too_many_shots
 }
+
+type Pattern = blank | dot | stripes | checks | ramp | waves | static
+data OddShot { pattern: Pattern, offset: Int where -6 <= it <= 6, brightness: u8 }
+type OddStack = List<OddShot> where 1 <= it.size <= 5
+type OddSide = Int where 1 <= it <= 70
+
+fn OddShot.draw(self, frame: Frame) -> List<u8> {
+  List.filled_by(3 * frame.area(), at => {
+    (x, y) = (at / 3 % frame.width + @offset + 6, at / 3 / frame.width)
+    level = match @pattern {
+      :blank => 255
+      :dot => 255 * Int(x == 12 and y == 7)
+      :stripes => 255 * (x / 3 % 2)
+      :checks => 255 * ((x + y) % 2)
+      :ramp => x + y
+      :waves => (128.0 + 127.0 * (F64(x * x + 2 * y * y) / 90.0).sin()).to_int_clamped()
+      :static => (x * x * 31 + y * y * 17 + x * y * 7) % 251
+    }
+
+    u8(level * @brightness / 255)
+  })
+}
+
+test "odd stacks merge from accepted shots, whatever the workspace held" (
+  width: OddSide,
+  height: OddSide,
+  odd_shots: OddStack,
+) {
+  set_time_limit(120s)
+  frame = Frame { width, height }
+  shots = odd_shots.map(shot => shot.draw(frame))
+  outcome = outcome_of(frame, shots)
+  expect outcome == outcome_of(frame, shots, 1e30)
+  expect outcome.sources.all(source => outcome.aligned.verdicts[source] is :accepted(_))
+}
