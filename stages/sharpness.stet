@@ -15,10 +15,11 @@ const band_weights = [F32(0.5), 0.125]
 const most_cells = 256
 
 // How much each coarser plane adds to the one before it. A smooth area has no sharpness of its own,
-// and this gives it that of the nearest detail.
-const spread_weight: F32 = 0.125
+// and this gives it that of the nearest detail. With less, outlines get a halo on a plain plate.
+// With more, they soften faint detail behind them.
+const spread_weight: F32 = 0.25
 
-// A plane with a value for each cell, which starts at an index of the workspace. A cell's side is
+// A plane of the workspace, with a sharpness for each cell. A cell's side is
 // in the shot's pixels.
 pub data Grid { start: Size, cells: Frame, cell_side: Int }
 

@@ -40,3 +40,17 @@ test "the reference wins a tie" {
   sources = chosen([Camera {}, Camera {}], [:accepted(unmoved), :accepted(unmoved)], reference)
   expect sources.all(source => source == reference)
 }
+
+// The blurred edge is the only detail in the plate, and taking it would leave a halo.
+test "a plain plate next to a sharp edge comes from the shot in which that edge is sharp" {
+  wide = Frame { width: 256, height: 256 }
+  shots = [40, 1].map(blur => List.filled_by(3 * wide.area(), at => {
+    u8((120 + (at / 3 % 256 - 128) * 100 / blur).clamp(20, 220))
+  }))
+
+  var workspace = List.filled(workspace_size(wide), F32.nan())
+  var sources = List.filled(wide.area(), u16(999))
+  alignment = Alignment { reference: 0, verdicts: [:accepted(unmoved), :accepted(unmoved)] }
+  choose(wide, shots.map(shot => shot[..]), alignment, edit workspace, edit sources)
+  expect sources.chunk(128, 256)[88..168].all(source => source == 1)
+}
