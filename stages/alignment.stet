@@ -42,7 +42,7 @@ spec fn are_accepted(verdicts: [Verdict]) -> Bool {
 pub fn workspace_size(frame: Frame) -> Size { 2 * pyramid.size(frame) }
 
 pub fn align(frame: Frame, shots: [[u8]], edit workspace: [F32]) -> Alignment {
-  require shots.size > 0
+  require shots.size > 0, workspace.size >= workspace_size(frame)
   claim result.is_sound(shots.size)
   claim if are_copies(shots) { are_accepted(result.verdicts) }
 

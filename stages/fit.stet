@@ -4,7 +4,6 @@
 // The usual method shrinks the difference between two pictures. Here that difference is mostly
 // focus and exposure. Neither moves the peak of the correlation, or changes the length of a step.
 
-import arrays
 import parallel
 import ./frame { Frame }
 import ./placement { Placement, pixel_before }
@@ -32,9 +31,11 @@ pub fn refine(frame: Frame, picture: [F32], shot: [F32], start: Fit) -> (Fit, F6
     agreement = sums.product / sums.strength
     if agreement < least_agreement { return none }
 
-    step = try sums.newton_step()
+    // The correlation is only like a parabola within a pixel of its peak.
+    var step = try sums.newton_step()
     length = step[..].sum(part => part.abs())
-    fit = fit.moved(frame, arrays.map(step, part => part / max(length, 1.0)))
+    for edit part in step { part /= max(length, 1.0) }
+    fit = fit.moved(frame, step)
     if length < settled { break }
   }
 

@@ -10,6 +10,8 @@ import ./verdict { Verdict }
 // hardly shows there, so that's also where two shots are judged to match.
 const search_side = 32
 const matching_agreement = 0.6
+
+// What that band and the next coarser one have to reach together.
 const matching_with_coarser = 0.7
 
 // A lens's blur turns some fine detail into its negative, which pulls a fit to the wrong place. So

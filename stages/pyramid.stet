@@ -11,6 +11,8 @@ pub fn is_top(frame: Frame) -> Bool { frame.halved().short_side() < smallest_top
 
 // How many numbers a pyramid holds.
 pub fn size(frame: Frame) -> Size {
+  decreases frame.width
+
   if is_top(frame) { frame.area() } else { frame.area() + size(frame.halved()) }
 }
 

@@ -25,7 +25,7 @@ pub fn choose(
   edit workspace: [F32],
   edit sources: [u16],
 ) {
-  require sources.size == frame.area()
+  require sources.size == frame.area(), workspace.size >= workspace_size(frame)
   claim if alignment.is_sound(shots.size) {
     every at, source in sources {
       can_supply(frame, alignment.verdicts, source, at % frame.width, at / frame.width)
