@@ -1,6 +1,5 @@
 // Aligns a whole stack. No shot is taken on trust: the stack is the largest group that match.
 
-import math
 import ./frame { Frame }
 import ./luma
 import ./pair
@@ -92,8 +91,7 @@ fn group_around(frame: Frame, shots: [[u8]], anchor: Size, edit workspace: [F32]
 
   var matcher = Matcher { frame, shots }
   matcher.load(0, anchor, edit workspace)
-  band = pair.searched_band(frame, workspace)
-  contrast = math.dot(band, band)
+  contrast = contrast_of(pyramid.top(frame, workspace))
 
   var verdicts = List.filled(shots.size, Verdict.accepted(unmoved))
   for direction in [-1, 1] {
@@ -114,6 +112,16 @@ fn group_around(frame: Frame, shots: [[u8]], anchor: Size, edit workspace: [F32]
   }
 
   Group { alignment: Alignment { reference: anchor, verdicts }, contrast }
+}
+
+// It's taken from a thumbnail, where noise has averaged out.
+fn contrast_of(thumbnail: [F32]) -> F32 {
+  var darkest = thumbnail[0], brightest = thumbnail[0]
+  for value in thumbnail {
+    (darkest, brightest) = (min(darkest, value), max(brightest, value))
+  }
+
+  brightest - darkest
 }
 
 // Remembers whose bands are in each half of the workspace, so that few shots are split twice.

@@ -1,4 +1,4 @@
-import ./scenes { Camera, misplacement, photograph }
+import ./scenes { Camera, misplacement, photograph, snow }
 
 const shape = Frame { width: 72, height: 48 }
 
@@ -48,8 +48,9 @@ test "one real shot wins over any number of blank ones" {
   expect accepted(aligned(shots)) == List.filled_by(shots.size, index => index == real)
 }
 
-test "one real shot wins over a lens cap" {
-  (real, cap) = (photograph(shape, 1), photograph(shape, 1, Camera { exposure: 0.0, noise: 4.0 }))
+test "one real shot wins over a lens cap, or over pure noise" {
+  real = photograph(shape, 1)
+  cap = each(photograph(shape, 1, Camera { exposure: 0.0, noise: 4.0 }), snow(shape, 1))
   expect accepted(aligned([real, cap])) == [true, false]
   expect accepted(aligned([cap, real])) == [false, true]
 }

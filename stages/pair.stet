@@ -38,12 +38,6 @@ pub fn align(frame: Frame, picture: [F32], shot: [F32]) -> Verdict {
   :accepted(placement)
 }
 
-// The plane of a pyramid that shots are matched by.
-pub fn searched_band(frame: Frame, bands: [F32]) -> [F32] {
-  if is_searched(frame) { return bands[..frame.area()] }
-  searched_band(frame.halved(), bands[frame.area()..])
-}
-
 fn is_searched(frame: Frame) -> Bool { frame.halved().short_side() < search_side }
 
 // Returns the fit, and how well the searched band agreed.

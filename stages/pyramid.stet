@@ -16,6 +16,10 @@ pub fn size(frame: Frame) -> Size {
   if is_top(frame) { frame.area() } else { frame.area() + size(frame.halved()) }
 }
 
+pub fn top(frame: Frame, planes: [F32]) -> [F32] {
+  if is_top(frame) { planes[..frame.area()] } else { top(frame.halved(), planes[frame.area()..]) }
+}
+
 // Starts from a picture in the first plane. Leaves in each plane the detail that the next one is
 // too coarse to hold, and in the top what remains.
 pub fn split(frame: Frame, edit planes: [F32]) {
