@@ -68,10 +68,11 @@ fn running_totals(row: impl Iterator<Item = [f32; 4]>) -> Vec<[f32; 4]> {
 fn disc_mean(totals: &[Vec<[f32; 4]>], x: usize, y: usize, blur: f32) -> [f32; 4] {
     let radius = blur.hypot(1.2);
     let (mut sum, mut count) = ([0.0; 4], 0.0);
-    for row in y.saturating_sub(radius as usize)..totals.len().min(y + radius as usize + 1) {
+    let rows = totals.iter().enumerate().take(y + radius as usize + 1);
+    for (row, totals) in rows.skip(y.saturating_sub(radius as usize)) {
         let reach = (radius.powi(2) - (row as f32 - y as f32).powi(2)).sqrt() as usize;
-        let (left, right) = (x.saturating_sub(reach), (x + reach + 1).min(totals[row].len() - 1));
-        sum = [0, 1, 2, 3].map(|c| sum[c] + totals[row][right][c] - totals[row][left][c]);
+        let (left, right) = (x.saturating_sub(reach), (x + reach + 1).min(totals.len() - 1));
+        sum = [0, 1, 2, 3].map(|c| sum[c] + totals[right][c] - totals[left][c]);
         count += (right - left) as f32;
     }
     sum.map(|value| value / count)
