@@ -15,3 +15,21 @@
 4. The source map only names shots that were accepted.
 5. Each area comes from the shot that's sharpest there, lined up with the rest and with no seam.
 6. A call that's refused changes none of my buffers, and what the workspace held never matters.
+
+## Other rules
+- The stack is the largest group of shots that match, in any order. Between equal groups the one with
+  more contrast wins, and shots of one flat color never outvote a real one.
+- If no two shots match, the call still succeeds: one shot is returned as it is, and the rest are
+  excluded. That takes longest, since every pair is tried.
+- A shot counts as turned if it's rotated by over about a quarter of a degree, and by over a pixel at
+  the corners. A shot that fails against the group gets a second try against its accepted neighbor.
+- A frame whose short side is under 15 pixels can't be aligned, so only exact copies are accepted
+  together. Under 29 pixels, a shot that moved too far may be misplaced instead of excluded.
+- In a frame that's over about twice as long as it's high, or the reverse, the search may cover less
+  than a tenth of the long side.
+- The source map names the shot that gave a pixel its finest detail. Near a seam, coarser detail is
+  mixed from the accepted shots on both sides.
+- The picture isn't cropped. A border that the sharpest shot doesn't cover comes from one that does.
+- Where shots are equally sharp, the reference supplies the pixel if it's one of them.
+- Differences of exposure are blended across seams, and not removed. Something that moved between
+  shots isn't detected, and is taken from wherever it's sharpest.

@@ -1,3 +1,87 @@
 # focus_stack
 Merges photographs that are focused at different depths into one sharp picture. It's a library for
-Rust programs, and is under construction.
+Rust programs. You keep the files and the memory, and pass it the shots and a workspace. It corrects
+small shifts and changes of scale, takes each area from the shot that's sharpest there, and blends
+coarse and fine detail separately. It writes the merged picture and a map of its sources.
+
+## Try it
+This builds the crate, photographs a made-up cake six times, and merges the shots.
+
+```sh
+stet build --lib rust focus_stack.stet -o dist/rust
+cd hosts/rust
+cargo run --release --example sample_shots target/cake
+cargo run --release -- target/cake/shot?.ppm -o target/cake/merged.ppm target/cake/sources.ppm
+```
+```text
+target/cake/shot1.ppm: supplied 5%
+target/cake/shot2.ppm: supplied 44%
+target/cake/shot3.ppm: supplied 7%
+target/cake/shot4.ppm: excluded, because it doesn't match the other shots
+target/cake/shot5.ppm: supplied 20%
+target/cake/shot6.ppm: supplied 24%
+```
+
+## Call it
+Add `stet_focus_stack = { path = "dist/rust" }` to your dependencies.
+
+```rust
+use stet_focus_stack::{merge, workspace_size, Frame, Verdict};
+
+fn main() -> Result<(), Box<dyn std::error::Error>> {
+    // Each shot is 8-bit RGB, row by row with no padding.
+    let frame = Frame { width: 640, height: 480 };
+    let shots = vec![vec![128_u8; 640 * 480 * 3]; 3];
+
+    let mut workspace = vec![0.0_f32; workspace_size(&frame)?];
+    let mut merged = vec![0_u8; 640 * 480 * 3];
+    let mut sources = vec![0_u16; 640 * 480]; // The index of each pixel's shot.
+    let alignment = merge(&frame, &shots, &mut workspace, &mut merged, &mut sources)?;
+
+    for (index, verdict) in alignment.verdicts.iter().enumerate() {
+        if let Verdict::Excluded(reason) = verdict {
+            eprintln!("shot {index} was left out, because {reason}");
+        }
+    }
+    Ok(())
+}
+```
+
+- If your shots are slices, call `borrowed::merge`. Neither form copies them.
+- The picture is framed like the shot `alignment.reference`, which is the most magnified one. An
+  accepted shot's verdict has its scale and shift from there.
+- It looks for shifts of up to a tenth of the frame, and changes of scale of up to a tenth.
+- A side can have up to 65,535 pixels, and a stack up to 65,536 shots.
+- The workspace takes about 11 bytes a pixel, for any number of shots. The library itself allocates
+  only rows and thumbnails. Ten shots of 24 megapixels take about 2 seconds on four cores.
+
+## What's proved
+These hold for every call of `merge` that returns.
+- A stack of identical frames is accepted whole, and gives that frame back exactly. Such a stack is
+  copied. That the blend is exact on one too is only tested.
+- Every shot gets a verdict, and the source map names only accepted shots.
+- The map names a shot only for pixels whose centers fall inside that shot's frame, at the scale and
+  shift in its verdict.
+- A call is refused exactly when the number of shots or a buffer's size is wrong, and then it
+  changes none of your buffers.
+
+## What's only tested
+- That the right shots are excluded, and that the scales and shifts are accurate. The tests use
+  made-up photographs, and no real ones.
+- That the sharpest shot is chosen, and that the picture's pixels come from the shots that the map
+  names. Interpolating and blending are compared with plain versions.
+- That blending lets in nothing from outside a frame or from an excluded shot.
+- That what the workspace held doesn't matter.
+
+Indexes are checked at run time where they aren't proved, so a bug there would end the call with an
+error, and wouldn't read past a buffer.
+
+## Where things are
+| Path | What it has |
+|-|-|
+| focus_stack.stet | The two exports, and what they promise |
+| stages/alignment, pair, search, fit | Aligning a stack, a pair of shots, and one band roughly and then finely |
+| stages/sharpness, source_map | Deciding which shot supplies each pixel |
+| stages/paste, blend | Writing the picture, and hiding its seams |
+| hosts/rust/ | A small tool that merges PPM files, and the tests that call from Rust |
+| NOTES.md | Open questions, and the rules that SPEC.md leaves open |
