@@ -4,7 +4,7 @@ import ./stages/alignment { Alignment }
 import ./stages/blend
 import ./stages/frame { Frame }
 import ./stages/paste { paste }
-import ./stages/source_map { can_supply }
+import ./stages/source_map
 
 // The source map has 16 bits for a shot's index.
 const most_shots = 65_536
@@ -68,11 +68,7 @@ export fn merge(
 
   // Every shot gets a verdict. Each pixel's source was accepted, and has that pixel in its frame.
   claim if succeeds { result.verdicts.size == shots.size }
-  claim if succeeds {
-    every at, source in sources {
-      can_supply(frame, result.verdicts, source, at % frame.width, at / frame.width)
-    }
-  }
+  claim if succeeds { source_map.is_valid(frame, result.verdicts, sources) }
 
   // Identical frames are all accepted, and give that frame back.
   claim if succeeds and every shot in shots { shot == shots[0] } {
@@ -92,7 +88,7 @@ export fn merge(
   aligned = alignment.align(frame, shots, edit workspace)
   if aligned.accepts_only_copies(shots) {
     merged.copy_from(shots[aligned.reference])
-    sources.fill(u16(aligned.reference))
+    source_map.give_all_to_reference(frame, aligned, edit sources)
     return aligned
   }
 

@@ -9,11 +9,17 @@ import ./sharpness
 import ./verdict { Verdict }
 
 // The shot was accepted, and the center of the picture's pixel (x, y) falls inside its frame.
-pub spec fn can_supply(frame: Frame, verdicts: [Verdict], shot: Int, x: Int, y: Int) -> Bool {
+spec fn can_supply(frame: Frame, verdicts: [Verdict], shot: Int, x: Int, y: Int) -> Bool {
   0 <= shot < verdicts.size
     and verdicts[shot] is :accepted(placement)
     and 0.0 <= placement.scale * (F64(x) + 0.5) + placement.shift_x <= F64(frame.width)
     and 0.0 <= placement.scale * (F64(y) + 0.5) + placement.shift_y <= F64(frame.height)
+}
+
+pub spec fn is_valid(frame: Frame, verdicts: [Verdict], sources: [u16]) -> Bool {
+  every at, source in sources {
+    can_supply(frame, verdicts, source, at % frame.width, at / frame.width)
+  }
 }
 
 pub fn workspace_size(frame: Frame) -> Size { frame.area() + sharpness.workspace_size(frame) }
@@ -26,22 +32,31 @@ pub fn choose(
   edit sources: [u16],
 ) {
   require sources.size == frame.area(), workspace.size >= workspace_size(frame)
-  claim if alignment.is_sound(shots.size) {
-    every at, source in sources {
-      can_supply(frame, alignment.verdicts, source, at % frame.width, at / frame.width)
-    }
-  }
+  proved require alignment.is_sound(shots.size)
+  claim is_valid(frame, alignment.verdicts, sources)
 
-  // The reference covers every pixel. It bids first, so it also keeps those where there's a tie.
+  // The reference bids first, so it keeps the pixels where there's a tie.
   area = frame.area()
-  sources.fill(u16(alignment.reference))
+  give_all_to_reference(frame, alignment, edit sources)
   workspace[..area].fill(-1.0)
   for turn in 0..shots.size {
+    // A bid only hands pixels to a shot that covers them.
+    invariant is_valid(frame, alignment.verdicts, sources)
+
     index = (alignment.reference + turn) % shots.size
     :accepted(placement) = alignment.verdicts[index] else continue
     grid = sharpness.measure(frame, shots[index], edit workspace[area..])
     bid(frame, u16(index), placement, grid, workspace[area..], edit workspace[..area], edit sources)
   }
+}
+
+// That's always a valid map, since the reference covers every pixel.
+pub fn give_all_to_reference(frame: Frame, alignment: Alignment, edit sources: [u16]) {
+  require sources.size == frame.area()
+  proved require alignment.is_sound(alignment.verdicts.size)
+  claim is_valid(frame, alignment.verdicts, sources)
+
+  sources.fill(u16(alignment.reference))
 }
 
 // Gives a shot each pixel that it covers, where it's sharper than the best so far.
