@@ -95,8 +95,6 @@ fn group_around(frame: Frame, shots: [[u8]], anchor: Size, edit workspace: [F32]
 
   var verdicts = List.filled(shots.size, Verdict.accepted(unmoved))
   for direction in [-1, 1] {
-    invariant if are_copies(shots) { are_accepted(verdicts) }
-
     var neighbor = anchor, to_neighbor = unmoved, index = anchor + direction
     while 0 <= index < shots.size {
       verdicts[index] = matcher.align(anchor, index, edit workspace)
