@@ -176,6 +176,13 @@ test "shots on a checked cloth with opposite focus give three sharp berries" {
   expect outcome.has_three_sharp_berries(pair[outcome.aligned.reference])
 }
 
+test "shots with opposite focus are placed on checks of every size" {
+  set_time_limit(120s)
+  (scene, moved) = (Table { square: F64(each(4..50)) }, Camera { shift_x: -52.0, shift_y: 29.0 })
+  shots = [scene.photograph(view, still, :top), scene.photograph(view, moved, :bottom)]
+  expect outcome_of(view, shots).places(1, moved)
+}
+
 test "a shot that moved eight checks doesn't spoil the two beside it" {
   set_time_limit(120s)
   far = each(0..3)

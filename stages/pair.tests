@@ -1,6 +1,7 @@
 import random
 import ./luma
 import ./scenes { Camera, misplacement, photograph }
+import ./tables { Dish, Soft, Table, Weave }
 
 const shape = Frame { width: 120, height: 80 }
 
@@ -70,4 +71,83 @@ test "a pattern that nearly repeats doesn't lead to the wrong place" {
   luma.split(small, photograph(small, seed), edit picture)
   luma.split(small, photograph(small, seed, far), edit shot)
   expect align(small, picture, shot) == :excluded(:no_match)
+}
+
+const view = Frame { width: 300, height: 200 }
+
+// A table, and how its two shots are taken. A square's side is in the scene's pixels.
+data Setting {
+  weave: Weave,
+  square: Int where 4 <= it <= 100,
+  dish: Dish,
+  is_half_soft: Bool = true,
+  is_swapped: Bool = false,
+}
+
+// How far a moved shot is placed from the truth, in pixels. It's none if the shot is excluded.
+fn Setting.error(self, moved: Camera) -> F64? {
+  scene = Table { weave: @weave, square: F64(@square), dish: @dish }
+  (first, second) = if @is_swapped { (moved, Camera {}) } else { (Camera {}, moved) }
+  (top, bottom) = if @is_half_soft { (Soft.top, Soft.bottom) } else { (Soft.nowhere, Soft.nowhere) }
+  var picture = List.filled(pyramid.size(view), F32(0)), shot = copy picture
+  luma.split(view, scene.photograph(view, first, top), edit picture)
+  luma.split(view, scene.photograph(view, second, bottom), edit shot)
+  :accepted(placement) = align(view, picture, shot) else return none
+  misplacement(view, placement, first, second)
+}
+
+// The searched band can't resolve such a cloth, which costs some accuracy. README.md has the limit.
+fn Setting.is_fine(self) -> Bool { @square < 16 }
+
+// Either is less than the distance from one repeat of the cloth to the next.
+fn Setting.tolerance(self) -> F64 {
+  if @is_fine() { 3.0 } else { 1.0 }
+}
+
+type Plated = Setting where it.dish is :cake | :macarons
+
+test "on any cloth, a small move is placed where the dish lines up" (
+  setting: Plated,
+  zoom: Hundredths,
+  across: Hundredths,
+  down: Hundredths,
+) {
+  set_time_limit(120s)
+  moved = Camera {
+    zoom: 1.0 + 0.001 * F64(zoom),
+    shift_x: 0.3 * F64(across),
+    shift_y: 0.2 * F64(down),
+  }
+
+  error = setting.error(moved)
+  expect if error is some(pixels) { pixels <= setting.tolerance() } else { setting.is_fine() }
+}
+
+// These moves go as far as leaving the dish out of the frame.
+test "on any cloth, a shot that moved any distance is placed or excluded" (
+  setting: Plated,
+  across: Hundredths,
+  down: Hundredths,
+) {
+  set_time_limit(120s)
+  moved = Camera { shift_x: 2.4 * F64(across), shift_y: 1.6 * F64(down) }
+  if setting.error(moved) is some(error) { expect error <= setting.tolerance() }
+}
+
+test "a fit doesn't slide along fine stripes" {
+  setting = Setting { weave: :diagonals, square: 5, dish: :cake, is_swapped: true }
+  expect setting.error(Camera { zoom: 1.002, shift_y: 0.4 }) is some(error) and error <= 1.0
+}
+
+test "on any cloth, a small tart is enough to tell one check from the next" {
+  set_time_limit(120s)
+  setting = Setting { weave: each(Weave.all), square: each(14, 25, 40), dish: :tart }
+  expect setting.error(Camera { shift_x: 28.0, shift_y: -19.0 }) is some(error) and error < 3.0
+  expect setting.error(Camera { shift_x: 80.0 }) is none
+}
+
+test "on any cloth, a turned shot is excluded" {
+  set_time_limit(120s)
+  setting = Setting { weave: each(Weave.all), square: each(10, 20), dish: each(:cake, :macarons) }
+  expect setting.error(Camera { turn: 0.02 }) is none
 }
