@@ -15,6 +15,12 @@ pub fn Fit.resized(self, factor: F64) -> Fit {
   Fit { ..self, placement: @placement.resized(factor) }
 }
 
+// The same scale and turn, but with the frame's center where another fit puts it.
+pub fn Fit.centered_like(self, frame: Frame, other: Fit) -> Fit {
+  growth = (@placement.scale - other.placement.scale) * frame.radius()
+  Fit { ..other.moved(frame, [0.0, 0.0, growth, 0.0]), turn: @turn }
+}
+
 const most_steps = 10
 const settled = 0.01  // In pixels.
 
@@ -23,10 +29,16 @@ const least_agreement = 0.4
 
 // Returns the improved fit, and how well the bands then agree, where 1 is perfect. `start` has to
 // be within about a pixel.
-pub fn refine(frame: Frame, picture: [F32], shot: [F32], start: Fit) -> (Fit, F64)? {
+pub fn refine(
+  frame: Frame,
+  picture: [F32],
+  shot: [F32],
+  start: Fit,
+  tiles: Int = usual_tiles,
+) -> (Fit, F64)? {
   var fit = start, agreement = 0.0
   for _ in 0..most_steps {
-    sums = compare(frame, picture, shot, fit)
+    sums = compare(frame, picture, shot, fit, tiles)
     if sums.strength == 0.0 { return none }
     agreement = sums.product / sums.strength
     if agreement < least_agreement { return none }
@@ -52,6 +64,16 @@ pub fn agreement_with_coarser(frame: Frame, picture: [F32], shot: [F32], fit: Fi
   (fine.product + 4.0 * coarse.product) / (fine.strength + 4.0 * coarse.strength)
 }
 
+// How well two planes agree as wholes. Here detail counts against them if only one has it.
+pub fn strict_agreement(frame: Frame, picture: [F32], shot: [F32], fit: Fit) -> F64 {
+  sums = compare(frame, picture, shot, fit)
+  if sums.product > 0.0 {
+    sums.product / (sums.picture_energy * sums.shot_energy).sqrt()
+  } else {
+    0.0
+  }
+}
+
 // A movement across, down, outward and around. The last two are in pixels at a corner.
 type Motion = [F64; 4]
 
@@ -71,6 +93,8 @@ fn Fit.moved(self, frame: Frame, step: Motion) -> Fit {
 type Sums {
   product: F64 = 0.0,
   strength: F64 = 0.0,
+  picture_energy: F64 = 0.0,
+  shot_energy: F64 = 0.0,
   slope: Motion = [0.0; 4],
   curvature: [Motion; 4] = [[0.0; 4]; 4],
 }
@@ -78,6 +102,8 @@ type Sums {
 fn Sums.add(edit self, other: Sums) {
   @product += other.product
   @strength += other.strength
+  @picture_energy += other.picture_energy
+  @shot_energy += other.shot_energy
   for i in 0..4 {
     @slope[i] += other.slope[i]
     for j in 0..4 { @curvature[i][j] += other.curvature[i][j] }
@@ -107,12 +133,12 @@ fn Sums.newton_step(self) -> Motion? {
   step
 }
 
-// A large band is compared in this many tiles, which are spread evenly over it.
-const most_tiles = 400
+// A large band is compared in about this many tiles, which are spread evenly over it.
+pub const usual_tiles = 400
 const tile_side = 8
 
-fn compare(frame: Frame, picture: [F32], shot: [F32], fit: Fit) -> Sums {
-  spacing = max(tile_side, (frame.area() / most_tiles).isqrt())
+fn compare(frame: Frame, picture: [F32], shot: [F32], fit: Fit, tiles: Int = usual_tiles) -> Sums {
+  spacing = max(tile_side, (frame.area() / tiles).isqrt())
   (across, down) = (frame.width.ceil_div(spacing), frame.height.ceil_div(spacing))
   parallel.fold(
     across * down,
@@ -128,7 +154,7 @@ fn compare(frame: Frame, picture: [F32], shot: [F32], fit: Fit) -> Sums {
 
 fn compare_tile(frame: Frame, picture: [F32], shot: [F32], fit: Fit, corner: (Int, Int)) -> Sums {
   radius = frame.radius()
-  var sums = Sums {}, picture_energy = 0.0, shot_energy = 0.0
+  var sums = Sums {}
   for row in corner.1..corner.1 + tile_side {
     for column in corner.0..corner.0 + tile_side {
       (x, y) = (F64(column) + 0.5, F64(row) + 0.5)
@@ -148,13 +174,13 @@ fn compare_tile(frame: Frame, picture: [F32], shot: [F32], fit: Fit, corner: (In
       }
 
       sums.product += ours.value * theirs.value
-      picture_energy += ours.value * ours.value
-      shot_energy += theirs.value * theirs.value
+      sums.picture_energy += ours.value * ours.value
+      sums.shot_energy += theirs.value * theirs.value
     }
   }
 
   // This is taken tile by tile, since each shot is the weaker one somewhere.
-  sums.strength = (picture_energy * shot_energy).sqrt()
+  sums.strength = (sums.picture_energy * sums.shot_energy).sqrt()
 
   // A tile that matches badly, as at the rim of a blurred edge or where steam drifted, steers less.
   trust = if sums.product > 0.0 { (sums.product / sums.strength).powi(2) } else { 0.0 }

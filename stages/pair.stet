@@ -1,6 +1,8 @@
 // Aligns one shot with another, from a coarse band of detail down to the finest that they share.
 
-import ./fit { Fit, agreement_with_coarser, refine }
+import ./cloth { Cloth }
+import ./dishes { Dishes }
+import ./fit { Fit, agreement_with_coarser, refine, usual_tiles }
 import ./frame { Frame }
 import ./pyramid
 import ./search
@@ -24,42 +26,105 @@ const most_magnification = 1.25
 // A turn is tolerated if it's under this many radians, or moves the corners by less than a pixel.
 const slight_turn = 0.004
 
+// A cloth that's very fine, or blurred away in one shot, can keep the bands from matching. They
+// still count as a match if they agree this well with the cloth turned down.
+const matching_balanced = 0.85
+
+// Dishes that line up agree this well even when one is blurred, and others hardly agree at all.
+const matching_dishes = 0.25
+
+// What's too faint to count as a dish is believed only if it agrees this well.
+const matching_crumbs = 0.7
+
+// Sparse tiles can keep step with a cloth's checks, and so see only one side of each edge.
+const tiles_on_cloth = 4 * usual_tiles
+
 // Both pyramids hold bands of brightness. An accepted placement leads from `picture` into `shot`.
 pub fn align(frame: Frame, picture: [F32], shot: [F32]) -> Verdict {
   // So small a frame has no band of detail.
   if pyramid.is_top(frame) { return :excluded(:no_match) }
 
-  (Fit { placement, turn }, _) = fit_bands(frame, picture, shot) else return :excluded(:no_match)
+  found = fit_bands(frame, picture, shot) else return :excluded(:no_match)
+  placement = found.fit.placement
   if not 1.0 / most_magnification <= placement.scale <= most_magnification {
     return :excluded(:no_match)
   }
 
-  if turn.abs() > max(slight_turn, 1.0 / frame.radius()) { return :excluded(:turned) }
+  if found.fit.turn.abs() > max(slight_turn, 1.0 / frame.radius()) { return :excluded(:turned) }
   :accepted(placement)
 }
 
 fn is_searched(frame: Frame) -> Bool { frame.halved().short_side() < search_side }
 
-// Returns the fit, and how well the searched band agreed.
-fn fit_bands(frame: Frame, picture: [F32], shot: [F32]) -> (Fit, F64)? {
-  if is_searched(frame) {
-    start = Fit { placement: search.best_placement(frame, picture, shot) }
-    (found, agreement) = try refine(frame, picture, shot, start)
-    if agreement < matching_agreement { return none }
+// A fit, and what the searched band says about refining it. Bare cloth has no `dishes`.
+type Match { fit: Fit, agreement: F64, dishes: Dishes? = none, tiles: Int = usual_tiles }
 
-    // A pattern can look alike in the wrong place, but seldom in two bands at once.
-    if not pyramid.is_top(frame.halved())
-        and agreement_with_coarser(frame, picture, shot, found) < matching_with_coarser {
-      return none
-    }
+fn fit_bands(frame: Frame, picture: [F32], shot: [F32]) -> Match? {
+  if is_searched(frame) { return match_searched(frame, picture, shot) }
 
-    return (found, agreement)
+  var best = try fit_bands(frame.halved(), picture[frame.area()..], shot[frame.area()..])
+  best.fit = best.fit.resized(2.0)
+  if edit best.dishes is some(dishes) { dishes.cell_side *= 2.0 }
+
+  (finer, agreement) = refine(frame, picture, shot, best.fit, best.tiles) else return best
+  if agreement < share_of_agreement * best.agreement { return best }
+
+  // A fit can slide along stripes, even ones too fine for the searched band, and lose the dish.
+  if best.dishes is some(dishes) and dishes.prefer(finer.centered_like(frame, best.fit), finer) {
+    return best
   }
 
-  (coarse, searched) = try fit_bands(frame.halved(), picture[frame.area()..], shot[frame.area()..])
-  start = coarse.resized(2.0)
-  match refine(frame, picture, shot, start) {
-    some((found, agreement)) if agreement >= share_of_agreement * searched => (found, searched)
-    else => (start, searched)
+  Match { ..best, fit: finer }
+}
+
+// A repeating cloth matches in many places, and outweighs the dish. So where there is one, several
+// matches are tried, and the dish alone decides between them.
+fn match_searched(frame: Frame, picture: [F32], shot: [F32]) -> Match? {
+  start = Fit { placement: search.best_placement(frame, picture, shot) }
+  plain = match_from(frame, picture, shot, start)
+  (ours, theirs) = (Cloth(frame, picture[..frame.area()]), Cloth(frame, shot[..frame.area()]))
+  if not ours.is_seen and not theirs.is_seen {
+    return Match { ..try plain, dishes: Dishes.of(frame, ours, theirs) }
   }
+
+  // The earlier of two candidates wins a tie, since it has more of the picture to go by.
+  var candidates: List<Match?> = [plain]
+  if search_and_refine(frame, ours.balanced(), theirs.balanced()) is some((fit, agreement)) {
+    candidates.push(match_from(frame, picture, shot, fit))
+    if agreement >= matching_balanced { candidates.push(Match { fit, agreement }) }
+  }
+
+  dishes = Dishes.of(frame, ours, theirs)
+  if ours.has_dish() or theirs.has_dish() { return best_for(dishes, candidates, matching_dishes) }
+  best_for(dishes, candidates, matching_crumbs) else plain
+}
+
+fn search_and_refine(frame: Frame, picture: [F32], shot: [F32]) -> (Fit, F64)? {
+  refine(frame, picture, shot, Fit { placement: search.best_placement(frame, picture, shot) })
+}
+
+// Refines a fit on the searched band, and returns it if the shots then match.
+fn match_from(frame: Frame, picture: [F32], shot: [F32], start: Fit) -> Match? {
+  (fit, agreement) = try refine(frame, picture, shot, start)
+  if agreement < matching_agreement { return none }
+
+  // A pattern can look alike in the wrong place, but seldom in two bands at once.
+  if not pyramid.is_top(frame.halved())
+      and agreement_with_coarser(frame, picture, shot, fit) < matching_with_coarser {
+    return none
+  }
+
+  Match { fit, agreement }
+}
+
+// The candidate that lines the dishes up, if any does.
+fn best_for(take dishes: Dishes, candidates: [Match?], least_agreement: F64) -> Match? {
+  matches = candidates.filter_map(candidate => candidate)
+  var best = try matches.first()
+  for other in matches[1..] {
+    if dishes.prefer(other.fit, best.fit) { best = other }
+  }
+
+  if not dishes.line_up(best.fit, least_agreement) { return none }
+  Match { ..best, dishes, tiles: tiles_on_cloth }
 }

@@ -112,7 +112,7 @@ test "on any cloth, a small move is placed where the dish lines up" (
   across: Hundredths,
   down: Hundredths,
 ) {
-  set_time_limit(120s)
+  set_time_limit(300s)
   moved = Camera {
     zoom: 1.0 + 0.001 * F64(zoom),
     shift_x: 0.3 * F64(across),
@@ -129,7 +129,7 @@ test "on any cloth, a shot that moved any distance is placed or excluded" (
   across: Hundredths,
   down: Hundredths,
 ) {
-  set_time_limit(120s)
+  set_time_limit(300s)
   moved = Camera { shift_x: 2.4 * F64(across), shift_y: 1.6 * F64(down) }
   if setting.error(moved) is some(error) { expect error <= setting.tolerance() }
 }

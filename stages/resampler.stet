@@ -45,4 +45,11 @@ pub simd fn Resampler.write_row(self, plane: [F32], y: Int, edit row: [F32]) {
   }
 }
 
+// The whole picture, with zeros where the shot doesn't cover it.
+pub fn Resampler.plane(self, plane: [F32], picture: Frame) -> List<F32> {
+  var resampled = List.filled(picture.area(), F32(0))
+  for y in 0..picture.height { @write_row(plane, y, edit resampled.chunk(y, picture.width)) }
+  resampled
+}
+
 fn mix(first: F32, second: F32, fraction: F32) -> F32 { first + fraction * (second - first) }

@@ -2,6 +2,7 @@
 
 import math
 import ./frame { Frame }
+import ./overlaps { Overlaps, Reach, wide_reach }
 import ./placement { Placement, unmoved }
 import ./resampler { Resampler }
 
@@ -13,27 +14,29 @@ const longest_reach = 12
 
 // Both planes are the same band of detail. The answer is good to about a pixel of that band.
 pub fn best_placement(frame: Frame, picture: [F32], shot: [F32]) -> Placement {
-  reach_x = min(frame.width.ceil_div(10), longest_reach)
-  reach_y = min(frame.height.ceil_div(10), longest_reach)
-  var best = unmoved, best_score = F32(0)
-  for scale in scales {
-    centered = Placement {
-      scale,
-      shift_x: (1.0 - scale) * F64(frame.width) / 2.0,
-      shift_y: (1.0 - scale) * F64(frame.height) / 2.0,
-    }
+  reach = Reach {
+    across: min(frame.width.ceil_div(10), longest_reach),
+    down: min(frame.height.ceil_div(10), longest_reach),
+  }
 
-    scaled = unit_resampled(frame, shot, centered)
-    for down in -reach_y..=reach_y {
-      for across in -reach_x..=reach_x {
-        score = overlap_product(frame, picture, scaled, across, down)
-        if score <= best_score { continue }
-        best_score = score
-        best = Placement {
-          scale,
-          shift_x: centered.shift_x + scale * F64(across),
-          shift_y: centered.shift_y + scale * F64(down),
-        }
+  best_within(frame, picture, shot, scales, reach)
+}
+
+// The same at one scale, but for shifts far longer than a shot is allowed.
+pub fn best_anywhere(frame: Frame, picture: [F32], shot: [F32], scale: F64) -> Placement {
+  best_within(frame, picture, shot, [scale], wide_reach(frame))
+}
+
+fn best_within(frame: Frame, picture: [F32], shot: [F32], tried: [F64], reach: Reach) -> Placement {
+  var best = unmoved, best_score = F32(0)
+  for scale in tried {
+    scaled = unit_resampled(frame, shot, placed(frame, scale, 0.0, 0.0))
+    overlaps = Overlaps(frame, picture, scaled, reach)
+    for down in -reach.down..=reach.down {
+      for across in -reach.across..=reach.across {
+        if overlaps.at(across, down) <= best_score { continue }
+        best_score = overlaps.at(across, down)
+        best = placed(frame, scale, F64(across), F64(down))
       }
     }
   }
@@ -41,33 +44,22 @@ pub fn best_placement(frame: Frame, picture: [F32], shot: [F32]) -> Placement {
   best
 }
 
+// Shifts, and then scales about the center.
+fn placed(frame: Frame, scale: F64, across: F64, down: F64) -> Placement {
+  Placement {
+    scale,
+    shift_x: (1.0 - scale) * F64(frame.width) / 2.0 + scale * across,
+    shift_y: (1.0 - scale) * F64(frame.height) / 2.0 + scale * down,
+  }
+}
+
 // Interpolation softens some scales more than others, so each is brought to the same strength.
 fn unit_resampled(frame: Frame, shot: [F32], placement: Placement) -> List<F32> {
-  resampler = Resampler(frame, placement, frame.width)
-  var plane = List.filled(frame.area(), F32(0))
-  for y in 0..frame.height {
-    resampler.write_row(shot, y, edit plane.chunk(y, frame.width))
-  }
-
+  var plane = Resampler(frame, placement, frame.width).plane(shot, frame)
   strength = math.dot(plane, plane).sqrt()
   if strength > 0.0 {
     for edit value in plane { value /= strength }
   }
 
   plane
-}
-
-// A long shift overlaps less and so scores less. That's wanted: on a checked tablecloth, the
-// shortest of the shifts that match wins.
-fn overlap_product(frame: Frame, picture: [F32], shot: [F32], across: Int, down: Int) -> F32 {
-  (left, right) = (max(-across, 0), frame.width - max(across, 0))
-  var sum = F32(0)
-  for y in max(-down, 0)..frame.height - max(down, 0) {
-    sum += math.dot(
-      picture.chunk(y, frame.width)[left..right],
-      shot.chunk(y + down, frame.width)[left + across..right + across],
-    )
-  }
-
-  sum
 }

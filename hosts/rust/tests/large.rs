@@ -59,6 +59,29 @@ fn ten_shots_of_24_megapixels_are_merged_in_the_callers_memory() {
 }
 
 #[test]
+fn a_dish_on_a_checked_cloth_is_placed_at_24_megapixels() {
+    let frame = Frame { width: 6000, height: 4000 };
+    let moved = |shift: i64| -> Vec<u8> {
+        let color = |x: i64, y: i64| match (x.div_euclid(200) + y / 200) % 2 {
+            _ if (2200..3200).contains(&x) && (1600..2400).contains(&y) => [180, 125, 55],
+            _ if (x - 3000).pow(2) + (y - 2000).pow(2) < 1200 * 1200 => [220, 220, 215],
+            0 => [230, 230, 230],
+            _ => [190, 40, 40],
+        };
+        (0..6000 * 4000).flat_map(|at| color(at % 6000 - shift, at / 6000)).collect()
+    };
+
+    let (verdicts, _) = merge_within(16 << 20, &frame, &[&moved(0), &moved(403), &moved(-1600)]);
+    let [Verdict::Accepted(first), Verdict::Accepted(second), Verdict::Excluded(_)] = &verdicts[..]
+    else {
+        panic!("{verdicts:?}")
+    };
+    assert!((second.shift_x - first.shift_x - 403.0).abs() < 0.5, "{verdicts:?}");
+    assert!((second.shift_y - first.shift_y).abs() < 0.5, "{verdicts:?}");
+    assert!((second.scale - first.scale).abs() < 5e-5, "{verdicts:?}");
+}
+
+#[test]
 fn the_longest_and_thinnest_frames_are_merged() {
     for (width, height) in [(65_535, 1), (1, 65_535), (65_535, 62), (15, 65_535)] {
         let frame = Frame { width, height };

@@ -1,0 +1,37 @@
+import ./luma
+import ./tables { Table, Weave }
+
+const shape = Frame { width: 75, height: 50 }
+
+fn finest_band(shot: [u8]) -> List<F32> {
+  var bands = List.filled(pyramid.size(shape), F32(0))
+  luma.split(shape, shot, edit bands)
+  copy bands[..shape.area()]
+}
+
+test "a cloth is seen, and has a dish just when one stands on it" {
+  scene = Table {
+    weave: each(Weave.all),
+    square: each(20.0, 33.0, 70.0),
+    dish: each(:cake, :nothing),
+  }
+
+  band = finest_band(scene.photograph(shape))
+  cloth = Cloth(shape, band)
+  expect cloth.is_seen and cloth.has_dish() == (scene.dish == :cake)
+}
+
+test "the dish keeps a berry, and none of the cloth around the plate" {
+  band = finest_band(Table {}.photograph(shape))
+  dish = Cloth(shape, band).dish()
+  expect dish[25 * 75 + 46] < -10.0
+  for at, value in dish {
+    if F64(at % 75 - 37).hypot(F64(at / 75 - 25)) > 22.0 { expect value.abs() < 0.1 }
+  }
+}
+
+test "a blank shot has neither cloth nor dish" {
+  band = List.filled(shape.area(), F32(0))
+  cloth = Cloth(shape, band)
+  expect not cloth.is_seen and not cloth.has_dish() and cloth.balanced() == band
+}
