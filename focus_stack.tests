@@ -199,7 +199,8 @@ test "a shot that moved eight checks doesn't spoil the two beside it" {
 
 test "a bare cloth that moved a little is placed" {
   set_time_limit(120s)
-  moved = Camera { shift_x: 6.0 }
-  shots = [still, moved].map(camera => Table { dish: :nothing }.photograph(view, camera))
+  (square, shift_x, shift_y) = each((20.0, 6.0, 0.0), (13.0, 1.0, 3.0), (36.0, 3.0, -3.0))
+  moved = Camera { shift_x, shift_y }
+  shots = [still, moved].map(camera => Table { square, dish: :nothing }.photograph(view, camera))
   expect outcome_of(view, shots).places(1, moved)
 }

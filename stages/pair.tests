@@ -151,3 +151,34 @@ test "on any cloth, a turned shot is excluded" {
   setting = Setting { weave: each(Weave.all), square: each(10, 20), dish: each(:cake, :macarons) }
   expect setting.error(Camera { turn: 0.02 }) is none
 }
+
+// Finer squares are past the limit that README.md gives.
+type ResolvedSquare = Int where 16 <= it <= 100
+
+// A move of under half a square each way is the shortest that matches. The next is 11 pixels or
+// more away from it.
+test "on a bare cloth, the shortest shift that matches wins" (
+  square: ResolvedSquare,
+  across: Hundredths,
+  down: Hundredths,
+  is_gingham: Bool,
+) {
+  set_time_limit(300s)
+  setting = Setting { weave: if is_gingham { :gingham } else { :checks }, square, dish: :nothing }
+  moved = Camera { shift_x: F64(square * across) / 500.0, shift_y: F64(square * down) / 500.0 }
+  expect setting.error(moved) is some(error) and error < 2.0
+}
+
+test "what's left of a bare cloth isn't taken for a dish" {
+  set_time_limit(120s)
+  (weave, square, shift_x, shift_y) = each(
+    (Weave.checks, 43, -1.3, -0.3),
+    (Weave.gingham, 30, -1.0, -0.3),
+    (Weave.gingham, 98, 0.0, 3.528),
+    (Weave.gingham, 98, 0.588, 1.568),
+    (Weave.gingham, 99, 1.188, -1.188),
+  )
+
+  setting = Setting { weave, square, dish: :nothing }
+  expect setting.error(Camera { shift_x, shift_y }) is some(error) and error <= 1.0
+}
