@@ -25,7 +25,7 @@ const wholly_cloth: F32 = 0.98
 // A dish has at least this share of the band's energy, and this much energy a pixel. Bare cloth and
 // a sensor's noise leave less behind.
 const least_dish_share: F32 = 0.001
-const least_dish_energy: F32 = 0.02
+const least_dish_energy: F32 = 0.1
 
 // So near an edge, a band depends on where the frame ends.
 const margin = 2
@@ -52,8 +52,13 @@ pub fn Cloth.new(frame: Frame, band: [F32]) -> Cloth {
   Cloth { frame, band, cover, is_seen: not repeats.is_empty() }
 }
 
-pub fn Cloth.has_dish(self) -> Bool {
-  @energy(0.0) >= max(least_dish_share * @energy(1.0), least_dish_energy * F32(@frame.area()))
+// What there is besides the cloth. Crumbs are up to ten times too faint to be sure of.
+pub type Extras = nothing | crumbs | dish
+
+pub fn Cloth.extras(self) -> Extras {
+  least = max(least_dish_share * @energy(1.0), least_dish_energy * F32(@frame.area()))
+  left = @energy(0.0)
+  if left >= least { :dish } else if left >= 0.1 * least { :crumbs } else { :nothing }
 }
 
 pub fn Cloth.dish(self) -> List<F32> { @faded(0.0) }

@@ -18,7 +18,7 @@ test "a cloth is seen, and has a dish just when one stands on it" {
 
   band = finest_band(scene.photograph(shape))
   cloth = Cloth(shape, band)
-  expect cloth.is_seen and cloth.has_dish() == (scene.dish == :cake)
+  expect cloth.is_seen and (cloth.extras() == :dish) == (scene.dish == :cake)
 }
 
 test "the dish keeps a berry, and none of the cloth around the plate" {
@@ -33,5 +33,5 @@ test "the dish keeps a berry, and none of the cloth around the plate" {
 test "a blank shot has neither cloth nor dish" {
   band = List.filled(shape.area(), F32(0))
   cloth = Cloth(shape, band)
-  expect not cloth.is_seen and not cloth.has_dish() and cloth.balanced() == band
+  expect not cloth.is_seen and cloth.extras() == :nothing and cloth.balanced() == band
 }

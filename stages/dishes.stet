@@ -8,7 +8,9 @@ import ./search
 // One fit is better than another only if the dishes agree more by this much.
 const tolerance = 0.01
 
-// A shot has moved too far if some other shift makes the dishes agree more by this much.
+// A shot has moved too far if some other shift makes the dishes agree this well, and more by this
+// much. What's left of a bare cloth can agree nearly that well by chance.
+const far_agreement = 0.7
 const far_advantage = 0.15
 
 // The searched band of each shot, without its cloth. `cell_side` is the size of its pixels, in
@@ -30,7 +32,7 @@ pub fn Dishes.line_up(self, fit: Fit, least_agreement: F64) -> Bool {
   if agreement < least_agreement { return false }
 
   rival = Fit { placement: search.best_anywhere(@frame, @picture, @shot, fit.placement.scale) }
-  @agreement(rival.resized(@cell_side)) <= agreement + far_advantage
+  @agreement(rival.resized(@cell_side)) <= max(agreement + far_advantage, far_agreement)
 }
 
 fn Dishes.agreement(self, fit: Fit) -> F64 {

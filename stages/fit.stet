@@ -34,11 +34,11 @@ pub fn refine(
   picture: [F32],
   shot: [F32],
   start: Fit,
-  tiles: Int = usual_tiles,
+  tiling: Tiling = :grid,
 ) -> (Fit, F64)? {
   var fit = start, agreement = 0.0
   for _ in 0..most_steps {
-    sums = compare(frame, picture, shot, fit, tiles)
+    sums = compare(frame, picture, shot, fit, tiling)
     if sums.strength == 0.0 { return none }
     agreement = sums.product / sums.strength
     if agreement < least_agreement { return none }
@@ -133,19 +133,31 @@ fn Sums.newton_step(self) -> Motion? {
   step
 }
 
-// A large band is compared in about this many tiles, which are spread evenly over it.
-pub const usual_tiles = 400
+// A large band is compared in about this many tiles, which are spread evenly over it. A grid of
+// them can keep step with a cloth's checks, and so miss every edge.
+pub table Tiling | tiles: Int {
+  grid           | 400
+  scattered      | 1600
+}
+
 const tile_side = 8
 
-fn compare(frame: Frame, picture: [F32], shot: [F32], fit: Fit, tiles: Int = usual_tiles) -> Sums {
-  spacing = max(tile_side, (frame.area() / tiles).isqrt())
+fn compare(frame: Frame, picture: [F32], shot: [F32], fit: Fit, tiling: Tiling = :grid) -> Sums {
+  spacing = max(tile_side, (frame.area() / tiling.tiles).isqrt())
   (across, down) = (frame.width.ceil_div(spacing), frame.height.ceil_div(spacing))
+  leeway = match tiling {
+    :grid => 0
+    :scattered => spacing - tile_side
+  }
+
   parallel.fold(
     across * down,
     16,
     Sums {},
     (edit sums, tile) => {
-      corner = (tile % across * spacing, tile / across * spacing)
+      // Steps of these two fractions spread evenly over a square.
+      (right, lower) = (tile * 755 % 1000 * leeway / 1000, tile * 570 % 1001 * leeway / 1001)
+      corner = (tile % across * spacing + right, tile / across * spacing + lower)
       sums.add(compare_tile(frame, picture, shot, fit, corner))
     },
     (edit sums, take part) => sums.add(part),

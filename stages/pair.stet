@@ -2,7 +2,7 @@
 
 import ./cloth { Cloth }
 import ./dishes { Dishes }
-import ./fit { Fit, agreement_with_coarser, refine, usual_tiles }
+import ./fit { Fit, Tiling, agreement_with_coarser, refine }
 import ./frame { Frame }
 import ./pyramid
 import ./search
@@ -36,9 +36,6 @@ const matching_dishes = 0.25
 // What's too faint to count as a dish is believed only if it agrees this well.
 const matching_crumbs = 0.7
 
-// Sparse tiles can keep step with a cloth's checks, and so see only one side of each edge.
-const tiles_on_cloth = 4 * usual_tiles
-
 // Both pyramids hold bands of brightness. An accepted placement leads from `picture` into `shot`.
 pub fn align(frame: Frame, picture: [F32], shot: [F32]) -> Verdict {
   // So small a frame has no band of detail.
@@ -57,7 +54,7 @@ pub fn align(frame: Frame, picture: [F32], shot: [F32]) -> Verdict {
 fn is_searched(frame: Frame) -> Bool { frame.halved().short_side() < search_side }
 
 // A fit, and what the searched band says about refining it. Bare cloth has no `dishes`.
-type Match { fit: Fit, agreement: F64, dishes: Dishes? = none, tiles: Int = usual_tiles }
+type Match { fit: Fit, agreement: F64, dishes: Dishes? = none, tiling: Tiling = :grid }
 
 fn fit_bands(frame: Frame, picture: [F32], shot: [F32]) -> Match? {
   if is_searched(frame) { return match_searched(frame, picture, shot) }
@@ -66,7 +63,7 @@ fn fit_bands(frame: Frame, picture: [F32], shot: [F32]) -> Match? {
   best.fit = best.fit.resized(2.0)
   if edit best.dishes is some(dishes) { dishes.cell_side *= 2.0 }
 
-  (finer, agreement) = refine(frame, picture, shot, best.fit, best.tiles) else return best
+  (finer, agreement) = refine(frame, picture, shot, best.fit, best.tiling) else return best
   if agreement < share_of_agreement * best.agreement { return best }
 
   // A fit can slide along stripes, even ones too fine for the searched band, and lose the dish.
@@ -95,8 +92,13 @@ fn match_searched(frame: Frame, picture: [F32], shot: [F32]) -> Match? {
   }
 
   dishes = Dishes.of(frame, ours, theirs)
-  if ours.has_dish() or theirs.has_dish() { return best_for(dishes, candidates, matching_dishes) }
-  best_for(dishes, candidates, matching_crumbs) else plain
+  extras = [ours.extras(), theirs.extras()]
+  if extras.has(:dish) { return best_for(dishes, candidates, matching_dishes) }
+  if extras.has(:crumbs) and best_for(dishes, candidates, matching_crumbs) is some(found) {
+    return found
+  }
+
+  Match { ..try shortest_match(frame, picture, shot, plain), tiling: :scattered }
 }
 
 fn search_and_refine(frame: Frame, picture: [F32], shot: [F32]) -> (Fit, F64)? {
@@ -126,5 +128,29 @@ fn best_for(take dishes: Dishes, candidates: [Match?], least_agreement: F64) -> 
   }
 
   if not dishes.line_up(best.fit, least_agreement) { return none }
-  Match { ..best, dishes, tiles: tiles_on_cloth }
+  Match { ..best, dishes, tiling: :scattered }
+}
+
+// With only cloth to go by, widens the search until it finds a match about as good as `plain`. That
+// one may be any number of checks away, where they happened to fall on whole pixels.
+fn shortest_match(frame: Frame, picture: [F32], shot: [F32], take plain: Match?) -> Match? {
+  scale = plain?.fit.placement.scale else 1.0
+  least_agreement = share_of_agreement * (plain?.agreement else 0.0)
+
+  // Fine checks may match only between two whole shifts.
+  for down in [0.0, -0.5, 0.5] {
+    for across in [0.0, -0.5, 0.5] {
+      start = Fit { placement: search.placed(frame, scale, across, down) }
+      near = match_from(frame, picture, shot, start) else continue
+      if near.agreement >= least_agreement { return near }
+    }
+  }
+
+  for limit in 1..search.longest_reach {
+    start = Fit { placement: search.best_placement(frame, picture, shot, limit) }
+    near = match_from(frame, picture, shot, start) else continue
+    if near.agreement >= least_agreement { return near }
+  }
+
+  plain
 }

@@ -10,13 +10,18 @@ import ./resampler { Resampler }
 const scales = [1.0, 0.975, 1.025, 0.95, 1.05, 0.925, 1.075, 0.9, 1.1]
 
 // A tenth of a side, but no more than this, so that a long thin frame doesn't take minutes.
-const longest_reach = 12
+pub const longest_reach = 12
 
 // Both planes are the same band of detail. The answer is good to about a pixel of that band.
-pub fn best_placement(frame: Frame, picture: [F32], shot: [F32]) -> Placement {
+pub fn best_placement(
+  frame: Frame,
+  picture: [F32],
+  shot: [F32],
+  limit: Int = longest_reach,
+) -> Placement {
   reach = Reach {
-    across: min(frame.width.ceil_div(10), longest_reach),
-    down: min(frame.height.ceil_div(10), longest_reach),
+    across: min(frame.width.ceil_div(10), limit),
+    down: min(frame.height.ceil_div(10), limit),
   }
 
   best_within(frame, picture, shot, scales, reach)
@@ -45,7 +50,7 @@ fn best_within(frame: Frame, picture: [F32], shot: [F32], tried: [F64], reach: R
 }
 
 // Shifts, and then scales about the center.
-fn placed(frame: Frame, scale: F64, across: F64, down: F64) -> Placement {
+pub fn placed(frame: Frame, scale: F64, across: F64, down: F64) -> Placement {
   Placement {
     scale,
     shift_x: (1.0 - scale) * F64(frame.width) / 2.0 + scale * across,
