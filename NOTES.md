@@ -1,11 +1,7 @@
 # Notes
 
 ## Open questions
-- **Should rotation be corrected?** SPEC.md names only shifts and changes of scale. So a shot that's
-  visibly turned is excluded and named, since merging it would double the edges in the corners.
-- **What if a shot has another size?** It's taken for the caller's mistake: the call is refused and
-  names the shot. It isn't excluded like a shot that doesn't match.
-- **Are 8 bits enough?** SPEC.md gives no pixel format. Shots and the result are 8-bit RGB.
+None.
 
 ## Rules that must always hold
 1. A stack of identical frames gives me that frame back, byte for byte.
@@ -15,8 +11,11 @@
 4. The source map only names shots that were accepted.
 5. Each area comes from the shot that's sharpest there, lined up with the rest and with no seam.
 6. A call that's refused changes none of my buffers, and what the workspace held never matters.
+7. An accepted shot lines up with the others on the dish, and not only on the cloth.
 
 ## Other rules
+- A turned shot is excluded and named, and isn't corrected for now.
+- A shot of another size refuses the call, and the refusal names it.
 - The stack is the largest group of shots that match, in any order. Between equal groups the one with
   more contrast wins, and shots of one flat color never outvote a real one.
 - If no two shots match, the call still succeeds: one shot is returned as it is, and the rest are
@@ -33,3 +32,6 @@
 - Where shots are equally sharp, the reference supplies the pixel if it's one of them.
 - Differences of exposure are blended across seams, and not removed. Something that moved between
   shots isn't detected, and is taken from wherever it's sharpest.
+- On a repeating cloth, everything that doesn't repeat counts as the dish. So a shot that shows only
+  the cloth doesn't match one that shows something on it, even if the camera didn't move.
+- A shot that moved a little more than a tenth may still be placed. Further ones are excluded.

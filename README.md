@@ -55,6 +55,19 @@ fn main() -> Result<(), Box<dyn std::error::Error>> {
 - The workspace takes about 11 bytes a pixel, for any number of shots. The library itself allocates
   only rows and thumbnails. Ten shots of 24 megapixels take about 2 seconds on four cores.
 
+## Checked and striped cloths
+A repeating cloth matches in many places, so a shot is placed where the dish lines up. If the dish
+lines up nowhere within reach, the shot is excluded. There are limits:
+- **Where the shots show only the pattern, or too little else to tell, the shortest shift that
+  matches wins.** It may be a whole number of checks from the true one, and nothing warns you. A dish
+  is enough if it's a tenth of the frame's short side across, and stands out from the cloth in
+  brightness. A lone berry may not be. Along bare stripes, any shift matches.
+- Squares under a 25th of the short side are too fine for the search. A dish on them still decides,
+  but now and then a shot is up to 3 pixels off, or is excluded. With no dish, such shots may be
+  excluded, or get a longer shift than the shortest.
+- As in any scene, heavy blur costs accuracy. Once its radius passes about 3% of the short side, a
+  shot is often several pixels off or excluded, unless it has a neighbor that's nearer in focus.
+
 ## What's proved
 These hold for every call of `merge` that returns.
 - A stack of identical frames is accepted whole, and gives that frame back exactly. Such a stack is
@@ -68,6 +81,8 @@ These hold for every call of `merge` that returns.
 ## What's only tested
 - That the right shots are excluded, and that the scales and shifts are accurate. The tests use
   made-up photographs, and no real ones.
+- That a shot on a repeating cloth lines up on the dish. The tests draw checks, gingham, stripes and
+  dots of many sizes, with near and far moves.
 - That the sharpest shot is chosen, and that the picture's pixels come from the shots that the map
   names. Interpolating and blending are compared with plain versions.
 - That blending lets in nothing from outside a frame or from an excluded shot.
@@ -81,6 +96,7 @@ error, and wouldn't read past a buffer.
 |-|-|
 | focus_stack.stet | The two exports, and what they promise |
 | stages/alignment, pair, search, fit | Aligning a stack, a pair of shots, and one band roughly and then finely |
+| stages/cloth, dishes | Telling a repeating cloth from the dish, and judging a fit by the dish |
 | stages/sharpness, source_map | Deciding which shot supplies each pixel |
 | stages/paste, blend | Writing the picture, and hiding its seams |
 | hosts/rust/ | A small tool that merges PPM files, and the tests that call from Rust |
