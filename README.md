@@ -61,10 +61,13 @@ lines up nowhere within reach, the shot is excluded. There are limits:
 - **Where the shots show only the pattern, or too little else to tell, the shortest shift that
   matches wins.** It may be a whole number of checks from the true one, and nothing warns you. A dish
   is enough if it's a tenth of the frame's short side across, and stands out from the cloth in
-  brightness. A lone berry may not be. Along bare stripes, any shift matches.
+  brightness. A lone berry may not be. On bare stripes, any shift along them matches, and a good
+  shot is occasionally excluded.
 - Squares under a 25th of the short side are too fine for the search. A dish on them still decides,
   but now and then a shot is up to 3 pixels off, or is excluded. With no dish, such shots may be
   excluded, or get a longer shift than the shortest.
+- Squares over half the short side, or ones that shrink a lot with distance, hardly repeat within the
+  frame. A shot that moved far too much can then still be misplaced.
 - As in any scene, heavy blur costs accuracy. Once its radius passes about 3% of the short side, a
   shot is often several pixels off or excluded, unless it has a neighbor that's nearer in focus.
 
