@@ -21,7 +21,12 @@ None.
 - If no two shots match, the call still succeeds: one shot is returned as it is, and the rest are
   excluded. That takes longest, since every pair is tried.
 - A shot counts as turned if it's rotated by over about a quarter of a degree, and by over a pixel at
-  the corners. A shot that fails against the group gets a second try against its accepted neighbor.
+  the corners, and matches better with that turn than without. Where one dish on a plain backdrop is
+  all there is to go by, it has to match clearly better. So a turn of a degree or so may pass there
+  if the shots are blurred, and a round dish may pass at any angle.
+- A shot that fails against the group gets a second try against its accepted neighbor.
+- Shots are taken to be stored as a camera stores them, with levels of about light to the power
+  1 / 2.2.
 - A frame whose short side is under 15 pixels can't be aligned, so only exact copies are accepted
   together. Under 29 pixels, a shot that moved too far may be misplaced instead of excluded.
 - In a frame that's over about twice as long as it's high, or the reverse, the search may cover less

@@ -52,8 +52,9 @@ fn main() -> Result<(), Box<dyn std::error::Error>> {
   accepted shot's verdict has its scale and shift from there.
 - It looks for shifts of up to a tenth of the frame, and changes of scale of up to a tenth.
 - A side can have up to 65,535 pixels, and a stack up to 65,536 shots.
-- The workspace takes about 11 bytes a pixel, for any number of shots. The library itself allocates
-  only rows and thumbnails. Ten shots of 24 megapixels take about 2 seconds on four cores.
+- The workspace takes about 11 bytes a pixel at 24 megapixels, and at most twice that in a small or
+  thin frame, for any number of shots. The library itself allocates only rows and thumbnails.
+  Ten shots of 24 megapixels take about 2 seconds on four cores.
 
 ## Checked and striped cloths
 A repeating cloth matches in many places, so a shot is placed where the dish lines up. If the dish

@@ -1,3 +1,5 @@
+import ./stages/lenses { Blur }
+import ./stages/plates { Backdrop }
 import ./stages/scenes { Camera, difference, misplacement, photograph, snow }
 import ./stages/tables { Table, berries, berry }
 
@@ -203,4 +205,19 @@ test "a bare cloth that moved a little is placed" {
   moved = Camera { shift_x, shift_y }
   shots = [still, moved].map(camera => Table { square, dish: :nothing }.photograph(view, camera))
   expect outcome_of(view, shots).places(1, moved)
+}
+
+// How many pixels are nearer to the cake's green than to the backdrop's or a berry's.
+fn cake_area(picture: [u8]) -> Int { picture.chunks(3).filter(pixel => pixel[1] > 112).size }
+
+test "a pale cake on a dark table keeps its size, whichever way it's blurred" {
+  set_time_limit(120s)
+  (sharp, blur) = (Backdrop {}.photograph(view), each(Blur.all))
+  shots = [
+    blur.soften(view, sharp, 3, (x, _) => x < 327),
+    blur.soften(view, sharp, 3, (x, _) => x >= 327),
+  ]
+  outcome = outcome_of(view, shots)
+  expect outcome.places(1, still)
+  expect (cake_area(outcome.merged) - 100 * 80).abs() <= 40
 }

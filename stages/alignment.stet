@@ -1,10 +1,10 @@
 // Aligns a whole stack. No shot is taken on trust: the stack is the largest group that match.
 
 import ./frame { Frame }
-import ./luma
 import ./pair
 import ./placement { unmoved }
 import ./pyramid
+import ./tones
 import ./verdict { Verdict }
 
 // There's a verdict for each shot, in order. The merged picture is framed like the shot whose index
@@ -38,7 +38,7 @@ spec fn are_accepted(verdicts: [Verdict]) -> Bool {
   every verdict in verdicts { verdict is :accepted(_) }
 }
 
-pub fn workspace_size(frame: Frame) -> Size { 2 * pyramid.size(frame) }
+pub fn workspace_size(frame: Frame) -> Size { 2 * tones.size(frame) }
 
 pub fn align(frame: Frame, shots: [[u8]], edit workspace: [F32]) -> Alignment {
   require shots.size > 0, workspace.size >= workspace_size(frame)
@@ -91,7 +91,8 @@ fn group_around(frame: Frame, shots: [[u8]], anchor: Size, edit workspace: [F32]
 
   var matcher = Matcher { frame, shots }
   matcher.load(0, anchor, edit workspace)
-  contrast = contrast_of(pyramid.top(frame, workspace))
+  levels = tones.levels(frame, workspace)
+  contrast = contrast_of(pyramid.top(levels.frame, levels.planes))
 
   var verdicts = List.filled(shots.size, Verdict.accepted(unmoved))
   for direction in [-1, 1] {
@@ -131,13 +132,13 @@ fn Matcher.align(edit self, picture: Int, shot: Int, edit workspace: [F32]) -> V
 
   @load(0, picture, edit workspace)
   @load(1, shot, edit workspace)
-  size = pyramid.size(@frame)
+  size = tones.size(@frame)
   pair.align(@frame, workspace[..size], workspace[size..])
 }
 
 fn Matcher.load(edit self, half: Int, shot: Int, edit workspace: [F32]) {
   if @loaded[half] == shot { return }
-  luma.split(@frame, @shots[shot], edit workspace.chunk(half, pyramid.size(@frame)))
+  tones.split(@frame, @shots[shot], edit workspace.chunk(half, tones.size(@frame)))
   @loaded[half] = shot
 }
 

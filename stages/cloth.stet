@@ -52,6 +52,16 @@ pub fn Cloth.new(frame: Frame, band: [F32]) -> Cloth {
   Cloth { frame, band, cover, is_seen: not repeats.is_empty() }
 }
 
+// The same cloth, in the same band of another tone.
+pub fn Cloth.over(self, band: [F32]) -> Cloth {
+  require band.size == @frame.area()
+
+  Cloth { frame: @frame, band, cover: @cover, is_seen: @is_seen }
+}
+
+// Whether it covers much of the frame. A cake's straight edges can pass for a small cloth.
+pub fn Cloth.is_large(self) -> Bool { 4.0 * @cover.sum() > F32(@cover.size) }
+
 // What there is besides the cloth. Crumbs are up to ten times too faint to be sure of.
 pub type Extras = nothing | crumbs | dish
 

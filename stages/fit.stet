@@ -9,7 +9,10 @@ import ./frame { Frame }
 import ./placement { Placement, pixel_before }
 
 // The turn is in radians, about the center. It's measured only so that a turned shot is noticed.
-pub data Fit { placement: Placement, turn: F64 = 0.0 }
+pub data Fit { placement: Placement, turn: F64 = 0.0, may_turn: Bool = true }
+
+// The same fit with no turn, which refining then leaves at none.
+pub fn Fit.straightened(self) -> Fit { Fit { placement: @placement, may_turn: false } }
 
 pub fn Fit.resized(self, factor: F64) -> Fit {
   Fit { ..self, placement: @placement.resized(factor) }
@@ -44,7 +47,7 @@ pub fn refine(
     if agreement < least_agreement { return none }
 
     // The correlation is only like a parabola within a pixel of its peak.
-    var step = try sums.newton_step()
+    var step = try sums.newton_step(fit.may_turn)
     length = step[..].sum(part => part.abs())
     for edit part in step { part /= max(length, 1.0) }
     fit = fit.moved(frame, step)
@@ -74,6 +77,23 @@ pub fn strict_agreement(frame: Frame, picture: [F32], shot: [F32], fit: Fit) -> 
   }
 }
 
+// How far a turn moves the detail, for each pixel that it moves the corners. It's about 0.4 if
+// there's detail everywhere, and 0.1 for one dish, since a shift can undo most of that.
+const widespread_leverage = 0.2
+
+// Blur makes a dish look a little turned, and a round one may fit at any angle. So a turn that
+// rests on one dish has to shrink the mismatch by this factor.
+const telling_gain = 1.15
+
+// Whether the band really matches better with the turn than with the best fit that has none.
+pub fn shows_turn(frame: Frame, picture: [F32], shot: [F32], turned: Fit, straight: Fit) -> Bool {
+  sums = compare(frame, picture, shot, turned)
+  is_widespread = sums.untangled(3) is some((curvatures, _))
+    and curvatures[3] > widespread_leverage.powi(2) * (sums.curvature[0][0] + sums.curvature[1][1])
+  gain = if is_widespread { 1.0 } else { telling_gain }
+  compare(frame, picture, shot, straight).mismatch() > gain * sums.mismatch()
+}
+
 // A movement across, down, outward and around. The last two are in pixels at a corner.
 type Motion = [F64; 4]
 
@@ -85,7 +105,7 @@ fn Fit.moved(self, frame: Frame, step: Motion) -> Fit {
     shift_y: @placement.shift_y + step[1] - growth * F64(frame.height) / 2.0,
   }
 
-  Fit { placement, turn: @turn + step[3] / frame.radius() }
+  Fit { ..self, placement, turn: @turn + step[3] / frame.radius() }
 }
 
 // `product` is the correlation, with its `slope` and `curvature` for each motion. `strength` is
@@ -110,27 +130,39 @@ fn Sums.add(edit self, other: Sums) {
   }
 }
 
+fn Sums.mismatch(self) -> F64 {
+  if @strength > 0.0 { 1.0 - @product / @strength } else { 1.0 }
+}
+
 // Solves curvature * step = slope. Returns none if the correlation has no peak here.
-fn Sums.newton_step(self) -> Motion? {
-  var rows = @curvature, step = @slope
+fn Sums.newton_step(self, may_turn: Bool) -> Motion? {
+  count = if may_turn { 4 } else { 3 }
+  (curvatures, slopes) = try @untangled(count)
+  var step = [0.0; 4]
+  for i in 0..count { step[i] = slopes[i] / curvatures[i] }
+  step
+}
+
+// The curvature and slope of each of the first motions, less what the others account for.
+fn Sums.untangled(self, count: Int) -> (Motion, Motion)? {
+  var rows = @curvature, slopes = @slope
 
   // Stripes say nothing about motion along them, and a round plate nothing about turning. A little
   // stiffness keeps such a motion still.
   stiffness = 0.005 * (rows[0][0] + rows[1][1])
   for i in 0..4 { rows[i][i] += stiffness }
 
-  for i in 0..4 {
+  for i in 0..count {
     if rows[i][i] <= 0.0 { return none }
     for other in 0..4 {
       if other == i { continue }
       factor = rows[other][i] / rows[i][i]
       for j in 0..4 { rows[other][j] -= factor * rows[i][j] }
-      step[other] -= factor * step[i]
+      slopes[other] -= factor * slopes[i]
     }
   }
 
-  for i in 0..4 { step[i] /= rows[i][i] }
-  step
+  ([rows[0][0], rows[1][1], rows[2][2], rows[3][3]], slopes)
 }
 
 // A large band is compared in about this many tiles, which are spread evenly over it. A grid of
@@ -195,7 +227,7 @@ fn compare_tile(frame: Frame, picture: [F32], shot: [F32], fit: Fit, corner: (In
   sums.strength = (sums.picture_energy * sums.shot_energy).sqrt()
 
   // A tile that matches badly, as at the rim of a blurred edge or where steam drifted, steers less.
-  trust = if sums.product > 0.0 { (sums.product / sums.strength).powi(2) } else { 0.0 }
+  trust = if sums.product > 0.0 { (sums.product / sums.strength).powi(4) } else { 0.0 }
   for i in 0..4 {
     sums.slope[i] *= trust
     for j in 0..4 { sums.curvature[i][j] *= trust }

@@ -43,6 +43,12 @@ test "a turn is measured" {
   expect fit.turn.is_near(turn, 0.001)
 }
 
+test "a straightened fit stays straight" {
+  (picture, shot) = (finest_band(1, Camera {}), finest_band(1, Camera { turn: 0.01, shift_x: 0.5 }))
+  (fit, _) = try refine(band, picture, shot, Fit { placement: unmoved, turn: 0.01 }.straightened())
+  expect fit.turn == 0.0 and fit.placement.shift_x.is_near(0.5, 0.2)
+}
+
 test "stripes are fitted across, and left alone along their length" {
   picture = List.filled_by(band.area(), at => F32(at % 72).sin())
   shot = List.filled_by(band.area(), at => (F32(at % 72) - 0.4).sin())

@@ -3,22 +3,62 @@
 import ./frame { Frame }
 import ./pyramid
 
-// Fills a pyramid with the bands of a shot's brightness.
+// Fills a pyramid with the bands of a shot's brightness, in the levels that it's stored in.
 pub fn split(frame: Frame, shot: [u8], edit bands: [F32]) {
   require shot.size == 3 * frame.area()
 
-  bands[..frame.area()].parallel_chunks(frame.width, (start, edit row) => {
-    write_row(shot[3 * start..3 * (start + row.size)], edit row)
-  })
-
+  write_plane(frame, shot, edit bands, write_levels)
   pyramid.split(frame, edit bands)
 }
 
-// Red and blue count for more than they do to the eye, since a berry's detail may be all in one.
-simd fn write_row(rgb: [u8], edit row: [F32]) {
+// The same in light, which also runs from 0 to 255.
+pub fn split_light(frame: Frame, shot: [u8], edit bands: [F32]) {
+  require shot.size == 3 * frame.area()
+
+  write_plane(frame, shot, edit bands, write_light)
+  pyramid.split(frame, edit bands)
+}
+
+// Fills a pyramid with ever smaller copies of a shot's levels.
+pub fn reduce(frame: Frame, shot: [u8], edit planes: [F32]) {
+  require shot.size == 3 * frame.area()
+
+  write_plane(frame, shot, edit planes, write_levels)
+  pyramid.halve_repeatedly(frame, edit planes)
+}
+
+inline fn write_plane(
+  frame: Frame,
+  shot: [u8],
+  edit plane: [F32],
+  write_row: pure fn([u8], edit [F32]),
+) {
+  plane[..frame.area()].parallel_chunks(frame.width, (start, edit row) => {
+    write_row(shot[3 * start..3 * (start + row.size)], edit row)
+  })
+}
+
+simd fn write_levels(rgb: [u8], edit row: [F32]) {
   require rgb.size == 3 * row.size
 
   for x in 0..row.size {
-    row[x] = 0.25 * F32(rgb[3 * x]) + 0.5 * F32(rgb[3 * x + 1]) + 0.25 * F32(rgb[3 * x + 2])
+    row[x] = mix(F32(rgb[3 * x]), F32(rgb[3 * x + 1]), F32(rgb[3 * x + 2]))
   }
+}
+
+simd fn write_light(rgb: [u8], edit row: [F32]) {
+  require rgb.size == 3 * row.size
+
+  for x in 0..row.size {
+    row[x] = mix(light_of(rgb[3 * x]), light_of(rgb[3 * x + 1]), light_of(rgb[3 * x + 2]))
+  }
+}
+
+// Red and blue count for more than they do to the eye, since a berry's detail may be all in one.
+inline fn mix(red: F32, green: F32, blue: F32) -> F32 { 0.25 * red + 0.5 * green + 0.25 * blue }
+
+// This cubic is within a hundredth of the power 2.2, and much quicker.
+inline fn light_of(level: u8) -> F32 {
+  share = F32(level) * (1.0 / 255.0)
+  F32(level) * share * (0.75 + 0.25 * share)
 }

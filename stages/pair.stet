@@ -2,10 +2,11 @@
 
 import ./cloth { Cloth }
 import ./dishes { Dishes }
-import ./fit { Fit, Tiling, agreement_with_coarser, refine }
+import ./fit { Fit, Tiling, agreement_with_coarser, refine, shows_turn }
 import ./frame { Frame }
 import ./pyramid
 import ./search
+import ./tones { Bands }
 import ./verdict { Verdict }
 
 // The search uses the coarsest band whose short side has at least this many pixels. Blur from focus
@@ -36,34 +37,115 @@ const matching_dishes = 0.25
 // What's too faint to count as a dish is believed only if it agrees this well.
 const matching_crumbs = 0.7
 
-// Both pyramids hold bands of brightness. An accepted placement leads from `picture` into `shot`.
+// Shots are taken to be blurred in light, unless their levels disagree less by this factor, as they
+// may if they were blurred in an editor. A change of scale can mimic a factor of a third.
+const clearer_in_levels = 0.25
+
+// Both slices were filled by `tones.split`. An accepted placement leads from `picture` into `shot`.
 pub fn align(frame: Frame, picture: [F32], shot: [F32]) -> Verdict {
   // So small a frame has no band of detail.
   if pyramid.is_top(frame) { return :excluded(:no_match) }
 
-  found = fit_bands(frame, picture, shot) else return :excluded(:no_match)
-  placement = found.fit.placement
-  if not 1.0 / most_magnification <= placement.scale <= most_magnification {
-    return :excluded(:no_match)
+  levels = Pair { picture: tones.levels(frame, picture), shot: tones.levels(frame, shot) }
+  light = Pair { picture: tones.light(frame, picture), shot: tones.light(frame, shot) }
+  (pair, rough) = match_in_tone(levels, light) else return :excluded(:no_match)
+  var fit = pair.finish(rough)
+  if is_plausible(fit) and fit.turn.abs() > max(slight_turn, 1.0 / frame.radius()) {
+    straight = pair.finish(Match { ..rough, fit: rough.fit.straightened() })
+    if pair.searched().shows_turn(fit, straight) { return :excluded(:turned) }
+    fit = straight
   }
 
-  if found.fit.turn.abs() > max(slight_turn, 1.0 / frame.radius()) { return :excluded(:turned) }
-  :accepted(placement)
+  if is_plausible(fit) { :accepted(fit.placement) } else { :excluded(:no_match) }
 }
 
-fn is_searched(frame: Frame) -> Bool { frame.halved().short_side() < search_side }
+fn is_plausible(fit: Fit) -> Bool {
+  1.0 / most_magnification <= fit.placement.scale <= most_magnification
+}
+
+// Two shots' bands, in the same tone.
+type Pair { picture: Bands, shot: Bands }
+
+fn Pair.coarser(self) -> Pair { Pair { picture: @picture.coarser(), shot: @shot.coarser() } }
+
+fn Pair.is_searched(self) -> Bool { @picture.frame.halved().short_side() < search_side }
+
+fn Pair.searched(self) -> Pair {
+  if @is_searched() { self } else { @coarser().searched() }
+}
+
+// How far the first bands are from agreeing at their best, where 0 is perfect.
+fn Pair.mismatch(self, start: Fit) -> F64 {
+  (_, agreement) = refine(@picture.frame, @picture.planes, @shot.planes, start) else return 1.0
+  1.0 - agreement
+}
+
+// Both fits are in the shots' own pixels.
+fn Pair.shows_turn(self, turned: Fit, straight: Fit) -> Bool {
+  factor = 1.0 / @picture.cell_side
+  shows_turn(
+    @picture.frame,
+    @picture.planes,
+    @shot.planes,
+    turned.resized(factor),
+    straight.resized(factor),
+  )
+}
 
 // A fit, and what the searched band says about refining it. Bare cloth has no `dishes`.
-type Match { fit: Fit, agreement: F64, dishes: Dishes? = none, tiling: Tiling = :grid }
+type Match {
+  fit: Fit,
+  agreement: F64,
+  dishes: Dishes? = none,
+  tiling: Tiling = :grid,
+  is_mostly_cloth: Bool = false,
+}
 
-fn fit_bands(frame: Frame, picture: [F32], shot: [F32]) -> Match? {
-  if is_searched(frame) { return match_searched(frame, picture, shot) }
+// Finds a match in levels. Returns it with the bands of the tone that the shots were blurred in.
+fn match_in_tone(levels: Pair, light: Pair) -> (Pair, Match)? {
+  (Pair { picture, shot }, lit) = (levels.searched(), light.searched())
+  (ours, theirs) = (Cloth(picture.frame, picture.first()), Cloth(shot.frame, shot.first()))
+  var rough = try match_searched(picture.frame, picture.planes, shot.planes, ours, theirs)
+  rough.is_mostly_cloth = ours.is_large() or theirs.is_large()
+  if is_blurred_in_levels(levels.searched(), lit, rough.fit) { return (levels, rough) }
 
-  var best = try fit_bands(frame.halved(), picture[frame.area()..], shot[frame.area()..])
+  // Where a dish alone sets the scale, its levels would hold the fit at their false one.
+  if not rough.is_mostly_cloth {
+    rough.dishes =
+      Dishes.of(picture.frame, ours.over(lit.picture.first()), theirs.over(lit.shot.first()))
+  }
+
+  (light, rough)
+}
+
+// In the right tone, blur leaves a coarse band almost as it was. Both pairs are searched bands.
+fn is_blurred_in_levels(levels: Pair, light: Pair, fit: Fit) -> Bool {
+  if pyramid.is_top(levels.picture.frame.halved()) { return false }
+
+  start = fit.resized(0.5)
+  levels.coarser().mismatch(start) < clearer_in_levels * light.coarser().mismatch(start)
+}
+
+// Carries a match from the searched band through the finer ones, into the shots' own pixels.
+fn Pair.finish(self, rough: Match) -> Fit { @fit_bands(rough).fit.resized(@picture.cell_side) }
+
+fn Pair.fit_bands(self, take start: Match) -> Match {
+  // Refining a cloth's searched band again would overrule the dish.
+  if @is_searched() {
+    return if start.is_mostly_cloth { start } else { @improve(start) }
+  }
+
+  var best = @coarser().fit_bands(start)
   best.fit = best.fit.resized(2.0)
   if edit best.dishes is some(dishes) { dishes.cell_side *= 2.0 }
+  @improve(best)
+}
 
-  (finer, agreement) = refine(frame, picture, shot, best.fit, best.tiling) else return best
+// Refines a match on the first band, unless that would make it worse.
+fn Pair.improve(self, take best: Match) -> Match {
+  frame = @picture.frame
+  (finer, agreement) =
+    refine(frame, @picture.planes, @shot.planes, best.fit, best.tiling) else return best
   if agreement < share_of_agreement * best.agreement { return best }
 
   // A fit can slide along stripes, even ones too fine for the searched band, and lose the dish.
@@ -76,10 +158,9 @@ fn fit_bands(frame: Frame, picture: [F32], shot: [F32]) -> Match? {
 
 // A repeating cloth matches in many places, and outweighs the dish. So where there is one, several
 // matches are tried, and the dish alone decides between them.
-fn match_searched(frame: Frame, picture: [F32], shot: [F32]) -> Match? {
+fn match_searched(frame: Frame, picture: [F32], shot: [F32], ours: Cloth, theirs: Cloth) -> Match? {
   start = Fit { placement: search.best_placement(frame, picture, shot) }
   plain = match_from(frame, picture, shot, start)
-  (ours, theirs) = (Cloth(frame, picture[..frame.area()]), Cloth(frame, shot[..frame.area()]))
   if not ours.is_seen and not theirs.is_seen {
     return Match { ..try plain, dishes: Dishes.of(frame, ours, theirs) }
   }

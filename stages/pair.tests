@@ -1,18 +1,20 @@
 import random
-import ./luma
+import ./lenses { Blur }
+import ./placement { Placement, unmoved }
+import ./plates { Backdrop, Food, dark }
 import ./scenes { Camera, misplacement, photograph }
 import ./tables { Dish, Soft, Table, Weave }
 
 const shape = Frame { width: 120, height: 80 }
 
-fn bands_of(shot: [u8]) -> List<F32> {
-  var bands = List.filled(pyramid.size(shape), F32(0))
-  luma.split(shape, shot, edit bands)
+fn bands_of(frame: Frame, shot: [u8]) -> List<F32> {
+  var bands = List.filled(tones.size(frame), F32.nan())
+  tones.split(frame, shot, edit bands)
   bands
 }
 
-fn verdict_of(picture: [u8], shot: [u8]) -> Verdict {
-  align(shape, bands_of(picture), bands_of(shot))
+fn verdict_of(picture: [u8], shot: [u8], frame: Frame = shape) -> Verdict {
+  align(frame, bands_of(frame, picture), bands_of(frame, shot))
 }
 
 type Hundredths = Int where -100 <= it <= 100
@@ -67,10 +69,8 @@ test "a turned shot is excluded, unless the turn is too slight to see" {
 test "a pattern that nearly repeats doesn't lead to the wrong place" {
   small = Frame { width: 72, height: 48 }
   (seed, far) = (each(1..7), Camera { shift_x: each(-24.0, -18.0, -12.0, 12.0, 18.0, 24.0) })
-  var picture = List.filled(pyramid.size(small), F32(0)), shot = copy picture
-  luma.split(small, photograph(small, seed), edit picture)
-  luma.split(small, photograph(small, seed, far), edit shot)
-  expect align(small, picture, shot) == :excluded(:no_match)
+  expect verdict_of(photograph(small, seed), photograph(small, seed, far), small)
+    == :excluded(:no_match)
 }
 
 const view = Frame { width: 300, height: 200 }
@@ -82,6 +82,7 @@ data Setting {
   dish: Dish,
   is_half_soft: Bool = true,
   is_swapped: Bool = false,
+  blur: Blur = :in_levels,
 }
 
 // How far a moved shot is placed from the truth, in pixels. It's none if the shot is excluded.
@@ -89,10 +90,9 @@ fn Setting.error(self, moved: Camera) -> F64? {
   scene = Table { weave: @weave, square: F64(@square), dish: @dish }
   (first, second) = if @is_swapped { (moved, Camera {}) } else { (Camera {}, moved) }
   (top, bottom) = if @is_half_soft { (Soft.top, Soft.bottom) } else { (Soft.nowhere, Soft.nowhere) }
-  var picture = List.filled(pyramid.size(view), F32(0)), shot = copy picture
-  luma.split(view, scene.photograph(view, first, top), edit picture)
-  luma.split(view, scene.photograph(view, second, bottom), edit shot)
-  :accepted(placement) = align(view, picture, shot) else return none
+  picture = scene.photograph(view, first, top, @blur)
+  shot = scene.photograph(view, second, bottom, @blur)
+  :accepted(placement) = verdict_of(picture, shot, view) else return none
   misplacement(view, placement, first, second)
 }
 
@@ -181,4 +181,102 @@ test "what's left of a bare cloth isn't taken for a dish" {
 
   setting = Setting { weave, square, dish: :nothing }
   expect setting.error(Camera { shift_x, shift_y }) is some(error) and error <= 1.0
+}
+
+// The error at the corners of the box that the cake and the berries fill.
+fn misplacement_of_food(found: Placement, shot: Camera) -> F64 {
+  box = Frame { width: 82, height: 42 }
+  corner = Placement { scale: 1.0, shift_x: 109.0, shift_y: 79.0 }
+  misplacement(box, corner.then(found).then(unmoved.seen_from(corner)), Camera {}, shot)
+}
+
+// Up to 1.5% of the short side.
+type BlurRadius = Int where 1 <= it <= 3
+
+// The cake is soft in the first shot, and the berries in the moved one.
+fn error_on_dark_table(radius: BlurRadius, moved: Camera) -> F64? {
+  (scene, gap) = (Backdrop {}, 150.0 + moved.shift_x + 13.5 * moved.zoom)
+  picture = Blur.in_light.soften(view, scene.photograph(view), radius, (x, _) => x < 164)
+  shot = Blur.in_light.soften(view, scene.photograph(view, moved), radius, (x, _) => F64(x) >= gap)
+  :accepted(placement) = verdict_of(picture, shot, view) else return none
+  misplacement_of_food(placement, moved)
+}
+
+test "on a tripod, a lens's blur isn't taken for a change of scale" {
+  expect error_on_dark_table(each(1, 2, 3), Camera {}) is some(error) and error < 0.5
+}
+
+test "a slight zoom doesn't make a lens's blur look like an editor's" {
+  expect error_on_dark_table(2, Camera { zoom: 1.019 }) is some(error) and error < 1.0
+}
+
+test "a pale dish on a dark table is placed after any small move" (
+  radius: BlurRadius,
+  zoom: Hundredths,
+  across: Hundredths,
+  down: Hundredths,
+) {
+  set_time_limit(300s)
+  moved = Camera {
+    zoom: 1.0 + 0.001 * F64(zoom),
+    shift_x: 0.3 * F64(across),
+    shift_y: 0.2 * F64(down),
+  }
+
+  // Blur can keep the finer bands out of the fit. So few outlines then leave it up to a third of
+  // the searched band's pixel off, and that's 4 of the frame's.
+  expect error_on_dark_table(radius, moved) is some(error) and error < 4.0 / 3.0
+}
+
+test "stripes that the searched band can't resolve don't overrule the dish" {
+  setting = Setting { weave: :stripes, square: 8, dish: :cake, is_half_soft: false }
+  moved = Camera { zoom: 1.007, shift_x: 3.0, shift_y: 1.8 }
+  expect setting.error(moved) is some(error) and error <= 1.0
+}
+
+type Shade = black | gray | white
+type Offset = Int where -50 <= it <= 50
+
+// A plate on a plain backdrop, and a line through it with one shot soft on each side.
+data Tripod {
+  backdrop: Shade,
+  food: Food,
+  across: Offset,
+  down: Offset,
+  line: Offset,
+  is_line_upright: Bool,
+  radius: BlurRadius,
+}
+
+fn Tripod.verdict(self, turn: F64 = 0.0) -> Verdict {
+  color = [dark, [120, 115, 110], [250, 250, 250]][Int(@backdrop)]
+  scene = Backdrop { color, has_plate: true, food: @food }
+  camera = Camera { shift_x: F64(@across), shift_y: 0.6 * F64(@down) }
+  shots = [0.0, turn].map(angle => scene.photograph(view, Camera { ..camera, turn: angle }))
+  picture = Blur.in_light.soften(view, shots[0], @radius, (x, y) => @is_near(x, y))
+  shot = Blur.in_light.soften(view, shots[1], @radius, (x, y) => not @is_near(x, y))
+  verdict_of(picture, shot, view)
+}
+
+fn Tripod.is_near(self, x: Int, y: Int) -> Bool {
+  @line < if @is_line_upright { x - 150 - @across } else { y - 100 - @down * 6 / 10 }
+}
+
+test "on a tripod, a blurred plate on a plain backdrop isn't taken for a turned one" (
+  tripod: Tripod,
+) {
+  set_time_limit(300s)
+  expect tripod.verdict() is :accepted(_)
+}
+
+test "a plate on a plain backdrop that was turned by three degrees is excluded" (tripod: Tripod) {
+  set_time_limit(300s)
+  expect Tripod { ..tripod, food: :cake }.verdict(0.05) is :excluded(_)
+}
+
+test "heavy blur doesn't hide a slight turn, if there's detail everywhere" {
+  (seed, turn) = (each(1..5), each(-0.02, 0.02))
+  picture = photograph(shape, seed, Camera { left_blur: 3.0, noise: 4.0 })
+  shot = photograph(shape, seed, Camera { turn, right_blur: 3.0, noise: 4.0 })
+  expect verdict_of(picture, shot) == :excluded(:turned)
 }

@@ -1,7 +1,7 @@
-// Takes photographs of a dish on a repeating cloth. The scene is 600 by 400, and a smaller frame
-// shows the same view with larger pixels.
+// Takes photographs of a dish on a repeating cloth.
 
 import ./frame { Frame }
+import ./lenses { Blur, is_within }
 import ./scenes { Camera }
 
 // The cloth repeats after two squares.
@@ -24,27 +24,13 @@ pub fn Table.photograph(
   frame: Frame,
   camera: Camera = Camera {},
   soft: Soft = :nowhere,
+  blur: Blur = :in_levels,
 ) -> List<u8> {
-  // A pixel is the average of the scene's points that it covers.
-  points = 600 / frame.width
-  var pixels = List<u8>()
-  for at in 0..frame.area() {
-    var sum = [0; 3]
-    for point in 0..points * points {
-      x = F64(at % frame.width * points + point % points) - F64(points) * camera.shift_x
-      y = F64(at / frame.width * points + point / points) - F64(points) * camera.shift_y
-      (across, down) = ((x - 299.5) / camera.zoom, (y - 199.5) / camera.zoom)
-      color = @color_at(299.5 + across + camera.turn * down, 199.5 + down - camera.turn * across)
-      for channel in 0..3 { sum[channel] += color[channel] }
-    }
-
-    for total in sum { pixels.push(u8(total / (points * points))) }
-  }
-
+  pixels = blur.sharp(frame, camera, (x, y) => @color_at(x, y))
   match soft {
     :nowhere => pixels
-    :top => softened(frame, pixels, 0, frame.height / 2)
-    :bottom => softened(frame, pixels, frame.height / 2, frame.height)
+    :top => blur.soften(frame, pixels, 2, (_, y) => y < frame.height / 2)
+    :bottom => blur.soften(frame, pixels, 2, (_, y) => y >= frame.height / 2)
   }
 }
 
@@ -76,25 +62,6 @@ fn Table.color_at(self, x: F64, y: F64) -> [Int; 3] {
   [[230, 230, 230], [210, 135, 135], [190, 40, 40]][shade]
 }
 
-fn is_within(x: F64, y: F64, radius: F64) -> Bool { x * x + y * y < radius * radius }
-
 fn parity(position: F64) -> Int { position.floor().to_int_clamped().floor_mod(2) }
 
 fn past_even(position: F64) -> F64 { position - 2.0 * (position / 2.0).round() }
-
-fn softened(frame: Frame, pixels: [u8], top: Int, bottom: Int) -> List<u8> {
-  List.filled_by(pixels.size, at => {
-    (x, y) = (at / 3 % frame.width, at / 3 / frame.width)
-    if not top <= y < bottom { return pixels[at] }
-
-    var sum = 0, count = 0
-    for row in max(y - 2, 0)..min(y + 3, frame.height) {
-      for column in max(x - 2, 0)..min(x + 3, frame.width) {
-        sum += pixels[3 * (row * frame.width + column) + at % 3]
-        count += 1
-      }
-    }
-
-    u8((sum + count / 2) / count)
-  })
-}
