@@ -25,7 +25,7 @@ const wholly_cloth: F32 = 0.98
 // A dish has at least this share of the band's energy, and this much energy a pixel. Bare cloth and
 // a sensor's noise leave less behind.
 const least_dish_share: F32 = 0.001
-const least_dish_energy: F32 = 0.1
+const least_dish_energy: F32 = 0.15
 
 // So near an edge, a band depends on where the frame ends.
 const margin = 2

@@ -1,6 +1,7 @@
 // Photographs a scene that has hard outlines. The scene is 600 by 400, and a smaller frame shows
 // the same view with larger pixels.
 
+import random
 import ./frame { Frame }
 import ./scenes { Camera }
 
@@ -69,6 +70,17 @@ pub fn Blur.soften(
     for row in top..bottom { sum += along_rows[at + 3 * frame.width * (row - y)] }
     @level_of(sum / F64((right - left) * (bottom - top)))
   })
+}
+
+// Applies the camera's exposure and noise, which come after any blur. Each seed is another grain.
+pub fn developed(pixels: [u8], camera: Camera, seed: Int) -> List<u8> {
+  var grain = random.new(seed), seen = List<u8>()
+  for level in pixels {
+    value = camera.exposure * F64(level) + camera.noise * (2.0 * grain.float() - 1.0)
+    seen.push(u8(value.round().to_int_clamped(0, 255)))
+  }
+
+  seen
 }
 
 pub fn is_within(x: F64, y: F64, radius: F64) -> Bool { x * x + y * y < radius * radius }

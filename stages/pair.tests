@@ -1,5 +1,5 @@
 import random
-import ./lenses { Blur }
+import ./lenses { Blur, developed }
 import ./placement { Placement, unmoved }
 import ./plates { Backdrop, Food, dark }
 import ./scenes { Camera, misplacement, photograph }
@@ -75,7 +75,11 @@ test "a pattern that nearly repeats doesn't lead to the wrong place" {
 
 const view = Frame { width: 300, height: 200 }
 
-// A table, and how its two shots are taken. A square's side is in the scene's pixels.
+// How many levels a sensor's noise may add or take away.
+type Noise = Int where 0 <= it <= 4
+
+// A table, and how its two shots are taken. A square's side is in the scene's pixels. The second
+// shot's exposure is in percent of the first's levels, and at 108 it just fills their range.
 data Setting {
   weave: Weave,
   square: Int where 4 <= it <= 100,
@@ -83,6 +87,8 @@ data Setting {
   is_half_soft: Bool = true,
   is_swapped: Bool = false,
   blur: Blur = :in_levels,
+  noise: Noise = 0,
+  exposure: Int where 80 <= it <= 108 = 100,
 }
 
 // How far a moved shot is placed from the truth, in pixels. It's none if the shot is excluded.
@@ -90,8 +96,13 @@ fn Setting.error(self, moved: Camera) -> F64? {
   scene = Table { weave: @weave, square: F64(@square), dish: @dish }
   (first, second) = if @is_swapped { (moved, Camera {}) } else { (Camera {}, moved) }
   (top, bottom) = if @is_half_soft { (Soft.top, Soft.bottom) } else { (Soft.nowhere, Soft.nowhere) }
-  picture = scene.photograph(view, first, top, @blur)
-  shot = scene.photograph(view, second, bottom, @blur)
+  sensor = Camera { noise: F64(@noise) }
+  picture = developed(scene.photograph(view, first, top, @blur), sensor, 1)
+  shot = developed(
+    scene.photograph(view, second, bottom, @blur),
+    Camera { ..sensor, exposure: 0.01 * F64(@exposure) },
+    2,
+  )
   :accepted(placement) = verdict_of(picture, shot, view) else return none
   misplacement(view, placement, first, second)
 }
@@ -119,8 +130,7 @@ test "on any cloth, a small move is placed where the dish lines up" (
     shift_y: 0.2 * F64(down),
   }
 
-  error = setting.error(moved)
-  expect if error is some(pixels) { pixels <= setting.tolerance() } else { setting.is_fine() }
+  expect setting.error(moved) is some(error) and error <= setting.tolerance()
 }
 
 // These moves go as far as leaving the dish out of the frame.
@@ -162,9 +172,18 @@ test "on a bare cloth, the shortest shift that matches wins" (
   across: Hundredths,
   down: Hundredths,
   is_gingham: Bool,
+  noise: Noise,
+  blur: Blur,
 ) {
   set_time_limit(300s)
-  setting = Setting { weave: if is_gingham { :gingham } else { :checks }, square, dish: :nothing }
+  setting = Setting {
+    weave: if is_gingham { :gingham } else { :checks },
+    square,
+    dish: :nothing,
+    noise,
+    blur,
+  }
+
   moved = Camera { shift_x: F64(square * across) / 500.0, shift_y: F64(square * down) / 500.0 }
   expect setting.error(moved) is some(error) and error < 2.0
 }
@@ -181,6 +200,32 @@ test "what's left of a bare cloth isn't taken for a dish" {
 
   setting = Setting { weave, square, dish: :nothing }
   expect setting.error(Camera { shift_x, shift_y }) is some(error) and error <= 1.0
+}
+
+test "what's left of large squares under a lens's blur isn't taken for a dish" {
+  setting = Setting { weave: :gingham, square: 98, dish: :nothing, blur: :in_light }
+  (shift_x, shift_y) = each((1.568, 0.0), (2.156, 0.588))
+  expect setting.error(Camera { shift_x, shift_y }) is some(error) and error <= 1.0
+}
+
+test "nearly every shot on a fine cloth is placed within a pixel, despite noise and exposure" {
+  set_time_limit(300s)
+  var rng = random.new(1), rough = 0
+  for weave in Weave.all {
+    for square in 4..16 {
+      setting = Setting { weave, square, dish: :cake, blur: :in_light, noise: 4, exposure: 85 }
+      moved = Camera {
+        zoom: 0.9 + 0.2 * rng.float(),
+        shift_x: 60.0 * rng.float() - 30.0,
+        shift_y: 40.0 * rng.float() - 20.0,
+      }
+
+      error = setting.error(moved) else panic("excluded: {setting}, {moved}")
+      rough += Int(error > 1.0)
+    }
+  }
+
+  expect rough <= 2
 }
 
 // The error at the corners of the box that the cake and the berries fill.
@@ -246,6 +291,7 @@ data Tripod {
   line: Offset,
   is_line_upright: Bool,
   radius: BlurRadius,
+  noise: Noise,
 }
 
 fn Tripod.verdict(self, turn: F64 = 0.0) -> Verdict {
@@ -255,7 +301,8 @@ fn Tripod.verdict(self, turn: F64 = 0.0) -> Verdict {
   shots = [0.0, turn].map(angle => scene.photograph(view, Camera { ..camera, turn: angle }))
   picture = Blur.in_light.soften(view, shots[0], @radius, (x, y) => @is_near(x, y))
   shot = Blur.in_light.soften(view, shots[1], @radius, (x, y) => not @is_near(x, y))
-  verdict_of(picture, shot, view)
+  sensor = Camera { noise: F64(@noise) }
+  verdict_of(developed(picture, sensor, 1), developed(shot, sensor, 2), view)
 }
 
 fn Tripod.is_near(self, x: Int, y: Int) -> Bool {
@@ -266,6 +313,21 @@ test "on a tripod, a blurred plate on a plain backdrop isn't taken for a turned 
   tripod: Tripod,
 ) {
   set_time_limit(300s)
+  expect tripod.verdict() is :accepted(_)
+}
+
+test "a turn that matches no better than none isn't believed" {
+  tripod = Tripod {
+    backdrop: :white,
+    food: :cake,
+    across: 41,
+    down: -43,
+    line: 16,
+    is_line_upright: true,
+    radius: 3,
+    noise: 4,
+  }
+
   expect tripod.verdict() is :accepted(_)
 }
 
