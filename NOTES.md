@@ -16,8 +16,14 @@ None.
 ## Other rules
 - A turned shot is excluded and named, and isn't corrected for now.
 - A shot of another size refuses the call, and the refusal names it.
-- The stack is the largest group of shots that match, in any order. Between equal groups the one with
-  more contrast wins, and shots of one flat color never outvote a real one.
+- The stack is the largest group of shots that match. Between equal groups the one with more contrast
+  wins, and shots of one flat color never outvote a real one.
+- Shots are aligned with the middle one of those that are accepted. So reversing a stack doesn't change
+  the picture, and nor does a stray, unless the group has a shot that only another anchor reaches.
+  Between two groups that tie in size and contrast, the order decides.
+- Any other change of order can change the picture: the fits differ by a fraction of a pixel, and it
+  may be framed like another shot. A shot that's too far from the middle one, in focus or position,
+  is reached only through its neighbor in the stack. Out of order, it may be excluded.
 - If no two shots match, the call still succeeds: one shot is returned as it is, and the rest are
   excluded. That takes longest, since every pair is tried.
 - A shot counts as turned if it's rotated by over about a quarter of a degree, and by over a pixel at

@@ -43,7 +43,7 @@ test "identical frames give that frame back" (width: SmallSide, height: SmallSid
   expect outcome.aligned.verdicts.all(verdict => verdict is :accepted(_))
 }
 
-test "an excluded shot is named, and leaves no trace" {
+test "an excluded shot is named, and what it shows doesn't matter" {
   stray = each(0..4)
   outcomes = [photograph(shape, 2), snow(shape, 1)].map(shot => {
     var shots = stack()
@@ -57,6 +57,75 @@ test "an excluded shot is named, and leaves no trace" {
   }
 
   expect not outcomes[0].sources.has(u16(stray))
+}
+
+// The lens doesn't breathe, so the slightest change in the fits would pick another reference.
+fn series(count: Int) -> List<List<u8>> {
+  List.filled_by(count, index => {
+    (depth, tremble) = (2.0 * F64(index) / F64(count - 1), F64(index * 7 % 5) - 2.0)
+    camera = Camera {
+      shift_x: 0.7 * tremble + 0.01 * depth,
+      left_blur: depth,
+      right_blur: 2.0 - depth,
+      noise: 2.0,
+    }
+
+    photograph(shape, 1, camera)
+  })
+}
+
+// The same outcome, for a stack in which `places[i]` is where shot i now is.
+fn Outcome.is_same_as(self, other: Outcome, places: [Int]) -> Bool {
+  other.merged == @merged
+    and other.aligned.reference == places[@aligned.reference]
+    and other.sources == @sources.map(source => u16(places[source]))
+    and places.map(place => other.aligned.verdicts[place]) == @aligned.verdicts
+}
+
+type Stray = black | static | other_scene | turned | far
+type Strays = List<(Stray, u8)> where it.size <= 4
+type SeriesSize = Int where 3 <= it <= 6
+
+fn Stray.draw(self) -> List<u8> {
+  match self {
+    :black => List.filled(3 * shape.area(), u8(0))
+    :static => snow(shape, 1)
+    :other_scene => photograph(shape, 2)
+    :turned => photograph(shape, 1, Camera { turn: 0.04 })
+    :far => photograph(shape, 1, Camera { shift_x: 35.0 })
+  }
+}
+
+test "two black frames before six good shots don't change the picture" {
+  good = series(6)
+  outcome = outcome_of(shape, [Stray.black.draw(), Stray.black.draw()] + good)
+  expect outcome_of(shape, good).is_same_as(outcome, [2, 3, 4, 5, 6, 7])
+}
+
+test "strays are excluded wherever they are, and the picture is as it was without them" (
+  count: SeriesSize,
+  strays: Strays,
+) {
+  set_time_limit(300s)
+  good = series(count)
+  var shots = copy good, places = List.filled_by(count, index => index)
+
+  // As many strays as good shots could be the larger group.
+  for (stray, position) in strays.first_items(count - 1) {
+    at = Int(position) % (shots.size + 1)
+    shots.insert(at, stray.draw())
+    for edit place in places { place += Int(place >= at) }
+  }
+
+  outcome = outcome_of(shape, shots)
+  expect outcome.aligned.verdicts.count(verdict => verdict is :accepted(_)) == count
+  expect outcome_of(shape, good).is_same_as(outcome, places)
+}
+
+test "a reversed stack gives the same picture" {
+  shots = series(each(2..8))
+  places = List.filled_by(shots.size, index => shots.size - 1 - index)
+  expect outcome_of(shape, shots).is_same_as(outcome_of(shape, shots.reversed()), places)
 }
 
 test "what the workspace held doesn't matter" {

@@ -23,6 +23,17 @@ pub fn Alignment.accepts_only_copies(self, shots: [[u8]]) -> Bool {
   true
 }
 
+fn Alignment.accepted(self) -> List<Int> {
+  List.filled_by(@verdicts.size, index => index).filter(index => @verdicts[index] is :accepted(_))
+}
+
+// The indexes of the accepted shots, with the reference first. The rest are ordered by their
+// pixels, so that a shot's place in the stack settles no tie and changes no rounding.
+pub fn Alignment.turns(self, shots: [[u8]]) -> List<Int> {
+  others = @accepted().filter(index => index != @reference)
+  [@reference] + others.sorted_by(index => shots[index])
+}
+
 // There's a verdict for each shot, and the reference is accepted just where it is.
 pub spec fn Alignment.is_sound(self, shot_count: Int) -> Bool {
   @verdicts.size == shot_count
@@ -47,8 +58,9 @@ pub fn align(frame: Frame, shots: [[u8]], edit workspace: [F32]) -> Alignment {
 
   // The middle of a stack is nearest in focus to all the rest, so it's tried first. Others are
   // tried only until most shots agree, and only if they're in no group yet.
-  anchors =
-    List.filled_by(shots.size, index => index).sorted_by(index => (index - shots.size / 2).abs())
+  indexes = List.filled_by(shots.size, index => index)
+  middle = middle_of(shots, indexes)
+  anchors = indexes.sorted_by(index => (index - middle).abs())
   var best = group_around(frame, shots, anchors[0], edit workspace)
   var is_grouped = best.alignment.verdicts.map(verdict => verdict is :accepted(_))
   for anchor in anchors[1..] {
@@ -66,7 +78,36 @@ pub fn align(frame: Frame, shots: [[u8]], edit workspace: [F32]) -> Alignment {
     if (group.support(), group.contrast) > (best.support(), best.contrast) { best = group }
   }
 
-  best.alignment.tightest()
+  centered(frame, shots, best, edit workspace).tightest()
+}
+
+// Of two shots in the middle, their pixels decide, so that a reversed stack has the same middle.
+fn middle_of(shots: [[u8]], indexes: [Int]) -> Int {
+  (lower, upper) = (indexes[(indexes.size - 1) / 2], indexes[indexes.size / 2])
+  if shots[lower] < shots[upper] { lower } else { upper }
+}
+
+// Strays move the middle of a stack, and each anchor gives slightly different placements. So a
+// group is aligned again around its own middle, unless that would lose shots.
+fn centered(frame: Frame, shots: [[u8]], take group: Group, edit workspace: [F32]) -> Alignment {
+  proved require group.alignment.is_sound(shots.size)
+  proved require if are_copies(shots) { are_accepted(group.alignment.verdicts) }
+  claim result.is_sound(shots.size)
+  claim if are_copies(shots) { are_accepted(result.verdicts) }
+
+  var best = group
+  loop {
+    invariant best.alignment.is_sound(shots.size)
+    invariant if are_copies(shots) { are_accepted(best.alignment.verdicts) }
+
+    middle = middle_of(shots, best.alignment.accepted())
+    if middle == best.alignment.reference { return best.alignment }
+
+    next = group_around(frame, shots, middle, edit workspace)
+    if next.support() < best.support() { return best.alignment }
+    if next.support() == best.support() { return next.alignment }
+    best = next
+  }
 }
 
 // The shots that can be reached from one shot, their anchor. Its contrast settles a tie, as between

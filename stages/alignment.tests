@@ -1,3 +1,4 @@
+import random
 import ./scenes { Camera, misplacement, photograph, snow }
 
 const shape = Frame { width: 72, height: 48 }
@@ -9,7 +10,7 @@ const cameras = [
 ]
 
 fn aligned(shots: [List<u8>]) -> Alignment {
-  var workspace = List.filled(workspace_size(shape), F32(0))
+  var workspace = List.filled(workspace_size(shape), F32.nan())
   align(shape, shots.map(shot => shot[..]), edit workspace)
 }
 
@@ -71,4 +72,34 @@ test "shots that are too far from the anchor are reached through their neighbors
 test "the shots may be in any order" {
   shuffled = [7.0, -7.0, 0.0, 7.0, -7.0].map(shift_x => photograph(shape, 1, Camera { shift_x }))
   expect accepted(aligned(shuffled)).all(is_accepted => is_accepted)
+}
+
+test "in any order, every shot is accepted and lines up" {
+  set_time_limit(120s)
+  var rng = random.new(each(0..20))
+  var shuffled = List.filled_by(5, index => Camera {
+    zoom: 1.0 + 0.01 * F64(index),
+    shift_x: 6.0 * rng.float() - 3.0,
+    left_blur: 0.3 * F64(index),
+    right_blur: 0.3 * F64(4 - index),
+  })
+
+  rng.shuffle(edit shuffled)
+  alignment = aligned(shuffled.map(camera => photograph(shape, 1, camera)))
+  for index, verdict in alignment.verdicts {
+    :accepted(placement) = verdict else panic("shot {index} was excluded")
+    expect misplacement(shape, placement, shuffled[alignment.reference], shuffled[index]) < 0.3
+  }
+}
+
+// The second try is only against a neighbor in the stack, so some of these are out of reach.
+test "drifting shots that are out of order may be excluded, but aren't misplaced" {
+  steps = each([0, 6, 2, 3, 4, 1, 5], [6, 0, 1, 3, 5, 2, 4], [3, 2, 1, 0, 6, 5, 4])
+  drifting = steps[..].map(step => Camera { shift_x: 6.0 * F64(step) })
+  alignment = aligned(drifting.map(camera => photograph(shape, 1, camera)))
+  expect accepted(alignment).count(is_accepted => is_accepted) >= 3
+  for index, verdict in alignment.verdicts {
+    :accepted(placement) = verdict else continue
+    expect misplacement(shape, placement, drifting[alignment.reference], drifting[index]) < 0.2
+  }
 }

@@ -33,8 +33,8 @@ pub fn hide_seams(
 
   var is_used = List.filled(shots.size, false), suppliers = List<Supplier>()
   for source in sources { is_used[source] = true }
-  for index, verdict in alignment.verdicts {
-    if verdict is :accepted(placement) and is_used[index] and index != alignment.reference {
+  for index in alignment.turns(shots)[1..] {
+    if alignment.verdicts[index] is :accepted(placement) and is_used[index] {
       suppliers.push(Supplier { index: u16(index), pixels: shots[index], placement })
     }
   }

@@ -39,12 +39,11 @@ pub fn choose(
   area = frame.area()
   give_all_to_reference(frame, alignment, edit sources)
   workspace[..area].fill(-1.0)
-  for turn in 0..shots.size {
+  for index in alignment.turns(shots) {
     // A bid only hands pixels to a shot that covers them.
     invariant is_valid(frame, alignment.verdicts, sources)
 
-    index = (alignment.reference + turn) % shots.size
-    :accepted(placement) = alignment.verdicts[index] else continue
+    :accepted(placement) = alignment.verdicts[index] else panic("only accepted shots have a turn")
     grid = sharpness.measure(frame, shots[index], edit workspace[area..])
     bid(frame, u16(index), placement, grid, workspace[area..], edit workspace[..area], edit sources)
   }
