@@ -30,7 +30,8 @@ None.
   the corners, and matches better with that turn than without. Where one dish on a plain backdrop is
   all there is to go by, it has to match clearly better. So a turn of a degree or so may pass there
   if the shots are blurred, and a round dish may pass at any angle.
-- A shot that fails against the group gets a second try against its accepted neighbor.
+- A shot that doesn't match the middle one gets a second try against its accepted neighbor, and its
+  turn is then measured from that neighbor. A shot that's turned from the middle one gets none.
 - Shots are taken to be stored as a camera stores them, with levels of about light to the power
   1 / 2.2.
 - A frame whose short side is under 15 pixels can't be aligned, so only exact copies are accepted

@@ -124,7 +124,8 @@ fn Group.support(self) -> Int {
 }
 
 // Aligns each shot with the anchor. The ends of a deep stack may be too unlike it in focus, so a
-// shot that fails gets a second try, against the nearest accepted shot on the way there.
+// shot that doesn't match gets a second try, against the nearest accepted shot on the way there. A
+// turned one gets none, or slight turns would add up along the way.
 fn group_around(frame: Frame, shots: [[u8]], anchor: Size, edit workspace: [F32]) -> Group {
   require anchor < shots.size
   claim result.alignment.is_sound(shots.size)
@@ -140,7 +141,7 @@ fn group_around(frame: Frame, shots: [[u8]], anchor: Size, edit workspace: [F32]
     var neighbor = anchor, to_neighbor = unmoved, index = anchor + direction
     while 0 <= index < shots.size {
       verdicts[index] = matcher.align(anchor, index, edit workspace)
-      if verdicts[index] is :excluded(_)
+      if verdicts[index] == :excluded(:no_match)
           and neighbor != anchor
           and matcher.align(neighbor, index, edit workspace) is :accepted(step) {
         verdicts[index] = :accepted(to_neighbor.then(step))

@@ -103,3 +103,11 @@ test "drifting shots that are out of order may be excluded, but aren't misplaced
     expect misplacement(shape, placement, drifting[alignment.reference], drifting[index]) < 0.2
   }
 }
+
+// Each step moves the corners by two thirds of a pixel.
+test "a turn doesn't creep in through a line of neighbors" {
+  turning = List.filled_by(7, index => Camera { turn: 0.015 * F64(index) })
+  alignment = aligned(turning.map(camera => photograph(shape, 1, camera)))
+  expect alignment.verdicts.count(verdict => verdict == :excluded(:turned)) == 4
+  expect accepted(alignment).filter(is_accepted => is_accepted).size == 3
+}
