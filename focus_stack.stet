@@ -75,6 +75,14 @@ export fn merge(
     merged == shots[0] and every verdict in result.verdicts { verdict is :accepted(_) }
   }
 
+  // The outcome is what new buffers would give, whatever these held. The picture and the map are
+  // what they'd be if the excluded shots had no pixels at all.
+  claim if succeeds { identical(result, aligned_afresh(frame, shots)) }
+  claim if succeeds {
+    made = composed_afresh(frame, shots, result)
+    merged == made.0 and sources == made.1
+  }
+
   if shots.is_empty() { fail :no_shots }
   if shots.size > most_shots { fail :too_many_shots }
   if shots.find_where(shot => shot.size != 3 * frame.area()) is some(index) {
@@ -85,15 +93,58 @@ export fn merge(
   if merged.size != 3 * frame.area() { fail :wrong_merged_size(3 * frame.area()) }
   if sources.size != frame.area() { fail :wrong_sources_size(frame.area()) }
 
-  aligned = alignment.align(frame, shots, edit workspace)
+  edit room = workspace[..workspace_size(frame)]
+  clear(0.0, edit room)
+  aligned = alignment.align(frame, shots, edit room)
+
+  // What aligning left behind came from the excluded shots too.
+  clear(0.0, edit room)
+  clear(0, edit merged)
+  clear(0, edit sources)
+  compose(frame, aligned.only_accepted(shots), aligned, edit room, edit merged, edit sources)
+  aligned
+}
+
+fn clear<T: Plain>(zero: T, edit items: [T]) {
+  claim identical(items, List.filled(items.size, zero)[..])
+
+  items.parallel_chunks(65_536, (_, edit chunk) => chunk.fill(zero))
+}
+
+fn compose(
+  frame: Frame,
+  shots: [[u8]],
+  aligned: Alignment,
+  edit workspace: [F32],
+  edit merged: [u8],
+  edit sources: [u16],
+) {
+  proved require aligned.is_sound(shots.size)
+  claim source_map.is_valid(frame, aligned.verdicts, sources)
+  claim if aligned.accepts_only_copies(shots) { merged == shots[aligned.reference] }
+
   if aligned.accepts_only_copies(shots) {
     merged.copy_from(shots[aligned.reference])
     source_map.give_all_to_reference(frame, aligned, edit sources)
-    return aligned
+    return
   }
 
   source_map.choose(frame, shots, aligned, edit workspace, edit sources)
   paste(frame, shots, aligned.verdicts, sources, edit merged)
   blend.hide_seams(frame, shots, aligned, sources, edit workspace, edit merged)
-  aligned
+}
+
+// This and the next are only for `merge`'s claims.
+fn aligned_afresh(frame: Frame, shots: [[u8]]) -> Alignment {
+  var workspace = List.filled(workspace_size(frame), F32(0))
+  alignment.align(frame, shots, edit workspace)
+}
+
+fn composed_afresh(frame: Frame, shots: [[u8]], aligned: Alignment) -> (List<u8>, List<u16>) {
+  proved require aligned.is_sound(shots.size)
+
+  var workspace = List.filled(workspace_size(frame), F32(0))
+  var merged = List.filled(3 * frame.area(), u8(0)), sources = List.filled(frame.area(), u16(0))
+  compose(frame, aligned.only_accepted(shots), aligned, edit workspace, edit merged, edit sources)
+  (merged, sources)
 }

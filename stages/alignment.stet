@@ -23,6 +23,19 @@ pub fn Alignment.accepts_only_copies(self, shots: [[u8]]) -> Bool {
   true
 }
 
+// The shots, with no pixels in place of each excluded one.
+pub fn Alignment.only_accepted(self, shots: [[u8]]) -> List<[u8]> {
+  require @verdicts.size == shots.size
+  claim result.size == shots.size
+  claim every index, verdict in @verdicts {
+    if verdict is :accepted(_) { result[index] == shots[index] } else { result[index].is_empty() }
+  }
+
+  List.filled_by(shots.size, index => {
+    if @verdicts[index] is :accepted(_) { shots[index] } else { shots[index][..0] }
+  })
+}
+
 fn Alignment.accepted(self) -> List<Int> {
   List.filled_by(@verdicts.size, index => index).filter(index => @verdicts[index] is :accepted(_))
 }
