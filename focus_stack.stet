@@ -2,6 +2,7 @@
 
 import ./stages/alignment { Alignment }
 import ./stages/blend
+import ./stages/buffers
 import ./stages/frame { Frame }
 import ./stages/paste { paste }
 import ./stages/source_map
@@ -94,21 +95,15 @@ export fn merge(
   if sources.size != frame.area() { fail :wrong_sources_size(frame.area()) }
 
   edit room = workspace[..workspace_size(frame)]
-  clear(0.0, edit room)
+  buffers.fill(0.0, edit room)
   aligned = alignment.align(frame, shots, edit room)
 
   // What aligning left behind came from the excluded shots too.
-  clear(0.0, edit room)
-  clear(0, edit merged)
-  clear(0, edit sources)
+  buffers.fill(0.0, edit room)
+  buffers.fill(0, edit merged)
+  buffers.fill(0, edit sources)
   compose(frame, aligned.only_accepted(shots), aligned, edit room, edit merged, edit sources)
   aligned
-}
-
-fn clear<T: Plain>(zero: T, edit items: [T]) {
-  claim identical(items, List.filled(items.size, zero)[..])
-
-  items.parallel_chunks(65_536, (_, edit chunk) => chunk.fill(zero))
 }
 
 fn compose(

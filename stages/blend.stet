@@ -6,6 +6,7 @@
 // nothing from outside a frame gets in, and where the shots agree nothing changes.
 
 import ./alignment { Alignment }
+import ./buffers
 import ./frame { Frame }
 import ./placement { Placement }
 import ./pyramid
@@ -31,10 +32,9 @@ pub fn hide_seams(
 ) {
   require sources.size == frame.area(), merged.size == 3 * frame.area()
 
-  var is_used = List.filled(shots.size, false), suppliers = List<Supplier>()
-  for source in sources { is_used[source] = true }
+  var suppliers = List<Supplier>()
   for index in alignment.turns(shots)[1..] {
-    if alignment.verdicts[index] is :accepted(placement) and is_used[index] {
+    if alignment.verdicts[index] is :accepted(placement) and sources.has(u16(index)) {
       suppliers.push(Supplier { index: u16(index), pixels: shots[index], placement })
     }
   }
@@ -53,8 +53,8 @@ pub fn hide_seams(
 // Works out the coarse difference from the reference twice: as it was pasted, in a plane of the
 // whole frame, and as it should be, in a pyramid of the halved frame, which is left collapsed.
 fn Stack.blend(self, channel: Int, edit pasted: [F32], edit blended: [F32], edit scratch: [F32]) {
-  pasted.parallel_chunks(@frame.width, (_, edit row) => row.fill(0.0))
-  blended.fill(0.0)
+  buffers.fill(0.0, edit pasted)
+  buffers.fill(0.0, edit blended)
 
   half = @frame.halved()
   size = blended.size

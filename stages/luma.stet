@@ -19,12 +19,13 @@ pub fn split_light(frame: Frame, shot: [u8], edit bands: [F32]) {
   pyramid.split(frame, edit bands)
 }
 
-// Fills a pyramid with ever smaller copies of a shot's levels.
-pub fn reduce(frame: Frame, shot: [u8], edit planes: [F32]) {
+// Writes a shot's levels at half its size, as halving their whole plane would.
+pub fn halve(frame: Frame, shot: [u8], edit half: [F32]) {
   require shot.size == 3 * frame.area()
 
-  write_plane(frame, shot, edit planes, write_levels)
-  pyramid.halve_repeatedly(frame, edit planes)
+  pyramid.halve(frame, edit half, (y, weight, edit sums) => {
+    add_levels(shot.chunk(y, 3 * frame.width), weight, edit sums)
+  })
 }
 
 inline fn write_plane(
@@ -43,6 +44,14 @@ simd fn write_levels(rgb: [u8], edit row: [F32]) {
 
   for x in 0..row.size {
     row[x] = mix(F32(rgb[3 * x]), F32(rgb[3 * x + 1]), F32(rgb[3 * x + 2]))
+  }
+}
+
+simd fn add_levels(rgb: [u8], weight: F32, edit sums: [F32]) {
+  require rgb.size == 3 * sums.size
+
+  for x in 0..sums.size {
+    sums[x] += weight * mix(F32(rgb[3 * x]), F32(rgb[3 * x + 1]), F32(rgb[3 * x + 2]))
   }
 }
 

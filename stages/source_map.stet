@@ -2,6 +2,7 @@
 
 import parallel
 import ./alignment { Alignment }
+import ./buffers
 import ./frame { Frame }
 import ./placement { Placement }
 import ./resampler { Resampler }
@@ -38,7 +39,7 @@ pub fn choose(
   // The reference bids first, so it keeps the pixels where there's a tie.
   area = frame.area()
   give_all_to_reference(frame, alignment, edit sources)
-  workspace[..area].fill(-1.0)
+  buffers.fill(-1.0, edit workspace[..area])
   for index in alignment.turns(shots) {
     // A bid only hands pixels to a shot that covers them.
     invariant is_valid(frame, alignment.verdicts, sources)
@@ -55,7 +56,7 @@ pub fn give_all_to_reference(frame: Frame, alignment: Alignment, edit sources: [
   proved require alignment.is_sound(alignment.verdicts.size)
   claim is_valid(frame, alignment.verdicts, sources)
 
-  sources.fill(u16(alignment.reference))
+  buffers.fill(u16(alignment.reference), edit sources)
 }
 
 // Gives a shot each pixel that it covers, where it's sharper than the best so far.

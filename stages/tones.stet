@@ -23,12 +23,19 @@ pub fn size(frame: Frame) -> Size { pyramid.size(frame) + pyramid.size(levels_fr
 pub fn split(frame: Frame, shot: [u8], edit planes: [F32]) {
   require shot.size == 3 * frame.area(), planes.size == size(frame)
 
-  // The levels are reduced in the room that the light will then have.
   small = levels_frame(frame)
   planes.edit_split(pyramid.size(frame), (edit in_light, edit in_levels) => {
-    luma.reduce(frame, shot, edit in_light)
-    in_levels.copy_from(in_light.last_items(in_levels.size))
-    pyramid.split(small, edit in_levels)
+    if small == frame {
+      luma.split(frame, shot, edit in_levels)
+    } else {
+      // The levels are reduced in the room that the light will then have.
+      edit reduced = in_light[frame.area()..]
+      luma.halve(frame, shot, edit reduced)
+      pyramid.halve_repeatedly(frame.halved(), edit reduced)
+      in_levels.copy_from(reduced.last_items(in_levels.size))
+      pyramid.split(small, edit in_levels)
+    }
+
     luma.split_light(frame, shot, edit in_light)
   })
 }
