@@ -5,12 +5,13 @@
 // blending the shots, except that a difference is simply zero where a shot has no pixels. So
 // nothing from outside a frame gets in, and where the shots agree nothing changes.
 
+import parallel
 import ./alignment { Alignment }
 import ./buffers
 import ./frame { Frame }
 import ./placement { Placement }
 import ./pyramid
-import ./resampler { Resampler }
+import ./resampler { Resampler, sample }
 
 pub fn workspace_size(frame: Frame) -> Size {
   frame.area() + frame.halved().area() + 3 * pyramid.size(frame.halved())
@@ -95,13 +96,60 @@ fn subtract(
   reference: [F32],
   edit difference: [F32],
 ) {
+  require reference.size == frame.area(), difference.size >= frame.area()
+
+  // This is all that blending sees of a shot, other than the reference.
+  claim every y in 0..frame.height {
+    every x in 0..frame.width {
+      is_difference(
+        frame,
+        shot,
+        placement,
+        x,
+        y,
+        reference[y * frame.width + x],
+        difference[y * frame.width + x],
+      )
+    }
+  }
+
   resampler = Resampler(frame, placement, frame.width)
-  difference[..frame.area()].parallel_chunks(frame.width, (start, edit row) => {
-    reference_row = reference[start..start + row.size]
-    row.copy_from(reference_row)
-    resampler.write_row(shot, start / frame.width, edit row)
-    pyramid.add_weighted(reference_row, -1.0, edit row)
+  parallel.each_index(frame.height, y => {
+    subtract_row(
+      resampler,
+      shot,
+      y,
+      reference.chunk(y, frame.width),
+      edit difference.chunk(y, frame.width),
+    )
   })
+}
+
+// What the reference is subtracted from is either itself, or a sample from inside the shot's frame.
+spec fn is_difference(
+  frame: Frame,
+  shot: [F32],
+  placement: Placement,
+  x: Int,
+  y: Int,
+  reference: F32,
+  difference: F32,
+) -> Bool {
+  identical(difference, reference - reference)
+    or (placement.covers_column(frame, x)
+      and placement.covers_row(frame, y)
+      and identical(difference, sample(frame, shot, placement, x, y) - reference))
+}
+
+simd fn subtract_row(resampler: Resampler, shot: [F32], y: Int, reference: [F32], edit row: [F32]) {
+  require reference.size == row.size
+  claim every x, value in row {
+    is_difference(resampler.shot, shot, resampler.placement, x, y, reference[x], value)
+  }
+
+  row.copy_from(reference)
+  resampler.write_row(shot, y, edit row)
+  for x in 0..row.size { row[x] -= reference[x] }
 }
 
 // Notes how much of a shot's coarse difference came along with each pixel that it supplied.

@@ -89,3 +89,28 @@ test "no darkness leaks in from outside a shifted shot" {
 
   expect blended(shape, [gray(200), gray(200)], [unmoved, moved], sources) == gray(200)
 }
+
+type Quarters = Int where -40 <= it <= 40
+
+test "two flat shots of one level blend to just that, wherever one lies" (
+  width: BandedSide,
+  height: BandedSide,
+  zoom: Quarters,
+  across: Quarters,
+  down: Quarters,
+  level: u8,
+) {
+  frame = Frame { width, height }
+  moved = Placement {
+    scale: 1.0 + F64(zoom) / 200.0,
+    shift_x: F64(across) / 4.0,
+    shift_y: F64(down) / 4.0,
+  }
+
+  sources = List.filled_by(frame.area(), at => {
+    u16(Int(moved.covers_column(frame, at % width) and moved.covers_row(frame, at / width)))
+  })
+
+  flat = List.filled(3 * frame.area(), level)
+  expect blended(frame, [flat, flat], [unmoved, moved], sources) == flat
+}

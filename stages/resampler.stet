@@ -1,12 +1,14 @@
 // Reads a plane of a shot at the picture's pixels, by bilinear interpolation.
 
-import ./frame { Frame }
+import ./frame { Frame, Side }
 import ./placement { Placement, pixel_before }
 
 // A position between two neighboring pixels. At an edge they're the same pixel.
 type Between { first: u32, second: u32, fraction: F32 }
 
-fn Between.new(position: F64, side: Int) -> Between {
+fn Between.new(position: F64, side: Side) -> Between {
+  claim result.first < side and result.second < side
+
   (before, fraction) = pixel_before(position)
   Between {
     first: u32(before.clamp(0, side - 1)),
@@ -15,14 +17,54 @@ fn Between.new(position: F64, side: Int) -> Between {
   }
 }
 
-// The columns that a shot covers are side by side, and start at `first_column`.
-pub type Resampler { shot: Frame, placement: Placement, first_column: Int, columns: List<Between> }
+// The shot at the picture's pixel (x, y), as a mix of four of its own pixels.
+pub spec fn sample(shot: Frame, plane: [F32], placement: Placement, x: Int, y: Int) -> F32 {
+  (across, down) = (Between(placement.x_of(x), shot.width), Between(placement.y_of(y), shot.height))
+  left = mix(
+    pixel(shot, plane, across.first, down.first),
+    pixel(shot, plane, across.first, down.second),
+    down.fraction,
+  )
+  right = mix(
+    pixel(shot, plane, across.second, down.first),
+    pixel(shot, plane, across.second, down.second),
+    down.fraction,
+  )
+  mix(left, right, across.fraction)
+}
 
-pub fn Resampler.new(shot: Frame, placement: Placement, picture_width: Int) -> Resampler {
+spec fn pixel(shot: Frame, plane: [F32], x: Int, y: Int) -> F32 {
+  plane.get(y * shot.width + x) else 0.0
+}
+
+// The columns that a shot covers are side by side, and start at `first_column`.
+pub type Resampler {
+  pub readonly shot: Frame,
+  pub readonly placement: Placement,
+  first_column: Size,
+  columns: List<Between>,
+}
+  claim every at, column in @columns {
+    @placement.covers_column(@shot, @first_column + at)
+      and identical(column, Between(@placement.x_of(@first_column + at), @shot.width))
+  }
+
+pub fn Resampler.new(shot: Frame, placement: Placement, picture_width: Side) -> Resampler {
+  claim result.shot == shot and identical(result.placement, placement)
+
   var first_column = 0, columns = List<Between>()
-  for x in 0..picture_width {
-    if not placement.covers_column(shot, x) { continue }
-    if columns.is_empty() { first_column = x }
+  while first_column < picture_width and not placement.covers_column(shot, first_column) {
+    first_column += 1
+  }
+
+  for x in first_column..picture_width {
+    invariant columns.size == x - first_column
+    invariant every at, column in columns {
+      placement.covers_column(shot, first_column + at)
+        and identical(column, Between(placement.x_of(first_column + at), shot.width))
+    }
+
+    if not placement.covers_column(shot, x) { break }
     columns.push(Between(placement.x_of(x), shot.width))
   }
 
@@ -31,6 +73,13 @@ pub fn Resampler.new(shot: Frame, placement: Placement, picture_width: Int) -> R
 
 // Writes row y of the picture. Pixels that the shot doesn't cover are left as they were.
 pub simd fn Resampler.write_row(self, plane: [F32], y: Int, edit row: [F32]) {
+  claim every x, value in row {
+    identical(value, (old row)[x])
+      or (@placement.covers_column(@shot, x)
+        and @placement.covers_row(@shot, y)
+        and identical(value, sample(@shot, plane, @placement, x, y)))
+  }
+
   if not @placement.covers_row(@shot, y) { return }
 
   rows = Between(@placement.y_of(y), @shot.height)
