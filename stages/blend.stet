@@ -2,8 +2,9 @@
 // (Burt and Adelson). The finest band stays as it was pasted, since mixing would blur it.
 //
 // What's blended is each shot's difference from the reference, at half size. That's the same as
-// blending the shots, except that a difference is simply zero where a shot has no pixels. So
-// nothing from outside a frame gets in, and where the shots agree nothing changes.
+// blending the shots, except that where a shot has no pixels, the nearest difference carries on. So
+// nothing from outside a frame gets in, a frame's edge is no edge in the difference, and where the
+// shots agree nothing changes.
 
 import parallel
 import ./alignment { Alignment }
@@ -101,28 +102,55 @@ fn subtract(
   // This is all that blending sees of a shot, other than the reference.
   claim every y in 0..frame.height {
     every x in 0..frame.width {
+      (column, row) =
+        (covered_columns(frame, placement).nearest(x), covered_rows(frame, placement).nearest(y))
       is_difference(
         frame,
         shot,
         placement,
-        x,
-        y,
-        reference[y * frame.width + x],
+        column,
+        row,
+        reference[row * frame.width + column],
         difference[y * frame.width + x],
       )
     }
   }
 
   resampler = Resampler(frame, placement, frame.width)
+  (columns, rows) = (covered_columns(frame, placement), covered_rows(frame, placement))
   parallel.each_index(frame.height, y => {
+    row = rows.nearest(y)
     subtract_row(
       resampler,
       shot,
-      y,
-      reference.chunk(y, frame.width),
+      columns,
+      row,
+      reference.chunk(row, frame.width),
       edit difference.chunk(y, frame.width),
     )
   })
+}
+
+// The first and last of the columns or rows that a shot covers. If there are none, it's all of
+// them.
+data Span { first: Size, last: Size } where first <= last
+
+fn Span.covering(is_covered: [Bool]) -> Span {
+  require not is_covered.is_empty()
+  claim result.last < is_covered.size
+
+  first = is_covered.find_where(covers => covers) else 0
+  Span { first, last: is_covered.find_last_where(covers => covers) else is_covered.size - 1 }
+}
+
+fn Span.nearest(self, at: Int) -> Size { at.clamp(@first, @last) }
+
+fn covered_columns(frame: Frame, placement: Placement) -> Span {
+  Span.covering(List.filled_by(frame.width, x => placement.covers_column(frame, x)))
+}
+
+fn covered_rows(frame: Frame, placement: Placement) -> Span {
+  Span.covering(List.filled_by(frame.height, y => placement.covers_row(frame, y)))
 }
 
 // What the reference is subtracted from is either itself, or a sample from inside the shot's frame.
@@ -141,15 +169,27 @@ spec fn is_difference(
       and identical(difference, sample(frame, shot, placement, x, y) - reference))
 }
 
-simd fn subtract_row(resampler: Resampler, shot: [F32], y: Int, reference: [F32], edit row: [F32]) {
-  require reference.size == row.size
+simd fn subtract_row(
+  resampler: Resampler,
+  shot: [F32],
+  columns: Span,
+  y: Int,
+  reference: [F32],
+  edit row: [F32],
+) {
+  require reference.size == row.size, columns.last < row.size
   claim every x, value in row {
-    is_difference(resampler.shot, shot, resampler.placement, x, y, reference[x], value)
+    column = columns.nearest(x)
+    is_difference(resampler.shot, shot, resampler.placement, column, y, reference[column], value)
   }
 
   row.copy_from(reference)
   resampler.write_row(shot, y, edit row)
   for x in 0..row.size { row[x] -= reference[x] }
+
+  (left, right) = (row[columns.first], row[columns.last])
+  row[..columns.first].fill(left)
+  row[columns.last + 1..].fill(right)
 }
 
 // Notes how much of a shot's coarse difference came along with each pixel that it supplied.

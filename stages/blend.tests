@@ -81,6 +81,22 @@ test "a change of exposure leaves no seam" {
   for x in 1..128 { expect 0 <= Int(row[x]) - row[x - 1] <= 2 }
 }
 
+test "a change of exposure leaves no seam where a shot's frame ends" {
+  (shift_x, shift_y) = each((-12.0, 0.0), (9.5, 0.0), (0.0, -7.0), (5.0, 11.0))
+  moved = Placement { scale: 1.0, shift_x, shift_y }
+  sources = List.filled_by(shape.area(), at => {
+    u16(Int(moved.covers_column(shape, at % 128) and moved.covers_row(shape, at / 128)))
+  })
+
+  merged = blended(shape, [gray(100), gray(120)], [unmoved, moved], sources)
+  for at in 0..shape.area() {
+    level = Int(merged[3 * at])
+    expect 100 <= level <= 120
+    if at % 128 > 0 { expect (level - merged[3 * (at - 1)]).abs() <= 2 }
+    if at >= 128 { expect (level - merged[3 * (at - 128)]).abs() <= 2 }
+  }
+}
+
 test "no darkness leaks in from outside a shifted shot" {
   moved = Placement { scale: 1.04, shift_x: each(-9.3, 6.6), shift_y: each(-5.2, 3.5) }
   sources = List.filled_by(shape.area(), at => {
