@@ -67,8 +67,18 @@ export fn merge(
     merged == old merged and sources == old sources and identical(workspace, old workspace)
   }
 
-  // Every shot gets a verdict. Each pixel's source was accepted, and has that pixel in its frame.
-  claim if succeeds { result.verdicts.size == shots.size }
+  // A refusal names a shot that's really at fault, or a size that would do.
+  claim if fails :wrong_shot_size(index) { index < shots.size and shots[index].size != 3 * pixels }
+  claim if fails :workspace_too_small(needed) { needed == workspace_size(frame) }
+  claim if fails :wrong_merged_size(needed) { needed == 3 * pixels }
+  claim if fails :wrong_sources_size(needed) { needed == pixels }
+
+  // Every shot gets a verdict, and the reference is accepted unmoved. Each pixel's source was
+  // accepted, and has that pixel in its frame.
+  claim if succeeds {
+    result.verdicts.size == shots.size and result.is_sound(shots.size)
+  }
+
   claim if succeeds { source_map.is_valid(frame, result.verdicts, sources) }
 
   // Identical frames are all accepted, and give that frame back.

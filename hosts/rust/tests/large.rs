@@ -81,6 +81,50 @@ fn a_dish_on_a_checked_cloth_is_placed_at_24_megapixels() {
     assert!((second.scale - first.scale).abs() < 5e-5, "{verdicts:?}");
 }
 
+/// A pale cake and two berries on a dark table. The blur averages the levels to the given power, over
+/// 1.75% of the short side, on the cake's side of the frame or on the other.
+fn dark_table(frame: &Frame, power: f64, is_cake_soft: bool, shift: i64) -> Vec<u8> {
+    let unit = frame.width as f64 / 600.0;
+    let share = |at: i64, (start, end): (f64, f64), is_soft: bool| {
+        let (middle, reach) = (at as f64 + 0.5, if is_soft { 3.5 * unit } else { 0.5 });
+        let overlap = (middle + reach).min(end * unit) - (middle - reach).max(start * unit);
+        overlap.max(0.0) / (2.0 * reach)
+    };
+    let things = [
+        ((220.0, 320.0), (160.0, 240.0), 195.0_f64, is_cake_soft),
+        ((340.0, 360.0), (160.0, 180.0), 70.0, !is_cake_soft),
+        ((350.0, 370.0), (210.0, 230.0), 70.0, !is_cake_soft),
+    ];
+
+    let table = 25.0_f64.powf(power);
+    let level = |x, y| {
+        let extra = things.iter().map(|&(across, down, level, is_soft)| {
+            share(x, across, is_soft) * share(y, down, is_soft) * (level.powf(power) - table)
+        });
+        (table + extra.sum::<f64>()).powf(1.0 / power).round() as u8
+    };
+    let pixels = 0..frame.width * frame.height;
+    pixels.flat_map(|at| [level(at % frame.width - shift, at / frame.width); 3]).collect()
+}
+
+/// A frame this large keeps only its coarser levels, which the tests in Stet are too small to reach.
+/// Blur in levels is recognized only when it's clear, as README.md says, and at 3,000 pixels it isn't.
+#[test]
+fn blur_changes_no_scale_in_a_large_frame() {
+    for (width, power) in [(3000, 2.2), (2400, 2.2), (2400, 1.0)] {
+        let frame = Frame { width, height: width * 2 / 3 };
+        let shots = [dark_table(&frame, power, true, 0), dark_table(&frame, power, false, 128)];
+        let (verdicts, _) = merge_within(16 << 20, &frame, &[&shots[0], &shots[1]]);
+        let [Verdict::Accepted(first), Verdict::Accepted(second)] = &verdicts[..] else {
+            panic!("{power}: {verdicts:?}")
+        };
+        let center = width as f64 / 2.0;
+        let shift = center * (second.scale - first.scale) + second.shift_x - first.shift_x;
+        assert!((second.scale - first.scale).abs() < 0.005, "{power}: {verdicts:?}");
+        assert!((shift - 128.0).abs() < 2.0, "{power}: {verdicts:?}");
+    }
+}
+
 #[test]
 fn the_longest_and_thinnest_frames_are_merged() {
     for (width, height) in [(65_535, 1), (1, 65_535), (65_535, 62), (15, 65_535)] {
