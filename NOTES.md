@@ -1,7 +1,10 @@
 # Notes
 
 ## Open questions
-None.
+- Is it right to keep a shot when a turn is doubtful? On a plain backdrop, blur and a slight turn
+  look alike. For now such a shot is kept, since losing a good one leaves part of the dish soft.
+- Do any shots come in blurred by an editor, or stored as linear light? For now a camera's are
+  assumed, and README.md gives the limit for others.
 
 ## Rules that must always hold
 1. A stack of identical frames gives me that frame back, byte for byte.
@@ -16,24 +19,22 @@ None.
 ## Other rules
 - A turned shot is excluded and named, and isn't corrected for now.
 - A shot of another size refuses the call, and the refusal names it.
-- The stack is the largest group of shots that match. Between equal groups the one with more contrast
-  wins, and shots of one flat color never outvote a real one.
-- Shots are aligned with the middle one of those that are accepted. So reversing a stack doesn't change
-  the picture, and nor does a stray, unless the group has a shot that only another anchor reaches.
-  Between two groups that tie in size and contrast, the order decides.
-- Any other change of order can change the picture: the fits differ by a fraction of a pixel, and it
-  may be framed like another shot. A shot that's too far from the middle one, in focus or position,
-  is reached only through its neighbor in the stack. Out of order, it may be excluded.
+- The stack is the largest group of shots that match. Between equal groups the one with more
+  contrast wins, and shots of one flat color never outvote a real one.
+- Shots are aligned with the middle one of those that are accepted, unless that would lose a shot.
+  In that case a stray can change the picture, and so can reversing a stack that has one. Between
+  two groups that tie in size and contrast, the order decides.
+- A change of order, other than reversing, can change the picture: the fits differ by a fraction of
+  a pixel, and it may be framed like another shot. A shot that's too far from the middle one, in
+  focus or position, is reached only through its neighbor in the stack. Out of order, it may be
+  excluded.
 - If no two shots match, the call still succeeds: one shot is returned as it is, and the rest are
   excluded. That takes longest, since every pair is tried.
-- A shot counts as turned if it's rotated by over about a quarter of a degree, and by over a pixel at
-  the corners, and matches better with that turn than without. Where one dish on a plain backdrop is
-  all there is to go by, it has to match clearly better. So a turn of a degree or so may pass there
-  if the shots are blurred, and a round dish may pass at any angle.
+- A shot counts as turned if it's rotated by over about a quarter of a degree, and by over a pixel
+  at the corners, and matches better with that turn than without. Where one dish on a plain backdrop
+  is all there is to go by, it has to match clearly better. So a round dish may pass at any angle.
 - A shot that doesn't match the middle one gets a second try against its accepted neighbor, and its
   turn is then measured from that neighbor. A shot that's turned from the middle one gets none.
-- Shots are taken to be stored as a camera stores them, with levels of about light to the power
-  1 / 2.2.
 - A frame whose short side is under 15 pixels can't be aligned, so only exact copies are accepted
   together. Under 29 pixels, a shot that moved too far may be misplaced instead of excluded.
 - In a frame that's over about twice as long as it's high, or the reverse, the search may cover less

@@ -53,22 +53,36 @@ fn main() -> Result<(), Box<dyn std::error::Error>> {
 - It looks for shifts of up to a tenth of the frame, and changes of scale of up to a tenth.
 - A side can have up to 65,535 pixels, and a stack up to 65,536 shots.
 - The workspace takes about 11 bytes a pixel at 24 megapixels, and at most twice that in a small or
-  thin frame, for any number of shots. The library itself allocates only rows and thumbnails.
-  Ten shots of 24 megapixels take about 2 seconds on four cores.
+  thin frame, for any number of shots. The library itself allocates only rows and thumbnails. Ten
+  shots of 24 megapixels take about 2 seconds on four cores.
+- **Pass the shots in order of focus, either way round.** Reversing them gives the same picture, and
+  so does adding a stray. Any other order can change it a little, or frame it like another shot.
+  NOTES.md has the exceptions.
+
+## A dish on a plain backdrop
+Only a few outlines then show how a shot lies, and blur can mislead.
+- The shots are taken to be a camera's, blurred by a lens. If they were blurred in an editor, or
+  stored as linear light, that's recognized only when it's very clear. Otherwise a pale dish on a
+  dark table can come out a few percent too large or too small.
+- With a lens's blur of 1% of the short side, a fit is usually good to a tenth of that, and now and
+  then off by half of it. Burnt-out highlights on a dark dish make it rougher.
+- A turn is believed only if it clearly improves the match. About a quarter of blurred shots that
+  were turned by half a degree to two degrees are accepted, and aren't corrected.
 
 ## Checked and striped cloths
 A repeating cloth matches in many places, so a shot is placed where the dish lines up. If the dish
 lines up nowhere within reach, the shot is excluded. There are limits:
 - **Where the shots show only the pattern, or too little else to tell, the shortest shift that
-  matches wins.** It may be a whole number of checks from the true one, and nothing warns you. A dish
-  is enough if it's a tenth of the frame's short side across, and stands out from the cloth in
-  brightness. A lone berry may not be. On bare stripes, any shift along them matches, and a good
-  shot is occasionally excluded.
+  matches wins.** It may be a whole number of checks from the true one, and nothing warns you. A
+  dish is enough if it's a tenth of the frame's short side across, and stands out from the cloth in
+  brightness. At just that size, a shot that moved too far is still misplaced a few times in 100. A
+  lone berry may not be enough. On bare stripes, any shift along them matches. There, and on bare
+  squares of about a quarter of the short side, a good shot is occasionally excluded.
 - Squares under a 25th of the short side are too fine for the search. A dish on them still decides,
-  but now and then a shot is up to 3 pixels off, or is excluded. With no dish, such shots may be
-  excluded, or get a longer shift than the shortest.
-- Squares over half the short side, or ones that shrink a lot with distance, hardly repeat within the
-  frame. A shot that moved far too much can then still be misplaced.
+  but about 1 shot in 100 is up to 3 pixels off, and far fewer are excluded. With no dish, shots may
+  be excluded, or get a longer shift than the shortest.
+- Squares over half the short side, or ones that shrink a lot with distance, hardly repeat within
+  the frame. A shot that moved far too much can then still be misplaced.
 - As in any scene, heavy blur costs accuracy. Once its radius passes about 3% of the short side, a
   shot is often several pixels off or excluded, unless it has a neighbor that's nearer in focus.
 
@@ -76,32 +90,44 @@ lines up nowhere within reach, the shot is excluded. There are limits:
 These hold for every call of `merge` that returns.
 - A stack of identical frames is accepted whole, and gives that frame back exactly. Such a stack is
   copied. That the blend is exact on one too is only tested.
-- Every shot gets a verdict, and the source map names only accepted shots.
+- Every shot gets a verdict, the reference is accepted unmoved, and the source map names only
+  accepted shots.
 - The map names a shot only for pixels whose centers fall inside that shot's frame, at the scale and
   shift in its verdict.
+- Before the seams are blended, each pixel of the picture is a mix of the 4 by 4 pixels around that
+  point, in the shot that the map names. At an edge, the shot's outermost pixels stand in for
+  missing ones. That the mix has the right weights is only tested.
+- Blending takes a shot's difference from the reference at half size, and only at points that the
+  shot covers. Halving the shots before that, and the blend after it, are only tested.
+- Given the verdicts, the picture and the map are what they'd be if the excluded shots had no
+  pixels. That a stray doesn't change the other shots' verdicts is only tested.
+- The verdicts, the picture and the map don't depend on what your three buffers held.
 - A call is refused exactly when the number of shots or a buffer's size is wrong, and then it
-  changes none of your buffers.
+  changes none of your buffers. A shot that the refusal names has the wrong size, and a size that it
+  asks for is right.
 
 ## What's only tested
-- That the right shots are excluded, and that the scales and shifts are accurate. The tests use
-  made-up photographs, and no real ones.
+The tests use made-up photographs, blurred in light and in levels, and no real ones.
+- That the right shots are excluded, and that the scales and shifts are accurate. That includes not
+  taking blur for a change of scale or for a turn.
+- That a stack with strays gives the same bytes as one without them, and so does a reversed one.
 - That a shot on a repeating cloth lines up on the dish. The tests draw checks, gingham, stripes and
-  dots of many sizes, with near and far moves.
-- That the sharpest shot is chosen, and that the picture's pixels come from the shots that the map
-  names. Interpolating and blending are compared with plain versions.
-- That blending lets in nothing from outside a frame or from an excluded shot.
-- That what the workspace held doesn't matter.
+  dots of many sizes, with near and far moves, noise and changes of exposure.
+- That the sharpest shot is chosen. Interpolating and blending are compared with plain versions.
+- That blending leaves no seam, and no dark fringe where a shot's frame ends.
 
 Indexes are checked at run time where they aren't proved, so a bug there would end the call with an
-error, and wouldn't read past a buffer.
+error, and wouldn't read past a buffer. That every call returns is only tested.
 
 ## Where things are
 | Path | What it has |
 |-|-|
 | focus_stack.stet | The two exports, and what they promise |
 | stages/alignment, pair, search, fit | Aligning a stack, a pair of shots, and one band roughly and then finely |
+| stages/tones, luma | A shot's bands of brightness, in levels and in light |
 | stages/cloth, dishes | Telling a repeating cloth from the dish, and judging a fit by the dish |
 | stages/sharpness, source_map | Deciding which shot supplies each pixel |
 | stages/paste, blend | Writing the picture, and hiding its seams |
+| stages/scenes, lenses, tables, plates (.tests) | The made-up photographs |
 | hosts/rust/ | A small tool that merges PPM files, and the tests that call from Rust |
 | NOTES.md | Open questions, and the rules that SPEC.md leaves open |
