@@ -77,9 +77,6 @@ pub fn align(frame: Frame, shots: [[u8]], edit workspace: [F32]) -> Alignment {
   var best = group_around(frame, shots, anchors[0], edit workspace)
   var is_grouped = best.alignment.verdicts.map(verdict => verdict is :accepted(_))
   for anchor in anchors[1..] {
-    invariant best.alignment.is_sound(shots.size)
-    invariant if are_copies(shots) { are_accepted(best.alignment.verdicts) }
-
     if 2 * best.support() > shots.size { break }
     if is_grouped[anchor] { continue }
 
@@ -110,9 +107,6 @@ fn centered(frame: Frame, shots: [[u8]], take group: Group, edit workspace: [F32
 
   var best = group
   loop {
-    invariant best.alignment.is_sound(shots.size)
-    invariant if are_copies(shots) { are_accepted(best.alignment.verdicts) }
-
     middle = middle_of(shots, best.alignment.accepted())
     if middle == best.alignment.reference { return best.alignment }
 

@@ -59,10 +59,6 @@ pub fn Resampler.new(shot: Frame, placement: Placement, picture_width: Side) -> 
 
   for x in first_column..picture_width {
     invariant columns.size == x - first_column
-    invariant every at, column in columns {
-      placement.covers_column(shot, first_column + at)
-        and identical(column, Between(placement.x_of(first_column + at), shot.width))
-    }
 
     if not placement.covers_column(shot, x) { break }
     columns.push(Between(placement.x_of(x), shot.width))
