@@ -1,4 +1,4 @@
-import ./stages/lenses { Blur }
+import ./stages/lenses { Blur, developed }
 import ./stages/plates { Backdrop }
 import ./stages/scenes { Camera, difference, misplacement, photograph, snow }
 import ./stages/tables { Table, berries, berry }
@@ -289,4 +289,20 @@ test "a pale cake on a dark table keeps its size, whichever way it's blurred" {
   outcome = outcome_of(view, shots)
   expect outcome.places(1, still)
   expect (cake_area(outcome.merged) - 100 * 80).abs() <= 40
+}
+
+const thumbnail = Frame { width: 120, height: 80 }
+
+// The mean level of the first ten columns, where a thumbnail has only its backdrop.
+fn backdrop_level(picture: [u8]) -> F64 {
+  F64(picture.chunks(3 * 120).list().sum(row => row[..30].sum(level => Int(level)))) / F64(30 * 80)
+}
+
+test "a shot whose flash didn't fire doesn't turn a white backdrop gray" {
+  scene = Backdrop { color: [250, 250, 250], has_plate: true }.photograph(thumbnail)
+  shots = List.filled_by(5, index => {
+    developed(scene, Camera { exposure: if index == 3 { 0.35 } else { 1.05 }, noise: 2.0 }, index)
+  })
+
+  expect backdrop_level(outcome_of(thumbnail, shots).merged) > 254.0
 }
