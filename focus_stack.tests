@@ -306,3 +306,26 @@ test "a shot whose flash didn't fire doesn't turn a white backdrop gray" {
 
   expect backdrop_level(outcome_of(thumbnail, shots).merged) > 254.0
 }
+
+// The exposures are in percent of the scene's levels. The odd one is at least 30% off.
+data Mishap {
+  backdrop: Int where 120 <= it <= 255,
+  usual: Int where 70 <= it <= 110,
+  odd: Int where 20 <= it <= 150,
+  count: SeriesSize,
+  position: u8,
+  noise: Int where 0 <= it <= 4,
+} where 10 * (odd - usual).abs() >= 3 * usual
+
+test "a plain backdrop looks as it does in most shots, whatever one's exposure" (mishap: Mishap) {
+  set_time_limit(120s)
+  scene = Backdrop { color: [mishap.backdrop; 3], has_plate: true }.photograph(thumbnail)
+  odd_one = Int(mishap.position) % mishap.count
+  shots = List.filled_by(mishap.count, index => {
+    percent = if index == odd_one { mishap.odd } else { mishap.usual }
+    developed(scene, Camera { exposure: 0.01 * F64(percent), noise: F64(mishap.noise) }, index)
+  })
+
+  usual = backdrop_level(shots[(odd_one + 1) % mishap.count])
+  expect backdrop_level(outcome_of(thumbnail, shots).merged).is_near(usual, 2.0)
+}
