@@ -42,7 +42,11 @@
 - The source map names the shot that gave a pixel its finest detail. Near a seam, coarser detail is
   mixed from the accepted shots on both sides.
 - The picture isn't cropped. A border that the sharpest shot doesn't cover comes from one that does.
-- Where shots are equally sharp, the reference supplies the pixel if it's one of them.
+- A shot that's darker or brighter than most supplies an area only if it's clearly sharper there,
+  and the further off it is, the more so. One whose flash didn't fire is accepted, but supplies
+  little or nothing. Of just two shots, neither counts as the odd one.
+- Where shots are equally sharp and exposed alike, the reference supplies the pixel if it's one of
+  them.
 - Differences of exposure are blended across seams, and not removed. Something that moved between
   shots isn't detected, and is taken from wherever it's sharpest.
 - On a repeating cloth, everything that doesn't repeat counts as the dish. So a shot that shows only

@@ -126,7 +126,7 @@ error, and wouldn't read past a buffer. That every call returns is only tested.
 | stages/alignment, pair, search, fit | Aligning a stack, a pair of shots, and one band roughly and then finely |
 | stages/tones, luma | A shot's bands of brightness, in levels and in light |
 | stages/cloth, dishes | Telling a repeating cloth from the dish, and judging a fit by the dish |
-| stages/sharpness, source_map | Deciding which shot supplies each pixel |
+| stages/sharpness, exposure, source_map | Deciding which shot supplies each pixel |
 | stages/paste, blend | Writing the picture, and hiding its seams |
 | stages/scenes, lenses, tables, plates (.tests) | The made-up photographs |
 | hosts/rust/ | A small tool that merges PPM files, and the tests that call from Rust |

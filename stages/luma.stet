@@ -28,6 +28,11 @@ pub fn halve(frame: Frame, shot: [u8], edit half: [F32]) {
   })
 }
 
+pub fn level_at(frame: Frame, shot: [u8], x: Int, y: Int) -> F32 {
+  rgb = shot.chunk(y * frame.width + x, 3)
+  mix(F32(rgb[0]), F32(rgb[1]), F32(rgb[2]))
+}
+
 inline fn write_plane(
   frame: Frame,
   shot: [u8],

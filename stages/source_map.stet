@@ -3,6 +3,7 @@
 import parallel
 import ./alignment { Alignment }
 import ./buffers
+import ./exposure
 import ./frame { Frame }
 import ./placement { Placement }
 import ./resampler { Resampler }
@@ -39,13 +40,18 @@ pub fn choose(
   // The reference bids first, so it keeps the pixels where there's a tie.
   area = frame.area()
   give_all_to_reference(frame, alignment, edit sources)
-  buffers.fill(-1.0, edit workspace[..area])
+  buffers.fill(-F32.infinity(), edit workspace[..area])
+  handicaps = exposure.handicaps(frame, shots, alignment)
   for index in alignment.turns(shots) {
     // A bid only hands pixels to a shot that covers them.
     invariant is_valid(frame, alignment.verdicts, sources)
 
     :accepted(placement) = alignment.verdicts[index] else panic("only accepted shots have a turn")
     grid = sharpness.measure(frame, shots[index], edit workspace[area..])
+    for edit value in workspace[area + grid.start..][..grid.cells.area()] {
+      value -= handicaps[index]
+    }
+
     bid(frame, u16(index), placement, grid, workspace[area..], edit workspace[..area], edit sources)
   }
 }

@@ -22,6 +22,15 @@ test "each side comes from the shot that's sharp there" {
   }
 }
 
+test "a shot that's darker or brighter than the rest still supplies what only it has sharp" {
+  soft = Camera { right_blur: 2.0, noise: 2.0 }
+  odd = Camera { left_blur: 2.0, noise: 2.0, exposure: each(0.8, 1.2) }
+  for at, source in chosen([soft, odd, soft], [:accepted(unmoved); 3]) {
+    if at % 96 < 42 { expect source == 0 }
+    if at % 96 >= 54 { expect source == 1 }
+  }
+}
+
 test "a sharp shot supplies just the pixels that it covers" {
   cameras = [Camera { left_blur: 2.0, right_blur: 2.0 }, Camera { shift_x: 5.0, shift_y: -3.0 }]
   moved = Placement { scale: 1.0, shift_x: 5.0, shift_y: -3.0 }
