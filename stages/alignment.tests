@@ -111,3 +111,8 @@ test "a turn doesn't creep in through a line of neighbors" {
   expect alignment.verdicts.count(verdict => verdict == :excluded(:turned)) == 4
   expect accepted(alignment).filter(is_accepted => is_accepted).size == 3
 }
+
+test "a middle shot that was bumped doesn't cost the shots beside it" {
+  shots = [4.0, -2.0, 11.0, -2.5, 4.5].map(shift_x => photograph(shape, 1, Camera { shift_x }))
+  expect accepted(aligned(shots)).all(is_accepted => is_accepted)
+}
