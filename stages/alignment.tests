@@ -116,3 +116,34 @@ test "a middle shot that was bumped doesn't cost the shots beside it" {
   shots = [4.0, -2.0, 11.0, -2.5, 4.5].map(shift_x => photograph(shape, 1, Camera { shift_x }))
   expect accepted(aligned(shots)).all(is_accepted => is_accepted)
 }
+
+type Accident = bumped | turned | zoomed
+
+// At a share of 1, the shot is out of every other's reach.
+fn Accident.befall(self, camera: Camera, share: F64) -> Camera {
+  match self {
+    :bumped => Camera { ..camera, shift_x: 14.0 * share }
+    :turned => Camera { ..camera, turn: 0.033 * share }
+    :zoomed => Camera { ..camera, zoom: 1.0 + 0.3 * share }
+  }
+}
+
+// The hard cases are at the edge of reach, where the shot matches only some of the others.
+test "whatever befalls one shot, the good ones are all accepted" (
+  accident: Accident,
+  is_middle: Bool,
+  seed: u16,
+) {
+  set_time_limit(300s)
+  var rng = random.new(seed)
+  var trembling = List.filled_by(5, _ => Camera {
+    zoom: 0.98 + 0.04 * rng.float(),
+    shift_x: 6.0 * rng.float() - 3.0,
+    turn: 0.016 * rng.float() - 0.008,
+  })
+
+  unlucky = if is_middle { 2 } else { rng.below(5) }
+  trembling[unlucky] = accident.befall(trembling[unlucky], 0.5 + 0.5 * rng.float())
+  alignment = aligned(trembling.map(camera => photograph(shape, 1, camera)))
+  for index, verdict in alignment.verdicts { expect verdict is :accepted(_) or index == unlucky }
+}
