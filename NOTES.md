@@ -26,8 +26,10 @@
   two groups that tie in size and contrast, the order decides.
 - A change of order, other than reversing, can change the picture: the fits differ by a fraction of
   a pixel, and it may be framed like another shot. A shot that's too far from the middle one, in
-  focus or position, is reached only through its neighbor in the stack. Out of order, it may be
+  focus or position, is reached only through its neighbors in the stack. Out of order, it may be
   excluded.
+- If an excluded shot matches the nearest accepted one on either side, that one is tried in the
+  middle one's place, and is used if more shots are then accepted.
 - If no two shots match, the call still succeeds: one shot is returned as it is, and the rest are
   excluded. That takes longest, since every pair is tried.
 - A shot counts as turned if it's rotated by over about a quarter of a degree, and by over a pixel

@@ -88,7 +88,49 @@ pub fn align(frame: Frame, shots: [[u8]], edit workspace: [F32]) -> Alignment {
     if (group.support(), group.contrast) > (best.support(), best.contrast) { best = group }
   }
 
+  best = widened(frame, shots, best, edit workspace)
   centered(frame, shots, best, edit workspace).tightest()
+}
+
+// An anchor that was bumped, or that missed focus, may match only some of the good shots. So any
+// accepted shot that matches an excluded one beside it gets a turn as the anchor.
+fn widened(frame: Frame, shots: [[u8]], take group: Group, edit workspace: [F32]) -> Group {
+  proved require group.alignment.is_sound(shots.size)
+  proved require if are_copies(shots) { are_accepted(group.alignment.verdicts) }
+  claim result.alignment.is_sound(shots.size)
+  claim if are_copies(shots) { are_accepted(result.alignment.verdicts) }
+
+  rivals = rival_anchors(frame, shots, group.alignment, edit workspace)
+  var best = group
+  for anchor in rivals {
+    next = group_around(frame, shots, anchor, edit workspace)
+    if next.support() > best.support() { best = next }
+  }
+
+  best
+}
+
+// They're ordered by their pixels, so that a reversed stack has the same ones.
+fn rival_anchors(
+  frame: Frame,
+  shots: [[u8]],
+  alignment: Alignment,
+  edit workspace: [F32],
+) -> List<Int> {
+  others = alignment.accepted().filter(index => index != alignment.reference)
+  var matcher = Matcher { frame, shots }, rivals = List<Int>()
+  for index, verdict in alignment.verdicts {
+    if verdict is :accepted(_) { continue }
+
+    after = others.partition_point(other => other < index)
+    for other in others[max(after - 1, 0)..min(after + 1, others.size)] {
+      if not rivals.has(other) and matcher.align(other, index, edit workspace) is :accepted(_) {
+        rivals.push(other)
+      }
+    }
+  }
+
+  rivals.sorted_by(index => shots[index])
 }
 
 // Of two shots in the middle, their pixels decide, so that a reversed stack has the same middle.
