@@ -1,4 +1,5 @@
 import random
+import ./lenses { Blur }
 import ./scenes { Camera, misplacement, photograph, snow }
 
 const shape = Frame { width: 72, height: 48 }
@@ -9,9 +10,9 @@ const cameras = [
   Camera { zoom: 1.03, shift_y: -0.7, right_blur: 1.0 },
 ]
 
-fn aligned(shots: [List<u8>]) -> Alignment {
-  var workspace = List.filled(workspace_size(shape), F32.nan())
-  align(shape, shots.map(shot => shot[..]), edit workspace)
+fn aligned(shots: [List<u8>], frame: Frame = shape) -> Alignment {
+  var workspace = List.filled(workspace_size(frame), F32.nan())
+  align(frame, shots.map(shot => shot[..]), edit workspace)
 }
 
 fn accepted(alignment: Alignment) -> List<Bool> {
@@ -146,4 +147,43 @@ test "whatever befalls one shot, the good ones are all accepted" (
   trembling[unlucky] = accident.befall(trembling[unlucky], 0.5 + 0.5 * rng.float())
   alignment = aligned(trembling.map(camera => photograph(shape, 1, camera)))
   for index, verdict in alignment.verdicts { expect verdict is :accepted(_) or index == unlucky }
+}
+
+// It has bands that are finer than the searched one.
+const view = Frame { width: 192, height: 128 }
+
+// Photographs a stack, with each shot blurred all over by its radius. Returns how far the sharp
+// ones are placed from each other, in pixels at the worst.
+fn error_among_sharp(seed: Int, radii: [Int]) -> F64 {
+  var rng = random.new(seed)
+  breathing = List.filled_by(radii.size, index => Camera {
+    zoom: 1.0 + 0.01 * F64(index),
+    shift_x: 4.0 * rng.float() - 2.0,
+    shift_y: 4.0 * rng.float() - 2.0,
+  })
+
+  shots = List.filled_by(radii.size, index => {
+    sharp = photograph(view, seed, breathing[index])
+    if radii[index] == 0 {
+      sharp
+    } else {
+      Blur.in_light.soften(view, sharp, radii[index], (_, _) => true)
+    }
+  })
+
+  verdicts = aligned(shots, view).verdicts
+  good = List.filled_by(radii.size, index => index).filter(index => radii[index] == 0)
+  :accepted(origin) = verdicts[good[0]] else panic("shot {good[0]} was excluded")
+  var worst = 0.0
+  for index in good {
+    :accepted(placement) = verdicts[index] else panic("shot {index} was excluded")
+    found = placement.seen_from(origin)
+    worst = max(worst, misplacement(view, found, breathing[good[0]], breathing[index]))
+  }
+
+  worst
+}
+
+test "a middle shot that missed focus doesn't put the others out of line" {
+  expect error_among_sharp(1, [0, 0, 4, 0, 0]) < 0.05
 }
