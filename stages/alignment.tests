@@ -187,3 +187,17 @@ fn error_among_sharp(seed: Int, radii: [Int]) -> F64 {
 test "a middle shot that missed focus doesn't put the others out of line" {
   expect error_among_sharp(1, [0, 0, 4, 0, 0]) < 0.05
 }
+
+// A blur of about 2 to 5% of the short side.
+data Miss { position: Int where 0 <= it <= 4, radius: Int where 3 <= it <= 6 }
+
+test "sharp shots line up with each other, whichever others missed focus" (
+  first: Miss,
+  second: Miss,
+  seed: u8,
+) {
+  set_time_limit(300s)
+  var radii = [0; 5]
+  for miss in [first, second] { radii[miss.position] = miss.radius }
+  expect error_among_sharp(seed, radii) < 0.05
+}
