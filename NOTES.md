@@ -28,8 +28,9 @@
   a pixel, and it may be framed like another shot. A shot that's too far from the middle one, in
   focus or position, is reached only through its neighbors in the stack. Out of order, it may be
   excluded.
-- If an excluded shot matches the nearest accepted one on either side, that one is tried in the
-  middle one's place, and is used if more shots are then accepted.
+- Another shot takes the middle one's place if more shots are then accepted, or as many and with
+  finer detail in common. Those tried are the ones that match an excluded shot beside them, and the
+  middle one's neighbors if they share no fine detail with it.
 - If no two shots match, the call still succeeds: one shot is returned as it is, and the rest are
   excluded. That takes longest, since every pair is tried.
 - A shot counts as turned if it's rotated by over about a quarter of a degree, and by over a pixel

@@ -1,7 +1,7 @@
 // Aligns a whole stack. No shot is taken on trust: the stack is the largest group that match.
 
 import ./frame { Frame }
-import ./pair
+import ./pair { Link }
 import ./placement { unmoved }
 import ./pyramid
 import ./tones
@@ -40,11 +40,12 @@ fn Alignment.accepted(self) -> List<Int> {
   List.filled_by(@verdicts.size, index => index).filter(index => @verdicts[index] is :accepted(_))
 }
 
+fn Alignment.others(self) -> List<Int> { @accepted().filter(index => index != @reference) }
+
 // The indexes of the accepted shots, with the reference first. The rest are ordered by their
 // pixels, so that a shot's place in the stack settles no tie and changes no rounding.
 pub fn Alignment.turns(self, shots: [[u8]]) -> List<Int> {
-  others = @accepted().filter(index => index != @reference)
-  [@reference] + others.sorted_by(index => shots[index])
+  [@reference] + @others().sorted_by(index => shots[index])
 }
 
 // There's a verdict for each shot, and the reference is accepted just where it is.
@@ -88,49 +89,8 @@ pub fn align(frame: Frame, shots: [[u8]], edit workspace: [F32]) -> Alignment {
     if (group.support(), group.contrast) > (best.support(), best.contrast) { best = group }
   }
 
-  best = widened(frame, shots, best, edit workspace)
-  centered(frame, shots, best, edit workspace).tightest()
-}
-
-// An anchor that was bumped, or that missed focus, may match only some of the good shots. So any
-// accepted shot that matches an excluded one beside it gets a turn as the anchor.
-fn widened(frame: Frame, shots: [[u8]], take group: Group, edit workspace: [F32]) -> Group {
-  proved require group.alignment.is_sound(shots.size)
-  proved require if are_copies(shots) { are_accepted(group.alignment.verdicts) }
-  claim result.alignment.is_sound(shots.size)
-  claim if are_copies(shots) { are_accepted(result.alignment.verdicts) }
-
-  rivals = rival_anchors(frame, shots, group.alignment, edit workspace)
-  var best = group
-  for anchor in rivals {
-    next = group_around(frame, shots, anchor, edit workspace)
-    if next.support() > best.support() { best = next }
-  }
-
-  best
-}
-
-// They're ordered by their pixels, so that a reversed stack has the same ones.
-fn rival_anchors(
-  frame: Frame,
-  shots: [[u8]],
-  alignment: Alignment,
-  edit workspace: [F32],
-) -> List<Int> {
-  others = alignment.accepted().filter(index => index != alignment.reference)
-  var matcher = Matcher { frame, shots }, rivals = List<Int>()
-  for index, verdict in alignment.verdicts {
-    if verdict is :accepted(_) { continue }
-
-    after = others.partition_point(other => other < index)
-    for other in others[max(after - 1, 0)..min(after + 1, others.size)] {
-      if not rivals.has(other) and matcher.align(other, index, edit workspace) is :accepted(_) {
-        rivals.push(other)
-      }
-    }
-  }
-
-  rivals.sorted_by(index => shots[index])
+  best = centered(frame, shots, best, edit workspace)
+  improved(frame, shots, best, edit workspace).tightest()
 }
 
 // Of two shots in the middle, their pixels decide, so that a reversed stack has the same middle.
@@ -141,27 +101,86 @@ fn middle_of(shots: [[u8]], indexes: [Int]) -> Int {
 
 // Strays move the middle of a stack, and each anchor gives slightly different placements. So a
 // group is aligned again around its own middle, unless that would lose shots.
-fn centered(frame: Frame, shots: [[u8]], take group: Group, edit workspace: [F32]) -> Alignment {
+fn centered(frame: Frame, shots: [[u8]], take group: Group, edit workspace: [F32]) -> Group {
+  proved require group.alignment.is_sound(shots.size)
+  proved require if are_copies(shots) { are_accepted(group.alignment.verdicts) }
+  claim result.alignment.is_sound(shots.size)
+  claim if are_copies(shots) { are_accepted(result.alignment.verdicts) }
+
+  var best = group
+  loop {
+    middle = middle_of(shots, best.alignment.accepted())
+    if middle == best.alignment.reference { return best }
+
+    next = group_around(frame, shots, middle, edit workspace)
+    if next.support() < best.support() { return best }
+    if next.support() == best.support() { return next }
+    best = next
+  }
+}
+
+// An anchor that was bumped, or that missed focus, may match only some of the good shots, and place
+// those only roughly. So where there's a sign of that, other shots are tried in its place.
+fn improved(frame: Frame, shots: [[u8]], take group: Group, edit workspace: [F32]) -> Alignment {
   proved require group.alignment.is_sound(shots.size)
   proved require if are_copies(shots) { are_accepted(group.alignment.verdicts) }
   claim result.is_sound(shots.size)
   claim if are_copies(shots) { are_accepted(result.verdicts) }
 
-  var best = group
-  loop {
-    middle = middle_of(shots, best.alignment.accepted())
-    if middle == best.alignment.reference { return best.alignment }
+  // They're ordered by their pixels, so that a reversed stack settles a tie in the same way.
+  var rivals = rescuers(frame, shots, group.alignment, edit workspace)
+  for index in group.loose_neighbors(frame) { rivals.push_unique(index) }
+  rivals.sort_by(index => shots[index])
 
-    next = group_around(frame, shots, middle, edit workspace)
-    if next.support() < best.support() { return best.alignment }
-    if next.support() == best.support() { return next.alignment }
-    best = next
+  var best = group
+  for anchor in rivals {
+    next = group_around(frame, shots, anchor, edit workspace)
+    if (next.support(), next.shared_bands.sum()) > (best.support(), best.shared_bands.sum()) {
+      best = next
+    }
   }
+
+  best.alignment
+}
+
+// The accepted shots that match an excluded one beside them.
+fn rescuers(frame: Frame, shots: [[u8]], alignment: Alignment, edit workspace: [F32]) -> List<Int> {
+  var matcher = Matcher { frame, shots }, found = List<Int>()
+  others = alignment.others()
+  for index, verdict in alignment.verdicts {
+    if verdict is :accepted(_) { continue }
+
+    for other in on_either_side(others, index) {
+      if found.has(other) { continue }
+      if matcher.align(other, index, edit workspace).verdict is :accepted(_) { found.push(other) }
+    }
+  }
+
+  found
+}
+
+// Neighbors in a stack share at least this many bands, unless one is blurred all over.
+const close_bands = 3
+
+// The anchor's neighbors that share no fine detail with it. Two shots alone have no better anchor.
+fn Group.loose_neighbors(self, frame: Frame) -> List<Int> {
+  others = @alignment.others()
+  if others.size < 2 { return [] }
+
+  least = min(close_bands, pair.band_count(frame))
+  on_either_side(others, @alignment.reference).filter(index => @shared_bands[index] < least)
+}
+
+// The nearest of some sorted indexes that's below another, and the nearest that's above it.
+fn on_either_side(indexes: [Int], index: Int) -> [Int] {
+  above = indexes.partition_point(other => other < index)
+  indexes[max(above - 1, 0)..min(above + 1, indexes.size)]
 }
 
 // The shots that can be reached from one shot, their anchor. Its contrast settles a tie, as between
-// one good shot and one of a lens cap.
-type Group { alignment: Alignment, contrast: F32 }
+// one good shot and one of a lens cap. `shared_bands` has how many each shot shares with the
+// anchor.
+type Group { alignment: Alignment, contrast: F32, shared_bands: List<Int> }
 
 // Blank shots don't outvote real ones, however many there are.
 fn Group.support(self) -> Int {
@@ -186,13 +205,16 @@ fn group_around(frame: Frame, shots: [[u8]], anchor: Size, edit workspace: [F32]
   contrast = contrast_of(pyramid.top(levels.frame, levels.planes))
 
   var verdicts = List.filled(shots.size, Verdict.accepted(unmoved))
+  var shared_bands = List.filled(shots.size, 0)
   for direction in [-1, 1] {
     var neighbor = anchor, to_neighbor = unmoved, index = anchor + direction
     while 0 <= index < shots.size {
-      verdicts[index] = matcher.align(anchor, index, edit workspace)
-      if verdicts[index] == :excluded(:no_match)
+      link = matcher.align(anchor, index, edit workspace)
+      verdicts[index] = link.verdict
+      shared_bands[index] = link.shared_bands
+      if link.verdict == :excluded(:no_match)
           and neighbor != anchor
-          and matcher.align(neighbor, index, edit workspace) is :accepted(step) {
+          and matcher.align(neighbor, index, edit workspace).verdict is :accepted(step) {
         verdicts[index] = :accepted(to_neighbor.then(step))
       }
 
@@ -201,7 +223,7 @@ fn group_around(frame: Frame, shots: [[u8]], anchor: Size, edit workspace: [F32]
     }
   }
 
-  Group { alignment: Alignment { reference: anchor, verdicts }, contrast }
+  Group { alignment: Alignment { reference: anchor, verdicts }, contrast, shared_bands }
 }
 
 // It's taken from a thumbnail, where noise has averaged out.
@@ -217,9 +239,11 @@ fn contrast_of(thumbnail: [F32]) -> F32 {
 // Remembers whose bands are in each half of the workspace, so that few shots are split twice.
 type Matcher { frame: Frame, shots: [[u8]], loaded: [Int?; 2] = [none, none] }
 
-fn Matcher.align(edit self, picture: Int, shot: Int, edit workspace: [F32]) -> Verdict {
+fn Matcher.align(edit self, picture: Int, shot: Int, edit workspace: [F32]) -> Link {
   // A copy is in place, even if it has no detail to align by.
-  if @shots[picture] == @shots[shot] { return :accepted(unmoved) }
+  if @shots[picture] == @shots[shot] {
+    return Link { verdict: :accepted(unmoved), shared_bands: pair.band_count(@frame) }
+  }
 
   @load(0, picture, edit workspace)
   @load(1, shot, edit workspace)

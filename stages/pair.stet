@@ -41,23 +41,42 @@ const matching_crumbs = 0.7
 // may if they were blurred in an editor. A change of scale can mimic a factor of a third.
 const clearer_in_levels = 0.25
 
-// Both slices were filled by `tones.split`. An accepted placement leads from `picture` into `shot`.
-pub fn align(frame: Frame, picture: [F32], shot: [F32]) -> Verdict {
+// An accepted placement leads from one shot into the other. The more bands it was refined on, the
+// more exact it is.
+pub data Link { verdict: Verdict, shared_bands: Int = 0 }
+
+const no_link = Link { verdict: :excluded(:no_match) }
+
+// Both slices were filled by `tones.split`. The link leads from `picture` into `shot`.
+pub fn align(frame: Frame, picture: [F32], shot: [F32]) -> Link {
   // So small a frame has no band of detail.
-  if pyramid.is_top(frame) { return :excluded(:no_match) }
+  if pyramid.is_top(frame) { return no_link }
 
   levels = Pair { picture: tones.levels(frame, picture), shot: tones.levels(frame, shot) }
   light = Pair { picture: tones.light(frame, picture), shot: tones.light(frame, shot) }
-  (pair, rough) = match_in_tone(levels, light) else return :excluded(:no_match)
-  var fit = pair.finish(rough)
-  if is_plausible(fit) and fit.turn.abs() > max(slight_turn, 1.0 / frame.radius()) {
+  (pair, rough) = match_in_tone(levels, light) else return no_link
+  var found = pair.finish(rough)
+  if is_plausible(found.fit) and found.fit.turn.abs() > max(slight_turn, 1.0 / frame.radius()) {
     straight = pair.finish(Match { ..rough, fit: rough.fit.straightened() })
-    if pair.searched().shows_turn(fit, straight) { return :excluded(:turned) }
-    fit = straight
+    if pair.searched().shows_turn(found.fit, straight.fit) {
+      return Link { verdict: :excluded(:turned) }
+    }
+
+    found = straight
   }
 
-  if is_plausible(fit) { :accepted(fit.placement) } else { :excluded(:no_match) }
+  if not is_plausible(found.fit) { return no_link }
+  Link { verdict: :accepted(found.fit.placement), shared_bands: found.shared_bands }
 }
+
+// How many bands two shots can share, from the searched one down to the finest.
+pub fn band_count(frame: Frame) -> Int {
+  decreases frame.width
+
+  if is_searched(frame) { 1 } else { 1 + band_count(frame.halved()) }
+}
+
+fn is_searched(frame: Frame) -> Bool { frame.halved().short_side() < search_side }
 
 fn is_plausible(fit: Fit) -> Bool {
   1.0 / most_magnification <= fit.placement.scale <= most_magnification
@@ -68,7 +87,7 @@ type Pair { picture: Bands, shot: Bands }
 
 fn Pair.coarser(self) -> Pair { Pair { picture: @picture.coarser(), shot: @shot.coarser() } }
 
-fn Pair.is_searched(self) -> Bool { @picture.frame.halved().short_side() < search_side }
+fn Pair.is_searched(self) -> Bool { is_searched(@picture.frame) }
 
 fn Pair.searched(self) -> Pair {
   if @is_searched() { self } else { @coarser().searched() }
@@ -99,6 +118,7 @@ type Match {
   dishes: Dishes? = none,
   tiling: Tiling = :grid,
   is_mostly_cloth: Bool = false,
+  shared_bands: Int = 0,
 }
 
 // Finds a match in levels. Returns it with the bands of the tone that the shots were blurred in.
@@ -127,7 +147,11 @@ fn is_blurred_in_levels(levels: Pair, light: Pair, fit: Fit) -> Bool {
 }
 
 // Carries a match from the searched band through the finer ones, into the shots' own pixels.
-fn Pair.finish(self, rough: Match) -> Fit { @fit_bands(rough).fit.resized(@picture.cell_side) }
+fn Pair.finish(self, rough: Match) -> Match {
+  var found = @fit_bands(rough)
+  found.fit = found.fit.resized(@picture.cell_side)
+  found
+}
 
 fn Pair.fit_bands(self, take start: Match) -> Match {
   // Refining a cloth's searched band again would overrule the dish.
@@ -153,7 +177,7 @@ fn Pair.improve(self, take best: Match) -> Match {
     return best
   }
 
-  Match { ..best, fit: finer }
+  Match { ..best, fit: finer, shared_bands: best.shared_bands + 1 }
 }
 
 // A repeating cloth matches in many places, and outweighs the dish. So where there is one, several

@@ -14,7 +14,7 @@ fn bands_of(frame: Frame, shot: [u8]) -> List<F32> {
 }
 
 fn verdict_of(picture: [u8], shot: [u8], frame: Frame = shape) -> Verdict {
-  align(frame, bands_of(frame, picture), bands_of(frame, shot))
+  align(frame, bands_of(frame, picture), bands_of(frame, shot)).verdict
 }
 
 type Hundredths = Int where -100 <= it <= 100
