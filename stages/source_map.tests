@@ -1,3 +1,4 @@
+import ./lenses { Blur }
 import ./placement { unmoved }
 import ./scenes { Camera, photograph }
 import ./verdict { Verdict }
@@ -63,3 +64,27 @@ test "a plain plate next to a sharp edge comes from the shot in which that edge 
   choose(wide, shots.map(shot => shot[..]), alignment, edit workspace, edit sources)
   expect sources.chunk(128, 256)[88..168].all(source => source == 1)
 }
+
+// Photographs a plate's straight rim, once sharp and once with a lens's blur. Returns the most
+// levels by which a pixel of the shot that's chosen differs from the sharp one's.
+fn halo_beside_rim(table: u8, plate: u8, radius: Int) -> Int {
+  (frame, line) = (Frame { width: 600, height: 600 }, Frame { width: 600, height: 1 })
+  sharp = List.filled_by(3 * 600, at => if at < 3 * 300 { table } else { plate })
+  rows = [sharp, Blur.in_light.soften(line, sharp, radius, (_, _) => true)]
+  shots = rows[..].map(row => List.filled_by(3 * frame.area(), at => row[at % row.size]))
+
+  var workspace = List.filled(workspace_size(frame), F32.nan())
+  var sources = List.filled(frame.area(), u16(999))
+  alignment = Alignment { reference: 0, verdicts: [:accepted(unmoved), :accepted(unmoved)] }
+  choose(frame, shots.map(shot => shot[..]), alignment, edit workspace, edit sources)
+
+  var worst = 0
+  for x, source in sources.chunk(300, 600) {
+    worst = max(worst, (Int(rows[source][3 * x]) - sharp[3 * x]).abs())
+  }
+
+  worst
+}
+
+// On a dark table, the light that a blurred plate spills ends in an edge of its own.
+test "a white plate on a dark table gets no halo" { expect halo_beside_rim(25, 235, 24) == 0 }
