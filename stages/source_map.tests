@@ -88,3 +88,16 @@ fn halo_beside_rim(table: u8, plate: u8, radius: Int) -> Int {
 
 // On a dark table, the light that a blurred plate spills ends in an edge of its own.
 test "a white plate on a dark table gets no halo" { expect halo_beside_rim(25, 235, 24) == 0 }
+
+// README.md gives the limits, which are a nearly black table and a blur of over 4%.
+type TableLevel = u8 where it >= 25
+type RimBlur = Int where 1 <= it <= 24
+
+test "no blurred rim is chosen, for any plate on any table" (
+  table: TableLevel,
+  plate: TableLevel,
+  radius: RimBlur,
+) {
+  set_time_limit(120s)
+  expect halo_beside_rim(table, plate, radius) <= 1
+}
