@@ -17,7 +17,7 @@ const most_cells = 256
 // How much each coarser plane adds to the one before it. A smooth area has no sharpness of its own,
 // and this gives it that of the nearest detail. With less, outlines get a halo on a plain plate.
 // With more, they soften faint detail behind them.
-const spread_weight: F32 = 0.25
+const spread_weight: F32 = 0.35
 
 // A plane of the workspace, with a sharpness for each cell. A cell's side is
 // in the shot's pixels.
