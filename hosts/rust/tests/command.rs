@@ -55,3 +55,10 @@ fn forgetting_the_outputs_overwrites_no_shot() {
     let (_, printed) = run("usage", "tart.ppm tart.ppm tart.ppm cap.ppm");
     assert!(printed.unwrap_err().starts_with("usage: "));
 }
+
+#[test]
+fn a_shot_that_is_named_as_an_output_is_kept() {
+    let (folder, printed) = run("overwrite", "tart.ppm cap.ppm -o merged.ppm tart.ppm");
+    assert_eq!(printed.unwrap_err(), "tart.ppm would overwrite tart.ppm\n");
+    assert_eq!(fs::read(folder.join("tart.ppm")).unwrap(), picture(&FRAME, |at| at * at / 7));
+}
