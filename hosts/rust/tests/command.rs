@@ -21,6 +21,7 @@ fn run(test: &str, arguments: &str) -> (PathBuf, Result<String, String>) {
     fs::write(folder.join("tart.ppm"), picture(&FRAME, |at| at * at / 7)).unwrap();
     fs::write(folder.join("cap.ppm"), picture(&FRAME, |_| 0)).unwrap();
     fs::write(folder.join("tall.ppm"), picture(&Frame { width: 32, height: 48 }, |_| 0)).unwrap();
+    std::os::unix::fs::symlink("tart.ppm", folder.join("link.ppm")).unwrap();
 
     let mut tool = Command::new(env!("CARGO_BIN_EXE_stack_photos"));
     let output = tool.current_dir(&folder).args(arguments.split(' ')).output().unwrap();
@@ -61,4 +62,30 @@ fn a_shot_that_is_named_as_an_output_is_kept() {
     let (folder, printed) = run("overwrite", "tart.ppm cap.ppm -o merged.ppm tart.ppm");
     assert_eq!(printed.unwrap_err(), "tart.ppm would overwrite tart.ppm\n");
     assert_eq!(fs::read(folder.join("tart.ppm")).unwrap(), picture(&FRAME, |at| at * at / 7));
+}
+
+#[test]
+fn it_writes_both_outputs_and_keeps_the_shots_or_else_does_nothing() {
+    // The names in a row are of one file. The first two rows are the shots.
+    let files: [&[&str]; 4] = [
+        &["tart.ppm", "../outputs/tart.ppm", "link.ppm"],
+        &["cap.ppm"],
+        &["new.ppm", "./new.ppm", "../outputs/new.ppm"],
+        &["other.ppm"],
+    ];
+    let names = || (0..4).flat_map(|file| files[file].iter().map(move |name| (file, name)));
+    for (merged_file, merged) in names() {
+        for (sources_file, sources) in names() {
+            let arguments = format!("link.ppm cap.ppm -o {merged} {sources}");
+            let (folder, printed) = run("outputs", &arguments);
+            let read = |name: &str| fs::read(folder.join(name)).ok();
+            assert!(read("tart.ppm") == Some(picture(&FRAME, |at| at * at / 7)), "{arguments}");
+            assert!(read("cap.ppm") == Some(picture(&FRAME, |_| 0)), "{arguments}");
+
+            let is_safe = merged_file >= 2 && sources_file >= 2 && merged_file != sources_file;
+            assert_eq!(printed.is_ok(), is_safe, "{arguments}");
+            assert_eq!(read("new.ppm").is_some(), is_safe, "{arguments}");
+            assert!(!is_safe || read(merged) == read("tart.ppm"), "{arguments}");
+        }
+    }
 }
