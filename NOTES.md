@@ -55,3 +55,5 @@
 - On a repeating cloth, everything that doesn't repeat counts as the dish. So a shot that shows only
   the cloth doesn't match one that shows something on it, even if the camera didn't move.
 - A shot that moved a little more than a tenth may still be placed. Further ones are excluded.
+- The small tool refuses to run if an output is one of the shots, or the other output. It follows
+  symbolic links, but doesn't notice hard ones.

@@ -1,4 +1,5 @@
 use stack_photos::{draw_sources, merge, ppm};
+use std::path::{Path, PathBuf};
 use std::{env, error::Error, fs, process::ExitCode};
 use stet_focus_stack::{Frame, Verdict};
 
@@ -20,6 +21,9 @@ fn run(arguments: &[String]) -> Result<(), Box<dyn Error>> {
     if flag != "-o" || paths.is_empty() {
         return Err(USAGE.into());
     }
+
+    refuse_to_overwrite(merged_path, paths.iter())?;
+    refuse_to_overwrite(sources_path, paths.iter().chain([merged_path]))?;
 
     let (frame, first) = read(&paths[0])?;
     let mut shots = vec![first];
@@ -46,6 +50,26 @@ fn run(arguments: &[String]) -> Result<(), Box<dyn Error>> {
         }
     }
     Ok(())
+}
+
+fn refuse_to_overwrite<'a>(
+    output: &str,
+    mut kept: impl Iterator<Item = &'a String>,
+) -> Result<(), String> {
+    let target = resolved(Path::new(output));
+    match kept.find(|path| target.is_some() && resolved(Path::new(path)) == target) {
+        Some(path) => Err(format!("{output} would overwrite {path}")),
+        None => Ok(()),
+    }
+}
+
+/// Where a path leads, even if only its folder exists so far.
+fn resolved(path: &Path) -> Option<PathBuf> {
+    let in_folder = || {
+        let folder = fs::canonicalize(Path::new(".").join(path.parent()?)).ok()?;
+        Some(folder.join(path.file_name()?))
+    };
+    fs::canonicalize(path).ok().or_else(in_folder)
 }
 
 fn read(path: &str) -> Result<(Frame, Vec<u8>), String> {
