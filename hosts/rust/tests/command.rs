@@ -89,3 +89,17 @@ fn it_writes_both_outputs_and_keeps_the_shots_or_else_does_nothing() {
         }
     }
 }
+
+#[test]
+fn a_name_that_is_not_utf8_is_a_name_like_any_other() {
+    use std::{ffi::OsStr, os::unix::ffi::OsStrExt};
+
+    let (folder, _) = run("latin1", "tart.ppm -o merged.ppm sources.ppm");
+    let name = OsStr::from_bytes(b"cr\xe8me.ppm");
+    fs::rename(folder.join("tart.ppm"), folder.join(name)).unwrap();
+
+    let mut tool = Command::new(env!("CARGO_BIN_EXE_stack_photos"));
+    tool.current_dir(&folder).arg(name).args(["-o", "merged.ppm", "sources.ppm"]);
+    let printed = String::from_utf8(tool.output().unwrap().stdout).unwrap();
+    assert_eq!(printed, "cr\u{fffd}me.ppm: supplied 100%\n");
+}
