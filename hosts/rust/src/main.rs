@@ -6,7 +6,7 @@ use stet_focus_stack::{Frame, Verdict};
 const USAGE: &str = "usage: stack_photos SHOT.ppm... -o MERGED.ppm SOURCES.ppm";
 
 fn main() -> ExitCode {
-    match run(&env::args().skip(1).collect::<Vec<_>>()) {
+    match run(&env::args_os().skip(1).map(PathBuf::from).collect::<Vec<_>>()) {
         Ok(()) => ExitCode::SUCCESS,
         Err(error) => {
             eprintln!("{error}");
@@ -15,10 +15,10 @@ fn main() -> ExitCode {
     }
 }
 
-fn run(arguments: &[String]) -> Result<(), Box<dyn Error>> {
+fn run(arguments: &[PathBuf]) -> Result<(), Box<dyn Error>> {
     // Without the flag, a forgotten output would overwrite one of the shots.
     let [paths @ .., flag, merged_path, sources_path] = arguments else { return Err(USAGE.into()) };
-    if flag != "-o" || paths.is_empty() {
+    if flag.as_os_str() != "-o" || paths.is_empty() {
         return Err(USAGE.into());
     }
 
@@ -30,7 +30,8 @@ fn run(arguments: &[String]) -> Result<(), Box<dyn Error>> {
     for path in &paths[1..] {
         let (size, pixels) = read(path)?;
         if size != frame {
-            return Err(format!("{path} isn't the same size as {}", paths[0]).into());
+            let (path, first) = (path.display(), paths[0].display());
+            return Err(format!("{path} isn't the same size as {first}").into());
         }
         shots.push(pixels);
     }
@@ -44,6 +45,7 @@ fn run(arguments: &[String]) -> Result<(), Box<dyn Error>> {
         supplied[usize::from(source)] += 100.0 / merged.sources.len() as f64;
     }
     for ((path, verdict), share) in paths.iter().zip(&merged.alignment.verdicts).zip(supplied) {
+        let path = path.display();
         match verdict {
             Verdict::Accepted(_) => println!("{path}: supplied {share:.0}%"),
             Verdict::Excluded(reason) => println!("{path}: excluded, because {reason}"),
@@ -53,12 +55,12 @@ fn run(arguments: &[String]) -> Result<(), Box<dyn Error>> {
 }
 
 fn refuse_to_overwrite<'a>(
-    output: &str,
-    mut kept: impl Iterator<Item = &'a String>,
+    output: &Path,
+    mut kept: impl Iterator<Item = &'a PathBuf>,
 ) -> Result<(), String> {
-    let target = resolved(Path::new(output));
-    match kept.find(|path| target.is_some() && resolved(Path::new(path)) == target) {
-        Some(path) => Err(format!("{output} would overwrite {path}")),
+    let target = resolved(output);
+    match kept.find(|path| target.is_some() && resolved(path) == target) {
+        Some(path) => Err(format!("{} would overwrite {}", output.display(), path.display())),
         None => Ok(()),
     }
 }
@@ -72,11 +74,12 @@ fn resolved(path: &Path) -> Option<PathBuf> {
     fs::canonicalize(path).ok().or_else(in_folder)
 }
 
-fn read(path: &str) -> Result<(Frame, Vec<u8>), String> {
-    let file = fs::read(path).map_err(|error| format!("{path}: {error}"))?;
-    ppm::decode(file).ok_or(format!("{path} isn't an 8-bit binary PPM file"))
+fn read(path: &Path) -> Result<(Frame, Vec<u8>), String> {
+    let file = fs::read(path).map_err(|error| format!("{}: {error}", path.display()))?;
+    ppm::decode(file).ok_or(format!("{} isn't an 8-bit binary PPM file", path.display()))
 }
 
-fn write(path: &str, frame: &Frame, pixels: &[u8]) -> Result<(), String> {
-    fs::write(path, ppm::encode(frame, pixels)).map_err(|error| format!("{path}: {error}"))
+fn write(path: &Path, frame: &Frame, pixels: &[u8]) -> Result<(), String> {
+    fs::write(path, ppm::encode(frame, pixels))
+        .map_err(|error| format!("{}: {error}", path.display()))
 }
