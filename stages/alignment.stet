@@ -14,7 +14,9 @@ pub data Alignment { reference: Size, verdicts: List<Verdict> }
 // Whether every accepted shot is the same as the reference, so that there's nothing to merge.
 pub fn Alignment.accepts_only_copies(self, shots: [[u8]]) -> Bool {
   require @verdicts.size == shots.size, @reference < shots.size
-  claim if are_copies(shots) { result }
+  claim result == every index, verdict in @verdicts {
+    verdict is :excluded(_) or shots[index] == shots[@reference]
+  }
 
   for index, verdict in @verdicts {
     if verdict is :accepted(_) and shots[index] != shots[@reference] { return false }
