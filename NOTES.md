@@ -1,8 +1,18 @@
 # Notes
 
 ## Open questions
-- Is it right to keep a shot when a turn is doubtful? On a plain backdrop, blur and a slight turn
-  look alike. For now such a shot is kept, since losing a good one leaves part of the dish soft.
+- Is it right to keep a shot when a match is doubtful? On a plain backdrop, blur and a slight turn
+  look alike. And a round plate matches by its rim, so one that was turned by 30 degrees, or that
+  holds other food, is accepted, and the food comes out jumbled. That breaks rule 7. For now such
+  shots are kept, since a stricter test would also lose good ones of glossy food.
+- Should turns be corrected? For now they aren't. A quarter of a degree is accepted, which is 14
+  pixels at the corners of 24 megapixels. Hand-held shots that turn by a degree are mostly excluded.
+- Are rings around bright glints acceptable? They break rule 5. For now they stay, since a blurred
+  glint's rim looks like a thin sharp thing, such as a sprig of herbs, which has to be kept.
+- Should exposures be evened out? For now they aren't, so a shot that's a stop brighter leaves a
+  bright band where it's sharp. Of just two shots, a dark one can still turn the backdrop gray.
+- Should a few real shots beat more that are nearly blank? For now the larger group wins, so three
+  shots of a lens cap that leaks a little light beat two of the cake.
 - Do any shots come in blurred by an editor, or stored as linear light? For now a camera's are
   assumed, and README.md gives the limit for others.
 
@@ -21,16 +31,16 @@
 - A shot of another size refuses the call, and the refusal names it.
 - The stack is the largest group of shots that match. Between equal groups the one with more
   contrast wins, and shots of one flat color never outvote a real one.
-- Shots are aligned with the middle one of those that are accepted, unless that would lose a shot.
-  In that case a stray can change the picture, and so can reversing a stack that has one. Between
-  two groups that tie in size and contrast, the order decides.
-- A change of order, other than reversing, can change the picture: the fits differ by a fraction of
-  a pixel, and it may be framed like another shot. A shot that's too far from the middle one, in
-  focus or position, is reached only through its neighbors in the stack. Out of order, it may be
-  excluded.
-- Another shot takes the middle one's place if more shots are then accepted, or as many and with
-  finer detail in common. Those tried are the ones that match an excluded shot beside them, and the
-  middle one's neighbors if they share no fine detail with it.
+- Shots are aligned with the middle one of those that are accepted. Another takes its place if more
+  shots are then accepted, or as many and with finer detail in common. Those tried are the ones that
+  match an excluded shot beside them, and the middle one's neighbors if they share no fine detail
+  with it.
+- A stray can change the picture if it matches one of the good shots, or if aligning with the middle
+  one would lose a shot. So can reversing such a stack. Between two groups that tie in size and
+  contrast, the order decides.
+- A change of order, other than reversing, can change the picture: the fits differ a little, and it
+  may be framed like another shot. A shot that's too far from the middle one, in focus or position,
+  is reached only through its neighbors in the stack. Out of order, it may be excluded.
 - If no two shots match, the call still succeeds: one shot is returned as it is, and the rest are
   excluded. That takes longest, since every pair is tried.
 - A shot counts as turned if it's rotated by over about a quarter of a degree, and by over a pixel

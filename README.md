@@ -15,11 +15,11 @@ cargo run --release -- target/cake/shot?.ppm -o target/cake/merged.ppm target/ca
 ```
 ```text
 target/cake/shot1.ppm: supplied 5%
-target/cake/shot2.ppm: supplied 44%
+target/cake/shot2.ppm: supplied 46%
 target/cake/shot3.ppm: supplied 7%
 target/cake/shot4.ppm: excluded, because it doesn't match the other shots
-target/cake/shot5.ppm: supplied 20%
-target/cake/shot6.ppm: supplied 24%
+target/cake/shot5.ppm: supplied 21%
+target/cake/shot6.ppm: supplied 21%
 ```
 
 ## Call it
@@ -68,6 +68,15 @@ Only a few outlines then show how a shot lies, and blur can mislead.
   then off by half of it. Burnt-out highlights on a dark dish make it rougher.
 - A turn is believed only if it clearly improves the match. About a quarter of blurred shots that
   were turned by half a degree to two degrees are accepted, and aren't corrected.
+- **A round plate matches by its rim.** If it was turned a long way, or holds other food, the shot
+  can be accepted. The food then comes out jumbled, and nothing warns you.
+
+## Halos, glints and stamps
+- A pale plate on a dark table gets a faint halo if some shot blurs its rim by more than 4 to 6% of
+  the short side. On a black table it takes less.
+- A glint that's far brighter than white, on dark food, comes out too large and with rings.
+- Merge before you add a watermark. A large one stays put while the scene moves, and can pull the
+  shots several pixels out of line.
 
 ## Checked and striped cloths
 A repeating cloth matches in many places, so a shot is placed where the dish lines up. If the dish
@@ -84,7 +93,8 @@ lines up nowhere within reach, the shot is excluded. There are limits:
 - Squares over half the short side, or ones that shrink a lot with distance, hardly repeat within
   the frame. A shot that moved far too much can then still be misplaced.
 - As in any scene, heavy blur costs accuracy. Once its radius passes about 3% of the short side, a
-  shot is often several pixels off or excluded, unless it has a neighbor that's nearer in focus.
+  shot is often several pixels off or excluded. A neighbor that's nearer in focus can save it from
+  being excluded, but not from being off.
 
 ## What's proved
 These hold for every call of `merge` that returns.
@@ -94,11 +104,6 @@ These hold for every call of `merge` that returns.
   accepted shots.
 - The map names a shot only for pixels whose centers fall inside that shot's frame, at the scale and
   shift in its verdict.
-- Before the seams are blended, each pixel of the picture is a mix of the 4 by 4 pixels around that
-  point, in the shot that the map names. At an edge, the shot's outermost pixels stand in for
-  missing ones. That the mix has the right weights is only tested.
-- Blending takes a shot's difference from the reference at half size, and only at points that the
-  shot covers. Halving the shots before that, and the blend after it, are only tested.
 - Given the verdicts, the picture and the map are what they'd be if the excluded shots had no
   pixels. That a stray doesn't change the other shots' verdicts is only tested.
 - The verdicts, the picture and the map don't depend on what your three buffers held.
@@ -106,14 +111,25 @@ These hold for every call of `merge` that returns.
   changes none of your buffers. A shot that the refusal names has the wrong size, and a size that it
   asks for is right.
 
+These hold for two steps of making the picture. That `merge` takes those steps, and passes them the
+right things, is only tested.
+- Pasting makes each pixel a mix of the 4 by 4 pixels around its place, in the shot that the map
+  names. At an edge, the shot's outermost pixels stand in for missing ones. That the mix has the
+  right weights is only tested.
+- Blending samples a halved shot only at points that it covers. The halving, and the rest of the
+  blend, are only tested.
+
 ## What's only tested
 The tests use made-up photographs, blurred in light and in levels, and no real ones.
 - That the right shots are excluded, and that the scales and shifts are accurate. That includes not
   taking blur for a change of scale or for a turn.
+- That a shot which was bumped or missed focus doesn't cost the good ones, or put them out of line.
 - That a stack with strays gives the same bytes as one without them, and so does a reversed one.
 - That a shot on a repeating cloth lines up on the dish. The tests draw checks, gingham, stripes and
   dots of many sizes, with near and far moves, noise and changes of exposure.
-- That the sharpest shot is chosen. Interpolating and blending are compared with plain versions.
+- That the sharpest shot is chosen, with no halo beside a plate, and that one shot of the wrong
+  exposure doesn't change a plain backdrop. Interpolating and blending are compared with plain
+  versions.
 - That blending leaves no seam, and no dark fringe where a shot's frame ends.
 
 Indexes are checked at run time where they aren't proved, so a bug there would end the call with an
