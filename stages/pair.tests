@@ -1,4 +1,5 @@
 import random
+import ./dinners { Dinner, five_berries }
 import ./lenses { Blur, developed }
 import ./placement { Placement, unmoved }
 import ./plates { Backdrop, Food, dark }
@@ -341,4 +342,12 @@ test "heavy blur doesn't hide a slight turn, if there's detail everywhere" {
   picture = photograph(shape, seed, Camera { left_blur: 3.0, noise: 4.0 })
   shot = photograph(shape, seed, Camera { turn, right_blur: 3.0, noise: 4.0 })
   expect verdict_of(picture, shot) == :excluded(:turned)
+}
+
+test "berries that look alike aren't taken for a cloth" {
+  set_time_limit(120s)
+  frame = Frame { width: 600, height: 400 }
+  scene = Dinner { backdrop: [200; 3], discs: dinners.moved(five_berries(), 0.5, 0.5) }
+  shots = scene.half_soft(frame, 315, 4.0)
+  expect verdict_of(shots[0], shots[1], frame) is :accepted(_)
 }

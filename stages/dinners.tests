@@ -1,0 +1,113 @@
+// Photographs scenes that are made of discs, through a lens. Light is blurred before it's clipped
+// to white, so a glint spreads as it does in a camera. The scene is 600 by 400, and a smaller frame
+// shows the same view with larger pixels.
+
+import arrays
+import ./frame { Frame }
+import ./lenses { developed, is_within }
+import ./scenes { Camera }
+
+// `glow` multiplies the color's light.
+pub data Disc { x: F64, y: F64, radius: F64, color: [Int; 3], glow: F64 = 1.0 }
+
+pub const white = [255, 255, 255]
+pub const plate = Disc { x: 300.0, y: 200.0, radius: 150.0, color: [235, 235, 230] }
+
+pub fn berries_at(places: [(Int, Int)]) -> List<Disc> {
+  places.map(((x, y)) => Disc { x: F64(x), y: F64(y), radius: 12.0, color: [180, 25, 35] })
+}
+
+pub fn five_berries() -> List<Disc> {
+  berries_at([(250, 150), (340, 130), (380, 210), (290, 280), (220, 230)])
+}
+
+pub fn moved(discs: [Disc], right: F64, down: F64) -> List<Disc> {
+  discs.map(disc => Disc { ..disc, x: disc.x + right, y: disc.y + down })
+}
+
+// Each disc lies on top of those before it.
+pub data Dinner { backdrop: [Int; 3] = [25, 25, 28], discs: List<Disc> }
+
+// The blur is a disc's radius, in the scene's pixels. `light` is a share of the scene's, and the
+// grain is in levels. Each seed is another grain.
+pub data Take { blur: F64 = 0.0, light: F64 = 1.0, grain: Int = 0, seed: Int = 0 }
+
+pub fn Dinner.photograph(self, frame: Frame, how: Take = Take {}) -> List<u8> {
+  seen = blurred(frame, @light(frame), how.blur * F64(frame.width) / 600.0)
+  levels = seen.map(light => u8((how.light * light).pow(1.0 / 2.2).round().to_int_clamped(0, 255)))
+  developed(levels, Camera { noise: F64(how.grain) }, how.seed)
+}
+
+// A pixel is the average of the scene's points that it covers.
+fn Dinner.light(self, frame: Frame) -> List<F64> {
+  var colors = [light_of(@backdrop, 1.0)] + @discs.map(disc => light_of(disc.color, disc.glow))
+  var on_top = List.filled(600 * 400, 0)
+  for index, disc in @discs {
+    for y in span(disc.y, disc.radius, 400) {
+      for x in span(disc.x, disc.radius, 600) {
+        if is_within(F64(x) + 0.5 - disc.x, F64(y) + 0.5 - disc.y, disc.radius) {
+          on_top[600 * y + x] = index + 1
+        }
+      }
+    }
+  }
+
+  points = 600 / frame.width
+  var light = List.filled(3 * frame.area(), 0.0)
+  for point, index in on_top {
+    at = point / 600 / points * frame.width + point % 600 / points
+    for channel in 0..3 {
+      light[3 * at + channel] += colors[index][channel] / F64(points * points)
+    }
+  }
+
+  light
+}
+
+fn light_of(color: [Int; 3], glow: F64) -> [F64; 3] {
+  arrays.map(color, level => glow * F64(level).pow(2.2))
+}
+
+fn span(center: F64, radius: F64, side: Int) -> List<Int> {
+  first = (center - radius).to_int_clamped(0, side)
+  List.filled_by((center + radius + 1.0).to_int_clamped(0, side) - first, at => first + at)
+}
+
+fn blurred(frame: Frame, light: [F64], radius: F64) -> List<F64> {
+  if radius < 1.0 { return copy light }
+
+  // With running totals, each row of the disc takes one subtraction.
+  var totals = List.filled(light.size + 3, 0.0)
+  for at, value in light { totals[at + 3] = totals[at] + value }
+
+  reach = radius.to_int_clamped()
+  chords =
+    List.filled_by(reach + 1, down => (radius.powi(2) - F64(down * down)).sqrt().to_int_clamped())
+  var soft = List<F64>()
+  for at in 0..frame.area() {
+    (x, y) = (at % frame.width, at / frame.width)
+    var red = 0.0, green = 0.0, blue = 0.0, count = 0
+    for row in max(y - reach, 0)..min(y + reach + 1, frame.height) {
+      chord = chords[(row - y).abs()]
+      left = 3 * (row * frame.width + max(x - chord, 0))
+      right = 3 * (row * frame.width + min(x + chord + 1, frame.width))
+      red += totals[right] - totals[left]
+      green += totals[right + 1] - totals[left + 1]
+      blue += totals[right + 2] - totals[left + 2]
+      count += (right - left) / 3
+    }
+
+    for sum in [red, green, blue] { soft.push(sum / F64(count)) }
+  }
+
+  soft
+}
+
+// Two shots, the first sharp only before one of the scene's columns, and the second only from it on.
+pub fn Dinner.half_soft(self, frame: Frame, column: Int, blur: F64) -> List<List<u8>> {
+  whole = [@photograph(frame), @photograph(frame, Take { blur })]
+  List.filled_by(2, index => List.filled_by(3 * frame.area(), at => {
+    is_left = at / 3 % frame.width * 600 < column * frame.width
+    whole[if is_left { index } else { 1 - index }][at]
+  }))
+}
