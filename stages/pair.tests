@@ -351,3 +351,16 @@ test "berries that look alike aren't taken for a cloth" {
   shots = scene.half_soft(frame, 315, 4.0)
   expect verdict_of(shots[0], shots[1], frame) is :accepted(_)
 }
+
+test "alike berries on a plain backdrop are placed, wherever they lie and whichever are soft" (
+  across: Offset,
+  down: Offset,
+  line: Offset,
+  blur: BlurRadius,
+) {
+  set_time_limit(300s)
+  discs = dinners.moved(five_berries(), 0.3 * F64(across), 0.3 * F64(down))
+  shots = Dinner { backdrop: [200; 3], discs }.half_soft(view, 310 + line, 2.0 * F64(blur))
+  :accepted(placement) = verdict_of(shots[0], shots[1], view) else panic("a shot was excluded")
+  expect misplacement(view, placement, Camera {}, Camera {}) < 1.0
+}
