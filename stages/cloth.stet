@@ -73,6 +73,8 @@ pub fn Cloth.extras(self) -> Extras {
 
 pub fn Cloth.dish(self) -> List<F32> { @faded(0.0) }
 
+pub fn Cloth.whole(self) -> List<F32> { @faded(1.0) }
+
 // The band, with the cloth turned down until it has about as much say as the dish. The dish then
 // decides which check is which, and the cloth still steadies the scale.
 pub fn Cloth.balanced(self) -> List<F32> {

@@ -21,6 +21,11 @@ pub fn Dishes.of(frame: Frame, picture: Cloth, shot: Cloth) -> Dishes {
   Dishes { frame, picture: picture.dish(), shot: shot.dish() }
 }
 
+// Everything counts as dish.
+pub fn Dishes.whole(frame: Frame, picture: Cloth, shot: Cloth) -> Dishes {
+  Dishes { frame, picture: picture.whole(), shot: shot.whole() }
+}
+
 pub fn Dishes.prefer(self, fit: Fit, other: Fit) -> Bool {
   @agreement(fit) > @agreement(other) + tolerance
 }

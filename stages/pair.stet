@@ -37,6 +37,9 @@ const matching_dishes = 0.25
 // What's too faint to count as a dish is believed only if it agrees this well.
 const matching_crumbs = 0.7
 
+// With what seemed to be a small cloth left in, only the right place agrees this well.
+const matching_whole = 0.85
+
 // Shots are taken to be blurred in light, unless their levels disagree less by this factor, as they
 // may if they were blurred in an editor. A change of scale can mimic a factor of a third.
 const clearer_in_levels = 0.25
@@ -198,7 +201,14 @@ fn match_searched(frame: Frame, picture: [F32], shot: [F32], ours: Cloth, theirs
 
   dishes = Dishes.of(frame, ours, theirs)
   extras = [ours.extras(), theirs.extras()]
-  if extras.has(:dish) { return best_for(dishes, candidates, matching_dishes) }
+  if extras.has(:dish) {
+    found = best_for(dishes, candidates, matching_dishes)
+    if found is not none or ours.is_large() or theirs.is_large() { return found }
+
+    // A few berries that look alike pass for a small cloth, and little is left of them.
+    return best_for(Dishes.whole(frame, ours, theirs), [plain], matching_whole)
+  }
+
   if extras.has(:crumbs) and best_for(dishes, candidates, matching_crumbs) is some(found) {
     return found
   }
