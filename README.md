@@ -130,7 +130,8 @@ The tests use made-up photographs, blurred in light and in levels, and no real o
 - That the sharpest shot is chosen, with no halo beside a plate, and that one shot of the wrong
   exposure doesn't change a plain backdrop. Interpolating and blending are compared with plain
   versions.
-- That blending leaves no seam, and no dark fringe where a shot's frame ends.
+- That the picture which `merge` returns has no seam where the exposure flickered, and that blending
+  leaves no dark fringe where a shot's frame ends.
 
 Indexes are checked at run time where they aren't proved, so a bug there would end the call with an
 error, and wouldn't read past a buffer. That every call returns is only tested.

@@ -1,3 +1,4 @@
+import ./stages/dinners { Dinner, five_berries }
 import ./stages/lenses { Blur, developed }
 import ./stages/plates { Backdrop }
 import ./stages/scenes { Camera, difference, misplacement, photograph, snow }
@@ -328,4 +329,61 @@ test "a plain backdrop looks as it does in most shots, whatever one's exposure" 
 
   usual = backdrop_level(shots[(odd_one + 1) % mishap.count])
   expect backdrop_level(outcome_of(thumbnail, shots).merged).is_near(usual, 2.0)
+}
+
+fn Outcome.accepted(self) -> List<Bool> {
+  @aligned.verdicts.map(verdict => verdict is :accepted(_))
+}
+
+// Merges two shots of the berries on plain grays, each soft on its own side of a column. Returns
+// the largest step between neighboring pixels of the backdrop.
+fn seam_between(frame: Frame, grays: [Int; 2], column: Int) -> Int {
+  shots = List.filled_by(2, index => {
+    Dinner { backdrop: [grays[index]; 3], discs: five_berries() }.half_soft(
+      frame,
+      column,
+      4.0,
+    )[index]
+  })
+
+  outcome = outcome_of(frame, shots)
+  expect outcome.accepted() == [true, true]
+
+  food = five_berries()
+  is_backdrop =
+    List.filled_by(frame.area(), at => food.all(disc => disc.distance(frame, at) > 22.0))
+
+  var worst = 0
+  for at, level in outcome.merged {
+    for stride in [1, frame.width] {
+      next = at / 3 + stride
+      if next >= frame.area() or (stride == 1 and next % frame.width == 0) { continue }
+      if is_backdrop[at / 3] and is_backdrop[next] {
+        worst = max(worst, (Int(level) - outcome.merged[at + 3 * stride]).abs())
+      }
+    }
+  }
+
+  worst
+}
+
+test "a backdrop that's six levels brighter in one shot gets no seam" {
+  set_time_limit(120s)
+  expect seam_between(view, [200, 206], 315) <= 2
+}
+
+const small_view = Frame { width: 300, height: 200 }
+
+data Flicker {
+  gray: Int where 150 <= it <= 240,
+  change: Int where -12 <= it <= 12,
+  column: Int where 270 <= it <= 360,
+}
+
+test "the picture has no seam, wherever two shots meet and whichever is brighter" (
+  flicker: Flicker,
+) {
+  set_time_limit(300s)
+  grays = [flicker.gray, flicker.gray + flicker.change]
+  expect seam_between(small_view, grays, flicker.column) <= 2
 }

@@ -10,6 +10,13 @@ import ./scenes { Camera }
 // `glow` multiplies the color's light.
 pub data Disc { x: F64, y: F64, radius: F64, color: [Int; 3], glow: F64 = 1.0 }
 
+// From the disc's center to a pixel's, in the scene's pixels.
+pub fn Disc.distance(self, frame: Frame, at: Int) -> F64 {
+  points = 600.0 / F64(frame.width)
+  (x, y) = (F64(at % frame.width) + 0.5, F64(at / frame.width) + 0.5)
+  (points * x - @x).hypot(points * y - @y)
+}
+
 pub const white = [255, 255, 255]
 pub const plate = Disc { x: 300.0, y: 200.0, radius: 150.0, color: [235, 235, 230] }
 
