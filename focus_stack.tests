@@ -1,4 +1,4 @@
-import ./stages/dinners { Dinner, five_berries }
+import ./stages/dinners { Dinner, Take, five_berries, white }
 import ./stages/lenses { Blur, developed }
 import ./stages/plates { Backdrop }
 import ./stages/scenes { Camera, difference, misplacement, photograph, snow }
@@ -386,4 +386,16 @@ test "the picture has no seam, wherever two shots meet and whichever is brighter
   set_time_limit(300s)
   grays = [flicker.gray, flicker.gray + flicker.change]
   expect seam_between(small_view, grays, flicker.column) <= 2
+}
+
+test "of two shots, a dark one doesn't turn a white backdrop gray" {
+  set_time_limit(120s)
+  (light, blur) = (each(0.1, 0.5), each(0.0, 4.0))
+  scene = Dinner { backdrop: white, discs: five_berries() }
+  takes = [Take { blur }, Take { blur: 4.0 - blur, light, grain: 2 }]
+  outcome = outcome_of(view, takes.map(how => scene.photograph(view, how)))
+  expect outcome.accepted() == [true, true]
+  for (x, y) in [(20, 20), (579, 20), (20, 379), (579, 379)] {
+    expect outcome.merged.chunk(600 * y + x, 3).all(level => level >= 250)
+  }
 }
