@@ -399,3 +399,23 @@ test "of two shots, a dark one doesn't turn a white backdrop gray" {
     expect outcome.merged.chunk(600 * y + x, 3).all(level => level >= 250)
   }
 }
+
+// The darker shot's exposure is in percent of the other's.
+data Uneven {
+  backdrop: Int where 120 <= it <= 255,
+  darker: Int where 20 <= it <= 85,
+  is_darker_first: Bool,
+  noise: Int where 0 <= it <= 4,
+}
+
+test "of two shots that differ clearly, a plain backdrop looks as in the brighter" (
+  uneven: Uneven,
+) {
+  set_time_limit(120s)
+  scene = Backdrop { color: [uneven.backdrop; 3], has_plate: true }.photograph(thumbnail)
+  sensor = Camera { noise: F64(uneven.noise) }
+  brighter = developed(scene, sensor, 1)
+  darker = developed(scene, Camera { ..sensor, exposure: 0.01 * F64(uneven.darker) }, 2)
+  shots = if uneven.is_darker_first { [darker, brighter] } else { [brighter, darker] }
+  expect backdrop_level(outcome_of(thumbnail, shots).merged).is_near(backdrop_level(brighter), 2.0)
+}
