@@ -10,7 +10,7 @@
 - Are rings around bright glints acceptable? They break rule 5. For now they stay, since a blurred
   glint's rim looks like a thin sharp thing, such as a sprig of herbs, which has to be kept.
 - Should exposures be evened out? For now they aren't, so a shot that's a stop brighter leaves a
-  bright band where it's sharp. Of just two shots, a dark one can still turn the backdrop gray.
+  bright band where it's sharp.
 - Should a few real shots beat more that are nearly blank? For now the larger group wins, so three
   shots of a lens cap that leaks a little light beat two of the cake.
 - Do any shots come in blurred by an editor, or stored as linear light? For now a camera's are
@@ -57,7 +57,8 @@
 - The picture isn't cropped. A border that the sharpest shot doesn't cover comes from one that does.
 - A shot that's darker or brighter than most supplies an area only if it's clearly sharper there,
   and the further off it is, the more so. One whose flash didn't fire is accepted, but supplies
-  little or nothing. Of just two shots, neither counts as the odd one.
+  little or nothing. Of just two shots, the darker is the odd one if they differ by over 8 levels on
+  average. Otherwise neither is.
 - Where shots are equally sharp and exposed alike, the reference supplies the pixel if it's one of
   them.
 - Differences of exposure are blended across seams, and not removed. Something that moved between

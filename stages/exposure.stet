@@ -14,6 +14,9 @@ const usual_offset: F32 = 4.0
 // Being ten levels further off than that takes as much detail as a sensor's grain to make up for.
 const cost_of_offset: F32 = 0.02
 
+// Two shots differ clearly in exposure if each is more than the usual offset from their middle.
+const clear_offset = 2.0 * usual_offset
+
 const most_samples = 16_384
 
 // What to take off each shot's sharpness. It's zero for one that's exposed like most of the rest.
@@ -23,18 +26,28 @@ pub fn handicaps(frame: Frame, shots: [[u8]], alignment: Alignment) -> List<F32>
     :excluded(_) => none
   })
 
-  ranked = offsets.filter_map(offset => offset).sorted_by(offset => offset)
-  median = 0.5 * (ranked[(ranked.size - 1) / 2] + ranked[ranked.size / 2])
+  usual = usual_of(offsets.filter_map(offset => offset))
   offsets.map(offset => {
-    excess = max(((offset else median) - median).abs() - usual_offset, 0.0)
+    excess = max(((offset?.of_levels else usual) - usual).abs() - usual_offset, 0.0)
     cost_of_offset * excess * excess
   })
 }
 
-// How many levels brighter a shot is than the reference, where they overlap. If they don't, it's
-// none.
-fn offset_of(frame: Frame, reference: [u8], shot: [u8], placement: Placement) -> F32? {
-  var total: F32 = 0.0, count = 0
+// The median offset. Two shots have no majority, so there the darker counts as the odd one.
+fn usual_of(offsets: [Offset]) -> F32 {
+  ranked = offsets.sorted_by(offset => offset.of_levels)
+  (lower, upper) = (ranked[(ranked.size - 1) / 2], ranked[ranked.size / 2])
+  if ranked.size == 2 and upper.of_light - lower.of_light > clear_offset { return upper.of_levels }
+  0.5 * (lower.of_levels + upper.of_levels)
+}
+
+// How many levels brighter a shot is than the reference, by the mean of their levels and by the mean
+// of their light. A lens's blur raises the first, and leaves the second as it was.
+type Offset { of_levels: F32, of_light: F32 }
+
+// It's measured where the shots overlap. If they don't, it's none.
+fn offset_of(frame: Frame, reference: [u8], shot: [u8], placement: Placement) -> Offset? {
+  var total: F32 = 0.0, our_squares: F32 = 0.0, their_squares: F32 = 0.0, count = 0
   for step in 0..min(frame.area(), most_samples) {
     // These two fractions spread the points evenly, and can't keep step with a cloth's checks.
     x = step * 49_471 % 65_536 * frame.width / 65_536
@@ -43,9 +56,17 @@ fn offset_of(frame: Frame, reference: [u8], shot: [u8], placement: Placement) ->
 
     shot_x = placement.x_of(x).to_int_clamped(0, frame.width - 1)
     shot_y = placement.y_of(y).to_int_clamped(0, frame.height - 1)
-    total += luma.level_at(frame, shot, shot_x, shot_y) - luma.level_at(frame, reference, x, y)
+    ours = luma.level_at(frame, shot, shot_x, shot_y)
+    theirs = luma.level_at(frame, reference, x, y)
+    total += ours - theirs
+    our_squares += ours * ours
+    their_squares += theirs * theirs
     count += 1
   }
 
-  if count > 0 { total / F32(count) } else { none }
+  if count == 0 { return none }
+
+  // A level's square is near enough to its light.
+  of_light = (our_squares / F32(count)).sqrt() - (their_squares / F32(count)).sqrt()
+  Offset { of_levels: total / F32(count), of_light }
 }
