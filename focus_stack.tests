@@ -1,4 +1,4 @@
-import ./stages/dinners { Dinner, Take, five_berries, white }
+import ./stages/dinners { Dinner, Take, five_berries, plate, white }
 import ./stages/lenses { Blur, developed }
 import ./stages/plates { Backdrop }
 import ./stages/scenes { Camera, difference, misplacement, photograph, snow }
@@ -418,4 +418,14 @@ test "of two shots that differ clearly, a plain backdrop looks as in the brighte
   darker = developed(scene, Camera { ..sensor, exposure: 0.01 * F64(uneven.darker) }, 2)
   shots = if uneven.is_darker_first { [darker, brighter] } else { [brighter, darker] }
   expect backdrop_level(outcome_of(thumbnail, shots).merged).is_near(backdrop_level(brighter), 2.0)
+}
+
+test "drifting shots that are out of order are all accepted" {
+  set_time_limit(120s)
+  shifts = [-100.0, -50.0, 50.0, 100.0, 0.0]
+  discs = [plate] + five_berries()
+  shots =
+    shifts[..].map(shift => Dinner { discs: dinners.moved(discs, shift, 0.0) }.photograph(view))
+  outcome = outcome_of(view, shots)
+  for index, shift_x in shifts { expect outcome.places(index, Camera { shift_x }, unmoved: 4) }
 }
