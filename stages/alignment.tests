@@ -93,16 +93,34 @@ test "in any order, every shot is accepted and lines up" {
   }
 }
 
-// The second try is only against a neighbor in the stack, so some of these are out of reach.
-test "drifting shots that are out of order may be excluded, but aren't misplaced" {
+test "drifting shots that are out of order are all placed" {
   steps = each([0, 6, 2, 3, 4, 1, 5], [6, 0, 1, 3, 5, 2, 4], [3, 2, 1, 0, 6, 5, 4])
   drifting = steps[..].map(step => Camera { shift_x: 6.0 * F64(step) })
   alignment = aligned(drifting.map(camera => photograph(shape, 1, camera)))
-  expect accepted(alignment).count(is_accepted => is_accepted) >= 3
   for index, verdict in alignment.verdicts {
-    :accepted(placement) = verdict else continue
+    :accepted(placement) = verdict else panic("shot {index} was excluded")
     expect misplacement(shape, placement, drifting[alignment.reference], drifting[index]) < 0.2
   }
+}
+
+// Each shot has drifted about as far from the last as can be reached. Some have turned by about as
+// much as is allowed, and some show another scene.
+fn wandering(edit rng: random.Rng) -> List<List<u8>> {
+  List.filled_by(4 + rng.below(2), index => {
+    turn = if rng.below(3) == 0 { 0.06 * rng.float() - 0.03 } else { 0.0 }
+    camera = Camera { shift_x: 6.0 * F64(index) + 3.0 * rng.float(), turn }
+    photograph(shape, if rng.below(6) == 0 { 2 } else { 1 }, camera)
+  })
+}
+
+test "the order never decides which shots are accepted" (seed: u16) {
+  set_time_limit(300s)
+  var rng = random.new(seed)
+  shots = wandering(edit rng)
+  var order = List.filled_by(shots.size, index => index)
+  rng.shuffle(edit order)
+  is_accepted = accepted(aligned(shots))
+  expect accepted(aligned(order.map(at => shots[at]))) == order.map(at => is_accepted[at])
 }
 
 // Each step moves the corners by two thirds of a pixel.
