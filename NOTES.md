@@ -25,29 +25,30 @@
 5. Each area comes from the shot that's sharpest there, lined up with the rest and with no seam.
 6. A call that's refused changes none of my buffers, and what the workspace held never matters.
 7. An accepted shot lines up with the others on the dish, and not only on the cloth.
+8. My shots may come in any order. It doesn't decide which are accepted.
 
 ## Other rules
 - A turned shot is excluded and named, and isn't corrected for now.
 - A shot of another size refuses the call, and the refusal names it.
+- A shot is accepted if it lines up with any accepted shot, and isn't turned from the one that the
+  stack is aligned with.
 - The stack is the largest group of shots that match. Between equal groups the one with more
-  contrast wins, and shots of one flat color never outvote a real one.
+  contrast wins, and then their pixels decide. Shots of one flat color never outvote a real one.
 - Shots are aligned with the middle one of those that are accepted. Another takes its place if more
-  shots are then accepted, or as many and with finer detail in common. Those tried are the ones that
-  match an excluded shot beside them, and the middle one's neighbors if they share no fine detail
-  with it.
+  shots are then accepted. So does one of its neighbors that shares no fine detail with it, if the
+  same shots are then accepted, with finer detail in common.
 - A stray can change the picture if it matches one of the good shots, or if aligning with the middle
-  one would lose a shot. So can reversing such a stack. Between two groups that tie in size and
-  contrast, the order decides.
+  one would lose a shot. So can reversing such a stack.
 - A change of order, other than reversing, can change the picture: the fits differ a little, and it
-  may be framed like another shot. A shot that's too far from the middle one, in focus or position,
-  is reached only through its neighbors in the stack. Out of order, it may be excluded.
+  may be framed like another shot.
 - If no two shots match, the call still succeeds: one shot is returned as it is, and the rest are
-  excluded. That takes longest, since every pair is tried.
+  excluded. That takes longest, since every pair is tried. So may a stack in which slight turns
+  leave out shots that match their neighbors.
 - A shot counts as turned if it's rotated by over about a quarter of a degree, and by over a pixel
   at the corners, and matches better with that turn than without. Where one dish on a plain backdrop
   is all there is to go by, it has to match clearly better. So a round dish may pass at any angle.
-- A shot that doesn't match the middle one gets a second try against its accepted neighbor, and its
-  turn is then measured from that neighbor. A shot that's turned from the middle one gets none.
+- A shot that doesn't match the middle one has its turn measured from the shot that it does line up
+  with. So in a drifting stack, slight turns can add up.
 - A frame whose short side is under 15 pixels can't be aligned, so only exact copies are accepted
   together. Under 29 pixels, a shot that moved too far may be misplaced instead of excluded.
 - In a frame that's over about twice as long as it's high, or the reverse, the search may cover less

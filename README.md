@@ -55,9 +55,9 @@ fn main() -> Result<(), Box<dyn std::error::Error>> {
 - The workspace takes about 11 bytes a pixel at 24 megapixels, and at most twice that in a small or
   thin frame, for any number of shots. The library itself allocates only rows and thumbnails. Ten
   shots of 24 megapixels take about 2 seconds on four cores.
-- **Pass the shots in order of focus, either way round.** Reversing them gives the same picture, and
-  so does adding a stray. Any other order can change it a little, or frame it like another shot.
-  NOTES.md has the exceptions.
+- **The shots may come in any order,** and the same ones are accepted. In order of focus is quickest.
+  Reversing them gives the same picture, and so does adding a stray. Any other order can change it a
+  little, or frame it like another shot. NOTES.md has the exceptions.
 
 ## A dish on a plain backdrop
 Only a few outlines then show how a shot lies, and blur can mislead.
@@ -124,6 +124,7 @@ The tests use made-up photographs, blurred in light and in levels, and no real o
 - That the right shots are excluded, and that the scales and shifts are accurate. That includes not
   taking blur for a change of scale or for a turn.
 - That a shot which was bumped or missed focus doesn't cost the good ones, or put them out of line.
+- That the order doesn't decide which shots are accepted.
 - That a stack with strays gives the same bytes as one without them, and so does a reversed one.
 - That a shot on a repeating cloth lines up on the dish. The tests draw checks, gingham, stripes and
   dots of many sizes, with near and far moves, noise and changes of exposure.
@@ -140,11 +141,12 @@ error, and wouldn't read past a buffer. That every call returns is only tested.
 | Path | What it has |
 |-|-|
 | focus_stack.stet | The two exports, and what they promise |
-| stages/alignment, pair, search, fit | Aligning a stack, a pair of shots, and one band roughly and then finely |
+| stages/alignment, matcher | Aligning a stack, and remembering the pairs that were tried |
+| stages/pair, search, fit | Aligning a pair of shots, and one band roughly and then finely |
 | stages/tones, luma | A shot's bands of brightness, in levels and in light |
 | stages/cloth, dishes | Telling a repeating cloth from the dish, and judging a fit by the dish |
 | stages/sharpness, exposure, source_map | Deciding which shot supplies each pixel |
 | stages/paste, blend | Writing the picture, and hiding its seams |
-| stages/scenes, lenses, tables, plates (.tests) | The made-up photographs |
+| stages/scenes, lenses, tables, plates, dinners (.tests) | The made-up photographs |
 | hosts/rust/ | A small tool that merges PPM files, and the tests that call from Rust |
 | NOTES.md | Open questions, and the rules that SPEC.md leaves open |

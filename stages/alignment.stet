@@ -1,9 +1,9 @@
 // Aligns a whole stack. No shot is taken on trust: the stack is the largest group that match.
 
 import ./frame { Frame }
-import ./pair { Link }
+import ./matcher { Matcher }
+import ./pair
 import ./placement { unmoved }
-import ./pyramid
 import ./tones
 import ./verdict { Verdict }
 
@@ -72,27 +72,25 @@ pub fn align(frame: Frame, shots: [[u8]], edit workspace: [F32]) -> Alignment {
   claim result.is_sound(shots.size)
   claim if are_copies(shots) { are_accepted(result.verdicts) }
 
-  // The middle of a stack is nearest in focus to all the rest, so it's tried first. Others are
-  // tried only until most shots agree, and only if they're in no group yet.
+  // The middle of a stack is nearest in focus to all the rest, so it's tried first. Another is
+  // passed over only if it couldn't do better, so the same shots are accepted in any order.
   indexes = List.filled_by(shots.size, index => index)
   middle = middle_of(shots, indexes)
   anchors = indexes.sorted_by(index => (index - middle).abs())
-  var best = group_around(frame, shots, anchors[0], edit workspace)
-  var is_grouped = best.alignment.verdicts.map(verdict => verdict is :accepted(_))
+  var matcher = Matcher(frame, shots)
+  var best = group_around(edit matcher, anchors[0], edit workspace)
+  var settled = Set.of(best.settled())
   for anchor in anchors[1..] {
-    if 2 * best.support() > shots.size { break }
-    if is_grouped[anchor] { continue }
+    if best.is_whole and 2 * best.support() > shots.size { break }
+    if settled.has(anchor) { continue }
 
-    group = group_around(frame, shots, anchor, edit workspace)
-    for index, verdict in group.alignment.verdicts {
-      if verdict is :accepted(_) { is_grouped[index] = true }
-    }
-
-    if (group.support(), group.contrast) > (best.support(), best.contrast) { best = group }
+    group = group_around(edit matcher, anchor, edit workspace)
+    settled.extend(group.settled())
+    if group.rank(shots) > best.rank(shots) { best = group }
   }
 
-  best = centered(frame, shots, best, edit workspace)
-  improved(frame, shots, best, edit workspace).tightest()
+  best = centered(edit matcher, best, edit workspace)
+  improved(edit matcher, best, edit workspace).tightest()
 }
 
 // Of two shots in the middle, their pixels decide, so that a reversed stack has the same middle.
@@ -103,62 +101,38 @@ fn middle_of(shots: [[u8]], indexes: [Int]) -> Int {
 
 // Strays move the middle of a stack, and each anchor gives slightly different placements. So a
 // group is aligned again around its own middle, unless that would lose shots.
-fn centered(frame: Frame, shots: [[u8]], take group: Group, edit workspace: [F32]) -> Group {
-  proved require group.alignment.is_sound(shots.size)
-  proved require if are_copies(shots) { are_accepted(group.alignment.verdicts) }
-  claim result.alignment.is_sound(shots.size)
-  claim if are_copies(shots) { are_accepted(result.alignment.verdicts) }
+fn centered(edit matcher: Matcher, take group: Group, edit workspace: [F32]) -> Group {
+  proved require group.alignment.is_sound(matcher.shots.size)
+  proved require if are_copies(matcher.shots) { are_accepted(group.alignment.verdicts) }
+  claim result.alignment.is_sound(matcher.shots.size)
+  claim if are_copies(matcher.shots) { are_accepted(result.alignment.verdicts) }
 
-  var best = group
-  loop {
-    middle = middle_of(shots, best.alignment.accepted())
-    if middle == best.alignment.reference { return best }
+  middle = middle_of(matcher.shots, group.alignment.accepted())
+  if middle == group.alignment.reference { return group }
 
-    next = group_around(frame, shots, middle, edit workspace)
-    if next.support() < best.support() { return best }
-    if next.support() == best.support() { return next }
-    best = next
-  }
+  next = group_around(edit matcher, middle, edit workspace)
+  if next.has_same_shots(group) { next } else { group }
 }
 
-// An anchor that was bumped, or that missed focus, may match only some of the good shots, and place
-// those only roughly. So where there's a sign of that, other shots are tried in its place.
-fn improved(frame: Frame, shots: [[u8]], take group: Group, edit workspace: [F32]) -> Alignment {
-  proved require group.alignment.is_sound(shots.size)
-  proved require if are_copies(shots) { are_accepted(group.alignment.verdicts) }
-  claim result.is_sound(shots.size)
-  claim if are_copies(shots) { are_accepted(result.verdicts) }
+// An anchor that missed focus places the good shots only roughly. So where there's a sign of that,
+// its neighbors are tried in its place.
+fn improved(edit matcher: Matcher, take group: Group, edit workspace: [F32]) -> Alignment {
+  proved require group.alignment.is_sound(matcher.shots.size)
+  proved require if are_copies(matcher.shots) { are_accepted(group.alignment.verdicts) }
+  claim result.is_sound(matcher.shots.size)
+  claim if are_copies(matcher.shots) { are_accepted(result.verdicts) }
 
   // They're ordered by their pixels, so that a reversed stack settles a tie in the same way.
-  var rivals = rescuers(frame, shots, group.alignment, edit workspace)
-  for index in group.loose_neighbors(frame) { rivals.push_unique(index) }
-  rivals.sort_by(index => shots[index])
-
+  rivals = group.loose_neighbors(matcher.frame).sorted_by(index => matcher.shots[index])
   var best = group
   for anchor in rivals {
-    next = group_around(frame, shots, anchor, edit workspace)
-    if (next.support(), next.shared_bands.sum()) > (best.support(), best.shared_bands.sum()) {
+    next = group_around(edit matcher, anchor, edit workspace)
+    if next.has_same_shots(best) and next.shared_bands.sum() > best.shared_bands.sum() {
       best = next
     }
   }
 
   best.alignment
-}
-
-// The accepted shots that match an excluded one beside them.
-fn rescuers(frame: Frame, shots: [[u8]], alignment: Alignment, edit workspace: [F32]) -> List<Int> {
-  var matcher = Matcher { frame, shots }, found = List<Int>()
-  others = alignment.others()
-  for index, verdict in alignment.verdicts {
-    if verdict is :accepted(_) { continue }
-
-    for other in on_either_side(others, index) {
-      if found.has(other) { continue }
-      if matcher.align(other, index, edit workspace).verdict is :accepted(_) { found.push(other) }
-    }
-  }
-
-  found
 }
 
 // Neighbors in a stack share at least this many bands, unless one is blurred all over.
@@ -179,38 +153,45 @@ fn on_either_side(indexes: [Int], index: Int) -> [Int] {
   indexes[max(above - 1, 0)..min(above + 1, indexes.size)]
 }
 
-// The shots that can be reached from one shot, their anchor. Its contrast settles a tie, as between
-// one good shot and one of a lens cap. `shared_bands` has how many each shot shares with the
-// anchor.
-type Group { alignment: Alignment, contrast: F32, shared_bands: List<Int> }
+// The shots that can be reached from one shot, their anchor. `contrast` is the most that any of
+// them has, and `shared_bands` has how many each shot shares with the anchor. A group is whole if
+// none of its shots lines up with one outside it, so that no other anchor could add to it.
+type Group { alignment: Alignment, contrast: F32, shared_bands: List<Int>, is_whole: Bool }
 
 // Blank shots don't outvote real ones, however many there are.
 fn Group.support(self) -> Int {
-  if @contrast == 0.0 {
-    0
-  } else {
-    @alignment.verdicts.count(verdict => verdict is :accepted(_))
-  }
+  if @contrast == 0.0 { 0 } else { @alignment.accepted().size }
+}
+
+// Contrast settles a tie, as between one good shot and one of pure noise. Then the pixels do, and
+// never the order.
+fn Group.rank(self, shots: [[u8]]) -> (Int, F32, Int, List<[u8]>) {
+  members = @alignment.accepted()
+  (@support(), @contrast, members.size, members.map(index => shots[index]).sorted())
+}
+
+// The shots that needn't be tried as anchors after this one.
+fn Group.settled(self) -> List<Int> {
+  if @is_whole { @alignment.accepted() } else { [] }
+}
+
+fn Group.has_same_shots(self, other: Group) -> Bool {
+  @alignment.accepted() == other.alignment.accepted()
 }
 
 // Aligns each shot with the anchor. The ends of a deep stack may be too unlike it in focus, so a
-// shot that doesn't match gets a second try, against the nearest accepted shot on the way there. A
-// turned one gets none, or slight turns would add up along the way.
-fn group_around(frame: Frame, shots: [[u8]], anchor: Size, edit workspace: [F32]) -> Group {
-  require anchor < shots.size
-  claim result.alignment.is_sound(shots.size)
-  claim if are_copies(shots) { are_accepted(result.alignment.verdicts) }
+// shot that doesn't match gets a second try, against the nearest accepted shot on the way there.
+fn group_around(edit matcher: Matcher, anchor: Size, edit workspace: [F32]) -> Group {
+  require anchor < matcher.shots.size
+  claim result.alignment.is_sound(matcher.shots.size)
+  claim if are_copies(matcher.shots) { are_accepted(result.alignment.verdicts) }
 
-  var matcher = Matcher { frame, shots }
-  matcher.load(0, anchor, edit workspace)
-  levels = tones.levels(frame, workspace)
-  contrast = contrast_of(pyramid.top(levels.frame, levels.planes))
-
-  var verdicts = List.filled(shots.size, Verdict.accepted(unmoved))
-  var shared_bands = List.filled(shots.size, 0)
+  count = matcher.shots.size
+  var verdicts = List.filled(count, Verdict.accepted(unmoved))
+  var shared_bands = List.filled(count, 0)
   for direction in [-1, 1] {
     var neighbor = anchor, to_neighbor = unmoved, index = anchor + direction
-    while 0 <= index < shots.size {
+    while 0 <= index < count {
       link = matcher.align(anchor, index, edit workspace)
       verdicts[index] = link.verdict
       shared_bands[index] = link.shared_bands
@@ -225,38 +206,43 @@ fn group_around(frame: Frame, shots: [[u8]], anchor: Size, edit workspace: [F32]
     }
   }
 
-  Group { alignment: Alignment { reference: anchor, verdicts }, contrast, shared_bands }
+  var alignment = Alignment { reference: anchor, verdicts }
+  is_whole = alignment.gather(edit matcher, edit workspace)
+  contrast = matcher.contrast_among(anchor, alignment.accepted(), edit workspace)
+  Group { alignment, contrast, shared_bands, is_whole }
 }
 
-// It's taken from a thumbnail, where noise has averaged out.
-fn contrast_of(thumbnail: [F32]) -> F32 {
-  var darkest = thumbnail[0], brightest = thumbnail[0]
-  for value in thumbnail {
-    (darkest, brightest) = (min(darkest, value), max(brightest, value))
+// Accepts each shot that lines up with any accepted one. A shot that's turned from the anchor stays
+// out, or slight turns would add up along the way. Returns false if that kept one out.
+fn Alignment.gather(edit self, edit matcher: Matcher, edit workspace: [F32]) -> Bool {
+  claim @reference == old @reference and @verdicts.size == old @verdicts.size
+  claim every index, verdict in old @verdicts {
+    if verdict is :accepted(_) { @verdicts[index] == verdict }
   }
 
-  brightest - darkest
-}
+  var left_out = List.filled_by(@verdicts.size, index => index)
+  left_out.retain(index => @verdicts[index] is :excluded(_))
+  if left_out.is_empty() { return true }
 
-// Remembers whose bands are in each half of the workspace, so that few shots are split twice.
-type Matcher { frame: Frame, shots: [[u8]], loaded: [Int?; 2] = [none, none] }
-
-fn Matcher.align(edit self, picture: Int, shot: Int, edit workspace: [F32]) -> Link {
-  // A copy is in place, even if it has no detail to align by.
-  if @shots[picture] == @shots[shot] {
-    return Link { verdict: :accepted(unmoved), shared_bands: pair.band_count(@frame) }
+  var members = @turns(matcher.shots), done = 0, is_whole = true
+  while done < members.size {
+    member = members[done]
+    done += 1
+    :accepted(to_member) = @verdicts[member] else panic("only accepted shots are members")
+    for index in left_out {
+      :excluded(reason) = @verdicts[index] else continue
+      step = matcher.line_up(member, index, edit workspace) else continue
+      match reason {
+        :turned => is_whole = false
+        :no_match => {
+          @verdicts[index] = :accepted(to_member.then(step))
+          members.push(index)
+        }
+      }
+    }
   }
 
-  @load(0, picture, edit workspace)
-  @load(1, shot, edit workspace)
-  size = tones.size(@frame)
-  pair.align(@frame, workspace[..size], workspace[size..])
-}
-
-fn Matcher.load(edit self, half: Int, shot: Int, edit workspace: [F32]) {
-  if @loaded[half] == shot { return }
-  tones.split(@frame, @shots[shot], edit workspace.chunk(half, tones.size(@frame)))
-  @loaded[half] = shot
+  is_whole
 }
 
 // A lens magnifies more at some distances than at others. Framing the picture like the most

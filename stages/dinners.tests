@@ -110,7 +110,8 @@ fn blurred(frame: Frame, light: [F64], radius: F64) -> List<F64> {
   soft
 }
 
-// Two shots, the first sharp only before one of the scene's columns, and the second only from it on.
+// Two shots, the first sharp only before one of the scene's columns, and the second only from it
+// on.
 pub fn Dinner.half_soft(self, frame: Frame, column: Int, blur: F64) -> List<List<u8>> {
   whole = [@photograph(frame), @photograph(frame, Take { blur })]
   List.filled_by(2, index => List.filled_by(3 * frame.area(), at => {

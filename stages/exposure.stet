@@ -41,8 +41,8 @@ fn usual_of(offsets: [Offset]) -> F32 {
   0.5 * (lower.of_levels + upper.of_levels)
 }
 
-// How many levels brighter a shot is than the reference, by the mean of their levels and by the mean
-// of their light. A lens's blur raises the first, and leaves the second as it was.
+// How many levels brighter a shot is than the reference, by the mean of their levels and by the
+// mean of their light. A lens's blur raises the first, and leaves the second as it was.
 type Offset { of_levels: F32, of_light: F32 }
 
 // It's measured where the shots overlap. If they don't, it's none.
