@@ -1,4 +1,4 @@
-import ./stages/dinners { Dinner, Take, five_berries, plate, white }
+import ./stages/dinners { Dinner, Disc, Take, five_berries, plate, white }
 import ./stages/lenses { Blur, developed }
 import ./stages/plates { Backdrop }
 import ./stages/scenes { Camera, difference, misplacement, photograph, snow }
@@ -428,4 +428,28 @@ test "drifting shots that are out of order are all accepted" {
     shifts[..].map(shift => Dinner { discs: dinners.moved(discs, shift, 0.0) }.photograph(view))
   outcome = outcome_of(view, shots)
   for index, shift_x in shifts { expect outcome.places(index, Camera { shift_x }, unmoved: 4) }
+}
+
+// Light leaks in at the top left corner, where it reaches the given level.
+fn lens_cap(frame: Frame, brightest: Int, grain: Int, seed: Int) -> List<u8> {
+  corner = Disc { ..plate, x: 0.0, y: 0.0 }
+  levels = List.filled_by(3 * frame.area(), at => {
+    share = max(1.0 - corner.distance(frame, at / 3) / 300.0, 0.0)
+    u8((2.0 + F64(brightest - 2) * share).round().to_int_clamped(0, 255))
+  })
+
+  developed(levels, Camera { noise: F64(grain) }, seed)
+}
+
+fn good_pair(frame: Frame) -> List<List<u8>> {
+  scene = Dinner { discs: [plate] + five_berries() }
+  [scene.photograph(frame), scene.photograph(frame, Take { blur: 4.0 })]
+}
+
+test "three shots of a leaking lens cap don't beat two of the food" {
+  set_time_limit(120s)
+  good = good_pair(view)
+  outcome = outcome_of(view, List.filled_by(3, seed => lens_cap(view, 25, 1, seed)) + good)
+  expect outcome.accepted() == [false, false, false, true, true]
+  expect outcome_of(view, good).is_same_as(outcome, [3, 4])
 }
