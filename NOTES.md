@@ -11,8 +11,6 @@
   glint's rim looks like a thin sharp thing, such as a sprig of herbs, which has to be kept.
 - Should exposures be evened out? For now they aren't, so a shot that's a stop brighter leaves a
   bright band where it's sharp.
-- Should a few real shots beat more that are nearly blank? For now the larger group wins, so three
-  shots of a lens cap that leaks a little light beat two of the cake.
 - Do any shots come in blurred by an editor, or stored as linear light? For now a camera's are
   assumed, and README.md gives the limit for others.
 
@@ -25,7 +23,8 @@
 5. Each area comes from the shot that's sharpest there, lined up with the rest and with no seam.
 6. A call that's refused changes none of my buffers, and what the workspace held never matters.
 7. An accepted shot lines up with the others on the dish, and not only on the cloth.
-8. My shots may come in any order. It doesn't decide which are accepted.
+8. My shots may come in any order. Neither their order nor nearly black ones among them decide which
+   good shots are accepted.
 
 ## Other rules
 - A turned shot is excluded and named, and isn't corrected for now.
@@ -33,7 +32,11 @@
 - A shot is accepted if it lines up with any accepted shot, and isn't turned from the one that the
   stack is aligned with.
 - The stack is the largest group of shots that match. Between equal groups the one with more
-  contrast wins, and then their pixels decide. Shots of one flat color never outvote a real one.
+  contrast wins, and then their pixels decide. Shots of one flat color never outvote a real one,
+  unless that's nearly black and they aren't.
+- A shot is nearly black if it has no square of 5 by 5 pixels that are all brighter than level 40.
+  Unless all the shots are, it has no say in which group wins or in the usual exposure. It's accepted
+  if it lines up with the others, but a brighter shot that lines up only with it isn't.
 - Shots are aligned with the middle one of those that are accepted. Another takes its place if more
   shots are then accepted. So does one of its neighbors that shares no fine detail with it, if the
   same shots are then accepted, with finer detail in common.

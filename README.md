@@ -124,7 +124,7 @@ The tests use made-up photographs, blurred in light and in levels, and no real o
 - That the right shots are excluded, and that the scales and shifts are accurate. That includes not
   taking blur for a change of scale or for a turn.
 - That a shot which was bumped or missed focus doesn't cost the good ones, or put them out of line.
-- That the order doesn't decide which shots are accepted.
+- That neither the order nor nearly black shots decide which good shots are accepted.
 - That a stack with strays gives the same bytes as one without them, and so does a reversed one.
 - That a shot on a repeating cloth lines up on the dish. The tests draw checks, gingham, stripes and
   dots of many sizes, with near and far moves, noise and changes of exposure.
@@ -143,7 +143,7 @@ error, and wouldn't read past a buffer. That every call returns is only tested.
 | focus_stack.stet | The two exports, and what they promise |
 | stages/alignment, matcher | Aligning a stack, and remembering the pairs that were tried |
 | stages/pair, search, fit | Aligning a pair of shots, and one band roughly and then finely |
-| stages/tones, luma | A shot's bands of brightness, in levels and in light |
+| stages/tones, luma, darkness | A shot's bands of brightness, in levels and in light, and whether it's nearly black |
 | stages/cloth, dishes | Telling a repeating cloth from the dish, and judging a fit by the dish |
 | stages/sharpness, exposure, source_map | Deciding which shot supplies each pixel |
 | stages/paste, blend | Writing the picture, and hiding its seams |

@@ -1,5 +1,6 @@
 // Aligns a whole stack. No shot is taken on trust: the stack is the largest group that match.
 
+import ./darkness
 import ./frame { Frame }
 import ./matcher { Matcher }
 import ./pair
@@ -38,7 +39,7 @@ pub fn Alignment.only_accepted(self, shots: [[u8]]) -> List<[u8]> {
   })
 }
 
-fn Alignment.accepted(self) -> List<Int> {
+pub fn Alignment.accepted(self) -> List<Int> {
   List.filled_by(@verdicts.size, index => index).filter(index => @verdicts[index] is :accepted(_))
 }
 
@@ -72,6 +73,33 @@ pub fn align(frame: Frame, shots: [[u8]], edit workspace: [F32]) -> Alignment {
   claim result.is_sound(shots.size)
   claim if are_copies(shots) { are_accepted(result.verdicts) }
 
+  indexes = List.filled_by(shots.size, index => index)
+  voters = darkness.voters(frame, shots, indexes)
+  if voters.size == shots.size { return align_voters(frame, shots, edit workspace).tightest() }
+
+  // Nearly black shots are left aside until the rest are aligned, so they change nothing for those.
+  lit = align_voters(frame, voters.map(index => shots[index]), edit workspace)
+  reference = voters[lit.reference]
+  var matcher = Matcher(frame, shots), verdicts = List<Verdict>(), dark = List<Int>()
+  for index in indexes {
+    if voters.find(index) is some(at) {
+      verdicts.push(lit.verdicts[at])
+    } else {
+      verdicts.push(matcher.align(reference, index, edit workspace).verdict)
+      dark.push(index)
+    }
+  }
+
+  var alignment = Alignment { reference, verdicts }
+  _ = alignment.gather(dark, edit matcher, edit workspace)
+  alignment.tightest()
+}
+
+fn align_voters(frame: Frame, shots: [[u8]], edit workspace: [F32]) -> Alignment {
+  require shots.size > 0
+  claim result.is_sound(shots.size)
+  claim if are_copies(shots) { are_accepted(result.verdicts) }
+
   // The middle of a stack is nearest in focus to all the rest, so it's tried first. Another is
   // passed over only if it couldn't do better, so the same shots are accepted in any order.
   indexes = List.filled_by(shots.size, index => index)
@@ -90,7 +118,7 @@ pub fn align(frame: Frame, shots: [[u8]], edit workspace: [F32]) -> Alignment {
   }
 
   best = centered(edit matcher, best, edit workspace)
-  improved(edit matcher, best, edit workspace).tightest()
+  improved(edit matcher, best, edit workspace)
 }
 
 // Of two shots in the middle, their pixels decide, so that a reversed stack has the same middle.
@@ -207,21 +235,25 @@ fn group_around(edit matcher: Matcher, anchor: Size, edit workspace: [F32]) -> G
   }
 
   var alignment = Alignment { reference: anchor, verdicts }
-  is_whole = alignment.gather(edit matcher, edit workspace)
+  is_whole = alignment.gather(List.filled_by(count, index => index), edit matcher, edit workspace)
   contrast = matcher.contrast_among(anchor, alignment.accepted(), edit workspace)
   Group { alignment, contrast, shared_bands, is_whole }
 }
 
-// Accepts each shot that lines up with any accepted one. A shot that's turned from the anchor stays
-// out, or slight turns would add up along the way. Returns false if that kept one out.
-fn Alignment.gather(edit self, edit matcher: Matcher, edit workspace: [F32]) -> Bool {
+// Accepts each candidate that lines up with any accepted shot. One that's turned from the anchor
+// stays out, or slight turns would add up along the way. Returns false if that kept one out.
+fn Alignment.gather(
+  edit self,
+  candidates: [Int],
+  edit matcher: Matcher,
+  edit workspace: [F32],
+) -> Bool {
   claim @reference == old @reference and @verdicts.size == old @verdicts.size
   claim every index, verdict in old @verdicts {
     if verdict is :accepted(_) { @verdicts[index] == verdict }
   }
 
-  var left_out = List.filled_by(@verdicts.size, index => index)
-  left_out.retain(index => @verdicts[index] is :excluded(_))
+  left_out = candidates.filter(index => @verdicts[index] is :excluded(_))
   if left_out.is_empty() { return true }
 
   var members = @turns(matcher.shots), done = 0, is_whole = true

@@ -4,6 +4,7 @@
 // win it with no more detail than the others have, and would bring its exposure along.
 
 import ./alignment { Alignment }
+import ./darkness
 import ./frame { Frame }
 import ./luma
 import ./placement { Placement }
@@ -26,7 +27,8 @@ pub fn handicaps(frame: Frame, shots: [[u8]], alignment: Alignment) -> List<F32>
     :excluded(_) => none
   })
 
-  usual = usual_of(offsets.filter_map(offset => offset))
+  measured = alignment.accepted().filter(index => offsets[index] is not none)
+  usual = usual_of(darkness.voters(frame, shots, measured).filter_map(index => offsets[index]))
   offsets.map(offset => {
     excess = max(((offset?.of_levels else usual) - usual).abs() - usual_offset, 0.0)
     cost_of_offset * excess * excess
