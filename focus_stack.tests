@@ -1,5 +1,5 @@
 import random
-import ./stages/dinners { Dinner, Disc, Take, five_berries, plate, white }
+import ./stages/dinners { Dinner, Disc, Take, five_berries, plate, tart, white }
 import ./stages/lenses { Blur, developed }
 import ./stages/plates { Backdrop }
 import ./stages/scenes { Camera, difference, misplacement, photograph, snow }
@@ -508,4 +508,19 @@ test "of shots that are all nearly black, the largest group wins" {
   caps = List.filled_by(2, seed => lens_cap(small_view, 36, 1, seed))
   food = developed(good_pair(small_view)[0], Camera { exposure: 0.16 }, 0)
   expect outcome_of(small_view, caps + [food]).accepted() == [true, true, false]
+}
+
+test "a bright glint on a dark tart doesn't swell" {
+  set_time_limit(120s)
+  scene = Dinner { discs: [plate, tart, tart.glint(each(16.0, 64.0))] }
+  blurs: List<F64> = each([0.0, 8.0], [0.0, 4.0, 8.0])
+  outcome = outcome_of(view, blurs.map(blur => scene.photograph(view, Take { blur })))
+  expect not outcome.accepted().has(false)
+  expect outcome.merged.chunk(600 * 200 + 300, 3).all(level => level >= 250)
+  for at in 0..view.area() {
+    if not (5.0 <= tart.distance(view, at) <= 40.0) { continue }
+    for channel, level in tart.color {
+      expect (outcome.merged[3 * at + channel] - level).abs() <= 12
+    }
+  }
 }

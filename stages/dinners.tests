@@ -19,6 +19,10 @@ pub fn Disc.distance(self, frame: Frame, at: Int) -> F64 {
 
 pub const white = [255, 255, 255]
 pub const plate = Disc { x: 300.0, y: 200.0, radius: 150.0, color: [235, 235, 230] }
+pub const tart = Disc { ..plate, radius: 90.0, color: [60, 35, 25] }
+
+// A glint at the disc's center, with this many times the light of white.
+pub fn Disc.glint(self, glow: F64) -> Disc { Disc { ..self, radius: 2.0, color: white, glow } }
 
 pub fn berries_at(places: [(Int, Int)]) -> List<Disc> {
   places.map(((x, y)) => Disc { x: F64(x), y: F64(y), radius: 12.0, color: [180, 25, 35] })
