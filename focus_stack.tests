@@ -524,3 +524,64 @@ test "a bright glint on a dark tart doesn't swell" {
     }
   }
 }
+
+// The most levels by which a picture differs from another, within some distance of a disc's center.
+fn worst_near(frame: Frame, disc: Disc, distance: F64, picture: [u8], other: [u8]) -> Int {
+  var worst = 0
+  for at, level in picture {
+    if disc.distance(frame, at / 3) <= distance {
+      worst = max(worst, (Int(level) - other[at]).abs())
+    }
+  }
+
+  worst
+}
+
+// Two glints lie on either side of a tart's middle, and each is sharp in its own shot.
+data Glaze {
+  gray: Int where 20 <= it <= 200,
+  glow: Int where 8 <= it <= 200,
+  radius: Int where 2 <= it <= 6,
+  blur: Int where 4 <= it <= 12,
+  across: Int where 35 <= it <= 55,
+  down: Int where -30 <= it <= 30,
+}
+
+fn Glaze.check(self) {
+  glints = [-@across, @across][..].map(across => Disc {
+    ..tart.glint(F64(@glow)),
+    x: F64(300 + across),
+    y: F64(200 + @down),
+    radius: F64(@radius),
+  })
+
+  scene = Dinner { discs: [plate, Disc { ..tart, color: [@gray; 3] }] + glints }
+  shots = scene.half_soft(small_view, 300, F64(@blur))
+  outcome = outcome_of(small_view, shots)
+  expect outcome.accepted() == [true, true]
+  for index, glint in glints {
+    expect worst_near(small_view, glint, F64(@radius + @blur + 4), outcome.merged, shots[index])
+      <= 12
+  }
+}
+
+test "any glint, and the food under its spread, look as in the shot where it's smallest" (
+  glaze: Glaze,
+) {
+  set_time_limit(300s)
+  glaze.check()
+}
+
+test "a line of icing stays sharp, beside a glint that's sharp in the other shot" {
+  set_time_limit(120s)
+  (level, blur) = (each(240, 255), each(4.0, 8.0))
+  icing =
+    List.filled_by(100, at => Disc { x: 320.0, y: F64(150 + at), radius: 1.5, color: [level; 3] })
+  glint = Disc { ..tart.glint(64.0), x: 285.0 }
+  scene = Dinner { discs: [plate, tart, glint] + icing }
+  outcome = outcome_of(view, scene.half_soft(view, 305, blur))
+  sharp = scene.photograph(view)
+  for disc in [glint, icing[10], icing[50], icing[90]] {
+    expect worst_near(view, disc, 12.0, outcome.merged, sharp) <= 12
+  }
+}
