@@ -7,8 +7,6 @@
   shots are kept, since a stricter test would also lose good ones of glossy food.
 - Should turns be corrected? For now they aren't. A quarter of a degree is accepted, which is 14
   pixels at the corners of 24 megapixels. Hand-held shots that turn by a degree are mostly excluded.
-- Are rings around bright glints acceptable? They break rule 5. For now they stay, since a blurred
-  glint's rim looks like a thin sharp thing, such as a sprig of herbs, which has to be kept.
 - Should exposures be evened out? For now they aren't, so a shot that's a stop brighter leaves a
   bright band where it's sharp.
 - Do any shots come in blurred by an editor, or stored as linear light? For now a camera's are
@@ -63,6 +61,9 @@
   and the further off it is, the more so. One whose flash didn't fire is accepted, but supplies
   little or nothing. Of just two shots, the darker is the odd one if they differ by over 8 levels on
   average. Otherwise neither is.
+- A highlight is burnt out if all three colors reach 248. It and the food under its spread come from
+  the shot where it's smallest, even if something there is sharper in another. That takes in up to
+  about 3% of the short side more, and gives way if that shot's exposure is over about a stop off.
 - Where shots are equally sharp and exposed alike, the reference supplies the pixel if it's one of
   them.
 - Differences of exposure are blended across seams, and not removed. Something that moved between

@@ -74,7 +74,11 @@ Only a few outlines then show how a shot lies, and blur can mislead.
 ## Halos, glints and stamps
 - A pale plate on a dark table gets a faint halo if some shot blurs its rim by more than 4 to 6% of
   the short side. On a black table it takes less.
-- A glint that's far brighter than white, on dark food, comes out too large and with rings.
+- A glint comes from the shot where it's smallest, if it's burnt out to white there. A colored one
+  can still swell. So can one whose spread is faint: on nearly white food, or only a few pixels wide
+  on bright, coarse food. A spread of over a sixth of the short side isn't looked for.
+- In a heap of pure white things that some shot blurs by about 3% of the short side, one is now and
+  then taken for a glint's spread, and comes out soft.
 - Merge before you add a watermark. A large one stays put while the scene moves, and can pull the
   shots several pixels out of line.
 
@@ -131,6 +135,8 @@ The tests use made-up photographs, blurred in light and in levels, and no real o
 - That the sharpest shot is chosen, with no halo beside a plate, and that one shot of the wrong
   exposure doesn't change a plain backdrop. Interpolating and blending are compared with plain
   versions.
+- That a glint looks as it does in the shot where it's smallest, and that thin or white things beside
+  it stay sharp.
 - That the picture which `merge` returns has no seam where the exposure flickered, and that blending
   leaves no dark fringe where a shot's frame ends.
 
@@ -146,6 +152,7 @@ error, and wouldn't read past a buffer. That every call returns is only tested.
 | stages/tones, luma, darkness | A shot's bands of brightness, in levels and in light, and whether it's nearly black |
 | stages/cloth, dishes | Telling a repeating cloth from the dish, and judging a fit by the dish |
 | stages/sharpness, exposure, source_map | Deciding which shot supplies each pixel |
+| stages/glare, cells, patch | Finding where a shot spreads a glint |
 | stages/paste, blend | Writing the picture, and hiding its seams |
 | stages/scenes, lenses, tables, plates, dinners (.tests) | The made-up photographs |
 | hosts/rust/ | A small tool that merges PPM files, and the tests that call from Rust |

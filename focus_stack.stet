@@ -4,6 +4,7 @@ import ./stages/alignment { Alignment }
 import ./stages/blend
 import ./stages/buffers
 import ./stages/frame { Frame }
+import ./stages/glare
 import ./stages/paste { paste }
 import ./stages/source_map
 
@@ -134,9 +135,10 @@ fn compose(
     return
   }
 
-  source_map.choose(frame, shots, aligned, edit workspace, edit sources)
+  patches = glare.find(frame, shots, aligned)
+  source_map.choose(frame, shots, aligned, patches, edit workspace, edit sources)
   paste(frame, shots, aligned.verdicts, sources, edit merged)
-  blend.hide_seams(frame, shots, aligned, sources, edit workspace, edit merged)
+  blend.hide_seams(frame, shots, aligned, patches, sources, edit workspace, edit merged)
 }
 
 // This and the next are only for `merge`'s claims.

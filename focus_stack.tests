@@ -526,12 +526,14 @@ test "a bright glint on a dark tart doesn't swell" {
 }
 
 // The most levels by which a picture differs from another, within some distance of a disc's center.
+// That leaves out two pixels either side of its outline, where a twentieth of a pixel's shift makes
+// 12 levels.
 fn worst_near(frame: Frame, disc: Disc, distance: F64, picture: [u8], other: [u8]) -> Int {
   var worst = 0
   for at, level in picture {
-    if disc.distance(frame, at / 3) <= distance {
-      worst = max(worst, (Int(level) - other[at]).abs())
-    }
+    away = disc.distance(frame, at / 3)
+    is_outline = (away - disc.radius).abs() * F64(frame.width) / 600.0 < 2.0
+    if away <= distance and not is_outline { worst = max(worst, (Int(level) - other[at]).abs()) }
   }
 
   worst
@@ -572,6 +574,18 @@ test "any glint, and the food under its spread, look as in the shot where it's s
   glaze.check()
 }
 
+test "a glint on a berry doesn't swell, on a white backdrop or at another exposure" {
+  set_time_limit(120s)
+  glints = five_berries().map(disc => disc.glint(64.0))
+  scene = Dinner { backdrop: each(white, [25, 25, 28]), discs: five_berries() + glints }
+  takes = [Take {}, Take { blur: 4.0, light: each(0.9, 1.0, 1.1) }]
+  shots = takes.map(how => scene.photograph(view, how))
+  outcome = outcome_of(view, shots)
+  for glint in glints {
+    expect worst_near(view, glint, 8.0, outcome.merged, shots[0]) <= 12
+  }
+}
+
 test "a line of icing stays sharp, beside a glint that's sharp in the other shot" {
   set_time_limit(120s)
   (level, blur) = (each(240, 255), each(4.0, 8.0))
@@ -583,5 +597,27 @@ test "a line of icing stays sharp, beside a glint that's sharp in the other shot
   sharp = scene.photograph(view)
   for disc in [glint, icing[10], icing[50], icing[90]] {
     expect worst_near(view, disc, 12.0, outcome.merged, sharp) <= 12
+  }
+}
+
+type ModerateBlur = Int where 4 <= it <= 10
+
+// Blur moves a white thing's light about, but adds none. A little more exposure does add some.
+test "white things that are in focus aren't taken for glare" (seed: u16, blur: ModerateBlur) {
+  set_time_limit(300s)
+  var rng = random.new(seed), discs = [plate, tart][..].map(disc => Disc { ..disc, color: white })
+  if rng.below(2) == 0 { discs[1] = tart }
+  for _ in 0..30 {
+    (x, y) = (240.0 + 120.0 * rng.float(), 140.0 + 120.0 * rng.float())
+    color = if rng.below(3) == 0 { tart.color } else { white }
+    discs.push(Disc { x, y, radius: 2.0 + 14.0 * rng.float(), color })
+  }
+
+  takes = [Take { light: 1.0 + 0.3 * rng.float() }, Take { blur: F64(blur) }]
+  shots = takes.map(how => Dinner { discs }.photograph(small_view, how))
+  for at, source in outcome_of(small_view, shots).sources {
+    if tart.distance(small_view, at) < 70.0 {
+      expect shots[source].chunk(at, 3) == shots[0].chunk(at, 3)
+    }
   }
 }

@@ -10,7 +10,8 @@ import parallel
 import ./alignment { Alignment }
 import ./buffers
 import ./frame { Frame }
-import ./placement { Placement }
+import ./patch { Patch }
+import ./placement { Placement, unmoved }
 import ./pyramid
 import ./resampler { Resampler, sample }
 
@@ -19,7 +20,7 @@ pub fn workspace_size(frame: Frame) -> Size {
 }
 
 // A shot that supplies some of the picture, other than the reference.
-type Supplier { index: u16, pixels: [u8], placement: Placement }
+type Supplier { index: u16, pixels: [u8], placement: Placement, glare: List<Patch> }
 
 // What every channel is blended from.
 type Stack { frame: Frame, reference: [u8], suppliers: List<Supplier>, sources: [u16] }
@@ -28,6 +29,7 @@ pub fn hide_seams(
   frame: Frame,
   shots: [[u8]],
   alignment: Alignment,
+  glare: [List<Patch>],
   sources: [u16],
   edit workspace: [F32],
   edit merged: [u8],
@@ -37,7 +39,12 @@ pub fn hide_seams(
   var suppliers = List<Supplier>()
   for index in alignment.turns(shots)[1..] {
     if alignment.verdicts[index] is :accepted(placement) and sources.has(u16(index)) {
-      suppliers.push(Supplier { index: u16(index), pixels: shots[index], placement })
+      suppliers.push(Supplier {
+        index: u16(index),
+        pixels: shots[index],
+        placement,
+        glare: glare[index] + glare[alignment.reference],
+      })
     }
   }
 
@@ -66,6 +73,7 @@ fn Stack.blend(self, channel: Int, edit pasted: [F32], edit blended: [F32], edit
       for shot in @suppliers {
         halve_channel(@frame, shot.pixels, channel, edit spare)
         subtract(half, spare, shot.placement.resized(0.5), reference, edit difference)
+        bridge(half, shot.glare, edit difference)
         record_pasted(@frame, difference, @sources, shot.index, edit pasted)
         pyramid.split(half, edit difference)
         write_shares(@frame, @sources, shot.index, edit spare)
@@ -190,6 +198,20 @@ simd fn subtract_row(
   (left, right) = (row[columns.first], row[columns.last])
   row[..columns.first].fill(left)
   row[columns.last + 1..].fill(right)
+}
+
+// Glare isn't a difference of exposure, and blending it would leave a glow around the sharp glint.
+// So each row of the difference goes straight across it.
+fn bridge(half: Frame, glare: [Patch], edit difference: [F32]) {
+  for patch in glare {
+    Patch { left, top, right, bottom } = patch.within(half, unmoved.into_cells(2))
+    (before, after) = (max(left - 1, 0), min(right, half.width - 1))
+    for y in top..bottom {
+      edit row = difference.chunk(y, half.width)
+      slope = (row[after] - row[before]) / F32(after - before)
+      for x in before + 1..after { row[x] = row[before] + slope * F32(x - before) }
+    }
+  }
 }
 
 // Notes how much of a shot's coarse difference came along with each pixel that it supplied.

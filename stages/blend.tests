@@ -1,6 +1,5 @@
 import random
 import ./paste { paste }
-import ./placement { unmoved }
 import ./scenes { snow }
 import ./verdict { Verdict }
 
@@ -14,6 +13,7 @@ fn blended(frame: Frame, shots: [List<u8>], placements: [Placement], sources: [u
     frame,
     slices,
     Alignment { reference: 0, verdicts },
+    List.filled(shots.size, []),
     sources,
     edit workspace,
     edit merged,

@@ -72,3 +72,35 @@ fn offset_of(frame: Frame, reference: [u8], shot: [u8], placement: Placement) ->
   of_light = (our_squares / F32(count)).sqrt() - (their_squares / F32(count)).sqrt()
   Offset { of_levels: total / F32(count), of_light }
 }
+
+// Light outside this range is lost in grain, or may be clipped.
+const darkest_light: F32 = 0.5
+const brightest_light: F32 = 230.0
+
+// A cell is even if its neighbors are within this share of it. Blur leaves such a cell as it was.
+const even_share: F32 = 0.15
+
+// How many times as much light a plane has as the reference. It's the median over even cells, or
+// the ratio of the totals if there are too few of those. A value that's NaN is left out.
+pub fn gain(shape: Frame, reference: [F32], plane: [F32]) -> F32 {
+  var ratios = List<F32>(), ours = darkest_light, theirs = darkest_light, count = 0
+  for at in 0..plane.size by plane.size.ceil_div(most_samples) {
+    if plane[at].is_nan() { continue }
+    ours += plane[at]
+    theirs += reference[at]
+    count += 1
+    if is_even(shape, reference, at) and is_even(shape, plane, at) {
+      ratios.push(plane[at] / reference[at])
+    }
+  }
+
+  if 500 * ratios.size <= count { return ours / theirs }
+  ratios.sorted_by(ratio => ratio)[ratios.size / 2]
+}
+
+fn is_even(shape: Frame, plane: [F32], at: Int) -> Bool {
+  light = plane[at]
+  darkest_light < light < brightest_light and [-shape.width, -1, 1, shape.width].all(step => {
+    plane.get(at + step) is some(beside) and (beside - light).abs() < even_share * light
+  })
+}

@@ -60,11 +60,24 @@ simd fn add_levels(rgb: [u8], weight: F32, edit sums: [F32]) {
   }
 }
 
-simd fn write_light(rgb: [u8], edit row: [F32]) {
+pub simd fn write_light(rgb: [u8], edit row: [F32]) {
   require rgb.size == 3 * row.size
 
   for x in 0..row.size {
     row[x] = mix(light_of(rgb[3 * x]), light_of(rgb[3 * x + 1]), light_of(rgb[3 * x + 2]))
+  }
+}
+
+// Grain and compression can take a burnt-out pixel down to this level.
+const burnt_out = 248
+
+// Writes 1 for each pixel that's burnt out to white, and 0 for the rest.
+pub simd fn write_burnt(rgb: [u8], edit row: [F32]) {
+  require rgb.size == 3 * row.size
+
+  for x in 0..row.size {
+    darkest = min(rgb[3 * x], min(rgb[3 * x + 1], rgb[3 * x + 2]))
+    row[x] = if darkest >= burnt_out { 1.0 } else { 0.0 }
   }
 }
 

@@ -5,6 +5,8 @@
 
 import ./frame { Frame }
 import ./luma
+import ./patch { Patch }
+import ./placement { unmoved }
 import ./pyramid
 
 // The weight of the energy of the second and third bands. Coarser ones hardly change with focus.
@@ -25,12 +27,29 @@ pub data Grid { start: Size, cells: Frame, cell_side: Int }
 
 pub fn workspace_size(frame: Frame) -> Size { pyramid.size(frame.halved()) + pyramid.size(frame) }
 
-pub fn measure(frame: Frame, shot: [u8], edit workspace: [F32]) -> Grid {
+// The glare is in the shot's own pixels.
+pub fn measure(frame: Frame, shot: [u8], glare: [Patch], edit workspace: [F32]) -> Grid {
   require shot.size == 3 * frame.area()
 
   bands_start = pyramid.size(frame.halved())
   luma.split(frame, shot, edit workspace[bands_start..])
+  erase(frame, glare, 0, edit workspace[bands_start..])
   pool_energy(frame, workspace[bands_start..], edit workspace[..bands_start])
+}
+
+// The rim of glare isn't detail, and mustn't lend its sharpness to what's around it. Each band
+// shows a rim about a pixel further out.
+fn erase(frame: Frame, glare: [Patch], level: Int, edit bands: [F32]) {
+  for patch in glare {
+    Patch { left, top, right, bottom } = patch.within(frame, unmoved.into_cells(1 << level))
+    for y in max(top - 1, 0)..min(bottom + 1, frame.height) {
+      bands.chunk(y, frame.width)[max(left - 1, 0)..min(right + 1, frame.width)].fill(0.0)
+    }
+  }
+
+  if level < band_weights.size and not pyramid.is_top(frame) {
+    erase(frame.halved(), glare, level + 1, edit bands[frame.area()..])
+  }
 }
 
 // Fills a pyramid of the halved frame with the energy of the bands, averaged ever more widely.

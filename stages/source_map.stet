@@ -5,10 +5,14 @@ import ./alignment { Alignment }
 import ./buffers
 import ./exposure
 import ./frame { Frame }
+import ./patch { Patch }
 import ./placement { Placement }
 import ./resampler { Resampler }
 import ./sharpness
 import ./verdict { Verdict }
+
+// Glare counts as this sharp. So it loses to any other shot, unless that's over about a stop off.
+const glare_sharpness: F32 = -100.0
 
 // The shot was accepted, and the center of the picture's pixel (x, y) falls inside its frame.
 spec fn can_supply(frame: Frame, verdicts: [Verdict], shot: Int, x: Int, y: Int) -> Bool {
@@ -30,6 +34,7 @@ pub fn choose(
   frame: Frame,
   shots: [[u8]],
   alignment: Alignment,
+  glare: [List<Patch>],
   edit workspace: [F32],
   edit sources: [u16],
 ) {
@@ -47,12 +52,22 @@ pub fn choose(
     invariant is_valid(frame, alignment.verdicts, sources)
 
     :accepted(placement) = alignment.verdicts[index] else panic("only accepted shots have a turn")
-    grid = sharpness.measure(frame, shots[index], edit workspace[area..])
+    patches = glare[index].map(patch => patch.within(frame, placement))
+    grid = sharpness.measure(frame, shots[index], patches, edit workspace[area..])
     for edit value in workspace[area + grid.start..][..grid.cells.area()] {
       value -= handicaps[index]
     }
 
-    bid(frame, u16(index), placement, grid, workspace[area..], edit workspace[..area], edit sources)
+    bid(
+      frame,
+      u16(index),
+      placement,
+      glare[index],
+      grid,
+      workspace[area..],
+      edit workspace[..area],
+      edit sources,
+    )
   }
 }
 
@@ -70,6 +85,7 @@ fn bid(
   frame: Frame,
   shot: u16,
   placement: Placement,
+  glare: [Patch],
   grid: sharpness.Grid,
   measured: [F32],
   edit best: [F32],
@@ -89,6 +105,10 @@ fn bid(
     if placement.covers_row(frame, y) {
       var ours = List.filled(frame.width, F32(0))
       resampler.write_row(measured[grid.start..], y, edit ours)
+      for patch in glare {
+        if patch.top <= y < patch.bottom { ours[patch.left..patch.right].fill(glare_sharpness) }
+      }
+
       bid_row(
         shot,
         is_covered,

@@ -10,7 +10,14 @@ fn chosen(cameras: [Camera], verdicts: [Verdict], reference: Size = 0) -> List<u
   var workspace = List.filled(workspace_size(shape), F32.nan())
   var sources = List.filled(shape.area(), u16(999))
   alignment = Alignment { reference, verdicts }
-  choose(shape, shots.map(shot => shot[..]), alignment, edit workspace, edit sources)
+  choose(
+    shape,
+    shots.map(shot => shot[..]),
+    alignment,
+    List.filled(shots.size, []),
+    edit workspace,
+    edit sources,
+  )
   sources
 }
 
@@ -61,7 +68,14 @@ test "a plain plate next to a sharp edge comes from the shot in which that edge 
   var workspace = List.filled(workspace_size(wide), F32.nan())
   var sources = List.filled(wide.area(), u16(999))
   alignment = Alignment { reference: 0, verdicts: [:accepted(unmoved), :accepted(unmoved)] }
-  choose(wide, shots.map(shot => shot[..]), alignment, edit workspace, edit sources)
+  choose(
+    wide,
+    shots.map(shot => shot[..]),
+    alignment,
+    List.filled(shots.size, []),
+    edit workspace,
+    edit sources,
+  )
   expect sources.chunk(128, 256)[88..168].all(source => source == 1)
 }
 
@@ -76,7 +90,14 @@ fn halo_beside_rim(table: u8, plate: u8, radius: Int) -> Int {
   var workspace = List.filled(workspace_size(frame), F32.nan())
   var sources = List.filled(frame.area(), u16(999))
   alignment = Alignment { reference: 0, verdicts: [:accepted(unmoved), :accepted(unmoved)] }
-  choose(frame, shots.map(shot => shot[..]), alignment, edit workspace, edit sources)
+  choose(
+    frame,
+    shots.map(shot => shot[..]),
+    alignment,
+    List.filled(shots.size, []),
+    edit workspace,
+    edit sources,
+  )
 
   var worst = 0
   for x, source in sources.chunk(300, 600) {
