@@ -621,3 +621,29 @@ test "white things that are in focus aren't taken for glare" (seed: u16, blur: M
     }
   }
 }
+
+test "a plate that was turned, or that holds other food, is excluded" {
+  set_time_limit(120s)
+  food = each(
+    dinners.turned(five_berries(), 30.0),
+    dinners.turned(five_berries(), 180.0),
+    dinners.berries_at([(300, 200), (300, 100), (370, 280)]),
+  )
+
+  (good, odd) = (good_pair(view), Dinner { discs: [plate] + food }.photograph(view))
+  alone = outcome_of(view, good)
+  for position in 0..3 {
+    var shots = copy good
+    shots.insert(position, odd)
+    outcome = outcome_of(view, shots)
+    expect outcome.accepted() == List.filled_by(3, index => index != position)
+    expect alone.is_same_as(outcome, [0, 1, 2][..].filter(index => index != position))
+  }
+}
+
+test "glossy berries that are blurred are all accepted" {
+  set_time_limit(120s)
+  scene = Dinner { discs: [plate] + five_berries() + five_berries().map(disc => disc.glint(64.0)) }
+  shots = [0.0, 4.0, 8.0][..].map(blur => scene.photograph(view, Take { blur }))
+  expect outcome_of(view, shots).accepted() == [true, true, true]
+}

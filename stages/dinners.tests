@@ -36,6 +36,15 @@ pub fn moved(discs: [Disc], right: F64, down: F64) -> List<Disc> {
   discs.map(disc => Disc { ..disc, x: disc.x + right, y: disc.y + down })
 }
 
+// About the plate's center.
+pub fn turned(discs: [Disc], degrees: F64) -> List<Disc> {
+  (sine, cosine) = (degrees.to_radians().sin(), degrees.to_radians().cos())
+  discs.map(disc => {
+    (x, y) = (disc.x - plate.x, disc.y - plate.y)
+    Disc { ..disc, x: plate.x + cosine * x - sine * y, y: plate.y + sine * x + cosine * y }
+  })
+}
+
 // Each disc lies on top of those before it.
 pub data Dinner { backdrop: [Int; 3] = [25, 25, 28], discs: List<Disc> }
 
