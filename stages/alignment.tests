@@ -1,4 +1,5 @@
 import random
+import ./dinners { Dinner, Disc, Take, plate }
 import ./lenses { Blur }
 import ./scenes { Camera, misplacement, photograph, snow }
 
@@ -218,4 +219,55 @@ test "sharp shots line up with each other, whichever others missed focus" (
   var radii = [0; 5]
   for miss in [first, second] { radii[miss.position] = miss.radius }
   expect error_among_sharp(seed, radii) < 0.05
+}
+
+const dinner_view = Frame { width: 300, height: 200 }
+
+// Berries on a plate. A glossy one has a glint with `glow` times the light of white.
+data Serving {
+  count: Int where 4 <= it <= 7,
+  table: Int where 10 <= it <= 160,
+  is_glossy: Bool,
+  glow: Int where 8 <= it <= 64,
+  grain: Int where 0 <= it <= 3,
+  seed: u16,
+}
+
+// Places on the plate that are well apart. There are enough for two servings.
+fn Serving.places(self) -> List<Disc> {
+  var rng = random.new(@seed), places = List<(Int, Int)>()
+  for x in [-90, -45, 0, 45, 90] {
+    for y in [-90, -45, 0, 45, 90] {
+      if x.abs() + y.abs() < 180 {
+        places.push((296 + x + rng.below(9), 196 + y + rng.below(9)))
+      }
+    }
+  }
+
+  rng.shuffle(edit places)
+  dinners.berries_at(places)
+}
+
+fn Serving.photograph(self, berries: [Disc], how: Take) -> List<u8> {
+  var discs = [plate] + berries
+  if @is_glossy { discs.extend(berries.map(berry => berry.glint(F64(@glow)))) }
+  Dinner { backdrop: [@table; 3], discs }.photograph(dinner_view, Take { ..how, grain: @grain })
+}
+
+type SlightBlur = Int where 0 <= it <= 6
+type Position = Int where 0 <= it <= 2
+
+test "a shot is excluded if its food is elsewhere or gone, wherever it is in the stack" (
+  serving: Serving,
+  is_empty: Bool,
+  blur: SlightBlur,
+  position: Position,
+) {
+  set_time_limit(300s)
+  places = serving.places()
+  takes = [Take { seed: 1 }, Take { blur: F64(blur), seed: 2 }]
+  var shots = takes.map(how => serving.photograph(places[..serving.count], how))
+  other = if is_empty { places[..0] } else { places.last_items(serving.count) }
+  shots.insert(position, serving.photograph(other, Take {}))
+  expect accepted(aligned(shots, dinner_view)) == List.filled_by(3, index => index != position)
 }
