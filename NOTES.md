@@ -1,16 +1,10 @@
 # Notes
 
 ## Open questions
-- Is it right to keep a shot when a match is doubtful? On a plain backdrop, blur and a slight turn
-  look alike. And a round plate matches by its rim, so one that was turned by 30 degrees, or that
-  holds other food, is accepted, and the food comes out jumbled. That breaks rule 7. For now such
-  shots are kept, since a stricter test would also lose good ones of glossy food.
 - Should turns be corrected? For now they aren't. A quarter of a degree is accepted, which is 14
   pixels at the corners of 24 megapixels. Hand-held shots that turn by a degree are mostly excluded.
 - Should exposures be evened out? For now they aren't, so a shot that's a stop brighter leaves a
   bright band where it's sharp.
-- Do any shots come in blurred by an editor, or stored as linear light? For now a camera's are
-  assumed, and README.md gives the limit for others.
 
 ## Rules that must always hold
 1. A stack of identical frames gives me that frame back, byte for byte.
@@ -20,7 +14,8 @@
 4. The source map only names shots that were accepted.
 5. Each area comes from the shot that's sharpest there, lined up with the rest and with no seam.
 6. A call that's refused changes none of my buffers, and what the workspace held never matters.
-7. An accepted shot lines up with the others on the dish, and not only on the cloth.
+7. An accepted shot lines up with the others on the food, and not only on the cloth or the plate's
+   rim. A good shot isn't lost for being blurred or glossy.
 8. My shots may come in any order. Neither their order nor nearly black ones among them decide which
    good shots are accepted.
 
@@ -47,7 +42,12 @@
   leave out shots that match their neighbors.
 - A shot counts as turned if it's rotated by over about a quarter of a degree, and by over a pixel
   at the corners, and matches better with that turn than without. Where one dish on a plain backdrop
-  is all there is to go by, it has to match clearly better. So a round dish may pass at any angle.
+  is all there is to go by, it has to match clearly better. A shot whose slight turn is doubtful
+  is kept.
+- A shot doesn't match if most of the food plainly isn't where the others have it, or has gone. The
+  food is measured by its outlines, so a plain round tart counts as a plate for what's on it. In
+  doubt the shot is kept, and it always is if just one berry rolled.
+- Shots are taken to be a camera's. README.md gives the limit for an editor's blur or linear light.
 - A shot that doesn't match the middle one has its turn measured from the shot that it does line up
   with. So in a drifting stack, slight turns can add up.
 - A frame whose short side is under 15 pixels can't be aligned, so only exact copies are accepted
@@ -66,8 +66,8 @@
   about 3% of the short side more, and gives way if that shot's exposure is over about a stop off.
 - Where shots are equally sharp and exposed alike, the reference supplies the pixel if it's one of
   them.
-- Differences of exposure are blended across seams, and not removed. Something that moved between
-  shots isn't detected, and is taken from wherever it's sharpest.
+- Differences of exposure are blended across seams, and not removed. A little food that moved between
+  shots is taken from wherever it's sharpest.
 - On a repeating cloth, everything that doesn't repeat counts as the dish. So a shot that shows only
   the cloth doesn't match one that shows something on it, even if the camera didn't move.
 - A shot that moved a little more than a tenth may still be placed. Further ones are excluded.

@@ -68,8 +68,17 @@ Only a few outlines then show how a shot lies, and blur can mislead.
   then off by half of it. Burnt-out highlights on a dark dish make it rougher.
 - A turn is believed only if it clearly improves the match. About a quarter of blurred shots that
   were turned by half a degree to two degrees are accepted, and aren't corrected.
-- **A round plate matches by its rim.** If it was turned a long way, or holds other food, the shot
-  can be accepted. The food then comes out jumbled, and nothing warns you.
+
+## Food that moved
+A shot is excluded if the plate was turned, or holds other food or none. In doubt it's kept, so
+**the food can still come out jumbled, with no warning,** where the pictures don't make it plain:
+- Up to about half of the food moved. A berry that rolled may then show twice.
+- The pieces are under about 3% of the short side across, or hardly differ from the plate in
+  brightness. Color isn't compared, so neither is other food of the same shape in the same place.
+- The plate covers under about a 15th of the frame, or has a pattern that stays put. Food that runs
+  onto a repeating cloth doesn't count.
+- Glossy food lies on a plate that's burnt out to white, where a glint's spread could hide it.
+- One of the two shots is blurred all over by more than 3 or 4% of the short side.
 
 ## Halos, glints and stamps
 - A pale plate on a dark table gets a faint halo if some shot blurs its rim by more than 4 to 6% of
@@ -127,6 +136,8 @@ right things, is only tested.
 The tests use made-up photographs, blurred in light and in levels, and no real ones.
 - That the right shots are excluded, and that the scales and shifts are accurate. That includes not
   taking blur for a change of scale or for a turn.
+- That a shot whose food has moved is excluded, and that blur, glints, exposure or one berry that
+  rolled don't cost a good one.
 - That a shot which was bumped or missed focus doesn't cost the good ones, or put them out of line.
 - That neither the order nor nearly black shots decide which good shots are accepted.
 - That a stack with strays gives the same bytes as one without them, and so does a reversed one.
@@ -151,6 +162,7 @@ error, and wouldn't read past a buffer. That every call returns is only tested.
 | stages/pair, search, fit | Aligning a pair of shots, and one band roughly and then finely |
 | stages/tones, luma, darkness | A shot's bands of brightness, in levels and in light, and whether it's nearly black |
 | stages/cloth, dishes | Telling a repeating cloth from the dish, and judging a fit by the dish |
+| stages/food, looks, regions | Checking that the food lines up, and not only the plate |
 | stages/sharpness, exposure, source_map | Deciding which shot supplies each pixel |
 | stages/glare, cells, patch | Finding where a shot spreads a glint |
 | stages/paste, blend | Writing the picture, and hiding its seams |

@@ -2,6 +2,7 @@ import random
 import ./dinners { Dinner, Disc, Take, plate }
 import ./lenses { Blur }
 import ./scenes { Camera, misplacement, photograph, snow }
+import ./tables { Table }
 
 const shape = Frame { width: 72, height: 48 }
 
@@ -270,4 +271,27 @@ test "a shot is excluded if its food is elsewhere or gone, wherever it is in the
   other = if is_empty { places[..0] } else { places.last_items(serving.count) }
   shots.insert(position, serving.photograph(other, Take {}))
   expect accepted(aligned(shots, dinner_view)) == List.filled_by(3, index => index != position)
+}
+
+test "it takes most of the food to exclude a shot, on a plate or on a tart" {
+  set_time_limit(120s)
+  (count, berries) = (each(1, 2, 4, 5), dinners.five_berries())
+  under = each([plate, plate], [plate, Disc { ..plate, radius: 125.0, color: [200, 160, 100] }])
+  rolled = dinners.turned(berries[..count], 30.0) + berries[count..]
+  shots = [berries, rolled].map(food => Dinner { discs: under[..] + food }.photograph(dinner_view))
+  expect accepted(aligned(shots, dinner_view)).has(false) == (count > 2)
+}
+
+test "food that moved is noticed on a cloth that's as white as the plate" {
+  set_time_limit(120s)
+  cloth = Table { weave: each(:checks, :stripes), square: each(12.0, 40.0), dish: :nothing }
+  shots = [0.0, 30.0][..].map(degrees => {
+    dish = Dinner { discs: [plate] + dinners.turned(dinners.five_berries(), degrees) }
+    layers = [dish.photograph(dinner_view), cloth.photograph(dinner_view)]
+    List.filled_by(layers[0].size, at => {
+      layers[Int(plate.distance(dinner_view, at / 3) > plate.radius - 2.0)][at]
+    })
+  })
+
+  expect accepted(aligned(shots, dinner_view)).has(false)
 }

@@ -11,6 +11,7 @@ import ./exposure
 import ./frame { Frame }
 import ./patch { Patch }
 import ./placement { unmoved }
+import ./regions
 
 // Cells are at least this wide, and there are at most this many on the short side.
 const least_side = 4
@@ -80,12 +81,7 @@ fn View.glare(self, highlights: [Highlight], views: [View?]) -> List<Bool> {
     rings = @spread(sharpest, highlight.x, highlight.y) else continue
 
     // The rings are square, so round glare reaches past the last one that it mostly fills.
-    reach = rings + rings / 4 + 1
-    for y in max(highlight.y - reach, 0)..min(highlight.y + reach + 1, @shape.height) {
-      chord = (reach * (reach + 1) - (y - highlight.y).pow(2)).isqrt()
-      (left, right) = (max(highlight.x - chord, 0), min(highlight.x + chord + 1, @shape.width))
-      has_glare.chunk(y, @shape.width)[left..right].fill(true)
-    }
+    regions.paint_disc(@shape, highlight.x, highlight.y, rings + rings / 4 + 1, edit has_glare)
   }
 
   has_glare

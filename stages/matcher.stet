@@ -1,7 +1,9 @@
 // Aligns any two shots of a stack, and remembers what it has worked out, so that few shots are
 // split twice and no pair is aligned twice.
 
+import ./food
 import ./frame { Frame }
+import ./looks { Shot }
 import ./pair { Link }
 import ./placement { Placement, unmoved }
 import ./pyramid
@@ -33,7 +35,16 @@ pub fn Matcher.align(edit self, picture: Int, shot: Int, edit workspace: [F32]) 
   @load(half, picture, edit workspace)
   @load(1 - half, shot, edit workspace)
   size = tones.size(@frame)
-  link = pair.align(@frame, workspace.chunk(half, size), workspace.chunk(1 - half, size))
+  (ours, theirs) = (workspace.chunk(half, size), workspace.chunk(1 - half, size))
+  var link = pair.align(@frame, ours, theirs)
+
+  // Blur is put down to levels only when those agree closely, food and all.
+  if link.verdict is :accepted(placement)
+      and not link.is_in_levels
+      and food.has_moved(@seen(picture, ours), @seen(shot, theirs), placement, link.is_on_cloth) {
+    link = pair.no_link
+  }
+
   @links[(picture, shot)] = link
   link
 }
@@ -52,6 +63,10 @@ pub fn Matcher.contrast_among(edit self, anchor: Int, group: [Int], edit workspa
   var most = @contrasts[anchor]
   for contrast in group.filter_map(shot => @contrasts.get(shot)) { most = max(most, contrast) }
   most
+}
+
+fn Matcher.seen(self, shot: Int, planes: [F32]) -> Shot {
+  Shot { frame: @frame, pixels: @shots[shot], bands: tones.light(@frame, planes) }
 }
 
 fn Matcher.load(edit self, half: Int, shot: Int, edit workspace: [F32]) {

@@ -45,10 +45,15 @@ const matching_whole = 0.85
 const clearer_in_levels = 0.25
 
 // An accepted placement leads from one shot into the other. The more bands it was refined on, the
-// more exact it is.
-pub data Link { verdict: Verdict, shared_bands: Int = 0 }
+// more exact it is. It's `is_in_levels` if the shots seemed to be blurred in levels.
+pub data Link {
+  verdict: Verdict,
+  shared_bands: Int = 0,
+  is_on_cloth: Bool = false,
+  is_in_levels: Bool = false,
+}
 
-const no_link = Link { verdict: :excluded(:no_match) }
+pub const no_link = Link { verdict: :excluded(:no_match) }
 
 // Both slices were filled by `tones.split`. The link leads from `picture` into `shot`.
 pub fn align(frame: Frame, picture: [F32], shot: [F32]) -> Link {
@@ -69,7 +74,12 @@ pub fn align(frame: Frame, picture: [F32], shot: [F32]) -> Link {
   }
 
   if not is_plausible(found.fit) { return no_link }
-  Link { verdict: :accepted(found.fit.placement), shared_bands: found.shared_bands }
+  Link {
+    verdict: :accepted(found.fit.placement),
+    shared_bands: found.shared_bands,
+    is_on_cloth: found.is_mostly_cloth,
+    is_in_levels: found.is_in_levels,
+  }
 }
 
 // How many bands two shots can share, from the searched one down to the finest.
@@ -121,6 +131,7 @@ type Match {
   dishes: Dishes? = none,
   tiling: Tiling = :grid,
   is_mostly_cloth: Bool = false,
+  is_in_levels: Bool = false,
   shared_bands: Int = 0,
 }
 
@@ -130,7 +141,8 @@ fn match_in_tone(levels: Pair, light: Pair) -> (Pair, Match)? {
   (ours, theirs) = (Cloth(picture.frame, picture.first()), Cloth(shot.frame, shot.first()))
   var rough = try match_searched(picture.frame, picture.planes, shot.planes, ours, theirs)
   rough.is_mostly_cloth = ours.is_large() or theirs.is_large()
-  if is_blurred_in_levels(levels.searched(), lit, rough.fit) { return (levels, rough) }
+  rough.is_in_levels = is_blurred_in_levels(levels.searched(), lit, rough.fit)
+  if rough.is_in_levels { return (levels, rough) }
 
   // Where a dish alone sets the scale, its levels would hold the fit at their false one.
   if not rough.is_mostly_cloth {
