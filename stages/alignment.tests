@@ -295,3 +295,16 @@ test "food that moved is noticed on a cloth that's as white as the plate" {
 
   expect accepted(aligned(shots, dinner_view)).has(false)
 }
+
+test "glints that are off center don't cost a blurred shot" {
+  set_time_limit(120s)
+  berries = dinners.five_berries()
+  glints = dinners.turned(berries, 4.0).map(berry => berry.glint(64.0))
+  scene = each(
+    Dinner { discs: [plate] + berries + glints },
+    Dinner { backdrop: [200; 3], discs: berries + glints },
+  )
+
+  shots = [0.0, 8.0][..].map(blur => scene.photograph(dinner_view, Take { blur }))
+  expect accepted(aligned(shots, dinner_view)) == [true, true]
+}
