@@ -308,3 +308,25 @@ test "glints that are off center don't cost a blurred shot" {
   shots = [0.0, 8.0][..].map(blur => scene.photograph(dinner_view, Take { blur }))
   expect accepted(aligned(shots, dinner_view)) == [true, true]
 }
+
+// What may differ between two good shots. The light is in percent.
+data Difference {
+  blur: Int where 0 <= it <= 16,
+  light: Int where 10 <= it <= 200,
+  has_rolled: Bool,
+}
+
+test "blur, glints, exposure or one berry that rolled cost no shot" (
+  serving: Serving,
+  difference: Difference,
+) {
+  set_time_limit(300s)
+  (places, first) = (serving.places(), Int(difference.has_rolled))
+  how = Take { blur: F64(difference.blur), light: 0.01 * F64(difference.light), seed: 1 }
+  shots = [
+    serving.photograph(places[..serving.count], Take {}),
+    serving.photograph(places[first..first + serving.count], how),
+  ]
+
+  expect accepted(aligned(shots, dinner_view)) == [true, true]
+}
