@@ -66,6 +66,9 @@ Only a few outlines then show how a shot lies, and blur can mislead.
   dark table can come out a few percent too large or too small.
 - With a lens's blur of 1% of the short side, a fit is usually good to a tenth of that, and now and
   then off by half of it. Burnt-out highlights on a dark dish make it rougher.
+- A glossy shot that doesn't match is tried again with its glints painted over. It can still be lost
+  if it's blurred by over 3% of the short side. With no plate, 2% can do it, since a few berries are
+  then hidden by their own glints.
 - A turn is believed only if it clearly improves the match. About a quarter of blurred shots that
   were turned by half a degree to two degrees are accepted, and aren't corrected.
 
@@ -164,7 +167,7 @@ error, and wouldn't read past a buffer. That every call returns is only tested.
 | stages/cloth, dishes | Telling a repeating cloth from the dish, and judging a fit by the dish |
 | stages/food, looks, regions | Checking that the food lines up, and not only the plate |
 | stages/sharpness, exposure, source_map | Deciding which shot supplies each pixel |
-| stages/glare, cells, patch | Finding where a shot spreads a glint |
+| stages/glints, glare, cells, patch | Finding a shot's glints, and where it spreads them wider than another does |
 | stages/paste, blend | Writing the picture, and hiding its seams |
 | stages/scenes, lenses, tables, plates, dinners (.tests) | The made-up photographs |
 | hosts/rust/ | A small tool that merges PPM files, and the tests that call from Rust |

@@ -264,12 +264,11 @@ fn Alignment.gather(
     for index in left_out {
       :excluded(reason) = @verdicts[index] else continue
       step = matcher.line_up(member, index, edit workspace) else continue
-      match reason {
-        :turned => is_whole = false
-        :no_match => {
-          @verdicts[index] = :accepted(to_member.then(step))
-          members.push(index)
-        }
+      if reason is :turned and member != @reference {
+        is_whole = false
+      } else {
+        @verdicts[index] = :accepted(to_member.then(step))
+        members.push(index)
       }
     }
   }

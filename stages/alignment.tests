@@ -299,19 +299,20 @@ test "food that moved is noticed on a cloth that's as white as the plate" {
 test "glints that are off center don't cost a blurred shot" {
   set_time_limit(120s)
   berries = dinners.five_berries()
-  glints = dinners.turned(berries, 4.0).map(berry => berry.glint(64.0))
+  glints = berries.map(berry => berry.glint(64.0))
   scene = each(
-    Dinner { discs: [plate] + berries + glints },
-    Dinner { backdrop: [200; 3], discs: berries + glints },
+    Dinner { discs: [plate] + berries + dinners.turned(glints, 4.0) },
+    Dinner { backdrop: [200; 3], discs: berries + dinners.moved(glints, -3.0, -3.0) },
   )
 
   shots = [0.0, 8.0][..].map(blur => scene.photograph(dinner_view, Take { blur }))
   expect accepted(aligned(shots, dinner_view)) == [true, true]
 }
 
-// What may differ between two good shots. The light is in percent.
+// What may differ between two good shots. The light is in percent, and the blur goes up to the
+// limit that README.md gives.
 data Difference {
-  blur: Int where 0 <= it <= 16,
+  blur: Int where 0 <= it <= 12,
   light: Int where 10 <= it <= 200,
   has_rolled: Bool,
 }

@@ -73,7 +73,7 @@ fn Stack.blend(self, channel: Int, edit pasted: [F32], edit blended: [F32], edit
       for shot in @suppliers {
         halve_channel(@frame, shot.pixels, channel, edit spare)
         subtract(half, spare, shot.placement.resized(0.5), reference, edit difference)
-        bridge(half, shot.glare, edit difference)
+        leave_out(half, shot.glare, edit difference)
         record_pasted(@frame, difference, @sources, shot.index, edit pasted)
         pyramid.split(half, edit difference)
         write_shares(@frame, @sources, shot.index, edit spare)
@@ -202,14 +202,11 @@ simd fn subtract_row(
 
 // Glare isn't a difference of exposure, and blending it would leave a glow around the sharp glint.
 // So each row of the difference goes straight across it.
-fn bridge(half: Frame, glare: [Patch], edit difference: [F32]) {
+fn leave_out(half: Frame, glare: [Patch], edit difference: [F32]) {
   for patch in glare {
     Patch { left, top, right, bottom } = patch.within(half, unmoved.into_cells(2))
-    (before, after) = (max(left - 1, 0), min(right, half.width - 1))
     for y in top..bottom {
-      edit row = difference.chunk(y, half.width)
-      slope = (row[after] - row[before]) / F32(after - before)
-      for x in before + 1..after { row[x] = row[before] + slope * F32(x - before) }
+      pyramid.bridge(left, right, edit difference.chunk(y, half.width))
     }
   }
 }

@@ -2,6 +2,7 @@
 // it is burnt out. A cell that the shot doesn't cover is NaN.
 
 import ./frame { Frame }
+import ./glints
 import ./luma
 import ./placement { Placement }
 import ./pyramid
@@ -19,7 +20,7 @@ pub fn Cells.light(self, shot: [u8], placement: Placement) -> List<F32> {
 
 // The share of each cell that's white, from 0 to 1.
 pub fn Cells.burnt(self, shot: [u8], placement: Placement) -> List<F32> {
-  @means(shot, placement, luma.write_burnt)
+  @means(shot, placement, glints.write_burnt)
 }
 
 inline fn Cells.means(

@@ -85,12 +85,22 @@ const widespread_leverage = 0.2
 // rests on one dish has to shrink the mismatch by this factor.
 const telling_gain = 1.15
 
+// A berry is lopsided once its glint has been painted over, so it then takes this much.
+const painted_gain = 2.0
+
 // Whether the band really matches better with the turn than with the best fit that has none.
-pub fn shows_turn(frame: Frame, picture: [F32], shot: [F32], turned: Fit, straight: Fit) -> Bool {
+pub fn shows_turn(
+  frame: Frame,
+  picture: [F32],
+  shot: [F32],
+  turned: Fit,
+  straight: Fit,
+  is_painted: Bool,
+) -> Bool {
   sums = compare(frame, picture, shot, turned)
   is_widespread = sums.untangled(3) is some((curvatures, _))
     and curvatures[3] > widespread_leverage.powi(2) * (sums.curvature[0][0] + sums.curvature[1][1])
-  gain = if is_widespread { 1.0 } else { telling_gain }
+  gain = if is_widespread { 1.0 } else if is_painted { painted_gain } else { telling_gain }
   compare(frame, picture, shot, straight).mismatch() > gain * sums.mismatch()
 }
 

@@ -1,30 +1,43 @@
 // A shot's brightness, which is all that aligning and judging sharpness look at.
 
 import ./frame { Frame }
+import ./glints
 import ./pyramid
 
+// A matte shot has its glints painted over. They're what reaches the given level.
+pub type Finish = as_shot | matte(u8)
+
 // Fills a pyramid with the bands of a shot's brightness, in the levels that it's stored in.
-pub fn split(frame: Frame, shot: [u8], edit bands: [F32]) {
+pub fn split(frame: Frame, shot: [u8], edit bands: [F32], finish: Finish = :as_shot) {
   require shot.size == 3 * frame.area()
 
-  write_plane(frame, shot, edit bands, write_levels)
+  write_plane(frame, shot, finish, edit bands, write_levels)
   pyramid.split(frame, edit bands)
 }
 
 // The same in light, which also runs from 0 to 255.
-pub fn split_light(frame: Frame, shot: [u8], edit bands: [F32]) {
+pub fn split_light(frame: Frame, shot: [u8], edit bands: [F32], finish: Finish) {
   require shot.size == 3 * frame.area()
 
-  write_plane(frame, shot, edit bands, write_light)
+  write_plane(frame, shot, finish, edit bands, write_light)
   pyramid.split(frame, edit bands)
 }
 
 // Writes a shot's levels at half its size, as halving their whole plane would.
-pub fn halve(frame: Frame, shot: [u8], edit half: [F32]) {
+pub fn halve(frame: Frame, shot: [u8], edit half: [F32], finish: Finish) {
   require shot.size == 3 * frame.area()
 
   pyramid.halve(frame, edit half, (y, weight, edit sums) => {
-    add_levels(shot.chunk(y, 3 * frame.width), weight, edit sums)
+    rgb = shot.chunk(y, 3 * frame.width)
+    match finish {
+      :as_shot => add_levels(rgb, weight, edit sums)
+      :matte(level) => {
+        var row = List.filled(frame.width, F32(0))
+        write_levels(rgb, edit row)
+        glints.paint_over(frame, rgb, level, edit row)
+        pyramid.add_weighted(row, weight, edit sums)
+      }
+    }
   })
 }
 
@@ -36,11 +49,14 @@ pub fn level_at(frame: Frame, shot: [u8], x: Int, y: Int) -> F32 {
 inline fn write_plane(
   frame: Frame,
   shot: [u8],
+  finish: Finish,
   edit plane: [F32],
   write_row: pure fn([u8], edit [F32]),
 ) {
   plane[..frame.area()].parallel_chunks(frame.width, (start, edit row) => {
-    write_row(shot[3 * start..3 * (start + row.size)], edit row)
+    rgb = shot[3 * start..3 * (start + row.size)]
+    write_row(rgb, edit row)
+    if finish is :matte(level) { glints.paint_over(frame, rgb, level, edit row) }
   })
 }
 
@@ -65,19 +81,6 @@ pub simd fn write_light(rgb: [u8], edit row: [F32]) {
 
   for x in 0..row.size {
     row[x] = mix(light_of(rgb[3 * x]), light_of(rgb[3 * x + 1]), light_of(rgb[3 * x + 2]))
-  }
-}
-
-// Grain and compression can take a burnt-out pixel down to this level.
-const burnt_out = 248
-
-// Writes 1 for each pixel that's burnt out to white, and 0 for the rest.
-pub simd fn write_burnt(rgb: [u8], edit row: [F32]) {
-  require rgb.size == 3 * row.size
-
-  for x in 0..row.size {
-    darkest = min(rgb[3 * x], min(rgb[3 * x + 1], rgb[3 * x + 2]))
-    row[x] = if darkest >= burnt_out { 1.0 } else { 0.0 }
   }
 }
 

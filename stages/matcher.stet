@@ -3,19 +3,24 @@
 
 import ./food
 import ./frame { Frame }
+import ./glints
 import ./looks { Shot }
+import ./luma { Finish }
 import ./pair { Link }
 import ./placement { Placement, unmoved }
 import ./pyramid
 import ./tones
 
+data View { shot: Int, finish: Finish = :as_shot }
+
 // `loaded` has whose bands are in each half of the workspace, which nothing else may write to.
 pub type Matcher {
   pub readonly frame: Frame,
   pub readonly shots: [[u8]],
-  loaded: [Int?; 2] = [none, none],
+  loaded: [View?; 2] = [none, none],
   contrasts: Map<Int, F32> = Map(),
-  links: Map<(Int, Int), Link> = Map(),
+  mattes: Map<Int, Finish> = Map(),
+  links: Map<(View, View), Link> = Map(),
 }
 
 pub fn Matcher.new(frame: Frame, shots: [[u8]]) -> Matcher { Matcher { frame, shots } }
@@ -29,6 +34,38 @@ pub fn Matcher.align(edit self, picture: Int, shot: Int, edit workspace: [F32]) 
     return Link { verdict: :accepted(unmoved), shared_bands: pair.band_count(@frame) }
   }
 
+  @link(View { shot: picture }, View { shot }, edit workspace)
+}
+
+// Tries harder than `align`. A blurred glint is a bright disc that the other shot lacks, which can
+// spoil a match or mimic a turn. So glossy shots get another try, with their glints painted over.
+pub fn Matcher.line_up(edit self, picture: Int, shot: Int, edit workspace: [F32]) -> Placement? {
+  if @shots[picture] == @shots[shot] { return unmoved }
+
+  as_shot = (View { shot: picture }, View { shot })
+  if @either_way(as_shot.0, as_shot.1, edit workspace) is some(placement) { return placement }
+
+  matte = (@matte(picture), @matte(shot))
+  if matte == as_shot { none } else { @either_way(matte.0, matte.1, edit workspace) }
+}
+
+// At the edge of reach, two shots may match only one way round.
+fn Matcher.either_way(edit self, picture: View, shot: View, edit workspace: [F32]) -> Placement? {
+  if @link(picture, shot, edit workspace).verdict is :accepted(forth) { return forth }
+  :accepted(back) = @link(shot, picture, edit workspace).verdict else return none
+  unmoved.seen_from(back)
+}
+
+fn Matcher.matte(edit self, shot: Int) -> View {
+  if not @mattes.has(shot) {
+    level = glints.level_in(@frame, @shots[shot])
+    @mattes[shot] = level.map(found => Finish.matte(found)) else :as_shot
+  }
+
+  View { shot, finish: @mattes[shot] }
+}
+
+fn Matcher.link(edit self, picture: View, shot: View, edit workspace: [F32]) -> Link {
   if @links.get((picture, shot)) is some(link) { return link }
 
   half = Int(@loaded[1] == picture or @loaded[0] == shot)
@@ -36,7 +73,8 @@ pub fn Matcher.align(edit self, picture: Int, shot: Int, edit workspace: [F32]) 
   @load(1 - half, shot, edit workspace)
   size = tones.size(@frame)
   (ours, theirs) = (workspace.chunk(half, size), workspace.chunk(1 - half, size))
-  var link = pair.align(@frame, ours, theirs)
+  is_painted = picture.finish is :matte(_) or shot.finish is :matte(_)
+  var link = pair.align(@frame, ours, theirs, is_painted)
 
   // Blur is put down to levels only when those agree closely, food and all.
   if link.verdict is :accepted(placement)
@@ -49,34 +87,28 @@ pub fn Matcher.align(edit self, picture: Int, shot: Int, edit workspace: [F32]) 
   link
 }
 
-// At the edge of reach, two shots may match only one way round. This tries both.
-pub fn Matcher.line_up(edit self, picture: Int, shot: Int, edit workspace: [F32]) -> Placement? {
-  if @align(picture, shot, edit workspace).verdict is :accepted(forth) { return forth }
-  :accepted(back) = @align(shot, picture, edit workspace).verdict else return none
-  unmoved.seen_from(back)
-}
-
 // The most contrast that any shot of a group has. Apart from the anchor, one that has never been
 // split is a copy of another.
 pub fn Matcher.contrast_among(edit self, anchor: Int, group: [Int], edit workspace: [F32]) -> F32 {
-  if not @contrasts.has(anchor) { @load(0, anchor, edit workspace) }
+  if not @contrasts.has(anchor) { @load(0, View { shot: anchor }, edit workspace) }
   var most = @contrasts[anchor]
   for contrast in group.filter_map(shot => @contrasts.get(shot)) { most = max(most, contrast) }
   most
 }
 
-fn Matcher.seen(self, shot: Int, planes: [F32]) -> Shot {
-  Shot { frame: @frame, pixels: @shots[shot], bands: tones.light(@frame, planes) }
+fn Matcher.seen(self, view: View, planes: [F32]) -> Shot {
+  Shot { frame: @frame, pixels: @shots[view.shot], bands: tones.light(@frame, planes) }
 }
 
-fn Matcher.load(edit self, half: Int, shot: Int, edit workspace: [F32]) {
-  if @loaded[half] == shot { return }
+fn Matcher.load(edit self, half: Int, view: View, edit workspace: [F32]) {
+  if @loaded[half] == view { return }
   edit planes = workspace.chunk(half, tones.size(@frame))
-  tones.split(@frame, @shots[shot], edit planes)
-  @loaded[half] = shot
-
-  levels = tones.levels(@frame, planes)
-  @contrasts[shot] = contrast_of(pyramid.top(levels.frame, levels.planes))
+  tones.split(@frame, @shots[view.shot], edit planes, view.finish)
+  @loaded[half] = view
+  if view.finish is :as_shot {
+    levels = tones.levels(@frame, planes)
+    @contrasts[view.shot] = contrast_of(pyramid.top(levels.frame, levels.planes))
+  }
 }
 
 // It's taken from a thumbnail, where noise has averaged out.

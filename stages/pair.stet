@@ -55,8 +55,9 @@ pub data Link {
 
 pub const no_link = Link { verdict: :excluded(:no_match) }
 
-// Both slices were filled by `tones.split`. The link leads from `picture` into `shot`.
-pub fn align(frame: Frame, picture: [F32], shot: [F32]) -> Link {
+// Both slices were filled by `tones.split`. The link leads from `picture` into `shot`. They're
+// painted if their glints have been painted over.
+pub fn align(frame: Frame, picture: [F32], shot: [F32], is_painted: Bool = false) -> Link {
   // So small a frame has no band of detail.
   if pyramid.is_top(frame) { return no_link }
 
@@ -66,7 +67,7 @@ pub fn align(frame: Frame, picture: [F32], shot: [F32]) -> Link {
   var found = pair.finish(rough)
   if is_plausible(found.fit) and found.fit.turn.abs() > max(slight_turn, 1.0 / frame.radius()) {
     straight = pair.finish(Match { ..rough, fit: rough.fit.straightened() })
-    if pair.searched().shows_turn(found.fit, straight.fit) {
+    if pair.searched().shows_turn(found.fit, straight.fit, is_painted) {
       return Link { verdict: :excluded(:turned) }
     }
 
@@ -113,7 +114,7 @@ fn Pair.mismatch(self, start: Fit) -> F64 {
 }
 
 // Both fits are in the shots' own pixels.
-fn Pair.shows_turn(self, turned: Fit, straight: Fit) -> Bool {
+fn Pair.shows_turn(self, turned: Fit, straight: Fit, is_painted: Bool) -> Bool {
   factor = 1.0 / @picture.cell_side
   shows_turn(
     @picture.frame,
@@ -121,6 +122,7 @@ fn Pair.shows_turn(self, turned: Fit, straight: Fit) -> Bool {
     @shot.planes,
     turned.resized(factor),
     straight.resized(factor),
+    is_painted,
   )
 }
 

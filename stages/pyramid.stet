@@ -112,3 +112,11 @@ pub simd fn add_weighted(values: [F32], weight: F32, edit sums: [F32]) {
 
   for x in 0..sums.size { sums[x] += weight * values[x] }
 }
+
+// Replaces part of a row with a straight line between the values on either side of it.
+pub fn bridge(start: Int, end: Int, edit row: [F32]) {
+  (before, after) = (max(start - 1, 0), min(end, row.size - 1))
+  for x in before + 1..after {
+    row[x] = row[before] + (row[after] - row[before]) * F32(x - before) / F32(after - before)
+  }
+}
