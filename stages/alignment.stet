@@ -250,7 +250,7 @@ fn Alignment.gather(
 ) -> Bool {
   claim @reference == old @reference and @verdicts.size == old @verdicts.size
   claim every index, verdict in old @verdicts {
-    if verdict is :accepted(_) { @verdicts[index] == verdict }
+    if verdict is :accepted(_) { identical(@verdicts[index], verdict) }
   }
 
   left_out = candidates.filter(index => @verdicts[index] is :excluded(_))
