@@ -331,3 +331,20 @@ test "blur, glints, exposure or one berry that rolled cost no shot" (
 
   expect accepted(aligned(shots, dinner_view)) == [true, true]
 }
+
+type HeavyBlur = Int where 12 <= it <= 22
+
+// A shot that missed focus shows too little of the food to disagree with either.
+test "a blurred shot doesn't vouch for a turned plate" (blur: HeavyBlur, seed: u8) {
+  set_time_limit(300s)
+  berries = dinners.five_berries()
+  (good, odd) =
+    (Dinner { discs: [plate] + berries }, Dinner { discs: [plate] + dinners.turned(berries, 30.0) })
+  shots = [0.0, 4.0, F64(blur)][..].map(radius => good.photograph(dinner_view, Take {
+    blur: radius,
+  })) + [odd.photograph(dinner_view)]
+
+  var rng = random.new(seed), order: List<Int> = [0, 1, 2, 3]
+  rng.shuffle(edit order)
+  expect accepted(aligned(order.map(at => shots[at]), dinner_view)) == order.map(at => at != 3)
+}
