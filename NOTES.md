@@ -23,7 +23,8 @@
 - A turned shot is excluded and named, and isn't corrected for now.
 - A shot of another size refuses the call, and the refusal names it.
 - A shot is accepted if it lines up with any accepted shot, and isn't turned from the one that the
-  stack is aligned with.
+  stack is aligned with. Nor may its food plainly differ from that one's, or from the sharpest shot's
+  if that one is much softer. So a shot that missed focus doesn't let a turned plate in.
 - The stack is the largest group of shots that match. Between equal groups the one with more
   contrast wins, and then their pixels decide. Shots of one flat color never outvote a real one,
   unless that's nearly black and they aren't.

@@ -81,7 +81,7 @@ A shot is excluded if the plate was turned, or holds other food or none. In doub
 - The plate covers under about a 15th of the frame, or has a pattern that stays put. Food that runs
   onto a repeating cloth doesn't count.
 - Glossy food lies on a plate that's burnt out to white, where a glint's spread could hide it.
-- One of the two shots is blurred all over by more than 3 or 4% of the short side.
+- The shot itself, or every other, is blurred all over by more than 3 or 4% of the short side.
 
 ## Halos, glints and stamps
 - A pale plate on a dark table gets a faint halo if some shot blurs its rim by more than 4 to 6% of

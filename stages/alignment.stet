@@ -1,6 +1,7 @@
 // Aligns a whole stack. No shot is taken on trust: the stack is the largest group that match.
 
 import ./darkness
+import ./food
 import ./frame { Frame }
 import ./matcher { Matcher }
 import ./pair
@@ -236,8 +237,9 @@ fn group_around(edit matcher: Matcher, anchor: Size, edit workspace: [F32]) -> G
 
   var alignment = Alignment { reference: anchor, verdicts }
   is_whole = alignment.gather(List.filled_by(count, index => index), edit matcher, edit workspace)
+  is_clean = alignment.weed(edit matcher, edit workspace)
   contrast = matcher.contrast_among(anchor, alignment.accepted(), edit workspace)
-  Group { alignment, contrast, shared_bands, is_whole }
+  Group { alignment, contrast, shared_bands, is_whole: is_whole and is_clean }
 }
 
 // Accepts each candidate that lines up with any accepted shot. One that's turned from the anchor
@@ -274,6 +276,34 @@ fn Alignment.gather(
   }
 
   is_whole
+}
+
+// A blurred shot may line up with two that have different food. So each has to agree with the
+// anchor, or with the sharpest shot if the anchor is much softer. Returns false if that put one
+// out.
+fn Alignment.weed(edit self, edit matcher: Matcher, edit workspace: [F32]) -> Bool {
+  proved require @is_sound(matcher.shots.size)
+  claim @is_sound(matcher.shots.size)
+  claim if are_copies(matcher.shots) { identical(@verdicts, old @verdicts) }
+
+  others = @turns(matcher.shots)[1..]
+  var witness: Int = @reference, sharper_by = food.softer
+  for index in others {
+    link = matcher.align(@reference, index, edit workspace)
+    if link.sharper_by > sharper_by { (witness, sharper_by) = (index, link.sharper_by) }
+  }
+
+  var is_clean = true
+  for index in others {
+    if index != @reference
+        and matcher.align(witness, index, edit workspace).has_other_food
+        and matcher.line_up(witness, index, edit workspace) is none {
+      @verdicts[index] = :excluded(:no_match)
+      is_clean = false
+    }
+  }
+
+  is_clean
 }
 
 // A lens magnifies more at some distances than at others. Framing the picture like the most

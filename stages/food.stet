@@ -33,7 +33,7 @@ const usual_blurs = 2
 // A shot's slopes have this many times less energy when it's blurred all over by about 3% of the
 // short side, so it may have the next blur too. The second is at about 4.5%, where the fit can't be
 // trusted and nothing is plain.
-const softer: F32 = 2.0
+pub const softer: F32 = 2.0
 const too_soft: F32 = 4.0
 
 // In cells, how near an outline is to the change that it belongs to, and how far a glint spreads.
@@ -50,11 +50,21 @@ const most_berry = 0.015
 
 const most_of_the_food = 0.55
 
-// Whether most of the food plainly isn't where the other shot has it.
-pub fn has_moved(picture: Shot, shot: Shot, placement: Placement, is_on_cloth: Bool) -> Bool {
-  [ours, theirs] = looks.of_pair(picture, shot, placement) else return false
+// `has_moved` is whether most of the food plainly isn't where the picture has it. The shot's slopes
+// have `sharper_by` times as much energy as the picture's.
+pub data Comparison { has_moved: Bool = false, sharper_by: F32 = 1.0 }
+
+pub fn compare(picture: Shot, shot: Shot, placement: Placement, is_on_cloth: Bool) -> Comparison {
+  [ours, theirs] = looks.of_pair(picture, shot, placement) else return Comparison {}
+  sharper_by = shared_energy(theirs, ours) / shared_energy(ours, theirs)
+  if max(sharper_by, 1.0 / sharper_by) > too_soft { return Comparison { sharper_by } }
+
+  changed = changes(ours, theirs, sharper_by)
+  Comparison { has_moved: is_most_of_food(ours, theirs, changed, is_on_cloth), sharper_by }
+}
+
+fn is_most_of_food(ours: Look, theirs: Look, changed: [Int], is_on_cloth: Bool) -> Bool {
   shape = ours.shape
-  changed = changes(ours, theirs)
   if changed.is_empty() or is_one_berry(shape, changed) { return false }
 
   is_near_change = regions.around(shape, changed, outline_reach)
@@ -111,12 +121,9 @@ fn is_one_berry(shape: Frame, changed: [Int]) -> Bool {
     and regions.parts(shape, regions.around(shape, changed, 1)).size <= 2
 }
 
-fn changes(ours: Look, theirs: Look) -> List<Int> {
-  (our_energy, their_energy) = (shared_energy(ours, theirs), shared_energy(theirs, ours))
-  if max(our_energy, their_energy) > too_soft * min(our_energy, their_energy) { return [] }
-
-  our_blurs = usual_blurs + Int(our_energy > softer * their_energy)
-  their_blurs = usual_blurs + Int(their_energy > softer * our_energy)
+fn changes(ours: Look, theirs: Look, sharper_by: F32) -> List<Int> {
+  our_blurs = usual_blurs + Int(1.0 / sharper_by > softer)
+  their_blurs = usual_blurs + Int(sharper_by > softer)
   unlike = cells_where(ours.shape, at => {
     // A fit can be half a cell off.
     slack = tolerance + 0.5 * min(ours.slopes[at].size, theirs.slopes[at].size)
@@ -155,7 +162,7 @@ fn relief(look: Look, at: Int) -> F32 { look.light[at] - look.blurs[usual_blurs]
 // The energy of those of a look's slopes that the other has too, so that food doesn't count as
 // focus.
 fn shared_energy(look: Look, other: Look) -> F32 {
-  var energy: F32 = 0.0
+  var energy = blurred_slope * blurred_slope
   for at, slope in look.slopes {
     if run_alike(slope, other.slopes[at]) { energy += slope.size * slope.size }
   }

@@ -6,10 +6,20 @@ import ./frame { Frame }
 import ./glints
 import ./looks { Shot }
 import ./luma { Finish }
-import ./pair { Link }
+import ./pair { Found }
 import ./placement { Placement, unmoved }
 import ./pyramid
 import ./tones
+import ./verdict { Verdict }
+
+// What `pair.align` found, once the food has been compared. Shots that have other food match by the
+// plate alone. The rest is as in `pair.Found` and `food.Comparison`.
+pub data Link {
+  verdict: Verdict,
+  shared_bands: Int = 0,
+  has_other_food: Bool = false,
+  sharper_by: F32 = 1.0,
+}
 
 data View { shot: Int, finish: Finish = :as_shot }
 
@@ -27,7 +37,9 @@ pub fn Matcher.new(frame: Frame, shots: [[u8]]) -> Matcher { Matcher { frame, sh
 
 // The link leads from `picture` into `shot`.
 pub fn Matcher.align(edit self, picture: Int, shot: Int, edit workspace: [F32]) -> Link {
-  claim if @shots[picture] == @shots[shot] { result.verdict is :accepted(_) }
+  claim if @shots[picture] == @shots[shot] {
+    result.verdict is :accepted(_) and not result.has_other_food
+  }
 
   // A copy is in place, even if it has no detail to align by.
   if @shots[picture] == @shots[shot] {
@@ -74,13 +86,18 @@ fn Matcher.link(edit self, picture: View, shot: View, edit workspace: [F32]) -> 
   size = tones.size(@frame)
   (ours, theirs) = (workspace.chunk(half, size), workspace.chunk(1 - half, size))
   is_painted = picture.finish is :matte(_) or shot.finish is :matte(_)
-  var link = pair.align(@frame, ours, theirs, is_painted)
+  Found { verdict, shared_bands, is_on_cloth, is_in_levels } =
+    pair.align(@frame, ours, theirs, is_painted)
+  var link = Link { verdict, shared_bands }
+  if verdict is :accepted(placement) {
+    compared = food.compare(@seen(picture, ours), @seen(shot, theirs), placement, is_on_cloth)
 
-  // Blur is put down to levels only when those agree closely, food and all.
-  if link.verdict is :accepted(placement)
-      and not link.is_in_levels
-      and food.has_moved(@seen(picture, ours), @seen(shot, theirs), placement, link.is_on_cloth) {
-    link = pair.no_link
+    // Blur is put down to levels only when those agree closely, food and all.
+    link = if compared.has_moved and not is_in_levels {
+      Link { verdict: :excluded(:no_match), has_other_food: true }
+    } else {
+      Link { verdict, shared_bands, sharper_by: compared.sharper_by }
+    }
   }
 
   @links[(picture, shot)] = link

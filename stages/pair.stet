@@ -46,36 +46,36 @@ const clearer_in_levels = 0.25
 
 // An accepted placement leads from one shot into the other. The more bands it was refined on, the
 // more exact it is. It's `is_in_levels` if the shots seemed to be blurred in levels.
-pub data Link {
+pub data Found {
   verdict: Verdict,
   shared_bands: Int = 0,
   is_on_cloth: Bool = false,
   is_in_levels: Bool = false,
 }
 
-pub const no_link = Link { verdict: :excluded(:no_match) }
+const no_match = Found { verdict: :excluded(:no_match) }
 
-// Both slices were filled by `tones.split`. The link leads from `picture` into `shot`. They're
+// Both slices were filled by `tones.split`. A placement leads from `picture` into `shot`. They're
 // painted if their glints have been painted over.
-pub fn align(frame: Frame, picture: [F32], shot: [F32], is_painted: Bool = false) -> Link {
+pub fn align(frame: Frame, picture: [F32], shot: [F32], is_painted: Bool = false) -> Found {
   // So small a frame has no band of detail.
-  if pyramid.is_top(frame) { return no_link }
+  if pyramid.is_top(frame) { return no_match }
 
   levels = Pair { picture: tones.levels(frame, picture), shot: tones.levels(frame, shot) }
   light = Pair { picture: tones.light(frame, picture), shot: tones.light(frame, shot) }
-  (pair, rough) = match_in_tone(levels, light) else return no_link
+  (pair, rough) = match_in_tone(levels, light) else return no_match
   var found = pair.finish(rough)
   if is_plausible(found.fit) and found.fit.turn.abs() > max(slight_turn, 1.0 / frame.radius()) {
     straight = pair.finish(Match { ..rough, fit: rough.fit.straightened() })
     if pair.searched().shows_turn(found.fit, straight.fit, is_painted) {
-      return Link { verdict: :excluded(:turned) }
+      return Found { verdict: :excluded(:turned) }
     }
 
     found = straight
   }
 
-  if not is_plausible(found.fit) { return no_link }
-  Link {
+  if not is_plausible(found.fit) { return no_match }
+  Found {
     verdict: :accepted(found.fit.placement),
     shared_bands: found.shared_bands,
     is_on_cloth: found.is_mostly_cloth,
