@@ -1,6 +1,8 @@
 # Notes
 
 ## Open questions
+- Should a good shot be accepted if it lines up only with an accepted shot that's nearly black? For
+  now it isn't, since rule 8 says that such shots don't decide which good ones are.
 - Should turns be corrected? For now they aren't. A quarter of a degree is accepted, which is 14
   pixels at the corners of 24 megapixels. Hand-held shots that turn by a degree are mostly excluded.
 - Should exposures be evened out? For now they aren't, so a shot that's a stop brighter leaves a
@@ -23,19 +25,19 @@
 - A turned shot is excluded and named, and isn't corrected for now.
 - A shot of another size refuses the call, and the refusal names it.
 - A shot is accepted if it lines up with any accepted shot, and isn't turned from the one that the
-  stack is aligned with. Nor may its food plainly differ from that one's, or from the sharpest shot's
-  if that one is much softer. So a shot that missed focus doesn't let a turned plate in.
+  stack is aligned with. Nor may its food plainly differ from that one's, or from the sharpest
+  shot's if that one is much softer. So a shot that missed focus doesn't let a turned plate in.
 - The stack is the largest group of shots that match. Between equal groups the one with more
   contrast wins, and then their pixels decide. Shots of one flat color never outvote a real one,
   unless that's nearly black and they aren't.
 - A shot is nearly black if it has no square of 5 by 5 pixels that are all brighter than level 40.
-  Unless all the shots are, it has no say in which group wins or in the usual exposure. It's accepted
-  if it lines up with the others, but a brighter shot that lines up only with it isn't.
+  Unless all the shots are, it has no say in which group wins or in the usual exposure. It's
+  accepted if it lines up with the others.
 - Shots are aligned with the middle one of those that are accepted. Another takes its place if more
   shots are then accepted. So does one of its neighbors that shares no fine detail with it, if the
   same shots are then accepted, with finer detail in common.
-- A stray can change the picture if it matches one of the good shots, or if aligning with the middle
-  one would lose a shot. So can reversing such a stack.
+- A stray can change the picture if it matches one of the good shots, even one that missed focus, or
+  if aligning with the middle one would lose a shot. So can reversing such a stack.
 - A change of order, other than reversing, can change the picture: the fits differ a little, and it
   may be framed like another shot.
 - If no two shots match, the call still succeeds: one shot is returned as it is, and the rest are
@@ -47,7 +49,7 @@
   is kept.
 - A shot doesn't match if most of the food plainly isn't where the others have it, or has gone. The
   food is measured by its outlines, so a plain round tart counts as a plate for what's on it. In
-  doubt the shot is kept, and it always is if just one berry rolled.
+  doubt the shot is kept, as it is if just one berry rolled.
 - Shots are taken to be a camera's. README.md gives the limit for an editor's blur or linear light.
 - A shot that doesn't match the middle one has its turn measured from the shot that it does line up
   with. So in a drifting stack, slight turns can add up.
@@ -67,8 +69,8 @@
   about 3% of the short side more, and gives way if that shot's exposure is over about a stop off.
 - Where shots are equally sharp and exposed alike, the reference supplies the pixel if it's one of
   them.
-- Differences of exposure are blended across seams, and not removed. A little food that moved between
-  shots is taken from wherever it's sharpest.
+- Differences of exposure are blended across seams, and not removed. A little food that moved
+  between shots is taken from wherever it's sharpest.
 - On a repeating cloth, everything that doesn't repeat counts as the dish. So a shot that shows only
   the cloth doesn't match one that shows something on it, even if the camera didn't move.
 - A shot that moved a little more than a tenth may still be placed. Further ones are excluded.

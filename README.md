@@ -53,11 +53,12 @@ fn main() -> Result<(), Box<dyn std::error::Error>> {
 - It looks for shifts of up to a tenth of the frame, and changes of scale of up to a tenth.
 - A side can have up to 65,535 pixels, and a stack up to 65,536 shots.
 - The workspace takes about 11 bytes a pixel at 24 megapixels, and at most twice that in a small or
-  thin frame, for any number of shots. The library itself allocates only rows and thumbnails. Ten
-  shots of 24 megapixels take about 2 seconds on four cores.
-- **The shots may come in any order,** and the same ones are accepted. In order of focus is quickest.
-  Reversing them gives the same picture, and so does adding a stray. Any other order can change it a
-  little, or frame it like another shot. NOTES.md has the exceptions.
+  thin frame, for any number of shots. The library itself allocates only rows, a thumbnail of each
+  shot and a note of each pair that it tries. Ten shots of 24 megapixels take about 2 seconds on
+  four cores. Each stray adds 1 to 4, since it's tried against them all.
+- **The shots may come in any order,** and the same ones are accepted. In order of focus is
+  quickest. Reversing them gives the same picture, and so does adding a stray. Any other order can
+  change it a little, or frame it like another shot. NOTES.md has the exceptions.
 
 ## A dish on a plain backdrop
 Only a few outlines then show how a shot lies, and blur can mislead.
@@ -77,7 +78,7 @@ A shot is excluded if the plate was turned, or holds other food or none. In doub
 **the food can still come out jumbled, with no warning,** where the pictures don't make it plain:
 - Up to about half of the food moved. A berry that rolled may then show twice.
 - The pieces are under about 3% of the short side across, or hardly differ from the plate in
-  brightness. Color isn't compared, so neither is other food of the same shape in the same place.
+  brightness. Only brightness is compared, so other food of the same shape in the same place passes.
 - The plate covers under about a 15th of the frame, or has a pattern that stays put. Food that runs
   onto a repeating cloth doesn't count.
 - Glossy food lies on a plate that's burnt out to white, where a glint's spread could hide it.
@@ -149,8 +150,8 @@ The tests use made-up photographs, blurred in light and in levels, and no real o
 - That the sharpest shot is chosen, with no halo beside a plate, and that one shot of the wrong
   exposure doesn't change a plain backdrop. Interpolating and blending are compared with plain
   versions.
-- That a glint looks as it does in the shot where it's smallest, and that thin or white things beside
-  it stay sharp.
+- That a glint looks as it does in the shot where it's smallest, and that thin or white things
+  beside it stay sharp.
 - That the picture which `merge` returns has no seam where the exposure flickered, and that blending
   leaves no dark fringe where a shot's frame ends.
 
