@@ -574,6 +574,13 @@ test "any glint, and the food under its spread, look as in the shot where it's s
   glaze.check()
 }
 
+test "the faintest glint on pale food doesn't swell, nor a wide one near the tart's edge" {
+  each(
+    Glaze { gray: 185, glow: 8, radius: 2, blur: 4, across: 35, down: 0 },
+    Glaze { gray: 20, glow: 27, radius: 4, blur: 12, across: 55, down: -27 },
+  ).check()
+}
+
 test "a glint on a berry doesn't swell, on a white backdrop or at another exposure" {
   set_time_limit(120s)
   glints = five_berries().map(disc => disc.glint(64.0))

@@ -332,6 +332,13 @@ test "blur, glints, exposure or one berry that rolled cost no shot" (
   expect accepted(aligned(shots, dinner_view)) == [true, true]
 }
 
+test "a glint that's far from white in a dark shot doesn't cost it" {
+  serving = Serving { count: 5, table: 11, is_glossy: true, glow: 62, grain: 0, seed: 44 }
+  takes = [Take {}, Take { blur: 8.0, light: 0.14 }]
+  shots = takes.map(how => serving.photograph(serving.places()[..5], how))
+  expect accepted(aligned(shots, dinner_view)) == [true, true]
+}
+
 type HeavyBlur = Int where 12 <= it <= 22
 
 // A shot that missed focus shows too little of the food to disagree with either.
