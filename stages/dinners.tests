@@ -2,7 +2,6 @@
 // to white, so a glint spreads as it does in a camera. The scene is 600 by 400, and a smaller frame
 // shows the same view with larger pixels.
 
-import arrays
 import ./frame { Frame }
 import ./lenses { developed, is_within }
 import ./scenes { Camera }
@@ -84,8 +83,8 @@ fn Dinner.light(self, frame: Frame) -> List<F64> {
   light
 }
 
-fn light_of(color: [Int; 3], glow: F64) -> [F64; 3] {
-  arrays.map(color, level => glow * F64(level).pow(2.2))
+fn light_of(color: [Int; 3], glow: F64) -> List<F64> {
+  color[..].map(level => glow * F64(level).pow(2.2))
 }
 
 fn span(center: F64, radius: F64, side: Int) -> List<Int> {
