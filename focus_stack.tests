@@ -654,3 +654,52 @@ test "glossy berries that are blurred are all accepted" {
   shots = [0.0, 4.0, 8.0][..].map(blur => scene.photograph(view, Take { blur }))
   expect outcome_of(view, shots).accepted() == [true, true, true]
 }
+
+const fine = Take { fineness: 2 }
+
+// A scene, and how the third of its shots is taken.
+fn scene_and_turn(number: Int) -> (Dinner, Take) {
+  match number {
+    0 => (dinners.on_cloth(five_berries()), Take { ..fine, degrees: 2.0, blur: 2.0 })
+    1 => (dinners.on_cloth(dinners.glazed_tart()), Take { ..fine, degrees: 1.0, blur: 2.0 })
+    2 => (dinners.on_cloth(dinners.glazed_tart()), Take { ..fine, degrees: 2.0, blur: 2.0 })
+    3 => (dinners.among_crumbs(dinners.glazed_tart()), Take { ..fine, degrees: 2.0, blur: 8.0 })
+    else => (dinners.layer_cake(), Take { ..fine, degrees: 1.0, blur: 6.0 })
+  }
+}
+
+test "white checks, crumbs or cream don't let a turned shot in, or cost a straight one" {
+  set_time_limit(300s)
+  (scene, third) = scene_and_turn(each(0..5))
+  good = [fine, Take { ..fine, blur: 4.0 }][..].map(how => scene.photograph(view, how))
+  (alone, turned) = (outcome_of(view, good), scene.photograph(view, third))
+  straight = scene.photograph(view, Take { ..third, degrees: 0.0 })
+  for position in 0..3 {
+    var shots = copy good
+    shots.insert(position, turned)
+    outcome = outcome_of(view, shots)
+    expect outcome.aligned.verdicts[position] == :excluded(:turned)
+    expect alone.is_same_as(outcome, [0, 1, 2][..].filter(index => index != position))
+
+    shots[position] = straight
+    expect outcome_of(view, shots).accepted() == [true, true, true]
+  }
+}
+
+test "of two shots of a layer cake, just one is accepted if the other is turned by a degree" {
+  set_time_limit(120s)
+  (cake, degrees) = (dinners.layer_cake(), each(0.0, 1.0))
+  left = cake.half_soft(view, 350, 6.0, fine)[0]
+  right = cake.half_soft(view, 350, 6.0, Take { ..fine, degrees })[1]
+  for shots in [[left, right], [right, left]] {
+    accepted = outcome_of(view, shots).accepted().count(is_accepted => is_accepted)
+    expect accepted == if degrees == 0.0 { 2 } else { 1 }
+  }
+}
+
+test "glossy berries on a dark table aren't taken for turned ones" {
+  set_time_limit(120s)
+  scene = Dinner { discs: dinners.glossy(five_berries(), 16.0) }
+  shots = [0.0, 4.0, 6.0][..].map(blur => scene.photograph(view, Take { ..fine, blur }))
+  expect outcome_of(view, shots).accepted() == [true, true, true]
+}

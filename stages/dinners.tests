@@ -1,6 +1,6 @@
-// Photographs scenes that are made of discs, through a lens. Light is blurred before it's clipped
-// to white, so a glint spreads as it does in a camera. The scene is 600 by 400, and a smaller frame
-// shows the same view with larger pixels.
+// Photographs scenes that are made of discs, slabs and checks, through a lens. Light is blurred
+// before it's clipped to white, so a glint spreads as it does in a camera. The scene is 600 by 400,
+// and a smaller frame shows the same view with larger pixels.
 
 import ./frame { Frame }
 import ./lenses { developed, is_within }
@@ -44,43 +44,111 @@ pub fn turned(discs: [Disc], degrees: F64) -> List<Disc> {
   })
 }
 
-// Each disc lies on top of those before it.
-pub data Dinner { backdrop: [Int; 3] = [25, 25, 28], discs: List<Disc> }
+pub data Slab { left: F64, top: F64, right: F64, bottom: F64, color: [Int; 3] }
+
+// With a `square`, the backdrop alternates with white checks of that size. The slabs lie on it and
+// the discs on them, each on top of those before it.
+pub data Dinner {
+  backdrop: [Int; 3] = [25, 25, 28],
+  square: F64? = none,
+  slabs: List<Slab> = [],
+  discs: List<Disc>,
+}
+
+pub fn on_cloth(food: [Disc], square: F64 = 40.0) -> Dinner {
+  Dinner { backdrop: [200, 60, 60], square, discs: [plate] + food }
+}
+
+pub fn among_crumbs(food: [Disc], color: [Int; 3] = [200, 160, 90]) -> Dinner {
+  crumbs = List.filled_by(300, index => {
+    k = index + 1
+    Disc { x: F64(7 * k * k % 601), y: F64(k * k * k % 401), radius: 3.0, color }
+  })
+
+  Dinner { discs: crumbs + [plate] + food }
+}
+
+pub fn glazed_tart() -> List<Disc> { [tart, Disc { ..tart.glint(64.0), x: 330.0 }] }
+
+// Its discs are three berries beside it.
+pub fn layer_cake(cream: [Int; 3] = [242, 230, 200]) -> Dinner {
+  cake = Slab { left: 170.0, top: 130.0, right: 330.0, bottom: 300.0, color: [185, 130, 55] }
+  layers =
+    [160.0, 210.0, 260.0][..].map(top => Slab { ..cake, top, bottom: top + 12.0, color: cream })
+  berries = berries_at([(380, 200), (420, 170), (440, 215)])
+  Dinner { slabs: [cake] + layers, discs: berries.map(berry => Disc { ..berry, radius: 18.0 }) }
+}
+
+// Each berry with a glint that's this far left of its center, and as far above.
+pub fn glossy(berries: [Disc], glow: F64, offset: F64 = 4.0) -> List<Disc> {
+  berries + moved(berries.map(berry => berry.glint(glow)), -offset, -offset)
+}
 
 // The blur is a disc's radius, in the scene's pixels. `light` is a share of the scene's, and the
-// grain is in levels. Each seed is another grain.
-pub data Take { blur: F64 = 0.0, light: F64 = 1.0, grain: Int = 0, seed: Int = 0 }
+// grain is in levels. Each seed is another grain. The whole scene is turned by `degrees`, and
+// each of its pixels is `fineness` points across.
+pub data Take {
+  blur: F64 = 0.0,
+  light: F64 = 1.0,
+  grain: Int = 0,
+  seed: Int = 0,
+  degrees: F64 = 0.0,
+  fineness: Int = 1,
+}
 
 pub fn Dinner.photograph(self, frame: Frame, how: Take = Take {}) -> List<u8> {
-  seen = blurred(frame, @light(frame), how.blur * F64(frame.width) / 600.0)
+  seen = blurred(frame, @light(frame, how), how.blur * F64(frame.width) / 600.0)
   levels = seen.map(light => u8((how.light * light).pow(1.0 / 2.2).round().to_int_clamped(0, 255)))
   developed(levels, Camera { noise: F64(how.grain) }, how.seed)
 }
 
 // A pixel is the average of the scene's points that it covers.
-fn Dinner.light(self, frame: Frame) -> List<F64> {
-  var colors = [light_of(@backdrop, 1.0)] + @discs.map(disc => light_of(disc.color, disc.glow))
-  var on_top = List.filled(600 * 400, 0)
-  for index, disc in @discs {
-    for y in span(disc.y, disc.radius, 400) {
-      for x in span(disc.x, disc.radius, 600) {
-        if is_within(F64(x) + 0.5 - disc.x, F64(y) + 0.5 - disc.y, disc.radius) {
-          on_top[600 * y + x] = index + 1
+fn Dinner.light(self, frame: Frame, how: Take) -> List<F64> {
+  var colors: List<List<F64>> = [light_of(@backdrop, 1.0), light_of(white, 1.0)]
+  colors.extend(@slabs.map(slab => light_of(slab.color, 1.0)))
+  (width, height, unit) = (600 * how.fineness, 400 * how.fineness, F64(how.fineness))
+  var on_top = @under_discs(width, height, how)
+  for disc in turned(@discs, how.degrees) {
+    (center_x, center_y, radius) = (unit * disc.x, unit * disc.y, unit * disc.radius)
+    for y in span(center_y, radius, height) {
+      for x in span(center_x, radius, width) {
+        if is_within(F64(x) + 0.5 - center_x, F64(y) + 0.5 - center_y, radius) {
+          on_top[width * y + x] = colors.size
         }
       }
     }
+
+    colors.push(light_of(disc.color, disc.glow))
   }
 
-  points = 600 / frame.width
+  points = width / frame.width
   var light = List.filled(3 * frame.area(), 0.0)
   for point, index in on_top {
-    at = point / 600 / points * frame.width + point % 600 / points
+    at = point / width / points * frame.width + point % width / points
     for channel in 0..3 {
       light[3 * at + channel] += colors[index][channel] / F64(points * points)
     }
   }
 
   light
+}
+
+// For each point, 0 for the backdrop, 1 for a white check, and from 2 on for the slabs.
+fn Dinner.under_discs(self, width: Int, height: Int, how: Take) -> List<Int> {
+  if @square is none and @slabs.is_empty() { return List.filled(width * height, 0) }
+
+  (sine, cosine) = (how.degrees.to_radians().sin(), how.degrees.to_radians().cos())
+  List.filled_by(width * height, point => {
+    right = (F64(point % width) + 0.5) / F64(how.fineness) - plate.x
+    down = (F64(point / width) + 0.5) / F64(how.fineness) - plate.y
+    (x, y) = (plate.x + cosine * right + sine * down, plate.y - sine * right + cosine * down)
+    for index, slab in reverse @slabs {
+      if slab.left <= x < slab.right and slab.top <= y < slab.bottom { return 2 + index }
+    }
+
+    side = @square else return 0
+    1 - ((x / side).floor() + (y / side).floor()).to_int_clamped().floor_mod(2)
+  })
 }
 
 fn light_of(color: [Int; 3], glow: F64) -> List<F64> {
@@ -124,8 +192,14 @@ fn blurred(frame: Frame, light: [F64], radius: F64) -> List<F64> {
 
 // Two shots, the first sharp only before one of the scene's columns, and the second only from it
 // on.
-pub fn Dinner.half_soft(self, frame: Frame, column: Int, blur: F64) -> List<List<u8>> {
-  whole = [@photograph(frame), @photograph(frame, Take { blur })]
+pub fn Dinner.half_soft(
+  self,
+  frame: Frame,
+  column: Int,
+  blur: F64,
+  how: Take = Take {},
+) -> List<List<u8>> {
+  whole = [@photograph(frame, how), @photograph(frame, Take { ..how, blur })]
   List.filled_by(2, index => List.filled_by(3 * frame.area(), at => {
     is_left = at / 3 % frame.width * 600 < column * frame.width
     whole[if is_left { index } else { 1 - index }][at]
