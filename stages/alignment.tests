@@ -355,3 +355,57 @@ test "a blurred shot doesn't vouch for a turned plate" (blur: HeavyBlur, seed: u
   rng.shuffle(edit order)
   expect accepted(aligned(order.map(at => shots[at]), dinner_view)) == order.map(at => at != 3)
 }
+
+// Each has something white or pale that shows how the camera was held.
+type Pale = checks | crumbs | sugar | cream | icing
+
+fn Pale.scene(self, is_glossy: Bool) -> Dinner {
+  food = if is_glossy { dinners.glazed_tart() } else { [dinners.tart] }
+  var scene = match self {
+    :checks => dinners.on_cloth(food)
+    :crumbs => dinners.among_crumbs(food)
+    :sugar => dinners.among_crumbs(food, dinners.white)
+    :cream => dinners.layer_cake()
+    :icing => dinners.layer_cake(dinners.white)
+  }
+
+  if is_glossy and self is :cream | :icing { scene.discs = dinners.glossy(scene.discs, 16.0) }
+  scene
+}
+
+// Each shot gets a grain of its own.
+fn accepted_of(scene: Dinner, takes: [Take], frame: Frame = dinner_view) -> List<Bool> {
+  shots = List.filled_by(takes.size, seed => scene.photograph(frame, Take { ..takes[seed], seed }))
+  accepted(aligned(shots, frame))
+}
+
+// The turn is in tenths of a degree.
+data Twist {
+  pale: Pale,
+  is_glossy: Bool,
+  tenths: Int where 15 <= it <= 40,
+  is_clockwise: Bool,
+  blur: Int where 0 <= it <= 4,
+  grain: Int where 0 <= it <= 3,
+  position: Position,
+}
+
+test "a plainly turned shot is the only one excluded, whatever pale things it shows" (
+  twist: Twist,
+) {
+  set_time_limit(300s)
+  degrees = F64(twist.tenths) * if twist.is_clockwise { 0.1 } else { -0.1 }
+  var takes: List<Take> = [Take { grain: twist.grain }, Take { blur: 4.0, grain: twist.grain }]
+  takes.insert(twist.position, Take { degrees, blur: F64(twist.blur), grain: twist.grain })
+  expect accepted_of(twist.pale.scene(twist.is_glossy), takes)
+    == List.filled_by(3, index => index != twist.position)
+}
+
+// Only the round plate and the tart are left once the white has been painted over.
+test "a shot that's turned too far to match doesn't get in by its plate" {
+  set_time_limit(120s)
+  (pale, degrees) =
+    each((Pale.checks, -30.0), (Pale.checks, 5.0), (Pale.checks, 20.0), (Pale.sugar, -5.0))
+  takes = [Take {}, Take { blur: 2.0 }, Take { degrees }]
+  expect accepted_of(pale.scene(true), takes) == [true, true, false]
+}
