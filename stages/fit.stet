@@ -77,33 +77,6 @@ pub fn strict_agreement(frame: Frame, picture: [F32], shot: [F32], fit: Fit) -> 
   }
 }
 
-// How far a turn moves the detail, for each pixel that it moves the corners. It's about 0.4 if
-// there's detail everywhere, and 0.1 for one dish, since a shift can undo most of that.
-const widespread_leverage = 0.2
-
-// Blur makes a dish look a little turned, and a round one may fit at any angle. So a turn that
-// rests on one dish has to shrink the mismatch by this factor.
-const telling_gain = 1.15
-
-// A berry is lopsided once its glint has been painted over, so it then takes this much.
-const painted_gain = 2.0
-
-// Whether the band really matches better with the turn than with the best fit that has none.
-pub fn shows_turn(
-  frame: Frame,
-  picture: [F32],
-  shot: [F32],
-  turned: Fit,
-  straight: Fit,
-  is_painted: Bool,
-) -> Bool {
-  sums = compare(frame, picture, shot, turned)
-  is_widespread = sums.untangled(3) is some((curvatures, _))
-    and curvatures[3] > widespread_leverage.powi(2) * (sums.curvature[0][0] + sums.curvature[1][1])
-  gain = if is_widespread { 1.0 } else if is_painted { painted_gain } else { telling_gain }
-  compare(frame, picture, shot, straight).mismatch() > gain * sums.mismatch()
-}
-
 // A movement across, down, outward and around. The last two are in pixels at a corner.
 type Motion = [F64; 4]
 
@@ -120,7 +93,7 @@ fn Fit.moved(self, frame: Frame, step: Motion) -> Fit {
 
 // `product` is the correlation, with its `slope` and `curvature` for each motion. `strength` is
 // what it would be if the bands matched perfectly.
-type Sums {
+pub type Sums {
   product: F64 = 0.0,
   strength: F64 = 0.0,
   picture_energy: F64 = 0.0,
@@ -140,8 +113,16 @@ fn Sums.add(edit self, other: Sums) {
   }
 }
 
-fn Sums.mismatch(self) -> F64 {
+pub fn Sums.mismatch(self) -> F64 {
   if @strength > 0.0 { 1.0 - @product / @strength } else { 1.0 }
+}
+
+// How far a turn moves the detail that matches, for each pixel that it moves the corners. It's
+// about 0.4 if there's detail everywhere, and 0.1 for one dish, since a shift can undo most of
+// that. What's round has none.
+pub fn Sums.leverage(self) -> F64 {
+  (curvatures, _) = @untangled(3) else return 0.0
+  max(curvatures[3] / (@curvature[0][0] + @curvature[1][1]) - stiffness, 0.0).sqrt()
 }
 
 // Solves curvature * step = slope. Returns none if the correlation has no peak here.
@@ -153,14 +134,15 @@ fn Sums.newton_step(self, may_turn: Bool) -> Motion? {
   step
 }
 
+// Stripes say nothing about motion along them, and a round plate nothing about turning. This share
+// of a shift's curvature is added to each motion's, which keeps such a motion still.
+const stiffness = 0.005
+
 // The curvature and slope of each of the first motions, less what the others account for.
 fn Sums.untangled(self, count: Int) -> (Motion, Motion)? {
   var rows = @curvature, slopes = @slope
-
-  // Stripes say nothing about motion along them, and a round plate nothing about turning. A little
-  // stiffness keeps such a motion still.
-  stiffness = 0.005 * (rows[0][0] + rows[1][1])
-  for i in 0..4 { rows[i][i] += stiffness }
+  added = stiffness * (rows[0][0] + rows[1][1])
+  for i in 0..4 { rows[i][i] += added }
 
   for i in 0..count {
     if rows[i][i] <= 0.0 { return none }
@@ -184,7 +166,13 @@ pub table Tiling | tiles: Int {
 
 const tile_side = 8
 
-fn compare(frame: Frame, picture: [F32], shot: [F32], fit: Fit, tiling: Tiling = :grid) -> Sums {
+pub fn compare(
+  frame: Frame,
+  picture: [F32],
+  shot: [F32],
+  fit: Fit,
+  tiling: Tiling = :grid,
+) -> Sums {
   spacing = max(tile_side, (frame.area() / tiling.tiles).isqrt())
   (across, down) = (frame.width.ceil_div(spacing), frame.height.ceil_div(spacing))
   leeway = match tiling {

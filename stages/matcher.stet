@@ -10,16 +10,21 @@ import ./pair { Found }
 import ./placement { Placement, unmoved }
 import ./pyramid
 import ./tones
+import ./turns { Turn }
 import ./verdict { Verdict }
 
 // What `pair.align` found, once the food has been compared. Shots that have other food match by the
-// plate alone. The rest is as in `pair.Found` and `food.Comparison`.
+// plate alone. The rest is as in `pair.Found`, `pair.leverage` and `food.Comparison`.
 pub data Link {
   verdict: Verdict,
   shared_bands: Int = 0,
   has_other_food: Bool = false,
   sharper_by: F32 = 1.0,
+  turn: Turn? = none,
+  leverage: F64 = 0.0,
 }
+
+pub fn Link.is_plainly_turned(self) -> Bool { @turn?.evidence == :plain }
 
 data View { shot: Int, finish: Finish = :as_shot }
 
@@ -29,6 +34,7 @@ pub type Matcher {
   pub readonly shots: [[u8]],
   loaded: [View?; 2] = [none, none],
   contrasts: Map<Int, F32> = Map(),
+  leverages: Map<Int, F64> = Map(),
   mattes: Map<Int, Finish> = Map(),
   links: Map<(View, View), Link> = Map(),
 }
@@ -49,23 +55,57 @@ pub fn Matcher.align(edit self, picture: Int, shot: Int, edit workspace: [F32]) 
   @link(View { shot: picture }, View { shot }, edit workspace)
 }
 
-// Tries harder than `align`. A blurred glint is a bright disc that the other shot lacks, which can
-// spoil a match or mimic a turn. So glossy shots get another try, with their glints painted over.
+// Tries harder than `align`. At the edge of reach, two shots may match only one way round. And a
+// blurred glint is a bright disc that the other shot lacks, which can spoil a match or mimic a
+// turn. So glossy shots get another try, with their glints painted over.
 pub fn Matcher.line_up(edit self, picture: Int, shot: Int, edit workspace: [F32]) -> Placement? {
-  if @shots[picture] == @shots[shot] { return unmoved }
+  forth = @align(picture, shot, edit workspace)
+  if forth.verdict is :accepted(placement) { return placement }
 
-  as_shot = (View { shot: picture }, View { shot })
-  if @either_way(as_shot.0, as_shot.1, edit workspace) is some(placement) { return placement }
+  back = @align(shot, picture, edit workspace)
+  if back.verdict is :accepted(placement) { return unmoved.seen_from(placement) }
 
-  matte = (@matte(picture), @matte(shot))
-  if matte == as_shot { none } else { @either_way(matte.0, matte.1, edit workspace) }
+  is_plain = forth.is_plainly_turned() or back.is_plainly_turned()
+  if is_plain and @leverage(picture, shot) > few_berries { return none }
+  if @retry(picture, shot, forth.turn, edit workspace) is some(placement) { return placement }
+  unmoved.seen_from(try @retry(shot, picture, back.turn, edit workspace))
 }
 
-// At the edge of reach, two shots may match only one way round.
-fn Matcher.either_way(edit self, picture: View, shot: View, edit workspace: [F32]) -> Placement? {
-  if @link(picture, shot, edit workspace).verdict is :accepted(forth) { return forth }
-  :accepted(back) = @link(shot, picture, edit workspace).verdict else return none
-  unmoved.seen_from(back)
+// A few berries on a plate have no more leverage than this. Their glints can mimic even a plain
+// turn.
+const few_berries = 0.1
+
+// Painting over glints leaves the food that they lay on. If it leaves less than this share of the
+// leverage, it took away white checks or crumbs, and any turn with them. But on one dish that
+// shows no turn, it may be that the glints hid the berries.
+const least_leverage = 0.33
+
+// Glints didn't cause a turn if painting them over changes it by less than this share.
+const same_turn = 0.25
+
+// `seen` is the turn that the shots seemed to have before they were painted.
+fn Matcher.retry(
+  edit self,
+  picture: Int,
+  shot: Int,
+  seen: Turn?,
+  edit workspace: [F32],
+) -> Placement? {
+  painted = @link(@matte(picture), @matte(shot), edit workspace)
+  :accepted(placement) = painted.verdict else return none
+
+  leverage = @leverage(picture, shot)
+  is_erased = painted.leverage < least_leverage * leverage
+  if is_erased and (seen is not none or leverage > turns.widespread_leverage) { return none }
+
+  before = seen else return placement
+  change = (painted.turn?.angle else 0.0) - before.angle
+  if change.abs() < same_turn * before.angle.abs() { none } else { placement }
+}
+
+// How much the plainer of two shots has that could show a turn. Both have been split.
+fn Matcher.leverage(self, picture: Int, shot: Int) -> F64 {
+  min(@leverages[picture], @leverages[shot])
 }
 
 fn Matcher.matte(edit self, shot: Int) -> View {
@@ -86,9 +126,9 @@ fn Matcher.link(edit self, picture: View, shot: View, edit workspace: [F32]) -> 
   size = tones.size(@frame)
   (ours, theirs) = (workspace.chunk(half, size), workspace.chunk(1 - half, size))
   is_painted = picture.finish is :matte(_) or shot.finish is :matte(_)
-  Found { verdict, shared_bands, is_on_cloth, is_in_levels } =
+  Found { verdict, shared_bands, is_on_cloth, is_in_levels, turn } =
     pair.align(@frame, ours, theirs, is_painted)
-  var link = Link { verdict, shared_bands }
+  var link = Link { verdict, shared_bands, turn }
   if verdict is :accepted(placement) {
     compared = food.compare(@seen(picture, ours), @seen(shot, theirs), placement, is_on_cloth)
 
@@ -96,7 +136,8 @@ fn Matcher.link(edit self, picture: View, shot: View, edit workspace: [F32]) -> 
     link = if compared.has_moved and not is_in_levels {
       Link { verdict: :excluded(:no_match), has_other_food: true }
     } else {
-      Link { verdict, shared_bands, sharper_by: compared.sharper_by }
+      leverage = pair.leverage(@frame, ours, theirs, placement)
+      Link { verdict, shared_bands, sharper_by: compared.sharper_by, turn, leverage }
     }
   }
 
@@ -123,6 +164,7 @@ fn Matcher.load(edit self, half: Int, view: View, edit workspace: [F32]) {
   tones.split(@frame, @shots[view.shot], edit planes, view.finish)
   @loaded[half] = view
   if view.finish is :as_shot {
+    @leverages[view.shot] = pair.leverage(@frame, planes, planes, unmoved)
     levels = tones.levels(@frame, planes)
     @contrasts[view.shot] = contrast_of(pyramid.top(levels.frame, levels.planes))
   }

@@ -2,11 +2,13 @@
 
 import ./cloth { Cloth }
 import ./dishes { Dishes }
-import ./fit { Fit, Tiling, agreement_with_coarser, refine, shows_turn }
+import ./fit { Fit, Tiling, agreement_with_coarser, compare, refine }
 import ./frame { Frame }
+import ./placement { Placement }
 import ./pyramid
 import ./search
 import ./tones { Bands }
+import ./turns { Trial, Turn }
 import ./verdict { Verdict }
 
 // The search uses the coarsest band whose short side has at least this many pixels. Blur from focus
@@ -45,12 +47,14 @@ const matching_whole = 0.85
 const clearer_in_levels = 0.25
 
 // An accepted placement leads from one shot into the other. The more bands it was refined on, the
-// more exact it is. It's `is_in_levels` if the shots seemed to be blurred in levels.
+// more exact it is. It's `is_in_levels` if the shots seemed to be blurred in levels. There's a
+// `turn` if more than a slight one was measured, whether or not it was believed.
 pub data Found {
   verdict: Verdict,
   shared_bands: Int = 0,
   is_on_cloth: Bool = false,
   is_in_levels: Bool = false,
+  turn: Turn? = none,
 }
 
 const no_match = Found { verdict: :excluded(:no_match) }
@@ -64,12 +68,11 @@ pub fn align(frame: Frame, picture: [F32], shot: [F32], is_painted: Bool = false
   levels = Pair { picture: tones.levels(frame, picture), shot: tones.levels(frame, shot) }
   light = Pair { picture: tones.light(frame, picture), shot: tones.light(frame, shot) }
   (pair, rough) = match_in_tone(levels, light) else return no_match
-  var found = pair.finish(rough)
+  var found = pair.finish(rough), turn: Turn? = none
   if is_plausible(found.fit) and found.fit.turn.abs() > max(slight_turn, 1.0 / frame.radius()) {
     straight = pair.finish(Match { ..rough, fit: rough.fit.straightened() })
-    if pair.searched().shows_turn(found.fit, straight.fit, is_painted) {
-      return Found { verdict: :excluded(:turned) }
-    }
+    turn = pair.judge_turn(found.fit, straight.fit, is_painted)
+    if turn?.evidence != :doubtful { return Found { verdict: :excluded(:turned), turn } }
 
     found = straight
   }
@@ -80,7 +83,15 @@ pub fn align(frame: Frame, picture: [F32], shot: [F32], is_painted: Bool = false
     shared_bands: found.shared_bands,
     is_on_cloth: found.is_mostly_cloth,
     is_in_levels: found.is_in_levels,
+    turn,
   }
+}
+
+// How much two shots have in common that could show a turn. They may be the same one.
+pub fn leverage(frame: Frame, picture: [F32], shot: [F32], placement: Placement) -> F64 {
+  pair = Pair { picture: tones.light(frame, picture), shot: tones.light(frame, shot) }.searched()
+  fit = pair.in_band(Fit { placement })
+  compare(pair.picture.frame, pair.picture.planes, pair.shot.planes, fit).leverage()
 }
 
 // How many bands two shots can share, from the searched one down to the finest.
@@ -113,17 +124,22 @@ fn Pair.mismatch(self, start: Fit) -> F64 {
   1.0 - agreement
 }
 
+// Takes a fit from the shots' own pixels into those of the first band.
+fn Pair.in_band(self, fit: Fit) -> Fit { fit.resized(1.0 / @picture.cell_side) }
+
 // Both fits are in the shots' own pixels.
-fn Pair.shows_turn(self, turned: Fit, straight: Fit, is_painted: Bool) -> Bool {
-  factor = 1.0 / @picture.cell_side
-  shows_turn(
-    @picture.frame,
-    @picture.planes,
-    @shot.planes,
-    turned.resized(factor),
-    straight.resized(factor),
-    is_painted,
-  )
+fn Pair.judge_turn(self, turned: Fit, straight: Fit, is_painted: Bool) -> Turn {
+  turns.judge(@searched().trial(turned, straight), is_painted)
+}
+
+fn Pair.trial(self, turned: Fit, straight: Fit) -> Trial {
+  Trial {
+    frame: @picture.frame,
+    picture: @picture.planes,
+    shot: @shot.planes,
+    turned: @in_band(turned),
+    straight: @in_band(straight),
+  }
 }
 
 // A fit, and what the searched band says about refining it. Bare cloth has no `dishes`.
