@@ -409,3 +409,9 @@ test "a shot that's turned too far to match doesn't get in by its plate" {
   takes = [Take {}, Take { blur: 2.0 }, Take { degrees }]
   expect accepted_of(pale.scene(true), takes) == [true, true, false]
 }
+
+test "a tart's glint doesn't hide that its crumbs are turned by a degree" {
+  set_time_limit(120s)
+  takes = [Take {}, Take { blur: 4.0 }, Take { degrees: 1.0, blur: 8.0 }]
+  expect accepted_of(Pale.crumbs.scene(true), takes) == [true, true, false]
+}
