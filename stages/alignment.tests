@@ -415,3 +415,10 @@ test "a tart's glint doesn't hide that its crumbs are turned by a degree" {
   takes = [Take {}, Take { blur: 4.0 }, Take { degrees: 1.0, blur: 8.0 }]
   expect accepted_of(Pale.crumbs.scene(true), takes) == [true, true, false]
 }
+
+test "blur and glints hide no turn of over a degree, and make none" {
+  set_time_limit(300s)
+  scene = each(Pale.all).scene(true)
+  (degrees, blur) = (each(-1.5, 0.0, 1.2, 3.0), each(4.0, 6.0, 8.0))
+  expect accepted_of(scene, [Take {}, Take { degrees, blur }]).has(false) == (degrees != 0.0)
+}
