@@ -95,7 +95,7 @@ fn Fit.moved(self, frame: Frame, step: Motion) -> Fit {
 // what it would be if the bands matched perfectly.
 pub type Sums {
   product: F64 = 0.0,
-  strength: F64 = 0.0,
+  pub readonly strength: F64 = 0.0,
   picture_energy: F64 = 0.0,
   shot_energy: F64 = 0.0,
   slope: Motion = [0.0; 4],
@@ -173,25 +173,34 @@ pub fn compare(
   fit: Fit,
   tiling: Tiling = :grid,
 ) -> Sums {
-  spacing = max(tile_side, (frame.area() / tiling.tiles).isqrt())
+  corners = tiling.corners(frame)
+  parallel.fold(
+    corners.size,
+    16,
+    Sums {},
+    (edit sums, tile) => sums.add(compare_tile(frame, picture, shot, fit, corners[tile])),
+    (edit sums, take part) => sums.add(part),
+  )
+}
+
+// The same for each tile by itself.
+pub fn compare_tiles(frame: Frame, picture: [F32], shot: [F32], fit: Fit) -> List<Sums> {
+  Tiling.grid.corners(frame).map(corner => compare_tile(frame, picture, shot, fit, corner))
+}
+
+fn Tiling.corners(self, frame: Frame) -> List<(Int, Int)> {
+  spacing = max(tile_side, (frame.area() / @tiles).isqrt())
   (across, down) = (frame.width.ceil_div(spacing), frame.height.ceil_div(spacing))
-  leeway = match tiling {
+  leeway = match self {
     :grid => 0
     :scattered => spacing - tile_side
   }
 
-  parallel.fold(
-    across * down,
-    16,
-    Sums {},
-    (edit sums, tile) => {
-      // Steps of these two fractions spread evenly over a square.
-      (right, lower) = (tile * 755 % 1000 * leeway / 1000, tile * 570 % 1001 * leeway / 1001)
-      corner = (tile % across * spacing + right, tile / across * spacing + lower)
-      sums.add(compare_tile(frame, picture, shot, fit, corner))
-    },
-    (edit sums, take part) => sums.add(part),
-  )
+  List.filled_by(across * down, tile => {
+    // Steps of these two fractions spread evenly over a square.
+    (right, lower) = (tile * 755 % 1000 * leeway / 1000, tile * 570 % 1001 * leeway / 1001)
+    (tile % across * spacing + right, tile / across * spacing + lower)
+  })
 }
 
 fn compare_tile(frame: Frame, picture: [F32], shot: [F32], fit: Fit, corner: (Int, Int)) -> Sums {

@@ -52,7 +52,13 @@ pub fn Matcher.align(edit self, picture: Int, shot: Int, edit workspace: [F32]) 
     return Link { verdict: :accepted(unmoved), shared_bands: pair.band_count(@frame) }
   }
 
-  @link(View { shot: picture }, View { shot }, edit workspace)
+  link = @link(View { shot: picture }, View { shot }, edit workspace)
+  is_straight = link.verdict is :accepted(_) and link.turn is none
+  if is_straight or link.is_plainly_turned() or link.has_other_food { return link }
+
+  // Glints can hide a turn, as well as mimic one.
+  painted = @link(@matte(picture), @matte(shot), edit workspace)
+  if painted.is_plainly_turned() { painted } else { link }
 }
 
 // Tries harder than `align`. At the edge of reach, two shots may match only one way round. And a

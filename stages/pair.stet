@@ -129,7 +129,13 @@ fn Pair.in_band(self, fit: Fit) -> Fit { fit.resized(1.0 / @picture.cell_side) }
 
 // Both fits are in the shots' own pixels.
 fn Pair.judge_turn(self, turned: Fit, straight: Fit, is_painted: Bool) -> Turn {
-  turns.judge(@searched().trial(turned, straight), is_painted)
+  if @is_searched() {
+    return turns.judge(@trial(turned, straight), none, is_painted)
+  }
+
+  next = @coarser()
+  if not next.is_searched() { return next.judge_turn(turned, straight, is_painted) }
+  turns.judge(next.trial(turned, straight), @trial(turned, straight), is_painted)
 }
 
 fn Pair.trial(self, turned: Fit, straight: Fit) -> Trial {

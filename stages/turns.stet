@@ -1,6 +1,6 @@
 // Judges whether two shots' bands show that the camera was turned between them.
 
-import ./fit { Fit, Sums, compare }
+import ./fit { Fit, Sums, compare, compare_tiles }
 import ./frame { Frame }
 
 // The angle is in radians. Blur doesn't make a turn look likely, and glints don't make it plain.
@@ -21,11 +21,18 @@ const telling_gain = 1.15
 // Glints on a few berries can mimic nearly this much, even once they've been painted over.
 const plain_gain = 2.0
 
-// The trial is of the searched band. The shots are painted if their glints have been painted over,
-// which leaves a berry lopsided.
-pub fn judge(coarse: Trial, is_painted: Bool) -> Turn {
+// A plate's rim or a glint can outweigh any number of crumbs, so the tiles vote too. A turn is
+// plain if it leads by this many, counting those whose mismatch differs by over the margin.
+const plain_lead = 5
+const plain_margin = 0.02
+
+// `coarse` is of the searched band, and `fine` of the next. The shots are painted if their glints
+// have been painted over, which leaves a berry lopsided.
+pub fn judge(coarse: Trial, fine: Trial?, is_painted: Bool) -> Turn {
   (sums, gain) = coarse.outcome()
   is_plain = gain > plain_gain
+    or coarse.votes().sum() >= plain_lead
+    or (fine is some(trial) and trial.shows_finely())
   is_likely = if sums.leverage() > widespread_leverage {
     gain > 1.0
   } else {
@@ -42,4 +49,33 @@ pub fn judge(coarse: Trial, is_painted: Bool) -> Turn {
 fn Trial.outcome(self) -> (Sums, F64) {
   sums = compare(@frame, @picture, @shot, @turned)
   (sums, compare(@frame, @picture, @shot, @straight).mismatch() / sums.mismatch())
+}
+
+// A glint's spread pulls a coarse fit aside, but finer outlines don't follow. So those need less
+// gain, if they match and aren't all round.
+const fine_gain = 1.5
+const fine_mismatch = 0.2
+const fine_leverage = 0.05
+
+fn Trial.shows_finely(self) -> Bool {
+  (sums, gain) = @outcome()
+  gain > fine_gain and sums.mismatch() < fine_mismatch and sums.leverage() > fine_leverage
+}
+
+// A tile abstains if neither fit gets it under this mismatch, or if it has under this share of the
+// mean tile's detail.
+const most_mismatch = 0.5
+const least_detail = 0.001
+
+// For each tile, 1 if it matches far better with the turn, and -1 if it does without.
+fn Trial.votes(self) -> List<Int> {
+  with_turn = compare_tiles(@frame, @picture, @shot, @turned)
+  without = compare_tiles(@frame, @picture, @shot, @straight)
+  least = least_detail * with_turn.sum(tile => tile.strength) / F64(with_turn.size)
+  List.filled_by(with_turn.size, at => {
+    (turned, straight) = (with_turn[at].mismatch(), without[at].mismatch())
+    if with_turn[at].strength <= least or min(turned, straight) >= most_mismatch { return 0 }
+    Int(straight > plain_gain * turned + plain_margin)
+      - Int(turned > plain_gain * straight + plain_margin)
+  })
 }
