@@ -422,3 +422,9 @@ test "blur and glints hide no turn of over a degree, and make none" {
   (degrees, blur) = (each(-1.5, 0.0, 1.2, 3.0), each(4.0, 6.0, 8.0))
   expect accepted_of(scene, [Take {}, Take { degrees, blur }]).has(false) == (degrees != 0.0)
 }
+
+test "a round tart doesn't hide that its crumbs are turned by ten degrees" {
+  set_time_limit(120s)
+  takes = [Take {}, Take { blur: 4.0 }, Take { degrees: 10.0, blur: 2.0 }]
+  expect accepted_of(Pale.crumbs.scene(true), takes) == [true, true, false]
+}
