@@ -428,3 +428,25 @@ test "a round tart doesn't hide that its crumbs are turned by ten degrees" {
   takes = [Take {}, Take { blur: 4.0 }, Take { degrees: 10.0, blur: 2.0 }]
   expect accepted_of(Pale.crumbs.scene(true), takes) == [true, true, false]
 }
+
+test "a shot is excluded however far it's turned, and wherever its round dish stands" {
+  set_time_limit(300s)
+  (pale, offset) = (each(Pale.checks, Pale.crumbs, Pale.sugar), each(0.0, 45.0))
+  var scene = pale.scene(true)
+  scene.discs = dinners.moved(scene.discs, offset, -0.5 * offset)
+  degrees = each(-7.0, 12.0, -30.0, 65.0, 170.0)
+
+  // The camera turns about the dish, so that stays where it is.
+  center = dinners.moved([plate], offset, -0.5 * offset)[0]
+  swung = dinners.turned([center], -degrees)[0]
+  turned = Dinner {
+    ..scene,
+    discs: dinners.moved(scene.discs, swung.x - center.x, swung.y - center.y),
+  }
+
+  shots = [
+    scene.photograph(dinner_view),
+    turned.photograph(dinner_view, Take { degrees, blur: 4.0 }),
+  ]
+  expect accepted(aligned(shots, dinner_view)).has(false)
+}
