@@ -24,6 +24,19 @@ pub fn Fit.centered_like(self, frame: Frame, other: Fit) -> Fit {
   Fit { ..other.moved(frame, [0.0, 0.0, growth, 0.0]), turn: @turn }
 }
 
+// A fit that has no turn, after the picture is turned about a point. That's given from the center.
+pub fn Fit.turned_about(self, frame: Frame, pivot: (F64, F64), angle: F64) -> Fit {
+  (scale, turn) = (@placement.scale * angle.cos(), @placement.scale * angle.sin())
+  (x, y) = (F64(frame.width) / 2.0 + pivot.0, F64(frame.height) / 2.0 + pivot.1)
+  placement = Placement {
+    scale,
+    shift_x: @placement.shift_x + (@placement.scale - scale) * x + turn * pivot.1,
+    shift_y: @placement.shift_y + (@placement.scale - scale) * y - turn * pivot.0,
+  }
+
+  Fit { placement, turn }
+}
+
 const most_steps = 10
 const settled = 0.01  // In pixels.
 
@@ -123,6 +136,19 @@ pub fn Sums.mismatch(self) -> F64 {
 pub fn Sums.leverage(self) -> F64 {
   (curvatures, _) = @untangled(3) else return 0.0
   max(curvatures[3] / (@curvature[0][0] + @curvature[1][1]) - stiffness, 0.0).sqrt()
+}
+
+// The point that a turn about would move the matching detail least, given from the center.
+pub fn Sums.pivot(self, frame: Frame) -> (F64, F64)? {
+  (across, down) = (@curvature[0], @curvature[1])
+  determinant = across[0] * down[1] - across[1] * down[0]
+  if determinant <= 0.0 { return none }
+
+  unit = frame.radius() / determinant
+  (
+    unit * (across[0] * down[3] - down[0] * across[3]),
+    unit * (across[1] * down[3] - down[1] * across[3]),
+  )
 }
 
 // Solves curvature * step = slope. Returns none if the correlation has no peak here.

@@ -141,6 +141,8 @@ fn Matcher.link(edit self, picture: View, shot: View, edit workspace: [F32]) -> 
     // Blur is put down to levels only when those agree closely, food and all.
     link = if compared.has_moved and not is_in_levels {
       Link { verdict: :excluded(:no_match), has_other_food: true }
+    } else if pair.hidden_turn(@frame, ours, theirs, placement) is some(hidden) {
+      Link { verdict: :excluded(:turned), turn: hidden }
     } else {
       leverage = pair.leverage(@frame, ours, theirs, placement)
       Link { verdict, shared_bands, sharper_by: compared.sharper_by, turn, leverage }

@@ -69,7 +69,7 @@ pub fn align(frame: Frame, picture: [F32], shot: [F32], is_painted: Bool = false
   light = Pair { picture: tones.light(frame, picture), shot: tones.light(frame, shot) }
   (pair, rough) = match_in_tone(levels, light) else return no_match
   var found = pair.finish(rough), turn: Turn? = none
-  if is_plausible(found.fit) and found.fit.turn.abs() > max(slight_turn, 1.0 / frame.radius()) {
+  if is_plausible(found.fit) and not is_slight(frame, found.fit.turn) {
     straight = pair.finish(Match { ..rough, fit: rough.fit.straightened() })
     turn = pair.judge_turn(found.fit, straight.fit, is_painted)
     if turn?.evidence != :doubtful { return Found { verdict: :excluded(:turned), turn } }
@@ -87,6 +87,15 @@ pub fn align(frame: Frame, picture: [F32], shot: [F32], is_painted: Bool = false
   }
 }
 
+// A plain turn that `align` didn't find. It's looked for in levels, where crumbs on a dark table
+// stand out.
+pub fn hidden_turn(frame: Frame, picture: [F32], shot: [F32], placement: Placement) -> Turn? {
+  pair = Pair { picture: tones.levels(frame, picture), shot: tones.levels(frame, shot) }.searched()
+  fit = pair.in_band(Fit { placement })
+  turn = try turns.search(pair.picture.frame, pair.picture.planes, pair.shot.planes, fit)
+  if is_slight(frame, turn.angle) { none } else { turn }
+}
+
 // How much two shots have in common that could show a turn. They may be the same one.
 pub fn leverage(frame: Frame, picture: [F32], shot: [F32], placement: Placement) -> F64 {
   pair = Pair { picture: tones.light(frame, picture), shot: tones.light(frame, shot) }.searched()
@@ -102,6 +111,10 @@ pub fn band_count(frame: Frame) -> Int {
 }
 
 fn is_searched(frame: Frame) -> Bool { frame.halved().short_side() < search_side }
+
+fn is_slight(frame: Frame, turn: F64) -> Bool {
+  turn.abs() <= max(slight_turn, 1.0 / frame.radius())
+}
 
 fn is_plausible(fit: Fit) -> Bool {
   1.0 / most_magnification <= fit.placement.scale <= most_magnification

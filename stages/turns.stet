@@ -1,7 +1,9 @@
 // Judges whether two shots' bands show that the camera was turned between them.
 
+import math { tau }
 import ./fit { Fit, Sums, compare, compare_tiles }
 import ./frame { Frame }
+import ./placement { unmoved }
 
 // The angle is in radians. Blur doesn't make a turn look likely, and glints don't make it plain.
 pub data Turn { angle: F64, evidence: Evidence }
@@ -31,7 +33,7 @@ const plain_margin = 0.02
 pub fn judge(coarse: Trial, fine: Trial?, is_painted: Bool) -> Turn {
   (sums, gain) = coarse.outcome()
   is_plain = gain > plain_gain
-    or coarse.votes().sum() >= plain_lead
+    or coarse.votes(plain_margin).sum() >= plain_lead
     or (fine is some(trial) and trial.shows_finely())
   is_likely = if sums.leverage() > widespread_leverage {
     gain > 1.0
@@ -68,14 +70,42 @@ const most_mismatch = 0.5
 const least_detail = 0.001
 
 // For each tile, 1 if it matches far better with the turn, and -1 if it does without.
-fn Trial.votes(self) -> List<Int> {
+fn Trial.votes(self, margin: F64) -> List<Int> {
   with_turn = compare_tiles(@frame, @picture, @shot, @turned)
   without = compare_tiles(@frame, @picture, @shot, @straight)
   least = least_detail * with_turn.sum(tile => tile.strength) / F64(with_turn.size)
   List.filled_by(with_turn.size, at => {
     (turned, straight) = (with_turn[at].mismatch(), without[at].mismatch())
     if with_turn[at].strength <= least or min(turned, straight) >= most_mismatch { return 0 }
-    Int(straight > plain_gain * turned + plain_margin)
-      - Int(turned > plain_gain * straight + plain_margin)
+    Int(straight > plain_gain * turned + margin) - Int(turned > plain_gain * straight + margin)
   })
+}
+
+// Two bands match mostly by what's round if they share less than this much of their leverage.
+const shared_leverage = 0.7
+
+// Some angle may lay one glint on another, or the soft half of a rim on the other shot's. So it
+// takes a lead of this share of the tiles, and only those count that hardly matched without it.
+const hidden_lead = 0.14
+const hidden_margin = 0.3
+
+// A round dish matches at any angle, and refining finds a turn only if it's small. So where the
+// bands have more than that, and it doesn't line up, this tries a full circle about the dish.
+pub fn search(frame: Frame, picture: [F32], shot: [F32], straight: Fit) -> Turn? {
+  sums = compare(frame, picture, shot, straight)
+  own = [picture, shot].map(band => compare(frame, band, band, Fit { placement: unmoved }))
+  if own.any(band => sums.leverage() >= shared_leverage * band.leverage()) { return none }
+
+  // A step moves nothing by over a pixel, within the short side's length of the pivot.
+  pivot = try sums.pivot(frame)
+  steps = (tau * F64(frame.short_side())).to_int_clamped()
+  angles = List.filled_by(steps, step => tau * (F64(step) / F64(steps) - 0.5))
+  angle = try angles.min_by(tried => {
+    compare(frame, picture, shot, straight.turned_about(frame, pivot, tried)).mismatch()
+  })
+
+  turned = straight.turned_about(frame, pivot, angle)
+  votes = Trial { frame, picture, shot, turned, straight }.votes(hidden_margin)
+  if F64(votes.sum()) <= hidden_lead * F64(votes.size) { return none }
+  Turn { angle, evidence: :plain }
 }
