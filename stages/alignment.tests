@@ -450,3 +450,9 @@ test "a shot is excluded however far it's turned, and wherever its round dish st
   ]
   expect accepted(aligned(shots, dinner_view)).has(false)
 }
+
+test "a middle shot that missed focus doesn't let in one that's turned" {
+  set_time_limit(120s)
+  takes = [Take {}, Take { blur: 18.0 }, Take { degrees: 1.5, blur: 2.0 }, Take { blur: 4.0 }]
+  expect accepted_of(Pale.cream.scene(false), takes) == [true, true, false, true]
+}
