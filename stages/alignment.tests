@@ -456,3 +456,11 @@ test "a middle shot that missed focus doesn't let in one that's turned" {
   takes = [Take {}, Take { blur: 18.0 }, Take { degrees: 1.5, blur: 2.0 }, Take { blur: 4.0 }]
   expect accepted_of(Pale.cream.scene(false), takes) == [true, true, false, true]
 }
+
+test "a blurred shot doesn't vouch for a turned one, in any order" {
+  set_time_limit(300s)
+  (pale, blur) = (each(Pale.crumbs, Pale.cream, Pale.icing), each(12.0, 15.0, 18.0))
+  takes = [Take { degrees: 1.5 }, Take {}, Take { blur }, Take { blur: 2.0 }]
+  order: List<Int> = each([0, 2, 1], [2, 1, 0], [1, 3, 2, 0], [3, 0, 2, 1])
+  expect accepted_of(pale.scene(false), order.map(at => takes[at])) == order.map(at => at != 0)
+}
