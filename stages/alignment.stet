@@ -3,7 +3,7 @@
 import ./darkness
 import ./food
 import ./frame { Frame }
-import ./matcher { Matcher }
+import ./matcher { Link, Matcher }
 import ./pair
 import ./placement { unmoved }
 import ./tones
@@ -184,19 +184,27 @@ fn on_either_side(indexes: [Int], index: Int) -> [Int] {
 
 // The shots that can be reached from one shot, their anchor. `contrast` is the most that any of
 // them has, and `shared_bands` has how many each shot shares with the anchor. A group is whole if
-// none of its shots lines up with one outside it, so that no other anchor could add to it.
-type Group { alignment: Alignment, contrast: F32, shared_bands: List<Int>, is_whole: Bool }
+// none of its shots lines up with one outside it, so that no other anchor could add to it. If it
+// isn't, `doubts` is how many of them may be turned from this anchor.
+type Group {
+  alignment: Alignment,
+  contrast: F32,
+  shared_bands: List<Int>,
+  is_whole: Bool,
+  doubts: Int,
+}
 
 // Blank shots don't outvote real ones, however many there are.
 fn Group.support(self) -> Int {
   if @contrast == 0.0 { 0 } else { @alignment.accepted().size }
 }
 
-// Contrast settles a tie, as between one good shot and one of pure noise. Then the pixels do, and
-// never the order.
-fn Group.rank(self, shots: [[u8]]) -> (Int, F32, Int, List<[u8]>) {
+// Doubts settle a tie between a straight shot and a turned one, if a blurred one matches both. Then
+// contrast does, as between one good shot and one of pure noise. Then the pixels do, and never the
+// order.
+fn Group.rank(self, shots: [[u8]]) -> (Int, Int, F32, Int, List<[u8]>) {
   members = @alignment.accepted()
-  (@support(), @contrast, members.size, members.map(index => shots[index]).sorted())
+  (@support(), -@doubts, @contrast, members.size, members.map(index => shots[index]).sorted())
 }
 
 // The shots that needn't be tried as anchors after this one.
@@ -236,10 +244,27 @@ fn group_around(edit matcher: Matcher, anchor: Size, edit workspace: [F32]) -> G
   }
 
   var alignment = Alignment { reference: anchor, verdicts }
-  is_whole = alignment.gather(List.filled_by(count, index => index), edit matcher, edit workspace)
+  is_gathered =
+    alignment.gather(List.filled_by(count, index => index), edit matcher, edit workspace)
   is_clean = alignment.weed(edit matcher, edit workspace)
+  is_straight = alignment.weed_turned(edit matcher, edit workspace)
   contrast = matcher.contrast_among(anchor, alignment.accepted(), edit workspace)
-  Group { alignment, contrast, shared_bands, is_whole: is_whole and is_clean }
+  is_whole = is_gathered and is_clean and is_straight
+
+  // A whole group gets just one anchor, so its doubts would depend on the order.
+  links = alignment.links(edit matcher, edit workspace)
+  doubts = if is_whole { 0 } else { links.count(((_, link)) => link.turn is not none) }
+  Group { alignment, contrast, shared_bands, is_whole, doubts }
+}
+
+// The other accepted shots in turn, each with its link from the anchor.
+fn Alignment.links(self, edit matcher: Matcher, edit workspace: [F32]) -> List<(Int, Link)> {
+  var links = List<(Int, Link)>()
+  for index in @turns(matcher.shots)[1..] {
+    links.push((index, matcher.align(@reference, index, edit workspace)))
+  }
+
+  links
 }
 
 // Accepts each candidate that lines up with any accepted shot. One that's turned from the anchor
@@ -286,15 +311,14 @@ fn Alignment.weed(edit self, edit matcher: Matcher, edit workspace: [F32]) -> Bo
   claim @is_sound(matcher.shots.size)
   claim if are_copies(matcher.shots) { identical(@verdicts, old @verdicts) }
 
-  others = @turns(matcher.shots)[1..]
+  links = @links(edit matcher, edit workspace)
   var witness: Int = @reference, sharper_by = food.softer
-  for index in others {
-    link = matcher.align(@reference, index, edit workspace)
+  for (index, link) in links {
     if link.sharper_by > sharper_by { (witness, sharper_by) = (index, link.sharper_by) }
   }
 
   var is_clean = true
-  for index in others {
+  for (index, _) in links {
     if index != @reference
         and matcher.align(witness, index, edit workspace).has_other_food
         and matcher.line_up(witness, index, edit workspace) is none {
@@ -304,6 +328,33 @@ fn Alignment.weed(edit self, edit matcher: Matcher, edit workspace: [F32]) -> Bo
   }
 
   is_clean
+}
+
+// Blur or glints can keep the anchor from showing a turn that another shot makes plain. So a shot
+// is also compared with the sharpest of the rest, if its turn is in doubt or the anchor is soft.
+// Returns false if that put one out.
+fn Alignment.weed_turned(edit self, edit matcher: Matcher, edit workspace: [F32]) -> Bool {
+  proved require @is_sound(matcher.shots.size)
+  claim @is_sound(matcher.shots.size)
+  claim if are_copies(matcher.shots) { identical(@verdicts, old @verdicts) }
+
+  links = @links(edit matcher, edit workspace)
+  is_soft = links.any(((_, link)) => link.sharper_by > food.softer)
+  sharpest = links.sorted_by(((_, link)) => -link.sharper_by).map(((index, _)) => index)
+  var is_straight = true
+  for (index, link) in links {
+    if link.turn is none and not is_soft { continue }
+    witness = sharpest.first_where(other => other != index and @verdicts[other] is :accepted(_))
+      else continue
+    if index != @reference
+        and matcher.align(witness, index, edit workspace).is_plainly_turned()
+        and matcher.line_up(witness, index, edit workspace) is none {
+      @verdicts[index] = :excluded(:turned)
+      is_straight = false
+    }
+  }
+
+  is_straight
 }
 
 // A lens magnifies more at some distances than at others. Framing the picture like the most

@@ -44,7 +44,7 @@ pub fn Matcher.new(frame: Frame, shots: [[u8]]) -> Matcher { Matcher { frame, sh
 // The link leads from `picture` into `shot`.
 pub fn Matcher.align(edit self, picture: Int, shot: Int, edit workspace: [F32]) -> Link {
   claim if @shots[picture] == @shots[shot] {
-    result.verdict is :accepted(_) and not result.has_other_food
+    result.verdict is :accepted(_) and not result.has_other_food and result.turn is none
   }
 
   // A copy is in place, even if it has no detail to align by.
