@@ -65,6 +65,13 @@ pub fn Matcher.align(edit self, picture: Int, shot: Int, edit workspace: [F32]) 
 // blurred glint is a bright disc that the other shot lacks, which can spoil a match or mimic a
 // turn. So glossy shots get another try, with their glints painted over.
 pub fn Matcher.line_up(edit self, picture: Int, shot: Int, edit workspace: [F32]) -> Placement? {
+  if @shots[picture] == @shots[shot] { return unmoved }
+
+  // The way back is tried while both shots are still split, before `align` paints them.
+  if @link(View { shot: picture }, View { shot }, edit workspace).verdict is :excluded(_) {
+    _ = @link(View { shot }, View { shot: picture }, edit workspace)
+  }
+
   forth = @align(picture, shot, edit workspace)
   if forth.verdict is :accepted(placement) { return placement }
 
