@@ -78,15 +78,20 @@ pub fn Matcher.line_up(edit self, picture: Int, shot: Int, edit workspace: [F32]
   back = @align(shot, picture, edit workspace)
   if back.verdict is :accepted(placement) { return unmoved.seen_from(placement) }
 
-  is_plain = forth.is_plainly_turned() or back.is_plainly_turned()
-  if is_plain and @leverage(picture, shot) > few_berries { return none }
+  if [forth, back].any(link => link.is_beyond_glints(@leverage(picture, shot))) { return none }
   if @retry(picture, shot, forth.turn, edit workspace) is some(placement) { return placement }
   unmoved.seen_from(try @retry(shot, picture, back.turn, edit workspace))
 }
 
 // A few berries on a plate have no more leverage than this. Their glints can mimic even a plain
-// turn.
+// turn, of up to this many radians.
 const few_berries = 0.1
+const most_mimicked = 0.1
+
+fn Link.is_beyond_glints(self, leverage: F64) -> Bool {
+  turn = @turn else return false
+  turn.evidence == :plain and (leverage > few_berries or turn.angle.abs() > most_mimicked)
+}
 
 // Painting over glints leaves the food that they lay on. If it leaves less than this share of the
 // leverage, it took away white checks or crumbs, and any turn with them. But on one dish that
