@@ -1,8 +1,6 @@
 # Notes
 
 ## Open questions
-- Should a good shot be accepted if it lines up only with an accepted shot that's nearly black? For
-  now it isn't, since rule 8 says that such shots don't decide which good ones are.
 - Should turns be corrected? For now they aren't. A quarter of a degree is accepted, which is 14
   pixels at the corners of 24 megapixels. Hand-held shots that turn by a degree are mostly excluded.
 - Should exposures be evened out? For now they aren't, so a shot that's a stop brighter leaves a
@@ -19,7 +17,7 @@
 7. An accepted shot lines up with the others on the food, and not only on the cloth or the plate's
    rim. A good shot isn't lost for being blurred or glossy.
 8. My shots may come in any order. Neither their order nor nearly black ones among them decide which
-   good shots are accepted.
+   good shots are accepted. So a good shot that lines up only with a nearly black one is excluded.
 
 ## Other rules
 - A turned shot is excluded and named, and isn't corrected for now.

@@ -374,9 +374,10 @@ fn Pale.scene(self, is_glossy: Bool) -> Dinner {
 }
 
 // Each shot gets a grain of its own.
-fn accepted_of(scene: Dinner, takes: [Take], frame: Frame = dinner_view) -> List<Bool> {
-  shots = List.filled_by(takes.size, seed => scene.photograph(frame, Take { ..takes[seed], seed }))
-  accepted(aligned(shots, frame))
+fn accepted_of(scene: Dinner, takes: [Take]) -> List<Bool> {
+  shots =
+    List.filled_by(takes.size, seed => scene.photograph(dinner_view, Take { ..takes[seed], seed }))
+  accepted(aligned(shots, dinner_view))
 }
 
 // The turn is in tenths of a degree.
@@ -463,4 +464,17 @@ test "a blurred shot doesn't vouch for a turned one, in any order" {
   takes = [Take { degrees: 1.5 }, Take {}, Take { blur }, Take { blur: 2.0 }]
   order: List<Int> = each([0, 2, 1], [2, 1, 0], [1, 3, 2, 0], [3, 0, 2, 1])
   expect accepted_of(pale.scene(false), order.map(at => takes[at])) == order.map(at => at != 0)
+}
+
+test "a good shot that lines up only with a nearly black one stays excluded" {
+  set_time_limit(120s)
+  light = each(0.015, 1.0)
+  views = [(0.0, Take {}), (0.0, Take { blur: 4.0 }), (55.0, Take { light }), (110.0, Take {})]
+  shots = views[..].map(((shift, how)) => {
+    Dinner { discs: dinners.moved([plate] + dinners.five_berries(), shift, 0.0) }.photograph(
+      dinner_view, how,
+    )
+  })
+
+  expect accepted(aligned(shots, dinner_view)) == [true, true, true, light == 1.0]
 }
