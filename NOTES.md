@@ -18,16 +18,20 @@
    rim. A good shot isn't lost for being blurred or glossy.
 8. My shots may come in any order. Neither their order nor nearly black ones among them decide which
    good shots are accepted. So a good shot that lines up only with a nearly black one is excluded.
+9. A shot that's plainly turned is never merged crooked, whatever white or pale things it shows.
+   It's excluded and named. README.md says where a turn counts as doubtful.
 
 ## Other rules
-- A turned shot is excluded and named, and isn't corrected for now.
 - A shot of another size refuses the call, and the refusal names it.
 - A shot is accepted if it lines up with any accepted shot, and isn't turned from the one that the
   stack is aligned with. Nor may its food plainly differ from that one's, or from the sharpest
   shot's if that one is much softer. So a shot that missed focus doesn't let a turned plate in.
-- The stack is the largest group of shots that match. Between equal groups the one with more
-  contrast wins, and then their pixels decide. Shots of one flat color never outvote a real one,
-  unless that's nearly black and they aren't.
+- If the shot that the stack is aligned with is much softer, or leaves another's turn in doubt, that
+  other is excluded if it's plainly turned from the sharpest of the rest.
+- The stack is the largest group of shots that match. Between equal groups, one loses if it has more
+  doubtful turns and could have had other shots. Then the one with more contrast wins, and then
+  their pixels decide. Shots of one flat color never outvote a real one, unless that's nearly black
+  and they aren't.
 - A shot is nearly black if it has no square of 5 by 5 pixels that are all brighter than level 40.
   Unless all the shots are, it has no say in which group wins or in the usual exposure. It's
   accepted if it lines up with the others.
@@ -43,8 +47,8 @@
   leave out shots that match their neighbors.
 - A shot counts as turned if it's rotated by over about a quarter of a degree, and by over a pixel
   at the corners, and matches better with that turn than without. Where one dish on a plain backdrop
-  is all there is to go by, it has to match clearly better. A shot whose slight turn is doubtful
-  is kept.
+  is all there is to go by, it has to match clearly better, as a whole, in many parts or in its finer
+  detail. A shot whose slight turn is doubtful is kept, and so is one whose glints account for it.
 - A shot doesn't match if most of the food plainly isn't where the others have it, or has gone. The
   food is measured by its outlines, so a plain round tart counts as a plate for what's on it. In
   doubt the shot is kept, as it is if just one berry rolled.

@@ -70,8 +70,23 @@ Only a few outlines then show how a shot lies, and blur can mislead.
 - A glossy shot that doesn't match is tried again with its glints painted over. It can still be lost
   if it's blurred by over 3% of the short side. With no plate, 2% can do it, since a few berries are
   then hidden by their own glints.
-- A turn is believed only if it clearly improves the match. About a quarter of blurred shots that
-  were turned by half a degree to two degrees are accepted, and aren't corrected.
+- Of two shots that are both badly blurred, by about 4% of the short side or more, one can be lost
+  when the food lies at the plate's rim.
+
+## Turned shots
+A shot for which the camera was plainly turned is excluded and named, whatever white or pale things
+it shows. In doubt it's kept, and **it's then merged as it is, with no warning.** The rates here are
+from made-up stacks, in which the turned shot was blurred by up to 3% of the short side.
+- On a checked cloth, half a degree is plain. With one dish on a plain backdrop, about half of such
+  turns are kept.
+- Of turns of 1 to 3 degrees, about 2 in 100 are kept with a cake or with crumbs, mostly under a
+  blur of 2% or more. Larger turns are seldom kept.
+- Where a few glossy berries are all there is to go by, about a quarter of turns of 1 to 3 degrees
+  are kept, and a tenth of larger ones. In a heap of them, it's about a fifth and a twentieth.
+- A round tart on a round plate shows no turn, even by its glints. Crumbs around it do, but any
+  angle can pass if they're few and blurred, and so can a quarter turn that takes most of them out
+  of the frame.
+- Glints on a few berries can also mimic a turn, which costs a good shot about once in a thousand.
 
 ## Food that moved
 A shot is excluded if the plate was turned, or holds other food or none. In doubt it's kept, so
@@ -140,6 +155,8 @@ right things, is only tested.
 The tests use made-up photographs, blurred in light and in levels, and no real ones.
 - That the right shots are excluded, and that the scales and shifts are accurate. That includes not
   taking blur for a change of scale or for a turn.
+- That a plainly turned shot is excluded, among white checks, cream, crumbs and glints, however far
+  it's turned, and even if a shot that missed focus matches it.
 - That a shot whose food has moved is excluded, and that blur, glints, exposure or one berry that
   rolled don't cost a good one.
 - That a shot which was bumped or missed focus doesn't cost the good ones, or put them out of line.
@@ -164,6 +181,7 @@ error, and wouldn't read past a buffer. That every call returns is only tested.
 | focus_stack.stet | The two exports, and what they promise |
 | stages/alignment, matcher | Aligning a stack, and remembering the pairs that were tried |
 | stages/pair, search, fit | Aligning a pair of shots, and one band roughly and then finely |
+| stages/turns | Judging whether the camera was turned, and how surely |
 | stages/tones, luma, darkness | A shot's bands of brightness, in levels and in light, and whether it's nearly black |
 | stages/cloth, dishes | Telling a repeating cloth from the dish, and judging a fit by the dish |
 | stages/food, looks, regions | Checking that the food lines up, and not only the plate |
