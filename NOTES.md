@@ -1,16 +1,13 @@
 # Notes
 
 ## Open questions
-- Should turns be corrected? For now they aren't. A quarter of a degree is accepted, which is 14
-  pixels at the corners of 24 megapixels. Hand-held shots that turn by a degree are mostly excluded.
-- Should exposures be evened out? For now they aren't, so a shot that's a stop brighter leaves a
-  bright band where it's sharp.
+None.
 
 ## Rules that must always hold
 1. A stack of identical frames gives me that frame back, byte for byte.
 2. A shot that can't be aligned is left out, and I'm told which one it was. It doesn't take the good
    shots with it, wherever it is in the stack.
-3. No pixel is taken from outside a frame.
+3. No pixel is taken from outside a frame, however the shot is turned.
 4. The source map only names shots that were accepted.
 5. Each area comes from the shot that's sharpest there, lined up with the rest and with no seam.
 6. A call that's refused changes none of my buffers, and what the workspace held never matters.
@@ -19,15 +16,17 @@
 8. My shots may come in any order. Neither their order nor nearly black ones among them decide which
    good shots are accepted. So a good shot that lines up only with a nearly black one is excluded.
 9. A shot that's plainly turned is never merged crooked, whatever white or pale things it shows.
-   It's excluded and named. README.md says where a turn counts as doubtful.
+   It's straightened, or else excluded and named. README.md says where a turn counts as doubtful.
+10. Every pixel of the rectangle that I'm told to crop to lies inside every accepted shot.
 
 ## Other rules
 - A shot of another size refuses the call, and the refusal names it.
-- A shot is accepted if it lines up with any accepted shot, and isn't turned from the one that the
-  stack is aligned with. Nor may its food plainly differ from that one's, or from the sharpest
-  shot's if that one is much softer. So a shot that missed focus doesn't let a turned plate in.
+- A shot is accepted if it lines up with any accepted shot, however far the shifts and turns add up
+  to. But its food may not plainly differ from that of the shot that the stack is aligned with, or
+  from the sharpest shot's if that one is much softer. So a shot that missed focus doesn't let a
+  spun plate in.
 - If the shot that the stack is aligned with is much softer, or leaves another's turn in doubt, that
-  other is excluded if it's plainly turned from the sharpest of the rest.
+  other has its turn measured from the sharpest of the rest.
 - The stack is the largest group of shots that match. Between equal groups, one loses if it has more
   doubtful turns and could have had other shots. Then the one with more contrast wins, and then
   their pixels decide. Shots of one flat color never outvote a real one, unless that's nearly black
@@ -43,18 +42,14 @@
 - A change of order, other than reversing, can change the picture: the fits differ a little, and it
   may be framed like another shot.
 - If no two shots match, the call still succeeds: one shot is returned as it is, and the rest are
-  excluded. That takes longest, since every pair is tried. So may a stack in which slight turns
-  leave out shots that match their neighbors.
-- A shot counts as turned if it's rotated by over about a quarter of a degree, and by over a pixel
-  at the corners, and matches better with that turn than without. Where one dish on a plain backdrop
-  is all there is to go by, it has to match clearly better, as a whole, in many parts or in its finer
-  detail. A shot whose slight turn is doubtful is kept, and so is one whose glints account for it.
+  excluded. That takes longest, since every pair is tried.
+- A turn of up to 3 degrees between two shots is corrected, however slight, and a somewhat larger
+  one may be. A shot that's plainly turned by over 10 degrees from every accepted one is excluded.
+- Blur and glints aren't a turn. Where the pictures leave a turn in doubt, it's exactly 0.
 - A shot doesn't match if most of the food plainly isn't where the others have it, or has gone. The
   food is measured by its outlines, so a plain round tart counts as a plate for what's on it. In
   doubt the shot is kept, as it is if just one berry rolled.
 - Shots are taken to be a camera's. README.md gives the limit for an editor's blur or linear light.
-- A shot that doesn't match the middle one has its turn measured from the shot that it does line up
-  with. So in a drifting stack, slight turns can add up.
 - A frame whose short side is under 15 pixels can't be aligned, so only exact copies are accepted
   together. Under 29 pixels, a shot that moved too far may be misplaced instead of excluded.
 - In a frame that's over about twice as long as it's high, or the reverse, the search may cover less
@@ -62,6 +57,11 @@
 - The source map names the shot that gave a pixel its finest detail. Near a seam, coarser detail is
   mixed from the accepted shots on both sides.
 - The picture isn't cropped. A border that the sharpest shot doesn't cover comes from one that does.
+- The rectangle to crop to is the one with the most pixels that every accepted shot covers. Of
+  equals it's the topmost, then the leftmost, then the widest. If no pixel is covered by all, the
+  merge succeeds and reports none.
+- Exposures aren't evened out, so a shot that's a stop brighter leaves a bright band where it's
+  sharp.
 - A shot that's darker or brighter than most supplies an area only if it's clearly sharper there,
   and the further off it is, the more so. One whose flash didn't fire is accepted, but supplies
   little or nothing. Of just two shots, the darker is the odd one if they differ by over 8 levels on
@@ -78,3 +78,5 @@
 - A shot that moved a little more than a tenth may still be placed. Further ones are excluded.
 - The small tool refuses to run if an output is one of the shots, or the other output. It follows
   symbolic links, but doesn't notice hard ones.
+- With `--crop` before the shots, the small tool cuts the picture and the map to the rectangle,
+  prints that, and gives the shares of the cropped map. With no rectangle it writes nothing.
