@@ -6,13 +6,19 @@ import ./placement { Placement }
 // It reaches up to `right` and `bottom`, but doesn't include them.
 pub data Patch { left: Int, top: Int, right: Int, bottom: Int }
 
-// The cells that it touches, in a plane that the placement leads into.
+// The upright box of cells that it touches, in a plane that the placement leads into.
 pub fn Patch.within(self, plane: Frame, placement: Placement) -> Patch {
-  Placement { scale, shift_x, shift_y } = placement
+  mapping = placement.mapping()
+  var low = (F64.infinity(), F64.infinity()), high = (-low.0, -low.1)
+  for corner in [(@left, @top), (@right, @top), (@left, @bottom), (@right, @bottom)] {
+    (x, y) = mapping.point(F64(corner.0), F64(corner.1))
+    (low, high) = ((min(low.0, x), min(low.1, y)), (max(high.0, x), max(high.1, y)))
+  }
+
   Patch {
-    left: (scale * F64(@left) + shift_x).floor().to_int_clamped(0, plane.width),
-    top: (scale * F64(@top) + shift_y).floor().to_int_clamped(0, plane.height),
-    right: (scale * F64(@right) + shift_x).ceil().to_int_clamped(0, plane.width),
-    bottom: (scale * F64(@bottom) + shift_y).ceil().to_int_clamped(0, plane.height),
+    left: low.0.floor().to_int_clamped(0, plane.width),
+    top: low.1.floor().to_int_clamped(0, plane.height),
+    right: high.0.ceil().to_int_clamped(0, plane.width),
+    bottom: high.1.ceil().to_int_clamped(0, plane.height),
   }
 }

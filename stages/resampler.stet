@@ -1,7 +1,7 @@
 // Reads a plane of a shot at the picture's pixels, by bilinear interpolation.
 
 import ./frame { Frame, Side }
-import ./placement { Placement, pixel_before }
+import ./placement { Mapping, Placement, pixel_before }
 
 // A position between two neighboring pixels. At an edge they're the same pixel.
 type Between { first: u32, second: u32, fraction: F32 }
@@ -19,7 +19,8 @@ fn Between.new(position: F64, side: Side) -> Between {
 
 // The shot at the picture's pixel (x, y), as a mix of four of its own pixels.
 pub spec fn sample(shot: Frame, plane: [F32], placement: Placement, x: Int, y: Int) -> F32 {
-  (across, down) = (Between(placement.x_of(x), shot.width), Between(placement.y_of(y), shot.height))
+  point = placement.mapping().center_of(x, y)
+  (across, down) = (Between(point.0, shot.width), Between(point.1, shot.height))
   left = mix(
     pixel(shot, plane, across.first, down.first),
     pixel(shot, plane, across.first, down.second),
@@ -37,13 +38,16 @@ spec fn pixel(shot: Frame, plane: [F32], x: Int, y: Int) -> F32 {
   plane.get(y * shot.width + x) else 0.0
 }
 
-// The columns that a shot covers are side by side, and start at `first_column`.
+// The columns that an unturned shot covers are side by side, and start at `first_column`. A turned
+// shot has no such columns, and is read a pixel at a time.
 pub type Resampler {
   pub readonly shot: Frame,
   pub readonly placement: Placement,
+  mapping: Mapping,
   first_column: Size,
   columns: List<Between>,
 }
+  claim identical(@mapping, @placement.mapping())
   claim every at, column in @columns {
     @placement.covers_column(@shot, @first_column + at)
       and identical(column, Between(@placement.x_of(@first_column + at), @shot.width))
@@ -52,7 +56,12 @@ pub type Resampler {
 pub fn Resampler.new(shot: Frame, placement: Placement, picture_width: Side) -> Resampler {
   claim result.shot == shot and identical(result.placement, placement)
 
+  mapping = placement.mapping()
   var first_column = 0, columns = List<Between>()
+  if placement.is_turned() {
+    return Resampler { shot, placement, mapping, first_column, columns }
+  }
+
   while first_column < picture_width and not placement.covers_column(shot, first_column) {
     first_column += 1
   }
@@ -64,16 +73,40 @@ pub fn Resampler.new(shot: Frame, placement: Placement, picture_width: Side) -> 
     columns.push(Between(placement.x_of(x), shot.width))
   }
 
-  Resampler { shot, placement, first_column, columns }
+  Resampler { shot, placement, mapping, first_column, columns }
+}
+
+// The picture's pixel (x, y), if the shot covers it.
+pub inline fn Resampler.at(self, plane: [F32], x: Int, y: Int) -> F32? {
+  claim if result is some(value) {
+    @placement.mapping().covers(@shot, x, y)
+      and identical(value, sample(@shot, plane, @placement, x, y))
+  }
+
+  if not @mapping.covers(@shot, x, y) { return none }
+
+  point = @mapping.center_of(x, y)
+  (across, down) = (Between(point.0, @shot.width), Between(point.1, @shot.height))
+  (above, below) = (Int(down.first) * @shot.width, Int(down.second) * @shot.width)
+  left = mix(plane[above + across.first], plane[below + across.first], down.fraction)
+  right = mix(plane[above + across.second], plane[below + across.second], down.fraction)
+  mix(left, right, across.fraction)
 }
 
 // Writes row y of the picture. Pixels that the shot doesn't cover are left as they were.
 pub simd fn Resampler.write_row(self, plane: [F32], y: Int, edit row: [F32]) {
   claim every x, value in row {
     identical(value, (old row)[x])
-      or (@placement.covers_column(@shot, x)
-        and @placement.covers_row(@shot, y)
+      or (@placement.mapping().covers(@shot, x, y)
         and identical(value, sample(@shot, plane, @placement, x, y)))
+  }
+
+  if @placement.is_turned() {
+    for x in 0..row.size {
+      if @at(plane, x, y) is some(value) { row[x] = value }
+    }
+
+    return
   }
 
   if not @placement.covers_row(@shot, y) { return }

@@ -24,3 +24,12 @@ test "nothing is read from outside the shot" {
   expect row_of(Placement { ..unmoved, shift_x: 9.0 }, 0) == [-1.0, -1.0, -1.0, -1.0]
   expect row_of(Placement { ..unmoved, shift_y: 0.75 }, 1) == [-1.0, -1.0, -1.0, -1.0]
 }
+
+test "a turned shot is read along its slope, and nowhere outside it" {
+  upside_down = Placement { scale: 1.0, shift_x: 3.25, shift_y: 1.75, turn: 180.0 }
+  expect row_of(upside_down, 0) == [97.5, 87.5, 77.5, -1.0]
+
+  quarter = Placement { scale: 1.0, shift_x: 3.0, shift_y: 0.0, turn: 90.0 }
+  expect row_of(quarter, 0) + row_of(quarter, 1)
+    == [20.0, 120.0, -1.0, -1.0, 10.0, 110.0, -1.0, -1.0]
+}

@@ -26,9 +26,10 @@ pub fn photograph(frame: Frame, seed: Int, camera: Camera = Camera {}) -> List<u
   waves = waves_of(seed, camera)
   var grain = random.new((1000.0 * camera.shift_x).to_int_clamped()), pixels = List<u8>()
   for at in 0..frame.area() {
-    across = (F64(at % frame.width) + 0.5 - F64(frame.width) / 2.0 - camera.shift_x) / camera.zoom
-    down = (F64(at / frame.width) + 0.5 - F64(frame.height) / 2.0 - camera.shift_y) / camera.zoom
-    (x, y) = (across + camera.turn * down, down - camera.turn * across)
+    (x, y) = camera.sees(
+      F64(at % frame.width) + 0.5 - F64(frame.width) / 2.0,
+      F64(at / frame.width) + 0.5 - F64(frame.height) / 2.0,
+    )
     var color = [140.0, 120.0, 100.0]
     for index, wave in waves {
       height = if x < 0.0 { wave.left_height } else { wave.right_height }
@@ -63,19 +64,57 @@ fn waves_of(seed: Int, camera: Camera) -> List<Wave> {
   })
 }
 
+// Where a point of the scene is in a photograph. Both are measured from the center.
+fn Camera.shows(self, x: F64, y: F64) -> (F64, F64) {
+  zoom = @zoom / (1.0 + @turn * @turn)
+  (zoom * (x - @turn * y) + @shift_x, zoom * (y + @turn * x) + @shift_y)
+}
+
+// The other way round.
+fn Camera.sees(self, x: F64, y: F64) -> (F64, F64) {
+  (across, down) = ((x - @shift_x) / @zoom, (y - @shift_y) / @zoom)
+  (across + @turn * down, down - @turn * across)
+}
+
+// Where a placement puts a point, in README.md's words.
+pub fn placed_point(placement: Placement, x: F64, y: F64) -> (F64, F64) {
+  Placement { scale, shift_x, shift_y, turn } = placement
+  t = turn.to_radians()
+  (scale * (x * t.cos() - y * t.sin()) + shift_x, scale * (x * t.sin() + y * t.cos()) + shift_y)
+}
+
 // How far a placement is from the truth, in pixels, at the worst of the picture's corners.
 pub fn misplacement(frame: Frame, found: Placement, picture: Camera, shot: Camera) -> F64 {
   (width, height) = (F64(frame.width), F64(frame.height))
   var worst = 0.0
   for (x, y) in [(0.0, 0.0), (width, 0.0), (0.0, height), (width, height)] {
-    true_x = (x - width / 2.0 - picture.shift_x) / picture.zoom * shot.zoom + shot.shift_x
-    true_y = (y - height / 2.0 - picture.shift_y) / picture.zoom * shot.zoom + shot.shift_y
-    off_x = found.scale * x + found.shift_x - (true_x + width / 2.0)
-    off_y = found.scale * y + found.shift_y - (true_y + height / 2.0)
-    worst = max(worst, off_x.hypot(off_y))
+    in_scene = picture.sees(x - width / 2.0, y - height / 2.0)
+    (true_x, true_y) = shot.shows(in_scene.0, in_scene.1)
+    (found_x, found_y) = placed_point(found, x, y)
+    worst = max(worst, (found_x - true_x - width / 2.0).hypot(found_y - true_y - height / 2.0))
   }
 
   worst
+}
+
+// A placement that keeps the frame's center near the middle. It's as likely to be turned slightly,
+// or by any angle, as not at all.
+pub fn any_placement(frame: Frame, seed: Int) -> Placement {
+  var rng = random.new(seed)
+  turn = [0.0, 3.0, 180.0][rng.below(3)] * (2.0 * rng.float() - 1.0)
+  about_corner = Placement { scale: 0.8 + 0.45 * rng.float(), shift_x: 0.0, shift_y: 0.0, turn }
+  (x, y) = placed_point(about_corner, F64(frame.width) / 2.0, F64(frame.height) / 2.0)
+  Placement {
+    ..about_corner,
+    shift_x: (0.3 + 0.4 * rng.float()) * F64(frame.width) - x,
+    shift_y: (0.3 + 0.4 * rng.float()) * F64(frame.height) - y,
+  }
+}
+
+// Whether a placement puts the center of the picture's pixel in the shot's frame, or on its edge.
+pub fn is_covered(frame: Frame, placement: Placement, column: Int, row: Int) -> Bool {
+  (x, y) = placed_point(placement, F64(column) + 0.5, F64(row) + 0.5)
+  0.0 <= x <= F64(frame.width) and 0.0 <= y <= F64(frame.height)
 }
 
 // The root of the mean squared difference between two pictures, in levels out of 255.
