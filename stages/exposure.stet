@@ -49,15 +49,17 @@ type Offset { of_levels: F32, of_light: F32 }
 
 // It's measured where the shots overlap. If they don't, it's none.
 fn offset_of(frame: Frame, reference: [u8], shot: [u8], placement: Placement) -> Offset? {
+  mapping = placement.mapping()
   var total: F32 = 0.0, our_squares: F32 = 0.0, their_squares: F32 = 0.0, count = 0
   for step in 0..min(frame.area(), most_samples) {
     // These two fractions spread the points evenly, and can't keep step with a cloth's checks.
     x = step * 49_471 % 65_536 * frame.width / 65_536
     y = step * 37_345 % 65_536 * frame.height / 65_536
-    if not placement.covers_column(frame, x) or not placement.covers_row(frame, y) { continue }
+    if not mapping.covers(frame, x, y) { continue }
 
-    shot_x = placement.x_of(x).to_int_clamped(0, frame.width - 1)
-    shot_y = placement.y_of(y).to_int_clamped(0, frame.height - 1)
+    point = mapping.center_of(x, y)
+    shot_x = point.0.to_int_clamped(0, frame.width - 1)
+    shot_y = point.1.to_int_clamped(0, frame.height - 1)
     ours = luma.level_at(frame, shot, shot_x, shot_y)
     theirs = luma.level_at(frame, reference, x, y)
     total += ours - theirs

@@ -22,3 +22,14 @@ pub fn Patch.within(self, plane: Frame, placement: Placement) -> Patch {
     bottom: high.1.ceil().to_int_clamped(0, plane.height),
   }
 }
+
+// The same, but a long patch that's turned is cut into squares, whose boxes take in far less.
+pub fn Patch.pieces_within(self, plane: Frame, placement: Placement) -> List<Patch> {
+  if not placement.is_turned() { return [@within(plane, placement)] }
+
+  side = @bottom - @top
+  List.filled_by((@right - @left).ceil_div(side), index => {
+    left = @left + index * side
+    Patch { ..self, left, right: min(left + side, @right) }.within(plane, placement)
+  })
+}

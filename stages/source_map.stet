@@ -3,6 +3,7 @@
 import parallel
 import ./alignment { Alignment }
 import ./buffers
+import ./coverage { Span }
 import ./exposure
 import ./frame { Frame }
 import ./patch { Patch }
@@ -18,8 +19,20 @@ const glare_sharpness: F32 = -100.0
 spec fn can_supply(frame: Frame, verdicts: [Verdict], shot: Int, x: Int, y: Int) -> Bool {
   0 <= shot < verdicts.size
     and verdicts[shot] is :accepted(placement)
-    and 0.0 <= placement.scale * (F64(x) + 0.5) + placement.shift_x <= F64(frame.width)
-    and 0.0 <= placement.scale * (F64(y) + 0.5) + placement.shift_y <= F64(frame.height)
+    and is_inside(frame, placement, F64(x) + 0.5, F64(y) + 0.5)
+}
+
+// The verdict's formula puts the picture's point (x, y) in the shot's frame, or on its edge.
+pub spec fn is_inside(frame: Frame, placement: Placement, x: F64, y: F64) -> Bool {
+  t = placement.turn.to_radians()
+  (right, down) = if placement.turn == 0.0 {
+    (x, y)
+  } else {
+    (x * t.cos() - y * t.sin(), x * t.sin() + y * t.cos())
+  }
+
+  0.0 <= placement.scale * right + placement.shift_x <= F64(frame.width)
+    and 0.0 <= placement.scale * down + placement.shift_y <= F64(frame.height)
 }
 
 pub spec fn is_valid(frame: Frame, verdicts: [Verdict], sources: [u16]) -> Bool {
@@ -52,7 +65,7 @@ pub fn choose(
     invariant is_valid(frame, alignment.verdicts, sources)
 
     :accepted(placement) = alignment.verdicts[index] else panic("only accepted shots have a turn")
-    patches = glare[index].map(patch => patch.within(frame, placement))
+    patches = glare[index].flat_map(patch => patch.pieces_within(frame, placement))
     grid = sharpness.measure(frame, shots[index], patches, edit workspace[area..])
     for edit value in workspace[area + grid.start..][..grid.cells.area()] {
       value -= handicaps[index]
@@ -94,15 +107,13 @@ fn bid(
   require sources.size == frame.area(), best.size == frame.area()
   claim every at, source in sources {
     source == (old sources)[at]
-      or (source == shot
-        and placement.covers_column(frame, at % frame.width)
-        and placement.covers_row(frame, at / frame.width))
+      or (source == shot and placement.mapping().covers(frame, at % frame.width, at / frame.width))
   }
 
   resampler = Resampler(grid.cells, placement.into_cells(grid.cell_side), frame.width)
-  is_covered = List.filled_by(frame.width, x => placement.covers_column(frame, x))
+  spans = coverage.of(frame, frame, placement)
   parallel.each_index(frame.height, y => {
-    if placement.covers_row(frame, y) {
+    if not spans[y].is_empty() {
       var ours = List.filled(frame.width, F32(0))
       resampler.write_row(measured[grid.start..], y, edit ours)
       for patch in glare {
@@ -111,7 +122,7 @@ fn bid(
 
       bid_row(
         shot,
-        is_covered,
+        spans[y],
         ours,
         edit best.chunk(y, frame.width),
         edit sources.chunk(y, frame.width),
@@ -120,14 +131,14 @@ fn bid(
   })
 }
 
-simd fn bid_row(shot: u16, is_covered: [Bool], ours: [F32], edit best: [F32], edit sources: [u16]) {
-  require is_covered.size == sources.size, ours.size == sources.size, best.size == sources.size
+simd fn bid_row(shot: u16, covered: Span, ours: [F32], edit best: [F32], edit sources: [u16]) {
+  require covered.end <= sources.size, ours.size == sources.size, best.size == sources.size
   claim every x, source in sources {
-    source == (old sources)[x] or (source == shot and is_covered[x])
+    source == (old sources)[x] or (source == shot and covered.start <= x < covered.end)
   }
 
-  for x in 0..sources.size {
-    wins = is_covered[x] & (ours[x] > best[x])
+  for x in covered.start..covered.end {
+    wins = ours[x] > best[x]
     best[x] = if wins { ours[x] } else { best[x] }
     sources[x] = if wins { shot } else { sources[x] }
   }

@@ -1,6 +1,6 @@
 import ./lenses { Blur }
 import ./placement { unmoved }
-import ./scenes { Camera, photograph }
+import ./scenes { Camera, any_placement, is_covered, photograph }
 import ./verdict { Verdict }
 
 const shape = Frame { width: 96, height: 48 }
@@ -44,6 +44,23 @@ test "a sharp shot supplies just the pixels that it covers" {
   moved = Placement { scale: 1.0, shift_x: 5.0, shift_y: -3.0 }
   for at, source in chosen(cameras, [:accepted(unmoved), :accepted(moved)]) {
     expect source == if at % 96 < 91 and at / 96 >= 3 { 1 } else { 0 }
+  }
+}
+
+test "a sharp shot supplies just the pixels that it covers, however it's turned" (seed: u16) {
+  (cameras, turned) =
+    ([Camera { left_blur: 2.0, right_blur: 2.0 }, Camera {}], any_placement(shape, seed))
+  for at, source in chosen(cameras, [:accepted(unmoved), :accepted(turned)]) {
+    expect source == Int(is_covered(shape, turned, at % 96, at / 96))
+  }
+}
+
+test "a shot that's upside down supplies the side that it has sharp" {
+  cameras = [Camera { right_blur: 3.0 }, Camera { right_blur: 3.0 }]
+  upside_down = Placement { scale: 1.0, shift_x: 96.0, shift_y: 48.0, turn: 180.0 }
+  for at, source in chosen(cameras, [:accepted(unmoved), :accepted(upside_down)]) {
+    if at % 96 < 42 { expect source == 0 }
+    if at % 96 >= 54 { expect source == 1 }
   }
 }
 
