@@ -14,16 +14,9 @@ spec fn nearest(frame: Frame, shot: [u8], column: Int, row: Int, channel: Int) -
   F32(shot.get(3 * (y * frame.width + x) + channel) else 0)
 }
 
-// Mixes four pixels of one column, at the height of the picture's row y.
-spec fn in_column(
-  frame: Frame,
-  shot: [u8],
-  placement: Placement,
-  column: Int,
-  y: Int,
-  channel: Int,
-) -> F32 {
-  (above, down) = pixel_before(placement.y_of(y))
+// Mixes four pixels of one column, at a height in the shot.
+spec fn in_column(frame: Frame, shot: [u8], column: Int, height: F64, channel: Int) -> F32 {
+  (above, down) = pixel_before(height)
   weights = cubic_weights(down)
   weights[0] * nearest(frame, shot, column, above - 1, channel)
     + weights[1] * nearest(frame, shot, column, above, channel)
@@ -40,13 +33,14 @@ spec fn interpolated(
   y: Int,
   channel: Int,
 ) -> Int {
-  (before, across) = pixel_before(placement.x_of(x))
+  point = placement.mapping().center_of(x, y)
+  (before, across) = pixel_before(point.0)
   weights = cubic_weights(across)
   value = 0.5
-    + weights[0] * in_column(frame, shot, placement, before - 1, y, channel)
-    + weights[1] * in_column(frame, shot, placement, before, y, channel)
-    + weights[2] * in_column(frame, shot, placement, before + 1, y, channel)
-    + weights[3] * in_column(frame, shot, placement, before + 2, y, channel)
+    + weights[0] * in_column(frame, shot, before - 1, point.1, channel)
+    + weights[1] * in_column(frame, shot, before, point.1, channel)
+    + weights[2] * in_column(frame, shot, before + 1, point.1, channel)
+    + weights[3] * in_column(frame, shot, before + 2, point.1, channel)
   value.to_int_clamped(0, 255)
 }
 
@@ -119,13 +113,76 @@ fn paste_row(
     source = sources[x]
     end = x + (sources[x..].find_where(other => other != source) else frame.width - x)
     :accepted(placement) = verdicts[source] else panic("the map names only accepted shots")
-    paste_run(frame, shots[source], placement, x, y, edit line, edit row[3 * x..3 * end])
+    if placement.is_turned() {
+      paste_turned_run(frame, shots[source], placement, x, y, edit row[3 * x..3 * end])
+    } else {
+      paste_run(frame, shots[source], placement, x, y, edit line, edit row[3 * x..3 * end])
+    }
+
     x = end
   }
 }
 
-// Fills a run of pixels in one row. `line` is scratch space, as long as a row of the shot. Next to
-// the shot's edge, its outermost pixels stand in for the neighbors that they lack.
+// Fills a run of pixels in one row. Next to the shot's edge, its outermost pixels stand in for the
+// neighbors that they lack.
+fn paste_turned_run(
+  frame: Frame,
+  shot: [u8],
+  placement: Placement,
+  first: Int,
+  y: Int,
+  edit run: [u8],
+) {
+  require run.size % 3 == 0
+  claim every at, value in run {
+    value == interpolated(frame, shot, placement, first + at / 3, y, at % 3)
+  }
+
+  mapping = placement.mapping()
+  for x in 0..run.size / 3 {
+    invariant every at in 0..3 * x {
+      run[at] == interpolated(frame, shot, placement, first + at / 3, y, at % 3)
+    }
+
+    point = mapping.center_of(first + x, y)
+    (before, across) = pixel_before(point.0)
+    (above, down) = pixel_before(point.1)
+    (weights, row_weights) = (cubic_weights(across), cubic_weights(down))
+    for channel in 0..3 {
+      invariant every at in 0..3 * x + channel {
+        run[at] == interpolated(frame, shot, placement, first + at / 3, y, at % 3)
+      }
+
+      value = 0.5
+        + weights[0] * mix_column(frame, shot, before - 1, above, row_weights, channel)
+        + weights[1] * mix_column(frame, shot, before, above, row_weights, channel)
+        + weights[2] * mix_column(frame, shot, before + 1, above, row_weights, channel)
+        + weights[3] * mix_column(frame, shot, before + 2, above, row_weights, channel)
+      run[3 * x + channel] = u8(value.to_int_clamped(0, 255))
+    }
+  }
+}
+
+inline fn mix_column(
+  frame: Frame,
+  shot: [u8],
+  column: Int,
+  above: Int,
+  weights: [F32; 4],
+  channel: Int,
+) -> F32 {
+  weights[0] * level_near(frame, shot, column, above - 1, channel)
+    + weights[1] * level_near(frame, shot, column, above, channel)
+    + weights[2] * level_near(frame, shot, column, above + 1, channel)
+    + weights[3] * level_near(frame, shot, column, above + 2, channel)
+}
+
+inline fn level_near(frame: Frame, shot: [u8], column: Int, row: Int, channel: Int) -> F32 {
+  F32(shot[3 * row.clamp(0, frame.height - 1) * frame.width + place_of(frame, column, 0) + channel])
+}
+
+// The same for a shot that isn't turned, where neighbors can share the work of mixing its rows.
+// `line` is scratch space, as long as a row of the shot.
 simd fn paste_run(
   frame: Frame,
   shot: [u8],
@@ -135,7 +192,7 @@ simd fn paste_run(
   edit line: [F32],
   edit run: [u8],
 ) {
-  require run.size % 3 == 0
+  require run.size % 3 == 0, not placement.is_turned()
   claim every at, value in run {
     value == interpolated(frame, shot, placement, first + at / 3, y, at % 3)
   }
@@ -162,10 +219,10 @@ simd fn paste_run(
       }
 
       taps = [needed[a + channel], needed[b + channel], needed[c + channel], needed[d + channel]]
-      prove identical(taps[0], in_column(frame, shot, placement, before - 1, y, channel))
-      prove identical(taps[1], in_column(frame, shot, placement, before, y, channel))
-      prove identical(taps[2], in_column(frame, shot, placement, before + 1, y, channel))
-      prove identical(taps[3], in_column(frame, shot, placement, before + 2, y, channel))
+      prove identical(taps[0], in_column(frame, shot, before - 1, placement.y_of(y), channel))
+      prove identical(taps[1], in_column(frame, shot, before, placement.y_of(y), channel))
+      prove identical(taps[2], in_column(frame, shot, before + 1, placement.y_of(y), channel))
+      prove identical(taps[3], in_column(frame, shot, before + 2, placement.y_of(y), channel))
 
       // The half makes the conversion round to the nearest.
       value = 0.5
@@ -189,7 +246,7 @@ inline fn mix_rows(
   edit needed: [F32],
 ) {
   claim every at, value in needed {
-    identical(value, in_column(frame, shot, placement, left + at / 3, y, at % 3))
+    identical(value, in_column(frame, shot, left + at / 3, placement.y_of(y), at % 3))
   }
 
   (above, down) = pixel_before(placement.y_of(y))

@@ -1,6 +1,6 @@
 import random
 import ./placement { unmoved }
-import ./scenes { snow }
+import ./scenes { any_placement, is_covered, placed_point, snow }
 
 // Keys' cubic kernel, by the distance from a pixel's center.
 fn kernel(distance: F64) -> F64 {
@@ -31,15 +31,15 @@ test "each pixel is its source's, as a plain interpolation has it" (
 ) {
   frame = Frame { width, height }
   var rng = random.new(seed)
-  moved = Placement {
+  shifted = Placement {
     scale: 0.8 + 0.45 * rng.float(),
     shift_x: 4.0 * rng.float() - 2.0,
     shift_y: 4.0 * rng.float() - 2.0,
   }
 
+  moved = each(shifted, any_placement(frame, seed))
   sources = List.filled_by(frame.area(), at => {
-    is_covered = moved.covers_column(frame, at % width) and moved.covers_row(frame, at / width)
-    u16(if is_covered and rng.below(4) > 0 { 1 } else { 0 })
+    u16(Int(is_covered(frame, moved, at % width, at / width) and rng.below(4) > 0))
   })
 
   shots = [snow(frame, 1), snow(frame, 2)]
@@ -51,8 +51,7 @@ test "each pixel is its source's, as a plain interpolation has it" (
     if sources[at / 3] == 0 {
       expect value == shots[0][at]
     } else {
-      x = moved.scale * (F64(at / 3 % width) + 0.5) + moved.shift_x
-      y = moved.scale * (F64(at / 3 / width) + 0.5) + moved.shift_y
+      (x, y) = placed_point(moved, F64(at / 3 % width) + 0.5, F64(at / 3 / width) + 0.5)
       expect F64(value).is_near(plain_sample(frame, shots[1], x, y, at % 3), 0.501)
     }
   }
