@@ -9,6 +9,7 @@
 import parallel
 import ./alignment { Alignment }
 import ./buffers
+import ./coverage { Outline }
 import ./frame { Frame }
 import ./patch { Patch }
 import ./placement { Placement, unmoved }
@@ -19,8 +20,15 @@ pub fn workspace_size(frame: Frame) -> Size {
   frame.area() + frame.halved().area() + 3 * pyramid.size(frame.halved())
 }
 
-// A shot that supplies some of the picture, other than the reference.
-type Supplier { index: u16, pixels: [u8], placement: Placement, glare: List<Patch> }
+// A shot that supplies some of the picture, other than the reference. Its placement and its outline
+// are at half size.
+type Supplier {
+  index: u16,
+  pixels: [u8],
+  placement: Placement,
+  outline: Outline,
+  glare: List<Patch>,
+}
 
 // What every channel is blended from.
 type Stack { frame: Frame, reference: [u8], suppliers: List<Supplier>, sources: [u16] }
@@ -42,7 +50,8 @@ pub fn hide_seams(
       suppliers.push(Supplier {
         index: u16(index),
         pixels: shots[index],
-        placement,
+        placement: placement.resized(0.5),
+        outline: Outline(frame.halved(), placement.resized(0.5)),
         glare: glare[index] + glare[alignment.reference],
       })
     }
@@ -72,7 +81,7 @@ fn Stack.blend(self, channel: Int, edit pasted: [F32], edit blended: [F32], edit
     rest.edit_split(size, (edit difference, edit spare) => {
       for shot in @suppliers {
         halve_channel(@frame, shot.pixels, channel, edit spare)
-        subtract(half, spare, shot.placement.resized(0.5), reference, edit difference)
+        subtract(half, spare, shot.placement, shot.outline, reference, edit difference)
         leave_out(half, shot.glare, edit difference)
         record_pasted(@frame, difference, @sources, shot.index, edit pasted)
         pyramid.split(half, edit difference)
@@ -102,6 +111,7 @@ fn subtract(
   frame: Frame,
   shot: [F32],
   placement: Placement,
+  outline: Outline,
   reference: [F32],
   edit difference: [F32],
 ) {
@@ -110,8 +120,7 @@ fn subtract(
   // This is all that blending sees of a shot, other than the reference.
   claim every y in 0..frame.height {
     every x in 0..frame.width {
-      (column, row) =
-        (covered_columns(frame, placement).nearest(x), covered_rows(frame, placement).nearest(y))
+      (column, row) = outline.nearest(x, y)
       is_difference(
         frame,
         shot,
@@ -125,40 +134,9 @@ fn subtract(
   }
 
   resampler = Resampler(frame, placement, frame.width)
-  (columns, rows) = (covered_columns(frame, placement), covered_rows(frame, placement))
   parallel.each_index(frame.height, y => {
-    row = rows.nearest(y)
-    subtract_row(
-      resampler,
-      shot,
-      columns,
-      row,
-      reference.chunk(row, frame.width),
-      edit difference.chunk(y, frame.width),
-    )
+    subtract_row(resampler, shot, outline, y, reference, edit difference.chunk(y, frame.width))
   })
-}
-
-// The first and last of the columns or rows that a shot covers. If there are none, it's all of
-// them.
-data Span { first: Size, last: Size } where first <= last
-
-fn Span.covering(is_covered: [Bool]) -> Span {
-  require not is_covered.is_empty()
-  claim result.last < is_covered.size
-
-  first = is_covered.find_where(covers => covers) else 0
-  Span { first, last: is_covered.find_last_where(covers => covers) else is_covered.size - 1 }
-}
-
-fn Span.nearest(self, at: Int) -> Size { at.clamp(@first, @last) }
-
-fn covered_columns(frame: Frame, placement: Placement) -> Span {
-  Span.covering(List.filled_by(frame.width, x => placement.covers_column(frame, x)))
-}
-
-fn covered_rows(frame: Frame, placement: Placement) -> Span {
-  Span.covering(List.filled_by(frame.height, y => placement.covers_row(frame, y)))
 }
 
 // What the reference is subtracted from is either itself, or a sample from inside the shot's frame.
@@ -172,32 +150,58 @@ spec fn is_difference(
   difference: F32,
 ) -> Bool {
   identical(difference, reference - reference)
-    or (placement.covers_column(frame, x)
-      and placement.covers_row(frame, y)
+    or (placement.mapping().covers(frame, x, y)
       and identical(difference, sample(frame, shot, placement, x, y) - reference))
 }
 
 simd fn subtract_row(
   resampler: Resampler,
   shot: [F32],
-  columns: Span,
+  outline: Outline,
   y: Int,
   reference: [F32],
   edit row: [F32],
 ) {
-  require reference.size == row.size, columns.last < row.size
   claim every x, value in row {
-    column = columns.nearest(x)
-    is_difference(resampler.shot, shot, resampler.placement, column, y, reference[column], value)
+    (column, line) = outline.nearest(x, y)
+    is_difference(
+      resampler.shot,
+      shot,
+      resampler.placement,
+      column,
+      line,
+      reference[line * row.size + column],
+      value,
+    )
   }
 
-  row.copy_from(reference)
+  ours = reference.chunk(y, row.size)
+  row.copy_from(ours)
   resampler.write_row(shot, y, edit row)
-  for x in 0..row.size { row[x] -= reference[x] }
+  for x in 0..row.size { row[x] -= ours[x] }
 
-  (left, right) = (row[columns.first], row[columns.last])
-  row[..columns.first].fill(left)
-  row[columns.last + 1..].fill(right)
+  covered = outline.spans[y]
+  for x in 0..covered.start {
+    row[x] = carried_on(resampler, shot, outline, reference, x, y)
+  }
+
+  for x in covered.end..row.size {
+    row[x] = carried_on(resampler, shot, outline, reference, x, y)
+  }
+}
+
+// The difference at the nearest pixel that the shot covers.
+fn carried_on(
+  resampler: Resampler,
+  shot: [F32],
+  outline: Outline,
+  reference: [F32],
+  x: Int,
+  y: Int,
+) -> F32 {
+  (column, row) = outline.nearest(x, y)
+  ours = reference[row * resampler.shot.width + column]
+  (resampler.at(shot, column, row) else ours) - ours
 }
 
 // Glare isn't a difference of exposure, and blending it would leave a glow around the sharp glint.

@@ -1,6 +1,6 @@
 import random
 import ./paste { paste }
-import ./scenes { snow }
+import ./scenes { any_placement, is_covered, snow }
 import ./verdict { Verdict }
 
 // The first shot is the reference.
@@ -129,4 +129,21 @@ test "two flat shots of one level blend to just that, wherever one lies" (
 
   flat = List.filled(3 * frame.area(), level)
   expect blended(frame, [flat, flat], [unmoved, moved], sources) == flat
+}
+
+test "however a shot is turned, its frame's edge leaves no seam and lets no darkness in" (
+  seed: u16,
+) {
+  turned = any_placement(shape, seed)
+  sources =
+    List.filled_by(shape.area(), at => u16(Int(is_covered(shape, turned, at % 128, at / 128))))
+  expect blended(shape, [gray(200), gray(200)], [unmoved, turned], sources) == gray(200)
+
+  merged = blended(shape, [gray(100), gray(120)], [unmoved, turned], sources)
+  for at in 0..shape.area() {
+    level = Int(merged[3 * at])
+    expect 100 <= level <= 120
+    if at % 128 > 0 { expect (level - merged[3 * (at - 1)]).abs() <= 2 }
+    if at >= 128 { expect (level - merged[3 * (at - 128)]).abs() <= 2 }
+  }
 }

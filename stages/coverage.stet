@@ -2,7 +2,7 @@
 
 import parallel
 import ./frame { Frame }
-import ./placement { Mapping, Placement }
+import ./placement { Mapping, Placement, unmoved }
 
 // The columns from `start` up to `end`, which isn't one of them.
 pub data Span { start: Size, end: Size }
@@ -37,4 +37,42 @@ inline fn first_run(width: Size, is_covered: pure fn(Int) -> Bool) -> Span {
   var end = start
   while end < width and is_covered(end) { end += 1 }
   Span { start, end }
+}
+
+// Leads from a pixel that a shot doesn't cover to the nearest that it does. The picture and the
+// shot have the same frame.
+pub type Outline {
+  frame: Frame,
+  pub readonly spans: List<Span>,
+  rows: Span,
+  forth: Mapping,
+  back: Mapping,
+}
+
+pub fn Outline.new(frame: Frame, placement: Placement) -> Outline {
+  spans = of(frame, frame, placement)
+  rows = first_run(frame.height, y => not spans[y].is_empty())
+  Outline {
+    frame,
+    spans,
+    rows,
+    forth: placement.mapping(),
+    back: unmoved.seen_from(placement).mapping(),
+  }
+}
+
+// It's the pixel itself if the shot covers it, or covers none.
+pub fn Outline.nearest(self, x: Int, y: Int) -> (Int, Int) {
+  if @spans[y].start <= x < @spans[y].end or @rows.is_empty() { return (x, y) }
+
+  // On a sloping edge, a row that's just outside it would be covered only far along.
+  margin = if @forth.placement.is_turned() { 1.0 } else { 0.0 }
+  (right, down) = @forth.center_of(x, y)
+  inside = @back.point(
+    max(min(right, F64(@frame.width) - margin), margin),
+    max(min(down, F64(@frame.height) - margin), margin),
+  )
+
+  row = inside.1.to_int_clamped(@rows.start, @rows.end - 1)
+  (inside.0.to_int_clamped(@spans[row].start, @spans[row].end - 1), row)
 }

@@ -21,3 +21,15 @@ test "a pixel whose center is on the frame's edge is covered" {
   expect of(frame, frame, Placement { scale: 1.0, shift_x: -1.5, shift_y: 0.5 })
     == [Span { start: 1, end: 4 }, Span { start: 1, end: 4 }]
 }
+
+test "a pixel beyond a sloping edge leads straight across it" {
+  frame = Frame { width: 300, height: 200 }
+  sloping = Placement { scale: 1.0, shift_x: 0.0, shift_y: -12.0, turn: each(-2.0, 0.1, 2.0) }
+  outline = Outline(frame, sloping)
+  for x in 10..290 {
+    (column, row) = outline.nearest(x, 0)
+    expect is_covered(frame, sloping, column, row)
+      and not is_covered(frame, sloping, column, row - 2)
+    expect (column - x).abs() <= 1
+  }
+}
