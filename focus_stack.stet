@@ -45,7 +45,8 @@ export fn workspace_size(frame: Frame) -> Size {
   max(for_deciding, blend.workspace_size(frame))
 }
 
-// Merges a stack of shots, and says which were accepted and where each of those lies.
+// Merges a stack of shots, and says which were accepted, where each of those lies and where to
+// crop.
 //
 // The shots and `merged` are 8-bit RGB, row by row with no padding. For each pixel, `sources` gets
 // the index of the shot that supplied it. The workspace may hold anything, and can be used again.
@@ -81,6 +82,9 @@ export fn merge(
   }
 
   claim if succeeds { source_map.is_valid(frame, result.verdicts, sources) }
+
+  // Every pixel of the rectangle lies inside every accepted shot.
+  claim if succeeds and result.crop is some(crop) { crop.is_covered(frame, frame, result.verdicts) }
 
   // Identical frames are all accepted, and give that frame back.
   claim if succeeds and every shot in shots { shot == shots[0] } {

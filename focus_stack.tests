@@ -1,4 +1,5 @@
 import random
+import ./stages/crop { Rectangle }
 import ./stages/dinners { Dinner, Disc, Take, five_berries, plate, tart, white }
 import ./stages/lenses { Blur, developed }
 import ./stages/plates { Backdrop }
@@ -42,6 +43,7 @@ test "identical frames give that frame back" (width: SmallSide, height: SmallSid
   shot = snow(frame, seed)
   outcome = outcome_of(frame, List.filled(1 + seed % 4, shot))
   expect outcome.merged == shot
+  expect outcome.aligned.crop == Rectangle { left: 0, top: 0, width, height }
   expect outcome.aligned.verdicts.all(verdict => verdict is :accepted(_))
 }
 
@@ -79,6 +81,7 @@ fn series(count: Int) -> List<List<u8>> {
 // The same outcome, for a stack in which `places[i]` is where shot i now is.
 fn Outcome.is_same_as(self, other: Outcome, places: [Int]) -> Bool {
   other.merged == @merged
+    and other.aligned.crop == @aligned.crop
     and other.aligned.reference == places[@aligned.reference]
     and other.sources == @sources.map(source => u16(places[source]))
     and places.map(place => other.aligned.verdicts[place]) == @aligned.verdicts
@@ -702,4 +705,33 @@ test "glossy berries on a dark table aren't taken for turned ones" {
   scene = Dinner { discs: dinners.glossy(five_berries(), 16.0) }
   shots = [0.0, 4.0, 6.0][..].map(blur => scene.photograph(view, Take { ..fine, blur }))
   expect outcome_of(view, shots).accepted() == [true, true, true]
+}
+
+// The berries on the plate, on the dark table with its crumbs.
+fn breakfast(how: Take) -> List<u8> {
+  dinners.among_crumbs(five_berries()).photograph(view, Take { ..how, fineness: 2 })
+}
+
+const whole_view = Rectangle { left: 0, top: 0, width: 600, height: 400 }
+
+test "the rectangle leaves out what a moved shot lacks" {
+  set_time_limit(120s)
+  aligned =
+    outcome_of(view, [breakfast(Take {}), breakfast(Take { right: 10.0, down: 6.0 })]).aligned
+  (left, top) = if aligned.reference == 0 { (0, 0) } else { (10, 6) }
+  expect aligned.crop == Rectangle { left, top, width: 590, height: 394 }
+}
+
+test "copies of a shot, or a lone accepted one, give the whole frame" {
+  set_time_limit(120s)
+  shot = breakfast(Take {})
+  expect outcome_of(view, [shot, shot, shot]).aligned.crop == whole_view
+  expect outcome_of(view, [snow(view, 1), shot]).aligned.crop == whole_view
+}
+
+test "shots that drift until they share no pixel are merged, with no rectangle" {
+  set_time_limit(120s)
+  drifting = List.filled_by(14, index => photograph(shape, 1, Camera { shift_x: 8.0 * F64(index) }))
+  outcome = outcome_of(shape, drifting)
+  expect not outcome.accepted().has(false) and outcome.aligned.crop is none
 }

@@ -1,5 +1,6 @@
 // Aligns a whole stack. No shot is taken on trust: the stack is the largest group that match.
 
+import ./crop { Rectangle }
 import ./darkness
 import ./food
 import ./frame { Frame }
@@ -10,8 +11,9 @@ import ./tones
 import ./verdict { Verdict }
 
 // There's a verdict for each shot, in order. The merged picture is framed like the shot whose index
-// is `reference`, so each placement leads from that shot into another.
-pub data Alignment { reference: Size, verdicts: List<Verdict> }
+// is `reference`, so each placement leads from that shot into another. `crop` is the largest
+// rectangle of the picture that every accepted shot covers, and is none if they share no pixel.
+pub data Alignment { reference: Size, verdicts: List<Verdict>, crop: Rectangle? = none }
 
 // Whether every accepted shot is the same as the reference, so that there's nothing to merge.
 pub fn Alignment.accepts_only_copies(self, shots: [[u8]]) -> Bool {
@@ -73,10 +75,13 @@ pub fn align(frame: Frame, shots: [[u8]], edit workspace: [F32]) -> Alignment {
   require shots.size > 0, workspace.size >= workspace_size(frame)
   claim result.is_sound(shots.size)
   claim if are_copies(shots) { are_accepted(result.verdicts) }
+  claim if result.crop is some(found) { found.is_covered(frame, frame, result.verdicts) }
 
   indexes = List.filled_by(shots.size, index => index)
   voters = darkness.voters(frame, shots, indexes)
-  if voters.size == shots.size { return align_voters(frame, shots, edit workspace).tightest() }
+  if voters.size == shots.size {
+    return align_voters(frame, shots, edit workspace).tightest(frame)
+  }
 
   // Nearly black shots are left aside until the rest are aligned, so they change nothing for those.
   lit = align_voters(frame, voters.map(index => shots[index]), edit workspace)
@@ -93,7 +98,7 @@ pub fn align(frame: Frame, shots: [[u8]], edit workspace: [F32]) -> Alignment {
 
   var alignment = Alignment { reference, verdicts }
   _ = alignment.gather(dark, edit matcher, edit workspace)
-  alignment.tightest()
+  alignment.tightest(frame)
 }
 
 fn align_voters(frame: Frame, shots: [[u8]], edit workspace: [F32]) -> Alignment {
@@ -360,7 +365,8 @@ fn Alignment.weed_turned(edit self, edit matcher: Matcher, edit workspace: [F32]
 // A lens magnifies more at some distances than at others. Framing the picture like the most
 // magnified shot lets the others cover it to the edges, where it would otherwise have a soft
 // border.
-fn Alignment.tightest(self) -> Alignment {
+fn Alignment.tightest(self, frame: Frame) -> Alignment {
+  claim if result.crop is some(found) { found.is_covered(frame, frame, result.verdicts) }
   claim result.is_sound(@verdicts.size)
   claim if are_accepted(@verdicts) { are_accepted(result.verdicts) }
 
@@ -377,5 +383,5 @@ fn Alignment.tightest(self) -> Alignment {
   })
 
   verdicts[reference] = :accepted(unmoved)
-  Alignment { reference, verdicts }
+  Alignment { reference, crop: crop.largest(frame, frame, verdicts), verdicts }
 }

@@ -9,6 +9,10 @@ pub data Span { start: Size, end: Size }
 
 pub fn Span.is_empty(self) -> Bool { @end <= @start }
 
+pub fn Span.shared_with(self, other: Span) -> Span {
+  Span { start: max(@start, other.start), end: min(@end, other.end) }
+}
+
 // The span for each row of the picture.
 pub fn of(picture: Frame, shot: Frame, placement: Placement) -> List<Span> {
   claim result.size == picture.height

@@ -85,15 +85,39 @@ pub fn glossy(berries: [Disc], glow: F64, offset: F64 = 4.0) -> List<Disc> {
 }
 
 // The blur is a disc's radius, in the scene's pixels. `light` is a share of the scene's, and the
-// grain is in levels. Each seed is another grain. The whole scene is turned by `degrees`, and
-// each of its pixels is `fineness` points across.
+// grain is in levels. Each seed is another grain. The whole scene is turned by `degrees` and scaled
+// about its center, and then moved. Each of its pixels is `fineness` points across.
 pub data Take {
   blur: F64 = 0.0,
   light: F64 = 1.0,
   grain: Int = 0,
   seed: Int = 0,
   degrees: F64 = 0.0,
+  scale: F64 = 1.0,
+  right: F64 = 0.0,
+  down: F64 = 0.0,
   fineness: Int = 1,
+}
+
+// Where the scene's discs are in the shot.
+fn Take.shows(self, discs: [Disc]) -> List<Disc> {
+  turned(discs, @degrees).map(disc => Disc {
+    ..disc,
+    x: disc.x + (@scale - 1.0) * (disc.x - plate.x) + @right,
+    y: disc.y + (@scale - 1.0) * (disc.y - plate.y) + @down,
+    radius: @scale * disc.radius,
+  })
+}
+
+// A camera that's held in the same way, for a frame of any size.
+pub fn Take.camera(self, frame: Frame) -> Camera {
+  (angle, unit) = (@degrees.to_radians(), F64(frame.width) / 600.0)
+  Camera {
+    zoom: @scale / angle.cos(),
+    turn: angle.tan(),
+    shift_x: unit * @right,
+    shift_y: unit * @down,
+  }
 }
 
 pub fn Dinner.photograph(self, frame: Frame, how: Take = Take {}) -> List<u8> {
@@ -108,7 +132,7 @@ fn Dinner.light(self, frame: Frame, how: Take) -> List<F64> {
   colors.extend(@slabs.map(slab => light_of(slab.color, 1.0)))
   (width, height, unit) = (600 * how.fineness, 400 * how.fineness, F64(how.fineness))
   var on_top = @under_discs(width, height, how)
-  for disc in turned(@discs, how.degrees) {
+  for disc in how.shows(@discs) {
     (center_x, center_y, radius) = (unit * disc.x, unit * disc.y, unit * disc.radius)
     for y in span(center_y, radius, height) {
       for x in span(center_x, radius, width) {
@@ -139,8 +163,8 @@ fn Dinner.under_discs(self, width: Int, height: Int, how: Take) -> List<Int> {
 
   (sine, cosine) = (how.degrees.to_radians().sin(), how.degrees.to_radians().cos())
   List.filled_by(width * height, point => {
-    right = (F64(point % width) + 0.5) / F64(how.fineness) - plate.x
-    down = (F64(point / width) + 0.5) / F64(how.fineness) - plate.y
+    right = ((F64(point % width) + 0.5) / F64(how.fineness) - plate.x - how.right) / how.scale
+    down = ((F64(point / width) + 0.5) / F64(how.fineness) - plate.y - how.down) / how.scale
     (x, y) = (plate.x + cosine * right + sine * down, plate.y - sine * right + cosine * down)
     for index, slab in reverse @slabs {
       if slab.left <= x < slab.right and slab.top <= y < slab.bottom { return 2 + index }
