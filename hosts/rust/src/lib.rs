@@ -3,7 +3,7 @@
 pub mod cake;
 pub mod ppm;
 
-use stet_focus_stack::{self as focus_stack, stet, Alignment, Frame, Refusal};
+use stet_focus_stack::{self as focus_stack, stet, Alignment, Frame, Rectangle, Refusal};
 
 pub struct Merged {
     pub alignment: Alignment,
@@ -18,6 +18,16 @@ pub fn merge(frame: &Frame, shots: &[Vec<u8>]) -> Result<Merged, stet::Error<Ref
     let (mut pixels, mut sources) = (vec![0; 3 * area], vec![0; area]);
     let alignment = focus_stack::merge(frame, shots, &mut workspace, &mut pixels, &mut sources)?;
     Ok(Merged { alignment, pixels, sources })
+}
+
+/// Cuts a rectangle out of a picture or a map, which has the same number of items for each pixel.
+pub fn cut<T: Copy>(frame: &Frame, items: &[T], part: &Rectangle) -> Vec<T> {
+    let row_size = items.len() / frame.height as usize;
+    let pixel_size = row_size / frame.width as usize;
+    let rows = items.chunks(row_size).skip(part.top).take(part.height);
+    rows.flat_map(|row| &row[pixel_size * part.left..][..pixel_size * part.width])
+        .copied()
+        .collect()
 }
 
 /// Draws a source map, with a color for each shot. Neighbors in the stack get unlike colors.

@@ -1,9 +1,9 @@
-use stack_photos::{draw_sources, merge, ppm};
+use stack_photos::{cut, draw_sources, merge, ppm};
 use std::path::{Path, PathBuf};
 use std::{env, error::Error, fs, process::ExitCode};
-use stet_focus_stack::{Frame, Verdict};
+use stet_focus_stack::{Frame, Rectangle, Verdict};
 
-const USAGE: &str = "usage: stack_photos SHOT.ppm... -o MERGED.ppm SOURCES.ppm";
+const USAGE: &str = "usage: stack_photos [--crop] SHOT.ppm... -o MERGED.ppm SOURCES.ppm";
 
 fn main() -> ExitCode {
     match run(&env::args_os().skip(1).map(PathBuf::from).collect::<Vec<_>>()) {
@@ -16,6 +16,9 @@ fn main() -> ExitCode {
 }
 
 fn run(arguments: &[PathBuf]) -> Result<(), Box<dyn Error>> {
+    let crops = arguments.first().is_some_and(|first| first.as_os_str() == "--crop");
+    let arguments = &arguments[usize::from(crops)..];
+
     // Without the flag, a forgotten output would overwrite one of the shots.
     let [paths @ .., flag, merged_path, sources_path] = arguments else { return Err(USAGE.into()) };
     if flag.as_os_str() != "-o" || paths.is_empty() {
@@ -25,7 +28,7 @@ fn run(arguments: &[PathBuf]) -> Result<(), Box<dyn Error>> {
     refuse_to_overwrite(merged_path, paths.iter())?;
     refuse_to_overwrite(sources_path, paths.iter().chain([merged_path]))?;
 
-    let (frame, first) = read(&paths[0])?;
+    let (mut frame, first) = read(&paths[0])?;
     let mut shots = vec![first];
     for path in &paths[1..] {
         let (size, pixels) = read(path)?;
@@ -36,7 +39,15 @@ fn run(arguments: &[PathBuf]) -> Result<(), Box<dyn Error>> {
         shots.push(pixels);
     }
 
-    let merged = merge(&frame, &shots)?;
+    let mut merged = merge(&frame, &shots)?;
+    let no_rectangle = "can't crop, because the shots share no pixel";
+    let crop = if crops { Some(merged.alignment.crop.ok_or(no_rectangle)?) } else { None };
+    if let Some(part) = &crop {
+        merged.pixels = cut(&frame, &merged.pixels, part);
+        merged.sources = cut(&frame, &merged.sources, part);
+        frame = Frame { width: part.width as i64, height: part.height as i64 };
+    }
+
     write(merged_path, &frame, &merged.pixels)?;
     write(sources_path, &frame, &draw_sources(&merged.sources))?;
 
@@ -50,6 +61,9 @@ fn run(arguments: &[PathBuf]) -> Result<(), Box<dyn Error>> {
             Verdict::Accepted(_) => println!("{path}: supplied {share:.0}%"),
             Verdict::Excluded(reason) => println!("{path}: excluded, because {reason}"),
         }
+    }
+    if let Some(Rectangle { left, top, width, height }) = crop {
+        println!("cropped to left {left}, top {top}, width {width}, height {height}");
     }
     Ok(())
 }
