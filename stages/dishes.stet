@@ -36,7 +36,7 @@ pub fn Dishes.line_up(self, fit: Fit, least_agreement: F64) -> Bool {
   agreement = @agreement(fit)
   if agreement < least_agreement { return false }
 
-  rival = Fit { placement: search.best_anywhere(@frame, @picture, @shot, fit.placement.scale) }
+  rival = Fit { placement: search.best_anywhere(@frame, @picture, @shot, fit.placement) }
   @agreement(rival.resized(@cell_side)) <= max(agreement + far_advantage, far_agreement)
 }
 

@@ -8,11 +8,14 @@ import parallel
 import ./frame { Frame }
 import ./placement { Placement, pixel_before }
 
-// The turn is in radians, about the center. It's measured only so that a turned shot is noticed.
-pub data Fit { placement: Placement, turn: F64 = 0.0, may_turn: Bool = true }
+pub data Fit { placement: Placement, may_turn: Bool = true }
 
-// The same fit with no turn, which refining then leaves at none.
-pub fn Fit.straightened(self) -> Fit { Fit { placement: @placement, may_turn: false } }
+// The same fit with no turn about the center, which refining then leaves at none.
+pub fn Fit.straightened(self, frame: Frame) -> Fit {
+  Fit { placement: Placement { ..@placement, turn: 0.0 }, may_turn: false }.centered_like(
+    frame, self,
+  )
+}
 
 pub fn Fit.resized(self, factor: F64) -> Fit {
   Fit { ..self, placement: @placement.resized(factor) }
@@ -20,21 +23,16 @@ pub fn Fit.resized(self, factor: F64) -> Fit {
 
 // The same scale and turn, but with the frame's center where another fit puts it.
 pub fn Fit.centered_like(self, frame: Frame, other: Fit) -> Fit {
-  growth = (@placement.scale - other.placement.scale) * frame.radius()
-  Fit { ..other.moved(frame, [0.0, 0.0, growth, 0.0]), turn: @turn }
+  Fit {
+    ..self,
+    placement: @placement.pinned(frame.center(), other.placement.place_of(frame.center())),
+  }
 }
 
-// A fit that has no turn, after the picture is turned about a point. That's given from the center.
-pub fn Fit.turned_about(self, frame: Frame, pivot: (F64, F64), angle: F64) -> Fit {
-  (scale, turn) = (@placement.scale * angle.cos(), @placement.scale * angle.sin())
-  (x, y) = (F64(frame.width) / 2.0 + pivot.0, F64(frame.height) / 2.0 + pivot.1)
-  placement = Placement {
-    scale,
-    shift_x: @placement.shift_x + (@placement.scale - scale) * x + turn * pivot.1,
-    shift_y: @placement.shift_y + (@placement.scale - scale) * y - turn * pivot.0,
-  }
-
-  Fit { placement, turn }
+// The same fit, after the picture is turned about one of its points.
+pub fn Fit.turned_about(self, pivot: (F64, F64), degrees: F64) -> Fit {
+  turned = Placement { ..@placement, turn: @placement.turn + degrees }
+  Fit { placement: turned.pinned(pivot, @placement.place_of(pivot)) }
 }
 
 const most_steps = 10
@@ -94,14 +92,14 @@ pub fn strict_agreement(frame: Frame, picture: [F32], shot: [F32], fit: Fit) -> 
 type Motion = [F64; 4]
 
 fn Fit.moved(self, frame: Frame, step: Motion) -> Fit {
-  growth = step[2] / frame.radius()
   placement = Placement {
-    scale: @placement.scale + growth,
-    shift_x: @placement.shift_x + step[0] - growth * F64(frame.width) / 2.0,
-    shift_y: @placement.shift_y + step[1] - growth * F64(frame.height) / 2.0,
+    ..@placement,
+    scale: @placement.scale + step[2] / frame.radius(),
+    turn: @placement.turn + (step[3] / frame.radius() / @placement.scale).to_degrees(),
   }
 
-  Fit { ..self, placement, turn: @turn + step[3] / frame.radius() }
+  (x, y) = @placement.place_of(frame.center())
+  Fit { ..self, placement: placement.pinned(frame.center(), (x + step[0], y + step[1])) }
 }
 
 // `product` is the correlation, with its `slope` and `curvature` for each motion. `strength` is
@@ -138,7 +136,7 @@ pub fn Sums.leverage(self) -> F64 {
   max(curvatures[3] / (@curvature[0][0] + @curvature[1][1]) - stiffness, 0.0).sqrt()
 }
 
-// The point that a turn about would move the matching detail least, given from the center.
+// The point that a turn about would move the matching detail least.
 pub fn Sums.pivot(self, frame: Frame) -> (F64, F64)? {
   (across, down) = (@curvature[0], @curvature[1])
   determinant = across[0] * down[1] - across[1] * down[0]
@@ -146,8 +144,8 @@ pub fn Sums.pivot(self, frame: Frame) -> (F64, F64)? {
 
   unit = frame.radius() / determinant
   (
-    unit * (across[0] * down[3] - down[0] * across[3]),
-    unit * (across[1] * down[3] - down[1] * across[3]),
+    frame.center().0 + unit * (across[0] * down[3] - down[0] * across[3]),
+    frame.center().1 + unit * (across[1] * down[3] - down[1] * across[3]),
   )
 }
 
@@ -230,14 +228,13 @@ fn Tiling.corners(self, frame: Frame) -> List<(Int, Int)> {
 }
 
 fn compare_tile(frame: Frame, picture: [F32], shot: [F32], fit: Fit, corner: (Int, Int)) -> Sums {
-  radius = frame.radius()
+  (radius, mapping) = (frame.radius(), fit.placement.mapping())
   var sums = Sums {}
   for row in corner.1..corner.1 + tile_side {
     for column in corner.0..corner.0 + tile_side {
       (x, y) = (F64(column) + 0.5, F64(row) + 0.5)
       (right, down) = (x - F64(frame.width) / 2.0, y - F64(frame.height) / 2.0)
-      shot_x = fit.placement.x_of(column) - fit.turn * down
-      shot_y = fit.placement.y_of(row) + fit.turn * right
+      (shot_x, shot_y) = mapping.point(x, y)
       ours = sample(frame, picture, x, y) else continue
       theirs = sample(frame, shot, shot_x, shot_y) else continue
 

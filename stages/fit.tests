@@ -40,13 +40,14 @@ test "a fit is good to a tenth of a pixel, whatever the focus and exposure" {
 test "a turn is measured" {
   turn = each(-0.015, 0.01)
   (fit, _) = try refined(finest_band(1, Camera {}), finest_band(1, Camera { turn }))
-  expect fit.turn.is_near(turn, 0.001)
+  expect fit.placement.turn.to_radians().is_near(turn, 0.001)
 }
 
 test "a straightened fit stays straight" {
   (picture, shot) = (finest_band(1, Camera {}), finest_band(1, Camera { turn: 0.01, shift_x: 0.5 }))
-  (fit, _) = try refine(band, picture, shot, Fit { placement: unmoved, turn: 0.01 }.straightened())
-  expect fit.turn == 0.0 and fit.placement.shift_x.is_near(0.5, 0.2)
+  turned = Fit { placement: unmoved }.turned_about(band.center(), 0.6)
+  (fit, _) = try refine(band, picture, shot, turned.straightened(band))
+  expect fit.placement.turn == 0.0 and fit.placement.shift_x.is_near(0.5, 0.2)
 }
 
 test "stripes are fitted across, and left alone along their length" {

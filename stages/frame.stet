@@ -13,5 +13,7 @@ pub fn Frame.short_side(self) -> Side { min(@width, @height) }
 // Each pixel of the result stands for two by two. An odd side is rounded up.
 pub fn Frame.halved(self) -> Frame { Frame { width: (@width + 1) / 2, height: (@height + 1) / 2 } }
 
+pub fn Frame.center(self) -> (F64, F64) { (F64(@width) / 2.0, F64(@height) / 2.0) }
+
 // The distance from the center to a corner.
 pub fn Frame.radius(self) -> F64 { F64(@width).hypot(F64(@height)) / 2.0 }

@@ -84,9 +84,9 @@ pub fn Matcher.line_up(edit self, picture: Int, shot: Int, edit workspace: [F32]
 }
 
 // A few berries on a plate have no more leverage than this. Their glints can mimic even a plain
-// turn, of up to this many radians.
+// turn, of up to this many degrees.
 const few_berries = 0.1
-const most_mimicked = 0.1
+const most_mimicked = 5.7
 
 fn Link.is_beyond_glints(self, leverage: F64) -> Bool {
   turn = @turn else return false

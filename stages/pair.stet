@@ -4,7 +4,7 @@ import ./cloth { Cloth }
 import ./dishes { Dishes }
 import ./fit { Fit, Tiling, agreement_with_coarser, compare, refine }
 import ./frame { Frame }
-import ./placement { Placement }
+import ./placement { Placement, unmoved }
 import ./pyramid
 import ./search
 import ./tones { Bands }
@@ -69,8 +69,9 @@ pub fn align(frame: Frame, picture: [F32], shot: [F32], is_painted: Bool = false
   light = Pair { picture: tones.light(frame, picture), shot: tones.light(frame, shot) }
   (pair, rough) = match_in_tone(levels, light) else return no_match
   var found = pair.finish(rough), turn: Turn? = none
-  if is_plausible(found.fit) and not is_slight(frame, found.fit.turn) {
-    straight = pair.finish(Match { ..rough, fit: rough.fit.straightened() })
+  if is_plausible(found.fit) and not is_slight(frame, found.fit.placement.turn) {
+    straight =
+      pair.finish(Match { ..rough, fit: rough.fit.straightened(pair.searched().picture.frame) })
     turn = pair.judge_turn(found.fit, straight.fit, is_painted)
     if turn?.evidence != :doubtful { return Found { verdict: :excluded(:turned), turn } }
 
@@ -79,7 +80,7 @@ pub fn align(frame: Frame, picture: [F32], shot: [F32], is_painted: Bool = false
 
   if not is_plausible(found.fit) { return no_match }
   Found {
-    verdict: :accepted(found.fit.placement),
+    verdict: :accepted(found.fit.straightened(frame).placement),
     shared_bands: found.shared_bands,
     is_on_cloth: found.is_mostly_cloth,
     is_in_levels: found.is_in_levels,
@@ -113,7 +114,7 @@ pub fn band_count(frame: Frame) -> Int {
 fn is_searched(frame: Frame) -> Bool { frame.halved().short_side() < search_side }
 
 fn is_slight(frame: Frame, turn: F64) -> Bool {
-  turn.abs() <= max(slight_turn, 1.0 / frame.radius())
+  turn.to_radians().abs() <= max(slight_turn, 1.0 / frame.radius())
 }
 
 fn is_plausible(fit: Fit) -> Bool {
@@ -176,7 +177,11 @@ type Match {
 fn match_in_tone(levels: Pair, light: Pair) -> (Pair, Match)? {
   (Pair { picture, shot }, lit) = (levels.searched(), light.searched())
   (ours, theirs) = (Cloth(picture.frame, picture.first()), Cloth(shot.frame, shot.first()))
-  var rough = try match_searched(picture.frame, picture.planes, shot.planes, ours, theirs)
+
+  // Refining finds most turns by itself, and a round dish would match at any that was tried.
+  var rough = match_searched(
+    picture.frame, picture.planes, shot.planes, ours, theirs, search.unturned,
+  ) else try match_searched(picture.frame, picture.planes, shot.planes, ours, theirs, search.turned)
   rough.is_mostly_cloth = ours.is_large() or theirs.is_large()
   rough.is_in_levels = is_blurred_in_levels(levels.searched(), lit, rough.fit)
   if rough.is_in_levels { return (levels, rough) }
@@ -234,8 +239,15 @@ fn Pair.improve(self, take best: Match) -> Match {
 
 // A repeating cloth matches in many places, and outweighs the dish. So where there is one, several
 // matches are tried, and the dish alone decides between them.
-fn match_searched(frame: Frame, picture: [F32], shot: [F32], ours: Cloth, theirs: Cloth) -> Match? {
-  start = Fit { placement: search.best_placement(frame, picture, shot) }
+fn match_searched(
+  frame: Frame,
+  picture: [F32],
+  shot: [F32],
+  ours: Cloth,
+  theirs: Cloth,
+  angles: [F64],
+) -> Match? {
+  start = Fit { placement: search.best_placement(frame, picture, shot, angles) }
   plain = match_from(frame, picture, shot, start)
   if not ours.is_seen and not theirs.is_seen {
     return Match { ..try plain, dishes: Dishes.of(frame, ours, theirs) }
@@ -243,7 +255,8 @@ fn match_searched(frame: Frame, picture: [F32], shot: [F32], ours: Cloth, theirs
 
   // The earlier of two candidates wins a tie, since it has more of the picture to go by.
   var candidates: List<Match?> = [plain]
-  if search_and_refine(frame, ours.balanced(), theirs.balanced()) is some((fit, agreement)) {
+  if search_and_refine(frame, ours.balanced(), theirs.balanced(), angles)
+      is some((fit, agreement)) {
     candidates.push(match_from(frame, picture, shot, fit))
     if agreement >= matching_balanced { candidates.push(Match { fit, agreement }) }
   }
@@ -265,8 +278,10 @@ fn match_searched(frame: Frame, picture: [F32], shot: [F32], ours: Cloth, theirs
   Match { ..try shortest_match(frame, picture, shot, plain), tiling: :scattered }
 }
 
-fn search_and_refine(frame: Frame, picture: [F32], shot: [F32]) -> (Fit, F64)? {
-  refine(frame, picture, shot, Fit { placement: search.best_placement(frame, picture, shot) })
+fn search_and_refine(frame: Frame, picture: [F32], shot: [F32], angles: [F64]) -> (Fit, F64)? {
+  refine(frame, picture, shot, Fit {
+    placement: search.best_placement(frame, picture, shot, angles),
+  })
 }
 
 // Refines a fit on the searched band, and returns it if the shots then match.
@@ -298,20 +313,20 @@ fn best_for(take dishes: Dishes, candidates: [Match?], least_agreement: F64) -> 
 // With only cloth to go by, widens the search until it finds a match about as good as `plain`. That
 // one may be any number of checks away, where they happened to fall on whole pixels.
 fn shortest_match(frame: Frame, picture: [F32], shot: [F32], take plain: Match?) -> Match? {
-  scale = plain?.fit.placement.scale else 1.0
+  like = plain?.fit.placement else unmoved
   least_agreement = share_of_agreement * (plain?.agreement else 0.0)
 
   // Fine checks may match only between two whole shifts.
   for down in [0.0, -0.5, 0.5] {
     for across in [0.0, -0.5, 0.5] {
-      start = Fit { placement: search.placed(frame, scale, across, down) }
+      start = Fit { placement: search.placed(frame, like, across, down) }
       near = match_from(frame, picture, shot, start) else continue
       if near.agreement >= least_agreement { return near }
     }
   }
 
   for limit in 1..search.longest_reach {
-    start = Fit { placement: search.best_placement(frame, picture, shot, limit) }
+    start = Fit { placement: search.best_placement(frame, picture, shot, [like.turn], limit) }
     near = match_from(frame, picture, shot, start) else continue
     if near.agreement >= least_agreement { return near }
   }

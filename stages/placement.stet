@@ -48,6 +48,16 @@ pub inline fn Mapping.covers(self, shot: Frame, column: Int, row: Int) -> Bool {
   0.0 <= x <= F64(shot.width) and 0.0 <= y <= F64(shot.height)
 }
 
+pub fn Placement.place_of(self, point: (F64, F64)) -> (F64, F64) {
+  @mapping().point(point.0, point.1)
+}
+
+// The same scale and turn, but shifted so that a point of the picture is at a place in the shot.
+pub fn Placement.pinned(self, point: (F64, F64), place: (F64, F64)) -> Placement {
+  (x, y) = Placement { ..self, shift_x: 0.0, shift_y: 0.0 }.place_of(point)
+  Placement { ..self, shift_x: place.0 - x, shift_y: place.1 - y }
+}
+
 // The same placement, once both the picture and the shot have been resized by a factor.
 pub fn Placement.resized(self, factor: F64) -> Placement {
   Placement { ..self, shift_x: @shift_x * factor, shift_y: @shift_y * factor }
@@ -61,20 +71,19 @@ pub fn Placement.into_cells(self, cell_side: Int) -> Placement {
 
 // Leads from the picture into a shot, and on from that shot into another.
 pub fn Placement.then(self, next: Placement) -> Placement {
-  (shift_x, shift_y) = next.mapping().point(@shift_x, @shift_y)
+  (shift_x, shift_y) = next.place_of((@shift_x, @shift_y))
   Placement { scale: next.scale * @scale, shift_x, shift_y, turn: within_circle(@turn + next.turn) }
 }
 
 // Given where one picture lies in two shots, returns where the other shot lies in this one.
 pub fn Placement.seen_from(self, other: Placement) -> Placement {
-  about_corner = Placement {
+  between = Placement {
     ..unmoved,
     scale: @scale / other.scale,
     turn: within_circle(@turn - other.turn),
   }
 
-  (x, y) = about_corner.mapping().point(other.shift_x, other.shift_y)
-  Placement { ..about_corner, shift_x: @shift_x - x, shift_y: @shift_y - y }
+  between.pinned((other.shift_x, other.shift_y), (@shift_x, @shift_y))
 }
 
 // The same turn, from -180 to 180 degrees.

@@ -1,4 +1,4 @@
-// Finds roughly where a shot lies, by trying every small shift and scale on a coarse band.
+// Finds roughly where a shot lies, by trying every small shift, scale and turn on a coarse band.
 
 import math
 import ./frame { Frame }
@@ -9,6 +9,10 @@ import ./resampler { Resampler }
 // A step moves the edges of a coarse band by about a pixel. The first scale wins a tie.
 const scales = [1.0, 0.975, 1.025, 0.95, 1.05, 0.925, 1.075, 0.9, 1.1]
 
+// The turns to try, in degrees. A step is about as long as one of scale.
+pub const unturned: List<F64> = [0.0]
+pub const turned: List<F64> = [-1.5, 1.5, -3.0, 3.0]
+
 // A tenth of a side, but no more than this, so that a long thin frame doesn't take minutes.
 pub const longest_reach = 12
 
@@ -17,6 +21,7 @@ pub fn best_placement(
   frame: Frame,
   picture: [F32],
   shot: [F32],
+  turns: [F64],
   limit: Int = longest_reach,
 ) -> Placement {
   reach = Reach {
@@ -24,24 +29,32 @@ pub fn best_placement(
     down: min(frame.height.ceil_div(10), limit),
   }
 
-  best_within(frame, picture, shot, scales, reach)
+  best_within(frame, picture, shot, scales, turns, reach)
 }
 
-// The same at one scale, but for shifts far longer than a shot is allowed.
-pub fn best_anywhere(frame: Frame, picture: [F32], shot: [F32], scale: F64) -> Placement {
-  best_within(frame, picture, shot, [scale], wide_reach(frame))
+// The same at the scale and turn of one placement, but for shifts far longer than a shot is
+// allowed.
+pub fn best_anywhere(frame: Frame, picture: [F32], shot: [F32], like: Placement) -> Placement {
+  best_within(frame, picture, shot, [like.scale], [like.turn], wide_reach(frame))
 }
 
-fn best_within(frame: Frame, picture: [F32], shot: [F32], tried: [F64], reach: Reach) -> Placement {
+fn best_within(
+  frame: Frame,
+  picture: [F32],
+  shot: [F32],
+  tried: [F64],
+  turns: [F64],
+  reach: Reach,
+) -> Placement {
   var best = unmoved, best_score = F32(0)
-  for scale in tried {
-    scaled = unit_resampled(frame, shot, placed(frame, scale, 0.0, 0.0))
-    overlaps = Overlaps(frame, picture, scaled, reach)
+  for like in turns.flat_map(turn => tried.map(scale => Placement { ..unmoved, scale, turn })) {
+    resampled = unit_resampled(frame, shot, placed(frame, like, 0.0, 0.0))
+    overlaps = Overlaps(frame, picture, resampled, reach)
     for down in -reach.down..=reach.down {
       for across in -reach.across..=reach.across {
         if overlaps.at(across, down) <= best_score { continue }
         best_score = overlaps.at(across, down)
-        best = placed(frame, scale, F64(across), F64(down))
+        best = placed(frame, like, F64(across), F64(down))
       }
     }
   }
@@ -49,13 +62,10 @@ fn best_within(frame: Frame, picture: [F32], shot: [F32], tried: [F64], reach: R
   best
 }
 
-// Shifts, and then scales about the center.
-pub fn placed(frame: Frame, scale: F64, across: F64, down: F64) -> Placement {
-  Placement {
-    scale,
-    shift_x: (1.0 - scale) * F64(frame.width) / 2.0 + scale * across,
-    shift_y: (1.0 - scale) * F64(frame.height) / 2.0 + scale * down,
-  }
+// Shifts, and then scales and turns about the center, by as much as a placement does.
+pub fn placed(frame: Frame, like: Placement, across: F64, down: F64) -> Placement {
+  (x, y) = frame.center()
+  like.pinned((x - across, y - down), (x, y))
 }
 
 // Interpolation softens some scales more than others, so each is brought to the same strength.

@@ -19,15 +19,29 @@ test "the search lands within half a step of the truth" {
     left_blur: 1.0,
   }
 
-  found = best_placement(band, finest_band(Camera {}), finest_band(camera))
+  found = best_placement(band, finest_band(Camera {}), finest_band(camera), unturned)
   expect misplacement(band, found, Camera {}, camera) < 1.16
+}
+
+// Half a step of turn is 0.47 pixels more, at a right angle to the scale's.
+test "the search finds a turn, along with a shift and a change of scale" {
+  camera = Camera {
+    zoom: each(0.92, 1.06),
+    shift_x: each(-5.3, 2.6),
+    shift_y: 1.4,
+    turn: each(-0.052, 0.03, 0.052),
+  }
+
+  found = best_placement(band, finest_band(Camera {}), finest_band(camera), turned)
+  expect misplacement(band, found, Camera {}, camera) < 1.36
 }
 
 test "a repeating pattern gets the shortest shift that matches" {
   checks = List.filled_by(band.area(), at => F32((at % 60 / 2 + at / 60 / 2) % 2) - 0.5)
-  expect best_placement(band, checks, checks) == unmoved
+  expect best_placement(band, checks, checks, unturned) == unmoved
 }
 
 test "a blank shot stays where it is" {
-  expect best_placement(band, finest_band(Camera {}), List.filled(band.area(), F32(0))) == unmoved
+  expect best_placement(band, finest_band(Camera {}), List.filled(band.area(), F32(0)), unturned)
+    == unmoved
 }

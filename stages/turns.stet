@@ -5,7 +5,7 @@ import ./fit { Fit, Sums, compare, compare_tiles }
 import ./frame { Frame }
 import ./placement { unmoved }
 
-// The angle is in radians. Blur doesn't make a turn look likely, and glints don't make it plain.
+// The angle is in degrees. Blur doesn't make a turn look likely, and glints don't make it plain.
 pub data Turn { angle: F64, evidence: Evidence }
 
 pub type Evidence = doubtful | likely | plain
@@ -42,7 +42,7 @@ pub fn judge(coarse: Trial, fine: Trial?, is_painted: Bool) -> Turn {
   }
 
   Turn {
-    angle: coarse.turned.turn,
+    angle: coarse.turned.placement.turn,
     evidence: if is_plain { :plain } else if is_likely { :likely } else { :doubtful },
   }
 }
@@ -99,12 +99,12 @@ pub fn search(frame: Frame, picture: [F32], shot: [F32], straight: Fit) -> Turn?
   // A step moves nothing by over a pixel, within the short side's length of the pivot.
   pivot = try sums.pivot(frame)
   steps = (tau * F64(frame.short_side())).to_int_clamped()
-  angles = List.filled_by(steps, step => tau * (F64(step) / F64(steps) - 0.5))
+  angles = List.filled_by(steps, step => 360.0 * (F64(step) / F64(steps) - 0.5))
   angle = try angles.min_by(tried => {
-    compare(frame, picture, shot, straight.turned_about(frame, pivot, tried)).mismatch()
+    compare(frame, picture, shot, straight.turned_about(pivot, tried)).mismatch()
   })
 
-  turned = straight.turned_about(frame, pivot, angle)
+  turned = straight.turned_about(pivot, angle)
   votes = Trial { frame, picture, shot, turned, straight }.votes(hidden_margin)
   if F64(votes.sum()) <= hidden_lead * F64(votes.size) { return none }
   Turn { angle, evidence: :plain }
