@@ -149,6 +149,45 @@ pub fn Sums.pivot(self, frame: Frame) -> (F64, F64)? {
   )
 }
 
+// What one band says that the turn is, and the standard error of that. Both are in degrees.
+pub data Reading { angle: F64, error: F64 }
+
+// A band has no reading if it matches worse than this, or has less leverage, as when it's all
+// round.
+const readable_mismatch = 0.4
+const readable_leverage = 0.06
+
+// However well the tiles agree, a fit can be off by this share of a pixel at the corners.
+const least_error = 0.02
+
+// Each tile pulls the fit toward a turn of its own. The error comes from how hard they pull against
+// each other, so it grows with whatever disturbs them, be it grain, blur or a glint.
+pub fn read_turn(
+  frame: Frame,
+  picture: [F32],
+  shot: [F32],
+  fit: Fit,
+  tiling: Tiling = :grid,
+) -> Reading? {
+  tiles = compare_tiles(frame, picture, shot, fit, tiling)
+  var sums = Sums {}
+  for tile in tiles { sums.add(tile) }
+  if sums.mismatch() > readable_mismatch or sums.leverage() < readable_leverage { return none }
+
+  var squares = 0.0
+  for tile in tiles {
+    (_, pulls) = try Sums { ..sums, slope: tile.slope }.untangled(3)
+    squares += pulls[3] * pulls[3]
+  }
+
+  (curvatures, slopes) = try sums.untangled(3)
+  curvature = curvatures[3] - stiffness * (sums.curvature[0][0] + sums.curvature[1][1])
+  Reading {
+    angle: fit.placement.turn + (slopes[3] / curvature / frame.radius()).to_degrees(),
+    error: ((squares.sqrt() / curvature).hypot(least_error) / frame.radius()).to_degrees(),
+  }
+}
+
 // Solves curvature * step = slope. Returns none if the correlation has no peak here.
 fn Sums.newton_step(self, may_turn: Bool) -> Motion? {
   count = if may_turn { 4 } else { 3 }
@@ -208,8 +247,14 @@ pub fn compare(
 }
 
 // The same for each tile by itself.
-pub fn compare_tiles(frame: Frame, picture: [F32], shot: [F32], fit: Fit) -> List<Sums> {
-  Tiling.grid.corners(frame).map(corner => compare_tile(frame, picture, shot, fit, corner))
+pub fn compare_tiles(
+  frame: Frame,
+  picture: [F32],
+  shot: [F32],
+  fit: Fit,
+  tiling: Tiling = :grid,
+) -> List<Sums> {
+  tiling.corners(frame).map(corner => compare_tile(frame, picture, shot, fit, corner))
 }
 
 fn Tiling.corners(self, frame: Frame) -> List<(Int, Int)> {

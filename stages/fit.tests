@@ -43,6 +43,27 @@ test "a turn is measured" {
   expect fit.placement.turn.to_radians().is_near(turn, 0.001)
 }
 
+fn reading_of(seed: Int, shot: Camera) -> Reading? {
+  (ours, theirs) = (finest_band(seed, Camera {}), finest_band(seed, shot))
+  read_turn(band, ours, theirs, (try refined(ours, theirs)).0)
+}
+
+test "a reading is within a few errors of the turn, and grain makes its error larger" {
+  (seed, turn) = (each(1..9), each(-0.01, 0.0, 0.004))
+  clean = try reading_of(seed, Camera { turn, shift_x: 0.3 })
+  grainy = try reading_of(seed, Camera { turn, shift_x: 0.3, noise: 25.0 })
+  for reading in [clean, grainy] {
+    expect reading.angle.is_near(turn.to_degrees(), 3.0 * reading.error)
+  }
+
+  expect clean.error < 0.04 and clean.error < grainy.error < 0.2
+}
+
+test "rings give no reading of a turn" {
+  rings = List.filled_by(band.area(), at => F32(F64(at % 72 - 30).hypot(F64(at / 72 - 20)).sin()))
+  expect read_turn(band, rings, rings, Fit { placement: unmoved }) is none
+}
+
 test "a straightened fit stays straight" {
   (picture, shot) = (finest_band(1, Camera {}), finest_band(1, Camera { turn: 0.01, shift_x: 0.5 }))
   turned = Fit { placement: unmoved }.turned_about(band.center(), 0.6)
