@@ -584,6 +584,10 @@ test "the faintest glint on pale food doesn't swell, nor a wide one near the tar
   ).check()
 }
 
+test "a glint that just fills one of the cells doesn't swell" {
+  Glaze { gray: 20, glow: 8, radius: 4, blur: 5, across: 48, down: 4 }.check()
+}
+
 test "a glint on a berry doesn't swell, on a white backdrop or at another exposure" {
   set_time_limit(120s)
   glints = five_berries().map(disc => disc.glint(64.0))

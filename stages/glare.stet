@@ -47,27 +47,37 @@ pub fn find(frame: Frame, shots: [[u8]], alignment: Alignment) -> List<List<Patc
   })
 }
 
-// A cell that's partly burnt out, and the shot in which that part is smallest.
+// A cell that's partly burnt out, or all burnt out by itself, and the shot in which that part is
+// smallest.
 type Highlight { x: Int, y: Int, shot: Int }
 
 fn highlights_of(cells: Cells, shots: [[u8]], alignment: Alignment) -> List<Highlight> {
   shape = cells.shape()
-  var smallest = List.filled(shape.area(), (F32(1), 0))
+  var smallest = List.filled(shape.area(), (F32.infinity(), 0))
   for shot in alignment.turns(shots) {
     :accepted(placement) = alignment.verdicts[shot] else panic("only accepted shots have a turn")
-    for at, share in cells.burnt(shots[shot], placement) {
-      if 0.0 < share < smallest[at].0 { smallest[at] = (share, shot) }
+    burnt = cells.burnt(shots[shot], placement)
+    for at, share in burnt {
+      if 0.0 < share < smallest[at].0 and (share < 1.0 or is_alone(shape, burnt, at)) {
+        smallest[at] = (share, shot)
+      }
     }
   }
 
   var highlights = List<Highlight>()
   for at, (share, shot) in smallest {
-    if share < 1.0 {
+    if share <= 1.0 {
       highlights.push(Highlight { x: at % shape.width, y: at / shape.width, shot })
     }
   }
 
   highlights
+}
+
+// Whether nothing is burnt out beside a cell, as when a small glint just fills it.
+fn is_alone(shape: Frame, burnt: [F32], at: Int) -> Bool {
+  not regions.is_at_edge(shape, at)
+    and [-shape.width, -1, 1, shape.width].all(step => burnt[at + step] == 0.0)
 }
 
 // A shot's light in each cell, and its gain over the reference.
