@@ -96,7 +96,7 @@ fn Stray.draw(self) -> List<u8> {
     :black => List.filled(3 * shape.area(), u8(0))
     :static => snow(shape, 1)
     :other_scene => photograph(shape, 2)
-    :turned => photograph(shape, 1, Camera { turn: 0.04 })
+    :turned => photograph(shape, 1, Camera { turn: 0.2 })
     :far => photograph(shape, 1, Camera { shift_x: 35.0 })
   }
 }
@@ -369,6 +369,15 @@ fn seam_between(frame: Frame, grays: [Int; 2], column: Int) -> Int {
   }
 
   worst
+}
+
+// Those of the accepted shots.
+fn Outcome.turns(self) -> List<F64> {
+  @aligned.verdicts.filter_map(verdict => if verdict is :accepted(placement) {
+    some(placement.turn)
+  } else {
+    none
+  })
 }
 
 test "a backdrop that's six levels brighter in one shot gets no seam" {
@@ -675,40 +684,46 @@ fn scene_and_turn(number: Int) -> (Dinner, Take) {
   }
 }
 
-test "white checks, crumbs or cream don't let a turned shot in, or cost a straight one" {
+test "among white checks, crumbs or cream a turned shot is placed, or excluded if it's far turned" {
   set_time_limit(300s)
   (scene, third) = scene_and_turn(each(0..5))
   good = [fine, Take { ..fine, blur: 4.0 }][..].map(how => scene.photograph(view, how))
-  (alone, turned) = (outcome_of(view, good), scene.photograph(view, third))
-  straight = scene.photograph(view, Take { ..third, degrees: 0.0 })
+  (alone, turned) =
+    (outcome_of(view, good), scene.photograph(view, Take { ..third, degrees: 12.0 }))
+  (near, straight) =
+    (scene.photograph(view, third), scene.photograph(view, Take { ..third, degrees: 0.0 }))
   for position in 0..3 {
     var shots = copy good
     shots.insert(position, turned)
     outcome = outcome_of(view, shots)
-    expect outcome.aligned.verdicts[position] == :excluded(:turned)
+    expect outcome.aligned.verdicts[position] is :excluded(_)
     expect alone.is_same_as(outcome, [0, 1, 2][..].filter(index => index != position))
 
+    shots[position] = near
+    placed = outcome_of(view, shots)
+    expect placed.accepted() == [true, true, true]
+    expect placed.places(position, third.camera(view), unmoved: Int(position == 0))
+
     shots[position] = straight
-    expect outcome_of(view, shots).accepted() == [true, true, true]
+    expect outcome_of(view, shots).turns() == [0.0, 0.0, 0.0]
   }
 }
 
-test "of two shots of a layer cake, just one is accepted if the other is turned by a degree" {
+test "of two shots of a layer cake, one that's turned by a degree is placed" {
   set_time_limit(120s)
   (cake, degrees) = (dinners.layer_cake(), each(0.0, 1.0))
   left = cake.half_soft(view, 350, 6.0, fine)[0]
   right = cake.half_soft(view, 350, 6.0, Take { ..fine, degrees })[1]
-  for shots in [[left, right], [right, left]] {
-    accepted = outcome_of(view, shots).accepted().count(is_accepted => is_accepted)
-    expect accepted == if degrees == 0.0 { 2 } else { 1 }
-  }
+  camera = Take { degrees }.camera(view)
+  expect outcome_of(view, [left, right]).places(1, camera)
+  expect outcome_of(view, [right, left]).places(0, camera, unmoved: 1)
 }
 
 test "glossy berries on a dark table aren't taken for turned ones" {
   set_time_limit(120s)
   scene = Dinner { discs: dinners.glossy(five_berries(), 16.0) }
   shots = [0.0, 4.0, 6.0][..].map(blur => scene.photograph(view, Take { ..fine, blur }))
-  expect outcome_of(view, shots).accepted() == [true, true, true]
+  expect outcome_of(view, shots).turns() == [0.0, 0.0, 0.0]
 }
 
 // The berries on the plate, on the dark table with its crumbs.

@@ -6,7 +6,7 @@ import ./food
 import ./frame { Frame }
 import ./matcher { Link, Matcher }
 import ./pair
-import ./placement { unmoved }
+import ./placement { Placement, unmoved }
 import ./tones
 import ./verdict { Verdict }
 
@@ -97,7 +97,7 @@ pub fn align(frame: Frame, shots: [[u8]], edit workspace: [F32]) -> Alignment {
   }
 
   var alignment = Alignment { reference, verdicts }
-  _ = alignment.gather(dark, edit matcher, edit workspace)
+  alignment.gather(dark, edit matcher, edit workspace)
   alignment.tightest(frame)
 }
 
@@ -124,7 +124,9 @@ fn align_voters(frame: Frame, shots: [[u8]], edit workspace: [F32]) -> Alignment
   }
 
   best = centered(edit matcher, best, edit workspace)
-  improved(edit matcher, best, edit workspace)
+  var alignment = improved(edit matcher, best, edit workspace)
+  alignment.straighten(edit matcher, edit workspace)
+  alignment
 }
 
 // Of two shots in the middle, their pixels decide, so that a reversed stack has the same middle.
@@ -237,7 +239,7 @@ fn group_around(edit matcher: Matcher, anchor: Size, edit workspace: [F32]) -> G
       link = matcher.align(anchor, index, edit workspace)
       verdicts[index] = link.verdict
       shared_bands[index] = link.shared_bands
-      if link.verdict == :excluded(:no_match)
+      if link.verdict is :excluded(_)
           and neighbor != anchor
           and matcher.align(neighbor, index, edit workspace).verdict is :accepted(step) {
         verdicts[index] = :accepted(to_neighbor.then(step))
@@ -249,16 +251,15 @@ fn group_around(edit matcher: Matcher, anchor: Size, edit workspace: [F32]) -> G
   }
 
   var alignment = Alignment { reference: anchor, verdicts }
-  is_gathered =
-    alignment.gather(List.filled_by(count, index => index), edit matcher, edit workspace)
+  alignment.gather(List.filled_by(count, index => index), edit matcher, edit workspace)
   is_clean = alignment.weed(edit matcher, edit workspace)
   is_straight = alignment.weed_turned(edit matcher, edit workspace)
   contrast = matcher.contrast_among(anchor, alignment.accepted(), edit workspace)
-  is_whole = is_gathered and is_clean and is_straight
+  is_whole = is_clean and is_straight
 
   // A whole group gets just one anchor, so its doubts would depend on the order.
   links = alignment.links(edit matcher, edit workspace)
-  doubts = if is_whole { 0 } else { links.count(((_, link)) => link.turn is not none) }
+  doubts = if is_whole { 0 } else { links.count(((_, link)) => link.is_in_doubt()) }
   Group { alignment, contrast, shared_bands, is_whole, doubts }
 }
 
@@ -272,41 +273,41 @@ fn Alignment.links(self, edit matcher: Matcher, edit workspace: [F32]) -> List<(
   links
 }
 
-// Accepts each candidate that lines up with any accepted shot. One that's turned from the anchor
-// stays out, or slight turns would add up along the way. Returns false if that kept one out.
-fn Alignment.gather(
-  edit self,
-  candidates: [Int],
-  edit matcher: Matcher,
-  edit workspace: [F32],
-) -> Bool {
+// Accepts each candidate that lines up with any accepted shot.
+fn Alignment.gather(edit self, candidates: [Int], edit matcher: Matcher, edit workspace: [F32]) {
   claim @reference == old @reference and @verdicts.size == old @verdicts.size
   claim every index, verdict in old @verdicts {
     if verdict is :accepted(_) { identical(@verdicts[index], verdict) }
   }
 
   left_out = candidates.filter(index => @verdicts[index] is :excluded(_))
-  if left_out.is_empty() { return true }
+  if left_out.is_empty() { return }
 
-  var members = @turns(matcher.shots), done = 0, is_whole = true
+  var members = @turns(matcher.shots), done = 0
   while done < members.size {
     member = members[done]
     done += 1
-    :accepted(to_member) = @verdicts[member] else panic("only accepted shots are members")
     for index in left_out {
-      :excluded(reason) = @verdicts[index] else continue
+      if @verdicts[index] is :accepted(_) { continue }
       step = matcher.line_up(member, index, edit workspace) else continue
-      if reason is :turned and member != @reference {
-        is_whole = false
-      } else {
-        @verdicts[index] = :accepted(to_member.then(step))
-        members.push(index)
-      }
+      @verdicts[index] = :accepted(@placement_of(member).then(step))
+      members.push(index)
     }
   }
-
-  is_whole
 }
+
+fn Alignment.placement_of(self, shot: Int) -> Placement {
+  :accepted(placement) = @verdicts[shot] else panic("only accepted shots have a placement")
+  placement
+}
+
+// Leads from one accepted shot into another.
+fn Alignment.between(self, picture: Int, shot: Int) -> Placement {
+  @placement_of(shot).seen_from(@placement_of(picture))
+}
+
+// Shots that have drifted more degrees apart than this may not match each other.
+const drifted = 4.0
 
 // A blurred shot may line up with two that have different food. So each has to agree with the
 // anchor, or with the sharpest shot if the anchor is much softer. Returns false if that put one
@@ -324,15 +325,30 @@ fn Alignment.weed(edit self, edit matcher: Matcher, edit workspace: [F32]) -> Bo
 
   var is_clean = true
   for (index, _) in links {
-    if index != @reference
-        and matcher.align(witness, index, edit workspace).has_other_food
-        and matcher.line_up(witness, index, edit workspace) is none {
+    if index != @reference and @differs_in_food(witness, index, edit matcher, edit workspace) {
       @verdicts[index] = :excluded(:no_match)
       is_clean = false
     }
   }
 
   is_clean
+}
+
+// Once the camera has drifted, two plates may match by their rims with the food all out of place.
+fn Alignment.differs_in_food(
+  self,
+  witness: Int,
+  shot: Int,
+  edit matcher: Matcher,
+  edit workspace: [F32],
+) -> Bool {
+  between = @between(witness, shot)
+  if between.turn.abs() > drifted {
+    return matcher.has_other_food(witness, shot, between, edit workspace)
+  }
+
+  matcher.align(witness, shot, edit workspace).has_other_food
+    and matcher.line_up(witness, shot, edit workspace) is none
 }
 
 // Blur or glints can keep the anchor from showing a turn that another shot makes plain. So a shot
@@ -348,11 +364,12 @@ fn Alignment.weed_turned(edit self, edit matcher: Matcher, edit workspace: [F32]
   sharpest = links.sorted_by(((_, link)) => -link.sharper_by).map(((index, _)) => index)
   var is_straight = true
   for (index, link) in links {
-    if link.turn is none and not is_soft { continue }
+    if not link.is_in_doubt() and not is_soft { continue }
     witness = sharpest.first_where(other => other != index and @verdicts[other] is :accepted(_))
       else continue
     if index != @reference
-        and matcher.align(witness, index, edit workspace).is_plainly_turned()
+        and @between(witness, index).turn.abs() <= drifted
+        and matcher.align(witness, index, edit workspace).is_turned_too_far()
         and matcher.line_up(witness, index, edit workspace) is none {
       @verdicts[index] = :excluded(:turned)
       is_straight = false
@@ -360,6 +377,24 @@ fn Alignment.weed_turned(edit self, edit matcher: Matcher, edit workspace: [F32]
   }
 
   is_straight
+}
+
+// Where such a turn is within reach, the sharper shot places the other.
+fn Alignment.straighten(edit self, edit matcher: Matcher, edit workspace: [F32]) {
+  proved require @is_sound(matcher.shots.size)
+  claim @is_sound(matcher.shots.size)
+  claim if are_accepted(old @verdicts) { are_accepted(@verdicts) }
+
+  links = @links(edit matcher, edit workspace).sorted_by(((_, link)) => -link.sharper_by)
+  is_soft = links.any(((_, link)) => link.sharper_by > food.softer)
+  for (index, link) in links {
+    if index == @reference or not (link.is_in_doubt() or is_soft) { continue }
+    (witness, _) = links.first_where(((other, _)) => other != index) else continue
+    :accepted(step) = matcher.align(witness, index, edit workspace).verdict else continue
+    if step.is_turned() or (is_soft and @between(witness, index).is_turned()) {
+      @verdicts[index] = :accepted(@placement_of(witness).then(step))
+    }
+  }
 }
 
 // A lens magnifies more at some distances than at others. Framing the picture like the most

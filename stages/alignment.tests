@@ -106,10 +106,10 @@ test "drifting shots that are out of order are all placed" {
 }
 
 // Each shot has drifted about as far from the last as can be reached. Some have turned by about as
-// much as is allowed, and some show another scene.
+// much as can be corrected, and some show another scene.
 fn wandering(edit rng: random.Rng) -> List<List<u8>> {
   List.filled_by(4 + rng.below(2), index => {
-    turn = if rng.below(3) == 0 { 0.06 * rng.float() - 0.03 } else { 0.0 }
+    turn = if rng.below(3) == 0 { 0.3 * rng.float() - 0.15 } else { 0.0 }
     camera = Camera { shift_x: 6.0 * F64(index) + 3.0 * rng.float(), turn }
     photograph(shape, if rng.below(6) == 0 { 2 } else { 1 }, camera)
   })
@@ -125,12 +125,15 @@ test "the order never decides which shots are accepted" (seed: u16) {
   expect accepted(aligned(order.map(at => shots[at]))) == order.map(at => is_accepted[at])
 }
 
-// Each step moves the corners by two thirds of a pixel.
-test "a turn doesn't creep in through a line of neighbors" {
-  turning = List.filled_by(7, index => Camera { turn: 0.015 * F64(index) })
+// The smaller step moves the corners by two thirds of a pixel, and the larger is three degrees.
+test "turns add up through a line of neighbors" {
+  step = each(0.015, 0.052)
+  turning = List.filled_by(7, index => Camera { turn: step * F64(index) })
   alignment = aligned(turning.map(camera => photograph(shape, 1, camera)))
-  expect alignment.verdicts.count(verdict => verdict == :excluded(:turned)) == 4
-  expect accepted(alignment).filter(is_accepted => is_accepted).size == 3
+  for index, verdict in alignment.verdicts {
+    :accepted(placement) = verdict else panic("shot {index} was excluded")
+    expect misplacement(shape, placement, turning[alignment.reference], turning[index]) < 0.2
+  }
 }
 
 test "a middle shot that was bumped doesn't cost the shots beside it" {
@@ -144,7 +147,7 @@ type Accident = bumped | turned | zoomed
 fn Accident.befall(self, camera: Camera, share: F64) -> Camera {
   match self {
     :bumped => Camera { ..camera, shift_x: 14.0 * share }
-    :turned => Camera { ..camera, turn: 0.033 * share }
+    :turned => Camera { ..camera, turn: 0.18 * share }
     :zoomed => Camera { ..camera, zoom: 1.0 + 0.3 * share }
   }
 }
@@ -373,11 +376,21 @@ fn Pale.scene(self, is_glossy: Bool) -> Dinner {
   scene
 }
 
-// Each shot gets a grain of its own.
-fn accepted_of(scene: Dinner, takes: [Take]) -> List<Bool> {
+// What became of a shot. One that's crooked was accepted, but with a corner over a pixel off.
+type Fate = placed | crooked | excluded
+
+// Each shot gets a grain of its own. They're judged from the sharpest one that's accepted.
+fn fates_of(scene: Dinner, takes: [Take]) -> List<Fate> {
   shots =
     List.filled_by(takes.size, seed => scene.photograph(dinner_view, Take { ..takes[seed], seed }))
-  accepted(aligned(shots, dinner_view))
+  alignment = aligned(shots, dinner_view)
+  origin = alignment.accepted().min_by(index => takes[index].blur) else panic("none was accepted")
+  List.filled_by(takes.size, index => {
+    if alignment.verdicts[index] is :excluded(_) { return Fate.excluded }
+    (picture, shot) = (takes[origin].camera(dinner_view), takes[index].camera(dinner_view))
+    error = misplacement(dinner_view, alignment.between(origin, index), picture, shot)
+    if error <= 1.0 { :placed } else { :crooked }
+  })
 }
 
 // The turn is in tenths of a degree.
@@ -391,15 +404,14 @@ data Twist {
   position: Position,
 }
 
-test "a plainly turned shot is the only one excluded, whatever pale things it shows" (
-  twist: Twist,
-) {
+test "a plainly turned shot is straightened, whatever pale things it shows" (twist: Twist) {
   set_time_limit(300s)
   degrees = F64(twist.tenths) * if twist.is_clockwise { 0.1 } else { -0.1 }
   var takes: List<Take> = [Take { grain: twist.grain }, Take { blur: 4.0, grain: twist.grain }]
   takes.insert(twist.position, Take { degrees, blur: F64(twist.blur), grain: twist.grain })
-  expect accepted_of(twist.pale.scene(twist.is_glossy), takes)
-    == List.filled_by(3, index => index != twist.position)
+  for index, fate in fates_of(twist.pale.scene(twist.is_glossy), takes) {
+    expect fate == :placed or (fate == :excluded and index == twist.position and twist.tenths > 30)
+  }
 }
 
 // Only the round plate and the tart are left once the white has been painted over.
@@ -408,26 +420,30 @@ test "a shot that's turned too far to match doesn't get in by its plate" {
   (pale, degrees) =
     each((Pale.checks, -30.0), (Pale.checks, 5.0), (Pale.checks, 20.0), (Pale.sugar, -5.0))
   takes = [Take {}, Take { blur: 2.0 }, Take { degrees }]
-  expect accepted_of(pale.scene(true), takes) == [true, true, false]
+  fates = fates_of(pale.scene(true), takes)
+  expect fates == [:placed, :placed, :excluded] or (degrees.abs() <= 10.0 and fates == [:placed; 3])
 }
 
 test "a tart's glint doesn't hide that its crumbs are turned by a degree" {
   set_time_limit(120s)
   takes = [Take {}, Take { blur: 4.0 }, Take { degrees: 1.0, blur: 8.0 }]
-  expect accepted_of(Pale.crumbs.scene(true), takes) == [true, true, false]
+  expect fates_of(Pale.crumbs.scene(true), takes) == [:placed; 3]
 }
 
 test "blur and glints hide no turn of over a degree, and make none" {
   set_time_limit(300s)
   scene = each(Pale.all).scene(true)
   (degrees, blur) = (each(-1.5, 0.0, 1.2, 3.0), each(4.0, 6.0, 8.0))
-  expect accepted_of(scene, [Take {}, Take { degrees, blur }]).has(false) == (degrees != 0.0)
+  takes = [Take {}, Take { degrees, blur, seed: 1 }]
+  turn =
+    aligned(takes.map(how => scene.photograph(dinner_view, how)), dinner_view).between(0, 1).turn
+  expect if degrees == 0.0 { turn == 0.0 } else { turn.is_near(degrees, 0.3) }
 }
 
 test "a round tart doesn't hide that its crumbs are turned by ten degrees" {
   set_time_limit(120s)
   takes = [Take {}, Take { blur: 4.0 }, Take { degrees: 10.0, blur: 2.0 }]
-  expect accepted_of(Pale.crumbs.scene(true), takes) == [true, true, false]
+  expect fates_of(Pale.crumbs.scene(true), takes) == [:placed, :placed, :excluded]
 }
 
 test "a shot is excluded however far it's turned, and wherever its round dish stands" {
@@ -435,7 +451,7 @@ test "a shot is excluded however far it's turned, and wherever its round dish st
   (pale, offset) = (each(Pale.checks, Pale.crumbs, Pale.sugar), each(0.0, 45.0))
   var scene = pale.scene(true)
   scene.discs = dinners.moved(scene.discs, offset, -0.5 * offset)
-  degrees = each(-7.0, 12.0, -30.0, 65.0, 170.0)
+  degrees = each(-7.0, -10.5, 12.0, -30.0, 65.0, 170.0)
 
   // The camera turns about the dish, so that stays where it is.
   center = dinners.moved([plate], offset, -0.5 * offset)[0]
@@ -449,21 +465,31 @@ test "a shot is excluded however far it's turned, and wherever its round dish st
     scene.photograph(dinner_view),
     turned.photograph(dinner_view, Take { degrees, blur: 4.0 }),
   ]
-  expect accepted(aligned(shots, dinner_view)).has(false)
+  alignment = aligned(shots, dinner_view)
+  expect accepted(alignment).has(false)
+    or (degrees == -7.0 and alignment.between(0, 1).turn.is_near(degrees, 0.3))
 }
 
-test "a middle shot that missed focus doesn't let in one that's turned" {
+test "a middle shot that missed focus doesn't hide that another is turned" {
   set_time_limit(120s)
   takes = [Take {}, Take { blur: 18.0 }, Take { degrees: 1.5, blur: 2.0 }, Take { blur: 4.0 }]
-  expect accepted_of(Pale.cream.scene(false), takes) == [true, true, false, true]
+  fates = fates_of(Pale.cream.scene(false), takes)
+  expect [fates[0], fates[2], fates[3]] == [:placed; 3] and fates[1] != :excluded
 }
 
 test "a blurred shot doesn't vouch for a turned one, in any order" {
   set_time_limit(300s)
   (pale, blur) = (each(Pale.crumbs, Pale.cream, Pale.icing), each(12.0, 15.0, 18.0))
-  takes = [Take { degrees: 1.5 }, Take {}, Take { blur }, Take { blur: 2.0 }]
+  degrees = each(1.5, 12.0)
+  takes = [Take { degrees }, Take {}, Take { blur }, Take { blur: 2.0 }]
   order: List<Int> = each([0, 2, 1], [2, 1, 0], [1, 3, 2, 0], [3, 0, 2, 1])
-  expect accepted_of(pale.scene(false), order.map(at => takes[at])) == order.map(at => at != 0)
+  for index, fate in fates_of(pale.scene(false), order.map(at => takes[at])) {
+    match order[index] {
+      0 if degrees > 10.0 => expect fate == :excluded
+      2 => expect fate != :excluded
+      else => expect fate == :placed
+    }
+  }
 }
 
 test "a good shot that lines up only with a nearly black one stays excluded" {

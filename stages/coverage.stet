@@ -13,6 +13,19 @@ pub fn Span.shared_with(self, other: Span) -> Span {
   Span { start: max(@start, other.start), end: min(@end, other.end) }
 }
 
+// The verdict's formula puts the picture's point (x, y) in the shot's frame, or on its edge.
+pub spec fn is_inside(frame: Frame, placement: Placement, x: F64, y: F64) -> Bool {
+  t = placement.turn.to_radians()
+  (right, down) = if placement.turn == 0.0 {
+    (x, y)
+  } else {
+    (x * t.cos() - y * t.sin(), x * t.sin() + y * t.cos())
+  }
+
+  0.0 <= placement.scale * right + placement.shift_x <= F64(frame.width)
+    and 0.0 <= placement.scale * down + placement.shift_y <= F64(frame.height)
+}
+
 // The span for each row of the picture.
 pub fn of(picture: Frame, shot: Frame, placement: Placement) -> List<Span> {
   claim result.size == picture.height

@@ -1,9 +1,8 @@
 // Finds the largest upright rectangle of the picture that some shots all cover.
 
-import ./coverage { Span }
+import ./coverage { Span, is_inside }
 import ./frame { Frame }
 import ./placement { Placement }
-import ./source_map { is_inside }
 import ./verdict { Verdict }
 
 // In whole pixels, from the picture's top left corner.

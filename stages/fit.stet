@@ -10,11 +10,9 @@ import ./placement { Placement, pixel_before }
 
 pub data Fit { placement: Placement, may_turn: Bool = true }
 
-// The same fit with no turn about the center, which refining then leaves at none.
-pub fn Fit.straightened(self, frame: Frame) -> Fit {
-  Fit { placement: Placement { ..@placement, turn: 0.0 }, may_turn: false }.centered_like(
-    frame, self,
-  )
+// The same fit with another turn about the center, which refining then leaves as it is.
+pub fn Fit.held_at(self, frame: Frame, turn: F64) -> Fit {
+  Fit { placement: Placement { ..@placement, turn }, may_turn: false }.centered_like(frame, self)
 }
 
 pub fn Fit.resized(self, factor: F64) -> Fit {
@@ -150,15 +148,17 @@ pub fn Sums.pivot(self, frame: Frame) -> (F64, F64)? {
 }
 
 // What one band says that the turn is, and the standard error of that. Both are in degrees.
-pub data Reading { angle: F64, error: F64 }
+pub data Reading { angle: F64, error: F64, leverage: F64 }
 
 // A band has no reading if it matches worse than this, or has less leverage, as when it's all
 // round.
 const readable_mismatch = 0.4
-const readable_leverage = 0.06
+const readable_leverage = 0.03
 
-// However well the tiles agree, a fit can be off by this share of a pixel at the corners.
-const least_error = 0.02
+// However well the tiles agree, the band's own pixels can shift its detail by this share of one, as
+// beside a fine cloth. A band that matches badly can also be off by more at the corners.
+const least_error = 0.01
+const error_of_mismatch = 0.4
 
 // Each tile pulls the fit toward a turn of its own. The error comes from how hard they pull against
 // each other, so it grows with whatever disturbs them, be it grain, blur or a glint.
@@ -182,9 +182,11 @@ pub fn read_turn(
 
   (curvatures, slopes) = try sums.untangled(3)
   curvature = curvatures[3] - stiffness * (sums.curvature[0][0] + sums.curvature[1][1])
+  bias = (least_error / sums.leverage()).hypot(error_of_mismatch * sums.mismatch())
   Reading {
+    leverage: sums.leverage(),
     angle: fit.placement.turn + (slopes[3] / curvature / frame.radius()).to_degrees(),
-    error: ((squares.sqrt() / curvature).hypot(least_error) / frame.radius()).to_degrees(),
+    error: ((squares.sqrt() / curvature).hypot(bias) / frame.radius()).to_degrees(),
   }
 }
 

@@ -67,7 +67,7 @@ test "rings give no reading of a turn" {
 test "a straightened fit stays straight" {
   (picture, shot) = (finest_band(1, Camera {}), finest_band(1, Camera { turn: 0.01, shift_x: 0.5 }))
   turned = Fit { placement: unmoved }.turned_about(band.center(), 0.6)
-  (fit, _) = try refine(band, picture, shot, turned.straightened(band))
+  (fit, _) = try refine(band, picture, shot, turned.held_at(band, 0.0))
   expect fit.placement.turn == 0.0 and fit.placement.shift_x.is_near(0.5, 0.2)
 }
 

@@ -1,8 +1,9 @@
 // How two aligned shots look in a coarse grid of cells, apart from their exposure.
 
 import ./cells { Cells }
+import ./crop
 import ./exposure
-import ./frame { Frame }
+import ./frame { Frame, Side }
 import ./placement { Placement, unmoved }
 import ./pyramid
 import ./resampler { Resampler }
@@ -28,12 +29,7 @@ pub type Look {
 pub fn of_pair(picture: Shot, shot: Shot, placement: Placement) -> [Look; 2]? {
   frame = picture.frame
   side = max((F64(frame.area()) / cell_count).sqrt(), 1.0)
-  (left, width) = overlap(frame.width, placement.scale, placement.shift_x, side)
-  (top, height) = overlap(frame.height, placement.scale, placement.shift_y, side)
-  if width == 0 or height == 0 { return none }
-
-  shape = Frame { width, height }
-  to_picture = Placement { scale: side, shift_x: left, shift_y: top }
+  (shape, to_picture) = try shared_cells(frame, placement, side)
   (ours, theirs) =
     (Sampler(picture, shape, to_picture), Sampler(shot, shape, to_picture.then(placement)))
   (our_light, their_light) = (ours.light(), theirs.light())
@@ -46,7 +42,26 @@ pub fn of_pair(picture: Shot, shot: Shot, placement: Placement) -> [Look; 2]? {
   ]
 }
 
-// Where the shot begins to cover one side of the picture, and for how many whole cells.
+// A grid of cells that both shots have, and the placement that leads from it into the picture.
+fn shared_cells(frame: Frame, placement: Placement, side: F64) -> (Frame, Placement)? {
+  if placement.is_turned() {
+    to_picture = Placement { ..unmoved, scale: side }
+    across = try Side.of((F64(frame.width) / side).to_int_clamped())
+    down = try Side.of((F64(frame.height) / side).to_int_clamped())
+    part = try crop.largest(Frame { width: across, height: down }, frame, [
+      :accepted(to_picture.then(placement)),
+    ])
+    corner = Placement { ..unmoved, shift_x: F64(part.left), shift_y: F64(part.top) }
+    return (Frame { width: part.width, height: part.height }, corner.then(to_picture))
+  }
+
+  (left, width) = overlap(frame.width, placement.scale, placement.shift_x, side)
+  (top, height) = overlap(frame.height, placement.scale, placement.shift_y, side)
+  if width == 0 or height == 0 { return none }
+  (Frame { width, height }, Placement { scale: side, shift_x: left, shift_y: top })
+}
+
+// Where an unturned shot begins to cover one side of the picture, and for how many whole cells.
 fn overlap(length: Int, scale: F64, shift: F64, side: F64) -> (F64, Int) {
   (start, end) = (max(-shift / scale, 0.0), min((F64(length) - shift) / scale, F64(length)))
   (start, ((end - start) / side).to_int_clamped(0, length))

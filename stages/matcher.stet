@@ -1,6 +1,7 @@
 // Aligns any two shots of a stack, and remembers what it has worked out, so that few shots are
 // split twice and no pair is aligned twice.
 
+import ./fit { Reading }
 import ./food
 import ./frame { Frame }
 import ./glints
@@ -10,7 +11,7 @@ import ./pair { Found }
 import ./placement { Placement, unmoved }
 import ./pyramid
 import ./tones
-import ./turns { Turn }
+import ./turns { Evidence, Turn }
 import ./verdict { Verdict }
 
 // What `pair.align` found, once the food has been compared. Shots that have other food match by the
@@ -21,10 +22,25 @@ pub data Link {
   has_other_food: Bool = false,
   sharper_by: F32 = 1.0,
   turn: Turn? = none,
+  reading: Reading? = none,
   leverage: F64 = 0.0,
 }
 
-pub fn Link.is_plainly_turned(self) -> Bool { @turn?.evidence == :plain }
+fn Link.turn_error(self) -> F64 { @reading?.error else F64.infinity() }
+
+fn Link.evidence(self) -> Evidence { @turn?.evidence else :doubtful }
+
+pub fn Link.is_turned_too_far(self) -> Bool { @verdict is :excluded(_) and @evidence() == :plain }
+
+pub fn Link.is_in_doubt(self) -> Bool { @turn?.evidence == :doubtful }
+
+// Painting over glints wouldn't improve on a plain turn whose error is under this many degrees.
+const sure_error = 0.04
+
+fn Link.is_sure(self) -> Bool {
+  if @verdict is :excluded(_) { return @has_other_food or @is_turned_too_far() }
+  @turn is none or (@evidence() == :plain and @turn_error() < sure_error)
+}
 
 data View { shot: Int, finish: Finish = :as_shot }
 
@@ -53,12 +69,35 @@ pub fn Matcher.align(edit self, picture: Int, shot: Int, edit workspace: [F32]) 
   }
 
   link = @link(View { shot: picture }, View { shot }, edit workspace)
-  is_straight = link.verdict is :accepted(_) and link.turn is none
-  if is_straight or link.is_plainly_turned() or link.has_other_food { return link }
+  if link.is_sure() { return link }
 
   // Glints can hide a turn, as well as mimic one.
   painted = @link(@matte(picture), @matte(shot), edit workspace)
-  if painted.is_plainly_turned() { painted } else { link }
+  if painted.is_turned_too_far()
+      and (link.verdict is :excluded(_) or link.evidence() == :doubtful) {
+    return painted
+  }
+
+  if link.verdict is :excluded(_) or painted.verdict is :excluded(_) { return link }
+
+  if not painted.overrules(link, @leverage(picture, shot)) { return link }
+  Link { ..link, verdict: painted.verdict, turn: painted.turn }
+}
+
+// Whether painted shots tell the turn better. Painting also wipes out white checks and crumbs, so
+// it's mostly the surer reading that wins.
+fn Link.overrules(self, as_shot: Link, leverage: F64) -> Bool {
+  is_surer = @turn_error() < as_shot.turn_error()
+  match (as_shot.evidence(), @evidence()) {
+    (:doubtful, :doubtful) => false
+    (:doubtful, :plain) => true
+    (:likely, :doubtful) => {
+      seen = as_shot.turn?.angle else panic("a likely turn has an angle")
+      is_changed = ((@reading?.angle else 0.0) - seen).abs() >= same_turn * seen.abs()
+      is_changed and (is_surer or not @is_erased(leverage))
+    }
+    else => is_surer
+  }
 }
 
 // Tries harder than `align`. At the edge of reach, two shots may match only one way round. And a
@@ -98,6 +137,10 @@ fn Link.is_beyond_glints(self, leverage: F64) -> Bool {
 // shows no turn, it may be that the glints hid the berries.
 const least_leverage = 0.33
 
+fn Link.is_erased(self, leverage_as_shot: F64) -> Bool {
+  @leverage < least_leverage * leverage_as_shot
+}
+
 // Glints didn't cause a turn if painting them over changes it by less than this share.
 const same_turn = 0.25
 
@@ -113,8 +156,9 @@ fn Matcher.retry(
   :accepted(placement) = painted.verdict else return none
 
   leverage = @leverage(picture, shot)
-  is_erased = painted.leverage < least_leverage * leverage
-  if is_erased and (seen is not none or leverage > turns.widespread_leverage) { return none }
+  if painted.is_erased(leverage) and (seen is not none or leverage > turns.widespread_leverage) {
+    return none
+  }
 
   before = seen else return placement
   change = (painted.turn?.angle else 0.0) - before.angle
@@ -138,31 +182,53 @@ fn Matcher.matte(edit self, shot: Int) -> View {
 fn Matcher.link(edit self, picture: View, shot: View, edit workspace: [F32]) -> Link {
   if @links.get((picture, shot)) is some(link) { return link }
 
-  half = Int(@loaded[1] == picture or @loaded[0] == shot)
-  @load(half, picture, edit workspace)
-  @load(1 - half, shot, edit workspace)
+  half = @load_pair(picture, shot, edit workspace)
   size = tones.size(@frame)
   (ours, theirs) = (workspace.chunk(half, size), workspace.chunk(1 - half, size))
   is_painted = picture.finish is :matte(_) or shot.finish is :matte(_)
-  Found { verdict, shared_bands, is_on_cloth, is_in_levels, turn } =
+  Found { verdict, shared_bands, is_on_cloth, is_in_levels, turn, reading } =
     pair.align(@frame, ours, theirs, is_painted)
   var link = Link { verdict, shared_bands, turn }
   if verdict is :accepted(placement) {
     compared = food.compare(@seen(picture, ours), @seen(shot, theirs), placement, is_on_cloth)
 
     // Blur is put down to levels only when those agree closely, food and all.
-    link = if compared.has_moved and not is_in_levels {
+    link = if (compared.has_moved and not is_in_levels)
+        or pair.is_spun(@frame, ours, theirs, placement) {
       Link { verdict: :excluded(:no_match), has_other_food: true }
     } else if pair.hidden_turn(@frame, ours, theirs, placement) is some(hidden) {
       Link { verdict: :excluded(:turned), turn: hidden }
     } else {
       leverage = pair.leverage(@frame, ours, theirs, placement)
-      Link { verdict, shared_bands, sharper_by: compared.sharper_by, turn, leverage }
+      Link { verdict, shared_bands, sharper_by: compared.sharper_by, turn, reading, leverage }
     }
   }
 
   @links[(picture, shot)] = link
   link
+}
+
+// Whether the food plainly differs, if the shot lies where other shots have shown it to.
+pub fn Matcher.has_other_food(
+  edit self,
+  picture: Int,
+  shot: Int,
+  placement: Placement,
+  edit workspace: [F32],
+) -> Bool {
+  half = @load_pair(View { shot: picture }, View { shot }, edit workspace)
+  size = tones.size(@frame)
+  ours = @seen(View { shot: picture }, workspace.chunk(half, size))
+  theirs = @seen(View { shot }, workspace.chunk(1 - half, size))
+  food.compare(ours, theirs, placement, false).has_moved
+}
+
+// Returns which half of the workspace has the picture. The other has the shot.
+fn Matcher.load_pair(edit self, picture: View, shot: View, edit workspace: [F32]) -> Int {
+  half = Int(@loaded[1] == picture or @loaded[0] == shot)
+  @load(half, picture, edit workspace)
+  @load(1 - half, shot, edit workspace)
+  half
 }
 
 // The most contrast that any shot of a group has. Apart from the anchor, one that has never been

@@ -2,13 +2,13 @@
 
 import ./cloth { Cloth }
 import ./dishes { Dishes }
-import ./fit { Fit, Tiling, agreement_with_coarser, compare, refine }
+import ./fit { Fit, Reading, Tiling, agreement_with_coarser, compare, read_turn, refine }
 import ./frame { Frame }
 import ./placement { Placement, unmoved }
 import ./pyramid
 import ./search
 import ./tones { Bands }
-import ./turns { Trial, Turn }
+import ./turns { Evidence, Trial, Turn }
 import ./verdict { Verdict }
 
 // The search uses the coarsest band whose short side has at least this many pixels. Blur from focus
@@ -26,8 +26,13 @@ const share_of_agreement = 0.9
 // A fit that has wandered this far from the scales that were searched has found nothing.
 const most_magnification = 1.25
 
-// A turn is tolerated if it's under this many radians, or moves the corners by less than a pixel.
-const slight_turn = 0.004
+// A shot that's turned by more degrees than this is too far from those that were searched.
+pub const most_turn = 7.0
+
+// A turn is slight if it's under this many degrees, or moves the corners by less than a pixel. It
+// isn't worth correcting if it moves them by less than the second.
+const slight_turn = 0.23
+const least_movement = 0.25
 
 // A cloth that's very fine, or blurred away in one shot, can keep the bands from matching. They
 // still count as a match if they agree this well with the cloth turned down.
@@ -48,13 +53,15 @@ const clearer_in_levels = 0.25
 
 // An accepted placement leads from one shot into the other. The more bands it was refined on, the
 // more exact it is. It's `is_in_levels` if the shots seemed to be blurred in levels. There's a
-// `turn` if more than a slight one was measured, whether or not it was believed.
+// `turn` if one was believed, or if more than a slight one was measured. A `reading` is taken of
+// any that's worth correcting, and of painted shots.
 pub data Found {
   verdict: Verdict,
   shared_bands: Int = 0,
   is_on_cloth: Bool = false,
   is_in_levels: Bool = false,
   turn: Turn? = none,
+  reading: Reading? = none,
 }
 
 const no_match = Found { verdict: :excluded(:no_match) }
@@ -68,23 +75,40 @@ pub fn align(frame: Frame, picture: [F32], shot: [F32], is_painted: Bool = false
   levels = Pair { picture: tones.levels(frame, picture), shot: tones.levels(frame, shot) }
   light = Pair { picture: tones.light(frame, picture), shot: tones.light(frame, shot) }
   (pair, rough) = match_in_tone(levels, light) else return no_match
-  var found = pair.finish(rough), turn: Turn? = none
-  if is_plausible(found.fit) and not is_slight(frame, found.fit.placement.turn) {
-    straight =
-      pair.finish(Match { ..rough, fit: rough.fit.straightened(pair.searched().picture.frame) })
-    turn = pair.judge_turn(found.fit, straight.fit, is_painted)
-    if turn?.evidence != :doubtful { return Found { verdict: :excluded(:turned), turn } }
+  free = pair.finish(rough)
+  if not is_plausible(free.fit) { return no_match }
 
-    found = straight
+  // The finest band may have little but a round rim in its few tiles, so all of them set the turn.
+  is_read = is_painted or movement(frame, free.fit.placement.turn) >= least_movement
+  reading = if is_read { turns.pooled(pair.readings(free.fit)) } else { none }
+  angle = reading?.angle else free.fit.placement.turn
+  var evidence = reading.map(found => turns.weigh(found)) else :doubtful
+  if movement(frame, angle) < least_movement { evidence = :doubtful }
+
+  var found = Match { ..free, fit: free.fit.held_at(frame, 0.0) }
+  is_marked = not is_slight(frame, max(angle.abs(), free.fit.placement.turn.abs()))
+  if evidence != :plain and is_marked {
+    found = pair.finish_at(rough, 0.0)
+    evidence = evidence.or_stronger(pair.judge_turn(free.fit, found.fit, is_painted))
+  }
+
+  evidence = evidence.checked(angle, rough.fit.placement.turn)
+  is_believed = evidence != :doubtful
+  turn = if is_believed or is_marked { some(Turn { angle, evidence }) } else { none }
+
+  if is_believed {
+    if angle.abs() > most_turn { return Found { verdict: :excluded(:turned), turn } }
+    found = pair.finish_turned(Match { ..rough, tiling: :scattered }, angle)
   }
 
   if not is_plausible(found.fit) { return no_match }
   Found {
-    verdict: :accepted(found.fit.straightened(frame).placement),
+    verdict: :accepted(found.fit.placement),
     shared_bands: found.shared_bands,
     is_on_cloth: found.is_mostly_cloth,
     is_in_levels: found.is_in_levels,
     turn,
+    reading,
   }
 }
 
@@ -94,7 +118,21 @@ pub fn hidden_turn(frame: Frame, picture: [F32], shot: [F32], placement: Placeme
   pair = Pair { picture: tones.levels(frame, picture), shot: tones.levels(frame, shot) }.searched()
   fit = pair.in_band(Fit { placement })
   turn = try turns.search(pair.picture.frame, pair.picture.planes, pair.shot.planes, fit)
-  if is_slight(frame, turn.angle) { none } else { turn }
+  if is_slight(frame, turn.angle - placement.turn) { none } else { turn }
+}
+
+// Whether a turned placement suits only the plate, and not the table.
+pub fn is_spun(frame: Frame, picture: [F32], shot: [F32], placement: Placement) -> Bool {
+  pair = Pair { picture: tones.levels(frame, picture), shot: tones.levels(frame, shot) }.searched()
+  fit = pair.in_band(Fit { placement })
+  placement.is_turned()
+    and turns.is_spun(
+      pair.picture.frame,
+      pair.picture.planes,
+      pair.shot.planes,
+      fit,
+      2.0 * most_turn,
+    )
 }
 
 // How much two shots have in common that could show a turn. They may be the same one.
@@ -114,8 +152,11 @@ pub fn band_count(frame: Frame) -> Int {
 fn is_searched(frame: Frame) -> Bool { frame.halved().short_side() < search_side }
 
 fn is_slight(frame: Frame, turn: F64) -> Bool {
-  turn.to_radians().abs() <= max(slight_turn, 1.0 / frame.radius())
+  turn.abs() <= slight_turn or movement(frame, turn) <= 1.0
 }
+
+// How many pixels a turn moves the corners by.
+fn movement(frame: Frame, turn: F64) -> F64 { turn.to_radians().abs() * frame.radius() }
 
 fn is_plausible(fit: Fit) -> Bool {
   1.0 / most_magnification <= fit.placement.scale <= most_magnification
@@ -141,8 +182,16 @@ fn Pair.mismatch(self, start: Fit) -> F64 {
 // Takes a fit from the shots' own pixels into those of the first band.
 fn Pair.in_band(self, fit: Fit) -> Fit { fit.resized(1.0 / @picture.cell_side) }
 
+// Those of the bands that give one. The fit is in the shots' own pixels.
+fn Pair.readings(self, fit: Fit) -> List<Reading> {
+  var found = if @is_searched() { List<Reading>() } else { @coarser().readings(fit) }
+  ours = read_turn(@picture.frame, @picture.planes, @shot.planes, @in_band(fit), :scattered)
+  if ours is some(reading) { found.push(reading) }
+  found
+}
+
 // Both fits are in the shots' own pixels.
-fn Pair.judge_turn(self, turned: Fit, straight: Fit, is_painted: Bool) -> Turn {
+fn Pair.judge_turn(self, turned: Fit, straight: Fit, is_painted: Bool) -> Evidence {
   if @is_searched() {
     return turns.judge(@trial(turned, straight), none, is_painted)
   }
@@ -208,6 +257,31 @@ fn Pair.finish(self, rough: Match) -> Match {
   var found = @fit_bands(rough)
   found.fit = found.fit.resized(@picture.cell_side)
   found
+}
+
+// The same, with the turn held at some degrees.
+fn Pair.finish_at(self, rough: Match, turn: F64) -> Match {
+  @finish(Match { ..rough, fit: rough.fit.held_at(@searched().picture.frame, turn) })
+}
+
+// If blur leaves only this many bands to a dish, a twentieth of their pixel shows at the corners.
+const coarse_bands = 2
+
+// A turn adds its own error to the scale's, so such a fit is made again on steadier bands.
+fn Pair.finish_turned(self, rough: Match, turn: F64) -> Match {
+  found = @finish_at(rough, turn)
+  if found.is_mostly_cloth or found.shared_bands > coarse_bands { return found }
+
+  var small = self
+  while band_count(small.picture.frame) > coarse_bands { small = small.coarser() }
+  (ours, theirs) = (small.picture.steadied(), small.shot.steadied())
+  steady = Pair {
+    picture: Bands { ..small.picture, planes: ours },
+    shot: Bands { ..small.shot, planes: theirs },
+  }
+
+  again = steady.finish_at(rough, turns.pooled(steady.readings(found.fit))?.angle else turn)
+  Match { ..found, fit: again.fit }
 }
 
 fn Pair.fit_bands(self, take start: Match) -> Match {

@@ -60,10 +60,46 @@ test "a shot that moved too far is excluded, and not misplaced" {
   expect verdict_of(photograph(shape, 1), photograph(shape, 1, camera)) == :excluded(:no_match)
 }
 
-test "a turned shot is excluded, unless the turn is too slight to see" {
-  picture = photograph(shape, 1)
-  expect verdict_of(picture, photograph(shape, 1, Camera { turn: 0.03 })) == :excluded(:turned)
-  expect verdict_of(picture, photograph(shape, 1, Camera { turn: 0.005 })) is :accepted(_)
+// How far a shot of the waves is placed from the truth, in pixels. It's none if it's excluded.
+fn error_between(seed: Int, picture: Camera, shot: Camera) -> F64? {
+  :accepted(placement) =
+    verdict_of(photograph(shape, seed, picture), photograph(shape, seed, shot)) else return none
+  misplacement(shape, placement, picture, shot)
+}
+
+test "a turned shot is placed, even if the turn is slight" {
+  expect error_between(1, Camera {}, Camera { turn: each(0.03, 0.005) }) is some(error)
+    and error < 0.1
+}
+
+test "a turn of up to three degrees is found, together with any small move" (
+  seed: u8,
+  zoom: Hundredths,
+  across: Hundredths,
+  down: Hundredths,
+  turn: Hundredths,
+) {
+  set_time_limit(120s)
+  shot = Camera {
+    zoom: 1.0 + 0.001 * F64(zoom),
+    shift_x: 0.12 * F64(across),
+    shift_y: 0.08 * F64(down),
+    turn: 0.000525 * F64(turn),
+    right_blur: 2.0,
+    noise: 2.0,
+  }
+
+  // A turn that moves the corners by under a pixel may be in doubt, and is then left as it is.
+  tolerance = if shot.turn.abs() * shape.radius() < 1.0 { 1.0 } else { 0.5 }
+  expect error_between(seed, Camera { left_blur: 2.0, noise: 2.0 }, shot) is some(error)
+    and error < tolerance
+}
+
+test "a shot that's turned further is placed or excluded, and past ten degrees it's excluded" {
+  (seed, degrees) = (each(1..5), F64(each(-30..31)) / 2.0)
+  if error_between(seed, Camera {}, Camera { turn: degrees.to_radians().tan() }) is some(error) {
+    expect error < 0.5 and degrees.abs() <= 10.0
+  }
 }
 
 // So few waves are fine enough for the searched band that it often looks alike in two places.
@@ -145,6 +181,11 @@ test "on any cloth, a shot that moved any distance is placed or excluded" (
   if setting.error(moved) is some(error) { expect error <= setting.tolerance() }
 }
 
+test "wide stripes that are soft above or below aren't taken for turned ones" {
+  setting = Setting { weave: :stripes, square: 100, dish: :cake, exposure: 80 }
+  expect setting.error(Camera { shift_x: 28.8 }) is some(error) and error <= 1.0
+}
+
 test "a fit doesn't slide along fine stripes" {
   setting = Setting { weave: :diagonals, square: 5, dish: :cake, is_swapped: true }
   expect setting.error(Camera { zoom: 1.002, shift_y: 0.4 }) is some(error) and error <= 1.0
@@ -157,10 +198,13 @@ test "on any cloth, a small tart is enough to tell one check from the next" {
   expect setting.error(Camera { shift_x: 80.0 }) is none
 }
 
-test "on any cloth, a turned shot is excluded" {
+test "on any cloth, a turned shot is placed, unless it's turned too far" {
   set_time_limit(120s)
   setting = Setting { weave: each(Weave.all), square: each(10, 20), dish: each(:cake, :macarons) }
-  expect setting.error(Camera { turn: 0.02 }) is none
+  moved =
+    each(Camera { turn: 0.02 }, Camera { turn: -0.052, zoom: 0.94, shift_x: 26.0, shift_y: -15.0 })
+  expect setting.error(moved) is some(error) and error <= setting.tolerance()
+  expect setting.error(Camera { ..moved, turn: 0.2 }) is none
 }
 
 // Finer squares are past the limit that README.md gives.
@@ -314,7 +358,7 @@ test "on a tripod, a blurred plate on a plain backdrop isn't taken for a turned 
   tripod: Tripod,
 ) {
   set_time_limit(300s)
-  expect tripod.verdict() is :accepted(_)
+  expect tripod.verdict() is :accepted(placement) and placement.turn == 0.0
 }
 
 test "a turn that matches no better than none isn't believed" {
@@ -329,19 +373,23 @@ test "a turn that matches no better than none isn't believed" {
     noise: 4,
   }
 
-  expect tripod.verdict() is :accepted(_)
+  expect tripod.verdict() is :accepted(placement) and placement.turn == 0.0
 }
 
-test "a plate on a plain backdrop that was turned by three degrees is excluded" (tripod: Tripod) {
+// A degree moves the food's far corner by under a pixel.
+test "a plate on a plain backdrop that was turned by three degrees is straightened" (
+  tripod: Tripod,
+) {
   set_time_limit(300s)
-  expect Tripod { ..tripod, food: :cake }.verdict(0.05) is :excluded(_)
+  expect Tripod { ..tripod, food: :cake }.verdict(0.05) is :accepted(placement)
+    and placement.turn.is_near(2.86, 1.0)
 }
 
 test "heavy blur doesn't hide a slight turn, if there's detail everywhere" {
   (seed, turn) = (each(1..5), each(-0.02, 0.02))
-  picture = photograph(shape, seed, Camera { left_blur: 3.0, noise: 4.0 })
-  shot = photograph(shape, seed, Camera { turn, right_blur: 3.0, noise: 4.0 })
-  expect verdict_of(picture, shot) == :excluded(:turned)
+  (picture, shot) =
+    (Camera { left_blur: 3.0, noise: 4.0 }, Camera { turn, right_blur: 3.0, noise: 4.0 })
+  expect error_between(seed, picture, shot) is some(error) and error < 0.5
 }
 
 test "berries that look alike aren't taken for a cloth" {

@@ -38,6 +38,31 @@ pub fn collapse(frame: Frame, edit planes: [F32]) {
   add_doubled(frame, planes[area..], 1.0, edit planes[..area])
 }
 
+// Like `split`, but slower, and it can't be undone. Halving and doubling shift an edge a little, by
+// where it falls among the pixels. So here each band is what a blur of the same width takes away.
+pub fn split_steadily(frame: Frame, edit planes: [F32]) {
+  if is_top(frame) { return }
+  area = frame.area()
+  halve_plane(frame, planes[..area], edit planes[area..])
+  soft = blurred(frame, blurred(frame, planes[..area], 1, 0), 0, 1)
+  add_weighted(soft, -1.0, edit planes[..area])
+  split_steadily(frame.halved(), edit planes[area..])
+}
+
+// Blurs by 1-3-3-1 twice, in one direction.
+fn blurred(frame: Frame, plane: [F32], across: Int, down: Int) -> List<F32> {
+  List.filled_by(frame.area(), at => {
+    var sum = F32(0)
+    for tap, weight in [F32(1), 6.0, 15.0, 20.0, 15.0, 6.0, 1.0] {
+      x = (at % frame.width + (tap - 3) * across).clamp(0, frame.width - 1)
+      y = (at / frame.width + (tap - 3) * down).clamp(0, frame.height - 1)
+      sum += weight * plane[y * frame.width + x]
+    }
+
+    sum / 64.0
+  })
+}
+
 // Starts from a picture in the first plane, and fills the others with ever smaller copies of it.
 pub fn halve_repeatedly(frame: Frame, edit planes: [F32]) {
   if is_top(frame) { return }

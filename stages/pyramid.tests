@@ -71,3 +71,15 @@ test "a flat picture has no detail, even at its edges" {
   expect planes[..top].all(value => value == 0.0)
   expect planes[top..].all(value => value == 200.0)
 }
+
+test "an edge that moves by a pixel moves its steady band by just that" {
+  frame = Frame { width: 40, height: 16 }
+  bands = [20, 21].map(edge => {
+    var planes = List.filled_by(size(frame), at => F32(Int(at % 40 >= edge)))
+    split_steadily(frame, edit planes)
+    planes
+  })
+
+  expect bands[0][20] == 22.0 / 64.0
+  for x in 0..39 { expect bands[0][x] == bands[1][x + 1] }
+}

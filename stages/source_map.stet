@@ -3,7 +3,7 @@
 import parallel
 import ./alignment { Alignment }
 import ./buffers
-import ./coverage { Span }
+import ./coverage { Span, is_inside }
 import ./exposure
 import ./frame { Frame }
 import ./patch { Patch }
@@ -20,19 +20,6 @@ spec fn can_supply(frame: Frame, verdicts: [Verdict], shot: Int, x: Int, y: Int)
   0 <= shot < verdicts.size
     and verdicts[shot] is :accepted(placement)
     and is_inside(frame, placement, F64(x) + 0.5, F64(y) + 0.5)
-}
-
-// The verdict's formula puts the picture's point (x, y) in the shot's frame, or on its edge.
-pub spec fn is_inside(frame: Frame, placement: Placement, x: F64, y: F64) -> Bool {
-  t = placement.turn.to_radians()
-  (right, down) = if placement.turn == 0.0 {
-    (x, y)
-  } else {
-    (x * t.cos() - y * t.sin(), x * t.sin() + y * t.cos())
-  }
-
-  0.0 <= placement.scale * right + placement.shift_x <= F64(frame.width)
-    and 0.0 <= placement.scale * down + placement.shift_y <= F64(frame.height)
 }
 
 pub spec fn is_valid(frame: Frame, verdicts: [Verdict], sources: [u16]) -> Bool {

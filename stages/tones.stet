@@ -58,3 +58,11 @@ pub fn Bands.first(self) -> [F32] { @planes[..@frame.area()] }
 pub fn Bands.coarser(self) -> Bands {
   Bands { frame: @frame.halved(), planes: @planes[@frame.area()..], cell_side: 2.0 * @cell_side }
 }
+
+// The same bands, split again in the way that places an edge more exactly. They should be small.
+pub fn Bands.steadied(self) -> List<F32> {
+  var planes = copy @planes
+  pyramid.collapse(@frame, edit planes)
+  pyramid.split_steadily(@frame, edit planes)
+  planes
+}

@@ -1,7 +1,7 @@
 // Judges whether two shots' bands show that the camera was turned between them.
 
 import math { tau }
-import ./fit { Fit, Sums, compare, compare_tiles }
+import ./fit { Fit, Reading, Sums, compare, compare_tiles }
 import ./frame { Frame }
 import ./placement { unmoved }
 
@@ -9,6 +9,47 @@ import ./placement { unmoved }
 pub data Turn { angle: F64, evidence: Evidence }
 
 pub type Evidence = doubtful | likely | plain
+
+pub fn Evidence.or_stronger(self, other: Evidence) -> Evidence {
+  if Int(other) > Int(self) { other } else { self }
+}
+
+// A turn is likely if it's this many of a reading's errors from none, and plain at the second.
+const likely_errors = 4.0
+const plain_errors = 8.0
+
+// Unless some band has this much leverage, the readings may be of a round rim's pixels.
+const telling_leverage = 0.06
+
+// The mean of several bands' readings, in which the surer count for more. They see the same things,
+// so it's no surer than the best of them.
+pub fn pooled(readings: [Reading]) -> Reading? {
+  if not readings.any(reading => reading.leverage >= telling_leverage) { return none }
+
+  weight = readings.sum(reading => 1.0 / reading.error.powi(2))
+  angle = readings.sum(reading => reading.angle / reading.error.powi(2)) / weight
+  Reading { ..try readings.min_by(reading => reading.error), angle }
+}
+
+// Blur moves an edge by less in one tone than in the other, and a turn moves it alike. So the first
+// match, which is in levels, has to have found this share of a turn that's only likely.
+const share_in_levels = 0.33
+
+pub fn Evidence.checked(self, angle: F64, angle_in_levels: F64) -> Evidence {
+  if self == :likely and angle_in_levels / angle < share_in_levels { :doubtful } else { self }
+}
+
+// What a reading says for its turn, however slight that is.
+pub fn weigh(reading: Reading) -> Evidence {
+  errors = reading.angle.abs() / reading.error
+  if errors >= plain_errors {
+    :plain
+  } else if errors >= likely_errors {
+    :likely
+  } else {
+    :doubtful
+  }
+}
 
 // The same band of two shots, with the best fit that has a turn and the best that has none.
 pub data Trial { frame: Frame, picture: [F32], shot: [F32], turned: Fit, straight: Fit }
@@ -20,6 +61,9 @@ pub const widespread_leverage = 0.187
 // rests on one dish has to shrink the mismatch by this factor.
 const telling_gain = 1.15
 
+// With less leverage than this, a dish is round, and only its rim's pixels prefer one angle.
+const round_leverage = 0.03
+
 // Glints on a few berries can mimic nearly this much, even once they've been painted over.
 const plain_gain = 2.0
 
@@ -30,7 +74,7 @@ const plain_margin = 0.02
 
 // `coarse` is of the searched band, and `fine` of the next. The shots are painted if their glints
 // have been painted over, which leaves a berry lopsided.
-pub fn judge(coarse: Trial, fine: Trial?, is_painted: Bool) -> Turn {
+pub fn judge(coarse: Trial, fine: Trial?, is_painted: Bool) -> Evidence {
   (sums, gain) = coarse.outcome()
   is_plain = gain > plain_gain
     or coarse.votes(plain_margin).sum() >= plain_lead
@@ -38,13 +82,10 @@ pub fn judge(coarse: Trial, fine: Trial?, is_painted: Bool) -> Turn {
   is_likely = if sums.leverage() > widespread_leverage {
     gain > 1.0
   } else {
-    gain > telling_gain and not is_painted
+    gain > telling_gain and not is_painted and sums.leverage() > round_leverage
   }
 
-  Turn {
-    angle: coarse.turned.placement.turn,
-    evidence: if is_plain { :plain } else if is_likely { :likely } else { :doubtful },
-  }
+  if is_plain { :plain } else if is_likely { :likely } else { :doubtful }
 }
 
 // How the band compares with the turn, and by what factor that shrinks its mismatch.
@@ -96,16 +137,38 @@ pub fn search(frame: Frame, picture: [F32], shot: [F32], straight: Fit) -> Turn?
   own = [picture, shot].map(band => compare(frame, band, band, Fit { placement: unmoved }))
   if own.any(band => sums.leverage() >= shared_leverage * band.leverage()) { return none }
 
-  // A step moves nothing by over a pixel, within the short side's length of the pivot.
   pivot = try sums.pivot(frame)
-  steps = (tau * F64(frame.short_side())).to_int_clamped()
-  angles = List.filled_by(steps, step => 360.0 * (F64(step) / F64(steps) - 0.5))
-  angle = try angles.min_by(tried => {
+  angle = try full_circle(frame).min_by(tried => {
     compare(frame, picture, shot, straight.turned_about(pivot, tried)).mismatch()
   })
 
   turned = straight.turned_about(pivot, angle)
-  votes = Trial { frame, picture, shot, turned, straight }.votes(hidden_margin)
-  if F64(votes.sum()) <= hidden_lead * F64(votes.size) { return none }
-  Turn { angle, evidence: :plain }
+  trial = Trial { frame, picture, shot, turned, straight }
+  if not trial.has_hidden_lead() { return none }
+  Turn { angle: turned.placement.turn, evidence: :plain }
+}
+
+// A step moves nothing by over a pixel, within the short side's length of the pivot.
+fn full_circle(frame: Frame) -> List<F64> {
+  steps = (tau * F64(frame.short_side())).to_int_clamped()
+  List.filled_by(steps, step => 360.0 * (F64(step) / F64(steps) - 0.5))
+}
+
+fn Trial.has_hidden_lead(self) -> Bool {
+  votes = @votes(hidden_margin)
+  F64(votes.sum()) > hidden_lead * F64(votes.size)
+}
+
+// Food outweighs a faint table, so a fit can follow a plate that was spun. The table then lines up
+// at another turn, which is looked for up to some degrees away.
+pub fn is_spun(frame: Frame, picture: [F32], shot: [F32], fit: Fit, reach: F64) -> Bool {
+  tiles = compare_tiles(frame, picture, shot, fit)
+  astray = tiles.count(tile => tile.strength > 0.0 and tile.mismatch() > hidden_margin)
+  if F64(astray) <= hidden_lead * F64(tiles.size) { return false }
+
+  pivot = compare(frame, picture, shot, fit).pivot(frame) else return false
+  full_circle(frame).any(angle => {
+    trial = Trial { frame, picture, shot, turned: fit.turned_about(pivot, angle), straight: fit }
+    angle.abs() <= reach and trial.has_hidden_lead()
+  })
 }
