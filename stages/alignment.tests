@@ -504,3 +504,27 @@ test "a good shot that lines up only with a nearly black one stays excluded" {
 
   expect accepted(aligned(shots, dinner_view)) == [true, true, true, light == 1.0]
 }
+
+// The berries outweigh the table, so a fit would follow them and put the table out of line.
+test "a plate that was spun a little on a faint table isn't taken for a turned camera" {
+  set_time_limit(120s)
+  (berries, degrees) = (dinners.five_berries(), each(-6.0, 5.0))
+  shots = [berries, dinners.turned(berries, degrees)].map(food => {
+    dinners.among_crumbs(food, [70, 60, 50]).photograph(dinner_view)
+  })
+
+  expect accepted(aligned(shots, dinner_view)).has(false)
+}
+
+test "a far turned shot doesn't get in by a plate that was spun most of the way back" {
+  set_time_limit(120s)
+  (berries, degrees) = (dinners.five_berries(), each(-16.0, 22.0, 35.0))
+  table =
+    each(dinners.on_cloth([]), dinners.among_crumbs([]), dinners.among_crumbs([], [70, 60, 50]))
+  shots = [(0.0, 0.0), (degrees, 2.0 - degrees)][..].map(((turn, spin)) => {
+    scene = Dinner { ..table, discs: table.discs + dinners.turned(berries, spin) }
+    scene.photograph(dinner_view, Take { degrees: turn })
+  })
+
+  expect accepted(aligned(shots, dinner_view)).has(false)
+}

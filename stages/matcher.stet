@@ -51,6 +51,7 @@ pub type Matcher {
   loaded: [View?; 2] = [none, none],
   contrasts: Map<Int, F32> = Map(),
   leverages: Map<Int, F64> = Map(),
+  on_cloth: Set<Int> = Set(),
   mattes: Map<Int, Finish> = Map(),
   links: Map<(View, View), Link> = Map(),
 }
@@ -160,9 +161,24 @@ fn Matcher.retry(
     return none
   }
 
+  if placement.is_turned() and @is_spun(picture, shot, placement, edit workspace) { return none }
+
   before = seen else return placement
   change = (painted.turn?.angle else 0.0) - before.angle
   if change.abs() < same_turn * before.angle.abs() { none } else { placement }
+}
+
+// Painted shots may match by a spun plate alone, so this looks at the table as it was shot.
+fn Matcher.is_spun(
+  edit self,
+  picture: Int,
+  shot: Int,
+  placement: Placement,
+  edit workspace: [F32],
+) -> Bool {
+  half = @load_pair(View { shot: picture }, View { shot }, edit workspace)
+  size = tones.size(@frame)
+  pair.is_spun(@frame, workspace.chunk(half, size), workspace.chunk(1 - half, size), placement)
 }
 
 // How much the plainer of two shots has that could show a turn. Both have been split.
@@ -190,6 +206,7 @@ fn Matcher.link(edit self, picture: View, shot: View, edit workspace: [F32]) -> 
     pair.align(@frame, ours, theirs, is_painted)
   var link = Link { verdict, shared_bands, turn }
   if verdict is :accepted(placement) {
+    if is_on_cloth { @on_cloth.extend([picture.shot, shot.shot]) }
     compared = food.compare(@seen(picture, ours), @seen(shot, theirs), placement, is_on_cloth)
 
     // Blur is put down to levels only when those agree closely, food and all.
@@ -220,7 +237,7 @@ pub fn Matcher.has_other_food(
   size = tones.size(@frame)
   ours = @seen(View { shot: picture }, workspace.chunk(half, size))
   theirs = @seen(View { shot }, workspace.chunk(1 - half, size))
-  food.compare(ours, theirs, placement, false).has_moved
+  food.compare(ours, theirs, placement, @on_cloth.has(shot)).has_moved
 }
 
 // Returns which half of the workspace has the picture. The other has the shot.

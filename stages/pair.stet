@@ -126,13 +126,7 @@ pub fn is_spun(frame: Frame, picture: [F32], shot: [F32], placement: Placement) 
   pair = Pair { picture: tones.levels(frame, picture), shot: tones.levels(frame, shot) }.searched()
   fit = pair.in_band(Fit { placement })
   placement.is_turned()
-    and turns.is_spun(
-      pair.picture.frame,
-      pair.picture.planes,
-      pair.shot.planes,
-      fit,
-      2.0 * most_turn,
-    )
+    and turns.is_spun(pair.picture.frame, pair.picture.planes, pair.shot.planes, fit)
 }
 
 // How much two shots have in common that could show a turn. They may be the same one.

@@ -1,6 +1,7 @@
 // Judges whether two shots' bands show that the camera was turned between them.
 
 import math { tau }
+import parallel
 import ./fit { Fit, Reading, Sums, compare, compare_tiles }
 import ./frame { Frame }
 import ./placement { unmoved }
@@ -143,8 +144,8 @@ pub fn search(frame: Frame, picture: [F32], shot: [F32], straight: Fit) -> Turn?
   })
 
   turned = straight.turned_about(pivot, angle)
-  trial = Trial { frame, picture, shot, turned, straight }
-  if not trial.has_hidden_lead() { return none }
+  votes = Trial { frame, picture, shot, turned, straight }.votes(hidden_margin)
+  if F64(votes.sum()) <= hidden_lead * F64(votes.size) { return none }
   Turn { angle: turned.placement.turn, evidence: :plain }
 }
 
@@ -154,21 +155,25 @@ fn full_circle(frame: Frame) -> List<F64> {
   List.filled_by(steps, step => 360.0 * (F64(step) / F64(steps) - 0.5))
 }
 
-fn Trial.has_hidden_lead(self) -> Bool {
-  votes = @votes(hidden_margin)
-  F64(votes.sum()) > hidden_lead * F64(votes.size)
-}
-
 // Food outweighs a faint table, so a fit can follow a plate that was spun. The table then lines up
-// at another turn, which is looked for up to some degrees away.
-pub fn is_spun(frame: Frame, picture: [F32], shot: [F32], fit: Fit, reach: F64) -> Bool {
+// at another turn.
+pub fn is_spun(frame: Frame, picture: [F32], shot: [F32], fit: Fit) -> Bool {
   tiles = compare_tiles(frame, picture, shot, fit)
-  astray = tiles.count(tile => tile.strength > 0.0 and tile.mismatch() > hidden_margin)
+  least = least_detail * tiles.sum(tile => tile.strength) / F64(tiles.size)
+  astray = tiles.count(tile => tile.strength > least and not is_in_line(tile))
   if F64(astray) <= hidden_lead * F64(tiles.size) { return false }
 
   pivot = compare(frame, picture, shot, fit).pivot(frame) else return false
-  full_circle(frame).any(angle => {
-    trial = Trial { frame, picture, shot, turned: fit.turned_about(pivot, angle), straight: fit }
-    angle.abs() <= reach and trial.has_hidden_lead()
-  })
+  rivals = full_circle(frame).map(angle => fit.turned_about(pivot, angle))
+  counts = parallel.map(
+    rivals,
+    rival => compare_tiles(frame, picture, shot, rival).count(tile => is_in_line(tile)),
+  )
+  best = counts.find_max_by(count => count) else return false
+
+  // The food votes against it, so the table needs only to outnumber that.
+  votes = Trial { frame, picture, shot, turned: rivals[best], straight: fit }.votes(hidden_margin)
+  votes.sum() > 0 and F64(votes.count(vote => vote > 0)) > hidden_lead * F64(votes.size)
 }
+
+fn is_in_line(tile: Sums) -> Bool { tile.mismatch() <= hidden_margin }
