@@ -2,8 +2,9 @@ import random
 import ./stages/crop { Rectangle }
 import ./stages/dinners { Dinner, Disc, Take, five_berries, plate, tart, white }
 import ./stages/lenses { Blur, developed }
+import ./stages/placement { Placement }
 import ./stages/plates { Backdrop }
-import ./stages/scenes { Camera, difference, misplacement, photograph, snow }
+import ./stages/scenes { Camera, difference, is_covered, misplacement, photograph, snow }
 import ./stages/tables { Table, berries, berry }
 
 const shape = Frame { width: 96, height: 64 }
@@ -753,4 +754,169 @@ test "shots that drift until they share no pixel are merged, with no rectangle" 
   drifting = List.filled_by(14, index => photograph(shape, 1, Camera { shift_x: 8.0 * F64(index) }))
   outcome = outcome_of(shape, drifting)
   expect not outcome.accepted().has(false) and outcome.aligned.crop is none
+}
+
+// Whether every shot was accepted, with the picture's corners within a pixel of where they lie.
+fn Outcome.places_all(self, takes: [Take], frame: Frame = view) -> Bool {
+  picture = takes[@aligned.reference].camera(frame)
+  for index, verdict in @aligned.verdicts {
+    :accepted(placement) = verdict else return false
+    if misplacement(frame, placement, picture, takes[index].camera(frame)) > 1.0 { return false }
+  }
+
+  true
+}
+
+fn Outcome.is_cropped_near(self, wanted: Rectangle) -> Bool {
+  found = @aligned.crop else return false
+  [
+    found.left - wanted.left,
+    found.top - wanted.top,
+    found.width - wanted.width,
+    found.height - wanted.height,
+  ].all(off => off.abs() <= 2)
+}
+
+// Leaves out a border of 20 pixels.
+fn inner_part(picture: [u8]) -> List<u8> {
+  picture.chunks(3 * 600).list()[20..380].flat_map(row => copy row[3 * 20..3 * 580])
+}
+
+test "three shots by hand, each sharp in its own third, give a sharp picture" {
+  set_time_limit(120s)
+  takes = [-2.0, 0.0, 2.0][..].map(degrees => Take { degrees })
+  sharp = takes.map(how => breakfast(how))
+  shots = List.filled_by(3, index => {
+    soft = breakfast(Take { ..takes[index], blur: 4.0 })
+    List.filled_by(soft.size, at => if at / 3 % 600 / 200 == index {
+      sharp[index][at]
+    } else {
+      soft[at]
+    })
+  })
+
+  outcome = outcome_of(view, shots)
+  expect outcome.places_all(takes)
+  expect difference(inner_part(outcome.merged), inner_part(sharp[outcome.aligned.reference])) < 6.0
+}
+
+test "a fifth of a degree is corrected" {
+  set_time_limit(120s)
+  takes = [Take {}, Take { degrees: 0.2, blur: 2.0 }]
+  outcome = outcome_of(view, takes.map(how => breakfast(how)))
+  expect outcome.places_all(takes)
+  (first, second) = (outcome.turns()[0], outcome.turns()[1])
+  expect if outcome.aligned.reference == 0 {
+    first == 0.0 and second.is_near(0.2, 0.05)
+  } else {
+    second == 0.0 and first.is_near(-0.2, 0.05)
+  }
+}
+
+test "blur isn't a turn" {
+  set_time_limit(120s)
+  shots = [0.0, 4.0, 8.0][..].map(blur => breakfast(Take { blur }))
+  expect outcome_of(view, shots).turns() == [0.0, 0.0, 0.0]
+}
+
+test "a round tart on a round plate has a turn of exactly 0" {
+  set_time_limit(120s)
+  scene = Dinner { discs: [plate] + each([tart][..], dinners.glazed_tart()[..]) }
+  takes = [
+    fine,
+    Take { ..fine, degrees: each(0.0, 2.0), blur: each(0.0, 4.0), right: 7.3, scale: 0.99 },
+  ]
+  expect outcome_of(view, takes.map(how => scene.photograph(view, how))).turns() == [0.0, 0.0]
+}
+
+// The most pixels that any rectangle has, of those that a shot covers.
+fn most_covered(placement: Placement) -> Int {
+  var heights = List.filled(600, 0), most = 0
+  for y in 0..400 {
+    for x, edit height in heights {
+      height = if is_covered(view, placement, x, y) { height + 1 } else { 0 }
+    }
+
+    for left in 0..600 {
+      var height = 400
+      for right in left..600 {
+        height = min(height, heights[right])
+        most = max(most, height * (right + 1 - left))
+      }
+    }
+  }
+
+  most
+}
+
+test "a turn of three degrees is corrected, along with a move and a change of scale" {
+  set_time_limit(120s)
+  takes = [Take { blur: 2.0 }, Take { degrees: 3.0, scale: 0.95, right: 30.0, down: -20.0 }]
+  outcome = outcome_of(view, takes.map(how => breakfast(how)))
+  expect outcome.aligned.reference == 0 and outcome.places_all(takes)
+
+  :accepted(found) = outcome.aligned.verdicts[1] else panic("the shot was excluded")
+  expect found.turn.is_near(3.0, 0.05) and found.scale.is_near(0.95, 0.001)
+  expect found.shift_x.is_near(55.3, 0.5) and found.shift_y.is_near(-24.7, 0.5)
+  expect outcome.is_cropped_near(Rectangle { left: 0, top: 26, width: 576, height: 374 })
+
+  part = try outcome.aligned.crop
+  expect part.width * part.height == most_covered(found)
+}
+
+test "a stray changes neither the picture nor the rectangle of a turned pair" {
+  set_time_limit(300s)
+  takes = [Take {}, Take { degrees: 2.0, blur: 4.0 }]
+  good = takes.map(how => breakfast(how))
+  alone = outcome_of(view, good)
+  expect alone.places_all(takes)
+  expect alone.is_cropped_near(Rectangle { left: 6, top: 10, width: 588, height: 380 })
+
+  (degrees, spin) = each((30.0, 0.0), (180.0, 0.0), (1.0, 30.0))
+  stray = dinners.among_crumbs(dinners.turned(five_berries(), spin))
+    .photograph(view, Take { ..fine, degrees })
+  for position in 0..3 {
+    var shots = copy good
+    shots.insert(position, stray)
+    outcome = outcome_of(view, shots)
+    expect outcome.accepted() == List.filled_by(3, index => index != position)
+    expect alone.is_same_as(outcome, [0, 1, 2][..].filter(index => index != position))
+  }
+}
+
+test "a glint doesn't swell in a turned stack" {
+  set_time_limit(120s)
+  (scene, blur) = (dinners.among_crumbs(dinners.glazed_tart()), each(0.0, 8.0))
+  takes = [Take { ..fine, blur }, Take { ..fine, degrees: 2.0, blur: 8.0 - blur }]
+  outcome = outcome_of(view, takes.map(how => scene.photograph(view, how)))
+  expect outcome.accepted() == [true, true]
+
+  glint = dinners.turned(dinners.glazed_tart(), takes[outcome.aligned.reference].degrees)[1]
+  for at in 0..view.area() {
+    if not (6.0 <= glint.distance(view, at) <= 40.0) { continue }
+    for channel, level in tart.color {
+      expect (outcome.merged[3 * at + channel] - level).abs() <= 12
+    }
+  }
+}
+
+test "a turned shot on a cloth isn't a whole check off" {
+  set_time_limit(120s)
+  takes = [fine, Take { ..fine, degrees: 2.0, right: 45.0, blur: 2.0 }]
+  shots = takes.map(how => dinners.on_cloth(five_berries()).photograph(view, how))
+  expect outcome_of(view, shots).places_all(takes)
+}
+
+test "shots that drift through a wide angle are all placed, and one with a spun plate isn't" {
+  set_time_limit(300s)
+  scene = each(dinners.among_crumbs(five_berries()), dinners.on_cloth(five_berries()))
+  takes =
+    [4, 0, 7, 2, 5, 1, 6, 3][..].map(step => Take { degrees: 2.9 * F64(step), blur: F64(step % 3) })
+  var shots = takes.map(how => scene.photograph(small_view, how))
+  expect outcome_of(small_view, shots).places_all(takes, small_view)
+
+  var spun = copy scene
+  spun.discs = scene.discs[..scene.discs.size - 5] + dinners.turned(five_berries(), -20.0)
+  shots.push(spun.photograph(small_view, Take { degrees: 22.0 }))
+  expect outcome_of(small_view, shots).accepted() == List.filled_by(9, index => index < 8)
 }

@@ -58,6 +58,51 @@ fn ten_shots_of_24_megapixels_are_merged_in_the_callers_memory() {
     }
 }
 
+/// The same plaid, turned clockwise about the center. It's read from profiles that are finer than
+/// the pixels, and reach past the frame.
+fn photograph_by_hand(frame: &Frame, index: usize, count: usize, degrees: f64) -> Vec<u8> {
+    let reach = (frame.width + frame.height) as f64;
+    let profile = |first_octave: i32| -> Vec<f32> {
+        let wave = |at: f64, octave| (at * 1.1 / 1.93_f64.powi(octave) + f64::from(octave)).sin();
+        let value = |at: f64| (first_octave..10).map(|octave| wave(at, octave)).sum::<f64>() as f32;
+        (0..32 * reach as usize).map(|step| value((step as f64 + 0.5) / 16.0 - reach)).collect()
+    };
+    let (sharp, soft) = (profile(0), profile(3));
+    let (zoom, (sine, cosine)) = (1.0 - 0.002 * index as f64, degrees.to_radians().sin_cos());
+
+    let mut pixels = Vec::with_capacity((3 * frame.width * frame.height) as usize);
+    for y in 0..frame.height {
+        let waves =
+            if y as usize * count / frame.height as usize == index { &sharp } else { &soft };
+        let wave_at = |at: f64| waves[(16.0 * (at / zoom + reach)) as usize];
+        let down = y as f64 + 0.5 - frame.height as f64 / 2.0;
+        for x in 0..frame.width {
+            let right = x as f64 + 0.5 - frame.width as f64 / 2.0;
+            let sum = wave_at(cosine * right + sine * down) + wave_at(cosine * down - sine * right);
+            pixels.extend([140.0, 120.0, 100.0].map(|base| (base + 6.0 * sum) as u8));
+        }
+    }
+    pixels
+}
+
+/// A fiftieth of a degree is over a pixel at the corners.
+#[test]
+fn ten_shots_of_24_megapixels_by_hand_are_straightened_in_the_callers_memory() {
+    let frame = Frame { width: 6000, height: 4000 };
+    let turns = [0.0, 1.5, -1.5, 0.2, 0.0, 0.02, -0.7, 1.1, -0.05, 3.0];
+    let shots: Vec<_> = (0..10).map(|at| photograph_by_hand(&frame, at, 10, turns[at])).collect();
+    let slices: Vec<&[u8]> = shots.iter().map(Vec::as_slice).collect();
+    let (verdicts, sources) = merge_within(16 << 20, &frame, &slices);
+
+    for (index, verdict) in verdicts.iter().enumerate() {
+        let Verdict::Accepted(placement) = verdict else { panic!("{index}: {verdict:?}") };
+        assert!((placement.scale - (1.0 - 0.002 * index as f64)).abs() < 1e-4, "{placement:?}");
+        assert!((placement.turn - turns[index]).abs() < 0.005, "{index}: {placement:?}");
+        let middle_of_stripe = &sources[(400 * index + 200) * 6000..][2000..4000];
+        assert!(middle_of_stripe.iter().all(|&source| usize::from(source) == index));
+    }
+}
+
 #[test]
 fn a_dish_on_a_checked_cloth_is_placed_at_24_megapixels() {
     let frame = Frame { width: 6000, height: 4000 };
