@@ -35,7 +35,7 @@ pub fn Link.is_turned_too_far(self) -> Bool { @verdict is :excluded(_) and @evid
 pub fn Link.is_in_doubt(self) -> Bool { @turn?.evidence == :doubtful }
 
 // Painting over glints wouldn't improve on a plain turn whose error is under this many degrees.
-const sure_error = 0.04
+const sure_error = 0.1
 
 fn Link.is_sure(self) -> Bool {
   if @verdict is :excluded(_) { return @has_other_food or @is_turned_too_far() }

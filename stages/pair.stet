@@ -80,7 +80,7 @@ pub fn align(frame: Frame, picture: [F32], shot: [F32], is_painted: Bool = false
 
   // The finest band may have little but a round rim in its few tiles, so all of them set the turn.
   is_read = is_painted or movement(frame, free.fit.placement.turn) >= least_movement
-  reading = if is_read { turns.pooled(pair.readings(free.fit)) } else { none }
+  reading = if is_read { turns.pooled(pair.readings(free.fit, rough.tiling)) } else { none }
   angle = reading?.angle else free.fit.placement.turn
   var evidence = reading.map(found => turns.weigh(found)) else :doubtful
   if movement(frame, angle) < least_movement { evidence = :doubtful }
@@ -98,7 +98,7 @@ pub fn align(frame: Frame, picture: [F32], shot: [F32], is_painted: Bool = false
 
   if is_believed {
     if angle.abs() > most_turn { return Found { verdict: :excluded(:turned), turn } }
-    found = pair.finish_turned(Match { ..rough, tiling: :scattered }, angle)
+    found = pair.finish_turned(rough, angle)
   }
 
   if not is_plausible(found.fit) { return no_match }
@@ -177,9 +177,9 @@ fn Pair.mismatch(self, start: Fit) -> F64 {
 fn Pair.in_band(self, fit: Fit) -> Fit { fit.resized(1.0 / @picture.cell_side) }
 
 // Those of the bands that give one. The fit is in the shots' own pixels.
-fn Pair.readings(self, fit: Fit) -> List<Reading> {
-  var found = if @is_searched() { List<Reading>() } else { @coarser().readings(fit) }
-  ours = read_turn(@picture.frame, @picture.planes, @shot.planes, @in_band(fit), :scattered)
+fn Pair.readings(self, fit: Fit, tiling: Tiling) -> List<Reading> {
+  var found = if @is_searched() { List<Reading>() } else { @coarser().readings(fit, tiling) }
+  ours = read_turn(@picture.frame, @picture.planes, @shot.planes, @in_band(fit), tiling)
   if ours is some(reading) { found.push(reading) }
   found
 }
@@ -274,7 +274,8 @@ fn Pair.finish_turned(self, rough: Match, turn: F64) -> Match {
     shot: Bands { ..small.shot, planes: theirs },
   }
 
-  again = steady.finish_at(rough, turns.pooled(steady.readings(found.fit))?.angle else turn)
+  again =
+    steady.finish_at(rough, turns.pooled(steady.readings(found.fit, rough.tiling))?.angle else turn)
   Match { ..found, fit: again.fit }
 }
 
