@@ -342,6 +342,8 @@ fn Alignment.differs_in_food(
   edit matcher: Matcher,
   edit workspace: [F32],
 ) -> Bool {
+  claim if are_copies(matcher.shots) { not result }
+
   between = @between(witness, shot)
   if between.turn.abs() > drifted {
     return matcher.has_other_food(witness, shot, between, edit workspace)

@@ -116,18 +116,17 @@ fn subtract(
   edit difference: [F32],
 ) {
   require reference.size == frame.area(), difference.size >= frame.area()
+  require outline.spans.size == frame.height
 
   // This is all that blending sees of a shot, other than the reference.
   claim every y in 0..frame.height {
     every x in 0..frame.width {
-      (column, row) = outline.nearest(x, y)
       is_difference(
         frame,
         shot,
         placement,
-        column,
-        row,
-        reference[row * frame.width + column],
+        reference,
+        outline.nearest(x, y),
         difference[y * frame.width + x],
       )
     }
@@ -144,14 +143,15 @@ spec fn is_difference(
   frame: Frame,
   shot: [F32],
   placement: Placement,
-  x: Int,
-  y: Int,
-  reference: F32,
+  reference: [F32],
+  pixel: (Int, Int),
   difference: F32,
 ) -> Bool {
-  identical(difference, reference - reference)
-    or (placement.mapping().covers(frame, x, y)
-      and identical(difference, sample(frame, shot, placement, x, y) - reference))
+  (x, y) = pixel
+  reference.get(y * frame.width + x) is some(ours)
+    and (identical(difference, ours - ours)
+      or (placement.mapping().covers(frame, x, y)
+        and identical(difference, sample(frame, shot, placement, x, y) - ours)))
 }
 
 simd fn subtract_row(
@@ -162,15 +162,14 @@ simd fn subtract_row(
   reference: [F32],
   edit row: [F32],
 ) {
+  require row.size == resampler.shot.width, 0 <= y < outline.spans.size
   claim every x, value in row {
-    (column, line) = outline.nearest(x, y)
     is_difference(
       resampler.shot,
       shot,
       resampler.placement,
-      column,
-      line,
-      reference[line * row.size + column],
+      reference,
+      outline.nearest(x, y),
       value,
     )
   }
@@ -181,11 +180,13 @@ simd fn subtract_row(
   for x in 0..row.size { row[x] -= ours[x] }
 
   covered = outline.spans[y]
-  for x in 0..covered.start {
-    row[x] = carried_on(resampler, shot, outline, reference, x, y)
-  }
+  for x in 0..row.size {
+    invariant every at in 0..row.size {
+      pixel = if at < x { outline.nearest(at, y) } else { (at, y) }
+      is_difference(resampler.shot, shot, resampler.placement, reference, pixel, row[at])
+    }
 
-  for x in covered.end..row.size {
+    if covered.start <= x < covered.end { continue }
     row[x] = carried_on(resampler, shot, outline, reference, x, y)
   }
 }
@@ -199,6 +200,16 @@ fn carried_on(
   x: Int,
   y: Int,
 ) -> F32 {
+  require 0 <= y < outline.spans.size
+  claim is_difference(
+    resampler.shot,
+    shot,
+    resampler.placement,
+    reference,
+    outline.nearest(x, y),
+    result,
+  )
+
   (column, row) = outline.nearest(x, y)
   ours = reference[row * resampler.shot.width + column]
   (resampler.at(shot, column, row) else ours) - ours

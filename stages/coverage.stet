@@ -65,6 +65,7 @@ pub type Outline {
   forth: Mapping,
   back: Mapping,
 }
+  claim @rows.end <= @spans.size and every y in @rows.start..@rows.end { not @spans[y].is_empty() }
 
 pub fn Outline.new(frame: Frame, placement: Placement) -> Outline {
   spans = of(frame, frame, placement)
@@ -80,6 +81,9 @@ pub fn Outline.new(frame: Frame, placement: Placement) -> Outline {
 
 // It's the pixel itself if the shot covers it, or covers none.
 pub fn Outline.nearest(self, x: Int, y: Int) -> (Int, Int) {
+  require 0 <= y < @spans.size
+  claim never panics
+
   if @spans[y].start <= x < @spans[y].end or @rows.is_empty() { return (x, y) }
 
   // On a sloping edge, a row that's just outside it would be covered only far along.

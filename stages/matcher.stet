@@ -233,6 +233,10 @@ pub fn Matcher.has_other_food(
   placement: Placement,
   edit workspace: [F32],
 ) -> Bool {
+  claim if @shots[picture] == @shots[shot] { not result }
+
+  if @shots[picture] == @shots[shot] { return false }
+
   half = @load_pair(View { shot: picture }, View { shot }, edit workspace)
   size = tones.size(@frame)
   ours = @seen(View { shot: picture }, workspace.chunk(half, size))

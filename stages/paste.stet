@@ -3,7 +3,7 @@
 
 import parallel
 import ./frame { Frame }
-import ./placement { Placement, pixel_before }
+import ./placement { Placement, pixel_before, split_position }
 import ./source_map
 import ./verdict { Verdict }
 
@@ -16,7 +16,7 @@ spec fn nearest(frame: Frame, shot: [u8], column: Int, row: Int, channel: Int) -
 
 // Mixes four pixels of one column, at a height in the shot.
 spec fn in_column(frame: Frame, shot: [u8], column: Int, height: F64, channel: Int) -> F32 {
-  (above, down) = pixel_before(height)
+  (above, down) = split_position(height)
   weights = cubic_weights(down)
   weights[0] * nearest(frame, shot, column, above - 1, channel)
     + weights[1] * nearest(frame, shot, column, above, channel)
@@ -34,7 +34,7 @@ spec fn interpolated(
   channel: Int,
 ) -> Int {
   point = placement.mapping().center_of(x, y)
-  (before, across) = pixel_before(point.0)
+  (before, across) = split_position(point.0)
   weights = cubic_weights(across)
   value = 0.5
     + weights[0] * in_column(frame, shot, before - 1, point.1, channel)
@@ -153,11 +153,24 @@ fn paste_turned_run(
         run[at] == interpolated(frame, shot, placement, first + at / 3, y, at % 3)
       }
 
+      taps = [
+        mix_column(frame, shot, before - 1, above, row_weights, channel),
+        mix_column(frame, shot, before, above, row_weights, channel),
+        mix_column(frame, shot, before + 1, above, row_weights, channel),
+        mix_column(frame, shot, before + 2, above, row_weights, channel),
+      ]
+
+      prove identical(taps[0], in_column(frame, shot, before - 1, point.1, channel))
+      prove identical(taps[1], in_column(frame, shot, before, point.1, channel))
+      prove identical(taps[2], in_column(frame, shot, before + 1, point.1, channel))
+      prove identical(taps[3], in_column(frame, shot, before + 2, point.1, channel))
       value = 0.5
-        + weights[0] * mix_column(frame, shot, before - 1, above, row_weights, channel)
-        + weights[1] * mix_column(frame, shot, before, above, row_weights, channel)
-        + weights[2] * mix_column(frame, shot, before + 1, above, row_weights, channel)
-        + weights[3] * mix_column(frame, shot, before + 2, above, row_weights, channel)
+        + weights[0] * taps[0]
+        + weights[1] * taps[1]
+        + weights[2] * taps[2]
+        + weights[3] * taps[3]
+      prove value.to_int_clamped(0, 255)
+        == interpolated(frame, shot, placement, first + x, y, channel)
       run[3 * x + channel] = u8(value.to_int_clamped(0, 255))
     }
   }
@@ -178,6 +191,8 @@ inline fn mix_column(
 }
 
 inline fn level_near(frame: Frame, shot: [u8], column: Int, row: Int, channel: Int) -> F32 {
+  claim identical(result, nearest(frame, shot, column, row, channel))
+
   F32(shot[3 * row.clamp(0, frame.height - 1) * frame.width + place_of(frame, column, 0) + channel])
 }
 

@@ -91,6 +91,14 @@ fn within_circle(turn: F64) -> F64 { turn - 360.0 * (turn / 360.0).round() }
 
 // The pixel whose center is at or just before a position, and how far the position is past it.
 pub fn pixel_before(position: F64) -> (Int, F32) {
+  claim identical(result, split_position(position))
+
   before = (position - 0.5).floor()
   (before.to_int() else panic("a placement is finite"), F32(position - 0.5 - before))
+}
+
+// The same for claims, which can't use what may panic.
+pub spec fn split_position(position: F64) -> (Int, F32) {
+  before = (position - 0.5).floor()
+  (before.to_int() else 0, F32(position - 0.5 - before))
 }

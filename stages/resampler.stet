@@ -1,7 +1,7 @@
 // Reads a plane of a shot at the picture's pixels, by bilinear interpolation.
 
 import ./frame { Frame, Side }
-import ./placement { Mapping, Placement, pixel_before }
+import ./placement { Mapping, Placement, pixel_before, split_position }
 
 // A position between two neighboring pixels. At an edge they're the same pixel.
 type Between { first: u32, second: u32, fraction: F32 }
@@ -20,22 +20,16 @@ fn Between.new(position: F64, side: Side) -> Between {
 // The shot at the picture's pixel (x, y), as a mix of four of its own pixels.
 pub spec fn sample(shot: Frame, plane: [F32], placement: Placement, x: Int, y: Int) -> F32 {
   point = placement.mapping().center_of(x, y)
-  (across, down) = (Between(point.0, shot.width), Between(point.1, shot.height))
-  left = mix(
-    pixel(shot, plane, across.first, down.first),
-    pixel(shot, plane, across.first, down.second),
-    down.fraction,
-  )
-  right = mix(
-    pixel(shot, plane, across.second, down.first),
-    pixel(shot, plane, across.second, down.second),
-    down.fraction,
-  )
-  mix(left, right, across.fraction)
+  (column, across) = split_position(point.0)
+  (row, down) = split_position(point.1)
+  left = mix(pixel(shot, plane, column, row), pixel(shot, plane, column, row + 1), down)
+  right = mix(pixel(shot, plane, column + 1, row), pixel(shot, plane, column + 1, row + 1), down)
+  mix(left, right, across)
 }
 
+// At an edge, the shot's outermost pixels stand in for missing ones.
 spec fn pixel(shot: Frame, plane: [F32], x: Int, y: Int) -> F32 {
-  plane.get(y * shot.width + x) else 0.0
+  plane.get(y.clamp(0, shot.height - 1) * shot.width + x.clamp(0, shot.width - 1)) else 0.0
 }
 
 // The columns that an unturned shot covers are side by side, and start at `first_column`. A turned
