@@ -126,6 +126,7 @@ fn align_voters(frame: Frame, shots: [[u8]], edit workspace: [F32]) -> Alignment
   best = centered(edit matcher, best, edit workspace)
   var alignment = improved(edit matcher, best, edit workspace)
   alignment.straighten(edit matcher, edit workspace)
+  alignment.retrace(edit matcher, edit workspace)
   alignment
 }
 
@@ -395,6 +396,32 @@ fn Alignment.straighten(edit self, edit matcher: Matcher, edit workspace: [F32])
     :accepted(step) = matcher.align(witness, index, edit workspace).verdict else continue
     if step.is_turned() or (is_soft and @between(witness, index).is_turned()) {
       @verdicts[index] = :accepted(@placement_of(witness).then(step))
+    }
+  }
+}
+
+// Glossy berries on a plate can match by its rim alone, however far the camera has drifted. So
+// where it has, each shot is placed again if it can be reached through links that show their turn.
+fn Alignment.retrace(edit self, edit matcher: Matcher, edit workspace: [F32]) {
+  proved require @is_sound(matcher.shots.size)
+  claim @is_sound(matcher.shots.size)
+  claim if are_accepted(old @verdicts) { are_accepted(@verdicts) }
+
+  has_drifted = @others().any(index => @placement_of(index).turn.abs() > drifted)
+  if not (has_drifted and matcher.has_loose_links()) { return }
+
+  others = @turns(matcher.shots)
+  var members: List<Int> = [@reference], done = 0
+  while done < members.size {
+    member = members[done]
+    done += 1
+    for index in others {
+      if index == @reference or members.has(index) { continue }
+      link = matcher.align(member, index, edit workspace)
+      :accepted(step) = link.verdict else continue
+      if matcher.is_loose(member, index, link) { continue }
+      @verdicts[index] = :accepted(@placement_of(member).then(step))
+      members.push(index)
     }
   }
 }

@@ -528,3 +528,17 @@ test "a far turned shot doesn't get in by a plate that was spun most of the way 
 
   expect accepted(aligned(shots, dinner_view)).has(false)
 }
+
+// Their glints excuse the berries for being out of place, so shots that are far apart seem to
+// match.
+test "glossy berries on a plate are placed through their neighbors, however far they drift" {
+  set_time_limit(300s)
+  scene = Dinner { discs: [plate] + dinners.glossy(dinners.five_berries(), 64.0) }
+  steps = each([0, 1, 2, 3, 4, 5, 6, 7, 8], [4, 8, 1, 6, 0, 3, 7, 2, 5])
+  takes =
+    steps[..].map(step => Take { degrees: 2.5 * F64(step), blur: F64(step % 2 * 4), fineness: 2 })
+  alignment = aligned(takes.map(how => scene.photograph(dinner_view, how)), dinner_view)
+  for index, how in takes {
+    expect alignment.between(0, index).turn.is_near(how.degrees - takes[0].degrees, 0.5)
+  }
+}

@@ -181,6 +181,18 @@ fn Matcher.is_spun(
   pair.is_spun(@frame, workspace.chunk(half, size), workspace.chunk(1 - half, size), placement)
 }
 
+// Whether two shots matched mostly by what's round, which would match at any turn.
+pub fn Matcher.is_loose(self, picture: Int, shot: Int, link: Link) -> Bool {
+  link.verdict is :accepted(_)
+    and link.evidence() != :plain
+    and @shots[picture] != @shots[shot]
+    and link.leverage < turns.shared_leverage * @leverage(picture, shot)
+}
+
+pub fn Matcher.has_loose_links(self) -> Bool {
+  @links.any(((picture, shot), link) => @is_loose(picture.shot, shot.shot, link))
+}
+
 // How much the plainer of two shots has that could show a turn. Both have been split.
 fn Matcher.leverage(self, picture: Int, shot: Int) -> F64 {
   min(@leverages[picture], @leverages[shot])

@@ -124,7 +124,7 @@ fn Trial.votes(self, margin: F64) -> List<Int> {
 }
 
 // Two bands match mostly by what's round if they share less than this much of their leverage.
-const shared_leverage = 0.7
+pub const shared_leverage = 0.7
 
 // Some angle may lay one glint on another, or the soft half of a rim on the other shot's. So it
 // takes a lead of this share of the tiles, and only those count that hardly matched without it.
