@@ -43,8 +43,11 @@ None.
   may be framed like another shot.
 - If no two shots match, the call still succeeds: one shot is returned as it is, and the rest are
   excluded. That takes longest, since every pair is tried.
-- A turn of up to 3 degrees between two shots is corrected, however slight, and a somewhat larger
-  one may be. A shot that's plainly turned by over 10 degrees from every accepted one is excluded.
+- A turn of up to 3 degrees between two shots is corrected, unless it moves the corners by under a
+  quarter of a pixel. One of up to 7 degrees may be. A shot that's plainly turned further than that
+  from every accepted one is excluded. A verdict's turn is from -180 to 180.
+- A shot doesn't match if its food lines up at one turn and the table plainly does at another. On a
+  plain backdrop, a plate that was spun by a few degrees counts as a turned camera.
 - Blur and glints aren't a turn. Where the pictures leave a turn in doubt, it's exactly 0.
 - A shot doesn't match if most of the food plainly isn't where the others have it, or has gone. The
   food is measured by its outlines, so a plain round tart counts as a plate for what's on it. In
@@ -79,4 +82,4 @@ None.
 - The small tool refuses to run if an output is one of the shots, or the other output. It follows
   symbolic links, but doesn't notice hard ones.
 - With `--crop` before the shots, the small tool cuts the picture and the map to the rectangle,
-  prints that, and gives the shares of the cropped map. With no rectangle it writes nothing.
+  prints that last, and gives the shares of the cropped map. With no rectangle it writes nothing.

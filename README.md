@@ -1,8 +1,9 @@
 # focus_stack
 Merges photographs that are focused at different depths into one sharp picture. It's a library for
 Rust programs. You keep the files and the memory, and pass it the shots and a workspace. It corrects
-small shifts and changes of scale, takes each area from the shot that's sharpest there, and blends
-coarse and fine detail separately. It writes the merged picture and a map of its sources.
+small shifts, turns and changes of scale, takes each area from the shot that's sharpest there, and
+blends coarse and fine detail separately. It writes the merged picture and a map of its sources, and
+tells you where to crop.
 
 ## Try it
 This builds the crate, photographs a made-up cake six times, and merges the shots.
@@ -21,6 +22,10 @@ target/cake/shot4.ppm: excluded, because it doesn't match the other shots
 target/cake/shot5.ppm: supplied 21%
 target/cake/shot6.ppm: supplied 21%
 ```
+
+With `--crop` before the shots, the tool cuts the picture and the map to the part that every
+accepted shot covers. It prints that rectangle last, and the shares are then of the cropped map. If
+the shots share no pixel, it refuses and writes nothing.
 
 ## Call it
 Add `stet_focus_stack = { path = "dist/rust" }` to your dependencies.
@@ -43,19 +48,30 @@ fn main() -> Result<(), Box<dyn std::error::Error>> {
             eprintln!("shot {index} was left out, because {reason}");
         }
     }
+    if let Some(crop) = alignment.crop {
+        println!("crop to {} by {}, from ({}, {})", crop.width, crop.height, crop.left, crop.top);
+    }
     Ok(())
 }
 ```
 
 - If your shots are slices, call `borrowed::merge`. Neither form copies them.
 - The picture is framed like the shot `alignment.reference`, which is the most magnified one. An
-  accepted shot's verdict has its scale and shift from there.
-- It looks for shifts of up to a tenth of the frame, and changes of scale of up to a tenth.
+  accepted shot's verdict has its `scale`, `shift_x`, `shift_y` and `turn` from there. The turn t is
+  in degrees, clockwise. The picture's point (x, y) lies in the shot at
+  (scale × (x cos t − y sin t) + shift_x, scale × (x sin t + y cos t) + shift_y).
+- It looks for shifts of up to a tenth of the frame, changes of scale of up to a tenth, and turns of
+  up to 3 degrees. That's from any accepted shot, so a stack may drift further.
+- `alignment.crop` is the largest upright rectangle of whole pixels that every accepted shot covers.
+  Of equals it's the topmost, then the leftmost, then the widest. It's `None` if they share no
+  pixel. The picture and the map aren't cropped.
+- Exposures aren't evened out.
 - A side can have up to 65,535 pixels, and a stack up to 65,536 shots.
 - The workspace takes about 11 bytes a pixel at 24 megapixels, and at most twice that in a small or
   thin frame, for any number of shots. The library itself allocates only rows, a thumbnail of each
   shot and a note of each pair that it tries. Ten shots of 24 megapixels take about 2 seconds on
-  four cores. Each stray adds 1 to 4, since it's tried against them all.
+  four cores, and 5 to 6 if they were taken by hand. A stack that drifts by over 7 degrees takes
+  longer still. Each stray adds 1 to 4, since it's tried against them all.
 - **The shots may come in any order,** and the same ones are accepted. In order of focus is
   quickest. Reversing them gives the same picture, and so does adding a stray. Any other order can
   change it a little, or frame it like another shot. NOTES.md has the exceptions.
@@ -74,19 +90,26 @@ Only a few outlines then show how a shot lies, and blur can mislead.
   when the food lies at the plate's rim.
 
 ## Turned shots
-A shot for which the camera was plainly turned is excluded and named, whatever white or pale things
-it shows. In doubt it's kept, and **it's then merged as it is, with no warning.** The rates here are
-from made-up stacks, in which the turned shot was blurred by up to 3% of the short side.
-- On a checked cloth, half a degree is plain. With one dish on a plain backdrop, about half of such
-  turns are kept.
-- Of turns of 1 to 3 degrees, about 2 in 100 are kept with a cake or with crumbs, mostly under a
-  blur of 2% or more. Larger turns are seldom kept.
-- Where a few glossy berries are all there is to go by, about a quarter of turns of 1 to 3 degrees
-  are kept, and a tenth of larger ones. In a heap of them, it's about a fifth and a twentieth.
+A turn of up to 3 degrees is corrected, and one of up to 7 often is. A shot that's plainly turned
+further than that from every accepted one is excluded and named. Blur and glints aren't a turn. In
+doubt the turn is exactly 0, and **the shot is then merged as it is, with no warning.** The rates
+here are from made-up stacks, in which the turned shot was blurred by up to 2% of the short side.
+- With crumbs, a cloth or a grained table, turns are corrected from about 0.15 degrees, or 0.3 under
+  the heaviest blur. In large, sharp shots it's from a fiftieth of a degree. A turn that moves the
+  corners by under a quarter of a pixel is always 0.
+- With one dish on a plain backdrop, turns of under 0.6 degrees are often in doubt: about a fifth of
+  them with a cake or bare berries, and half with a few berries on a plate. Larger ones are
+  corrected, but about 1 in 10 leaves a corner over a 400th of the short side off.
+- With a few glossy berries on a plate, about 1 in 8 turns of 0.6 to 3 degrees is in doubt. Half of
+  the shots that are turned by over 10 degrees still get in, unless the stack drifted there step by
+  step. In a heap of them it's a quarter. One that's turned by 7 to 10 can get too small a turn.
 - A round tart on a round plate shows no turn, even by its glints. Crumbs around it do, but any
   angle can pass if they're few and blurred, and so can a quarter turn that takes most of them out
-  of the frame.
-- Glints on a few berries can also mimic a turn, which costs a good shot about once in a thousand.
+  of the frame. On checks, a quarter turn looks like none.
+- On a plain backdrop, a plate that was spun by a few degrees looks just like a turned camera, and
+  is straightened like one. On a faint table that can also happen, about one time in four, if the
+  camera was turned far and the plate was spun nearly as far back.
+- In a drifting stack, each step's small error adds to the last.
 
 ## Food that moved
 A shot is excluded if the plate was turned, or holds other food or none. In doubt it's kept, so
@@ -124,6 +147,7 @@ lines up nowhere within reach, the shot is excluded. There are limits:
   be excluded, or get a longer shift than the shortest.
 - Squares over half the short side, or ones that shrink a lot with distance, hardly repeat within
   the frame. A shot that moved far too much can then still be misplaced.
+- Glossy berries on a white checked cloth sometimes lose a good shot, in about 3 stacks of 100.
 - As in any scene, heavy blur costs accuracy. Once its radius passes about 3% of the short side, a
   shot is often several pixels off or excluded. A neighbor that's nearer in focus can save it from
   being excluded, but not from being off.
@@ -134,8 +158,11 @@ These hold for every call of `merge` that returns.
   copied. That the blend is exact on one too is only tested.
 - Every shot gets a verdict, the reference is accepted unmoved, and the source map names only
   accepted shots.
-- The map names a shot only for pixels whose centers fall inside that shot's frame, at the scale and
-  shift in its verdict.
+- The map names a shot only for pixels whose centers fall inside that shot's frame, at the scale,
+  turn and shift in its verdict.
+- If a rectangle is reported, it's a part of the picture, and by the verdicts each of its pixels'
+  centers falls inside every accepted shot. That it's the largest, and that there is one whenever
+  the shots share a pixel, are only tested.
 - Given the verdicts, the picture and the map are what they'd be if the excluded shots had no
   pixels. That a stray doesn't change the other shots' verdicts is only tested.
 - The verdicts, the picture and the map don't depend on what your three buffers held.
@@ -153,10 +180,12 @@ right things, is only tested.
 
 ## What's only tested
 The tests use made-up photographs, blurred in light and in levels, and no real ones.
-- That the right shots are excluded, and that the scales and shifts are accurate. That includes not
-  taking blur for a change of scale or for a turn.
-- That a plainly turned shot is excluded, among white checks, cream, crumbs and glints, however far
-  it's turned, and even if a shot that missed focus matches it.
+- That the right shots are excluded, and that the scales, turns and shifts are accurate. That
+  includes not taking blur for a change of scale or for a turn.
+- That a plainly turned shot is straightened or excluded, among white checks, cream, crumbs and
+  glints, however far it's turned, and even if a shot that missed focus matches it.
+- That shots which drift are all placed, in any order.
+- That the rectangle is the one that trying every rectangle gives, and that `--crop` cuts to it.
 - That a shot whose food has moved is excluded, and that blur, glints, exposure or one berry that
   rolled don't cost a good one.
 - That a shot which was bumped or missed focus doesn't cost the good ones, or put them out of line.
@@ -181,6 +210,7 @@ error, and wouldn't read past a buffer. That every call returns is only tested.
 | focus_stack.stet | The two exports, and what they promise |
 | stages/alignment, matcher | Aligning a stack, and remembering the pairs that were tried |
 | stages/pair, search, fit | Aligning a pair of shots, and one band roughly and then finely |
+| stages/placement, coverage, crop | Where a shot lies, which pixels it covers, and where to crop |
 | stages/turns | Judging whether the camera was turned, and how surely |
 | stages/tones, luma, darkness | A shot's bands of brightness, in levels and in light, and whether it's nearly black |
 | stages/cloth, dishes | Telling a repeating cloth from the dish, and judging a fit by the dish |
