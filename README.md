@@ -98,11 +98,12 @@ here are from made-up stacks, in which the turned shot was blurred by up to 2% o
   the heaviest blur. In large, sharp shots it's from a fiftieth of a degree. A turn that moves the
   corners by under a quarter of a pixel is always 0.
 - With one dish on a plain backdrop, turns of under 0.6 degrees are often in doubt: about a fifth of
-  them with a cake or bare berries, and half with a few berries on a plate. Larger ones are
-  corrected, but about 1 in 10 leaves a corner over a 400th of the short side off.
-- With a few glossy berries on a plate, about 1 in 8 turns of 0.6 to 3 degrees is in doubt. Half of
-  the shots that are turned by over 10 degrees still get in, unless the stack drifted there step by
-  step. In a heap of them it's a quarter. One that's turned by 7 to 10 can get too small a turn.
+  them with a cake or bare berries, and half with a few berries on a plate. Larger ones seldom
+  are, but 1 or 2 in 10 leave a corner over a 400th of the short side off.
+- With a few glossy berries on a plate, about a fifth of turns of 0.6 to 3 degrees are in doubt.
+  With those or a heap of them, about 1 in 15 shots that are turned by over 10 degrees still gets
+  in, and one that's turned by 7 to 10 can get too small a turn.
+- Glints on berries that are blurred by 3% can still mimic a turn, about once in 100 stacks.
 - A round tart on a round plate shows no turn, even by its glints. Crumbs around it do, but any
   angle can pass if they're few and blurred, and so can a quarter turn that takes most of them out
   of the frame. On checks, a quarter turn looks like none.

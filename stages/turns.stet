@@ -145,7 +145,10 @@ pub fn search(frame: Frame, picture: [F32], shot: [F32], straight: Fit) -> Turn?
 
   turned = straight.turned_about(pivot, angle)
   votes = Trial { frame, picture, shot, turned, straight }.votes(hidden_margin)
-  if F64(votes.sum()) <= hidden_lead * F64(votes.size) { return none }
+
+  // A few berries have few tiles, which are enough if no other is against them.
+  is_unopposed = votes.sum() >= plain_lead and not votes.has(-1)
+  if F64(votes.sum()) <= hidden_lead * F64(votes.size) and not is_unopposed { return none }
   Turn { angle: turned.placement.turn, evidence: :plain }
 }
 
