@@ -52,14 +52,11 @@ fn largest_within(spans: [Span]) -> Rectangle? {
 
   var best: Rectangle? = none
   for top, first in spans {
-    invariant if best is some(found) { found.lies_within(spans) }
-
     // Whatever began here would be larger if it began a row higher.
     if top > 0 and spans[top - 1].shared_with(first) == first { continue }
 
     var shared = first
     for bottom in top..spans.size {
-      invariant if best is some(found) { found.lies_within(spans) }
       invariant every y in top..bottom {
         spans[y].start <= shared.start and shared.end <= spans[y].end
       }

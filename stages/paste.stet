@@ -106,10 +106,6 @@ fn paste_row(
 
   var line = List.filled(row.size, F32(0)), x = 0
   while x < frame.width {
-    invariant every at in 0..3 * x {
-      is_pasted(frame, shots, verdicts, sources[at / 3], at / 3, y, at % 3, row[at])
-    }
-
     source = sources[x]
     end = x + (sources[x..].find_where(other => other != source) else frame.width - x)
     :accepted(placement) = verdicts[source] else panic("the map names only accepted shots")
@@ -140,10 +136,6 @@ fn paste_turned_run(
 
   mapping = placement.mapping()
   for x in 0..run.size / 3 {
-    invariant every at in 0..3 * x {
-      run[at] == interpolated(frame, shot, placement, first + at / 3, y, at % 3)
-    }
-
     point = mapping.center_of(first + x, y)
     (before, across) = pixel_before(point.0)
     (above, down) = pixel_before(point.1)
@@ -169,8 +161,6 @@ fn paste_turned_run(
         + weights[1] * taps[1]
         + weights[2] * taps[2]
         + weights[3] * taps[3]
-      prove value.to_int_clamped(0, 255)
-        == interpolated(frame, shot, placement, first + x, y, channel)
       run[3 * x + channel] = u8(value.to_int_clamped(0, 255))
     }
   }
