@@ -101,8 +101,8 @@ here are from made-up stacks, in which the turned shot was blurred by up to 2% o
   them with a cake or bare berries, and half with a few berries on a plate. Larger ones seldom
   are, but 1 or 2 in 10 leave a corner over a 400th of the short side off.
 - With a few glossy berries on a plate, about a fifth of turns of 0.6 to 3 degrees are in doubt.
-  With those or a heap of them, about 1 in 15 shots that are turned by over 10 degrees still gets
-  in, and one that's turned by 7 to 10 can get too small a turn.
+  With those or a heap of them, about 1 in 15 shots that are turned by 10 to 45 degrees still gets
+  in, and up to half of those that are turned further. A turn of 7 to 10 can come out too small.
 - Glints on berries that are blurred by 3% can still mimic a turn, about once in 100 stacks.
 - A round tart on a round plate shows no turn, even by its glints. Crumbs around it do, but any
   angle can pass if they're few and blurred, and so can a quarter turn that takes most of them out

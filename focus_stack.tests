@@ -594,6 +594,10 @@ test "the faintest glint on pale food doesn't swell, nor a wide one near the tar
   ).check()
 }
 
+test "two glints that would swap places upside down aren't taken for a turn" {
+  Glaze { gray: 20, glow: 10, radius: 5, blur: 12, across: 36, down: 0 }.check()
+}
+
 test "a glint that just fills one of the cells doesn't swell" {
   Glaze { gray: 20, glow: 8, radius: 4, blur: 5, across: 48, down: 4 }.check()
 }

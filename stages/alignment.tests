@@ -546,6 +546,6 @@ test "glossy berries on a plate are placed through their neighbors, however far 
 test "glossy berries on a plate don't hide that a shot is far turned" {
   set_time_limit(120s)
   scene = Dinner { discs: [plate] + dinners.glossy(dinners.five_berries(), 64.0) }
-  takes = [Take {}, Take { degrees: each(-14.0, 20.0, 30.0, 180.0), blur: each(0.0, 4.0) }]
+  takes = [Take {}, Take { degrees: each(-14.0, 20.0, 30.0, -42.0), blur: each(0.0, 4.0) }]
   expect fates_of(scene, takes).has(:excluded)
 }

@@ -130,6 +130,7 @@ pub const shared_leverage = 0.7
 // takes a lead of this share of the tiles, and only those count that hardly matched without it.
 const hidden_lead = 0.14
 const hidden_margin = 0.3
+const widest_unopposed = 45.0
 
 // A round dish matches at any angle, and refining finds a turn only if it's small. So where the
 // bands have more than that, and it doesn't line up, this tries a full circle about the dish.
@@ -146,8 +147,9 @@ pub fn search(frame: Frame, picture: [F32], shot: [F32], straight: Fit) -> Turn?
   turned = straight.turned_about(pivot, angle)
   votes = Trial { frame, picture, shot, turned, straight }.votes(hidden_margin)
 
-  // A few berries have few tiles, which are enough if no other is against them.
-  is_unopposed = votes.sum() >= plain_lead and not votes.has(-1)
+  // A few berries have few tiles, which are enough if no other is against them. But two
+  // glints that are each sharp in one shot can swap places in a wide turn.
+  is_unopposed = votes.sum() >= plain_lead and not votes.has(-1) and angle.abs() <= widest_unopposed
   if F64(votes.sum()) <= hidden_lead * F64(votes.size) and not is_unopposed { return none }
   Turn { angle: turned.placement.turn, evidence: :plain }
 }
