@@ -16,11 +16,15 @@ pub fn Cells.shape(self) -> Frame {
 }
 
 pub fn Cells.light(self, shot: [u8], placement: Placement) -> List<F32> {
+  require shot.size == 3 * @frame.area()
+
   @means(shot, placement, luma.write_light)
 }
 
 // The share of each cell that's white, from 0 to 1.
 pub fn Cells.burnt(self, shot: [u8], placement: Placement) -> List<F32> {
+  require shot.size == 3 * @frame.area()
+
   @means(shot, placement, glints.write_burnt)
 }
 
