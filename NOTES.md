@@ -1,7 +1,9 @@
 # Notes
 
 ## Open questions
-None.
+- What should happen if the shot that I name for the framing is excluded? For now the merge succeeds
+  as if I'd named none, and the result says that the shot was excluded and which one frames the
+  picture. Framing it like the named shot would lose the good ones, against rule 2.
 
 ## Rules that must always hold
 1. A stack of identical frames gives me that frame back, byte for byte.
@@ -18,9 +20,16 @@ None.
 9. A shot that's plainly turned is never merged crooked, whatever white or pale things it shows.
    It's straightened, or else excluded and named. README.md says where a turn counts as doubtful.
 10. Every pixel of the rectangle that I'm told to crop to lies inside every accepted shot.
+11. My calls that name no shot for the framing need no change, and their answers don't change.
+12. Naming the shot that would have framed the picture anyway changes nothing in the library's
+    answer.
 
 ## Other rules
 - A shot of another size refuses the call, and the refusal names it.
+- The picture is framed like the accepted shot that I name, or else like the most magnified. Naming
+  one never changes which shots are accepted.
+- An index that isn't in the stack refuses the call, and the refusal gives it. Every other refusal
+  comes first.
 - A shot is accepted if it lines up with any accepted shot, however far the shifts and turns add up
   to. But its food may not plainly differ from that of the shot that the stack is aligned with, or
   from the sharpest shot's if that one is much softer. So a shot that missed focus doesn't let a
@@ -83,3 +92,7 @@ None.
   symbolic links, but doesn't notice hard ones.
 - With `--crop` before the shots, the small tool cuts the picture and the map to the rectangle,
   prints that last, and gives the shares of the cropped map. With no rectangle it writes nothing.
+- The small tool takes `--frame-like SHOT` before the shots, on either side of `--crop`. SHOT is the
+  first shot that's spelled just so, and another path to the same file won't do. If there's none,
+  the tool writes nothing. It prints `framed like` and the shot that really frames the picture,
+  after the shots' lines and before the rectangle.
