@@ -71,17 +71,25 @@ spec fn are_accepted(verdicts: [Verdict]) -> Bool {
 
 pub fn workspace_size(frame: Frame) -> Size { 2 * tones.size(frame) }
 
-pub fn align(frame: Frame, shots: [[u8]], edit workspace: [F32]) -> Alignment {
+// The picture is framed like the named shot if that's accepted, or else like the most magnified.
+pub fn align(frame: Frame, shots: [[u8]], edit workspace: [F32], named: Size? = none) -> Alignment {
   require shots.size > 0, workspace.size >= workspace_size(frame)
   claim result.is_sound(shots.size)
   claim if are_copies(shots) { are_accepted(result.verdicts) }
   claim if result.crop is some(found) { found.is_covered(frame, frame, result.verdicts) }
 
+  anchored = align_with_anchor(frame, shots, edit workspace)
+  anchored.framed_like(frame, anchored.framing_shot(named))
+}
+
+fn align_with_anchor(frame: Frame, shots: [[u8]], edit workspace: [F32]) -> Alignment {
+  require shots.size > 0
+  claim result.verdicts.size == shots.size
+  claim if are_copies(shots) { are_accepted(result.verdicts) }
+
   indexes = List.filled_by(shots.size, index => index)
   voters = darkness.voters(frame, shots, indexes)
-  if voters.size == shots.size {
-    return align_voters(frame, shots, edit workspace).tightest(frame)
-  }
+  if voters.size == shots.size { return align_voters(frame, shots, edit workspace) }
 
   // Nearly black shots are left aside until the rest are aligned, so they change nothing for those.
   lit = align_voters(frame, voters.map(index => shots[index]), edit workspace)
@@ -98,7 +106,7 @@ pub fn align(frame: Frame, shots: [[u8]], edit workspace: [F32]) -> Alignment {
 
   var alignment = Alignment { reference, verdicts }
   alignment.gather(dark, edit matcher, edit workspace)
-  alignment.tightest(frame)
+  alignment
 }
 
 fn align_voters(frame: Frame, shots: [[u8]], edit workspace: [F32]) -> Alignment {
@@ -426,21 +434,31 @@ fn Alignment.retrace(edit self, edit matcher: Matcher, edit workspace: [F32]) {
   }
 }
 
+// An excluded shot can't frame the picture, since nothing says where the others lie in it.
+fn Alignment.framing_shot(self, named: Size?) -> Size {
+  if named is some(index) and @verdicts[index] is :accepted(_) { index } else { @most_magnified() }
+}
+
 // A lens magnifies more at some distances than at others. Framing the picture like the most
 // magnified shot lets the others cover it to the edges, where it would otherwise have a soft
 // border.
-fn Alignment.tightest(self, frame: Frame) -> Alignment {
+fn Alignment.most_magnified(self) -> Size {
+  var shot = @reference, scale = 1.0
+  for index, verdict in @verdicts {
+    if verdict is :accepted(placement) and placement.scale > scale {
+      (shot, scale) = (index, placement.scale)
+    }
+  }
+
+  shot
+}
+
+fn Alignment.framed_like(self, frame: Frame, reference: Size) -> Alignment {
   claim if result.crop is some(found) { found.is_covered(frame, frame, result.verdicts) }
   claim result.is_sound(@verdicts.size)
   claim if are_accepted(@verdicts) { are_accepted(result.verdicts) }
 
-  var reference = @reference, framing = unmoved
-  for index, verdict in @verdicts {
-    if verdict is :accepted(placement) and placement.scale > framing.scale {
-      (reference, framing) = (index, placement)
-    }
-  }
-
+  framing = @placement_of(reference)
   var verdicts = @verdicts.map(verdict => match verdict {
     :accepted(placement) => Verdict.accepted(placement.seen_from(framing))
     :excluded(_) => verdict

@@ -12,9 +12,9 @@ const cameras = [
   Camera { zoom: 1.03, shift_y: -0.7, right_blur: 1.0 },
 ]
 
-fn aligned(shots: [List<u8>], frame: Frame = shape) -> Alignment {
+fn aligned(shots: [List<u8>], frame: Frame = shape, named: Size? = none) -> Alignment {
   var workspace = List.filled(workspace_size(frame), F32.nan())
-  align(frame, shots.map(shot => shot[..]), edit workspace)
+  align(frame, shots.map(shot => shot[..]), edit workspace, named)
 }
 
 fn accepted(alignment: Alignment) -> List<Bool> {
@@ -30,6 +30,30 @@ test "the picture is framed like the most magnified shot" {
     :accepted(placement) = verdict else panic("shot {index} was excluded")
     expect misplacement(shape, placement, cameras[2], cameras[index]) < 0.2
   }
+}
+
+test "a named shot frames the picture, however little it's magnified" {
+  named = each(0..3)
+  alignment = aligned(cameras.map(camera => photograph(shape, 1, camera)), named: named)
+  expect alignment.reference == named and alignment.verdicts[named] == :accepted(unmoved)
+  for index, camera in cameras {
+    expect misplacement(shape, alignment.placement_of(index), cameras[named], camera) < 0.2
+  }
+}
+
+test "a named shot that's a stray is still excluded, and changes nothing" {
+  var shots = cameras.map(camera => photograph(shape, 1, camera))
+  stray = each(0..4)
+  shots.insert(stray, each(photograph(shape, 2), blank()))
+  alignment = aligned(shots, named: stray)
+  expect alignment.verdicts[stray] is :excluded(_) and alignment == aligned(shots)
+}
+
+test "a named shot that's nearly black frames the picture, if it lines up" {
+  shots = (cameras[..] + [Camera { exposure: 0.15 }]).map(camera => photograph(shape, 1, camera))
+  expect darkness.voters(shape, shots.map(shot => shot[..]), [0, 1, 2, 3]) == [0, 1, 2]
+  alignment = aligned(shots, named: 3)
+  expect alignment.reference == 3 and not accepted(alignment).has(false)
 }
 
 test "a stray shot is the only one excluded, wherever it is" {
