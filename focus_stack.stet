@@ -38,7 +38,24 @@ Refusal is Shown {
   }
 }
 
-// How many items `merge` needs in its workspace, for any number of shots of this size.
+// Why `merge_framed_like` did nothing. A new case of Refusal would break a caller's `match` on
+// that.
+pub type FramingRefusal =
+  // `merge` would have refused the call too.
+  | unmergeable(Refusal)
+  // The stack has no shot with this index.
+  | no_such_shot(Int)
+
+FramingRefusal is Shown {
+  fn text(self) -> Text {
+    match self {
+      :unmergeable(refusal) => refusal.text()
+      :no_such_shot(index) => "there's no shot at index {index} to frame the picture like"
+    }
+  }
+}
+
+// How many items a merge needs in its workspace, for any number of shots of this size.
 export fn workspace_size(frame: Frame) -> Size {
   // The stages take turns with it.
   for_deciding = max(alignment.workspace_size(frame), source_map.workspace_size(frame))
@@ -99,6 +116,28 @@ export fn merge(
     merged == made.0 and sources == made.1
   }
 
+  check_sizes(frame, shots, workspace, merged, sources)
+  align_and_compose(frame, shots, none, edit workspace, edit merged, edit sources)
+}
+
+// The same as `merge`, but the picture is framed like the shot whose index is `named`, counted from
+// 0. If that shot is excluded, it's framed as by `merge`. The result's `reference` says which shot
+// frames it.
+export fn merge_framed_like(
+  frame: Frame,
+  shots: [[u8]],
+  named: Int,
+  edit workspace: [F32],
+  edit merged: [u8],
+  edit sources: [u16],
+) -> Alignment fails FramingRefusal {
+  check_sizes(frame, shots, workspace, merged, sources) catch refusal { fail :unmergeable(refusal) }
+  if not (0 <= named < shots.size) { fail :no_such_shot(named) }
+  align_and_compose(frame, shots, named, edit workspace, edit merged, edit sources)
+}
+
+fn check_sizes(frame: Frame, shots: [[u8]], workspace: [F32], merged: [u8], sources: [u16])
+    fails Refusal {
   if shots.is_empty() { fail :no_shots }
   if shots.size > most_shots { fail :too_many_shots }
   if shots.find_where(shot => shot.size != 3 * frame.area()) is some(index) {
@@ -108,10 +147,19 @@ export fn merge(
   if workspace.size < workspace_size(frame) { fail :workspace_too_small(workspace_size(frame)) }
   if merged.size != 3 * frame.area() { fail :wrong_merged_size(3 * frame.area()) }
   if sources.size != frame.area() { fail :wrong_sources_size(frame.area()) }
+}
 
+fn align_and_compose(
+  frame: Frame,
+  shots: [[u8]],
+  named: Size?,
+  edit workspace: [F32],
+  edit merged: [u8],
+  edit sources: [u16],
+) -> Alignment {
   edit room = workspace[..workspace_size(frame)]
   buffers.fill(0.0, edit room)
-  aligned = alignment.align(frame, shots, edit room)
+  aligned = alignment.align(frame, shots, edit room, named)
 
   // What aligning left behind came from the excluded shots too.
   buffers.fill(0.0, edit room)

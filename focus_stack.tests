@@ -924,3 +924,58 @@ test "shots that drift through a wide angle are all placed, and one with a spun 
   shots.push(spun.photograph(small_view, Take { degrees: 22.0 }))
   expect outcome_of(small_view, shots).accepted() == List.filled_by(9, index => index < 8)
 }
+
+fn outcome_like(frame: Frame, shots: [List<u8>], named: Int) -> Outcome {
+  var workspace = List.filled(workspace_size(frame), F32.nan())
+  var merged = snow(frame, 99), sources = List.filled(frame.area(), u16(999))
+  pictures = shots.map(shot => shot[..])
+  aligned = merge_framed_like(frame, pictures, named, edit workspace, edit merged, edit sources)
+  Outcome { aligned, merged, sources }
+}
+
+test "an index that isn't in the stack is refused, unless the call would be anyway" {
+  named = each(3, 65_536, -1, Int.max_value(), Int.min_value())
+  expect outcome_like(shape, stack(), named) fails :no_such_shot(index) and index == named
+  expect outcome_like(shape, [], named) fails :unmergeable(:no_shots)
+  expect outcome_like(thumbnail, stack(), named) fails :unmergeable(:wrong_shot_size(0))
+}
+
+test "identical frames give that frame back, all from the named one" {
+  (shot, named) = (snow(shape, 1), each(0..3))
+  outcome = outcome_like(shape, [shot, shot, shot], named)
+  expect outcome.merged == shot and outcome.sources.all(source => source == named)
+}
+
+test "the named shot wins its ties with a copy" {
+  (named, twin) = each((0, 3), (3, 0))
+  outcome = outcome_like(shape, stack() + [stack()[0]], named)
+  expect outcome.sources[32 * 96 + 76] == named and not outcome.sources.has(u16(twin))
+  expect outcome.sources[32 * 96 + 20] == 2
+}
+
+test "neither reversing nor a stray changes a picture that's framed like a named shot" {
+  (good, named) = (series(4), each(0..4))
+  outcome = outcome_like(shape, good, named)
+  expect outcome.is_same_as(outcome_like(shape, good.reversed(), 3 - named), [3, 2, 1, 0])
+
+  with_stray = [each(Stray.black, Stray.other_scene).draw()] + good
+  expect outcome.is_same_as(outcome_like(shape, with_stray, named + 1), [1, 2, 3, 4])
+}
+
+test "in odd stacks, naming a shot changes the framing or nothing, and never who's accepted" (
+  width: OddSide,
+  height: OddSide,
+  odd_shots: OddStack,
+  position: u8,
+) {
+  set_time_limit(120s)
+  frame = Frame { width, height }
+  (shots, named) = (odd_shots.map(shot => shot.draw(frame)), Int(position) % odd_shots.size)
+  (unnamed, outcome) = (outcome_of(frame, shots), outcome_like(frame, shots, named))
+  expect outcome.accepted() == unnamed.accepted()
+  if unnamed.accepted()[named] and named != unnamed.aligned.reference {
+    expect outcome.aligned.reference == named
+  } else {
+    expect outcome == unnamed
+  }
+}
