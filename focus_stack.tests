@@ -373,13 +373,15 @@ fn seam_between(frame: Frame, grays: [Int; 2], column: Int) -> Int {
 }
 
 // Those of the accepted shots.
-fn Outcome.turns(self) -> List<F64> {
+fn Outcome.placements(self) -> List<Placement> {
   @aligned.verdicts.filter_map(verdict => if verdict is :accepted(placement) {
-    some(placement.turn)
+    some(placement)
   } else {
     none
   })
 }
+
+fn Outcome.turns(self) -> List<F64> { @placements().map(placement => placement.turn) }
 
 test "a backdrop that's six levels brighter in one shot gets no seam" {
   set_time_limit(120s)
@@ -771,14 +773,14 @@ fn Outcome.places_all(self, takes: [Take], frame: Frame = view) -> Bool {
   true
 }
 
-fn Outcome.is_cropped_near(self, wanted: Rectangle) -> Bool {
+fn Outcome.is_cropped_near(self, wanted: Rectangle, tolerance: Int = 2) -> Bool {
   found = @aligned.crop else return false
   [
     found.left - wanted.left,
     found.top - wanted.top,
     found.width - wanted.width,
     found.height - wanted.height,
-  ].all(off => off.abs() <= 2)
+  ].all(off => off.abs() <= tolerance)
 }
 
 // Leaves out a border of 20 pixels.
@@ -786,22 +788,21 @@ fn inner_part(picture: [u8]) -> List<u8> {
   picture.chunks(3 * 600).list()[20..380].flat_map(row => copy row[3 * 20..3 * 580])
 }
 
+fn sharp_in_thirds(takes: [Take]) -> List<List<u8>> {
+  List.filled_by(3, index => {
+    (sharp, soft) = (breakfast(takes[index]), breakfast(Take { ..takes[index], blur: 4.0 }))
+    List.filled_by(soft.size, at => if at / 3 % 600 / 200 == index { sharp[at] } else { soft[at] })
+  })
+}
+
 test "three shots by hand, each sharp in its own third, give a sharp picture" {
   set_time_limit(120s)
   takes = [-2.0, 0.0, 2.0][..].map(degrees => Take { degrees })
-  sharp = takes.map(how => breakfast(how))
-  shots = List.filled_by(3, index => {
-    soft = breakfast(Take { ..takes[index], blur: 4.0 })
-    List.filled_by(soft.size, at => if at / 3 % 600 / 200 == index {
-      sharp[index][at]
-    } else {
-      soft[at]
-    })
-  })
-
-  outcome = outcome_of(view, shots)
+  outcome = outcome_of(view, sharp_in_thirds(takes))
   expect outcome.places_all(takes)
-  expect difference(inner_part(outcome.merged), inner_part(sharp[outcome.aligned.reference])) < 6.0
+
+  sharp = breakfast(takes[outcome.aligned.reference])
+  expect difference(inner_part(outcome.merged), inner_part(sharp)) < 6.0
 }
 
 test "a fifth of a degree is corrected" {
@@ -833,12 +834,13 @@ test "a round tart on a round plate has a turn of exactly 0" {
   expect outcome_of(view, takes.map(how => scene.photograph(view, how))).turns() == [0.0, 0.0]
 }
 
-// The most pixels that any rectangle has, of those that a shot covers.
-fn most_covered(placement: Placement) -> Int {
+// The most pixels that any rectangle has, of those that some shots all cover.
+fn most_covered(placements: [Placement]) -> Int {
   var heights = List.filled(600, 0), most = 0
   for y in 0..400 {
     for x, edit height in heights {
-      height = if is_covered(view, placement, x, y) { height + 1 } else { 0 }
+      is_in_all = placements.all(placement => is_covered(view, placement, x, y))
+      height = if is_in_all { height + 1 } else { 0 }
     }
 
     for left in 0..600 {
@@ -865,7 +867,7 @@ test "a turn of three degrees is corrected, along with a move and a change of sc
   expect outcome.is_cropped_near(Rectangle { left: 0, top: 26, width: 576, height: 374 })
 
   part = try outcome.aligned.crop
-  expect part.width * part.height == most_covered(found)
+  expect part.width * part.height == most_covered([found])
 }
 
 test "a stray changes neither the picture nor the rectangle of a turned pair" {
@@ -978,4 +980,64 @@ test "in odd stacks, naming a shot changes the framing or nothing, and never who
   } else {
     expect outcome == unnamed
   }
+}
+
+test "the level one of three shots by hand gives a level picture" {
+  set_time_limit(120s)
+  takes = [-2.0, 0.0, 2.0][..].map(degrees => Take { degrees })
+  outcome = outcome_like(view, sharp_in_thirds(takes), 1)
+  expect outcome.aligned.reference == 1 and outcome.places_all(takes)
+  expect outcome.placements()[1] == Placement { scale: 1.0, shift_x: 0.0, shift_y: 0.0, turn: 0.0 }
+  expect outcome.turns()[0].is_near(-2.0, 0.05) and outcome.turns()[2].is_near(2.0, 0.05)
+  expect outcome.is_cropped_near(Rectangle { left: 6, top: 10, width: 588, height: 380 }, 3)
+  expect difference(inner_part(outcome.merged), inner_part(breakfast(Take {}))) < 6.0
+}
+
+const wide_and_tight: List<Take> = [Take { blur: 4.0 }, Take { scale: 1.05 }]
+
+test "a soft, wide shot frames the picture, and supplies the border that the sharp one lacks" {
+  set_time_limit(120s)
+  outcome = outcome_like(view, wide_and_tight.map(how => breakfast(how)), 0)
+  expect outcome.aligned.reference == 0 and outcome.places_all(wide_and_tight)
+
+  Placement { scale, shift_x, shift_y, .. } = outcome.placements()[1]
+  expect scale.is_near(1.05, 0.002) and shift_x.is_near(-15.0, 0.5) and shift_y.is_near(-10.0, 0.5)
+  expect outcome.is_cropped_near(Rectangle { left: 14, top: 10, width: 572, height: 380 })
+
+  Rectangle { left, top, width, height } = try outcome.aligned.crop
+  food = five_berries()
+  for at, source in outcome.sources {
+    is_inside = left <= at % 600 < left + width and top <= at / 600 < top + height
+    if not is_inside { expect source == 0 }
+    if food.any(disc => disc.distance(view, at).is_near(disc.radius, 2.0)) { expect source == 1 }
+  }
+}
+
+test "naming the shot that would have framed the picture changes nothing" {
+  set_time_limit(120s)
+  shots = wide_and_tight.map(how => breakfast(how))
+  unnamed = outcome_of(view, shots)
+  expect unnamed.aligned.reference == 1 and unnamed.aligned.crop == whole_view
+  expect outcome_like(view, shots, 1) == unnamed
+}
+
+test "naming a third of two shots is refused, but a short shot comes first" {
+  var shots = wide_and_tight.map(how => breakfast(how))
+  expect outcome_like(view, shots, 2) fails :no_such_shot(2)
+  _ = shots[1].pop()
+  expect outcome_like(view, shots, 2) fails :unmergeable(:wrong_shot_size(1))
+}
+
+test "the end of a stack that drifts through ten degrees frames the picture" {
+  set_time_limit(120s)
+  takes = [-5.0, -2.5, 0.0, 2.5, 5.0][..].map(degrees => Take { degrees })
+  shots = takes.map(how => breakfast(how))
+  outcome = outcome_like(view, shots, 0)
+  expect outcome.aligned.reference == 0 and outcome.places_all(takes)
+  for index, turn in outcome.turns() { expect turn.is_near(2.5 * F64(index), 0.05) }
+  expect outcome.is_cropped_near(Rectangle { left: 22, top: 46, width: 556, height: 308 }, 3)
+
+  part = try outcome.aligned.crop
+  expect part.width * part.height == most_covered(outcome.placements())
+  expect outcome.is_same_as(outcome_like(view, shots.reversed(), 4), [4, 3, 2, 1, 0])
 }
