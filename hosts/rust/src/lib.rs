@@ -3,7 +3,8 @@
 pub mod cake;
 pub mod ppm;
 
-use stet_focus_stack::{self as focus_stack, stet, Alignment, Frame, Rectangle, Refusal};
+use stet_focus_stack::{self as focus_stack, stet, Alignment, Frame, Rectangle};
+use stet_focus_stack::{FramingRefusal, Refusal};
 
 pub struct Merged {
     pub alignment: Alignment,
@@ -13,10 +14,30 @@ pub struct Merged {
 
 /// Merges RGB shots of one size, in buffers that are made for the occasion.
 pub fn merge(frame: &Frame, shots: &[Vec<u8>]) -> Result<Merged, stet::Error<Refusal>> {
+    in_new_buffers(frame, |workspace, pixels, sources| {
+        focus_stack::merge(frame, shots, workspace, pixels, sources)
+    })
+}
+
+/// The same, but framed like the shot whose index is `named`, unless that one is excluded.
+pub fn merge_framed_like(
+    frame: &Frame,
+    shots: &[Vec<u8>],
+    named: i64,
+) -> Result<Merged, stet::Error<FramingRefusal>> {
+    in_new_buffers(frame, |workspace, pixels, sources| {
+        focus_stack::merge_framed_like(frame, shots, named, workspace, pixels, sources)
+    })
+}
+
+fn in_new_buffers<F>(
+    frame: &Frame,
+    merge: impl FnOnce(&mut [f32], &mut [u8], &mut [u16]) -> Result<Alignment, stet::Error<F>>,
+) -> Result<Merged, stet::Error<F>> {
     let mut workspace = vec![0.0; focus_stack::workspace_size(frame)?];
     let area = (frame.width * frame.height) as usize;
     let (mut pixels, mut sources) = (vec![0; 3 * area], vec![0; area]);
-    let alignment = focus_stack::merge(frame, shots, &mut workspace, &mut pixels, &mut sources)?;
+    let alignment = merge(&mut workspace, &mut pixels, &mut sources)?;
     Ok(Merged { alignment, pixels, sources })
 }
 

@@ -1,9 +1,10 @@
-use stack_photos::{cut, draw_sources, merge, ppm};
+use stack_photos::{cut, draw_sources, merge, merge_framed_like, ppm};
 use std::path::{Path, PathBuf};
 use std::{env, error::Error, fs, process::ExitCode};
 use stet_focus_stack::{Frame, Rectangle, Verdict};
 
-const USAGE: &str = "usage: stack_photos [--crop] SHOT.ppm... -o MERGED.ppm SOURCES.ppm";
+const USAGE: &str =
+    "usage: stack_photos [--crop] [--frame-like SHOT.ppm] SHOT.ppm... -o MERGED.ppm SOURCES.ppm";
 
 fn main() -> ExitCode {
     match run(&env::args_os().skip(1).map(PathBuf::from).collect::<Vec<_>>()) {
@@ -15,9 +16,34 @@ fn main() -> ExitCode {
     }
 }
 
+#[derive(Default)]
+struct Options<'a> {
+    crops: bool,
+    frame_like: Option<&'a Path>,
+}
+
+/// Returns the options and what follows them. Each counts once.
+fn split_options(mut arguments: &[PathBuf]) -> (Options<'_>, &[PathBuf]) {
+    let mut options = Options::default();
+    loop {
+        arguments = match arguments {
+            [flag, rest @ ..] if flag.as_os_str() == "--crop" && !options.crops => {
+                options.crops = true;
+                rest
+            }
+            [flag, shot, rest @ ..]
+                if flag.as_os_str() == "--frame-like" && options.frame_like.is_none() =>
+            {
+                options.frame_like = Some(shot);
+                rest
+            }
+            _ => return (options, arguments),
+        };
+    }
+}
+
 fn run(arguments: &[PathBuf]) -> Result<(), Box<dyn Error>> {
-    let crops = arguments.first().is_some_and(|first| first.as_os_str() == "--crop");
-    let arguments = &arguments[usize::from(crops)..];
+    let (Options { crops, frame_like }, arguments) = split_options(arguments);
 
     // Without the flag, a forgotten output would overwrite one of the shots.
     let [paths @ .., flag, merged_path, sources_path] = arguments else { return Err(USAGE.into()) };
@@ -27,6 +53,7 @@ fn run(arguments: &[PathBuf]) -> Result<(), Box<dyn Error>> {
 
     refuse_to_overwrite(merged_path, paths.iter())?;
     refuse_to_overwrite(sources_path, paths.iter().chain([merged_path]))?;
+    let named = frame_like.map(|shot| index_among(paths, shot)).transpose()?;
 
     let (mut frame, first) = read(&paths[0])?;
     let mut shots = vec![first];
@@ -39,7 +66,10 @@ fn run(arguments: &[PathBuf]) -> Result<(), Box<dyn Error>> {
         shots.push(pixels);
     }
 
-    let mut merged = merge(&frame, &shots)?;
+    let mut merged = match named {
+        Some(index) => merge_framed_like(&frame, &shots, index as i64)?,
+        None => merge(&frame, &shots)?,
+    };
     let no_rectangle = "can't crop, because the shots share no pixel";
     let crop = if crops { Some(merged.alignment.crop.ok_or(no_rectangle)?) } else { None };
     if let Some(part) = &crop {
@@ -62,10 +92,19 @@ fn run(arguments: &[PathBuf]) -> Result<(), Box<dyn Error>> {
             Verdict::Excluded(reason) => println!("{path}: excluded, because {reason}"),
         }
     }
+    if named.is_some() {
+        println!("framed like {}", paths[merged.alignment.reference].display());
+    }
     if let Some(Rectangle { left, top, width, height }) = crop {
         println!("cropped to left {left}, top {top}, width {width}, height {height}");
     }
     Ok(())
+}
+
+/// The first shot that's spelled just so. As paths, `a//b` and `a/b` would be equal.
+fn index_among(shots: &[PathBuf], named: &Path) -> Result<usize, String> {
+    let index = shots.iter().position(|shot| shot.as_os_str() == named.as_os_str());
+    index.ok_or(format!("can't frame like {}, because it isn't among the shots", named.display()))
 }
 
 fn refuse_to_overwrite<'a>(

@@ -103,3 +103,41 @@ fn a_name_that_is_not_utf8_is_a_name_like_any_other() {
     let printed = String::from_utf8(tool.output().unwrap().stdout).unwrap();
     assert_eq!(printed, "cr\u{fffd}me.ppm: supplied 100%\n");
 }
+
+#[test]
+fn the_first_shot_with_that_spelling_frames_the_picture() {
+    let arguments = "--frame-like tart.ppm ./tart.ppm tart.ppm tart.ppm -o merged.ppm sources.ppm";
+    assert_eq!(
+        run("twice", arguments).1.unwrap(),
+        "./tart.ppm: supplied 0%\ntart.ppm: supplied 100%\ntart.ppm: supplied 0%\n\
+         framed like tart.ppm\n"
+    );
+}
+
+#[test]
+fn a_file_that_is_not_spelled_like_a_shot_cannot_frame_the_picture() {
+    for name in ["cap.ppm", "missing.ppm", "link.ppm", "tart.ppm", ".//tart.ppm", "merged.ppm"] {
+        let arguments = format!("--frame-like {name} ./tart.ppm -o merged.ppm sources.ppm");
+        let (folder, printed) = run("unlisted", &arguments);
+        let wanted = format!("can't frame like {name}, because it isn't among the shots\n");
+        assert_eq!(printed, Err(wanted));
+        assert!(!folder.join("merged.ppm").exists() && !folder.join("sources.ppm").exists());
+    }
+}
+
+#[test]
+fn if_the_named_shot_is_excluded_it_says_which_one_frames_the_picture() {
+    let arguments = "--frame-like cap.ppm cap.ppm tart.ppm -o merged.ppm sources.ppm";
+    assert_eq!(
+        run("named_stray", arguments).1.unwrap(),
+        "cap.ppm: excluded, because it doesn't match the other shots\ntart.ppm: supplied 100%\n\
+         framed like tart.ppm\n"
+    );
+}
+
+#[test]
+fn the_name_after_the_option_is_not_a_shot() {
+    for arguments in ["--frame-like", "--frame-like tart.ppm -o merged.ppm sources.ppm"] {
+        assert!(run("name_alone", arguments).1.unwrap_err().starts_with("usage: "));
+    }
+}

@@ -93,3 +93,16 @@ fn shots_that_share_no_pixel_are_refused_and_nothing_is_written() {
 fn the_option_is_not_a_shot() {
     assert!(run("alone", &["--crop"], &FRAME, &[]).printed.unwrap_err().starts_with("usage: "));
 }
+
+#[test]
+fn the_rectangle_is_in_the_named_shot_whichever_option_comes_first() {
+    let shots = [photograph(0.0, 0.0, 0.0), photograph(0.0, 10.0, 6.0)];
+    for (name, corner) in [("0.ppm", "left 0, top 0"), ("1.ppm", "left 10, top 6")] {
+        for options in [["--frame-like", name, "--crop"], ["--crop", "--frame-like", name]] {
+            let printed = run("named", &options, &FRAME, &shots).printed.unwrap();
+            let end =
+                format!("%\nframed like {name}\ncropped to {corner}, width 590, height 394\n");
+            assert!(printed.ends_with(&end), "{printed}");
+        }
+    }
+}
