@@ -1041,3 +1041,33 @@ test "the end of a stack that drifts through ten degrees frames the picture" {
   expect part.width * part.height == most_covered(outcome.placements())
   expect outcome.is_same_as(outcome_like(view, shots.reversed(), 4), [4, 3, 2, 1, 0])
 }
+
+test "a named shot's own glare doesn't swell a glint" {
+  set_time_limit(120s)
+  scene = dinners.among_crumbs(dinners.glazed_tart())
+  takes = [Take { ..fine, blur: 8.0 }, Take { ..fine, degrees: each(0.0, 2.0), scale: 1.05 }]
+  outcome = outcome_like(view, takes.map(how => scene.photograph(view, how)), 0)
+  expect outcome.aligned.reference == 0 and outcome.accepted() == [true, true]
+
+  glint = dinners.glazed_tart()[1]
+  expect worst_near(view, glint, 40.0, outcome.merged, scene.photograph(view, fine)) <= 12
+}
+
+test "a named shot whose flash didn't fire doesn't turn a white backdrop gray" {
+  scene = Backdrop { color: [250, 250, 250], has_plate: true }.photograph(thumbnail)
+  shots = List.filled_by(each(2, 4), index => {
+    developed(scene, Camera { exposure: if index == 0 { 0.35 } else { 1.05 }, noise: 2.0 }, index)
+  })
+
+  outcome = outcome_like(thumbnail, shots, 0)
+  expect outcome.aligned.reference == 0 and backdrop_level(outcome.merged) > 254.0
+}
+
+test "a named shot frames the picture even if others drifted right out of it" {
+  set_time_limit(120s)
+  drifting = List.filled_by(14, index => photograph(shape, 1, Camera { shift_x: 8.0 * F64(index) }))
+  named = each(0, 13)
+  outcome = outcome_like(shape, drifting, named)
+  expect outcome.aligned.reference == named and outcome.aligned.crop is none
+  expect difference(outcome.merged, drifting[named]) < 1.5
+}

@@ -30,14 +30,26 @@ fn photograph(frame: &Frame, index: usize, count: usize) -> Vec<u8> {
 
 /// Returns the source map. The library may allocate only this much memory of its own.
 fn merge_within(memory: usize, frame: &Frame, shots: &[&[u8]]) -> (Vec<Verdict>, Vec<u16>) {
+    merge_named_within(memory, frame, shots, None)
+}
+
+fn merge_named_within(
+    memory: usize,
+    frame: &Frame,
+    shots: &[&[u8]],
+    named: Option<i64>,
+) -> (Vec<Verdict>, Vec<u16>) {
     let area = (frame.width * frame.height) as usize;
     let mut workspace = vec![f32::NAN; workspace_size(frame).unwrap()];
     let (mut merged, mut sources) = (vec![1; 3 * area], vec![1; area]);
     let start = Instant::now();
-    let alignment = stet::Limits::new()
-        .memory(memory as _)
-        .run(|| borrowed::merge(frame, shots, &mut workspace, &mut merged, &mut sources))
-        .unwrap();
+    let alignment = stet::Limits::new().memory(memory as _).run(|| {
+        let (room, pixels, map) = (&mut workspace, &mut merged, &mut sources);
+        match named {
+            Some(at) => borrowed::merge_framed_like(frame, shots, at, room, pixels, map).unwrap(),
+            None => borrowed::merge(frame, shots, room, pixels, map).unwrap(),
+        }
+    });
     let megabytes = workspace.len() * 4 / 1_000_000;
     println!("{} of {frame:?}: {:?}, {megabytes} MB of workspace", shots.len(), start.elapsed());
     (alignment.verdicts, sources)
@@ -97,6 +109,24 @@ fn ten_shots_of_24_megapixels_by_hand_are_straightened_in_the_callers_memory() {
     for (index, verdict) in verdicts.iter().enumerate() {
         let Verdict::Accepted(placement) = verdict else { panic!("{index}: {verdict:?}") };
         assert!((placement.scale - (1.0 - 0.002 * index as f64)).abs() < 1e-4, "{placement:?}");
+        assert!((placement.turn - turns[index]).abs() < 0.005, "{index}: {placement:?}");
+        let middle_of_stripe = &sources[(400 * index + 200) * 6000..][2000..4000];
+        assert!(middle_of_stripe.iter().all(|&source| usize::from(source) == index));
+    }
+}
+
+#[test]
+fn ten_shots_of_24_megapixels_are_framed_like_the_widest_in_the_same_memory() {
+    let frame = Frame { width: 6000, height: 4000 };
+    let turns = [1.0, 1.5, -1.5, 0.2, 0.0, 0.02, -0.7, 1.1, -0.05, 0.0];
+    let shots: Vec<_> = (0..10).map(|at| photograph_by_hand(&frame, at, 10, turns[at])).collect();
+    let slices: Vec<&[u8]> = shots.iter().map(Vec::as_slice).collect();
+    let (verdicts, sources) = merge_named_within(16 << 20, &frame, &slices, Some(9));
+
+    for (index, verdict) in verdicts.iter().enumerate() {
+        let Verdict::Accepted(placement) = verdict else { panic!("{index}: {verdict:?}") };
+        let scale = (1.0 - 0.002 * index as f64) / 0.982;
+        assert!((placement.scale - scale).abs() < 1e-4, "{index}: {placement:?}");
         assert!((placement.turn - turns[index]).abs() < 0.005, "{index}: {placement:?}");
         let middle_of_stripe = &sources[(400 * index + 200) * 6000..][2000..4000];
         assert!(middle_of_stripe.iter().all(|&source| usize::from(source) == index));
