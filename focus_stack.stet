@@ -131,6 +131,59 @@ export fn merge_framed_like(
   edit merged: [u8],
   edit sources: [u16],
 ) -> Alignment fails FramingRefusal {
+  // The index is blamed only if every size is right, and a refusal changes nothing.
+  spec pixels = frame.width * frame.height
+  spec has_right_sizes = 1 <= shots.size <= 65_536
+    and shots.all(shot => shot.size == 3 * pixels)
+    and workspace.size >= workspace_size(frame)
+    and merged.size == 3 * pixels
+    and sources.size == pixels
+  claim succeeds == (has_right_sizes and 0 <= named < shots.size)
+  claim if fails :no_such_shot(index) { has_right_sizes and index == named }
+  claim if fails :unmergeable(refusal) {
+    match refusal {
+      :no_shots => shots.is_empty()
+      :too_many_shots => shots.size > 65_536
+      :wrong_shot_size(index) => index < shots.size and shots[index].size != 3 * pixels
+      :workspace_too_small(needed) => needed == workspace_size(frame) and workspace.size < needed
+      :wrong_merged_size(needed) => needed == 3 * pixels and merged.size != needed
+      :wrong_sources_size(needed) => needed == pixels and sources.size != needed
+    }
+  }
+
+  claim if fails {
+    merged == old merged and sources == old sources and identical(workspace, old workspace)
+  }
+
+  // The named shot frames the picture if it's accepted.
+  claim if succeeds { result.is_sound(shots.size) }
+  claim if succeeds and result.verdicts[named] is :accepted(_) { result.reference == named }
+
+  // Naming it costs or saves no shot. If it's excluded, or would have framed the picture anyway,
+  // the result is `merge`'s. By the last claim of each, so are the picture and the map.
+  claim if succeeds and aligned_afresh(frame, shots) returns unnamed {
+    result.accepts_same_shots(unnamed)
+  }
+
+  claim if succeeds and aligned_afresh(frame, shots) returns unnamed {
+    if named == unnamed.reference or result.verdicts[named] is :excluded(_) {
+      identical(result, unnamed)
+    }
+  }
+
+  // The rest are `merge`'s own promises, for the picture as it's framed.
+  claim if succeeds { source_map.is_valid(frame, result.verdicts, sources) }
+  claim if succeeds and result.crop is some(crop) { crop.is_covered(frame, frame, result.verdicts) }
+  claim if succeeds and every shot in shots { shot == shots[0] } {
+    merged == shots[0] and every verdict in result.verdicts { verdict is :accepted(_) }
+  }
+
+  claim if succeeds { identical(result, aligned_afresh(frame, shots, named)) }
+  claim if succeeds {
+    made = composed_afresh(frame, shots, result)
+    merged == made.0 and sources == made.1
+  }
+
   check_sizes(frame, shots, workspace, merged, sources) catch refusal { fail :unmergeable(refusal) }
   if not (0 <= named < shots.size) { fail :no_such_shot(named) }
   align_and_compose(frame, shots, named, edit workspace, edit merged, edit sources)
@@ -193,10 +246,10 @@ fn compose(
   blend.hide_seams(frame, shots, aligned, patches, sources, edit workspace, edit merged)
 }
 
-// This and the next are only for `merge`'s claims.
-fn aligned_afresh(frame: Frame, shots: [[u8]]) -> Alignment {
+// This and the next are only for the exports' claims.
+fn aligned_afresh(frame: Frame, shots: [[u8]], named: Size? = none) -> Alignment {
   var workspace = List.filled(workspace_size(frame), F32(0))
-  alignment.align(frame, shots, edit workspace)
+  alignment.align(frame, shots, edit workspace, named)
 }
 
 fn composed_afresh(frame: Frame, shots: [[u8]], aligned: Alignment) -> (List<u8>, List<u16>) {

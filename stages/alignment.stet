@@ -61,6 +61,12 @@ pub spec fn Alignment.is_sound(self, shot_count: Int) -> Bool {
     and @verdicts[@reference] == :accepted(unmoved)
 }
 
+pub spec fn Alignment.accepts_same_shots(self, other: Alignment) -> Bool {
+  @verdicts.size == other.verdicts.size and every index, verdict in @verdicts {
+    (verdict is :accepted(_)) == (other.verdicts[index] is :accepted(_))
+  }
+}
+
 spec fn are_copies(shots: [[u8]]) -> Bool {
   every shot in shots { shot == shots[0] }
 }
@@ -82,6 +88,7 @@ pub fn align(frame: Frame, shots: [[u8]], edit workspace: [F32], named: Size? = 
   anchored.framed_like(frame, anchored.framing_shot(named))
 }
 
+// The reference is the shot that the rest were aligned with, and there's no rectangle yet.
 fn align_with_anchor(frame: Frame, shots: [[u8]], edit workspace: [F32]) -> Alignment {
   require shots.size > 0
   claim result.verdicts.size == shots.size
@@ -456,6 +463,7 @@ fn Alignment.most_magnified(self) -> Size {
 fn Alignment.framed_like(self, frame: Frame, reference: Size) -> Alignment {
   claim if result.crop is some(found) { found.is_covered(frame, frame, result.verdicts) }
   claim result.is_sound(@verdicts.size)
+  claim result.reference == reference and result.accepts_same_shots(self)
   claim if are_accepted(@verdicts) { are_accepted(result.verdicts) }
 
   framing = @placement_of(reference)
