@@ -27,6 +27,10 @@ With `--crop` before the shots, the tool cuts the picture and the map to the par
 accepted shot covers. It prints that rectangle last, and the shares are then of the cropped map. If
 the shots share no pixel, it refuses and writes nothing.
 
+With `--frame-like SHOT` before the shots, on either side of `--crop`, the picture is framed like
+that shot. Spell it just as it is among them. The tool then prints `framed like` and the file that
+frames the picture, which is another one if yours was excluded.
+
 ## Call it
 Add `stet_focus_stack = { path = "dist/rust" }` to your dependencies.
 
@@ -56,9 +60,9 @@ fn main() -> Result<(), Box<dyn std::error::Error>> {
 ```
 
 - If your shots are slices, call `borrowed::merge`. Neither form copies them.
-- The picture is framed like the shot `alignment.reference`, which is the most magnified one. An
-  accepted shot's verdict has its `scale`, `shift_x`, `shift_y` and `turn` from there. The turn t is
-  in degrees, clockwise. The picture's point (x, y) lies in the shot at
+- The picture is framed like the shot `alignment.reference`, which is the most magnified one unless
+  you name another. An accepted shot's verdict has its `scale`, `shift_x`, `shift_y` and `turn` from
+  there. The turn t is in degrees, clockwise. The picture's point (x, y) lies in the shot at
   (scale × (x cos t − y sin t) + shift_x, scale × (x sin t + y cos t) + shift_y).
 - It looks for shifts of up to a tenth of the frame, changes of scale of up to a tenth, and turns of
   up to 3 degrees. That's from any accepted shot, so a stack may drift further.
@@ -75,6 +79,26 @@ fn main() -> Result<(), Box<dyn std::error::Error>> {
 - **The shots may come in any order,** and the same ones are accepted. In order of focus is
   quickest. Reversing them gives the same picture, and so does adding a stray. Any other order can
   change it a little, or frame it like another shot. NOTES.md has the exceptions.
+
+## Frame it like the shot that you composed
+`merge_framed_like` also takes that shot's index, counted from 0, and needs the same workspace.
+
+```rust
+let alignment = merge_framed_like(&frame, &shots, 1, &mut workspace, &mut merged, &mut sources)?;
+if alignment.reference != 1 {
+    eprintln!("shot 1 was left out, so shot {} frames the picture", alignment.reference);
+}
+```
+
+- The verdicts, the map and the rectangle refer to the picture as it's framed.
+- **If your shot is excluded, you get what `merge` gives,** so look at `alignment.reference`.
+- A call that `merge` would refuse fails with `FramingRefusal::Unmergeable`, which holds that
+  refusal. Otherwise an index that isn't in the stack fails with `NoSuchShot`, which gives it.
+- If your shot is wider than the rest, it alone supplies the border, however soft it is there. If
+  it's darker too, the picture darkens toward its edges, even inside the rectangle.
+- It usually takes under a tenth longer than `merge`. But a turned shot is slower to read, so if the
+  rest are all at one angle and yours is at another, it takes about twice as long. That's still no
+  longer than a stack that was taken by hand.
 
 ## A dish on a plain backdrop
 Only a few outlines then show how a shot lies, and blur can mislead.
@@ -154,7 +178,7 @@ lines up nowhere within reach, the shot is excluded. There are limits:
   being excluded, but not from being off.
 
 ## What's proved
-These hold for every call of `merge` that returns.
+These hold for every call of `merge` or `merge_framed_like` that returns.
 - A stack of identical frames is accepted whole, and gives that frame back exactly. Such a stack is
   copied. That the blend is exact on one too is only tested.
 - Every shot gets a verdict, the reference is accepted unmoved, and the source map names only
@@ -167,9 +191,13 @@ These hold for every call of `merge` that returns.
 - Given the verdicts, the picture and the map are what they'd be if the excluded shots had no
   pixels. That a stray doesn't change the other shots' verdicts is only tested.
 - The verdicts, the picture and the map don't depend on what your three buffers held.
-- A call is refused exactly when the number of shots or a buffer's size is wrong, and then it
-  changes none of your buffers. A shot that the refusal names has the wrong size, and a size that it
-  asks for is right.
+- A call is refused exactly when the number of shots or a buffer's size is wrong, or the index that
+  you name isn't in the stack. It then changes none of your buffers. A shot that the refusal blames
+  for its size has the wrong one, and a size that it asks for is right. It blames your index only if
+  all else is right, and then gives that index.
+- A shot that you name frames the picture if it's accepted. The same shots are accepted as by
+  `merge`. If yours is excluded, or is the one that `merge` frames the picture like, the whole
+  answer is `merge`'s.
 
 These hold for two steps of making the picture. That `merge` takes those steps, and passes them the
 right things, is only tested.
@@ -186,6 +214,9 @@ The tests use made-up photographs, blurred in light and in levels, and no real o
 - That a plainly turned shot is straightened or excluded, among white checks, cream, crumbs and
   glints, however far it's turned, and even if a shot that missed focus matches it.
 - That shots which drift are all placed, in any order.
+- That the other shots line up with one that you name, that it wins ties, and that it still loses
+  to the others where it's soft, dark or glaring.
+- That `--frame-like` names the right shot, and prints the one that frames the picture.
 - That the rectangle is the one that trying every rectangle gives, and that `--crop` cuts to it.
 - That a shot whose food has moved is excluded, and that blur, glints, exposure or one berry that
   rolled don't cost a good one.
@@ -208,7 +239,7 @@ error, and wouldn't read past a buffer. That every call returns is only tested.
 ## Where things are
 | Path | What it has |
 |-|-|
-| focus_stack.stet | The two exports, and what they promise |
+| focus_stack.stet | The three exports, and what they promise |
 | stages/alignment, matcher | Aligning a stack, and remembering the pairs that were tried |
 | stages/pair, search, fit | Aligning a pair of shots, and one band roughly and then finely |
 | stages/placement, coverage, crop | Where a shot lies, which pixels it covers, and where to crop |
