@@ -178,34 +178,35 @@ lines up nowhere within reach, the shot is excluded. There are limits:
   being excluded, but not from being off.
 
 ## What's proved
-These hold for every call of `merge` or `merge_framed_like` that returns.
-- A stack of identical frames is accepted whole, and gives that frame back exactly. Such a stack is
-  copied. That the blend is exact on one too is only tested.
-- Every shot gets a verdict, the reference is accepted unmoved, and the source map names only
-  accepted shots.
-- The map names a shot only for pixels whose centers fall inside that shot's frame, at the scale,
-  turn and shift in its verdict.
-- If a rectangle is reported, it's a part of the picture, and by the verdicts each of its pixels'
-  centers falls inside every accepted shot. That it's the largest, and that there is one whenever
-  the shots share a pixel, are only tested.
-- Given the verdicts, the picture and the map are what they'd be if the excluded shots had no
-  pixels. That a stray doesn't change the other shots' verdicts is only tested.
+These hold for every call of `merge` or `merge_framed_like` that returns. They take the verdicts as
+given: **that the right shots are accepted, and really lie where their verdicts say, is only
+tested.** So is the small tool.
+- A stack of identical frames is accepted whole, and gives that frame back exactly.
+- Every shot gets a verdict. The one that frames the picture is accepted, with no shift, turn or
+  change of scale.
+- The source map names only accepted shots, and each only for pixels whose centers fall inside its
+  frame.
+- If a rectangle is reported, it's a part of the picture, and each of its pixels' centers falls
+  inside every accepted shot. That it's the largest, and that there is one whenever the shots share
+  a pixel, are only tested.
+- Once a shot is excluded, its pixels play no part in the picture or the map. That it didn't sway
+  the other shots' verdicts is only tested.
 - The verdicts, the picture and the map don't depend on what your three buffers held.
-- A call is refused exactly when the number of shots or a buffer's size is wrong, or the index that
-  you name isn't in the stack. It then changes none of your buffers. A shot that the refusal blames
-  for its size has the wrong one, and a size that it asks for is right. It blames your index only if
-  all else is right, and then gives that index.
+- A call is refused exactly when there are no shots or too many, a shot or a buffer has the wrong
+  size, or the index that you name isn't in the stack. It then changes none of your buffers.
+- A refusal blames a shot only if its size is wrong, and asks only for a size that would be
+  accepted. It blames your index only if all else is right, and then gives that index.
 - A shot that you name frames the picture if it's accepted. The same shots are accepted as by
-  `merge`. If yours is excluded, or is the one that `merge` frames the picture like, the whole
-  answer is `merge`'s.
+  `merge`. If yours is excluded, or would have framed the picture anyway, the whole answer is
+  `merge`'s.
 
-These hold for two steps of making the picture. That `merge` takes those steps, and passes them the
-right things, is only tested.
+**That the finished picture follows the map, and takes no pixel from outside a frame, is only partly
+proved.** It's proved of the two steps below, each by itself. That a merge takes those steps and
+passes them the right things is only tested, as is the rest of the blend.
 - Pasting makes each pixel a mix of the 4 by 4 pixels around its place, in the shot that the map
   names. At an edge, the shot's outermost pixels stand in for missing ones. That the mix has the
   right weights is only tested.
-- Blending samples a halved shot only at points that it covers. The halving, and the rest of the
-  blend, are only tested.
+- When blending moves a half-size copy of a shot into place, it reads only points inside that copy.
 
 ## What's only tested
 The tests use made-up photographs, blurred in light and in levels, and no real ones.
@@ -230,6 +231,7 @@ The tests use made-up photographs, blurred in light and in levels, and no real o
   versions.
 - That a glint looks as it does in the shot where it's smallest, and that thin or white things
   beside it stay sharp.
+- That blending identical shots is exact. A stack of identical frames is simply copied.
 - That the picture which `merge` returns has no seam where the exposure flickered, and that blending
   leaves no dark fringe where a shot's frame ends.
 
