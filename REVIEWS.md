@@ -74,3 +74,79 @@ README.md or NOTES.md names each of these gaps. I tried them, and they could hur
   to 17 pixels off, with no warning.
 - **If the named shot is excluded, the merge succeeds with another framing.** The tool says so but
   exits with 0, so a script wouldn't notice. That's NOTES.md's open question.
+
+## 2027-01-09, at 87a327d
+The code is as it was in the review above, so I looked elsewhere: at color, burnt-out whites and
+light that changes. I called the library from Rust on about 1,000 made-up stacks, and compared the
+pictures with sharp ones. They had focus that falls off gradually, grain, flicker, vignetting, dust,
+shadows, steam, camera shake, upright and odd frames, 30 shots, and a merged picture among its own
+shots. Nothing panicked or was slow. In 72 stacks with a named shot, the rectangle was as large as
+trying every one gives, and eight threads at once, with dirty buffers, gave the same bytes. I also
+gave the tool odd headers, a full disk and its own output.
+
+Shots and g are as above, and the numbers go on from there. Every shot in these bugs is unmoved, as
+from a tripod. A color over 255 is brighter than white, and is clipped after the blur.
+
+### Bugs
+**6. Red berries on a green plate come from the blurred shot, with no warning.**
+- Input: the ticket's scene, with a plate of (40, 95, 30). One shot is sharp, and the other is
+  blurred all over by 2, 3 or 4.
+- Right: the berries come from the sharp shot (rule 5). README.md says that only brightness is
+  compared, but says it only of food that moved.
+- Got: the map names the blurred shot for every pixel of the berries' rims. All five come out soft,
+  with red up to 80 levels off, while the plate's rim and the crumbs are sharp.
+- It takes two colors of about the same brightness. With berries of radius 25 and a blur of 2, the
+  sharp shot also gets none of the rims of (200, 40, 30) on a blue plate of (40, 70, 140), or of
+  (225, 120, 40) on (40, 160, 170). On a lighter green of (70, 150, 50), that red is right.
+
+**7. In a close-up of tomatoes on leaves, the sharp shot is excluded and the blurred one returned.**
+- Input: the leaves are (50, 110, 40), and fill the frame. There are 20 tomatoes of radius 30 and
+  color (200, 40, 30), at (7k³ mod 601, 37k² mod 401) for k from 1 to 20. Multiply it all by
+  0.95 + 0.1 g(x/4, y/4). One shot is sharp, and the other is blurred all over by 4, 6 or 8.
+- Right: both are accepted, since nothing moved, and a good shot isn't lost for being blurred
+  (rule 7). The picture is the sharp shot.
+- Got: the sharp shot is excluded, and the picture is the blurred one. It's the same at 6000 by
+  4000, with the scene ten times as large and a blur of 40.
+- An ordinary stack fails too. If each shot has one half sharp and the other blurred by 4, 6 or 8,
+  one is excluded, with or without the factor of g.
+
+**8. On a burnt-out white backdrop, blur is taken for a change of scale.**
+- Input: the backdrop is (350, 350, 350), which is a stop over white. At (300, 200) there's a tart
+  of radius 120 and color (200, 150, 90) times 0.8 + 0.4 g(x/4, y/4), with the ticket's berries on
+  it. One shot is sharp, and the other is blurred all over by 4 or 8.
+- Right: a scale of 1 (rule 7). README.md says that with a blur of 4 here, a fit is usually good to
+  0.4 pixels, and now and then off by 2. It warns of highlights on a dark dish, but not of a
+  backdrop.
+- Got: scales of 0.986 and 0.969, which put a corner 5 and 11 pixels off, with no warning. With a
+  backdrop of 300 it's 3 and 7, and with one of 255 it's under half a pixel. At 6000 by 4000, with
+  the scene ten times as large and a blur of 40, it's 56.
+- It shows in an ordinary stack. Blur three shots by |y − f| / 25, with f of 100, 200 and 300, and
+  name index 0. The others are 3 pixels off, and the tart comes out about 3 pixels shorter than it
+  is wide. The picture differs from a sharp shot by 10 levels, root mean square, against under 3
+  with a backdrop of 250.
+
+**9. Parts of a burnt-out plate's rim come from the blurred shot.**
+- Input: the ticket's scene, with a plate of (350, 350, 350). The first shot is sharp, and the
+  second is blurred all over by 3 or 5. Name index 0.
+- Right: the picture is the first shot (rule 5). If the plate counts as a highlight, that's also the
+  shot where it's smallest.
+- Got: with a blur of 3, four stretches of the rim are soft, and so is a crumb beside one. Red is
+  over 40 levels off in 312 pixels, or in 156 with a blur of 5. A blur of 4 is right, but fails with
+  a plate of 320.
+
+### For the owner to decide
+README.md or NOTES.md names the first three gaps. An owner might fairly accept the rest.
+- **Black bars double the food, as a watermark can.** I blacked out 31 rows at the top and bottom of
+  two shots of macarons, one moved 12 right and 9 up. It was accepted 8 pixels off, with no warning,
+  and every macaron had two rims.
+- **Berries that rolled show twice.** Move the ticket's last two to (330, 260) and (260, 210) in one
+  of two shots. Both are accepted, and the plate has seven berries.
+- **If no two shots match, the merge succeeds.** Three different dishes gave one of them back. Only
+  the verdicts say that nothing was merged, and bug 7 can end this way with good shots.
+- **A little more exposure can cost the sharp shot of white icing.** With swirls of 225 to 245 and
+  pink sprinkles, a sharp shot that's a third of a stop brighter is excluded, and one that's blurred
+  by 4 is returned. At a quarter of a stop, both are kept.
+- **Steam can cost good shots.** With other wisps in each, two of three shots of a dark cake on a
+  dark table were excluded. Twelve other dishes kept all three.
+- **The tool spoils a picture that's sent to /dev/stdout,** and exits with 0. Its report goes there
+  too. In a file, that overwrites the header, and from a pipe, the tool won't read its own picture.
