@@ -1,9 +1,7 @@
 # Notes
 
 ## Open questions
-- What should happen if the shot that I name for the framing is excluded? For now the merge succeeds
-  as if I'd named none, and the result says that the shot was excluded and which one frames the
-  picture. Framing it like the named shot would lose the good ones, against rule 2.
+None.
 
 ## Rules that must always hold
 1. A stack of identical frames gives me that frame back, byte for byte.
@@ -20,14 +18,15 @@
 9. A shot that's plainly turned is never merged crooked, whatever white or pale things it shows.
    It's straightened, or else excluded and named. README.md says where a turn counts as doubtful.
 10. Every pixel of the rectangle that I'm told to crop to lies inside every accepted shot.
-11. My calls that name no shot for the framing need no change, and their answers don't change.
+11. My calls that name no shot for the framing need no change.
 12. Naming the shot that would have framed the picture anyway changes nothing in the library's
     answer.
 
 ## Other rules
 - A shot of another size refuses the call, and the refusal names it.
 - The picture is framed like the accepted shot that I name, or else like the most magnified. Naming
-  one never changes which shots are accepted.
+  one never changes which shots are accepted. If it's excluded, I get the answer with none named,
+  and the small tool succeeds.
 - An index that isn't in the stack refuses the call, and the refusal gives it. Every other refusal
   comes first.
 - A shot is accepted if it lines up with any accepted shot, however far the shifts and turns add up
