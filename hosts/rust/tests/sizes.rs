@@ -144,3 +144,47 @@ fn the_tart_and_the_cloth_each_come_from_their_own_shot_at_24_megapixels() {
         .map(|(shot, distances)| FULL_SIZE.share(&merged, shot, distances));
     assert!(shares.iter().all(|&share| share >= 0.95), "they supplied {shares:?}");
 }
+
+/// Multiplies a shot's levels, and adds up to two levels of grain. Each seed is another grain.
+fn developed(shot: &[u8], exposure: f32, seed: u64) -> Vec<u8> {
+    let mut state = seed;
+    let develop = |&level: &u8| {
+        state = state.wrapping_mul(6_364_136_223_846_793_005).wrapping_add(1);
+        let grain = (state >> 40) as f32 / (1 << 22) as f32 - 2.0;
+        (exposure * f32::from(level) + grain + 0.5) as u8
+    };
+    shot.iter().map(develop).collect()
+}
+
+/// How much of the tart one shot supplies, beside two soft ones that have the usual exposure.
+fn share_beside_soft(tart: &Tart, shot: &[u8], exposure: f32, soft: &[u8]) -> f64 {
+    let shots = [developed(shot, exposure, 1), developed(soft, 1.0, 2), developed(soft, 1.0, 3)];
+    tart.share(&tart.merge(&shots), 0, 0.0..1200.0)
+}
+
+const WIDTHS: [usize; 4] = [600, 1500, 3600, 6000];
+
+/// The exposures are about a third of a stop off.
+#[test]
+fn at_any_size_a_darker_or_brighter_shot_supplies_the_tart_just_if_it_is_clearly_sharper() {
+    for tart in WIDTHS.map(|width| Tart { width, white: PLATE }) {
+        let [sharp, soft] = tart.photographs([0.0, 50.0]);
+        for exposure in [0.88, 1.1] {
+            let shares =
+                [&sharp, &soft].map(|shot| share_beside_soft(&tart, shot, exposure, &soft));
+            assert!(shares[0] >= 0.95 && shares[1] <= 0.05, "{tart:?} at {exposure}: {shares:?}");
+        }
+    }
+}
+
+/// Squares that are brighter than white make a blurred shot brighter, however that's measured.
+#[test]
+fn at_any_size_and_on_any_white_the_sharp_shot_supplies_the_tart() {
+    for width in WIDTHS {
+        for tart in [PLATE, [300.0; 3]].map(|white| Tart { width, white }) {
+            let [sharp, soft] = tart.photographs([0.0, 50.0]);
+            let share = share_beside_soft(&tart, &sharp, 1.0, &soft);
+            assert!(share >= 0.95, "{tart:?}: {share}");
+        }
+    }
+}
