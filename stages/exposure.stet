@@ -9,7 +9,7 @@ import ./frame { Frame }
 import ./luma
 import ./placement { Placement }
 
-// Blur and flicker move a shot's mean by up to about this many levels.
+// Flicker moves a shot's mean by up to about this many levels.
 const usual_offset: F32 = 4.0
 
 // Being ten levels further off than that takes as much detail as a sensor's grain to make up for.
@@ -30,27 +30,42 @@ pub fn handicaps(frame: Frame, shots: [[u8]], alignment: Alignment) -> List<F32>
   measured = alignment.accepted().filter(index => offsets[index] is not none)
   usual = usual_of(darkness.voters(frame, shots, measured).filter_map(index => offsets[index]))
   offsets.map(offset => {
-    excess = max(((offset?.of_levels else usual) - usual).abs() - usual_offset, 0.0)
+    excess = max((offset else usual).distance_from(usual) - usual_offset, 0.0)
     cost_of_offset * excess * excess
   })
 }
 
 // The median offset. Two shots have no majority, so there the darker counts as the odd one.
-fn usual_of(offsets: [Offset]) -> F32 {
-  ranked = offsets.sorted_by(offset => offset.of_levels)
-  (lower, upper) = (ranked[(ranked.size - 1) / 2], ranked[ranked.size / 2])
-  if ranked.size == 2 and upper.of_light - lower.of_light > clear_offset { return upper.of_levels }
-  0.5 * (lower.of_levels + upper.of_levels)
+fn usual_of(offsets: [Offset]) -> Offset {
+  if offsets is [first, second] and first.distance_from(second) > clear_offset {
+    return if first.of_light > second.of_light { first } else { second }
+  }
+
+  Offset {
+    of_levels: median(offsets.map(offset => offset.of_levels)),
+    of_light: median(offsets.map(offset => offset.of_light)),
+  }
+}
+
+fn median(values: [F32]) -> F32 {
+  ranked = values.sorted_by(value => value)
+  0.5 * (ranked[(ranked.size - 1) / 2] + ranked[ranked.size / 2])
 }
 
 // How many levels brighter a shot is than the reference, by the mean of their levels and by the
-// mean of their light. A lens's blur raises the first, and leaves the second as it was.
+// mean of their light. A lens's blur raises the first, and an editor's lowers the second.
 type Offset { of_levels: F32, of_light: F32 }
+
+// Exposure moves both means the same way, so only as much counts as they agree on.
+fn Offset.distance_from(self, other: Offset) -> F32 {
+  (levels, light) = (@of_levels - other.of_levels, @of_light - other.of_light)
+  if levels * light > 0.0 { min(levels.abs(), light.abs()) } else { 0.0 }
+}
 
 // It's measured where the shots overlap. If they don't, it's none.
 fn offset_of(frame: Frame, reference: [u8], shot: [u8], placement: Placement) -> Offset? {
   mapping = placement.mapping()
-  var total: F32 = 0.0, our_squares: F32 = 0.0, their_squares: F32 = 0.0, count = 0
+  var total: F32 = 0.0, our_light: F32 = 0.0, their_light: F32 = 0.0, count = 0
   for step in 0..min(frame.area(), most_samples) {
     // These two fractions spread the points evenly, and can't keep step with a cloth's checks.
     x = step * 49_471 % 65_536 * frame.width / 65_536
@@ -60,20 +75,19 @@ fn offset_of(frame: Frame, reference: [u8], shot: [u8], placement: Placement) ->
     point = mapping.center_of(x, y)
     shot_x = point.0.to_int_clamped(0, frame.width - 1)
     shot_y = point.1.to_int_clamped(0, frame.height - 1)
-    ours = luma.level_at(frame, shot, shot_x, shot_y)
-    theirs = luma.level_at(frame, reference, x, y)
-    total += ours - theirs
-    our_squares += ours * ours
-    their_squares += theirs * theirs
+    total += luma.level_at(frame, shot, shot_x, shot_y) - luma.level_at(frame, reference, x, y)
+    our_light += luma.light_at(frame, shot, shot_x, shot_y)
+    their_light += luma.light_at(frame, reference, x, y)
     count += 1
   }
 
   if count == 0 { return none }
 
-  // A level's square is near enough to its light.
-  of_light = (our_squares / F32(count)).sqrt() - (their_squares / F32(count)).sqrt()
+  of_light = level_of(our_light / F32(count)) - level_of(their_light / F32(count))
   Offset { of_levels: total / F32(count), of_light }
 }
+
+fn level_of(light: F32) -> F32 { F32(255.0 * (F64(light) / 255.0).pow(1.0 / 2.2)) }
 
 // Light outside this range is lost in grain, or may be clipped.
 const darkest_light: F32 = 0.5

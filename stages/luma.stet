@@ -46,6 +46,11 @@ pub fn level_at(frame: Frame, shot: [u8], x: Int, y: Int) -> F32 {
   mix(F32(rgb[0]), F32(rgb[1]), F32(rgb[2]))
 }
 
+pub fn light_at(frame: Frame, shot: [u8], x: Int, y: Int) -> F32 {
+  rgb = shot.chunk(y * frame.width + x, 3)
+  mix(light_of(rgb[0]), light_of(rgb[1]), light_of(rgb[2]))
+}
+
 inline fn write_plane(
   frame: Frame,
   shot: [u8],
