@@ -74,9 +74,10 @@ None.
 - Exposures aren't evened out, so a shot that's a stop brighter leaves a bright band where it's
   sharp.
 - A shot that's darker or brighter than most supplies an area only if it's clearly sharper there,
-  and the further off it is, the more so. One whose flash didn't fire is accepted, but supplies
-  little or nothing. Of just two shots, the darker is the odd one if they differ by over 8 levels on
-  average. Otherwise neither is. Blur doesn't make a shot count as darker or brighter.
+  and the further off it is, the more so. That takes no more in a large frame. One whose flash
+  didn't fire is accepted, but supplies little or nothing. Of just two shots, the darker is the odd
+  one if they differ by over 8 levels on average. Otherwise neither is. Blur doesn't make a shot
+  count as darker or brighter.
 - A highlight is burnt out if all three colors reach 248. It and the food under its spread come from
   the shot where it's smallest, even if something there is sharper in another. That takes in up to
   about 3% of the short side more, and gives way if that shot's exposure is over about a stop off.

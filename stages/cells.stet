@@ -21,6 +21,12 @@ pub fn Cells.light(self, shot: [u8], placement: Placement) -> List<F32> {
   @means(shot, placement, luma.write_light)
 }
 
+pub fn Cells.levels(self, shot: [u8], placement: Placement) -> List<F32> {
+  require shot.size == 3 * @frame.area()
+
+  @means(shot, placement, luma.write_levels)
+}
+
 // The share of each cell that's white, from 0 to 1.
 pub fn Cells.burnt(self, shot: [u8], placement: Placement) -> List<F32> {
   require shot.size == 3 * @frame.area()

@@ -65,7 +65,7 @@ inline fn write_plane(
   })
 }
 
-simd fn write_levels(rgb: [u8], edit row: [F32]) {
+pub simd fn write_levels(rgb: [u8], edit row: [F32]) {
   require rgb.size == 3 * row.size
 
   for x in 0..row.size {

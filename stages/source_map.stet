@@ -6,8 +6,10 @@ import ./buffers
 import ./coverage { Span, is_inside }
 import ./exposure
 import ./frame { Frame }
+import ./leads { Leads }
 import ./patch { Patch }
 import ./placement { Placement }
+import ./pyramid
 import ./resampler { Resampler }
 import ./sharpness
 import ./verdict { Verdict }
@@ -47,6 +49,7 @@ pub fn choose(
   give_all_to_reference(frame, alignment, edit sources)
   buffers.fill(-F32.infinity(), edit workspace[..area])
   handicaps = exposure.handicaps(frame, shots, alignment)
+  leads = Leads(frame, shots, alignment, handicaps)
   for index in alignment.turns(shots) {
     // A bid only hands pixels to a shot that covers them.
     invariant is_valid(frame, alignment.verdicts, sources)
@@ -54,9 +57,8 @@ pub fn choose(
     :accepted(placement) = alignment.verdicts[index] else panic("only accepted shots have a turn")
     patches = glare[index].flat_map(patch => patch.pieces_within(frame, placement))
     grid = sharpness.measure(frame, shots[index], patches, edit workspace[area..])
-    for edit value in workspace[area + grid.start..][..grid.cells.area()] {
-      value -= handicaps[index]
-    }
+    held_back = leads.eased(handicaps[index], shots[index], placement, grid)
+    pyramid.add_weighted(held_back, -1.0, edit workspace[area + grid.start..][..grid.cells.area()])
 
     bid(
       frame,
