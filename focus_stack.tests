@@ -1071,3 +1071,15 @@ test "a named shot frames the picture even if others drifted right out of it" {
   expect outcome.aligned.reference == named and outcome.aligned.crop is none
   expect difference(outcome.merged, drifting[named]) < 1.5
 }
+
+test "tomatoes that are as bright as their leaves are placed, and come out sharp" {
+  set_time_limit(120s)
+  (scene, blur) = (dinners.tomatoes_on_leaves(), each(2.0, 4.0, 8.0))
+  sharp = scene.photograph(view, fine)
+  whole: List<List<u8>> = [sharp, scene.photograph(view, Take { ..fine, blur })]
+  for shots in [whole, scene.half_soft(view, 300, blur, fine)] {
+    outcome = outcome_like(view, shots, 0)
+    expect outcome.places(1, still)
+    expect difference(outcome.merged, sharp) < 1.5
+  }
+}

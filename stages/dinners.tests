@@ -6,8 +6,24 @@ import ./frame { Frame }
 import ./lenses { developed, is_within }
 import ./scenes { Camera }
 
+// Crumb, or the grain of wood. It multiplies a color by a factor that's within half its depth of 1,
+// and changes from each small rectangle to the next.
+pub data Mottle { depth: F64, width: F64 = 4.0, height: F64 = 4.0 }
+
+fn Mottle.factor(self, x: F64, y: F64) -> F64 {
+  (i, j) = ((x / @width).floor().to_int_clamped(), (y / @height).floor().to_int_clamped())
+  1.0 + @depth * (F64((7 * i * i + 13 * j * j * j + 5 * i * j).floor_mod(101)) / 100.0 - 0.5)
+}
+
 // `glow` multiplies the color's light.
-pub data Disc { x: F64, y: F64, radius: F64, color: [Int; 3], glow: F64 = 1.0 }
+pub data Disc {
+  x: F64,
+  y: F64,
+  radius: F64,
+  color: [Int; 3],
+  glow: F64 = 1.0,
+  mottle: Mottle? = none,
+}
 
 // From the disc's center to a pixel's, in the scene's pixels.
 pub fn Disc.distance(self, frame: Frame, at: Int) -> F64 {
@@ -50,6 +66,7 @@ pub data Slab { left: F64, top: F64, right: F64, bottom: F64, color: [Int; 3] }
 // the discs on them, each on top of those before it.
 pub data Dinner {
   backdrop: [Int; 3] = [25, 25, 28],
+  mottle: Mottle? = none,
   square: F64? = none,
   slabs: List<Slab> = [],
   discs: List<Disc>,
@@ -77,6 +94,20 @@ pub fn layer_cake(cream: [Int; 3] = [242, 230, 200]) -> Dinner {
     [160.0, 210.0, 260.0][..].map(top => Slab { ..cake, top, bottom: top + 12.0, color: cream })
   berries = berries_at([(380, 200), (420, 170), (440, 215)])
   Dinner { slabs: [cake] + layers, discs: berries.map(berry => Disc { ..berry, radius: 18.0 }) }
+}
+
+// As they're given, the two colors are just as bright.
+pub fn tomatoes_on_leaves(
+  color: [Int; 3] = [200, 40, 30],
+  leaves: [Int; 3] = [50, 110, 40],
+) -> Dinner {
+  mottle = Mottle { depth: 0.1 }
+  discs = List.filled_by(20, index => {
+    k = index + 1
+    Disc { x: F64(7 * k * k * k % 601), y: F64(37 * k * k % 401), radius: 30.0, color, mottle }
+  })
+
+  Dinner { backdrop: leaves, mottle, discs }
 }
 
 // Each berry with a glint that's this far left of its center, and as far above.
@@ -108,6 +139,16 @@ fn Take.shows(self, discs: [Disc]) -> List<Disc> {
     radius: @scale * disc.radius,
   })
 }
+
+// Which of the scene's points one of the shot's is. `turn` is the sine and cosine of the degrees.
+fn Take.sees(self, point: Int, turn: (F64, F64)) -> (F64, F64) {
+  ((sine, cosine), width) = (turn, 600 * @fineness)
+  right = ((F64(point % width) + 0.5) / F64(@fineness) - plate.x - @right) / @scale
+  down = ((F64(point / width) + 0.5) / F64(@fineness) - plate.y - @down) / @scale
+  (plate.x + cosine * right + sine * down, plate.y - sine * right + cosine * down)
+}
+
+fn Take.turn(self) -> (F64, F64) { (@degrees.to_radians().sin(), @degrees.to_radians().cos()) }
 
 // A camera that's held in the same way, for a frame of any size.
 pub fn Take.camera(self, frame: Frame) -> Camera {
@@ -145,12 +186,20 @@ fn Dinner.light(self, frame: Frame, how: Take) -> List<F64> {
     colors.push(light_of(disc.color, disc.glow))
   }
 
-  points = width / frame.width
+  mottles =
+    [@mottle] + List.filled<Mottle?>(1 + @slabs.size, none) + @discs.map(disc => disc.mottle)
+  (points, turn) = (width / frame.width, how.turn())
   var light = List.filled(3 * frame.area(), 0.0)
   for point, index in on_top {
     at = point / width / points * frame.width + point % width / points
+    var shade = 1.0
+    if mottles[index] is some(mottle) {
+      (x, y) = how.sees(point, turn)
+      shade = mottle.factor(x, y).pow(2.2)
+    }
+
     for channel in 0..3 {
-      light[3 * at + channel] += colors[index][channel] / F64(points * points)
+      light[3 * at + channel] += shade * colors[index][channel] / F64(points * points)
     }
   }
 
@@ -161,11 +210,9 @@ fn Dinner.light(self, frame: Frame, how: Take) -> List<F64> {
 fn Dinner.under_discs(self, width: Int, height: Int, how: Take) -> List<Int> {
   if @square is none and @slabs.is_empty() { return List.filled(width * height, 0) }
 
-  (sine, cosine) = (how.degrees.to_radians().sin(), how.degrees.to_radians().cos())
+  turn = how.turn()
   List.filled_by(width * height, point => {
-    right = ((F64(point % width) + 0.5) / F64(how.fineness) - plate.x - how.right) / how.scale
-    down = ((F64(point / width) + 0.5) / F64(how.fineness) - plate.y - how.down) / how.scale
-    (x, y) = (plate.x + cosine * right + sine * down, plate.y - sine * right + cosine * down)
+    (x, y) = how.sees(point, turn)
     for index, slab in reverse @slabs {
       if slab.left <= x < slab.right and slab.top <= y < slab.bottom { return 2 + index }
     }
