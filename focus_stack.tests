@@ -1083,3 +1083,65 @@ test "tomatoes that are as bright as their leaves are placed, and come out sharp
     expect difference(outcome.merged, sharp) < 1.5
   }
 }
+
+type Level = Int where 20 <= it <= 240
+
+// Two colors that are at least 60 levels apart in red. The second is given the green that makes it
+// as bright as the first, in levels or in light, or as near to that as it can be. Then it's made
+// `lighter` by some levels.
+data Pairing {
+  red: Level,
+  green: Level,
+  blue: Level,
+  other_red: Level,
+  other_blue: Level,
+  tone: Blur,
+  lighter: Int where -20 <= it <= 20,
+} where (red - other_red).abs() >= 60
+
+fn Pairing.colors(self) -> [[Int; 3]; 2] {
+  amounts = [@red, @green, @blue, @other_red, @other_blue].map(level => F64(level).pow(@tone.power))
+  green = amounts[1] + 0.5 * (amounts[0] - amounts[3] + amounts[2] - amounts[4])
+  level = max(green, 0.0).pow(1.0 / @tone.power).round().to_int_clamped() + @lighter
+  [[@red, @green, @blue], [@other_red, level.clamp(0, 240), @other_blue]]
+}
+
+type LensBlur = Int where 2 <= it <= 8
+
+test "in any two colors, food that fills the frame is placed and comes out sharp" (
+  pairing: Pairing,
+  blur: LensBlur,
+  is_half_soft: Bool,
+) {
+  set_time_limit(300s)
+  scene = dinners.tomatoes_on_leaves(pairing.colors()[0], pairing.colors()[1])
+  sharp = scene.photograph(small_view)
+  shots: List<List<u8>> = if is_half_soft {
+    scene.half_soft(small_view, 300, F64(blur))
+  } else {
+    [sharp, scene.photograph(small_view, Take { blur: F64(blur) })]
+  }
+
+  outcome = outcome_like(small_view, shots, 0)
+  expect outcome.places_all([Take {}, Take {}], small_view)
+  expect difference(outcome.merged, sharp) < 1.5
+}
+
+// The plate's rim is enough to align by, so this is only about which shot is chosen.
+test "berries of any color on a plate of any other come from the sharp shot" (
+  pairing: Pairing,
+  blur: LensBlur,
+) {
+  set_time_limit(300s)
+  [color, under] = pairing.colors()
+  food = five_berries().map(disc => Disc { ..disc, color })
+  scene = Dinner { discs: [plate, Disc { ..plate, radius: 135.0, color: under }] + food }
+  shots = [Take {}, Take { blur: F64(blur) }][..].map(how => scene.photograph(small_view, how))
+  outcome = outcome_like(small_view, shots, 0)
+  expect outcome.accepted() == [true, true]
+  for at, source in outcome.sources {
+    if source != 0 {
+      expect food.all(disc => disc.distance(small_view, at) > disc.radius + 4.0)
+    }
+  }
+}
