@@ -9,7 +9,8 @@ None.
    shots with it, wherever it is in the stack.
 3. No pixel is taken from outside a frame, however the shot is turned.
 4. The source map only names shots that were accepted.
-5. Each area comes from the shot that's sharpest there, lined up with the rest and with no seam.
+5. Each area comes from the shot that's sharpest there, whatever its colors or the frame's size.
+   It's lined up with the rest and has no seam.
 6. A call that's refused changes none of my buffers, and what the workspace held never matters.
 7. An accepted shot lines up with the others on the food, and not only on the cloth or the plate's
    rim. A good shot isn't lost for being blurred or glossy.

@@ -18,13 +18,13 @@ pub fn Cells.shape(self) -> Frame {
 pub fn Cells.light(self, shot: [u8], placement: Placement) -> List<F32> {
   require shot.size == 3 * @frame.area()
 
-  @means(shot, placement, luma.write_light)
+  @means(shot, placement, (rgb, edit row) => luma.write_light(rgb, :brightness, edit row))
 }
 
 pub fn Cells.levels(self, shot: [u8], placement: Placement) -> List<F32> {
   require shot.size == 3 * @frame.area()
 
-  @means(shot, placement, luma.write_levels)
+  @means(shot, placement, (rgb, edit row) => luma.write_levels(rgb, :brightness, edit row))
 }
 
 // The share of each cell that's white, from 0 to 1.

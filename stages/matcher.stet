@@ -280,7 +280,7 @@ fn Matcher.seen(self, view: View, planes: [F32]) -> Shot {
 fn Matcher.load(edit self, half: Int, view: View, edit workspace: [F32]) {
   if @loaded[half] == view { return }
   edit planes = workspace.chunk(half, tones.size(@frame))
-  tones.split(@frame, @shots[view.shot], edit planes, view.finish)
+  tones.split(@frame, @shots[view.shot], edit planes, finish: view.finish)
   @loaded[half] = view
   if view.finish is :as_shot {
     @leverages[view.shot] = pair.leverage(@frame, planes, planes, unmoved)

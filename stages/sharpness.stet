@@ -4,7 +4,7 @@
 // and not others.
 
 import ./frame { Frame }
-import ./luma
+import ./luma { Mix }
 import ./patch { Patch }
 import ./placement { unmoved }
 import ./pyramid
@@ -31,10 +31,42 @@ pub fn workspace_size(frame: Frame) -> Size { pyramid.size(frame.halved()) + pyr
 pub fn measure(frame: Frame, shot: [u8], glare: [Patch], edit workspace: [F32]) -> Grid {
   require shot.size == 3 * frame.area()
 
-  bands_start = pyramid.size(frame.halved())
-  luma.split(frame, shot, edit workspace[bands_start..])
-  erase(frame, glare, 0, edit workspace[bands_start..])
-  pool_energy(frame, workspace[bands_start..], edit workspace[..bands_start])
+  workspace.edit_split(pyramid.size(frame.halved()), (edit energy, edit bands) => {
+    luma.split(frame, shot, edit bands)
+    erase(frame, glare, 0, edit bands)
+    pyramid.halve(frame, edit energy, (y, weight, edit sums) => {
+      add_squares(bands.chunk(y, frame.width), weight, edit sums)
+    })
+
+    // The finest band has been used, so its room is spare.
+    if not pyramid.is_top(frame) {
+      bands.edit_split(frame.area(), (edit spare, edit coarser) => {
+        square_with_hues(frame, shot, glare, edit spare, edit coarser[..energy.size])
+      })
+    }
+
+    pool_energy(frame, bands[frame.area()..], edit energy)
+  })
+}
+
+// Squares the bands of the halved frame, and adds what brightness leaves out, so that an outline
+// counts even if it's just as bright on both sides. A camera records little color that's finer.
+fn square_with_hues(
+  frame: Frame,
+  shot: [u8],
+  glare: [Patch],
+  edit spare: [F32],
+  edit bands: [F32],
+) {
+  bands.parallel_chunks(4096, (_, edit chunk) => square(edit chunk))
+  for hue in [Mix.magenta, Mix.orange] {
+    luma.halve(frame, shot, edit spare, hue, :as_shot)
+    pyramid.split(frame.halved(), edit spare)
+    erase(frame.halved(), glare, 1, edit spare)
+    bands.parallel_chunks(4096, (start, edit chunk) => {
+      add_squares(spare[start..start + chunk.size], 1.0, edit chunk)
+    })
+  }
 }
 
 // The rim of glare isn't detail, and mustn't lend its sharpness to what's around it. Each band
@@ -52,17 +84,14 @@ fn erase(frame: Frame, glare: [Patch], level: Int, edit bands: [F32]) {
   }
 }
 
-// Fills a pyramid of the halved frame with the energy of the bands, averaged ever more widely.
-fn pool_energy(frame: Frame, bands: [F32], edit energy: [F32]) -> Grid {
-  pyramid.halve(frame, edit energy, (y, weight, edit sums) => {
-    add_squares(bands.chunk(y, frame.width), weight, edit sums)
-  })
-
+// Fills a pyramid of the halved frame with the energy of the bands, averaged ever more widely. It
+// starts with that of the finest band, and `squares` has the others'.
+fn pool_energy(frame: Frame, squares: [F32], edit energy: [F32]) -> Grid {
   var grid = Grid { start: 0, cells: frame.halved(), cell_side: 2 }, level = 0
   while not pyramid.is_top(grid.cells) {
     (start, end) = (grid.start, grid.start + grid.cells.area())
     if band_weights[..].get(level) is some(weight) {
-      add_squares(bands[frame.area()..][start..end], weight, edit energy[start..end])
+      pyramid.add_weighted(squares[start..end], weight, edit energy[start..end])
     } else if grid.cells.short_side() <= most_cells {
       break
     }
@@ -82,6 +111,10 @@ fn spread(frame: Frame, edit planes: [F32]) {
   pyramid.halve_plane(frame, planes[..area], edit planes[area..])
   spread(frame.halved(), edit planes[area..])
   pyramid.add_doubled(frame, planes[area..], spread_weight, edit planes[..area])
+}
+
+simd fn square(edit values: [F32]) {
+  for edit value in values { value *= value }
 }
 
 simd fn add_squares(values: [F32], weight: F32, edit sums: [F32]) {

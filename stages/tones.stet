@@ -5,7 +5,7 @@
 // light it keeps its size, but dark detail is faint, so levels are better for finding a match.
 
 import ./frame { Frame }
-import ./luma { Finish }
+import ./luma { Finish, Mix }
 import ./pyramid
 
 // Levels are kept only up to this many pixels on the short side, to spare a large frame's memory.
@@ -20,23 +20,29 @@ fn levels_frame(frame: Frame) -> Frame {
 // How many numbers a shot's bands take: a pyramid of its light, and then one of its levels.
 pub fn size(frame: Frame) -> Size { pyramid.size(frame) + pyramid.size(levels_frame(frame)) }
 
-pub fn split(frame: Frame, shot: [u8], edit planes: [F32], finish: Finish = :as_shot) {
+pub fn split(
+  frame: Frame,
+  shot: [u8],
+  edit planes: [F32],
+  mix: Mix = :brightness,
+  finish: Finish = :as_shot,
+) {
   require shot.size == 3 * frame.area(), planes.size == size(frame)
 
   small = levels_frame(frame)
   planes.edit_split(pyramid.size(frame), (edit in_light, edit in_levels) => {
     if small == frame {
-      luma.split(frame, shot, edit in_levels, finish)
+      luma.split(frame, shot, edit in_levels, mix, finish)
     } else {
       // The levels are reduced in the room that the light will then have.
       edit reduced = in_light[frame.area()..]
-      luma.halve(frame, shot, edit reduced, finish)
+      luma.halve(frame, shot, edit reduced, mix, finish)
       pyramid.halve_repeatedly(frame.halved(), edit reduced)
       in_levels.copy_from(reduced.last_items(in_levels.size))
       pyramid.split(small, edit in_levels)
     }
 
-    luma.split_light(frame, shot, edit in_light, finish)
+    luma.split_light(frame, shot, edit in_light, mix, finish)
   })
 }
 
