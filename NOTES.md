@@ -62,6 +62,8 @@ None.
   food is measured by its outlines, so a plain round tart counts as a plate for what's on it. In
   doubt the shot is kept, as it is if just one berry rolled.
 - Shots are taken to be a camera's. README.md gives the limit for an editor's blur or linear light.
+- Two shots are aligned, and their food is compared, by brightness. But if their colors mostly
+  cancel in that, as tomatoes and leaves do, it's by red, green or blue alone.
 - A frame whose short side is under 15 pixels can't be aligned, so only exact copies are accepted
   together. Under 29 pixels, a shot that moved too far may be misplaced instead of excluded.
 - In a frame that's over about twice as long as it's high, or the reverse, the search may cover less

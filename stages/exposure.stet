@@ -67,9 +67,7 @@ fn offset_of(frame: Frame, reference: [u8], shot: [u8], placement: Placement) ->
   mapping = placement.mapping()
   var total: F32 = 0.0, our_light: F32 = 0.0, their_light: F32 = 0.0, count = 0
   for step in 0..min(frame.area(), most_samples) {
-    // These two fractions spread the points evenly, and can't keep step with a cloth's checks.
-    x = step * 49_471 % 65_536 * frame.width / 65_536
-    y = step * 37_345 % 65_536 * frame.height / 65_536
+    (x, y) = frame.scattered(step)
     if not mapping.covers(frame, x, y) { continue }
 
     point = mapping.center_of(x, y)

@@ -15,5 +15,11 @@ pub fn Frame.halved(self) -> Frame { Frame { width: (@width + 1) / 2, height: (@
 
 pub fn Frame.center(self) -> (F64, F64) { (F64(@width) / 2.0, F64(@height) / 2.0) }
 
+// One of a run of pixels that spread evenly over the frame, and can't keep step with a cloth's
+// checks.
+pub fn Frame.scattered(self, step: Int) -> (Int, Int) {
+  (step * 49_471 % 65_536 * @width / 65_536, step * 37_345 % 65_536 * @height / 65_536)
+}
+
 // The distance from the center to a corner.
 pub fn Frame.radius(self) -> F64 { F64(@width).hypot(F64(@height)) / 2.0 }

@@ -1,12 +1,13 @@
 // Aligns any two shots of a stack, and remembers what it has worked out, so that few shots are
 // split twice and no pair is aligned twice.
 
+import ./colors
 import ./fit { Reading }
 import ./food
 import ./frame { Frame }
 import ./glints
 import ./looks { Shot }
-import ./luma { Finish }
+import ./luma { Finish, Mix }
 import ./pair { Found }
 import ./placement { Placement, unmoved }
 import ./pyramid
@@ -42,7 +43,7 @@ fn Link.is_sure(self) -> Bool {
   @turn is none or (@evidence() == :plain and @turn_error() < sure_error)
 }
 
-data View { shot: Int, finish: Finish = :as_shot }
+data View { shot: Int, mix: Mix, finish: Finish = :as_shot }
 
 // `loaded` has whose bands are in each half of the workspace, which nothing else may write to.
 pub type Matcher {
@@ -50,7 +51,8 @@ pub type Matcher {
   pub readonly shots: [[u8]],
   loaded: [View?; 2] = [none, none],
   contrasts: Map<Int, F32> = Map(),
-  leverages: Map<Int, F64> = Map(),
+  leverages: Map<View, F64> = Map(),
+  mixes: Map<Int, Mix> = Map(),
   on_cloth: Set<Int> = Set(),
   mattes: Map<Int, Finish> = Map(),
   links: Map<(View, View), Link> = Map(),
@@ -69,11 +71,12 @@ pub fn Matcher.align(edit self, picture: Int, shot: Int, edit workspace: [F32]) 
     return Link { verdict: :accepted(unmoved), shared_bands: pair.band_count(@frame) }
   }
 
-  link = @link(View { shot: picture }, View { shot }, edit workspace)
+  (ours, theirs) = @views(picture, shot)
+  link = @link(ours, theirs, edit workspace)
   if link.is_sure() { return link }
 
   // Glints can hide a turn, as well as mimic one.
-  painted = @link(@matte(picture), @matte(shot), edit workspace)
+  painted = @link(@matte(ours), @matte(theirs), edit workspace)
   if painted.is_turned_too_far()
       and (link.verdict is :excluded(_) or link.evidence() == :doubtful) {
     return painted
@@ -108,8 +111,9 @@ pub fn Matcher.line_up(edit self, picture: Int, shot: Int, edit workspace: [F32]
   if @shots[picture] == @shots[shot] { return unmoved }
 
   // The way back is tried while both shots are still split, before `align` paints them.
-  if @link(View { shot: picture }, View { shot }, edit workspace).verdict is :excluded(_) {
-    _ = @link(View { shot }, View { shot: picture }, edit workspace)
+  (ours, theirs) = @views(picture, shot)
+  if @link(ours, theirs, edit workspace).verdict is :excluded(_) {
+    _ = @link(theirs, ours, edit workspace)
   }
 
   forth = @align(picture, shot, edit workspace)
@@ -153,7 +157,8 @@ fn Matcher.retry(
   seen: Turn?,
   edit workspace: [F32],
 ) -> Placement? {
-  painted = @link(@matte(picture), @matte(shot), edit workspace)
+  (ours, theirs) = @views(picture, shot)
+  painted = @link(@matte(ours), @matte(theirs), edit workspace)
   :accepted(placement) = painted.verdict else return none
 
   leverage = @leverage(picture, shot)
@@ -176,7 +181,8 @@ fn Matcher.is_spun(
   placement: Placement,
   edit workspace: [F32],
 ) -> Bool {
-  half = @load_pair(View { shot: picture }, View { shot }, edit workspace)
+  (our_view, their_view) = @views(picture, shot)
+  half = @load_pair(our_view, their_view, edit workspace)
   size = tones.size(@frame)
   pair.is_spun(@frame, workspace.chunk(half, size), workspace.chunk(1 - half, size), placement)
 }
@@ -195,16 +201,35 @@ pub fn Matcher.has_loose_links(self) -> Bool {
 
 // How much the plainer of two shots has that could show a turn. Both have been split.
 fn Matcher.leverage(self, picture: Int, shot: Int) -> F64 {
-  min(@leverages[picture], @leverages[shot])
+  mix = @mix(picture, shot)
+  min(@leverages[View { shot: picture, mix }], @leverages[View { shot, mix }])
 }
 
-fn Matcher.matte(edit self, shot: Int) -> View {
+// Both shots are split in the same mix of colors, whichever is the picture. It's brightness unless
+// that suits neither.
+fn Matcher.mix(self, picture: Int, shot: Int) -> Mix {
+  (ours, theirs) = (@mixes[picture], @mixes[shot])
+  if Int(ours) < Int(theirs) { ours } else { theirs }
+}
+
+// Both shots as they were taken.
+fn Matcher.views(edit self, picture: Int, shot: Int) -> (View, View) {
+  for index in [picture, shot] {
+    if not @mixes.has(index) { @mixes[index] = colors.clearest(@frame, @shots[index]) }
+  }
+
+  mix = @mix(picture, shot)
+  (View { shot: picture, mix }, View { shot, mix })
+}
+
+fn Matcher.matte(edit self, view: View) -> View {
+  shot = view.shot
   if not @mattes.has(shot) {
     level = glints.level_in(@frame, @shots[shot])
     @mattes[shot] = level.map(found => Finish.matte(found)) else :as_shot
   }
 
-  View { shot, finish: @mattes[shot] }
+  View { ..view, finish: @mattes[shot] }
 }
 
 fn Matcher.link(edit self, picture: View, shot: View, edit workspace: [F32]) -> Link {
@@ -249,10 +274,11 @@ pub fn Matcher.has_other_food(
 
   if @shots[picture] == @shots[shot] { return false }
 
-  half = @load_pair(View { shot: picture }, View { shot }, edit workspace)
+  (our_view, their_view) = @views(picture, shot)
+  half = @load_pair(our_view, their_view, edit workspace)
   size = tones.size(@frame)
-  ours = @seen(View { shot: picture }, workspace.chunk(half, size))
-  theirs = @seen(View { shot }, workspace.chunk(1 - half, size))
+  ours = @seen(our_view, workspace.chunk(half, size))
+  theirs = @seen(their_view, workspace.chunk(1 - half, size))
   food.compare(ours, theirs, placement, @on_cloth.has(shot)).has_moved
 }
 
@@ -265,9 +291,13 @@ fn Matcher.load_pair(edit self, picture: View, shot: View, edit workspace: [F32]
 }
 
 // The most contrast that any shot of a group has. Apart from the anchor, one that has never been
-// split is a copy of another.
+// looked at is a copy of another.
 pub fn Matcher.contrast_among(edit self, anchor: Int, group: [Int], edit workspace: [F32]) -> F32 {
-  if not @contrasts.has(anchor) { @load(0, View { shot: anchor }, edit workspace) }
+  for shot in group {
+    if @contrasts.has(shot) or (shot != anchor and not @mixes.has(shot)) { continue }
+    @load(0, @views(shot, shot).0, edit workspace)
+  }
+
   var most = @contrasts[anchor]
   for contrast in group.filter_map(shot => @contrasts.get(shot)) { most = max(most, contrast) }
   most
@@ -280,10 +310,13 @@ fn Matcher.seen(self, view: View, planes: [F32]) -> Shot {
 fn Matcher.load(edit self, half: Int, view: View, edit workspace: [F32]) {
   if @loaded[half] == view { return }
   edit planes = workspace.chunk(half, tones.size(@frame))
-  tones.split(@frame, @shots[view.shot], edit planes, finish: view.finish)
+  tones.split(@frame, @shots[view.shot], edit planes, view.mix, view.finish)
   @loaded[half] = view
   if view.finish is :as_shot {
-    @leverages[view.shot] = pair.leverage(@frame, planes, planes, unmoved)
+    @leverages[view] = pair.leverage(@frame, planes, planes, unmoved)
+
+    // A shot's contrast mustn't depend on which others it has met.
+    if view.mix != @mixes[view.shot] { return }
     levels = tones.levels(@frame, planes)
     @contrasts[view.shot] = contrast_of(pyramid.top(levels.frame, levels.planes))
   }
