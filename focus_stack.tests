@@ -1,6 +1,6 @@
 import random
 import ./stages/crop { Rectangle }
-import ./stages/dinners { Dinner, Disc, Take, five_berries, plate, tart, white }
+import ./stages/dinners { Dinner, Disc, Tabletop, Take, five_berries, plate, tart, white }
 import ./stages/lenses { Blur, developed }
 import ./stages/placement { Placement }
 import ./stages/plates { Backdrop }
@@ -1144,4 +1144,52 @@ test "berries of any color on a plate of any other come from the sharp shot" (
       expect food.all(disc => disc.distance(small_view, at) > disc.radius + 4.0)
     }
   }
+}
+
+fn soup_turned_by(top: Tabletop, degrees: F64) -> Outcome {
+  shots = [fine, Take { ..fine, degrees }][..].map(how => top.with_soup().photograph(view, how))
+  outcome_like(view, shots, 0)
+}
+
+test "a bowl of soup that's turned by up to three degrees is straightened" {
+  set_time_limit(120s)
+  (top, degrees) = each(
+    (Tabletop.plain, 1.0),
+    (Tabletop.plain, 2.0),
+    (Tabletop.plain, 3.0),
+    (Tabletop.wood, 1.5),
+    (Tabletop.wood, 2.0),
+    (Tabletop.wood, 2.5),
+    (Tabletop.wood, 3.0),
+  )
+
+  expect soup_turned_by(top, degrees).places(1, Take { degrees }.camera(view))
+}
+
+test "a bowl of soup that's turned further is straightened or excluded" {
+  set_time_limit(120s)
+  (top, degrees) = (each(Tabletop.all), each(5.0, 10.0, 20.0, 45.0, 90.0))
+  outcome = soup_turned_by(top, degrees)
+  expect outcome.places(1, Take { degrees }.camera(view)) or outcome.accepted().has(false)
+}
+
+// How far a corner is from the truth, in a picture that's framed like the unmoved first shot.
+fn Outcome.error_of_second(self, how: Take) -> F64 {
+  expect @accepted() == [true, true]
+  misplacement(view, @placements()[1], still, how.camera(view))
+}
+
+test "a turned bowl of soup is straightened between shots with opposite focus" {
+  set_time_limit(120s)
+  (scene, turned) = (Tabletop.plain.with_soup(), Take { ..fine, degrees: 3.0 })
+  shots = [scene.half_soft(view, 300, 3.0, fine)[0], scene.half_soft(view, 300, 3.0, turned)[1]]
+  expect outcome_like(view, shots, 0).error_of_second(turned) <= 2.0
+}
+
+test "a blurred bowl of soup isn't taken for a turned one" {
+  set_time_limit(120s)
+  takes = [0.0, 4.0, 8.0][..].map(blur => Take { ..fine, blur })
+  outcome =
+    outcome_like(view, takes.map(how => Tabletop.plain.with_soup().photograph(view, how)), 0)
+  expect outcome.places_all(takes) and outcome.turns() == [0.0, 0.0, 0.0]
 }

@@ -110,6 +110,32 @@ pub fn tomatoes_on_leaves(
   Dinner { backdrop: leaves, mottle, discs }
 }
 
+pub fn twenty_peas() -> List<Disc> {
+  List.filled_by(20, index => {
+    k = index + 1
+    (x, y) = (F64(200 + 7 * k * k % 201), F64(100 + k * k * k % 201))
+    Disc { x, y, radius: 8.0, color: [50, 110, 40] }
+  })
+}
+
+pub type Tabletop = plain | wood
+
+pub fn Tabletop.with_soup(
+  self,
+  peas: [Disc] = twenty_peas(),
+  soup: [Int; 3] = [225, 120, 40],
+) -> Dinner {
+  bowl: List<Disc> = [Disc { ..plate, radius: 165.0 }, Disc { ..plate, radius: 140.0, color: soup }]
+  match self {
+    :plain => Dinner { backdrop: [90, 90, 95], discs: bowl + peas }
+    :wood => Dinner {
+      backdrop: [140, 100, 65],
+      mottle: Mottle { depth: 0.3, width: 16.0, height: 2.0 },
+      discs: bowl + peas,
+    }
+  }
+}
+
 // Each berry with a glint that's this far left of its center, and as far above.
 pub fn glossy(berries: [Disc], glow: F64, offset: F64 = 4.0) -> List<Disc> {
   berries + moved(berries.map(berry => berry.glint(glow)), -offset, -offset)
