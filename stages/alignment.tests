@@ -1,5 +1,5 @@
 import random
-import ./dinners { Dinner, Disc, Take, plate }
+import ./dinners { Dinner, Disc, Tabletop, Take, plate }
 import ./lenses { Blur }
 import ./scenes { Camera, misplacement, photograph, snow }
 import ./tables { Table }
@@ -572,4 +572,73 @@ test "glossy berries on a plate don't hide that a shot is far turned" {
   scene = Dinner { discs: [plate] + dinners.glossy(dinners.five_berries(), 64.0) }
   takes = [Take {}, Take { degrees: each(-14.0, 20.0, 30.0, -42.0), blur: each(0.0, 4.0) }]
   expect fates_of(scene, takes).has(:excluded)
+}
+
+// Matte pieces, strewn over a round bowl that needn't be in the middle of the frame.
+data Bowl {
+  top: Tabletop,
+  soup: Int where 0 <= it <= 2,
+  count: Int where 12 <= it <= 30,
+  radius: Int where 7 <= it <= 11,
+  right: Int where -50 <= it <= 50,
+  blur: Int where 0 <= it <= 4,
+  grain: Int where 0 <= it <= 3,
+  seed: u16,
+}
+
+fn Bowl.scene(self) -> Dinner {
+  (soup, color) = [
+    ([225, 120, 40], [50, 110, 40]),
+    ([230, 200, 120], [90, 60, 30]),
+    ([170, 50, 30], [220, 190, 120]),
+  ][@soup]
+
+  var rng = random.new(@seed)
+  pieces = List.filled_by(@count, _ => {
+    piece = Disc { ..plate, x: plate.x + 125.0 * rng.float().sqrt(), radius: F64(@radius), color }
+    dinners.turned([piece], 360.0 * rng.float())[0]
+  })
+
+  scene = @top.with_soup(pieces, soup)
+  Dinner { ..scene, discs: dinners.moved(scene.discs, F64(@right), 0.0) }
+}
+
+// The camera turns about the bowl, so that stays where it is.
+fn Bowl.turned_by(self, degrees: F64) -> Take {
+  (offset, angle) = (F64(@right), degrees.to_radians())
+  (right, down) = (offset - offset * angle.cos(), -offset * angle.sin())
+  Take { degrees, right, down, blur: F64(@blur), grain: @grain }
+}
+
+type SmallTenths = Int where 10 <= it <= 30
+type FarDegrees = Int where 4 <= it <= 120
+
+test "whatever is strewn over a round bowl shows a turn, and blur shows none" (
+  bowl: Bowl,
+  tenths: SmallTenths,
+  is_clockwise: Bool,
+) {
+  set_time_limit(300s)
+  degrees = F64(tenths) * if is_clockwise { 0.1 } else { -0.1 }
+  takes = [Take { grain: bowl.grain }, bowl.turned_by(degrees), bowl.turned_by(0.0)]
+  expect fates_of(bowl.scene(), takes) == [:placed; 3]
+}
+
+test "a round bowl that's far turned is never merged crooked" (
+  bowl: Bowl,
+  degrees: FarDegrees,
+  is_clockwise: Bool,
+) {
+  set_time_limit(300s)
+  turned = bowl.turned_by(F64(if is_clockwise { degrees } else { -degrees }))
+  expect not fates_of(bowl.scene(), [Take { grain: bowl.grain }, turned]).has(:crooked)
+}
+
+test "a shot that has blurred the peas away doesn't vouch for a turned bowl, in any order" {
+  set_time_limit(120s)
+  takes = [Take { degrees: each(12.0, -60.0) }, Take {}, Take { blur: 16.0 }, Take { blur: 2.0 }]
+  order: List<Int> = each([0, 1, 2, 3], [1, 2, 0, 3], [2, 3, 1, 0], [3, 0, 2, 1])
+  for index, fate in fates_of(Tabletop.plain.with_soup(), order.map(at => takes[at])) {
+    expect (fate == :excluded) == (order[index] == 0)
+  }
 }
