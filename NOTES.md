@@ -16,8 +16,9 @@ None.
    rim. A good shot isn't lost for being blurred or glossy.
 8. My shots may come in any order. Neither their order nor nearly black ones among them decide which
    good shots are accepted. So a good shot that lines up only with a nearly black one is excluded.
-9. A shot that's plainly turned is never merged crooked, whatever white or pale things it shows.
-   It's straightened, or else excluded and named. README.md says where a turn counts as doubtful.
+9. A shot that's plainly turned is never merged crooked, whatever white, pale or round things it
+   shows. It's straightened, or else excluded and named. README.md says where a turn counts as
+   doubtful.
 10. Every pixel of the rectangle that I'm told to crop to lies inside every accepted shot.
 11. My calls that name no shot for the framing need no change.
 12. Naming the shot that would have framed the picture anyway changes nothing in the library's
@@ -35,7 +36,8 @@ None.
   from the sharpest shot's if that one is much softer. So a shot that missed focus doesn't let a
   spun plate in.
 - If the shot that the stack is aligned with is much softer, or leaves another's turn in doubt, that
-  other has its turn measured from the sharpest of the rest.
+  other has its turn measured from the sharpest of the rest. A blurred shot doesn't let in one
+  that's plainly turned too far from the shot that the stack is aligned with.
 - The stack is the largest group of shots that match. Between equal groups, one loses if it has more
   doubtful turns and could have had other shots. Then the one with more contrast wins, and then
   their pixels decide. Shots of one flat color never outvote a real one, unless that's nearly black

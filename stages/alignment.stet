@@ -371,7 +371,8 @@ fn Alignment.differs_in_food(
 
 // Blur or glints can keep the anchor from showing a turn that another shot makes plain. So a shot
 // is also compared with the sharpest of the rest, if its turn is in doubt or the anchor is soft.
-// Returns false if that put one out.
+// And a blurred shot can't vouch for one that's plainly turned from the anchor itself. Returns
+// false if that put one out.
 fn Alignment.weed_turned(edit self, edit matcher: Matcher, edit workspace: [F32]) -> Bool {
   proved require @is_sound(matcher.shots.size)
   claim @is_sound(matcher.shots.size)
@@ -382,9 +383,14 @@ fn Alignment.weed_turned(edit self, edit matcher: Matcher, edit workspace: [F32]
   sharpest = links.sorted_by(((_, link)) => -link.sharper_by).map(((index, _)) => index)
   var is_straight = true
   for (index, link) in links {
-    if not link.is_in_doubt() and not is_soft { continue }
-    witness = sharpest.first_where(other => other != index and @verdicts[other] is :accepted(_))
-      else continue
+    witness: Int = if link.is_turned_too_far() {
+      @reference
+    } else {
+      if not link.is_in_doubt() and not is_soft { continue }
+      sharpest.first_where(other => other != index and @verdicts[other] is :accepted(_))
+        else continue
+    }
+
     if index != @reference
         and @between(witness, index).turn.abs() <= drifted
         and matcher.align(witness, index, edit workspace).is_turned_too_far()

@@ -313,7 +313,7 @@ fn compare_tile(frame: Frame, picture: [F32], shot: [F32], fit: Fit, corner: (In
   sums
 }
 
-type Sample { value: F64, slope_x: F64, slope_y: F64 }
+pub data Sample { value: F64, slope_x: F64, slope_y: F64 }
 
 // How fast the value changes with each motion, at this offset from the center.
 fn Sample.change(self, right: F64, down: F64) -> Motion {
@@ -322,7 +322,7 @@ fn Sample.change(self, right: F64, down: F64) -> Motion {
 
 // Reads a quadratic B-spline, which is about equally smooth on and between pixels. Returns none
 // near an edge, where a band depends on where the frame ends.
-inline fn sample(frame: Frame, plane: [F32], x: F64, y: F64) -> Sample? {
+pub inline fn sample(frame: Frame, plane: [F32], x: F64, y: F64) -> Sample? {
   if not (2.0 <= x < F64(frame.width - 2) and 2.0 <= y < F64(frame.height - 2)) { return none }
 
   (left, past_x) = pixel_before(x - 0.5)

@@ -239,7 +239,7 @@ fn Matcher.link(edit self, picture: View, shot: View, edit workspace: [F32]) -> 
   size = tones.size(@frame)
   (ours, theirs) = (workspace.chunk(half, size), workspace.chunk(1 - half, size))
   is_painted = picture.finish is :matte(_) or shot.finish is :matte(_)
-  Found { verdict, shared_bands, is_on_cloth, is_in_levels, turn, reading } =
+  Found { verdict, shared_bands, is_on_cloth, is_in_levels, turn, reading, far_turn } =
     pair.align(@frame, ours, theirs, is_painted)
   var link = Link { verdict, shared_bands, turn }
   if verdict is :accepted(placement) {
@@ -249,8 +249,8 @@ fn Matcher.link(edit self, picture: View, shot: View, edit workspace: [F32]) -> 
     // Blur is put down to levels only when those agree closely, food and all.
     link = if (compared.has_moved and not is_in_levels)
         or pair.is_spun(@frame, ours, theirs, placement) {
-      Link { verdict: :excluded(:no_match), has_other_food: true }
-    } else if pair.hidden_turn(@frame, ours, theirs, placement) is some(hidden) {
+      Link { verdict: :excluded(:no_match), has_other_food: true, turn: far_turn }
+    } else if (far_turn else pair.hidden_turn(@frame, ours, theirs, placement)) is some(hidden) {
       Link { verdict: :excluded(:turned), turn: hidden }
     } else {
       leverage = pair.leverage(@frame, ours, theirs, placement)

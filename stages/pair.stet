@@ -6,6 +6,7 @@ import ./fit { Fit, Reading, Tiling, agreement_with_coarser, compare, read_turn,
 import ./frame { Frame }
 import ./placement { Placement, unmoved }
 import ./pyramid
+import ./rings
 import ./search
 import ./tones { Bands }
 import ./turns { Evidence, Trial, Turn }
@@ -54,7 +55,8 @@ const clearer_in_levels = 0.25
 // An accepted placement leads from one shot into the other. The more bands it was refined on, the
 // more exact it is. It's `is_in_levels` if the shots seemed to be blurred in levels. There's a
 // `turn` if one was believed, or if more than a slight one was measured. A `reading` is taken of
-// any that's worth correcting, and of painted shots.
+// any that's worth correcting, and of painted shots. With a `far_turn`, the placement suits only
+// what's round.
 pub data Found {
   verdict: Verdict,
   shared_bands: Int = 0,
@@ -62,6 +64,7 @@ pub data Found {
   is_in_levels: Bool = false,
   turn: Turn? = none,
   reading: Reading? = none,
+  far_turn: Turn? = none,
 }
 
 const no_match = Found { verdict: :excluded(:no_match) }
@@ -80,7 +83,7 @@ pub fn align(frame: Frame, picture: [F32], shot: [F32], is_painted: Bool = false
 
   // The finest band may have little but a round rim in its few tiles, so all of them set the turn.
   is_read = is_painted or movement(frame, free.fit.placement.turn) >= least_movement
-  reading = if is_read { turns.pooled(pair.readings(free.fit, rough.tiling)) } else { none }
+  var reading = if is_read { turns.pooled(pair.readings(free.fit, rough.tiling)) } else { none }
   angle = reading?.angle else free.fit.placement.turn
   var evidence = reading.map(found => turns.weigh(found)) else :doubtful
   if movement(frame, angle) < least_movement { evidence = :doubtful }
@@ -94,11 +97,25 @@ pub fn align(frame: Frame, picture: [F32], shot: [F32], is_painted: Bool = false
 
   evidence = evidence.checked(angle, rough.fit.placement.turn)
   is_believed = evidence != :doubtful
-  turn = if is_believed or is_marked { some(Turn { angle, evidence }) } else { none }
+  var turn = if is_believed or is_marked { some(Turn { angle, evidence }) } else { none }
 
   if is_believed {
     if angle.abs() > most_turn { return Found { verdict: :excluded(:turned), turn } }
     found = pair.finish_turned(rough, angle)
+  }
+
+  // A round rim can hold a turn back.
+  error = reading?.error else F64.infinity()
+  var far_turn: Turn? = none
+  if not found.is_mostly_cloth
+      and pair.small().turn_in_rings(found.fit, error) is some((fit, surer)) {
+    plain = Turn { angle: surer.angle, evidence: :plain }
+    if surer.angle.abs() > most_turn {
+      far_turn = plain
+    } else {
+      (reading, turn) = (surer, plain)
+      found = pair.finish_at(Match { ..rough, fit: pair.searched().in_band(fit) }, surer.angle)
+    }
   }
 
   if not is_plausible(found.fit) { return no_match }
@@ -109,6 +126,7 @@ pub fn align(frame: Frame, picture: [F32], shot: [F32], is_painted: Bool = false
     is_in_levels: found.is_in_levels,
     turn,
     reading,
+    far_turn,
   }
 }
 
@@ -261,13 +279,21 @@ fn Pair.finish_at(self, rough: Match, turn: F64) -> Match {
 // If blur leaves only this many bands to a dish, a twentieth of their pixel shows at the corners.
 const coarse_bands = 2
 
+// The searched band and the next finer one, if the frame has that.
+fn Pair.small(self) -> Pair {
+  if band_count(@picture.frame) <= coarse_bands { self } else { @coarser().small() }
+}
+
+fn Pair.turn_in_rings(self, fit: Fit, error: F64) -> (Fit, Reading)? {
+  rings.corrected(@picture, @shot, fit, error)
+}
+
 // A turn adds its own error to the scale's, so such a fit is made again on steadier bands.
 fn Pair.finish_turned(self, rough: Match, turn: F64) -> Match {
   found = @finish_at(rough, turn)
   if found.is_mostly_cloth or found.shared_bands > coarse_bands { return found }
 
-  var small = self
-  while band_count(small.picture.frame) > coarse_bands { small = small.coarser() }
+  small = @small()
   (ours, theirs) = (small.picture.steadied(), small.shot.steadied())
   steady = Pair {
     picture: Bands { ..small.picture, planes: ours },

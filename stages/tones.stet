@@ -65,10 +65,16 @@ pub fn Bands.coarser(self) -> Bands {
   Bands { frame: @frame.halved(), planes: @planes[@frame.area()..], cell_side: 2.0 * @cell_side }
 }
 
-// The same bands, split again in the way that places an edge more exactly. They should be small.
-pub fn Bands.steadied(self) -> List<F32> {
+// A pyramid whose first plane has the picture itself.
+pub fn Bands.collapsed(self) -> List<F32> {
   var planes = copy @planes
   pyramid.collapse(@frame, edit planes)
+  planes
+}
+
+// The same bands, split again in the way that places an edge more exactly. They should be small.
+pub fn Bands.steadied(self) -> List<F32> {
+  var planes = @collapsed()
   pyramid.split_steadily(@frame, edit planes)
   planes
 }
