@@ -1193,3 +1193,23 @@ test "a blurred bowl of soup isn't taken for a turned one" {
     outcome_like(view, takes.map(how => Tabletop.plain.with_soup().photograph(view, how)), 0)
   expect outcome.places_all(takes) and outcome.turns() == [0.0, 0.0, 0.0]
 }
+
+test "blur on a burnt-out backdrop isn't taken for a change of scale, and doesn't hide one" {
+  set_time_limit(120s)
+  scene = dinners.tart_on_white(each(350, 300))
+  (how, tolerance) = each(
+    (Take { ..fine, blur: 4.0 }, 1.0),
+    (Take { ..fine, blur: 8.0 }, 2.0),
+    (Take { ..fine, blur: 4.0, scale: 0.97 }, 1.0),
+  )
+
+  shots = [scene.photograph(view, fine), scene.photograph(view, how)]
+  expect outcome_like(view, shots, 0).error_of_second(how) <= tolerance
+}
+
+test "a burnt-out backdrop doesn't squash a tart that's sharp from back to front by turns" {
+  set_time_limit(120s)
+  takes = [100.0, 200.0, 300.0][..].map(sharp_row => Take { ..fine, sharp_row })
+  shots = takes.map(how => dinners.tart_on_white(350).photograph(view, how))
+  expect outcome_like(view, shots, 0).places_all(takes)
+}

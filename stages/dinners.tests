@@ -136,6 +136,12 @@ pub fn Tabletop.with_soup(
   }
 }
 
+// A backdrop of over 255 is brighter than white.
+pub fn tart_on_white(level: Int, food: [Disc] = five_berries()) -> Dinner {
+  crumbly = Disc { ..plate, radius: 120.0, color: [200, 150, 90], mottle: Mottle { depth: 0.4 } }
+  Dinner { backdrop: [level; 3], discs: [crumbly] + food }
+}
+
 // Each berry with a glint that's this far left of its center, and as far above.
 pub fn glossy(berries: [Disc], glow: F64, offset: F64 = 4.0) -> List<Disc> {
   berries + moved(berries.map(berry => berry.glint(glow)), -offset, -offset)
@@ -143,7 +149,8 @@ pub fn glossy(berries: [Disc], glow: F64, offset: F64 = 4.0) -> List<Disc> {
 
 // The blur is a disc's radius, in the scene's pixels. `light` is a share of the scene's, and the
 // grain is in levels. Each seed is another grain. The whole scene is turned by `degrees` and scaled
-// about its center, and then moved. Each of its pixels is `fineness` points across.
+// about its center, and then moved. Each of its pixels is `fineness` points across. With a
+// `sharp_row`, the blur grows by a 25th of the distance from that, in halves of a pixel.
 pub data Take {
   blur: F64 = 0.0,
   light: F64 = 1.0,
@@ -154,6 +161,7 @@ pub data Take {
   right: F64 = 0.0,
   down: F64 = 0.0,
   fineness: Int = 1,
+  sharp_row: F64? = none,
 }
 
 // Where the scene's discs are in the shot.
@@ -188,7 +196,13 @@ pub fn Take.camera(self, frame: Frame) -> Camera {
 }
 
 pub fn Dinner.photograph(self, frame: Frame, how: Take = Take {}) -> List<u8> {
-  seen = blurred(frame, @light(frame, how), how.blur * F64(frame.width) / 600.0)
+  unit = F64(frame.width) / 600.0
+  radii = List.filled_by(frame.height, y => {
+    away = how.sharp_row.map(row => (F64(y) / unit - row).abs()) else 0.0
+    unit * (how.blur + (away / 12.5).round() / 2.0)
+  })
+
+  seen = blurred(frame, @light(frame, how), radii)
   levels = seen.map(light => u8((how.light * light).pow(1.0 / 2.2).round().to_int_clamped(0, 255)))
   developed(levels, Camera { noise: F64(how.grain) }, how.seed)
 }
@@ -257,22 +271,25 @@ fn span(center: F64, radius: F64, side: Int) -> List<Int> {
   List.filled_by((center + radius + 1.0).to_int_clamped(0, side) - first, at => first + at)
 }
 
-fn blurred(frame: Frame, light: [F64], radius: F64) -> List<F64> {
-  if radius < 1.0 { return copy light }
+// There's a radius for each row.
+fn blurred(frame: Frame, light: [F64], radii: [F64]) -> List<F64> {
+  if radii.all(radius => radius < 1.0) { return copy light }
 
   // With running totals, each row of the disc takes one subtraction.
   var totals = List.filled(light.size + 3, 0.0)
   for at, value in light { totals[at + 3] = totals[at] + value }
 
-  reach = radius.to_int_clamped()
-  chords =
-    List.filled_by(reach + 1, down => (radius.powi(2) - F64(down * down)).sqrt().to_int_clamped())
+  discs = radii.map(radius => List.filled_by(radius.to_int_clamped() + 1, down => {
+    (radius.powi(2) - F64(down * down)).sqrt().to_int_clamped()
+  }))
+
   var soft = List<F64>()
   for at in 0..frame.area() {
     (x, y) = (at % frame.width, at / frame.width)
+    reach = discs[y].size - 1
     var red = 0.0, green = 0.0, blue = 0.0, count = 0
     for row in max(y - reach, 0)..min(y + reach + 1, frame.height) {
-      chord = chords[(row - y).abs()]
+      chord = discs[y][(row - y).abs()]
       left = 3 * (row * frame.width + max(x - chord, 0))
       right = 3 * (row * frame.width + min(x + chord + 1, frame.width))
       red += totals[right] - totals[left]
