@@ -642,3 +642,45 @@ test "a shot that has blurred the peas away doesn't vouch for a turned bowl, in 
     expect (fate == :excluded) == (order[index] == 0)
   }
 }
+
+// A tart with berries, and something around it that's from just white to nearly two stops over: the
+// backdrop, or a plate on a dark table. The scale is in thousandths.
+data Whiteout {
+  level: Int where 250 <= it <= 450,
+  is_plate: Bool,
+  spin: Int where 0 <= it <= 359,
+  right: Int where -60 <= it <= 60,
+  blur: Int where 0 <= it <= 6,
+  is_graded: Bool,
+  scale: Int where 970 <= it <= 1030,
+  grain: Int where 0 <= it <= 3,
+}
+
+fn Whiteout.scene(self) -> Dinner {
+  var scene = dinners.tart_on_white(@level, dinners.turned(dinners.five_berries(), F64(@spin)))
+  if @is_plate {
+    scene = Dinner { discs: [Disc { ..plate, radius: 170.0, color: [@level; 3] }] + scene.discs }
+  }
+
+  Dinner { ..scene, discs: dinners.moved(scene.discs, F64(@right), 0.0) }
+}
+
+fn Whiteout.takes(self) -> List<Take> {
+  (first, second) = (Take { grain: @grain }, Take { grain: @grain, scale: 0.001 * F64(@scale) })
+  if @is_graded {
+    [Take { ..first, sharp_row: 150.0 }, Take { ..second, sharp_row: 250.0 }]
+  } else {
+    [first, Take { ..second, blur: F64(@blur) }]
+  }
+}
+
+test "nothing that's burnt out changes where a blurred shot is placed" (whiteout: Whiteout) {
+  set_time_limit(300s)
+  expect fates_of(whiteout.scene(), whiteout.takes()) == [:placed, :placed]
+}
+
+test "on a burnt-out backdrop, a tart with nothing on it is placed by its outline" {
+  scene = Dinner { backdrop: [350; 3], discs: [Disc { ..dinners.tart, radius: 120.0 }] }
+  takes = [Take { grain: 2 }, Take { scale: each(0.97, 1.02), right: 9.0, grain: 2 }]
+  expect fates_of(scene, takes) == [:placed, :placed]
+}
