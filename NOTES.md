@@ -66,6 +66,9 @@ None.
 - Shots are taken to be a camera's. README.md gives the limit for an editor's blur or linear light.
 - Two shots are aligned, and their food is compared, by brightness. But if their colors mostly
   cancel in that, as tomatoes and leaves do, it's by red, green or blue alone.
+- If a 25th of a shot or more is burnt out, as a white backdrop or plate may be, the detail that's
+  clear of that overrules the outlines wherever it plainly shows another fit. Otherwise the outlines
+  decide.
 - A frame whose short side is under 15 pixels can't be aligned, so only exact copies are accepted
   together. Under 29 pixels, a shot that moved too far may be misplaced instead of excluded.
 - In a frame that's over about twice as long as it's high, or the reverse, the search may cover less

@@ -129,9 +129,12 @@ pub fn Sums.mismatch(self) -> F64 {
 // How far a turn moves the detail that matches, for each pixel that it moves the corners. It's
 // about 0.4 if there's detail everywhere, and 0.1 for one dish, since a shift can undo most of
 // that. What's round has none.
-pub fn Sums.leverage(self) -> F64 {
+pub fn Sums.leverage(self) -> F64 { @leverage_for(3) }
+
+// The same for the motion outward, which is 2, or around, which is 3.
+fn Sums.leverage_for(self, motion: Int) -> F64 {
   (curvatures, _) = @untangled(3) else return 0.0
-  max(curvatures[3] / (@curvature[0][0] + @curvature[1][1]) - stiffness, 0.0).sqrt()
+  max(curvatures[motion] / (@curvature[0][0] + @curvature[1][1]) - stiffness, 0.0).sqrt()
 }
 
 // The point that a turn about would move the matching detail least.
@@ -188,6 +191,37 @@ pub fn read_turn(
     angle: fit.placement.turn + (slopes[3] / curvature / frame.radius()).to_degrees(),
     error: ((squares.sqrt() / curvature).hypot(bias) / frame.radius()).to_degrees(),
   }
+}
+
+// A band doesn't settle a fit if it matches worse than this, or has less leverage for a change of
+// scale. Nor does it if its detail is in fewer tiles than this, or has less energy in all than one
+// tile that's a level off.
+const settling_mismatch = 0.16
+const settling_leverage = 0.07
+const settling_tiles = 2.5
+const settling_energy = F64(tile_side * tile_side)
+
+// The standard error of where a fit's shift and scale put the corners, in pixels. It's worked out
+// as a reading's is, and is none if the band doesn't settle them.
+pub fn corner_error(frame: Frame, picture: [F32], shot: [F32], fit: Fit) -> F64? {
+  tiles = compare_tiles(frame, picture, shot, fit)
+  var sums = Sums {}
+  for tile in tiles { sums.add(tile) }
+  leverage = sums.leverage_for(2)
+  if sums.mismatch() > settling_mismatch
+      or leverage < settling_leverage
+      or sums.product.powi(2) < settling_tiles * tiles.sum(tile => tile.product.powi(2))
+      or sums.product < settling_energy {
+    return none
+  }
+
+  var squares = 0.0
+  for tile in tiles {
+    pull = try Sums { ..sums, slope: tile.slope }.newton_step(false)
+    squares += pull[..].sum(part => part * part)
+  }
+
+  squares.sqrt().hypot(least_error / leverage).hypot(error_of_mismatch * sums.mismatch())
 }
 
 // Solves curvature * step = slope. Returns none if the correlation has no peak here.
@@ -284,6 +318,9 @@ fn compare_tile(frame: Frame, picture: [F32], shot: [F32], fit: Fit, corner: (In
       (shot_x, shot_y) = mapping.point(x, y)
       ours = sample(frame, picture, x, y) else continue
       theirs = sample(frame, shot, shot_x, shot_y) else continue
+
+      // A band has NaN where part of it was left out.
+      if (ours.value * theirs.value).is_nan() { continue }
 
       our_change = ours.change(right / radius, down / radius)
       their_change = theirs.change(right / radius, down / radius)

@@ -11,6 +11,7 @@ import ./search
 import ./tones { Bands }
 import ./turns { Evidence, Trial, Turn }
 import ./verdict { Verdict }
+import ./whites
 
 // The search uses the coarsest band whose short side has at least this many pixels. Blur from focus
 // hardly shows there, so that's also where two shots are judged to match.
@@ -115,6 +116,15 @@ pub fn align(frame: Frame, picture: [F32], shot: [F32], is_painted: Bool = false
     } else {
       (reading, turn) = (surer, plain)
       found = pair.finish_at(Match { ..rough, fit: pair.searched().in_band(fit) }, surer.angle)
+    }
+  }
+
+  // A burnt-out outline moves as it's blurred.
+  if not found.is_mostly_cloth
+      and light.small().fit_clear_of_whites(found.fit) is some((fit, other)) {
+    found.fit = fit
+    if other is some(surer) {
+      (reading, turn) = (surer, Turn { angle: surer.angle, evidence: turns.weigh(surer) })
     }
   }
 
@@ -286,6 +296,10 @@ fn Pair.small(self) -> Pair {
 
 fn Pair.turn_in_rings(self, fit: Fit, error: F64) -> (Fit, Reading)? {
   rings.corrected(@picture, @shot, fit, error)
+}
+
+fn Pair.fit_clear_of_whites(self, fit: Fit) -> (Fit, Reading?)? {
+  whites.corrected(@picture, @shot, fit)
 }
 
 // A turn adds its own error to the scale's, so such a fit is made again on steadier bands.

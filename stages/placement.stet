@@ -52,6 +52,18 @@ pub fn Placement.place_of(self, point: (F64, F64)) -> (F64, F64) {
   @mapping().point(point.0, point.1)
 }
 
+// How far apart two placements put a corner of the picture, at the worst.
+pub fn Placement.distance_from(self, other: Placement, frame: Frame) -> F64 {
+  (width, height) = (F64(frame.width), F64(frame.height))
+  var worst = 0.0
+  for corner in [(0.0, 0.0), (width, 0.0), (0.0, height), (width, height)] {
+    (ours, theirs) = (@place_of(corner), other.place_of(corner))
+    worst = max(worst, (ours.0 - theirs.0).hypot(ours.1 - theirs.1))
+  }
+
+  worst
+}
+
 // The same scale and turn, but shifted so that a point of the picture is at a place in the shot.
 pub fn Placement.pinned(self, point: (F64, F64), place: (F64, F64)) -> Placement {
   (x, y) = Placement { ..self, shift_x: 0.0, shift_y: 0.0 }.place_of(point)
