@@ -1,7 +1,8 @@
 //! Runs the built tool on files.
 
 use stack_photos::ppm;
-use std::{fs, path::PathBuf, process::Command};
+use std::path::{Path, PathBuf};
+use std::{collections::BTreeMap, fs, os::unix::fs::symlink, process::Command};
 use stet_focus_stack::Frame;
 
 const FRAME: Frame = Frame { width: 48, height: 32 };
@@ -11,25 +12,35 @@ fn picture(frame: &Frame, byte_at: fn(i64) -> i64) -> Vec<u8> {
     ppm::encode(frame, &pixels)
 }
 
-/// Runs the tool in a new folder of sample shots. Returns the folder, and what the tool printed.
-fn run(test: &str, arguments: &str) -> (PathBuf, Result<String, String>) {
+fn new_folder(test: &str) -> PathBuf {
     let folder = PathBuf::from(env!("CARGO_TARGET_TMPDIR")).join(test);
     if folder.exists() {
         fs::remove_dir_all(&folder).unwrap();
     }
     fs::create_dir_all(&folder).unwrap();
+    folder
+}
+
+/// Runs the tool in a new folder of sample shots. Returns the folder, and what the tool printed.
+fn run(test: &str, arguments: &str) -> (PathBuf, Result<String, String>) {
+    let folder = new_folder(test);
     fs::write(folder.join("tart.ppm"), picture(&FRAME, |at| at * at / 7)).unwrap();
     fs::write(folder.join("cap.ppm"), picture(&FRAME, |_| 0)).unwrap();
     fs::write(folder.join("tall.ppm"), picture(&Frame { width: 32, height: 48 }, |_| 0)).unwrap();
-    std::os::unix::fs::symlink("tart.ppm", folder.join("link.ppm")).unwrap();
+    symlink("tart.ppm", folder.join("link.ppm")).unwrap();
+    let printed = run_in(&folder, arguments);
+    (folder, printed)
+}
 
+fn run_in(folder: &Path, arguments: &str) -> Result<String, String> {
     let mut tool = Command::new(env!("CARGO_BIN_EXE_stack_photos"));
-    let output = tool.current_dir(&folder).args(arguments.split(' ')).output().unwrap();
+    let output = tool.current_dir(folder).args(arguments.split(' ')).output().unwrap();
     let text = |bytes| String::from_utf8(bytes).unwrap();
-    (
-        folder,
-        if output.status.success() { Ok(text(output.stdout)) } else { Err(text(output.stderr)) },
-    )
+    if output.status.success() {
+        Ok(text(output.stdout))
+    } else {
+        Err(text(output.stderr))
+    }
 }
 
 #[test]
@@ -140,4 +151,50 @@ fn the_name_after_the_option_is_not_a_shot() {
     for arguments in ["--frame-like", "--frame-like tart.ppm -o merged.ppm sources.ppm"] {
         assert!(run("name_alone", arguments).1.unwrap_err().starts_with("usage: "));
     }
+}
+
+/// What each name in a folder holds. A link that leads nowhere holds nothing.
+fn contents(folder: &Path) -> BTreeMap<PathBuf, Option<Vec<u8>>> {
+    let paths = fs::read_dir(folder).unwrap().map(|entry| entry.unwrap().path());
+    paths.map(|path| (path.clone(), fs::read(path).ok())).collect()
+}
+
+/// Two shots that match, an old file, a hard link to each of the last two, and a symbolic link to a
+/// file that isn't there yet.
+fn folder_with_links(test: &str) -> PathBuf {
+    let folder = new_folder(test);
+    fs::write(folder.join("a.ppm"), picture(&FRAME, |at| at * at / 7 % 200)).unwrap();
+    fs::write(folder.join("b.ppm"), picture(&FRAME, |at| at * at / 7 % 200 + 1)).unwrap();
+    fs::write(folder.join("old.ppm"), "old").unwrap();
+    fs::hard_link(folder.join("b.ppm"), folder.join("kept.ppm")).unwrap();
+    fs::hard_link(folder.join("old.ppm"), folder.join("twin.ppm")).unwrap();
+    symlink("new.ppm", folder.join("latest.ppm")).unwrap();
+    folder
+}
+
+#[test]
+fn an_output_that_is_linked_to_a_shot_or_to_the_other_output_is_refused() {
+    for (outputs, refusal) in [
+        ("kept.ppm map.ppm", "kept.ppm would overwrite b.ppm\n"),
+        ("merged.ppm kept.ppm", "kept.ppm would overwrite b.ppm\n"),
+        ("old.ppm twin.ppm", "twin.ppm would overwrite old.ppm\n"),
+        ("new.ppm latest.ppm", "latest.ppm would overwrite new.ppm\n"),
+        ("latest.ppm new.ppm", "new.ppm would overwrite latest.ppm\n"),
+    ] {
+        let folder = folder_with_links("linked");
+        let before = contents(&folder);
+        assert_eq!(run_in(&folder, &format!("a.ppm b.ppm -o {outputs}")), Err(refusal.into()));
+        assert!(contents(&folder) == before, "{outputs}");
+    }
+}
+
+#[test]
+fn a_link_to_a_file_that_is_not_there_yet_is_a_good_output() {
+    let folder = folder_with_links("dangling");
+    let printed = run_in(&folder, "a.ppm b.ppm -o latest.ppm map.ppm").unwrap();
+    assert!(!printed.contains("excluded"), "{printed}");
+    run_in(&folder, "a.ppm b.ppm -o merged.ppm map.ppm").unwrap();
+    assert!(
+        fs::read(folder.join("new.ppm")).unwrap() == fs::read(folder.join("merged.ppm")).unwrap()
+    );
 }
