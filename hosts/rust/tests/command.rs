@@ -198,3 +198,69 @@ fn a_link_to_a_file_that_is_not_there_yet_is_a_good_output() {
         fs::read(folder.join("new.ppm")).unwrap() == fs::read(folder.join("merged.ppm")).unwrap()
     );
 }
+
+/// Makes every kind of other name for a file, which needn't exist. Returns them all, with its own.
+fn make_names(folder: &Path, file: &str) -> Vec<String> {
+    let link = |target: &Path, name: String| {
+        symlink(target, folder.join(&name)).unwrap();
+        name
+    };
+    let mut names = vec![
+        file.to_string(),
+        format!("inner/../{file}"),
+        format!("here/{file}"),
+        link(&folder.join(file), format!("absolute-{file}")),
+        link(&Path::new("..").join(file), format!("inner/up-{file}")),
+        link(&Path::new("inner").join(format!("up-{file}")), format!("chain-{file}")),
+    ];
+    if folder.join(file).exists() {
+        fs::hard_link(folder.join(file), folder.join(format!("hard-{file}"))).unwrap();
+        names.push(format!("hard-{file}"));
+        names.push(link(Path::new(&format!("hard-{file}")), format!("to-hard-{file}")));
+    }
+    names
+}
+
+#[test]
+fn under_any_names_it_writes_two_files_that_are_not_shots_or_else_nothing() {
+    let shot = picture(&FRAME, |at| at * at / 7);
+    let set_up = || {
+        let folder = new_folder("names");
+        fs::create_dir(folder.join("inner")).unwrap();
+        symlink(".", folder.join("here")).unwrap();
+        fs::write(folder.join("shot"), &shot).unwrap();
+        fs::write(folder.join("old"), &shot[..20]).unwrap();
+
+        // The last has the name of the one before, in another folder.
+        let files = ["shot", "old", "new"].map(|file| make_names(&folder, file));
+        let files = files.into_iter().chain([vec!["inner/new".to_string()]]).enumerate();
+        let names: Vec<_> =
+            files.flat_map(|(file, all)| all.into_iter().map(move |name| (file, name))).collect();
+        (folder, names)
+    };
+
+    let (_, names) = set_up();
+    for (merged_file, merged) in &names {
+        for (sources_file, sources) in &names {
+            let (folder, _) = set_up();
+            let everything = || (contents(&folder), contents(&folder.join("inner")));
+            let (before, arguments) = (everything(), format!("chain-shot -o {merged} {sources}"));
+            let printed = run_in(&folder, &arguments);
+            let read = |name: &str| fs::read(folder.join(name)).unwrap();
+            if *merged_file == 0 || *sources_file == 0 || merged_file == sources_file {
+                let blamed = if *merged_file == 0 { merged } else { sources };
+                let is_named = |error: String| error.starts_with(&format!("{blamed} would"));
+                assert!(printed.is_err_and(is_named) && everything() == before, "{arguments}");
+            } else {
+                assert!(
+                    printed.is_ok() && read("shot") == shot && read(merged) == shot,
+                    "{arguments}"
+                );
+                assert!(
+                    read(sources) != shot && ppm::decode(read(sources)).is_some(),
+                    "{arguments}"
+                );
+            }
+        }
+    }
+}
