@@ -23,6 +23,7 @@ None.
 11. My calls that name no shot for the framing need no change.
 12. Naming the shot that would have framed the picture anyway changes nothing in the library's
     answer.
+13. The small tool never changes one of my shots, and never writes one output over the other.
 
 ## Other rules
 - A shot of another size refuses the call, and the refusal names it.
@@ -96,8 +97,10 @@ None.
 - On a repeating cloth, everything that doesn't repeat counts as the dish. So a shot that shows only
   the cloth doesn't match one that shows something on it, even if the camera didn't move.
 - A shot that moved a little more than a tenth may still be placed. Further ones are excluded.
-- The small tool refuses to run if an output is one of the shots, or the other output. It follows
-  symbolic links, but doesn't notice hard ones.
+- The small tool refuses to run if an output is the same file as a shot or as the other output, by
+  any name, and whether or not it exists yet. It names that output and writes nothing. A link to any
+  other file is a good output. If two new names differ only in case, on a disk that ignores that, it
+  refuses once the picture is written.
 - With `--crop` before the shots, the small tool cuts the picture and the map to the rectangle,
   prints that last, and gives the shares of the cropped map. With no rectangle it writes nothing.
 - The small tool takes `--frame-like SHOT` before the shots, on either side of `--crop`. SHOT is the

@@ -1,6 +1,6 @@
 use stack_photos::{cut, draw_sources, merge, merge_framed_like, ppm};
 use std::path::{Path, PathBuf};
-use std::{env, error::Error, fs, process::ExitCode};
+use std::{env, error::Error, ffi::OsString, fs, io, process::ExitCode};
 use stet_focus_stack::{Frame, Rectangle, Verdict};
 
 const USAGE: &str =
@@ -79,6 +79,9 @@ fn run(arguments: &[PathBuf]) -> Result<(), Box<dyn Error>> {
     }
 
     write(merged_path, &frame, &merged.pixels)?;
+
+    // On a disk that ignores case, two new names may only now turn out to be one file.
+    refuse_to_overwrite(sources_path, [merged_path].into_iter())?;
     write(sources_path, &frame, &draw_sources(&merged.sources))?;
 
     let mut supplied = vec![0.0; shots.len()];
@@ -111,20 +114,53 @@ fn refuse_to_overwrite<'a>(
     output: &Path,
     mut kept: impl Iterator<Item = &'a PathBuf>,
 ) -> Result<(), String> {
-    let target = resolved(output);
-    match kept.find(|path| target.is_some() && resolved(path) == target) {
+    let target = target_of(output);
+    match kept.find(|path| target.is_some() && target_of(path) == target) {
         Some(path) => Err(format!("{} would overwrite {}", output.display(), path.display())),
         None => Ok(()),
     }
 }
 
-/// Where a path leads, even if only its folder exists so far.
-fn resolved(path: &Path) -> Option<PathBuf> {
-    let in_folder = || {
-        let folder = fs::canonicalize(Path::new(".").join(path.parent()?)).ok()?;
-        Some(folder.join(path.file_name()?))
-    };
-    fs::canonicalize(path).ok().or_else(in_folder)
+/// What tells one file from another, whatever it's called.
+#[derive(PartialEq)]
+enum Target {
+    Existing(FileId),
+    /// The folder that writing would make it in, and its name there.
+    New(FileId, OsString),
+}
+
+/// It's none if nothing could be written there, as when the folder is missing or links go in a circle.
+fn target_of(path: &Path) -> Option<Target> {
+    match file_id(path) {
+        Ok(file) => Some(Target::Existing(file)),
+        Err(error) if error.kind() == io::ErrorKind::NotFound => {
+            let folder = Path::new(".").join(path.parent()?);
+            match fs::read_link(path) {
+                Ok(onward) => target_of(&folder.join(onward)),
+                Err(_) => Some(Target::New(file_id(&folder).ok()?, path.file_name()?.into())),
+            }
+        }
+        Err(_) => None,
+    }
+}
+
+/// Its device and its number there, which hard links share.
+#[cfg(unix)]
+type FileId = (u64, u64);
+
+#[cfg(unix)]
+fn file_id(path: &Path) -> io::Result<FileId> {
+    use std::os::unix::fs::MetadataExt;
+    fs::metadata(path).map(|file| (file.dev(), file.ino()))
+}
+
+/// Elsewhere, Rust has no stable way to tell that two files are hard links.
+#[cfg(not(unix))]
+type FileId = PathBuf;
+
+#[cfg(not(unix))]
+fn file_id(path: &Path) -> io::Result<FileId> {
+    fs::canonicalize(path)
 }
 
 fn read(path: &Path) -> Result<(Frame, Vec<u8>), String> {
