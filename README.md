@@ -31,6 +31,10 @@ With `--frame-like SHOT` before the shots, on either side of `--crop`, the pictu
 that shot. Spell it just as it is among them. The tool then prints `framed like` and the file that
 frames the picture, which is another one if yours was excluded.
 
+The tool refuses, and writes nothing, if an output is the same file as a shot or as the other
+output, by any name. It sees hard links only on Unix. Its report goes to standard output, which
+spoils a picture that's sent to /dev/stdout.
+
 ## Call it
 Add `stet_focus_stack = { path = "dist/rust" }` to your dependencies.
 
@@ -70,6 +74,7 @@ fn main() -> Result<(), Box<dyn std::error::Error>> {
   Of equals it's the topmost, then the leftmost, then the widest. It's `None` if they share no
   pixel. The picture and the map aren't cropped.
 - Exposures aren't evened out.
+- If no two shots match, the call still succeeds with one of them, so look at the verdicts.
 - A side can have up to 65,535 pixels, and a stack up to 65,536 shots.
 - The workspace takes about 11 bytes a pixel at 24 megapixels, and at most twice that in a small or
   thin frame, for any number of shots. The library itself allocates only rows, a thumbnail of each
@@ -95,7 +100,8 @@ if alignment.reference != 1 {
 - A call that `merge` would refuse fails with `FramingRefusal::Unmergeable`, which holds that
   refusal. Otherwise an index that isn't in the stack fails with `NoSuchShot`, which gives it.
 - If your shot is wider than the rest, it alone supplies the border, however soft it is there. If
-  it's darker too, the picture darkens toward its edges, even inside the rectangle.
+  it's darker too, the picture darkens toward its edges, even inside the rectangle. So it does if a
+  dark shot frames it by being the most magnified.
 - It usually takes under a tenth longer than `merge`. But a turned shot is slower to read, so if the
   rest are all at one angle and yours is at another, it takes about twice as long. That's still no
   longer than a stack that was taken by hand.
@@ -113,6 +119,16 @@ Only a few outlines then show how a shot lies, and blur can mislead.
 - Of two shots that are both badly blurred, by about 4% of the short side or more, one can be lost
   when the food lies at the plate's rim.
 
+## A burnt-out backdrop or plate
+What's brighter than white spreads as it's blurred, so the food's outline seems to shrink. The scale
+is then taken from the crumb or the berries that lie more than a 25th of the short side clear of the
+white.
+- **If those can't settle it, the outline decides, with no warning.** On a backdrop that's a stop
+  over, a blur of 1% of the short side then puts a corner about that far off. That can happen with a
+  smooth tart, with a backdrop that's burnt out in only one or two colors, and to about one in five
+  tarts that are under half the short side across.
+- White checks that are a stop over, and finer than a 25th of the short side, can cost a good shot.
+
 ## Turned shots
 A turn of up to 3 degrees is corrected, and one of up to 7 often is. A shot that's plainly turned
 further than that from every accepted one is excluded and named. Blur and glints aren't a turn. In
@@ -128,9 +144,13 @@ here are from made-up stacks, in which the turned shot was blurred by up to 2% o
   With those or a heap of them, about 1 in 15 shots that are turned by 10 to 45 degrees still gets
   in, and up to half of those that are turned further. A turn of 7 to 10 can come out too small.
 - Glints on berries that are blurred by 3% can still mimic a turn, about once in 100 stacks.
-- A round tart on a round plate shows no turn, even by its glints. Crumbs around it do, but any
-  angle can pass if they're few and blurred, and so can a quarter turn that takes most of them out
-  of the frame. On checks, a quarter turn looks like none.
+- A dozen matte peas in a round bowl show a turn from 1 degree, if they're about 4% of the short
+  side across. With half a dozen, a far turn now and then gets in. A shot that has blurred them away
+  shows no turn, and may be given another shot's.
+- White food on a white plate and table can hide a turn.
+- A smooth, round tart on a round plate shows no turn, even by its glints. Crumbs around it do, but
+  any angle can pass if they're few and blurred, and so can a quarter turn that takes most of them
+  out of the frame. On checks, a quarter turn looks like none.
 - On a plain backdrop, a plate that was spun by a few degrees looks just like a turned camera, and
   is straightened like one. On a faint table that can also happen, about one time in four, if the
   camera was turned far and the plate was spun nearly as far back.
@@ -141,7 +161,8 @@ A shot is excluded if the plate was turned, or holds other food or none. In doub
 **the food can still come out jumbled, with no warning,** where the pictures don't make it plain:
 - Up to about half of the food moved. A berry that rolled may then show twice.
 - The pieces are under about 3% of the short side across, or hardly differ from the plate in
-  brightness. Only brightness is compared, so other food of the same shape in the same place passes.
+  brightness. Only brightness is compared, or one color where that shows too little. So other food
+  of the same shape in the same place passes, even in another color.
 - The plate covers under about a 15th of the frame, or has a pattern that stays put. Food that runs
   onto a repeating cloth doesn't count.
 - Glossy food lies on a plate that's burnt out to white, where a glint's spread could hide it.
@@ -156,7 +177,13 @@ A shot is excluded if the plate was turned, or holds other food or none. In doub
 - In a heap of pure white things that some shot blurs by about 3% of the short side, one is now and
   then taken for a glint's spread, and comes out soft.
 - Merge before you add a watermark. A large one stays put while the scene moves, and can pull the
-  shots several pixels out of line.
+  shots several pixels out of line. So can black bars, which then double the food.
+
+## Other limits
+- A close-up of a layer cake that fills the frame can be misplaced by 2% of the short side, or lose
+  a good shot.
+- Steam over a dark dish can cost good shots. So can a third of a stop more exposure, if it burns
+  out white icing.
 
 ## Checked and striped cloths
 A repeating cloth matches in many places, so a shot is placed where the dish lines up. If the dish
@@ -212,8 +239,10 @@ passes them the right things is only tested, as is the rest of the blend.
 The tests use made-up photographs, blurred in light and in levels, and no real ones.
 - That the right shots are excluded, and that the scales, turns and shifts are accurate. That
   includes not taking blur for a change of scale or for a turn.
-- That a plainly turned shot is straightened or excluded, among white checks, cream, crumbs and
-  glints, however far it's turned, and even if a shot that missed focus matches it.
+- That a burnt-out backdrop or plate doesn't change the scale of a tart with berries.
+- That a plainly turned shot is straightened or excluded, among white checks, cream, crumbs, glints
+  and peas in a round bowl, however far it's turned, and even if a shot that missed focus matches
+  it.
 - That shots which drift are all placed, in any order.
 - That the other shots line up with one that you name, that it wins ties, and that it still loses
   to the others where it's soft, dark or glaring.
@@ -229,6 +258,9 @@ The tests use made-up photographs, blurred in light and in levels, and no real o
 - That the sharpest shot is chosen, with no halo beside a plate, and that one shot of the wrong
   exposure doesn't change a plain backdrop. Interpolating and blending are compared with plain
   versions.
+- That food of any two colors is placed and comes from the sharp shot, and that crumb does in frames
+  of up to 24 megapixels, even from a shot that's a third of a stop off.
+- That the tool overwrites no shot, and neither output with the other, through any link.
 - That a glint looks as it does in the shot where it's smallest, and that thin or white things
   beside it stay sharp.
 - That blending identical shots is exact. A stack of identical frames is simply copied.
@@ -245,11 +277,12 @@ error, and wouldn't read past a buffer. That every call returns is only tested.
 | stages/alignment, matcher | Aligning a stack, and remembering the pairs that were tried |
 | stages/pair, search, fit | Aligning a pair of shots, and one band roughly and then finely |
 | stages/placement, coverage, crop | Where a shot lies, which pixels it covers, and where to crop |
-| stages/turns | Judging whether the camera was turned, and how surely |
-| stages/tones, luma, darkness | A shot's bands of brightness, in levels and in light, and whether it's nearly black |
+| stages/turns, rings | Judging whether the camera was turned, and how surely, even under a round dish |
+| stages/whites | Fitting by what's clear of a burnt-out backdrop or plate |
+| stages/tones, luma, colors, darkness | A shot's bands of brightness or of one color, in levels and in light, and whether it's nearly black |
 | stages/cloth, dishes | Telling a repeating cloth from the dish, and judging a fit by the dish |
 | stages/food, looks, regions | Checking that the food lines up, and not only the plate |
-| stages/sharpness, exposure, source_map | Deciding which shot supplies each pixel |
+| stages/sharpness, exposure, leads, source_map | Deciding which shot supplies each pixel |
 | stages/glints, glare, cells, patch | Finding a shot's glints, and where it spreads them wider than another does |
 | stages/paste, blend | Writing the picture, and hiding its seams |
 | stages/scenes, lenses, tables, plates, dinners (.tests) | The made-up photographs |
