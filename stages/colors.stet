@@ -3,7 +3,6 @@
 // That's usually its brightness. But a tomato may be just as bright as the leaves behind it. Its
 // outline then shows only where it's blurred, as a pale line that a sharp shot lacks.
 
-import arrays
 import ./frame { Frame }
 import ./luma { Mix, light_of }
 
@@ -37,12 +36,17 @@ fn changes(frame: Frame, shot: [u8], tone: fn(u8) -> F32) -> List<Change> {
     (x, y) = inner.scattered(step)
     start = y * frame.width + x
     end = start + distance * if step % 2 == 0 { 1 } else { frame.width }
-    arrays.map([0, 1, 2], color => tone(shot[3 * end + color]) - tone(shot[3 * start + color]))
+    var change = [F32(0); 3]
+    for color, edit part in change {
+      part = tone(shot[3 * end + color]) - tone(shot[3 * start + color])
+    }
+
+    change
   })
 }
 
 fn cancel(all: [Change]) -> Bool {
-  sizes = all.map(change => arrays.map(change, part => part.abs()))
+  sizes = all.map(change => [change[0].abs(), change[1].abs(), change[2].abs()])
   energy(all, :brightness) < least_share * energy(sizes, :brightness)
 }
 
