@@ -1,6 +1,8 @@
 import random
 import ./stages/crop { Rectangle }
-import ./stages/dinners { Dinner, Disc, Tabletop, Take, five_berries, plate, tart, white }
+import ./stages/dinners {
+  Dinner, Disc, Mottle, Slab, Tabletop, Take, five_berries, plate, tart, white,
+}
 import ./stages/lenses { Blur, developed }
 import ./stages/placement { Placement }
 import ./stages/plates { Backdrop }
@@ -138,11 +140,16 @@ test "what the workspace held doesn't matter" {
   expect outcome_of(shape, stack(), 0.0) == outcome_of(shape, stack(), each(F32.nan(), 1e30))
 }
 
-fn merge_with_sizes(shots: [Int], workspace: Int = 99, merged: Int = 18, sources: Int = 6) {
+fn merge_with_sizes(
+  shots: [Int],
+  workspace: Int = 99,
+  merged: Int = 18,
+  sources: Int = 6,
+  frame: Frame = Frame { width: 3, height: 2 },
+) {
   pictures = shots.map(size => List.filled(size, u8(1)))
   var scratch = List.filled(workspace, F32(0))
   var picture = List.filled(merged, u8(0)), indexes = List.filled(sources, u16(0))
-  frame = Frame { width: 3, height: 2 }
   _ = merge(frame, pictures.map(shot => shot[..]), edit scratch, edit picture, edit indexes)
 }
 
@@ -159,6 +166,25 @@ test "buffers of the wrong size are refused" {
 test "a stack can have as many shots as the source map can name" {
   expect merge_with_sizes(List.filled(65_536, 18)) succeeds
   expect merge_with_sizes(List.filled(65_537, 18)) fails :too_many_shots
+}
+
+// Why a call with a frame of 2 by 2 is refused, in the words that a caller would print.
+fn refusal_text(shots: [Int], workspace: Int = 99, merged: Int = 12, sources: Int = 4) -> Text? {
+  merge_with_sizes(shots, workspace, merged, sources, Frame { width: 2, height: 2 }) catch refusal {
+    return refusal.text()
+  }
+
+  none
+}
+
+test "each refusal says what's wrong" {
+  needed = workspace_size(Frame { width: 2, height: 2 })
+  expect refusal_text([]) == "there are no shots to merge"
+  expect refusal_text(List.filled(65_537, 12)) == "a stack can have at most 65536 shots"
+  expect refusal_text([12, 11]) == "the shot at index 1 isn't the size of the frame"
+  expect refusal_text([12], merged: 11) == "the merged picture needs exactly 12 bytes"
+  expect refusal_text([12], sources: 3) == "the source map needs exactly 4 items"
+  expect refusal_text([12], workspace: 0) == "the workspace needs at least {needed} items"
 }
 
 type Pattern = blank | dot | stripes | checks | ramp | waves | static
@@ -1212,4 +1238,35 @@ test "a burnt-out backdrop doesn't squash a tart that's sharp from back to front
   takes = [100.0, 200.0, 300.0][..].map(sharp_row => Take { ..fine, sharp_row })
   shots = takes.map(how => dinners.tart_on_white(350).photograph(view, how))
   expect outcome_like(view, shots, 0).places_all(takes)
+}
+
+test "a cake that's turned by ten degrees is excluded for its turn" {
+  set_time_limit(120s)
+  cake = Slab { left: 200.0, top: 130.0, right: 400.0, bottom: 270.0, color: [230, 200, 140] }
+  takes = [fine, Take { ..fine, blur: 2.0 }, Take { ..fine, degrees: 10.0 }]
+  outcome =
+    outcome_of(view, takes.map(how => Dinner { slabs: [cake], discs: [] }.photograph(view, how)))
+  expect outcome.accepted() == [true, true, false]
+  expect outcome.aligned.verdicts[2] == :excluded(:turned)
+}
+
+test "all of a burnt-out plate's rim comes from the sharp shot" {
+  set_time_limit(120s)
+  scene = Dinner { discs: dinners.crumbs() + [Disc { ..plate, color: [350; 3] }] + five_berries() }
+  shots = [0.0, each(3.0, 4.0, 5.0)][..].map(blur => scene.photograph(view, Take { ..fine, blur }))
+  outcome = outcome_like(view, shots, 0)
+  expect outcome.accepted() == [true, true]
+  for at, level in outcome.merged { expect (Int(level) - shots[0][at]).abs() <= 2 }
+}
+
+test "a turned bowl with small peas is straightened on coarse wood" {
+  set_time_limit(120s)
+  peas = dinners.twenty_peas().map(pea => Disc { ..pea, radius: 5.0 })
+  scene = Dinner {
+    ..Tabletop.wood.with_soup(peas),
+    mottle: Mottle { depth: 0.3, width: 32.0, height: 4.0 },
+  }
+
+  takes = [fine, Take { ..fine, degrees: each(1.5, 2.0, 2.5, 3.0) }]
+  expect outcome_of(view, takes.map(how => scene.photograph(view, how))).places_all(takes)
 }

@@ -76,13 +76,17 @@ pub fn on_cloth(food: [Disc], square: F64 = 40.0) -> Dinner {
   Dinner { backdrop: [200, 60, 60], square, discs: [plate] + food }
 }
 
-pub fn among_crumbs(food: [Disc], color: [Int; 3] = [200, 160, 90]) -> Dinner {
-  crumbs = List.filled_by(300, index => {
+const golden = [200, 160, 90]
+
+pub fn crumbs(color: [Int; 3] = golden) -> List<Disc> {
+  List.filled_by(300, index => {
     k = index + 1
     Disc { x: F64(7 * k * k % 601), y: F64(k * k * k % 401), radius: 3.0, color }
   })
+}
 
-  Dinner { discs: crumbs + [plate] + food }
+pub fn among_crumbs(food: [Disc], color: [Int; 3] = golden) -> Dinner {
+  Dinner { discs: crumbs(color) + [plate] + food }
 }
 
 pub fn glazed_tart() -> List<Disc> { [tart, Disc { ..tart.glint(64.0), x: 330.0 }] }
