@@ -1,24 +1,18 @@
 //! Runs the built tool on files.
 
+mod tool;
+
 use stack_photos::ppm;
 use std::path::{Path, PathBuf};
-use std::{collections::BTreeMap, fs, os::unix::fs::symlink, process::Command};
+use std::{collections::BTreeMap, fs, os::unix::fs::symlink};
 use stet_focus_stack::Frame;
+use tool::{new_folder, run_in};
 
 const FRAME: Frame = Frame { width: 48, height: 32 };
 
 fn picture(frame: &Frame, byte_at: fn(i64) -> i64) -> Vec<u8> {
     let pixels: Vec<u8> = (0..3 * 48 * 32).map(|at| byte_at(at) as u8).collect();
     ppm::encode(frame, &pixels)
-}
-
-fn new_folder(test: &str) -> PathBuf {
-    let folder = PathBuf::from(env!("CARGO_TARGET_TMPDIR")).join(test);
-    if folder.exists() {
-        fs::remove_dir_all(&folder).unwrap();
-    }
-    fs::create_dir_all(&folder).unwrap();
-    folder
 }
 
 /// Runs the tool in a new folder of sample shots. Returns the folder, and what the tool printed.
@@ -30,17 +24,6 @@ fn run(test: &str, arguments: &str) -> (PathBuf, Result<String, String>) {
     symlink("tart.ppm", folder.join("link.ppm")).unwrap();
     let printed = run_in(&folder, arguments);
     (folder, printed)
-}
-
-fn run_in(folder: &Path, arguments: &str) -> Result<String, String> {
-    let mut tool = Command::new(env!("CARGO_BIN_EXE_stack_photos"));
-    let output = tool.current_dir(folder).args(arguments.split(' ')).output().unwrap();
-    let text = |bytes| String::from_utf8(bytes).unwrap();
-    if output.status.success() {
-        Ok(text(output.stdout))
-    } else {
-        Err(text(output.stderr))
-    }
 }
 
 #[test]
@@ -108,10 +91,7 @@ fn a_name_that_is_not_utf8_is_a_name_like_any_other() {
     let (folder, _) = run("latin1", "tart.ppm -o merged.ppm sources.ppm");
     let name = OsStr::from_bytes(b"cr\xe8me.ppm");
     fs::rename(folder.join("tart.ppm"), folder.join(name)).unwrap();
-
-    let mut tool = Command::new(env!("CARGO_BIN_EXE_stack_photos"));
-    tool.current_dir(&folder).arg(name).args(["-o", "merged.ppm", "sources.ppm"]);
-    let printed = String::from_utf8(tool.output().unwrap().stdout).unwrap();
+    let printed = run_in(&folder, b"cr\xe8me.ppm -o merged.ppm sources.ppm").unwrap();
     assert_eq!(printed, "cr\u{fffd}me.ppm: supplied 100%\n");
 }
 
@@ -183,7 +163,7 @@ fn an_output_that_is_linked_to_a_shot_or_to_the_other_output_is_refused() {
     ] {
         let folder = folder_with_links("linked");
         let before = contents(&folder);
-        assert_eq!(run_in(&folder, &format!("a.ppm b.ppm -o {outputs}")), Err(refusal.into()));
+        assert_eq!(run_in(&folder, format!("a.ppm b.ppm -o {outputs}")), Err(refusal.into()));
         assert!(contents(&folder) == before, "{outputs}");
     }
 }

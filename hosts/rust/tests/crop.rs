@@ -1,11 +1,13 @@
 //! Runs the built tool with `--crop`.
 
 mod breakfast;
+mod tool;
 
 use breakfast::{photograph, FRAME};
 use stack_photos::{cake::Camera, merge, ppm};
-use std::{fs, path::PathBuf, process::Command};
+use std::fs;
 use stet_focus_stack::Frame;
+use tool::{new_folder, run_in};
 
 struct Run {
     printed: Result<String, String>,
@@ -14,26 +16,16 @@ struct Run {
 }
 
 fn run(test: &str, options: &[&str], frame: &Frame, shots: &[Vec<u8>]) -> Run {
-    let folder = PathBuf::from(env!("CARGO_TARGET_TMPDIR")).join(test);
-    if folder.exists() {
-        fs::remove_dir_all(&folder).unwrap();
-    }
-    fs::create_dir_all(&folder).unwrap();
-
-    let mut tool = Command::new(env!("CARGO_BIN_EXE_stack_photos"));
-    tool.current_dir(&folder).args(options);
+    let folder = new_folder(test);
+    let mut arguments = options.join(" ");
     for (index, shot) in shots.iter().enumerate() {
         fs::write(folder.join(format!("{index}.ppm")), ppm::encode(frame, shot)).unwrap();
-        tool.arg(format!("{index}.ppm"));
+        arguments += &format!(" {index}.ppm");
     }
 
-    let names = ["merged.ppm", "sources.ppm"];
-    let output = tool.arg("-o").args(names).output().unwrap();
-    let text = |bytes| String::from_utf8(bytes).unwrap();
+    let printed = run_in(&folder, format!("{} -o merged.ppm sources.ppm", arguments.trim_start()));
     let read = |name| fs::read(folder.join(name)).ok().map(|file| ppm::decode(file).unwrap());
-    let is_done = output.status.success();
-    let printed = if is_done { Ok(text(output.stdout)) } else { Err(text(output.stderr)) };
-    Run { printed, outputs: names.map(read) }
+    Run { printed, outputs: ["merged.ppm", "sources.ppm"].map(read) }
 }
 
 #[test]
