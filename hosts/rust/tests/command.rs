@@ -9,6 +9,7 @@ use stet_focus_stack::Frame;
 use tool::{new_folder, run_in};
 
 const FRAME: Frame = Frame { width: 48, height: 32 };
+const TINY: Frame = Frame { width: 2, height: 2 };
 
 fn picture(frame: &Frame, byte_at: fn(i64) -> i64) -> Vec<u8> {
     let pixels: Vec<u8> = (0..3 * 48 * 32).map(|at| byte_at(at) as u8).collect();
@@ -26,6 +27,19 @@ fn run(test: &str, arguments: &str) -> (PathBuf, Result<String, String>) {
     (folder, printed)
 }
 
+/// It holds just a.ppm, a gray shot of 2 by 2.
+fn folder_with_gray_shot(test: &str) -> PathBuf {
+    let folder = new_folder(test);
+    fs::write(folder.join("a.ppm"), ppm::encode(&TINY, &[128; 12])).unwrap();
+    folder
+}
+
+/// What each name in a folder holds. A link that leads nowhere holds nothing.
+fn contents(folder: &Path) -> BTreeMap<PathBuf, Option<Vec<u8>>> {
+    let paths = fs::read_dir(folder).unwrap().map(|entry| entry.unwrap().path());
+    paths.map(|path| (path.clone(), fs::read(path).ok())).collect()
+}
+
 #[test]
 fn an_excluded_shot_is_named_by_its_file() {
     let (folder, printed) = run("excluded", "cap.ppm tart.ppm -o merged.ppm sources.ppm");
@@ -38,11 +52,84 @@ fn an_excluded_shot_is_named_by_its_file() {
     assert_eq!(ppm::decode(read("sources.ppm")).unwrap().0, FRAME);
 }
 
+/// A cake on a dark table, turned clockwise and blurred by a disc. Each pixel is the mean light of
+/// two by two points.
+fn cake(degrees: f64, blur: i64) -> Vec<u8> {
+    let (sine, cosine) = degrees.to_radians().sin_cos();
+    let is_cake = |(x, y): &(f64, f64)| {
+        (cosine * x + sine * y).abs() < 100.0 && (cosine * y - sine * x).abs() < 70.0
+    };
+    let disc = (-blur..=blur).flat_map(|x| (-blur..=blur).map(move |y| (x, y)));
+    let points: Vec<_> = disc
+        .filter(|(x, y)| x * x + y * y <= blur * blur)
+        .flat_map(|(x, y)| [0.25, 0.75].map(|part| (x as f64 + part, y as f64)))
+        .flat_map(|(x, y)| [0.25, 0.75].map(|part| (x, y + part)))
+        .collect();
+
+    let color = |at: i32| {
+        let (right, down) = (f64::from(at % 600 - 300), f64::from(at / 600 - 200));
+        let count = points.iter().map(|(x, y)| (right + x, down + y)).filter(is_cake).count();
+        let share = count as f64 / points.len() as f64;
+        [(230.0, 25.0), (200.0, 25.0), (140.0, 28.0)].map(|(cake, table): (f64, f64)| {
+            (share * cake.powf(2.2) + (1.0 - share) * table.powf(2.2)).powf(1.0 / 2.2).round() as u8
+        })
+    };
+    let pixels: Vec<u8> = (0..600 * 400).flat_map(color).collect();
+    ppm::encode(&Frame { width: 600, height: 400 }, &pixels)
+}
+
+#[test]
+fn a_shot_that_is_turned_too_far_is_said_to_be_rotated() {
+    let folder = new_folder("rotated");
+    for (name, degrees, blur) in [("a.ppm", 0.0, 0), ("b.ppm", 0.0, 2), ("c.ppm", 10.0, 0)] {
+        fs::write(folder.join(name), cake(degrees, blur)).unwrap();
+    }
+    let printed = run_in(&folder, "a.ppm b.ppm c.ppm -o m.ppm s.ppm").unwrap();
+    assert_eq!(printed.matches(": supplied ").count(), 2, "{printed}");
+    assert!(printed.ends_with("c.ppm: excluded, because the camera was rotated\n"), "{printed}");
+}
+
+#[test]
+fn each_shot_has_its_own_color_in_the_map() {
+    let folder = folder_with_gray_shot("colors");
+    fs::copy(folder.join("a.ppm"), folder.join("b.ppm")).unwrap();
+    for (name, color) in [("a.ppm", [240, 104, 105]), ("b.ppm", [83, 235, 129])] {
+        run_in(&folder, format!("--frame-like {name} a.ppm b.ppm -o m.ppm s.ppm")).unwrap();
+        assert_eq!(fs::read(folder.join("s.ppm")).unwrap(), ppm::encode(&TINY, &color.repeat(4)));
+    }
+}
+
 #[test]
 fn a_shot_of_another_shape_is_refused() {
     let (folder, printed) = run("shape", "tart.ppm tall.ppm -o merged.ppm sources.ppm");
     assert_eq!(printed.unwrap_err(), "tall.ppm isn't the same size as tart.ppm\n");
     assert!(!folder.join("merged.ppm").exists());
+}
+
+#[test]
+fn a_shot_that_is_short_or_has_16_bits_is_refused() {
+    for file in [ppm::encode(&TINY, &[128; 11]), [&b"P6\n2 2\n65535\n"[..], &[128; 24]].concat()] {
+        let folder = folder_with_gray_shot("malformed");
+        fs::write(folder.join("bad.ppm"), file).unwrap();
+        let before = contents(&folder);
+        let printed = run_in(&folder, "a.ppm bad.ppm -o m.ppm s.ppm");
+        assert_eq!(printed.unwrap_err(), "bad.ppm isn't an 8-bit binary PPM file\n");
+        assert_eq!(contents(&folder), before);
+    }
+}
+
+#[test]
+fn a_shot_that_cannot_be_read_or_a_picture_that_cannot_be_written_is_named() {
+    for (arguments, start) in [
+        ("a.ppm bad.ppm -o m.ppm s.ppm", "bad.ppm: "),
+        ("a.ppm -o nowhere/m.ppm s.ppm", "nowhere/m.ppm: "),
+    ] {
+        let folder = folder_with_gray_shot("missing");
+        let before = contents(&folder);
+        let error = run_in(&folder, arguments).unwrap_err();
+        assert!(error.starts_with(start), "{error}");
+        assert_eq!(contents(&folder), before);
+    }
 }
 
 #[test]
@@ -131,12 +218,6 @@ fn the_name_after_the_option_is_not_a_shot() {
     for arguments in ["--frame-like", "--frame-like tart.ppm -o merged.ppm sources.ppm"] {
         assert!(run("name_alone", arguments).1.unwrap_err().starts_with("usage: "));
     }
-}
-
-/// What each name in a folder holds. A link that leads nowhere holds nothing.
-fn contents(folder: &Path) -> BTreeMap<PathBuf, Option<Vec<u8>>> {
-    let paths = fs::read_dir(folder).unwrap().map(|entry| entry.unwrap().path());
-    paths.map(|path| (path.clone(), fs::read(path).ok())).collect()
 }
 
 /// Two shots that match, an old file, a hard link to each of the last two, and a symbolic link to a
