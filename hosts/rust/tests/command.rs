@@ -139,39 +139,6 @@ fn forgetting_the_outputs_overwrites_no_shot() {
 }
 
 #[test]
-fn a_shot_that_is_named_as_an_output_is_kept() {
-    let (folder, printed) = run("overwrite", "tart.ppm cap.ppm -o merged.ppm tart.ppm");
-    assert_eq!(printed.unwrap_err(), "tart.ppm would overwrite tart.ppm\n");
-    assert_eq!(fs::read(folder.join("tart.ppm")).unwrap(), picture(&FRAME, |at| at * at / 7));
-}
-
-#[test]
-fn it_writes_both_outputs_and_keeps_the_shots_or_else_does_nothing() {
-    // The names in a row are of one file. The first two rows are the shots.
-    let files: [&[&str]; 4] = [
-        &["tart.ppm", "../outputs/tart.ppm", "link.ppm"],
-        &["cap.ppm"],
-        &["new.ppm", "./new.ppm", "../outputs/new.ppm"],
-        &["other.ppm"],
-    ];
-    let names = || (0..4).flat_map(|file| files[file].iter().map(move |name| (file, name)));
-    for (merged_file, merged) in names() {
-        for (sources_file, sources) in names() {
-            let arguments = format!("link.ppm cap.ppm -o {merged} {sources}");
-            let (folder, printed) = run("outputs", &arguments);
-            let read = |name: &str| fs::read(folder.join(name)).ok();
-            assert!(read("tart.ppm") == Some(picture(&FRAME, |at| at * at / 7)), "{arguments}");
-            assert!(read("cap.ppm") == Some(picture(&FRAME, |_| 0)), "{arguments}");
-
-            let is_safe = merged_file >= 2 && sources_file >= 2 && merged_file != sources_file;
-            assert_eq!(printed.is_ok(), is_safe, "{arguments}");
-            assert_eq!(read("new.ppm").is_some(), is_safe, "{arguments}");
-            assert!(!is_safe || read(merged) == read("tart.ppm"), "{arguments}");
-        }
-    }
-}
-
-#[test]
 fn a_name_that_is_not_utf8_is_a_name_like_any_other() {
     use std::{ffi::OsStr, os::unix::ffi::OsStrExt};
 
@@ -218,6 +185,13 @@ fn the_name_after_the_option_is_not_a_shot() {
     for arguments in ["--frame-like", "--frame-like tart.ppm -o merged.ppm sources.ppm"] {
         assert!(run("name_alone", arguments).1.unwrap_err().starts_with("usage: "));
     }
+}
+
+#[test]
+fn a_shot_that_is_named_as_an_output_is_kept() {
+    let (folder, printed) = run("overwrite", "tart.ppm cap.ppm -o merged.ppm tart.ppm");
+    assert_eq!(printed.unwrap_err(), "tart.ppm would overwrite tart.ppm\n");
+    assert_eq!(fs::read(folder.join("tart.ppm")).unwrap(), picture(&FRAME, |at| at * at / 7));
 }
 
 /// Two shots that match, an old file, a hard link to each of the last two, and a symbolic link to a
@@ -268,6 +242,8 @@ fn make_names(folder: &Path, file: &str) -> Vec<String> {
     };
     let mut names = vec![
         file.to_string(),
+        format!("./{file}"),
+        format!("../{}/{file}", folder.file_name().unwrap().to_str().unwrap()),
         format!("inner/../{file}"),
         format!("here/{file}"),
         link(&folder.join(file), format!("absolute-{file}")),
@@ -284,39 +260,41 @@ fn make_names(folder: &Path, file: &str) -> Vec<String> {
 
 #[test]
 fn under_any_names_it_writes_two_files_that_are_not_shots_or_else_nothing() {
-    let shot = picture(&FRAME, |at| at * at / 7);
+    let (shot, cap) = (picture(&FRAME, |at| at * at / 7), picture(&FRAME, |_| 0));
     let set_up = || {
         let folder = new_folder("names");
         fs::create_dir(folder.join("inner")).unwrap();
         symlink(".", folder.join("here")).unwrap();
         fs::write(folder.join("shot"), &shot).unwrap();
+        fs::write(folder.join("cap"), &cap).unwrap();
         fs::write(folder.join("old"), &shot[..20]).unwrap();
 
-        // The last has the name of the one before, in another folder.
-        let files = ["shot", "old", "new"].map(|file| make_names(&folder, file));
-        let files = files.into_iter().chain([vec!["inner/new".to_string()]]).enumerate();
+        // The last two aren't there yet, and share either their folder or their name with "new".
+        let many = ["shot", "old", "new"].map(|file| (file, make_names(&folder, file)));
+        let single = ["cap", "other", "inner/new"].map(|file| (file, vec![file.to_string()]));
+        let files = many.into_iter().chain(single);
         let names: Vec<_> =
             files.flat_map(|(file, all)| all.into_iter().map(move |name| (file, name))).collect();
         (folder, names)
     };
+    let is_shot = |file| ["shot", "cap"].contains(file);
 
     let (_, names) = set_up();
     for (merged_file, merged) in &names {
         for (sources_file, sources) in &names {
             let (folder, _) = set_up();
             let everything = || (contents(&folder), contents(&folder.join("inner")));
-            let (before, arguments) = (everything(), format!("chain-shot -o {merged} {sources}"));
+            let before = everything();
+            let arguments = format!("chain-shot cap -o {merged} {sources}");
             let printed = run_in(&folder, &arguments);
             let read = |name: &str| fs::read(folder.join(name)).unwrap();
-            if *merged_file == 0 || *sources_file == 0 || merged_file == sources_file {
-                let blamed = if *merged_file == 0 { merged } else { sources };
+            if is_shot(merged_file) || is_shot(sources_file) || merged_file == sources_file {
+                let blamed = if is_shot(merged_file) { merged } else { sources };
                 let is_named = |error: String| error.starts_with(&format!("{blamed} would"));
                 assert!(printed.is_err_and(is_named) && everything() == before, "{arguments}");
             } else {
-                assert!(
-                    printed.is_ok() && read("shot") == shot && read(merged) == shot,
-                    "{arguments}"
-                );
+                assert!(printed.is_ok() && read(merged) == shot, "{arguments}");
+                assert!(read("shot") == shot && read("cap") == cap, "{arguments}");
                 assert!(
                     read(sources) != shot && ppm::decode(read(sources)).is_some(),
                     "{arguments}"
