@@ -1,11 +1,16 @@
 //! Merges stacks as large as a camera's, and at the limits of a frame's shape.
 
-use std::time::Instant;
+use std::{ops::Range, time::Instant};
 use stet_focus_stack::{borrowed, stet, workspace_size, Frame, Verdict};
+
+/// The lens breathes, so each shot of the plaid is a little wider than the one before.
+fn zoom_of(index: usize) -> f64 {
+    1.0 - 0.002 * index as f64
+}
 
 /// A plaid of ten octaves, which is quick to draw. Only one stripe of the scene has the finest three.
 fn photograph(frame: &Frame, index: usize, count: usize) -> Vec<u8> {
-    let (zoom, shift) = (1.0 - 0.002 * index as f64, 1.3 * index as f64);
+    let (zoom, shift) = (zoom_of(index), 1.3 * index as f64);
     let profile = |side: i64, first_octave: i32| -> Vec<f32> {
         let value = |at: f64| -> f64 {
             let wave = |octave| (at * 1.1 / 1.93_f64.powi(octave) + f64::from(octave)).sin();
@@ -23,6 +28,33 @@ fn photograph(frame: &Frame, index: usize, count: usize) -> Vec<u8> {
         for column in columns {
             let value = 6.0 * (column + rows[y]);
             pixels.extend([140.0, 120.0, 100.0].map(|base| (base + value) as u8));
+        }
+    }
+    pixels
+}
+
+/// The same plaid, turned clockwise about the center. It's read from profiles that are finer than
+/// the pixels, and reach past the frame.
+fn photograph_by_hand(frame: &Frame, index: usize, count: usize, degrees: f64) -> Vec<u8> {
+    let reach = (frame.width + frame.height) as f64;
+    let profile = |first_octave: i32| -> Vec<f32> {
+        let wave = |at: f64, octave| (at * 1.1 / 1.93_f64.powi(octave) + f64::from(octave)).sin();
+        let value = |at: f64| (first_octave..10).map(|octave| wave(at, octave)).sum::<f64>() as f32;
+        (0..32 * reach as usize).map(|step| value((step as f64 + 0.5) / 16.0 - reach)).collect()
+    };
+    let (sharp, soft) = (profile(0), profile(3));
+    let (zoom, (sine, cosine)) = (zoom_of(index), degrees.to_radians().sin_cos());
+
+    let mut pixels = Vec::with_capacity((3 * frame.width * frame.height) as usize);
+    for y in 0..frame.height {
+        let waves =
+            if y as usize * count / frame.height as usize == index { &sharp } else { &soft };
+        let wave_at = |at: f64| waves[(16.0 * (at / zoom + reach)) as usize];
+        let down = y as f64 + 0.5 - frame.height as f64 / 2.0;
+        for x in 0..frame.width {
+            let right = x as f64 + 0.5 - frame.width as f64 / 2.0;
+            let sum = wave_at(cosine * right + sine * down) + wave_at(cosine * down - sine * right);
+            pixels.extend([140.0, 120.0, 100.0].map(|base| (base + 6.0 * sum) as u8));
         }
     }
     pixels
@@ -55,87 +87,51 @@ fn merge_named_within(
     (alignment.verdicts, sources)
 }
 
-#[test]
-fn ten_shots_of_24_megapixels_are_merged_in_the_callers_memory() {
-    let frame = Frame { width: 6000, height: 4000 };
-    let shots: Vec<_> = (0..10).map(|index| photograph(&frame, index, 10)).collect();
-    let slices: Vec<&[u8]> = shots.iter().map(Vec::as_slice).collect();
-    let (verdicts, sources) = merge_within(16 << 20, &frame, &slices);
+const FULL_SIZE: Frame = Frame { width: 6000, height: 4000 };
 
+/// Merges ten shots of the plaid that were turned by `turns`. Each has to be placed, and to supply
+/// these columns in the middle of its own stripe. The shot that frames the picture, which is the
+/// first unless one is named, has to be one that wasn't turned.
+fn check_plaid(shots: &[Vec<u8>], turns: [f64; 10], named: Option<i64>, columns: Range<usize>) {
+    let slices: Vec<&[u8]> = shots.iter().map(Vec::as_slice).collect();
+    let (verdicts, sources) = merge_named_within(16 << 20, &FULL_SIZE, &slices, named);
+
+    let framing = named.unwrap_or(0) as usize;
     for (index, verdict) in verdicts.iter().enumerate() {
         let Verdict::Accepted(placement) = verdict else { panic!("{index}: {verdict:?}") };
-        assert!((placement.scale - (1.0 - 0.002 * index as f64)).abs() < 1e-4, "{placement:?}");
-        let middle_of_stripe = &sources[(400 * index + 200) * 6000..][100..5900];
+        let scale = zoom_of(index) / zoom_of(framing);
+        assert!((placement.scale - scale).abs() < 1e-4, "{index}: {placement:?}");
+        assert!((placement.turn - turns[index]).abs() < 0.005, "{index}: {placement:?}");
+        let middle_of_stripe = &sources[(400 * index + 200) * 6000..][columns.clone()];
         assert!(middle_of_stripe.iter().all(|&source| usize::from(source) == index));
     }
 }
 
-/// The same plaid, turned clockwise about the center. It's read from profiles that are finer than
-/// the pixels, and reach past the frame.
-fn photograph_by_hand(frame: &Frame, index: usize, count: usize, degrees: f64) -> Vec<u8> {
-    let reach = (frame.width + frame.height) as f64;
-    let profile = |first_octave: i32| -> Vec<f32> {
-        let wave = |at: f64, octave| (at * 1.1 / 1.93_f64.powi(octave) + f64::from(octave)).sin();
-        let value = |at: f64| (first_octave..10).map(|octave| wave(at, octave)).sum::<f64>() as f32;
-        (0..32 * reach as usize).map(|step| value((step as f64 + 0.5) / 16.0 - reach)).collect()
-    };
-    let (sharp, soft) = (profile(0), profile(3));
-    let (zoom, (sine, cosine)) = (1.0 - 0.002 * index as f64, degrees.to_radians().sin_cos());
+fn ten_by_hand(turns: [f64; 10]) -> Vec<Vec<u8>> {
+    (0..10).map(|index| photograph_by_hand(&FULL_SIZE, index, 10, turns[index])).collect()
+}
 
-    let mut pixels = Vec::with_capacity((3 * frame.width * frame.height) as usize);
-    for y in 0..frame.height {
-        let waves =
-            if y as usize * count / frame.height as usize == index { &sharp } else { &soft };
-        let wave_at = |at: f64| waves[(16.0 * (at / zoom + reach)) as usize];
-        let down = y as f64 + 0.5 - frame.height as f64 / 2.0;
-        for x in 0..frame.width {
-            let right = x as f64 + 0.5 - frame.width as f64 / 2.0;
-            let sum = wave_at(cosine * right + sine * down) + wave_at(cosine * down - sine * right);
-            pixels.extend([140.0, 120.0, 100.0].map(|base| (base + 6.0 * sum) as u8));
-        }
-    }
-    pixels
+#[test]
+fn ten_shots_of_24_megapixels_are_merged_in_the_callers_memory() {
+    let shots: Vec<_> = (0..10).map(|index| photograph(&FULL_SIZE, index, 10)).collect();
+    check_plaid(&shots, [0.0; 10], None, 100..5900);
 }
 
 /// A fiftieth of a degree is over a pixel at the corners.
 #[test]
 fn ten_shots_of_24_megapixels_by_hand_are_straightened_in_the_callers_memory() {
-    let frame = Frame { width: 6000, height: 4000 };
     let turns = [0.0, 1.5, -1.5, 0.2, 0.0, 0.02, -0.7, 1.1, -0.05, 3.0];
-    let shots: Vec<_> = (0..10).map(|at| photograph_by_hand(&frame, at, 10, turns[at])).collect();
-    let slices: Vec<&[u8]> = shots.iter().map(Vec::as_slice).collect();
-    let (verdicts, sources) = merge_within(16 << 20, &frame, &slices);
-
-    for (index, verdict) in verdicts.iter().enumerate() {
-        let Verdict::Accepted(placement) = verdict else { panic!("{index}: {verdict:?}") };
-        assert!((placement.scale - (1.0 - 0.002 * index as f64)).abs() < 1e-4, "{placement:?}");
-        assert!((placement.turn - turns[index]).abs() < 0.005, "{index}: {placement:?}");
-        let middle_of_stripe = &sources[(400 * index + 200) * 6000..][2000..4000];
-        assert!(middle_of_stripe.iter().all(|&source| usize::from(source) == index));
-    }
+    check_plaid(&ten_by_hand(turns), turns, None, 2000..4000);
 }
 
 #[test]
 fn ten_shots_of_24_megapixels_are_framed_like_the_widest_in_the_same_memory() {
-    let frame = Frame { width: 6000, height: 4000 };
     let turns = [1.0, 1.5, -1.5, 0.2, 0.0, 0.02, -0.7, 1.1, -0.05, 0.0];
-    let shots: Vec<_> = (0..10).map(|at| photograph_by_hand(&frame, at, 10, turns[at])).collect();
-    let slices: Vec<&[u8]> = shots.iter().map(Vec::as_slice).collect();
-    let (verdicts, sources) = merge_named_within(16 << 20, &frame, &slices, Some(9));
-
-    for (index, verdict) in verdicts.iter().enumerate() {
-        let Verdict::Accepted(placement) = verdict else { panic!("{index}: {verdict:?}") };
-        let scale = (1.0 - 0.002 * index as f64) / 0.982;
-        assert!((placement.scale - scale).abs() < 1e-4, "{index}: {placement:?}");
-        assert!((placement.turn - turns[index]).abs() < 0.005, "{index}: {placement:?}");
-        let middle_of_stripe = &sources[(400 * index + 200) * 6000..][2000..4000];
-        assert!(middle_of_stripe.iter().all(|&source| usize::from(source) == index));
-    }
+    check_plaid(&ten_by_hand(turns), turns, Some(9), 2000..4000);
 }
 
 #[test]
 fn a_dish_on_a_checked_cloth_is_placed_at_24_megapixels() {
-    let frame = Frame { width: 6000, height: 4000 };
     let moved = |shift: i64| -> Vec<u8> {
         let color = |x: i64, y: i64| match (x.div_euclid(200) + y / 200) % 2 {
             _ if (2200..3200).contains(&x) && (1600..2400).contains(&y) => [180, 125, 55],
@@ -146,7 +142,8 @@ fn a_dish_on_a_checked_cloth_is_placed_at_24_megapixels() {
         (0..6000 * 4000).flat_map(|at| color(at % 6000 - shift, at / 6000)).collect()
     };
 
-    let (verdicts, _) = merge_within(16 << 20, &frame, &[&moved(0), &moved(403), &moved(-1600)]);
+    let (verdicts, _) =
+        merge_within(16 << 20, &FULL_SIZE, &[&moved(0), &moved(403), &moved(-1600)]);
     let [Verdict::Accepted(first), Verdict::Accepted(second), Verdict::Excluded(_)] = &verdicts[..]
     else {
         panic!("{verdicts:?}")

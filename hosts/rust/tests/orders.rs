@@ -2,24 +2,16 @@
 
 mod breakfast;
 
-use breakfast::FRAME;
+use breakfast::{dish, FRAME, TABLE};
 use stack_photos::merge;
 use stet_focus_stack::Verdict;
 
-const BERRIES: [(f64, f64); 5] =
-    [(250.0, 150.0), (340.0, 130.0), (380.0, 210.0), (290.0, 280.0), (220.0, 230.0)];
-
-/// Five berries on a plate, all moved to the right.
+/// The dish with no crumbs around it, moved to the right.
 fn photograph(shift: f64) -> Vec<u8> {
     let color = |at: i64| {
         let (x, y) = ((at % 600) as f64 + 0.5 - shift, (at / 600) as f64 + 0.5);
-        match (x - 300.0).hypot(y - 200.0) {
-            _ if BERRIES.iter().any(|(left, top)| (x - left).hypot(y - top) < 12.0) => {
-                [180, 25, 35]
-            }
-            distance if distance < 150.0 => [235, 235, 230],
-            _ => [25, 25, 28],
-        }
+        let on_top = dish().rfind(|((left, top), radius, _)| (x - left).hypot(y - top) < *radius);
+        on_top.map_or(TABLE, |(_, _, color)| color)
     };
     (0..600 * 400).flat_map(color).collect()
 }
