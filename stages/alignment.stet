@@ -42,6 +42,11 @@ pub fn Alignment.only_accepted(self, shots: [[u8]]) -> List<[u8]> {
   })
 }
 
+pub fn Alignment.placement_of(self, shot: Int) -> Placement {
+  :accepted(placement) = @verdicts[shot] else panic("only accepted shots have a placement")
+  placement
+}
+
 pub fn Alignment.accepted(self) -> List<Int> {
   List.filled_by(@verdicts.size, index => index).filter(index => @verdicts[index] is :accepted(_))
 }
@@ -50,7 +55,7 @@ fn Alignment.others(self) -> List<Int> { @accepted().filter(index => index != @r
 
 // The indexes of the accepted shots, with the reference first. The rest are ordered by their
 // pixels, so that a shot's place in the stack settles no tie and changes no rounding.
-pub fn Alignment.turns(self, shots: [[u8]]) -> List<Int> {
+pub fn Alignment.accepted_in_order(self, shots: [[u8]]) -> List<Int> {
   [@reference] + @others().sorted_by(index => shots[index])
 }
 
@@ -279,10 +284,10 @@ fn group_around(edit matcher: Matcher, anchor: Size, edit workspace: [F32]) -> G
   Group { alignment, contrast, shared_bands, is_whole, doubts }
 }
 
-// The other accepted shots in turn, each with its link from the anchor.
+// The other accepted shots in order, each with its link from the anchor.
 fn Alignment.links(self, edit matcher: Matcher, edit workspace: [F32]) -> List<(Int, Link)> {
   var links = List<(Int, Link)>()
-  for index in @turns(matcher.shots)[1..] {
+  for index in @accepted_in_order(matcher.shots)[1..] {
     links.push((index, matcher.align(@reference, index, edit workspace)))
   }
 
@@ -299,7 +304,7 @@ fn Alignment.gather(edit self, candidates: [Int], edit matcher: Matcher, edit wo
   left_out = candidates.filter(index => @verdicts[index] is :excluded(_))
   if left_out.is_empty() { return }
 
-  var members = @turns(matcher.shots), done = 0
+  var members = @accepted_in_order(matcher.shots), done = 0
   while done < members.size {
     member = members[done]
     done += 1
@@ -310,11 +315,6 @@ fn Alignment.gather(edit self, candidates: [Int], edit matcher: Matcher, edit wo
       members.push(index)
     }
   }
-}
-
-fn Alignment.placement_of(self, shot: Int) -> Placement {
-  :accepted(placement) = @verdicts[shot] else panic("only accepted shots have a placement")
-  placement
 }
 
 // Leads from one accepted shot into another.
@@ -431,7 +431,7 @@ fn Alignment.retrace(edit self, edit matcher: Matcher, edit workspace: [F32]) {
   has_drifted = @others().any(index => @placement_of(index).turn.abs() > drifted)
   if not (has_drifted and matcher.has_loose_links()) { return }
 
-  others = @turns(matcher.shots)
+  others = @accepted_in_order(matcher.shots)
   var members: List<Int> = [@reference], done = 0
   while done < members.size {
     member = members[done]

@@ -45,7 +45,7 @@ pub fn hide_seams(
   require sources.size == frame.area(), merged.size == 3 * frame.area()
 
   var suppliers = List<Supplier>()
-  for index in alignment.turns(shots)[1..] {
+  for index in alignment.accepted_in_order(shots)[1..] {
     if alignment.verdicts[index] is :accepted(placement) and sources.has(u16(index)) {
       suppliers.push(Supplier {
         index: u16(index),

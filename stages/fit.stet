@@ -86,18 +86,31 @@ pub fn strict_agreement(frame: Frame, picture: [F32], shot: [F32], fit: Fit) -> 
   }
 }
 
-// A movement across, down, outward and around. The last two are in pixels at a corner.
-type Motion = [F64; 4]
+// A fit can move in four ways, which are these indexes of a Motion. The last two are a change of
+// scale and a turn, and are in pixels at a corner.
+type Motion = [F64; motions]
+
+const rightward = 0
+const downward = 1
+const outward = 2
+const around = 3
+
+// How many there are, and how many come before the turn.
+const motions = 4
+const motions_without_turn = 3
 
 fn Fit.moved(self, frame: Frame, step: Motion) -> Fit {
   placement = Placement {
     ..@placement,
-    scale: @placement.scale + step[2] / frame.radius(),
-    turn: @placement.turn + (step[3] / frame.radius() / @placement.scale).to_degrees(),
+    scale: @placement.scale + step[outward] / frame.radius(),
+    turn: @placement.turn + (step[around] / frame.radius() / @placement.scale).to_degrees(),
   }
 
   (x, y) = @placement.place_of(frame.center())
-  Fit { ..self, placement: placement.pinned(frame.center(), (x + step[0], y + step[1])) }
+  Fit {
+    ..self,
+    placement: placement.pinned(frame.center(), (x + step[rightward], y + step[downward])),
+  }
 }
 
 // `product` is the correlation, with its `slope` and `curvature` for each motion. `strength` is
@@ -107,8 +120,8 @@ pub type Sums {
   pub readonly strength: F64 = 0.0,
   picture_energy: F64 = 0.0,
   shot_energy: F64 = 0.0,
-  slope: Motion = [0.0; 4],
-  curvature: [Motion; 4] = [[0.0; 4]; 4],
+  slope: Motion = [0.0; motions],
+  curvature: [Motion; motions] = [[0.0; motions]; motions],
 }
 
 fn Sums.add(edit self, other: Sums) {
@@ -116,10 +129,14 @@ fn Sums.add(edit self, other: Sums) {
   @strength += other.strength
   @picture_energy += other.picture_energy
   @shot_energy += other.shot_energy
-  for i in 0..4 {
+  for i in 0..motions {
     @slope[i] += other.slope[i]
-    for j in 0..4 { @curvature[i][j] += other.curvature[i][j] }
+    for j in 0..motions { @curvature[i][j] += other.curvature[i][j] }
   }
+}
+
+fn Sums.shift_curvature(self) -> F64 {
+  @curvature[rightward][rightward] + @curvature[downward][downward]
 }
 
 pub fn Sums.mismatch(self) -> F64 {
@@ -129,24 +146,24 @@ pub fn Sums.mismatch(self) -> F64 {
 // How far a turn moves the detail that matches, for each pixel that it moves the corners. It's
 // about 0.4 if there's detail everywhere, and 0.1 for one dish, since a shift can undo most of
 // that. What's round has none.
-pub fn Sums.leverage(self) -> F64 { @leverage_for(3) }
+pub fn Sums.leverage(self) -> F64 { @leverage_for(around) }
 
-// The same for the motion outward, which is 2, or around, which is 3.
+// The same for a motion that's `outward` or `around`.
 fn Sums.leverage_for(self, motion: Int) -> F64 {
-  (curvatures, _) = @untangled(3) else return 0.0
-  max(curvatures[motion] / (@curvature[0][0] + @curvature[1][1]) - stiffness, 0.0).sqrt()
+  (curvatures, _) = @untangled(motions_without_turn) else return 0.0
+  max(curvatures[motion] / @shift_curvature() - stiffness, 0.0).sqrt()
 }
 
 // The point that a turn about would move the matching detail least.
 pub fn Sums.pivot(self, frame: Frame) -> (F64, F64)? {
-  (across, down) = (@curvature[0], @curvature[1])
-  determinant = across[0] * down[1] - across[1] * down[0]
+  (across, down) = (@curvature[rightward], @curvature[downward])
+  determinant = across[rightward] * down[downward] - across[downward] * down[rightward]
   if determinant <= 0.0 { return none }
 
   unit = frame.radius() / determinant
   (
-    frame.center().0 + unit * (across[0] * down[3] - down[0] * across[3]),
-    frame.center().1 + unit * (across[1] * down[3] - down[1] * across[3]),
+    frame.center().0 + unit * (across[rightward] * down[around] - down[rightward] * across[around]),
+    frame.center().1 + unit * (across[downward] * down[around] - down[downward] * across[around]),
   )
 }
 
@@ -179,16 +196,16 @@ pub fn read_turn(
 
   var squares = 0.0
   for tile in tiles {
-    (_, pulls) = try Sums { ..sums, slope: tile.slope }.untangled(3)
-    squares += pulls[3] * pulls[3]
+    (_, pulls) = try Sums { ..sums, slope: tile.slope }.untangled(motions_without_turn)
+    squares += pulls[around] * pulls[around]
   }
 
-  (curvatures, slopes) = try sums.untangled(3)
-  curvature = curvatures[3] - stiffness * (sums.curvature[0][0] + sums.curvature[1][1])
+  (curvatures, slopes) = try sums.untangled(motions_without_turn)
+  curvature = curvatures[around] - stiffness * sums.shift_curvature()
   bias = (least_error / sums.leverage()).hypot(error_of_mismatch * sums.mismatch())
   Reading {
     leverage: sums.leverage(),
-    angle: fit.placement.turn + (slopes[3] / curvature / frame.radius()).to_degrees(),
+    angle: fit.placement.turn + (slopes[around] / curvature / frame.radius()).to_degrees(),
     error: ((squares.sqrt() / curvature).hypot(bias) / frame.radius()).to_degrees(),
   }
 }
@@ -207,7 +224,7 @@ pub fn corner_error(frame: Frame, picture: [F32], shot: [F32], fit: Fit) -> F64?
   tiles = compare_tiles(frame, picture, shot, fit)
   var sums = Sums {}
   for tile in tiles { sums.add(tile) }
-  leverage = sums.leverage_for(2)
+  leverage = sums.leverage_for(outward)
   if sums.mismatch() > settling_mismatch
       or leverage < settling_leverage
       or sums.product.powi(2) < settling_tiles * tiles.sum(tile => tile.product.powi(2))
@@ -226,9 +243,9 @@ pub fn corner_error(frame: Frame, picture: [F32], shot: [F32], fit: Fit) -> F64?
 
 // Solves curvature * step = slope. Returns none if the correlation has no peak here.
 fn Sums.newton_step(self, may_turn: Bool) -> Motion? {
-  count = if may_turn { 4 } else { 3 }
+  count = if may_turn { motions } else { motions_without_turn }
   (curvatures, slopes) = try @untangled(count)
-  var step = [0.0; 4]
+  var step = [0.0; motions]
   for i in 0..count { step[i] = slopes[i] / curvatures[i] }
   step
 }
@@ -237,23 +254,25 @@ fn Sums.newton_step(self, may_turn: Bool) -> Motion? {
 // of a shift's curvature is added to each motion's, which keeps such a motion still.
 const stiffness = 0.005
 
-// The curvature and slope of each of the first motions, less what the others account for.
+// The curvature and slope of each motion, less what the others among the first `count` account for.
 fn Sums.untangled(self, count: Int) -> (Motion, Motion)? {
   var rows = @curvature, slopes = @slope
-  added = stiffness * (rows[0][0] + rows[1][1])
-  for i in 0..4 { rows[i][i] += added }
+  added = stiffness * @shift_curvature()
+  for i in 0..motions { rows[i][i] += added }
 
   for i in 0..count {
     if rows[i][i] <= 0.0 { return none }
-    for other in 0..4 {
+    for other in 0..motions {
       if other == i { continue }
       factor = rows[other][i] / rows[i][i]
-      for j in 0..4 { rows[other][j] -= factor * rows[i][j] }
+      for j in 0..motions { rows[other][j] -= factor * rows[i][j] }
       slopes[other] -= factor * slopes[i]
     }
   }
 
-  ([rows[0][0], rows[1][1], rows[2][2], rows[3][3]], slopes)
+  var curvatures = [0.0; motions]
+  for i in 0..motions { curvatures[i] = rows[i][i] }
+  (curvatures, slopes)
 }
 
 // A large band is compared in about this many tiles, which are spread evenly over it. A grid of
@@ -324,9 +343,9 @@ fn compare_tile(frame: Frame, picture: [F32], shot: [F32], fit: Fit, corner: (In
 
       our_change = ours.change(right / radius, down / radius)
       their_change = theirs.change(right / radius, down / radius)
-      for i in 0..4 {
+      for i in 0..motions {
         sums.slope[i] += ours.value * their_change[i] - theirs.value * our_change[i]
-        for j in 0..4 {
+        for j in 0..motions {
           sums.curvature[i][j] += our_change[i] * their_change[j] + their_change[i] * our_change[j]
         }
       }
@@ -342,9 +361,9 @@ fn compare_tile(frame: Frame, picture: [F32], shot: [F32], fit: Fit, corner: (In
 
   // A tile that matches badly, as at the rim of a blurred edge or where steam drifted, steers less.
   trust = if sums.product > 0.0 { (sums.product / sums.strength).powi(4) } else { 0.0 }
-  for i in 0..4 {
+  for i in 0..motions {
     sums.slope[i] *= trust
-    for j in 0..4 { sums.curvature[i][j] *= trust }
+    for j in 0..motions { sums.curvature[i][j] *= trust }
   }
 
   sums

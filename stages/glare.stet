@@ -35,14 +35,18 @@ pub fn find(frame: Frame, shots: [[u8]], alignment: Alignment) -> List<List<Patc
   if highlights.is_empty() { return List.filled(shots.size, []) }
 
   reference = cells.light(shots[alignment.reference], unmoved)
-  views = List.filled_by(shots.size, index => {
+  maps = List.filled_by(shots.size, index => {
     :accepted(placement) = alignment.verdicts[index] else return none
     light = cells.light(shots[index], placement)
-    some(View { shape: cells.shape(), gain: exposure.gain(cells.shape(), reference, light), light })
+    some(LightMap {
+      shape: cells.shape(),
+      gain: exposure.gain(cells.shape(), reference, light),
+      light,
+    })
   })
 
-  parallel.map(views, view => match view {
-    some(ours) => patches_of(cells, ours.glare(highlights, views))
+  parallel.map(maps, map => match map {
+    some(ours) => patches_of(cells, ours.glare(highlights, maps))
     none => List<Patch>()
   })
 }
@@ -54,9 +58,8 @@ type Highlight { x: Int, y: Int, shot: Int }
 fn highlights_of(cells: Cells, shots: [[u8]], alignment: Alignment) -> List<Highlight> {
   shape = cells.shape()
   var smallest = List.filled(shape.area(), (F32.infinity(), 0))
-  for shot in alignment.turns(shots) {
-    :accepted(placement) = alignment.verdicts[shot] else panic("only accepted shots have a turn")
-    burnt = cells.burnt(shots[shot], placement)
+  for shot in alignment.accepted_in_order(shots) {
+    burnt = cells.burnt(shots[shot], alignment.placement_of(shot))
     for at, share in burnt {
       if 0.0 < share < smallest[at].0 and (share < 1.0 or is_alone(shape, burnt, at)) {
         smallest[at] = (share, shot)
@@ -81,13 +84,13 @@ fn is_alone(shape: Frame, burnt: [F32], at: Int) -> Bool {
 }
 
 // A shot's light in each cell, and its gain over the reference.
-type View { shape: Frame, light: List<F32>, gain: F32 }
+type LightMap { shape: Frame, light: List<F32>, gain: F32 }
 
 // Which cells have glare.
-fn View.glare(self, highlights: [Highlight], views: [View?]) -> List<Bool> {
+fn LightMap.glare(self, highlights: [Highlight], maps: [LightMap?]) -> List<Bool> {
   var has_glare = List.filled(@shape.area(), false)
   for highlight in highlights {
-    sharpest = views[highlight.shot] else panic("only accepted shots have highlights")
+    sharpest = maps[highlight.shot] else panic("only accepted shots have highlights")
     rings = @spread(sharpest, highlight.x, highlight.y) else continue
 
     // The rings are square, so round glare reaches past the last one that it mostly fills.
@@ -98,7 +101,7 @@ fn View.glare(self, highlights: [Highlight], views: [View?]) -> List<Bool> {
 }
 
 // Over how many rings of cells this shot spreads another's highlight, if it does.
-fn View.spread(self, other: View, x: Int, y: Int) -> Int? {
+fn LightMap.spread(self, other: LightMap, x: Int, y: Int) -> Int? {
   (center, first) = (@ring(other, x, y, 0), @ring(other, x, y, 1))
   if center.surplus() + first.surplus() <= 0.0 { return none }
 
@@ -130,7 +133,7 @@ type Ring { count: Int = 0, light: F32 = 0.0, excess: F32 = 0.0, missing: F32 = 
 fn Ring.surplus(self) -> F32 { @excess - least_share * @light - least_excess * F32(@count) }
 
 // The cells at this distance from one, along the sides of a square.
-fn View.ring(self, other: View, x: Int, y: Int, distance: Int) -> Ring {
+fn LightMap.ring(self, other: LightMap, x: Int, y: Int, distance: Int) -> Ring {
   gain = other.gain / @gain
   var ring = Ring {}
   for row in max(y - distance, 0)..min(y + distance + 1, @shape.height) {

@@ -34,8 +34,7 @@ pub fn Leads.new(frame: Frame, shots: [[u8]], alignment: Alignment, handicaps: [
 
   var to_beat = List.filled(areas(cells).area(), F32(0))
   for index in usual {
-    :accepted(placement) = alignment.verdicts[index] else panic("it was accepted")
-    for at, energy in detail(cells, shots[index], placement) {
+    for at, energy in detail(cells, shots[index], alignment.placement_of(index)) {
       to_beat[at] = max(to_beat[at], energy)
     }
   }

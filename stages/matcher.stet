@@ -43,19 +43,19 @@ fn Link.is_sure(self) -> Bool {
   @turn is none or (@evidence() == :plain and @turn_error() < sure_error)
 }
 
-data View { shot: Int, mix: Mix, finish: Finish = :as_shot }
+data Rendering { shot: Int, mix: Mix, finish: Finish = :as_shot }
 
 // `loaded` has whose bands are in each half of the workspace, which nothing else may write to.
 pub type Matcher {
   pub readonly frame: Frame,
   pub readonly shots: [[u8]],
-  loaded: [View?; 2] = [none, none],
+  loaded: [Rendering?; 2] = [none, none],
   contrasts: Map<Int, F32> = Map(),
-  leverages: Map<View, F64> = Map(),
+  leverages: Map<Rendering, F64> = Map(),
   mixes: Map<Int, Mix> = Map(),
   on_cloth: Set<Int> = Set(),
   mattes: Map<Int, Finish> = Map(),
-  links: Map<(View, View), Link> = Map(),
+  links: Map<(Rendering, Rendering), Link> = Map(),
 }
 
 pub fn Matcher.new(frame: Frame, shots: [[u8]]) -> Matcher { Matcher { frame, shots } }
@@ -202,7 +202,7 @@ pub fn Matcher.has_loose_links(self) -> Bool {
 // How much the plainer of two shots has that could show a turn. Both have been split.
 fn Matcher.leverage(self, picture: Int, shot: Int) -> F64 {
   mix = @mix(picture, shot)
-  min(@leverages[View { shot: picture, mix }], @leverages[View { shot, mix }])
+  min(@leverages[Rendering { shot: picture, mix }], @leverages[Rendering { shot, mix }])
 }
 
 // Both shots are split in the same mix of colors, whichever is the picture. It's brightness unless
@@ -213,26 +213,26 @@ fn Matcher.mix(self, picture: Int, shot: Int) -> Mix {
 }
 
 // Both shots as they were taken.
-fn Matcher.views(edit self, picture: Int, shot: Int) -> (View, View) {
+fn Matcher.views(edit self, picture: Int, shot: Int) -> (Rendering, Rendering) {
   for index in [picture, shot] {
     if not @mixes.has(index) { @mixes[index] = colors.clearest(@frame, @shots[index]) }
   }
 
   mix = @mix(picture, shot)
-  (View { shot: picture, mix }, View { shot, mix })
+  (Rendering { shot: picture, mix }, Rendering { shot, mix })
 }
 
-fn Matcher.matte(edit self, view: View) -> View {
+fn Matcher.matte(edit self, view: Rendering) -> Rendering {
   shot = view.shot
   if not @mattes.has(shot) {
     level = glints.level_in(@frame, @shots[shot])
     @mattes[shot] = level.map(found => Finish.matte(found)) else :as_shot
   }
 
-  View { ..view, finish: @mattes[shot] }
+  Rendering { ..view, finish: @mattes[shot] }
 }
 
-fn Matcher.link(edit self, picture: View, shot: View, edit workspace: [F32]) -> Link {
+fn Matcher.link(edit self, picture: Rendering, shot: Rendering, edit workspace: [F32]) -> Link {
   if @links.get((picture, shot)) is some(link) { return link }
 
   half = @load_pair(picture, shot, edit workspace)
@@ -283,7 +283,7 @@ pub fn Matcher.has_other_food(
 }
 
 // Returns which half of the workspace has the picture. The other has the shot.
-fn Matcher.load_pair(edit self, picture: View, shot: View, edit workspace: [F32]) -> Int {
+fn Matcher.load_pair(edit self, picture: Rendering, shot: Rendering, edit workspace: [F32]) -> Int {
   half = Int(@loaded[1] == picture or @loaded[0] == shot)
   @load(half, picture, edit workspace)
   @load(1 - half, shot, edit workspace)
@@ -303,11 +303,11 @@ pub fn Matcher.contrast_among(edit self, anchor: Int, group: [Int], edit workspa
   most
 }
 
-fn Matcher.seen(self, view: View, planes: [F32]) -> Shot {
+fn Matcher.seen(self, view: Rendering, planes: [F32]) -> Shot {
   Shot { frame: @frame, pixels: @shots[view.shot], bands: tones.light(@frame, planes) }
 }
 
-fn Matcher.load(edit self, half: Int, view: View, edit workspace: [F32]) {
+fn Matcher.load(edit self, half: Int, view: Rendering, edit workspace: [F32]) {
   if @loaded[half] == view { return }
   edit planes = workspace.chunk(half, tones.size(@frame))
   tones.split(@frame, @shots[view.shot], edit planes, view.mix, view.finish)

@@ -50,11 +50,11 @@ pub fn choose(
   buffers.fill(-F32.infinity(), edit workspace[..area])
   handicaps = exposure.handicaps(frame, shots, alignment)
   leads = Leads(frame, shots, alignment, handicaps)
-  for index in alignment.turns(shots) {
+  for index in alignment.accepted_in_order(shots) {
     // A bid only hands pixels to a shot that covers them.
     invariant is_valid(frame, alignment.verdicts, sources)
 
-    :accepted(placement) = alignment.verdicts[index] else panic("only accepted shots have a turn")
+    placement = alignment.placement_of(index)
     patches = glare[index].flat_map(patch => patch.pieces_within(frame, placement))
     grid = sharpness.measure(frame, shots[index], patches, edit workspace[area..])
     held_back = leads.eased(handicaps[index], shots[index], placement, grid)
