@@ -2,12 +2,12 @@
 
 import ./cloth { Cloth }
 import ./dishes { Dishes }
-import ./fit { Fit, Reading, Tiling, agreement_with_coarser, compare, read_turn, refine }
+import ./fit { Fit, Reading, Tiling, compare, read_turn, refine }
 import ./frame { Frame }
-import ./placement { Placement, unmoved }
+import ./matches { Match, share_of_agreement }
+import ./placement { Placement }
 import ./pyramid
 import ./rings
-import ./search
 import ./tones { Bands }
 import ./turns { Evidence, Trial, Turn }
 import ./verdict { Verdict }
@@ -16,14 +16,6 @@ import ./whites
 // The search uses the coarsest band whose short side has at least this many pixels. Blur from focus
 // hardly shows there, so that's also where two shots are judged to match.
 const search_side = 32
-const matching_agreement = 0.6
-
-// What that band and the next coarser one have to reach together.
-const matching_with_coarser = 0.7
-
-// A lens's blur turns some fine detail into its negative, which pulls a fit to the wrong place. So
-// a finer band is used only if it agrees nearly as well as the searched one did.
-const share_of_agreement = 0.9
 
 // A fit that has wandered this far from the scales that were searched has found nothing.
 const most_magnification = 1.25
@@ -35,19 +27,6 @@ pub const most_turn = 7.0
 // isn't worth correcting if it moves them by less than the second.
 const slight_turn = 0.23
 const least_movement = 0.25
-
-// A cloth that's very fine, or blurred away in one shot, can keep the bands from matching. They
-// still count as a match if they agree this well with the cloth turned down.
-const matching_balanced = 0.85
-
-// Dishes that line up agree this well even when one is blurred, and others hardly agree at all.
-const matching_dishes = 0.25
-
-// What's too faint to count as a dish is believed only if it agrees this well.
-const matching_crumbs = 0.7
-
-// With what seemed to be a small cloth left in, only the right place agrees this well.
-const matching_whole = 0.85
 
 // Shots are taken to be blurred in light, unless their levels disagree less by this factor, as they
 // may if they were blurred in an editor. A change of scale can mimic a factor of a third.
@@ -233,26 +212,11 @@ fn Pair.trial(self, turned: Fit, straight: Fit) -> Trial {
   }
 }
 
-// A fit, and what the searched band says about refining it. Bare cloth has no `dishes`.
-type Match {
-  fit: Fit,
-  agreement: F64,
-  dishes: Dishes? = none,
-  tiling: Tiling = :grid,
-  is_mostly_cloth: Bool = false,
-  is_in_levels: Bool = false,
-  shared_bands: Int = 0,
-}
-
 // Finds a match in levels. Returns it with the bands of the tone that the shots were blurred in.
 fn match_in_tone(levels: Pair, light: Pair) -> (Pair, Match)? {
   (Pair { picture, shot }, lit) = (levels.searched(), light.searched())
   (ours, theirs) = (Cloth(picture.frame, picture.first()), Cloth(shot.frame, shot.first()))
-
-  // Refining finds most turns by itself, and a round dish would match at any that was tried.
-  var rough = match_searched(
-    picture.frame, picture.planes, shot.planes, ours, theirs, search.unturned,
-  ) else try match_searched(picture.frame, picture.planes, shot.planes, ours, theirs, search.turned)
+  var rough = try matches.find(picture.frame, picture.planes, shot.planes, ours, theirs)
   rough.is_mostly_cloth = ours.is_large() or theirs.is_large()
   rough.is_in_levels = is_blurred_in_levels(levels.searched(), lit, rough.fit)
   if rough.is_in_levels { return (levels, rough) }
@@ -344,101 +308,4 @@ fn Pair.improve(self, take best: Match) -> Match {
   }
 
   Match { ..best, fit: finer, shared_bands: best.shared_bands + 1 }
-}
-
-// A repeating cloth matches in many places, and outweighs the dish. So where there is one, several
-// matches are tried, and the dish alone decides between them.
-fn match_searched(
-  frame: Frame,
-  picture: [F32],
-  shot: [F32],
-  ours: Cloth,
-  theirs: Cloth,
-  angles: [F64],
-) -> Match? {
-  start = Fit { placement: search.best_placement(frame, picture, shot, angles) }
-  plain = match_from(frame, picture, shot, start)
-  if not ours.is_seen and not theirs.is_seen {
-    return Match { ..try plain, dishes: Dishes.of(frame, ours, theirs) }
-  }
-
-  // The earlier of two candidates wins a tie, since it has more of the picture to go by.
-  var candidates: List<Match?> = [plain]
-  if search_and_refine(frame, ours.balanced(), theirs.balanced(), angles)
-      is some((fit, agreement)) {
-    candidates.push(match_from(frame, picture, shot, fit))
-    if agreement >= matching_balanced { candidates.push(Match { fit, agreement }) }
-  }
-
-  dishes = Dishes.of(frame, ours, theirs)
-  extras = [ours.extras(), theirs.extras()]
-  if extras.has(:dish) {
-    found = best_for(dishes, candidates, matching_dishes)
-    if found is not none or ours.is_large() or theirs.is_large() { return found }
-
-    // A few berries that look alike pass for a small cloth, and little is left of them.
-    return best_for(Dishes.whole(frame, ours, theirs), [plain], matching_whole)
-  }
-
-  if extras.has(:crumbs) and best_for(dishes, candidates, matching_crumbs) is some(found) {
-    return found
-  }
-
-  Match { ..try shortest_match(frame, picture, shot, plain), tiling: :scattered }
-}
-
-fn search_and_refine(frame: Frame, picture: [F32], shot: [F32], angles: [F64]) -> (Fit, F64)? {
-  refine(frame, picture, shot, Fit {
-    placement: search.best_placement(frame, picture, shot, angles),
-  })
-}
-
-// Refines a fit on the searched band, and returns it if the shots then match.
-fn match_from(frame: Frame, picture: [F32], shot: [F32], start: Fit) -> Match? {
-  (fit, agreement) = try refine(frame, picture, shot, start)
-  if agreement < matching_agreement { return none }
-
-  // A pattern can look alike in the wrong place, but seldom in two bands at once.
-  if not pyramid.is_top(frame.halved())
-      and agreement_with_coarser(frame, picture, shot, fit) < matching_with_coarser {
-    return none
-  }
-
-  Match { fit, agreement }
-}
-
-// The candidate that lines the dishes up, if any does.
-fn best_for(take dishes: Dishes, candidates: [Match?], least_agreement: F64) -> Match? {
-  matches = candidates.filter_map(candidate => candidate)
-  var best = try matches.first()
-  for other in matches[1..] {
-    if dishes.prefer(other.fit, best.fit) { best = other }
-  }
-
-  if not dishes.line_up(best.fit, least_agreement) { return none }
-  Match { ..best, dishes, tiling: :scattered }
-}
-
-// With only cloth to go by, widens the search until it finds a match about as good as `plain`. That
-// one may be any number of checks away, where they happened to fall on whole pixels.
-fn shortest_match(frame: Frame, picture: [F32], shot: [F32], take plain: Match?) -> Match? {
-  like = plain?.fit.placement else unmoved
-  least_agreement = share_of_agreement * (plain?.agreement else 0.0)
-
-  // Fine checks may match only between two whole shifts.
-  for down in [0.0, -0.5, 0.5] {
-    for across in [0.0, -0.5, 0.5] {
-      start = Fit { placement: search.placed(frame, like, across, down) }
-      near = match_from(frame, picture, shot, start) else continue
-      if near.agreement >= least_agreement { return near }
-    }
-  }
-
-  for limit in 1..search.longest_reach {
-    start = Fit { placement: search.best_placement(frame, picture, shot, [like.turn], limit) }
-    near = match_from(frame, picture, shot, start) else continue
-    if near.agreement >= least_agreement { return near }
-  }
-
-  plain
 }
