@@ -3,12 +3,10 @@
 
 import ./colors
 import ./fit { Reading }
-import ./food
 import ./frame { Frame }
 import ./glints
-import ./looks { Shot }
 import ./luma { Finish, Mix }
-import ./pair { Found }
+import ./pair { Found, Split, SplitPair }
 import ./placement { Placement, unmoved }
 import ./pyramid
 import ./tones
@@ -20,11 +18,39 @@ import ./verdict { Verdict }
 pub data Link {
   verdict: Verdict,
   shared_bands: Int = 0,
+  is_on_cloth: Bool = false,
   has_other_food: Bool = false,
   sharper_by: F32 = 1.0,
   turn: Turn? = none,
   reading: Reading? = none,
   leverage: F64 = 0.0,
+}
+
+fn Link.new(split: SplitPair, is_painted: Bool) -> Link {
+  Found { verdict, shared_bands, is_on_cloth, is_in_levels, turn, reading, far_turn } =
+    split.align(is_painted)
+  :accepted(placement) = verdict else return Link { verdict, turn }
+  compared = split.compare_food(placement, is_on_cloth)
+
+  // Blur is put down to levels only when those agree closely, food and all.
+  if (compared.has_moved and not is_in_levels) or split.is_spun(placement) {
+    return Link { verdict: :excluded(:no_match), is_on_cloth, has_other_food: true, turn: far_turn }
+  }
+
+  if (far_turn else split.hidden_turn(placement)) is some(hidden) {
+    return Link { verdict: :excluded(:turned), is_on_cloth, turn: hidden }
+  }
+
+  leverage = split.leverage(placement)
+  Link {
+    verdict,
+    shared_bands,
+    is_on_cloth,
+    sharper_by: compared.sharper_by,
+    turn,
+    reading,
+    leverage,
+  }
 }
 
 fn Link.turn_error(self) -> F64 { @reading?.error else F64.infinity() }
@@ -182,9 +208,7 @@ fn Matcher.is_spun(
   edit workspace: [F32],
 ) -> Bool {
   (our_view, their_view) = @views(picture, shot)
-  half = @load_pair(our_view, their_view, edit workspace)
-  size = tones.size(@frame)
-  pair.is_spun(@frame, workspace.chunk(half, size), workspace.chunk(1 - half, size), placement)
+  @ask(our_view, their_view, edit workspace, split => split.is_spun(placement))
 }
 
 // Whether two shots matched mostly by what's round, which would match at any turn.
@@ -235,29 +259,9 @@ fn Matcher.matte(edit self, view: Rendering) -> Rendering {
 fn Matcher.link(edit self, picture: Rendering, shot: Rendering, edit workspace: [F32]) -> Link {
   if @links.get((picture, shot)) is some(link) { return link }
 
-  half = @load_pair(picture, shot, edit workspace)
-  size = tones.size(@frame)
-  (ours, theirs) = (workspace.chunk(half, size), workspace.chunk(1 - half, size))
   is_painted = picture.finish is :matte(_) or shot.finish is :matte(_)
-  Found { verdict, shared_bands, is_on_cloth, is_in_levels, turn, reading, far_turn } =
-    pair.align(@frame, ours, theirs, is_painted)
-  var link = Link { verdict, shared_bands, turn }
-  if verdict is :accepted(placement) {
-    if is_on_cloth { @on_cloth.extend([picture.shot, shot.shot]) }
-    compared = food.compare(@seen(picture, ours), @seen(shot, theirs), placement, is_on_cloth)
-
-    // Blur is put down to levels only when those agree closely, food and all.
-    link = if (compared.has_moved and not is_in_levels)
-        or pair.is_spun(@frame, ours, theirs, placement) {
-      Link { verdict: :excluded(:no_match), has_other_food: true, turn: far_turn }
-    } else if (far_turn else pair.hidden_turn(@frame, ours, theirs, placement)) is some(hidden) {
-      Link { verdict: :excluded(:turned), turn: hidden }
-    } else {
-      leverage = pair.leverage(@frame, ours, theirs, placement)
-      Link { verdict, shared_bands, sharper_by: compared.sharper_by, turn, reading, leverage }
-    }
-  }
-
+  link = @ask(picture, shot, edit workspace, split => Link(split, is_painted))
+  if link.is_on_cloth { @on_cloth.extend([picture.shot, shot.shot]) }
   @links[(picture, shot)] = link
   link
 }
@@ -275,19 +279,33 @@ pub fn Matcher.has_other_food(
   if @shots[picture] == @shots[shot] { return false }
 
   (our_view, their_view) = @views(picture, shot)
-  half = @load_pair(our_view, their_view, edit workspace)
-  size = tones.size(@frame)
-  ours = @seen(our_view, workspace.chunk(half, size))
-  theirs = @seen(their_view, workspace.chunk(1 - half, size))
-  food.compare(ours, theirs, placement, @on_cloth.has(shot)).has_moved
+  is_on_cloth = @on_cloth.has(shot)
+  @ask(
+    our_view,
+    their_view,
+    edit workspace,
+    split => split.compare_food(placement, is_on_cloth),
+  ).has_moved
 }
 
-// Returns which half of the workspace has the picture. The other has the shot.
-fn Matcher.load_pair(edit self, picture: Rendering, shot: Rendering, edit workspace: [F32]) -> Int {
+// Splits two shots, and answers a question about them. One that's already in the workspace stays in
+// its half.
+fn Matcher.ask<T: Owned>(
+  edit self,
+  picture: Rendering,
+  shot: Rendering,
+  edit workspace: [F32],
+  question: fn(SplitPair) -> T,
+) -> T {
   half = Int(@loaded[1] == picture or @loaded[0] == shot)
   @load(half, picture, edit workspace)
   @load(1 - half, shot, edit workspace)
-  half
+  size = tones.size(@frame)
+  question(SplitPair {
+    frame: @frame,
+    picture: Split { pixels: @shots[picture.shot], planes: workspace.chunk(half, size) },
+    shot: Split { pixels: @shots[shot.shot], planes: workspace.chunk(1 - half, size) },
+  })
 }
 
 // The most contrast that any shot of a group has. Apart from the anchor, one that has never been
@@ -303,17 +321,14 @@ pub fn Matcher.contrast_among(edit self, anchor: Int, group: [Int], edit workspa
   most
 }
 
-fn Matcher.seen(self, view: Rendering, planes: [F32]) -> Shot {
-  Shot { frame: @frame, pixels: @shots[view.shot], bands: tones.light(@frame, planes) }
-}
-
 fn Matcher.load(edit self, half: Int, view: Rendering, edit workspace: [F32]) {
   if @loaded[half] == view { return }
   edit planes = workspace.chunk(half, tones.size(@frame))
   tones.split(@frame, @shots[view.shot], edit planes, view.mix, view.finish)
   @loaded[half] = view
   if view.finish is :as_shot {
-    @leverages[view] = pair.leverage(@frame, planes, planes, unmoved)
+    split = Split { pixels: @shots[view.shot], planes }
+    @leverages[view] = SplitPair { frame: @frame, picture: split, shot: split }.leverage(unmoved)
 
     // A shot's contrast mustn't depend on which others it has met.
     if view.mix != @mixes[view.shot] { return }

@@ -2,14 +2,16 @@
 
 import ./cloth { Cloth }
 import ./dishes { Dishes }
-import ./fit { Fit, Reading, Tiling, compare, read_turn, refine }
+import ./fit { Fit, Reading, Tiling, read_turn, refine }
+import ./food
 import ./frame { Frame }
+import ./looks
 import ./matches { Match, share_of_agreement }
 import ./placement { Placement }
 import ./pyramid
 import ./rings
 import ./tones { Bands }
-import ./turns { Evidence, Trial, Turn }
+import ./turns { Evidence, Overlay, Trial, Turn }
 import ./verdict { Verdict }
 import ./whites
 
@@ -49,14 +51,26 @@ pub data Found {
 
 const no_match = Found { verdict: :excluded(:no_match) }
 
-// Both slices were filled by `tones.split`. A placement leads from `picture` into `shot`. They're
-// painted if their glints have been painted over.
-pub fn align(frame: Frame, picture: [F32], shot: [F32], is_painted: Bool = false) -> Found {
-  // So small a frame has no band of detail.
-  if pyramid.is_top(frame) { return no_match }
+// A shot's pixels, and the planes that `tones.split` filled from them.
+pub data Split { pixels: [u8], planes: [F32] }
 
-  levels = Pair { picture: tones.levels(frame, picture), shot: tones.levels(frame, shot) }
-  light = Pair { picture: tones.light(frame, picture), shot: tones.light(frame, shot) }
+// Two shots that are ready to be compared. A placement leads from `picture` into `shot`.
+pub data SplitPair { frame: Frame, picture: Split, shot: Split }
+
+fn SplitPair.levels(self) -> Pair {
+  Pair { picture: tones.levels(@frame, @picture.planes), shot: tones.levels(@frame, @shot.planes) }
+}
+
+fn SplitPair.light(self) -> Pair {
+  Pair { picture: tones.light(@frame, @picture.planes), shot: tones.light(@frame, @shot.planes) }
+}
+
+// The shots are painted if their glints have been painted over.
+pub fn SplitPair.align(self, is_painted: Bool = false) -> Found {
+  // So small a frame has no band of detail.
+  if pyramid.is_top(@frame) { return no_match }
+
+  (frame, levels, light) = (@frame, @levels(), @light())
   (pair, rough) = match_in_tone(levels, light) else return no_match
   free = pair.finish(rough)
   if not is_plausible(free.fit) { return no_match }
@@ -121,26 +135,27 @@ pub fn align(frame: Frame, picture: [F32], shot: [F32], is_painted: Bool = false
 
 // A plain turn that `align` didn't find. It's looked for in levels, where crumbs on a dark table
 // stand out.
-pub fn hidden_turn(frame: Frame, picture: [F32], shot: [F32], placement: Placement) -> Turn? {
-  pair = Pair { picture: tones.levels(frame, picture), shot: tones.levels(frame, shot) }.searched()
-  fit = pair.in_band(Fit { placement })
-  turn = try turns.search(pair.picture.frame, pair.picture.planes, pair.shot.planes, fit)
-  if is_slight(frame, turn.angle - placement.turn) { none } else { turn }
+pub fn SplitPair.hidden_turn(self, placement: Placement) -> Turn? {
+  turn = try turns.search(@levels().overlay(placement))
+  if is_slight(@frame, turn.angle - placement.turn) { none } else { turn }
 }
 
 // Whether a turned placement suits only the plate, and not the table.
-pub fn is_spun(frame: Frame, picture: [F32], shot: [F32], placement: Placement) -> Bool {
-  pair = Pair { picture: tones.levels(frame, picture), shot: tones.levels(frame, shot) }.searched()
-  fit = pair.in_band(Fit { placement })
-  placement.is_turned()
-    and turns.is_spun(pair.picture.frame, pair.picture.planes, pair.shot.planes, fit)
+pub fn SplitPair.is_spun(self, placement: Placement) -> Bool {
+  placement.is_turned() and turns.is_spun(@levels().overlay(placement))
 }
 
-// How much two shots have in common that could show a turn. They may be the same one.
-pub fn leverage(frame: Frame, picture: [F32], shot: [F32], placement: Placement) -> F64 {
-  pair = Pair { picture: tones.light(frame, picture), shot: tones.light(frame, shot) }.searched()
-  fit = pair.in_band(Fit { placement })
-  compare(pair.picture.frame, pair.picture.planes, pair.shot.planes, fit).leverage()
+// How much the shots have in common that could show a turn. They may be the same one.
+pub fn SplitPair.leverage(self, placement: Placement) -> F64 {
+  @light().overlay(placement).sums().leverage()
+}
+
+// Whether the food lines up, and which shot is the sharper.
+pub fn SplitPair.compare_food(self, placement: Placement, is_on_cloth: Bool) -> food.Comparison {
+  Pair { picture, shot } = @light()
+  ours = looks.Shot { frame: @frame, pixels: @picture.pixels, bands: picture }
+  theirs = looks.Shot { frame: @frame, pixels: @shot.pixels, bands: shot }
+  food.compare(ours, theirs, placement, is_on_cloth)
 }
 
 // How many bands two shots can share, from the searched one down to the finest.
@@ -182,6 +197,17 @@ fn Pair.mismatch(self, start: Fit) -> F64 {
 
 // Takes a fit from the shots' own pixels into those of the first band.
 fn Pair.in_band(self, fit: Fit) -> Fit { fit.resized(1.0 / @picture.cell_side) }
+
+// The searched bands, laid one on the other by a placement that's in the shots' own pixels.
+fn Pair.overlay(self, placement: Placement) -> Overlay {
+  searched = @searched()
+  Overlay {
+    frame: searched.picture.frame,
+    picture: searched.picture.planes,
+    shot: searched.shot.planes,
+    fit: searched.in_band(Fit { placement }),
+  }
+}
 
 // Those of the bands that give one. The fit is in the shots' own pixels.
 fn Pair.readings(self, fit: Fit, tiling: Tiling) -> List<Reading> {

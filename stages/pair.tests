@@ -15,7 +15,14 @@ fn bands_of(frame: Frame, shot: [u8]) -> List<F32> {
 }
 
 fn verdict_of(picture: [u8], shot: [u8], frame: Frame = shape) -> Verdict {
-  align(frame, bands_of(frame, picture), bands_of(frame, shot)).verdict
+  (ours, theirs) = (bands_of(frame, picture), bands_of(frame, shot))
+  split = SplitPair {
+    frame,
+    picture: Split { pixels: picture, planes: ours },
+    shot: Split { pixels: shot, planes: theirs },
+  }
+
+  split.align().verdict
 }
 
 type Hundredths = Int where -100 <= it <= 100

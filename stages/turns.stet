@@ -123,6 +123,11 @@ fn Trial.votes(self, margin: F64) -> List<Int> {
   })
 }
 
+// The same band of two shots, and a fit that lays one on the other.
+pub data Overlay { frame: Frame, picture: [F32], shot: [F32], fit: Fit }
+
+pub fn Overlay.sums(self) -> Sums { compare(@frame, @picture, @shot, @fit) }
+
 // Two bands match mostly by what's round if they share less than this much of their leverage.
 pub const shared_leverage = 0.7
 
@@ -134,8 +139,9 @@ const widest_unopposed = 45.0
 
 // A round dish matches at any angle, and refining finds a turn only if it's small. So where the
 // bands have more than that, and it doesn't line up, this tries a full circle about the dish.
-pub fn search(frame: Frame, picture: [F32], shot: [F32], straight: Fit) -> Turn? {
-  sums = compare(frame, picture, shot, straight)
+pub fn search(overlay: Overlay) -> Turn? {
+  Overlay { frame, picture, shot, fit: straight } = overlay
+  sums = overlay.sums()
   own = [picture, shot].map(band => compare(frame, band, band, Fit { placement: unmoved }))
   if own.any(band => sums.leverage() >= shared_leverage * band.leverage()) { return none }
 
@@ -162,13 +168,14 @@ fn full_circle(frame: Frame) -> List<F64> {
 
 // Food outweighs a faint table, so a fit can follow a plate that was spun. The table then lines up
 // at another turn.
-pub fn is_spun(frame: Frame, picture: [F32], shot: [F32], fit: Fit) -> Bool {
+pub fn is_spun(overlay: Overlay) -> Bool {
+  Overlay { frame, picture, shot, fit } = overlay
   tiles = compare_tiles(frame, picture, shot, fit)
   least = least_detail * tiles.sum(tile => tile.strength) / F64(tiles.size)
   astray = tiles.count(tile => tile.strength > least and not is_in_line(tile))
   if F64(astray) <= hidden_lead * F64(tiles.size) { return false }
 
-  pivot = compare(frame, picture, shot, fit).pivot(frame) else return false
+  pivot = overlay.sums().pivot(frame) else return false
   rivals = full_circle(frame).map(angle => fit.turned_about(pivot, angle))
   counts = parallel.map(
     rivals,
