@@ -383,7 +383,7 @@ fn Alignment.weed_turned(edit self, edit matcher: Matcher, edit workspace: [F32]
   sharpest = links.sorted_by(((_, link)) => -link.sharper_by).map(((index, _)) => index)
   var is_straight = true
   for (index, link) in links {
-    witness: Int = if link.is_turned_too_far() {
+    witness: Int = if link.is_plainly_too_far() {
       @reference
     } else {
       if not link.is_in_doubt() and not is_soft { continue }
@@ -393,7 +393,7 @@ fn Alignment.weed_turned(edit self, edit matcher: Matcher, edit workspace: [F32]
 
     if index != @reference
         and @between(witness, index).turn.abs() <= drifted
-        and matcher.align(witness, index, edit workspace).is_turned_too_far()
+        and matcher.align(witness, index, edit workspace).is_plainly_too_far()
         and matcher.line_up(witness, index, edit workspace) is none {
       @verdicts[index] = :excluded(:turned)
       is_straight = false

@@ -2,71 +2,82 @@
 // split twice and no pair is aligned twice.
 
 import ./colors
-import ./fit { Reading }
 import ./frame { Frame }
 import ./glints
 import ./luma { Finish, Mix }
-import ./pair { Found, Split, SplitPair }
+import ./pair { Estimate, Split, SplitPair }
 import ./placement { Placement, unmoved }
 import ./pyramid
 import ./tones
-import ./turns { Evidence, Turn }
+import ./turns { Turn, no_turn }
 import ./verdict { Verdict }
 
-// What `pair.align` found, once the food has been compared. Shots that have other food match by the
-// plate alone. The rest is as in `pair.Found`, `pair.leverage` and `food.Comparison`.
+// An accepted placement leads from one shot, the picture, into the other.
 pub data Link {
   verdict: Verdict,
-  shared_bands: Int = 0,
+  // An excluded link has a turn only if that's too far.
+  turn: Turn = no_turn,
   is_on_cloth: Bool = false,
+  // The shots match by the plate alone.
   has_other_food: Bool = false,
+  // The rest are measured only if it's accepted. This is how many bands the fit was refined on.
+  shared_bands: Int = 0,
+  // The shot's slopes have this many times as much energy as the picture's.
   sharper_by: F32 = 1.0,
-  turn: Turn? = none,
-  reading: Reading? = none,
+  // How much the shots have in common that could show a turn.
   leverage: F64 = 0.0,
 }
 
-fn Link.new(split: SplitPair, is_painted: Bool) -> Link {
-  Found { verdict, shared_bands, is_on_cloth, is_in_levels, turn, reading, far_turn } =
-    split.align(is_painted)
-  :accepted(placement) = verdict else return Link { verdict, turn }
-  compared = split.compare_food(placement, is_on_cloth)
+// The shots are painted if their glints have been painted over.
+pub fn Link.new(split: SplitPair, is_painted: Bool) -> Link {
+  Estimate { found, turn } = split.align(is_painted)
+  matched = found else return excluded(turn)
+  (placement, is_on_cloth) = (matched.fit.placement, matched.is_mostly_cloth)
+  food = split.compare_food(placement, is_on_cloth)
 
   // Blur is put down to levels only when those agree closely, food and all.
-  if (compared.has_moved and not is_in_levels) or split.is_spun(placement) {
-    return Link { verdict: :excluded(:no_match), is_on_cloth, has_other_food: true, turn: far_turn }
+  if (food.has_moved and not matched.is_in_levels) or split.is_spun(placement) {
+    return Link {
+      ..excluded(turn),
+      verdict: :excluded(:no_match),
+      is_on_cloth,
+      has_other_food: true,
+    }
   }
 
-  if (far_turn else split.hidden_turn(placement)) is some(hidden) {
-    return Link { verdict: :excluded(:turned), is_on_cloth, turn: hidden }
+  if turn.is_too_far { return Link { ..excluded(turn), is_on_cloth } }
+  if split.hidden_turn(placement) is some(hidden) {
+    return Link { ..excluded(hidden), is_on_cloth }
   }
 
-  leverage = split.leverage(placement)
   Link {
-    verdict,
-    shared_bands,
-    is_on_cloth,
-    sharper_by: compared.sharper_by,
+    verdict: :accepted(placement),
     turn,
-    reading,
-    leverage,
+    is_on_cloth,
+    shared_bands: matched.shared_bands,
+    sharper_by: food.sharper_by,
+    leverage: split.leverage(placement),
   }
 }
 
-fn Link.turn_error(self) -> F64 { @reading?.error else F64.infinity() }
+fn excluded(turn: Turn) -> Link {
+  if turn.is_too_far {
+    Link { verdict: :excluded(:turned), turn }
+  } else {
+    Link { verdict: :excluded(:no_match) }
+  }
+}
 
-fn Link.evidence(self) -> Evidence { @turn?.evidence else :doubtful }
+pub fn Link.is_plainly_too_far(self) -> Bool { @turn.is_too_far and @turn.evidence == :plain }
 
-pub fn Link.is_turned_too_far(self) -> Bool { @verdict is :excluded(_) and @evidence() == :plain }
-
-pub fn Link.is_in_doubt(self) -> Bool { @turn?.evidence == :doubtful }
+pub fn Link.is_in_doubt(self) -> Bool { @turn.evidence == :doubtful }
 
 // Painting over glints wouldn't improve on a plain turn whose error is under this many degrees.
 const sure_error = 0.1
 
 fn Link.is_sure(self) -> Bool {
-  if @verdict is :excluded(_) { return @has_other_food or @is_turned_too_far() }
-  @turn is none or (@evidence() == :plain and @turn_error() < sure_error)
+  if @verdict is :excluded(_) { return @has_other_food or @is_plainly_too_far() }
+  @turn.evidence == :negligible or (@turn.evidence == :plain and @turn.uncertainty() < sure_error)
 }
 
 data Rendering { shot: Int, mix: Mix, finish: Finish = :as_shot }
@@ -89,7 +100,7 @@ pub fn Matcher.new(frame: Frame, shots: [[u8]]) -> Matcher { Matcher { frame, sh
 // The link leads from `picture` into `shot`.
 pub fn Matcher.align(edit self, picture: Int, shot: Int, edit workspace: [F32]) -> Link {
   claim if @shots[picture] == @shots[shot] {
-    result.verdict is :accepted(_) and not result.has_other_food and result.turn is none
+    result.verdict is :accepted(_) and not result.has_other_food and identical(result.turn, no_turn)
   }
 
   // A copy is in place, even if it has no detail to align by.
@@ -103,8 +114,8 @@ pub fn Matcher.align(edit self, picture: Int, shot: Int, edit workspace: [F32]) 
 
   // Glints can hide a turn, as well as mimic one.
   painted = @link(@matte(ours), @matte(theirs), edit workspace)
-  if painted.is_turned_too_far()
-      and (link.verdict is :excluded(_) or link.evidence() == :doubtful) {
+  if painted.is_plainly_too_far()
+      and (link.verdict is :excluded(_) or not link.turn.is_believed()) {
     return painted
   }
 
@@ -117,13 +128,13 @@ pub fn Matcher.align(edit self, picture: Int, shot: Int, edit workspace: [F32]) 
 // Whether painted shots tell the turn better. Painting also wipes out white checks and crumbs, so
 // it's mostly the surer reading that wins.
 fn Link.overrules(self, as_shot: Link, leverage: F64) -> Bool {
-  is_surer = @turn_error() < as_shot.turn_error()
-  match (as_shot.evidence(), @evidence()) {
-    (:doubtful, :doubtful) => false
-    (:doubtful, :plain) => true
-    (:likely, :doubtful) => {
-      seen = as_shot.turn?.angle else panic("a likely turn has an angle")
-      is_changed = ((@reading?.angle else 0.0) - seen).abs() >= same_turn * seen.abs()
+  is_surer = @turn.uncertainty() < as_shot.turn.uncertainty()
+  match (as_shot.turn.evidence, @turn.evidence) {
+    (:negligible | :doubtful, :negligible | :doubtful) => false
+    (:negligible | :doubtful, :plain) => true
+    (:likely, :negligible | :doubtful) => {
+      (seen, read) = (as_shot.turn.angle, if @turn.error is none { 0.0 } else { @turn.angle })
+      is_changed = (read - seen).abs() >= same_turn * seen.abs()
       is_changed and (is_surer or not @is_erased(leverage))
     }
     else => is_surer
@@ -159,8 +170,7 @@ const few_berries = 0.1
 const most_mimicked = 5.7
 
 fn Link.is_beyond_glints(self, leverage: F64) -> Bool {
-  turn = @turn else return false
-  turn.evidence == :plain and (leverage > few_berries or turn.angle.abs() > most_mimicked)
+  @turn.evidence == :plain and (leverage > few_berries or @turn.angle.abs() > most_mimicked)
 }
 
 // Painting over glints leaves the food that they lay on. If it leaves less than this share of the
@@ -180,7 +190,7 @@ fn Matcher.retry(
   edit self,
   picture: Int,
   shot: Int,
-  seen: Turn?,
+  seen: Turn,
   edit workspace: [F32],
 ) -> Placement? {
   (ours, theirs) = @views(picture, shot)
@@ -188,15 +198,16 @@ fn Matcher.retry(
   :accepted(placement) = painted.verdict else return none
 
   leverage = @leverage(picture, shot)
-  if painted.is_erased(leverage) and (seen is not none or leverage > turns.widespread_leverage) {
+  if painted.is_erased(leverage)
+      and (seen.evidence != :negligible or leverage > turns.widespread_leverage) {
     return none
   }
 
   if placement.is_turned() and @is_spun(picture, shot, placement, edit workspace) { return none }
 
-  before = seen else return placement
-  change = (painted.turn?.angle else 0.0) - before.angle
-  if change.abs() < same_turn * before.angle.abs() { none } else { placement }
+  if seen.evidence == :negligible { return placement }
+  left = if painted.turn.evidence == :negligible { 0.0 } else { painted.turn.angle }
+  if (left - seen.angle).abs() < same_turn * seen.angle.abs() { none } else { placement }
 }
 
 // Painted shots may match by a spun plate alone, so this looks at the table as it was shot.
@@ -214,7 +225,7 @@ fn Matcher.is_spun(
 // Whether two shots matched mostly by what's round, which would match at any turn.
 pub fn Matcher.is_loose(self, picture: Int, shot: Int, link: Link) -> Bool {
   link.verdict is :accepted(_)
-    and link.evidence() != :plain
+    and link.turn.evidence != :plain
     and @shots[picture] != @shots[shot]
     and link.leverage < turns.shared_leverage * @leverage(picture, shot)
 }

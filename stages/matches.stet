@@ -31,7 +31,9 @@ const matching_crumbs = 0.7
 // With what seemed to be a small cloth left in, only the right place agrees this well.
 const matching_whole = 0.85
 
-// A fit, and what the searched band says about refining it. Bare cloth has no `dishes`.
+// A fit, and what the searched band says about refining it. Bare cloth has no `dishes`. It's
+// `is_in_levels` if the shots seem to have been blurred in levels. The more bands it was refined
+// on, the more exact it is.
 pub data Match {
   fit: Fit,
   agreement: F64,

@@ -11,8 +11,7 @@ import ./placement { Placement }
 import ./pyramid
 import ./rings
 import ./tones { Bands }
-import ./turns { Evidence, Overlay, Trial, Turn }
-import ./verdict { Verdict }
+import ./turns { Evidence, Overlay, Trial, Turn, no_turn }
 import ./whites
 
 // The search uses the coarsest band whose short side has at least this many pixels. Blur from focus
@@ -23,7 +22,7 @@ const search_side = 32
 const most_magnification = 1.25
 
 // A shot that's turned by more degrees than this is too far from those that were searched.
-pub const most_turn = 7.0
+const most_turn = 7.0
 
 // A turn is slight if it's under this many degrees, or moves the corners by less than a pixel. It
 // isn't worth correcting if it moves them by less than the second.
@@ -34,22 +33,11 @@ const least_movement = 0.25
 // may if they were blurred in an editor. A change of scale can mimic a factor of a third.
 const clearer_in_levels = 0.25
 
-// An accepted placement leads from one shot into the other. The more bands it was refined on, the
-// more exact it is. It's `is_in_levels` if the shots seemed to be blurred in levels. There's a
-// `turn` if one was believed, or if more than a slight one was measured. A `reading` is taken of
-// any that's worth correcting, and of painted shots. With a `far_turn`, the placement suits only
-// what's round.
-pub data Found {
-  verdict: Verdict,
-  shared_bands: Int = 0,
-  is_on_cloth: Bool = false,
-  is_in_levels: Bool = false,
-  turn: Turn? = none,
-  reading: Reading? = none,
-  far_turn: Turn? = none,
-}
+// What two shots' bands say of how one lies in the other. `found` is in the shots' own pixels, and
+// is none if they don't match. If the turn is too far, only what's round can have matched.
+pub data Estimate { found: Match? = none, turn: Turn = no_turn }
 
-const no_match = Found { verdict: :excluded(:no_match) }
+const no_match = Estimate {}
 
 // A shot's pixels, and the planes that `tones.split` filled from them.
 pub data Split { pixels: [u8], planes: [F32] }
@@ -66,71 +54,116 @@ fn SplitPair.light(self) -> Pair {
 }
 
 // The shots are painted if their glints have been painted over.
-pub fn SplitPair.align(self, is_painted: Bool = false) -> Found {
-  // So small a frame has no band of detail.
-  if pyramid.is_top(@frame) { return no_match }
+pub fn SplitPair.align(self, is_painted: Bool = false) -> Estimate {
+  start = @match_in_tone(is_painted) else return no_match
+  by_bands = start.fit_by_bands()
+  by_rings = start.corrected_by_rings(by_bands) else by_bands
+  by_whites = start.corrected_by_whites(by_rings) else by_rings
+  if by_whites.found is some(found) and not is_plausible(found.fit) { no_match } else { by_whites }
+}
 
-  (frame, levels, light) = (@frame, @levels(), @light())
-  (pair, rough) = match_in_tone(levels, light) else return no_match
-  free = pair.finish(rough)
+// What each stage of `align` starts from. `rough` is the match on the searched band, and `bands`
+// are in the tone that the shots were blurred in.
+type Start { frame: Frame, bands: Pair, light: Pair, rough: Match, is_painted: Bool }
+
+// Finds a match in levels, and then the tone to refine it in.
+fn SplitPair.match_in_tone(self, is_painted: Bool) -> Start? {
+  // So small a frame has no band of detail.
+  if pyramid.is_top(@frame) { return none }
+
+  (levels, light) = (@levels(), @light())
+  (Pair { picture, shot }, lit) = (levels.searched(), light.searched())
+  (ours, theirs) = (Cloth(picture.frame, picture.first()), Cloth(shot.frame, shot.first()))
+  var rough = try matches.find(picture.frame, picture.planes, shot.planes, ours, theirs)
+  rough.is_mostly_cloth = ours.is_large() or theirs.is_large()
+  rough.is_in_levels = is_blurred_in_levels(levels.searched(), lit, rough.fit)
+
+  // Where a dish alone sets the scale, its levels would hold the fit at their false one.
+  if not rough.is_in_levels and not rough.is_mostly_cloth {
+    rough.dishes =
+      Dishes.of(picture.frame, ours.over(lit.picture.first()), theirs.over(lit.shot.first()))
+  }
+
+  bands = if rough.is_in_levels { levels } else { light }
+  Start { frame: @frame, bands, light, rough, is_painted }
+}
+
+// In the right tone, blur leaves a coarse band almost as it was. Both pairs are searched bands.
+fn is_blurred_in_levels(levels: Pair, light: Pair, fit: Fit) -> Bool {
+  if pyramid.is_top(levels.picture.frame.halved()) { return false }
+
+  start = fit.resized(0.5)
+  levels.coarser().mismatch(start) < clearer_in_levels * light.coarser().mismatch(start)
+}
+
+// Refines the match with its turn held at the one that's believed, or else at 0.
+fn Start.fit_by_bands(self) -> Estimate {
+  free = @bands.finish(@rough)
   if not is_plausible(free.fit) { return no_match }
 
-  // The finest band may have little but a round rim in its few tiles, so all of them set the turn.
-  is_read = is_painted or movement(frame, free.fit.placement.turn) >= least_movement
-  var reading = if is_read { turns.pooled(pair.readings(free.fit, rough.tiling)) } else { none }
-  angle = reading?.angle else free.fit.placement.turn
-  var evidence = reading.map(found => turns.weigh(found)) else :doubtful
-  if movement(frame, angle) < least_movement { evidence = :doubtful }
+  (turn, straight) = @weigh_turn(free)
+  if not turn.is_believed() { return Estimate { found: straight, turn } }
+  if turn.angle.abs() > most_turn { return Estimate { turn: Turn { ..turn, is_too_far: true } } }
+  Estimate { found: @bands.finish_turned(@rough, turn.angle), turn }
+}
 
-  var found = Match { ..free, fit: free.fit.held_at(frame, 0.0) }
-  is_marked = not is_slight(frame, max(angle.abs(), free.fit.placement.turn.abs()))
-  if evidence != :plain and is_marked {
-    found = pair.finish_at(rough, 0.0)
-    evidence = evidence.or_stronger(pair.judge_turn(free.fit, found.fit, is_painted))
+// `free` was refined with its turn left free. Returns what the bands show of that turn, and the
+// match to use if it isn't believed.
+fn Start.weigh_turn(self, take free: Match) -> (Turn, Match) {
+  (measured, fitted) = (@measure_turn(free.fit), free.fit.placement.turn)
+  (angle, in_levels) = (measured.angle, @rough.fit.placement.turn)
+
+  // A turn that's plain or slight isn't worth a trial against the best fit that has none.
+  if measured.evidence == :plain or is_slight(@frame, max(angle.abs(), fitted.abs())) {
+    checked = measured.evidence.checked(angle, in_levels)
+    evidence = if checked == :doubtful { Evidence.negligible } else { checked }
+    return (Turn { ..measured, evidence }, Match { ..free, fit: free.fit.held_at(@frame, 0.0) })
   }
 
-  evidence = evidence.checked(angle, rough.fit.placement.turn)
-  is_believed = evidence != :doubtful
-  var turn = if is_believed or is_marked { some(Turn { angle, evidence }) } else { none }
+  straight = @bands.finish_at(@rough, 0.0)
+  by_trial = @bands.judge_turn(free.fit, straight.fit, @is_painted)
+  evidence = measured.evidence.or_stronger(by_trial).checked(angle, in_levels)
+  (Turn { ..measured, evidence }, straight)
+}
 
-  if is_believed {
-    if angle.abs() > most_turn { return Found { verdict: :excluded(:turned), turn } }
-    found = pair.finish_turned(rough, angle)
+// The finest band may have little but a round rim in its few tiles, so all of them set the turn.
+// They're read if it's worth correcting, or if the shots are painted.
+fn Start.measure_turn(self, free: Fit) -> Turn {
+  unread = Turn { angle: free.placement.turn, evidence: :doubtful }
+  if not (@is_painted or movement(@frame, unread.angle) >= least_movement) { return unread }
+
+  reading = turns.pooled(@bands.readings(free, @rough.tiling)) else return unread
+  is_too_small = movement(@frame, reading.angle) < least_movement
+  Turn.of(reading, if is_too_small { :doubtful } else { turns.weigh(reading) })
+}
+
+// A round rim can hold a turn back. It's none unless rings about the dish show the turn better.
+fn Start.corrected_by_rings(self, before: Estimate) -> Estimate? {
+  if @rough.is_mostly_cloth { return none }
+
+  (found, small) = (try before.found, @bands.small())
+  (fit, reading) =
+    try rings.corrected(small.picture, small.shot, found.fit, before.turn.uncertainty())
+  turn = Turn { ..Turn.of(reading, :plain), is_too_far: reading.angle.abs() > most_turn }
+  if turn.is_too_far { return Estimate { found, turn } }
+
+  again = Match { ..@rough, fit: @bands.searched().in_band(fit) }
+  Estimate { found: @bands.finish_at(again, turn.angle), turn }
+}
+
+// A burnt-out outline moves as it's blurred. It's none unless what's clear of the white shows a
+// better fit. A turn that's too far stays so.
+fn Start.corrected_by_whites(self, before: Estimate) -> Estimate? {
+  if @rough.is_mostly_cloth { return none }
+
+  (found, small) = (try before.found, @light.small())
+  (fit, other) = try whites.corrected(small.picture, small.shot, found.fit)
+  turn = match other {
+    some(reading) if not before.turn.is_too_far => Turn.of(reading, turns.weigh(reading))
+    else => before.turn
   }
 
-  // A round rim can hold a turn back.
-  error = reading?.error else F64.infinity()
-  var far_turn: Turn? = none
-  if not found.is_mostly_cloth
-      and pair.small().turn_in_rings(found.fit, error) is some((fit, surer)) {
-    plain = Turn { angle: surer.angle, evidence: :plain }
-    if surer.angle.abs() > most_turn {
-      far_turn = plain
-    } else {
-      (reading, turn) = (surer, plain)
-      found = pair.finish_at(Match { ..rough, fit: pair.searched().in_band(fit) }, surer.angle)
-    }
-  }
-
-  // A burnt-out outline moves as it's blurred.
-  if not found.is_mostly_cloth
-      and light.small().fit_clear_of_whites(found.fit) is some((fit, other)) {
-    found.fit = fit
-    if other is some(surer) {
-      (reading, turn) = (surer, Turn { angle: surer.angle, evidence: turns.weigh(surer) })
-    }
-  }
-
-  if not is_plausible(found.fit) { return no_match }
-  Found {
-    verdict: :accepted(found.fit.placement),
-    shared_bands: found.shared_bands,
-    is_on_cloth: found.is_mostly_cloth,
-    is_in_levels: found.is_in_levels,
-    turn,
-    reading,
-    far_turn,
-  }
+  Estimate { found: Match { ..found, fit }, turn }
 }
 
 // A plain turn that `align` didn't find. It's looked for in levels, where crumbs on a dark table
@@ -238,32 +271,6 @@ fn Pair.trial(self, turned: Fit, straight: Fit) -> Trial {
   }
 }
 
-// Finds a match in levels. Returns it with the bands of the tone that the shots were blurred in.
-fn match_in_tone(levels: Pair, light: Pair) -> (Pair, Match)? {
-  (Pair { picture, shot }, lit) = (levels.searched(), light.searched())
-  (ours, theirs) = (Cloth(picture.frame, picture.first()), Cloth(shot.frame, shot.first()))
-  var rough = try matches.find(picture.frame, picture.planes, shot.planes, ours, theirs)
-  rough.is_mostly_cloth = ours.is_large() or theirs.is_large()
-  rough.is_in_levels = is_blurred_in_levels(levels.searched(), lit, rough.fit)
-  if rough.is_in_levels { return (levels, rough) }
-
-  // Where a dish alone sets the scale, its levels would hold the fit at their false one.
-  if not rough.is_mostly_cloth {
-    rough.dishes =
-      Dishes.of(picture.frame, ours.over(lit.picture.first()), theirs.over(lit.shot.first()))
-  }
-
-  (light, rough)
-}
-
-// In the right tone, blur leaves a coarse band almost as it was. Both pairs are searched bands.
-fn is_blurred_in_levels(levels: Pair, light: Pair, fit: Fit) -> Bool {
-  if pyramid.is_top(levels.picture.frame.halved()) { return false }
-
-  start = fit.resized(0.5)
-  levels.coarser().mismatch(start) < clearer_in_levels * light.coarser().mismatch(start)
-}
-
 // Carries a match from the searched band through the finer ones, into the shots' own pixels.
 fn Pair.finish(self, rough: Match) -> Match {
   var found = @fit_bands(rough)
@@ -282,14 +289,6 @@ const coarse_bands = 2
 // The searched band and the next finer one, if the frame has that.
 fn Pair.small(self) -> Pair {
   if band_count(@picture.frame) <= coarse_bands { self } else { @coarser().small() }
-}
-
-fn Pair.turn_in_rings(self, fit: Fit, error: F64) -> (Fit, Reading)? {
-  rings.corrected(@picture, @shot, fit, error)
-}
-
-fn Pair.fit_clear_of_whites(self, fit: Fit) -> (Fit, Reading?)? {
-  whites.corrected(@picture, @shot, fit)
 }
 
 // A turn adds its own error to the scale's, so such a fit is made again on steadier bands.

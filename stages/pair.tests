@@ -5,6 +5,7 @@ import ./placement { Placement, unmoved }
 import ./plates { Backdrop, Food, dark }
 import ./scenes { Camera, misplacement, photograph }
 import ./tables { Dish, Soft, Table, Weave }
+import ./verdict { Verdict }
 
 const shape = Frame { width: 120, height: 80 }
 
@@ -14,6 +15,7 @@ fn bands_of(frame: Frame, shot: [u8]) -> List<F32> {
   bands
 }
 
+// What the bands alone say, before the food is compared.
 fn verdict_of(picture: [u8], shot: [u8], frame: Frame = shape) -> Verdict {
   (ours, theirs) = (bands_of(frame, picture), bands_of(frame, shot))
   split = SplitPair {
@@ -22,7 +24,9 @@ fn verdict_of(picture: [u8], shot: [u8], frame: Frame = shape) -> Verdict {
     shot: Split { pixels: shot, planes: theirs },
   }
 
-  split.align().verdict
+  Estimate { found, turn } = split.align()
+  matched = found else return :excluded(if turn.is_too_far { :turned } else { :no_match })
+  :accepted(matched.fit.placement)
 }
 
 type Hundredths = Int where -100 <= it <= 100

@@ -6,10 +6,25 @@ import ./fit { Fit, Reading, Sums, compare, compare_tiles }
 import ./frame { Frame }
 import ./placement { unmoved }
 
-// The angle is in degrees. Blur doesn't make a turn look likely, and glints don't make it plain.
-pub data Turn { angle: F64, evidence: Evidence }
+// What two shots show of a turn. The angle is in degrees, and so is its standard error, which it
+// has only if it comes from a reading. A turn is too far if the shots' placement can't correct it.
+pub data Turn { angle: F64, evidence: Evidence, error: F64? = none, is_too_far: Bool = false }
 
-pub type Evidence = doubtful | likely | plain
+// Only a likely or a plain turn is corrected. Blur doesn't make a turn look likely, and glints
+// don't make it plain. One that would be doubtful is negligible if no more than a slight one was
+// measured.
+pub type Evidence = negligible | doubtful | likely | plain
+
+pub const no_turn = Turn { angle: 0.0, evidence: :negligible }
+
+pub fn Turn.of(reading: Reading, evidence: Evidence) -> Turn {
+  Turn { angle: reading.angle, evidence, error: reading.error }
+}
+
+pub fn Turn.is_believed(self) -> Bool { @evidence is :likely | :plain }
+
+// The standard error, which is endless if there was no reading.
+pub fn Turn.uncertainty(self) -> F64 { @error else F64.infinity() }
 
 pub fn Evidence.or_stronger(self, other: Evidence) -> Evidence {
   if Int(other) > Int(self) { other } else { self }
@@ -157,7 +172,7 @@ pub fn search(overlay: Overlay) -> Turn? {
   // glints that are each sharp in one shot can swap places in a wide turn.
   is_unopposed = votes.sum() >= plain_lead and not votes.has(-1) and angle.abs() <= widest_unopposed
   if F64(votes.sum()) <= hidden_lead * F64(votes.size) and not is_unopposed { return none }
-  Turn { angle: turned.placement.turn, evidence: :plain }
+  Turn { angle: turned.placement.turn, evidence: :plain, is_too_far: true }
 }
 
 // A step moves nothing by over a pixel, within the short side's length of the pivot.
