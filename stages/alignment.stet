@@ -440,7 +440,7 @@ fn Alignment.retrace(edit self, edit matcher: Matcher, edit workspace: [F32]) {
       if index == @reference or members.has(index) { continue }
       link = matcher.align(member, index, edit workspace)
       :accepted(step) = link.verdict else continue
-      if matcher.is_loose(member, index, link) { continue }
+      if link.is_loose() { continue }
       @verdicts[index] = :accepted(@placement_of(member).then(step))
       members.push(index)
     }

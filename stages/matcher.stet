@@ -1,14 +1,10 @@
-// Aligns any two shots of a stack, and remembers what it has worked out, so that few shots are
-// split twice and no pair is aligned twice.
+// Aligns any two shots of a stack, and remembers what it has worked out, so that no pair is
+// aligned twice.
 
-import ./colors
 import ./frame { Frame }
-import ./glints
-import ./luma { Finish, Mix }
-import ./pair { Estimate, Split, SplitPair }
+import ./pair { Estimate, SplitPair }
 import ./placement { Placement, unmoved }
-import ./pyramid
-import ./tones
+import ./splitter { Renderings, Splitter }
 import ./turns { Turn, no_turn }
 import ./verdict { Verdict }
 
@@ -20,6 +16,8 @@ pub data Link {
   is_on_cloth: Bool = false,
   // The shots match by the plate alone.
   has_other_food: Bool = false,
+  // How much the plainer of the two has that could show a turn, before any painting.
+  own_leverage: F64 = 0.0,
   // The rest are measured only if it's accepted. This is how many bands the fit was refined on.
   shared_bands: Int = 0,
   // The shot's slopes have this many times as much energy as the picture's.
@@ -70,6 +68,13 @@ fn excluded(turn: Turn) -> Link {
 
 pub fn Link.is_plainly_too_far(self) -> Bool { @turn.is_too_far and @turn.evidence == :plain }
 
+// Whether the shots matched mostly by what's round, which would match at any turn.
+pub fn Link.is_loose(self) -> Bool {
+  @verdict is :accepted(_)
+    and @turn.evidence != :plain
+    and @leverage < turns.shared_leverage * @own_leverage
+}
+
 pub fn Link.is_in_doubt(self) -> Bool { @turn.evidence == :doubtful }
 
 // Painting over glints wouldn't improve on a plain turn whose error is under this many degrees.
@@ -80,22 +85,18 @@ fn Link.is_sure(self) -> Bool {
   @turn.evidence == :negligible or (@turn.evidence == :plain and @turn.uncertainty() < sure_error)
 }
 
-data Rendering { shot: Int, mix: Mix, finish: Finish = :as_shot }
-
-// `loaded` has whose bands are in each half of the workspace, which nothing else may write to.
+// `on_cloth` has each shot that has matched another mostly by a cloth.
 pub type Matcher {
   pub readonly frame: Frame,
   pub readonly shots: [[u8]],
-  loaded: [Rendering?; 2] = [none, none],
-  contrasts: Map<Int, F32> = Map(),
-  leverages: Map<Rendering, F64> = Map(),
-  mixes: Map<Int, Mix> = Map(),
+  splitter: Splitter,
+  known: Map<Renderings, Link> = Map(),
   on_cloth: Set<Int> = Set(),
-  mattes: Map<Int, Finish> = Map(),
-  links: Map<(Rendering, Rendering), Link> = Map(),
 }
 
-pub fn Matcher.new(frame: Frame, shots: [[u8]]) -> Matcher { Matcher { frame, shots } }
+pub fn Matcher.new(frame: Frame, shots: [[u8]]) -> Matcher {
+  Matcher { frame, shots, splitter: Splitter(frame, shots) }
+}
 
 // The link leads from `picture` into `shot`.
 pub fn Matcher.align(edit self, picture: Int, shot: Int, edit workspace: [F32]) -> Link {
@@ -108,12 +109,11 @@ pub fn Matcher.align(edit self, picture: Int, shot: Int, edit workspace: [F32]) 
     return Link { verdict: :accepted(unmoved), shared_bands: pair.band_count(@frame) }
   }
 
-  (ours, theirs) = @views(picture, shot)
-  link = @link(ours, theirs, edit workspace)
+  link = @link_as_shot(picture, shot, edit workspace)
   if link.is_sure() { return link }
 
   // Glints can hide a turn, as well as mimic one.
-  painted = @link(@matte(ours), @matte(theirs), edit workspace)
+  painted = @link_painted(picture, shot, edit workspace)
   if painted.is_plainly_too_far()
       and (link.verdict is :excluded(_) or not link.turn.is_believed()) {
     return painted
@@ -121,13 +121,13 @@ pub fn Matcher.align(edit self, picture: Int, shot: Int, edit workspace: [F32]) 
 
   if link.verdict is :excluded(_) or painted.verdict is :excluded(_) { return link }
 
-  if not painted.overrules(link, @leverage(picture, shot)) { return link }
+  if not painted.overrules(link) { return link }
   Link { ..link, verdict: painted.verdict, turn: painted.turn }
 }
 
 // Whether painted shots tell the turn better. Painting also wipes out white checks and crumbs, so
 // it's mostly the surer reading that wins.
-fn Link.overrules(self, as_shot: Link, leverage: F64) -> Bool {
+fn Link.overrules(self, as_shot: Link) -> Bool {
   is_surer = @turn.uncertainty() < as_shot.turn.uncertainty()
   match (as_shot.turn.evidence, @turn.evidence) {
     (:negligible | :doubtful, :negligible | :doubtful) => false
@@ -135,7 +135,7 @@ fn Link.overrules(self, as_shot: Link, leverage: F64) -> Bool {
     (:likely, :negligible | :doubtful) => {
       (seen, read) = (as_shot.turn.angle, if @turn.error is none { 0.0 } else { @turn.angle })
       is_changed = (read - seen).abs() >= same_turn * seen.abs()
-      is_changed and (is_surer or not @is_erased(leverage))
+      is_changed and (is_surer or not @is_erased())
     }
     else => is_surer
   }
@@ -148,9 +148,8 @@ pub fn Matcher.line_up(edit self, picture: Int, shot: Int, edit workspace: [F32]
   if @shots[picture] == @shots[shot] { return unmoved }
 
   // The way back is tried while both shots are still split, before `align` paints them.
-  (ours, theirs) = @views(picture, shot)
-  if @link(ours, theirs, edit workspace).verdict is :excluded(_) {
-    _ = @link(theirs, ours, edit workspace)
+  if @link_as_shot(picture, shot, edit workspace).verdict is :excluded(_) {
+    _ = @link_as_shot(shot, picture, edit workspace)
   }
 
   forth = @align(picture, shot, edit workspace)
@@ -159,7 +158,7 @@ pub fn Matcher.line_up(edit self, picture: Int, shot: Int, edit workspace: [F32]
   back = @align(shot, picture, edit workspace)
   if back.verdict is :accepted(placement) { return unmoved.seen_from(placement) }
 
-  if [forth, back].any(link => link.is_beyond_glints(@leverage(picture, shot))) { return none }
+  if [forth, back].any(link => link.is_beyond_glints()) { return none }
   if @retry(picture, shot, forth.turn, edit workspace) is some(placement) { return placement }
   unmoved.seen_from(try @retry(shot, picture, back.turn, edit workspace))
 }
@@ -169,8 +168,8 @@ pub fn Matcher.line_up(edit self, picture: Int, shot: Int, edit workspace: [F32]
 const few_berries = 0.1
 const most_mimicked = 5.7
 
-fn Link.is_beyond_glints(self, leverage: F64) -> Bool {
-  @turn.evidence == :plain and (leverage > few_berries or @turn.angle.abs() > most_mimicked)
+fn Link.is_beyond_glints(self) -> Bool {
+  @turn.evidence == :plain and (@own_leverage > few_berries or @turn.angle.abs() > most_mimicked)
 }
 
 // Painting over glints leaves the food that they lay on. If it leaves less than this share of the
@@ -178,9 +177,7 @@ fn Link.is_beyond_glints(self, leverage: F64) -> Bool {
 // shows no turn, it may be that the glints hid the berries.
 const least_leverage = 0.33
 
-fn Link.is_erased(self, leverage_as_shot: F64) -> Bool {
-  @leverage < least_leverage * leverage_as_shot
-}
+fn Link.is_erased(self) -> Bool { @leverage < least_leverage * @own_leverage }
 
 // Glints didn't cause a turn if painting them over changes it by less than this share.
 const same_turn = 0.25
@@ -193,13 +190,11 @@ fn Matcher.retry(
   seen: Turn,
   edit workspace: [F32],
 ) -> Placement? {
-  (ours, theirs) = @views(picture, shot)
-  painted = @link(@matte(ours), @matte(theirs), edit workspace)
+  painted = @link_painted(picture, shot, edit workspace)
   :accepted(placement) = painted.verdict else return none
 
-  leverage = @leverage(picture, shot)
-  if painted.is_erased(leverage)
-      and (seen.evidence != :negligible or leverage > turns.widespread_leverage) {
+  if painted.is_erased()
+      and (seen.evidence != :negligible or painted.own_leverage > turns.widespread_leverage) {
     return none
   }
 
@@ -218,62 +213,34 @@ fn Matcher.is_spun(
   placement: Placement,
   edit workspace: [F32],
 ) -> Bool {
-  (our_view, their_view) = @views(picture, shot)
-  @ask(our_view, their_view, edit workspace, split => split.is_spun(placement))
+  as_shot = @splitter.as_shot(picture, shot)
+  @splitter.ask(as_shot, edit workspace, split => split.is_spun(placement))
 }
 
-// Whether two shots matched mostly by what's round, which would match at any turn.
-pub fn Matcher.is_loose(self, picture: Int, shot: Int, link: Link) -> Bool {
-  link.verdict is :accepted(_)
-    and link.turn.evidence != :plain
-    and @shots[picture] != @shots[shot]
-    and link.leverage < turns.shared_leverage * @leverage(picture, shot)
+// Whether any two shots that have been tried matched mostly by what's round.
+pub fn Matcher.has_loose_links(self) -> Bool { @known.any((_, link) => link.is_loose()) }
+
+fn Matcher.link_as_shot(edit self, picture: Int, shot: Int, edit workspace: [F32]) -> Link {
+  @link_of(@splitter.as_shot(picture, shot), edit workspace)
 }
 
-pub fn Matcher.has_loose_links(self) -> Bool {
-  @links.any(((picture, shot), link) => @is_loose(picture.shot, shot.shot, link))
+fn Matcher.link_painted(edit self, picture: Int, shot: Int, edit workspace: [F32]) -> Link {
+  @link_of(@splitter.painted(picture, shot), edit workspace)
 }
 
-// How much the plainer of two shots has that could show a turn. Both have been split.
-fn Matcher.leverage(self, picture: Int, shot: Int) -> F64 {
-  mix = @mix(picture, shot)
-  min(@leverages[Rendering { shot: picture, mix }], @leverages[Rendering { shot, mix }])
-}
+fn Matcher.link_of(edit self, renderings: Renderings, edit workspace: [F32]) -> Link {
+  if @known.get(renderings) is some(link) { return link }
 
-// Both shots are split in the same mix of colors, whichever is the picture. It's brightness unless
-// that suits neither.
-fn Matcher.mix(self, picture: Int, shot: Int) -> Mix {
-  (ours, theirs) = (@mixes[picture], @mixes[shot])
-  if Int(ours) < Int(theirs) { ours } else { theirs }
-}
-
-// Both shots as they were taken.
-fn Matcher.views(edit self, picture: Int, shot: Int) -> (Rendering, Rendering) {
-  for index in [picture, shot] {
-    if not @mixes.has(index) { @mixes[index] = colors.clearest(@frame, @shots[index]) }
-  }
-
-  mix = @mix(picture, shot)
-  (Rendering { shot: picture, mix }, Rendering { shot, mix })
-}
-
-fn Matcher.matte(edit self, view: Rendering) -> Rendering {
-  shot = view.shot
-  if not @mattes.has(shot) {
-    level = glints.level_in(@frame, @shots[shot])
-    @mattes[shot] = level.map(found => Finish.matte(found)) else :as_shot
-  }
-
-  Rendering { ..view, finish: @mattes[shot] }
-}
-
-fn Matcher.link(edit self, picture: Rendering, shot: Rendering, edit workspace: [F32]) -> Link {
-  if @links.get((picture, shot)) is some(link) { return link }
-
+  (picture, shot) = renderings
   is_painted = picture.finish is :matte(_) or shot.finish is :matte(_)
-  link = @ask(picture, shot, edit workspace, split => Link(split, is_painted))
+  own_leverage = @splitter.own_leverage(picture.shot, shot.shot, edit workspace)
+  link = @splitter.ask(renderings, edit workspace, split => Link {
+    ..Link(split, is_painted),
+    own_leverage,
+  })
+
   if link.is_on_cloth { @on_cloth.extend([picture.shot, shot.shot]) }
-  @links[(picture, shot)] = link
+  @known[renderings] = link
   link
 }
 
@@ -289,71 +256,16 @@ pub fn Matcher.has_other_food(
 
   if @shots[picture] == @shots[shot] { return false }
 
-  (our_view, their_view) = @views(picture, shot)
+  as_shot = @splitter.as_shot(picture, shot)
   is_on_cloth = @on_cloth.has(shot)
-  @ask(
-    our_view,
-    their_view,
+  @splitter.ask(
+    as_shot,
     edit workspace,
-    split => split.compare_food(placement, is_on_cloth),
-  ).has_moved
+    split => split.compare_food(placement, is_on_cloth).has_moved,
+  )
 }
 
-// Splits two shots, and answers a question about them. One that's already in the workspace stays in
-// its half.
-fn Matcher.ask<T: Owned>(
-  edit self,
-  picture: Rendering,
-  shot: Rendering,
-  edit workspace: [F32],
-  question: fn(SplitPair) -> T,
-) -> T {
-  half = Int(@loaded[1] == picture or @loaded[0] == shot)
-  @load(half, picture, edit workspace)
-  @load(1 - half, shot, edit workspace)
-  size = tones.size(@frame)
-  question(SplitPair {
-    frame: @frame,
-    picture: Split { pixels: @shots[picture.shot], planes: workspace.chunk(half, size) },
-    shot: Split { pixels: @shots[shot.shot], planes: workspace.chunk(1 - half, size) },
-  })
-}
-
-// The most contrast that any shot of a group has. Apart from the anchor, one that has never been
-// looked at is a copy of another.
+// The most contrast that any shot of an anchor's group has.
 pub fn Matcher.contrast_among(edit self, anchor: Int, group: [Int], edit workspace: [F32]) -> F32 {
-  for shot in group {
-    if @contrasts.has(shot) or (shot != anchor and not @mixes.has(shot)) { continue }
-    @load(0, @views(shot, shot).0, edit workspace)
-  }
-
-  var most = @contrasts[anchor]
-  for contrast in group.filter_map(shot => @contrasts.get(shot)) { most = max(most, contrast) }
-  most
-}
-
-fn Matcher.load(edit self, half: Int, view: Rendering, edit workspace: [F32]) {
-  if @loaded[half] == view { return }
-  edit planes = workspace.chunk(half, tones.size(@frame))
-  tones.split(@frame, @shots[view.shot], edit planes, view.mix, view.finish)
-  @loaded[half] = view
-  if view.finish is :as_shot {
-    split = Split { pixels: @shots[view.shot], planes }
-    @leverages[view] = SplitPair { frame: @frame, picture: split, shot: split }.leverage(unmoved)
-
-    // A shot's contrast mustn't depend on which others it has met.
-    if view.mix != @mixes[view.shot] { return }
-    levels = tones.levels(@frame, planes)
-    @contrasts[view.shot] = contrast_of(pyramid.top(levels.frame, levels.planes))
-  }
-}
-
-// It's taken from a thumbnail, where noise has averaged out.
-fn contrast_of(thumbnail: [F32]) -> F32 {
-  var darkest = thumbnail[0], brightest = thumbnail[0]
-  for value in thumbnail {
-    (darkest, brightest) = (min(darkest, value), max(brightest, value))
-  }
-
-  brightest - darkest
+  @splitter.contrast_among(anchor, group, edit workspace)
 }
