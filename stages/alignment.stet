@@ -4,7 +4,8 @@ import ./crop { Rectangle }
 import ./darkness
 import ./food
 import ./frame { Frame }
-import ./matcher { Link, Matcher }
+import ./links { Link }
+import ./matcher { Matcher }
 import ./pair
 import ./placement { Placement, unmoved }
 import ./tones
@@ -111,7 +112,7 @@ fn align_with_anchor(frame: Frame, shots: [[u8]], edit workspace: [F32]) -> Alig
     if voters.find(index) is some(at) {
       verdicts.push(lit.verdicts[at])
     } else {
-      verdicts.push(matcher.align(reference, index, edit workspace).verdict)
+      verdicts.push(matcher.link(reference, index, edit workspace).verdict)
       dark.push(index)
     }
   }
@@ -257,12 +258,12 @@ fn group_around(edit matcher: Matcher, anchor: Size, edit workspace: [F32]) -> G
   for direction in [-1, 1] {
     var neighbor = anchor, to_neighbor = unmoved, index = anchor + direction
     while 0 <= index < count {
-      link = matcher.align(anchor, index, edit workspace)
+      link = matcher.link(anchor, index, edit workspace)
       verdicts[index] = link.verdict
       shared_bands[index] = link.shared_bands
       if link.verdict is :excluded(_)
           and neighbor != anchor
-          and matcher.align(neighbor, index, edit workspace).verdict is :accepted(step) {
+          and matcher.link(neighbor, index, edit workspace).verdict is :accepted(step) {
         verdicts[index] = :accepted(to_neighbor.then(step))
       }
 
@@ -288,7 +289,7 @@ fn group_around(edit matcher: Matcher, anchor: Size, edit workspace: [F32]) -> G
 fn Alignment.links(self, edit matcher: Matcher, edit workspace: [F32]) -> List<(Int, Link)> {
   var links = List<(Int, Link)>()
   for index in @accepted_in_order(matcher.shots)[1..] {
-    links.push((index, matcher.align(@reference, index, edit workspace)))
+    links.push((index, matcher.link(@reference, index, edit workspace)))
   }
 
   links
@@ -310,7 +311,7 @@ fn Alignment.gather(edit self, candidates: [Int], edit matcher: Matcher, edit wo
     done += 1
     for index in left_out {
       if @verdicts[index] is :accepted(_) { continue }
-      step = matcher.line_up(member, index, edit workspace) else continue
+      step = matcher.place_any_way(member, index, edit workspace) else continue
       @verdicts[index] = :accepted(@placement_of(member).then(step))
       members.push(index)
     }
@@ -365,8 +366,8 @@ fn Alignment.differs_in_food(
     return matcher.has_other_food(witness, shot, between, edit workspace)
   }
 
-  matcher.align(witness, shot, edit workspace).has_other_food
-    and matcher.line_up(witness, shot, edit workspace) is none
+  matcher.link(witness, shot, edit workspace).has_other_food
+    and matcher.place_any_way(witness, shot, edit workspace) is none
 }
 
 // Blur or glints can keep the anchor from showing a turn that another shot makes plain. So a shot
@@ -393,8 +394,8 @@ fn Alignment.weed_turned(edit self, edit matcher: Matcher, edit workspace: [F32]
 
     if index != @reference
         and @between(witness, index).turn.abs() <= drifted
-        and matcher.align(witness, index, edit workspace).is_plainly_too_far()
-        and matcher.line_up(witness, index, edit workspace) is none {
+        and matcher.link(witness, index, edit workspace).is_plainly_too_far()
+        and matcher.place_any_way(witness, index, edit workspace) is none {
       @verdicts[index] = :excluded(:turned)
       is_straight = false
     }
@@ -414,7 +415,7 @@ fn Alignment.straighten(edit self, edit matcher: Matcher, edit workspace: [F32])
   for (index, link) in links {
     if index == @reference or not (link.is_in_doubt() or is_soft) { continue }
     (witness, _) = links.first_where(((other, _)) => other != index) else continue
-    :accepted(step) = matcher.align(witness, index, edit workspace).verdict else continue
+    :accepted(step) = matcher.link(witness, index, edit workspace).verdict else continue
     if step.is_turned() or (is_soft and @between(witness, index).is_turned()) {
       @verdicts[index] = :accepted(@placement_of(witness).then(step))
     }
@@ -438,7 +439,7 @@ fn Alignment.retrace(edit self, edit matcher: Matcher, edit workspace: [F32]) {
     done += 1
     for index in others {
       if index == @reference or members.has(index) { continue }
-      link = matcher.align(member, index, edit workspace)
+      link = matcher.link(member, index, edit workspace)
       :accepted(step) = link.verdict else continue
       if link.is_loose() { continue }
       @verdicts[index] = :accepted(@placement_of(member).then(step))
