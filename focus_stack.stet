@@ -7,6 +7,7 @@ import ./stages/frame { Frame }
 import ./stages/glare
 import ./stages/paste { paste }
 import ./stages/source_map
+import ./stages/stack
 
 // The source map has 16 bits for a shot's index.
 const most_shots = 65_536
@@ -58,7 +59,7 @@ FramingRefusal is Shown {
 // How many items a merge needs in its workspace, for any number of shots of this size.
 export fn workspace_size(frame: Frame) -> Size {
   // The stages take turns with it.
-  for_deciding = max(alignment.workspace_size(frame), source_map.workspace_size(frame))
+  for_deciding = max(stack.workspace_size(frame), source_map.workspace_size(frame))
   max(for_deciding, blend.workspace_size(frame))
 }
 
@@ -212,7 +213,7 @@ fn align_and_compose(
 ) -> Alignment {
   edit room = workspace[..workspace_size(frame)]
   buffers.fill(0.0, edit room)
-  aligned = alignment.align(frame, shots, edit room, named)
+  aligned = stack.align(frame, shots, edit room, named)
 
   // What aligning left behind came from the excluded shots too.
   buffers.fill(0.0, edit room)
@@ -249,7 +250,7 @@ fn compose(
 // This and the next are only for the exports' claims.
 fn aligned_afresh(frame: Frame, shots: [[u8]], named: Size? = none) -> Alignment {
   var workspace = List.filled(workspace_size(frame), F32(0))
-  alignment.align(frame, shots, edit workspace, named)
+  stack.align(frame, shots, edit workspace, named)
 }
 
 fn composed_afresh(frame: Frame, shots: [[u8]], aligned: Alignment) -> (List<u8>, List<u16>) {

@@ -27,14 +27,14 @@ fn outcome_of(frame: Frame, shots: [List<u8>], rubbish: F32 = F32.nan()) -> Outc
   Outcome { aligned, merged, sources }
 }
 
-fn stack() -> List<List<u8>> { cameras.map(camera => photograph(shape, 1, camera)) }
+fn trio() -> List<List<u8>> { cameras.map(camera => photograph(shape, 1, camera)) }
 
 test "the merged picture is far nearer to a sharp one than any shot is" {
-  outcome = outcome_of(shape, stack())
+  outcome = outcome_of(shape, trio())
   expect outcome.aligned.reference == 2
 
   sharp = photograph(shape, 1, Camera { ..cameras[2], right_blur: 0.0 })
-  expect difference(stack()[2], sharp) > 8.0
+  expect difference(trio()[2], sharp) > 8.0
   expect difference(outcome.merged, sharp) < 1.5
   expect outcome.sources[32 * 96 + 20] == 2 and outcome.sources[32 * 96 + 76] == 0
 }
@@ -53,7 +53,7 @@ test "identical frames give that frame back" (width: SmallSide, height: SmallSid
 test "an excluded shot is named, and what it shows doesn't matter" {
   stray = each(0..4)
   outcomes = [photograph(shape, 2), snow(shape, 1)].map(shot => {
-    var shots = stack()
+    var shots = trio()
     shots.insert(stray, shot)
     outcome_of(shape, shots)
   })
@@ -137,7 +137,7 @@ test "a reversed stack gives the same picture" {
 }
 
 test "what the workspace held doesn't matter" {
-  expect outcome_of(shape, stack(), 0.0) == outcome_of(shape, stack(), each(F32.nan(), 1e30))
+  expect outcome_of(shape, trio(), 0.0) == outcome_of(shape, trio(), each(F32.nan(), 1e30))
 }
 
 fn merge_with_sizes(
@@ -289,15 +289,15 @@ test "shots with opposite focus are placed on checks of every size" {
 test "a shot that moved eight checks doesn't spoil the two beside it" {
   set_time_limit(120s)
   far = each(0..3)
-  var trio: List<Camera> = [still, Camera { shift_x: 3.0 }]
-  trio.insert(far, Camera { shift_x: 160.0 })
-  outcome = outcome_of(view, trio.map(camera => Table {}.photograph(view, camera)))
+  var moves: List<Camera> = [still, Camera { shift_x: 3.0 }]
+  moves.insert(far, Camera { shift_x: 160.0 })
+  outcome = outcome_of(view, moves.map(camera => Table {}.photograph(view, camera)))
   is_left_out = outcome.aligned.verdicts[far] is :excluded(_) and not outcome.sources.has(u16(far))
-  for index, camera in trio {
+  for index, camera in moves {
     expect outcome.places(index, camera, unmoved: Int(far == 0)) or (index == far and is_left_out)
   }
 
-  expect outcome.has_three_sharp_berries(trio[outcome.aligned.reference])
+  expect outcome.has_three_sharp_berries(moves[outcome.aligned.reference])
 }
 
 test "a bare cloth that moved a little is placed" {
@@ -963,9 +963,9 @@ fn outcome_like(frame: Frame, shots: [List<u8>], named: Int) -> Outcome {
 
 test "an index that isn't in the stack is refused, unless the call would be anyway" {
   named = each(3, 65_536, -1, Int.max_value(), Int.min_value())
-  expect outcome_like(shape, stack(), named) fails :no_such_shot(index) and index == named
+  expect outcome_like(shape, trio(), named) fails :no_such_shot(index) and index == named
   expect outcome_like(shape, [], named) fails :unmergeable(:no_shots)
-  expect outcome_like(thumbnail, stack(), named) fails :unmergeable(:wrong_shot_size(0))
+  expect outcome_like(thumbnail, trio(), named) fails :unmergeable(:wrong_shot_size(0))
 }
 
 test "identical frames give that frame back, all from the named one" {
@@ -976,7 +976,7 @@ test "identical frames give that frame back, all from the named one" {
 
 test "the named shot wins its ties with a copy" {
   (named, twin) = each((0, 3), (3, 0))
-  outcome = outcome_like(shape, stack() + [stack()[0]], named)
+  outcome = outcome_like(shape, trio() + [trio()[0]], named)
   expect outcome.sources[32 * 96 + 76] == named and not outcome.sources.has(u16(twin))
   expect outcome.sources[32 * 96 + 20] == 2
 }

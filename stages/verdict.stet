@@ -21,3 +21,20 @@ Reason is Shown {
     }
   }
 }
+
+pub fn Verdict.placement(self) -> Placement {
+  :accepted(placement) = self else panic("only accepted shots have a placement")
+  placement
+}
+
+// The indexes of the accepted shots.
+pub fn accepted_among(verdicts: [Verdict]) -> List<Int> {
+  List.filled_by(verdicts.size, index => index).filter(index => verdicts[index] is :accepted(_))
+}
+
+// The same, beginning with one of them. The rest are ordered by their pixels, so that a shot's
+// place in the stack settles no tie and changes no rounding.
+pub fn accepted_from(first: Int, verdicts: [Verdict], shots: [[u8]]) -> List<Int> {
+  [first]
+    + accepted_among(verdicts).filter(index => index != first).sorted_by(index => shots[index])
+}

@@ -1,6 +1,7 @@
 import random
 import ./dinners { Dinner, Disc, Tabletop, Take, plate }
 import ./lenses { Blur }
+import ./placement { Placement, unmoved }
 import ./scenes { Camera, misplacement, photograph, snow }
 import ./tables { Table }
 
@@ -19,6 +20,11 @@ fn aligned(shots: [List<u8>], frame: Frame = shape, named: Size? = none) -> Alig
 
 fn accepted(alignment: Alignment) -> List<Bool> {
   alignment.verdicts.map(verdict => verdict is :accepted(_))
+}
+
+// Leads from one accepted shot into another.
+fn Alignment.between(self, picture: Int, shot: Int) -> Placement {
+  @placement_of(shot).seen_from(@placement_of(picture))
 }
 
 fn blank() -> List<u8> { List.filled(3 * shape.area(), u8(7)) }
