@@ -156,7 +156,7 @@ fn group_around(edit matcher: Matcher, anchor: Size, edit workspace: [F32]) -> G
 
   var layout = Layout { anchor, verdicts }
   layout.gather(List.filled_by(count, index => index), edit matcher, edit workspace)
-  is_clean = repairs.weed(edit layout, edit matcher, edit workspace)
+  is_clean = repairs.weed_other_food(edit layout, edit matcher, edit workspace)
   is_straight = repairs.weed_turned(edit layout, edit matcher, edit workspace)
   contrast = matcher.contrast_among(anchor, layout.accepted(), edit workspace)
   is_whole = is_clean and is_straight

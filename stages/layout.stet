@@ -53,17 +53,42 @@ pub fn Layout.gather(edit self, candidates: [Int], edit matcher: Matcher, edit w
   left_out = candidates.filter(index => @verdicts[index] is :excluded(_))
   if left_out.is_empty() { return }
 
-  var members = @accepted_in_order(matcher.shots), done = 0
-  while done < members.size {
-    member = members[done]
+  @place_outward(@accepted_in_order(matcher.shots), left_out, (placed, shot) => {
+    matcher.place_any_way(placed, shot, edit workspace)
+  })
+}
+
+// Places each candidate that can be reached from the `starts`, in as few steps as it takes. A step
+// leads from a shot that's been placed into a candidate, and is none if they don't line up.
+pub fn Layout.place_outward(
+  edit self,
+  take starts: List<Int>,
+  candidates: [Int],
+  step_between: fn(Int, Int) -> Placement?,
+) {
+  claim @anchor == old @anchor and @verdicts.size == old @verdicts.size
+  claim every index, verdict in old @verdicts {
+    identical(@verdicts[index], verdict)
+      or (candidates.has(index) and @verdicts[index] is :accepted(_))
+  }
+
+  var placed = starts, is_reached = List.filled(candidates.size, false), done = 0
+  while done < placed.size {
+    from = placed[done]
     done += 1
-    for index in left_out {
-      if @verdicts[index] is :accepted(_) { continue }
-      step = matcher.place_any_way(member, index, edit workspace) else continue
-      @verdicts[index] = :accepted(@placement_of(member).then(step))
-      members.push(index)
+    for at, shot in candidates {
+      if is_reached[at] { continue }
+      step = step_between(from, shot) else continue
+      @place_from(from, shot, step)
+      is_reached[at] = true
+      placed.push(shot)
     }
   }
+}
+
+// Accepts a shot where a step from an accepted one leads.
+pub fn Layout.place_from(edit self, from: Int, shot: Int, step: Placement) {
+  @verdicts[shot] = :accepted(@placement_of(from).then(step))
 }
 
 // Leads from one accepted shot into another.

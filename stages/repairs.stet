@@ -3,27 +3,51 @@
 
 import ./food
 import ./layout { Layout, are_accepted, are_copies }
+import ./links { Link }
 import ./matcher { Matcher }
 
 // Shots that have drifted more degrees apart than this may not match each other.
 const drifted = 4.0
 
+// The accepted shots other than the anchor, each with its link from that. A witness is a shot that
+// another is checked against, where the anchor may not be sharp enough to tell.
+type Witnesses { in_order: List<(Int, Link)>, sharpest_first: List<(Int, Link)> }
+
+fn Witnesses.new(layout: Layout, edit matcher: Matcher, edit workspace: [F32]) -> Witnesses {
+  links = layout.links(edit matcher, edit workspace)
+  Witnesses { sharpest_first: links.sorted_by(((_, link)) => -link.sharper_by), in_order: links }
+}
+
+// The sharpest shot, if the anchor is much softer than that.
+fn Witnesses.in_place_of_anchor(self) -> Int? {
+  (index, link) = try @sharpest_first.first()
+  if link.sharper_by > food.softer { index } else { none }
+}
+
+fn Witnesses.is_anchor_soft(self) -> Bool { @in_place_of_anchor() is not none }
+
+// Blur or glints can keep the anchor from showing a turn that another shot makes plain. So if a
+// shot's turn is in doubt or the anchor is soft, this is the sharpest other that's still accepted.
+fn Witnesses.of_turn(self, layout: Layout, shot: Int, link: Link) -> Int? {
+  if not (link.is_in_doubt() or @is_anchor_soft()) { return none }
+
+  @sharpest_first.first_where(
+    ((other, _)) => other != shot and layout.verdicts[other] is :accepted(_)
+  )?.0
+}
+
 // A blurred shot may line up with two that have different food. So each has to agree with the
 // anchor, or with the sharpest shot if the anchor is much softer. Returns false if that put one
 // out.
-pub fn weed(edit layout: Layout, edit matcher: Matcher, edit workspace: [F32]) -> Bool {
+pub fn weed_other_food(edit layout: Layout, edit matcher: Matcher, edit workspace: [F32]) -> Bool {
   proved require layout.is_sound(matcher.shots.size)
   claim layout.is_sound(matcher.shots.size)
   claim if are_copies(matcher.shots) { identical(layout.verdicts, old layout.verdicts) }
 
-  links = layout.links(edit matcher, edit workspace)
-  var witness: Int = layout.anchor, sharper_by = food.softer
-  for (index, link) in links {
-    if link.sharper_by > sharper_by { (witness, sharper_by) = (index, link.sharper_by) }
-  }
-
+  witnesses = Witnesses(layout, edit matcher, edit workspace)
+  witness = witnesses.in_place_of_anchor() else layout.anchor
   var is_clean = true
-  for (index, _) in links {
+  for (index, _) in witnesses.in_order {
     if index != layout.anchor
         and differs_in_food(layout, witness, index, edit matcher, edit workspace) {
       layout.verdicts[index] = :excluded(:no_match)
@@ -53,26 +77,20 @@ fn differs_in_food(
     and matcher.place_any_way(witness, shot, edit workspace) is none
 }
 
-// Blur or glints can keep the anchor from showing a turn that another shot makes plain. So a shot
-// is also compared with the sharpest of the rest, if its turn is in doubt or the anchor is soft.
-// And a blurred shot can't vouch for one that's plainly turned from the anchor itself. Returns
-// false if that put one out.
+// Puts out each shot that's plainly turned too far from its witness. That's the anchor if it shows
+// such a turn itself, since a blurred shot can't vouch against it. Returns false if it put one out.
 pub fn weed_turned(edit layout: Layout, edit matcher: Matcher, edit workspace: [F32]) -> Bool {
   proved require layout.is_sound(matcher.shots.size)
   claim layout.is_sound(matcher.shots.size)
   claim if are_copies(matcher.shots) { identical(layout.verdicts, old layout.verdicts) }
 
-  links = layout.links(edit matcher, edit workspace)
-  is_soft = links.any(((_, link)) => link.sharper_by > food.softer)
-  sharpest = links.sorted_by(((_, link)) => -link.sharper_by).map(((index, _)) => index)
+  witnesses = Witnesses(layout, edit matcher, edit workspace)
   var is_straight = true
-  for (index, link) in links {
+  for (index, link) in witnesses.in_order {
     witness: Int = if link.is_plainly_too_far() {
       layout.anchor
     } else {
-      if not link.is_in_doubt() and not is_soft { continue }
-      sharpest.first_where(other => other != index and layout.verdicts[other] is :accepted(_))
-        else continue
+      witnesses.of_turn(layout, index, link) else continue
     }
 
     if index != layout.anchor
@@ -87,20 +105,21 @@ pub fn weed_turned(edit layout: Layout, edit matcher: Matcher, edit workspace: [
   is_straight
 }
 
-// Where such a turn is within reach, the sharper shot places the other.
+// Places a shot again from its witness, if that shows a turn which is within reach. It does so too
+// if a soft anchor put a turn between them that the witness doesn't show.
 pub fn straighten(edit layout: Layout, edit matcher: Matcher, edit workspace: [F32]) {
   proved require layout.is_sound(matcher.shots.size)
   claim layout.is_sound(matcher.shots.size)
   claim if are_accepted(old layout.verdicts) { are_accepted(layout.verdicts) }
 
-  links = layout.links(edit matcher, edit workspace).sorted_by(((_, link)) => -link.sharper_by)
-  is_soft = links.any(((_, link)) => link.sharper_by > food.softer)
-  for (index, link) in links {
-    if index == layout.anchor or not (link.is_in_doubt() or is_soft) { continue }
-    (witness, _) = links.first_where(((other, _)) => other != index) else continue
+  witnesses = Witnesses(layout, edit matcher, edit workspace)
+  for (index, link) in witnesses.sharpest_first {
+    if index == layout.anchor { continue }
+    witness = witnesses.of_turn(layout, index, link) else continue
     :accepted(step) = matcher.link(witness, index, edit workspace).verdict else continue
-    if step.is_turned() or (is_soft and layout.between(witness, index).is_turned()) {
-      layout.verdicts[index] = :accepted(layout.placement_of(witness).then(step))
+    if step.is_turned()
+        or (witnesses.is_anchor_soft() and layout.between(witness, index).is_turned()) {
+      layout.place_from(witness, index, step)
     }
   }
 }
@@ -115,18 +134,9 @@ pub fn retrace(edit layout: Layout, edit matcher: Matcher, edit workspace: [F32]
   has_drifted = layout.others().any(index => layout.placement_of(index).turn.abs() > drifted)
   if not (has_drifted and matcher.has_loose_links()) { return }
 
-  others = layout.accepted_in_order(matcher.shots)
-  var members: List<Int> = [layout.anchor], done = 0
-  while done < members.size {
-    member = members[done]
-    done += 1
-    for index in others {
-      if index == layout.anchor or members.has(index) { continue }
-      link = matcher.link(member, index, edit workspace)
-      :accepted(step) = link.verdict else continue
-      if link.is_loose() { continue }
-      layout.verdicts[index] = :accepted(layout.placement_of(member).then(step))
-      members.push(index)
-    }
-  }
+  others = layout.accepted_in_order(matcher.shots).filter(index => index != layout.anchor)
+  layout.place_outward([layout.anchor], others, (placed, shot) => {
+    link = matcher.link(placed, shot, edit workspace)
+    if link.verdict is :accepted(step) and not link.is_loose() { step } else { none }
+  })
 }
