@@ -17,14 +17,26 @@ const cameras = [
   Camera { zoom: 1.02, shift_y: -0.3, right_blur: 2.0 },
 ]
 
-data Outcome { aligned: Alignment, merged: List<u8>, sources: List<u16> }
+data Outcome { frame: Frame, aligned: Alignment, merged: List<u8>, sources: List<u16> }
 
-// The buffers start full of rubbish, which would show in the outcome if it were ever read.
-fn outcome_of(frame: Frame, shots: [List<u8>], rubbish: F32 = F32.nan()) -> Outcome {
+// Calls `merge`, or `merge_framed_like` if a shot is named. The buffers start full of rubbish,
+// which would show in the outcome if it were ever read.
+fn outcome_of(
+  frame: Frame,
+  shots: [List<u8>],
+  named: Int? = none,
+  rubbish: F32 = F32.nan(),
+) -> Outcome {
   var workspace = List.filled(workspace_size(frame), rubbish)
   var merged = snow(frame, 99), sources = List.filled(frame.area(), u16(999))
-  aligned = merge(frame, shots.map(shot => shot[..]), edit workspace, edit merged, edit sources)
-  Outcome { aligned, merged, sources }
+  slices = shots.map(shot => shot[..])
+  aligned = match named {
+    some(index) =>
+      merge_framed_like(frame, slices, index, edit workspace, edit merged, edit sources)
+    none => merge(frame, slices, edit workspace, edit merged, edit sources)
+  }
+
+  Outcome { frame, aligned, merged, sources }
 }
 
 fn trio() -> List<List<u8>> { cameras.map(camera => photograph(shape, 1, camera)) }
@@ -137,7 +149,8 @@ test "a reversed stack gives the same picture" {
 }
 
 test "what the workspace held doesn't matter" {
-  expect outcome_of(shape, trio(), 0.0) == outcome_of(shape, trio(), each(F32.nan(), 1e30))
+  expect outcome_of(shape, trio(), rubbish: 0.0)
+    == outcome_of(shape, trio(), rubbish: each(F32.nan(), 1e30))
 }
 
 fn merge_with_sizes(
@@ -218,18 +231,36 @@ test "odd stacks merge from accepted shots, whatever the workspace held" (
   frame = Frame { width, height }
   shots = odd_shots.map(shot => shot.draw(frame))
   outcome = outcome_of(frame, shots)
-  expect outcome == outcome_of(frame, shots, 1e30)
+  expect outcome == outcome_of(frame, shots, rubbish: 1e30)
   expect outcome.sources.all(source => outcome.aligned.verdicts[source] is :accepted(_))
 }
 
 const view = Frame { width: 600, height: 400 }
 const still = Camera {}
 
-// Whether a shot was accepted, and lies within a pixel of the truth as seen from the unmoved one.
+// How many pixels one shot is from the truth as it's seen from another, at the worst corner. Each
+// is an index and the camera that took it. It's endless if either was excluded.
+fn Outcome.error_between(self, picture: (Int, Camera), shot: (Int, Camera)) -> F64 {
+  :accepted(origin) = @aligned.verdicts[picture.0] else return F64.infinity()
+  :accepted(placement) = @aligned.verdicts[shot.0] else return F64.infinity()
+  misplacement(@frame, placement.seen_from(origin), picture.1, shot.1)
+}
+
+// Whether a shot is within a pixel, as it's seen from the unmoved one.
 fn Outcome.places(self, shot: Int, camera: Camera, unmoved: Int = 0) -> Bool {
-  :accepted(placement) = @aligned.verdicts[shot] else return false
-  :accepted(origin) = @aligned.verdicts[unmoved] else return false
-  misplacement(view, placement.seen_from(origin), still, camera) <= 1.0
+  @error_between((unmoved, still), (shot, camera)) <= 1.0
+}
+
+// Whether every shot is within the tolerance, as it's seen from the one that frames the picture.
+fn Outcome.places_all(self, takes: [Take], tolerance: F64 = 1.0) -> Bool {
+  picture = (@aligned.reference, takes[@aligned.reference].camera(@frame))
+  for index in 0..@aligned.verdicts.size {
+    if not (@error_between(picture, (index, takes[index].camera(@frame))) <= tolerance) {
+      return false
+    }
+  }
+
+  true
 }
 
 // Whether the picture has each berry whole and sharp where the reference shows it, and no other.
@@ -788,17 +819,6 @@ test "shots that drift until they share no pixel are merged, with no rectangle" 
   expect not outcome.accepted().has(false) and outcome.aligned.crop is none
 }
 
-// Whether every shot was accepted, with the picture's corners within a pixel of where they lie.
-fn Outcome.places_all(self, takes: [Take], frame: Frame = view) -> Bool {
-  picture = takes[@aligned.reference].camera(frame)
-  for index, verdict in @aligned.verdicts {
-    :accepted(placement) = verdict else return false
-    if misplacement(frame, placement, picture, takes[index].camera(frame)) > 1.0 { return false }
-  }
-
-  true
-}
-
 fn Outcome.is_cropped_near(self, wanted: Rectangle, tolerance: Int = 2) -> Bool {
   found = @aligned.crop else return false
   [
@@ -945,7 +965,7 @@ test "shots that drift through a wide angle are all placed, and one with a spun 
   takes =
     [4, 0, 7, 2, 5, 1, 6, 3][..].map(step => Take { degrees: 2.9 * F64(step), blur: F64(step % 3) })
   var shots = takes.map(how => scene.photograph(small_view, how))
-  expect outcome_of(small_view, shots).places_all(takes, small_view)
+  expect outcome_of(small_view, shots).places_all(takes)
 
   var spun = copy scene
   spun.discs = scene.discs[..scene.discs.size - 5] + dinners.turned(five_berries(), -20.0)
@@ -953,41 +973,33 @@ test "shots that drift through a wide angle are all placed, and one with a spun 
   expect outcome_of(small_view, shots).accepted() == List.filled_by(9, index => index < 8)
 }
 
-fn outcome_like(frame: Frame, shots: [List<u8>], named: Int) -> Outcome {
-  var workspace = List.filled(workspace_size(frame), F32.nan())
-  var merged = snow(frame, 99), sources = List.filled(frame.area(), u16(999))
-  pictures = shots.map(shot => shot[..])
-  aligned = merge_framed_like(frame, pictures, named, edit workspace, edit merged, edit sources)
-  Outcome { aligned, merged, sources }
-}
-
 test "an index that isn't in the stack is refused, unless the call would be anyway" {
   named = each(3, 65_536, -1, Int.max_value(), Int.min_value())
-  expect outcome_like(shape, trio(), named) fails :no_such_shot(index) and index == named
-  expect outcome_like(shape, [], named) fails :unmergeable(:no_shots)
-  expect outcome_like(thumbnail, trio(), named) fails :unmergeable(:wrong_shot_size(0))
+  expect outcome_of(shape, trio(), named: named) fails :no_such_shot(index) and index == named
+  expect outcome_of(shape, [], named: named) fails :unmergeable(:no_shots)
+  expect outcome_of(thumbnail, trio(), named: named) fails :unmergeable(:wrong_shot_size(0))
 }
 
 test "identical frames give that frame back, all from the named one" {
   (shot, named) = (snow(shape, 1), each(0..3))
-  outcome = outcome_like(shape, [shot, shot, shot], named)
+  outcome = outcome_of(shape, [shot, shot, shot], named: named)
   expect outcome.merged == shot and outcome.sources.all(source => source == named)
 }
 
 test "the named shot wins its ties with a copy" {
   (named, twin) = each((0, 3), (3, 0))
-  outcome = outcome_like(shape, trio() + [trio()[0]], named)
+  outcome = outcome_of(shape, trio() + [trio()[0]], named: named)
   expect outcome.sources[32 * 96 + 76] == named and not outcome.sources.has(u16(twin))
   expect outcome.sources[32 * 96 + 20] == 2
 }
 
 test "neither reversing nor a stray changes a picture that's framed like a named shot" {
   (good, named) = (series(4), each(0..4))
-  outcome = outcome_like(shape, good, named)
-  expect outcome.is_same_as(outcome_like(shape, good.reversed(), 3 - named), [3, 2, 1, 0])
+  outcome = outcome_of(shape, good, named: named)
+  expect outcome.is_same_as(outcome_of(shape, good.reversed(), named: 3 - named), [3, 2, 1, 0])
 
   with_stray = [each(Stray.black, Stray.other_scene).draw()] + good
-  expect outcome.is_same_as(outcome_like(shape, with_stray, named + 1), [1, 2, 3, 4])
+  expect outcome.is_same_as(outcome_of(shape, with_stray, named: named + 1), [1, 2, 3, 4])
 }
 
 test "in odd stacks, naming a shot changes the framing or nothing, and never who's accepted" (
@@ -999,7 +1011,7 @@ test "in odd stacks, naming a shot changes the framing or nothing, and never who
   set_time_limit(120s)
   frame = Frame { width, height }
   (shots, named) = (odd_shots.map(shot => shot.draw(frame)), Int(position) % odd_shots.size)
-  (unnamed, outcome) = (outcome_of(frame, shots), outcome_like(frame, shots, named))
+  (unnamed, outcome) = (outcome_of(frame, shots), outcome_of(frame, shots, named: named))
   expect outcome.accepted() == unnamed.accepted()
   if unnamed.accepted()[named] and named != unnamed.aligned.reference {
     expect outcome.aligned.reference == named
@@ -1011,7 +1023,7 @@ test "in odd stacks, naming a shot changes the framing or nothing, and never who
 test "the level one of three shots by hand gives a level picture" {
   set_time_limit(120s)
   takes = [-2.0, 0.0, 2.0][..].map(degrees => Take { degrees })
-  outcome = outcome_like(view, sharp_in_thirds(takes), 1)
+  outcome = outcome_of(view, sharp_in_thirds(takes), named: 1)
   expect outcome.aligned.reference == 1 and outcome.places_all(takes)
   expect outcome.placements()[1] == Placement { scale: 1.0, shift_x: 0.0, shift_y: 0.0, turn: 0.0 }
   expect outcome.turns()[0].is_near(-2.0, 0.05) and outcome.turns()[2].is_near(2.0, 0.05)
@@ -1023,7 +1035,7 @@ const wide_and_tight: List<Take> = [Take { blur: 4.0 }, Take { scale: 1.05 }]
 
 test "a soft, wide shot frames the picture, and supplies the border that the sharp one lacks" {
   set_time_limit(120s)
-  outcome = outcome_like(view, wide_and_tight.map(how => breakfast(how)), 0)
+  outcome = outcome_of(view, wide_and_tight.map(how => breakfast(how)), named: 0)
   expect outcome.aligned.reference == 0 and outcome.places_all(wide_and_tight)
 
   Placement { scale, shift_x, shift_y, .. } = outcome.placements()[1]
@@ -1044,35 +1056,35 @@ test "naming the shot that would have framed the picture changes nothing" {
   shots = wide_and_tight.map(how => breakfast(how))
   unnamed = outcome_of(view, shots)
   expect unnamed.aligned.reference == 1 and unnamed.aligned.crop == whole_view
-  expect outcome_like(view, shots, 1) == unnamed
+  expect outcome_of(view, shots, named: 1) == unnamed
 }
 
 test "naming a third of two shots is refused, but a short shot comes first" {
   var shots = wide_and_tight.map(how => breakfast(how))
-  expect outcome_like(view, shots, 2) fails :no_such_shot(2)
+  expect outcome_of(view, shots, named: 2) fails :no_such_shot(2)
   _ = shots[1].pop()
-  expect outcome_like(view, shots, 2) fails :unmergeable(:wrong_shot_size(1))
+  expect outcome_of(view, shots, named: 2) fails :unmergeable(:wrong_shot_size(1))
 }
 
 test "the end of a stack that drifts through ten degrees frames the picture" {
   set_time_limit(120s)
   takes = [-5.0, -2.5, 0.0, 2.5, 5.0][..].map(degrees => Take { degrees })
   shots = takes.map(how => breakfast(how))
-  outcome = outcome_like(view, shots, 0)
+  outcome = outcome_of(view, shots, named: 0)
   expect outcome.aligned.reference == 0 and outcome.places_all(takes)
   for index, turn in outcome.turns() { expect turn.is_near(2.5 * F64(index), 0.05) }
   expect outcome.is_cropped_near(Rectangle { left: 22, top: 46, width: 556, height: 308 }, 3)
 
   part = try outcome.aligned.crop
   expect part.width * part.height == most_covered(outcome.placements())
-  expect outcome.is_same_as(outcome_like(view, shots.reversed(), 4), [4, 3, 2, 1, 0])
+  expect outcome.is_same_as(outcome_of(view, shots.reversed(), named: 4), [4, 3, 2, 1, 0])
 }
 
 test "a named shot's own glare doesn't swell a glint" {
   set_time_limit(120s)
   scene = dinners.among_crumbs(dinners.glazed_tart())
   takes = [Take { ..fine, blur: 8.0 }, Take { ..fine, degrees: each(0.0, 2.0), scale: 1.05 }]
-  outcome = outcome_like(view, takes.map(how => scene.photograph(view, how)), 0)
+  outcome = outcome_of(view, takes.map(how => scene.photograph(view, how)), named: 0)
   expect outcome.aligned.reference == 0 and outcome.accepted() == [true, true]
 
   glint = dinners.glazed_tart()[1]
@@ -1085,7 +1097,7 @@ test "a named shot whose flash didn't fire doesn't turn a white backdrop gray" {
     developed(scene, Camera { exposure: if index == 0 { 0.35 } else { 1.05 }, noise: 2.0 }, index)
   })
 
-  outcome = outcome_like(thumbnail, shots, 0)
+  outcome = outcome_of(thumbnail, shots, named: 0)
   expect outcome.aligned.reference == 0 and backdrop_level(outcome.merged) > 254.0
 }
 
@@ -1093,7 +1105,7 @@ test "a named shot frames the picture even if others drifted right out of it" {
   set_time_limit(120s)
   drifting = List.filled_by(14, index => photograph(shape, 1, Camera { shift_x: 8.0 * F64(index) }))
   named = each(0, 13)
-  outcome = outcome_like(shape, drifting, named)
+  outcome = outcome_of(shape, drifting, named: named)
   expect outcome.aligned.reference == named and outcome.aligned.crop is none
   expect difference(outcome.merged, drifting[named]) < 1.5
 }
@@ -1104,7 +1116,7 @@ test "tomatoes that are as bright as their leaves are placed, and come out sharp
   sharp = scene.photograph(view, fine)
   whole: List<List<u8>> = [sharp, scene.photograph(view, Take { ..fine, blur })]
   for shots in [whole, scene.half_soft(view, 300, blur, fine)] {
-    outcome = outcome_like(view, shots, 0)
+    outcome = outcome_of(view, shots, named: 0)
     expect outcome.places(1, still)
     expect difference(outcome.merged, sharp) < 1.5
   }
@@ -1148,8 +1160,8 @@ test "in any two colors, food that fills the frame is placed and comes out sharp
     [sharp, scene.photograph(small_view, Take { blur: F64(blur) })]
   }
 
-  outcome = outcome_like(small_view, shots, 0)
-  expect outcome.places_all([Take {}, Take {}], small_view)
+  outcome = outcome_of(small_view, shots, named: 0)
+  expect outcome.places_all([Take {}, Take {}])
   expect difference(outcome.merged, sharp) < 1.5
 }
 
@@ -1163,7 +1175,7 @@ test "berries of any color on a plate of any other come from the sharp shot" (
   food = five_berries().map(disc => Disc { ..disc, color })
   scene = Dinner { discs: [plate, Disc { ..plate, radius: 135.0, color: under }] + food }
   shots = [Take {}, Take { blur: F64(blur) }][..].map(how => scene.photograph(small_view, how))
-  outcome = outcome_like(small_view, shots, 0)
+  outcome = outcome_of(small_view, shots, named: 0)
   expect outcome.accepted() == [true, true]
   for at, source in outcome.sources {
     if source != 0 {
@@ -1174,7 +1186,7 @@ test "berries of any color on a plate of any other come from the sharp shot" (
 
 fn soup_turned_by(top: Tabletop, degrees: F64) -> Outcome {
   shots = [fine, Take { ..fine, degrees }][..].map(how => top.with_soup().photograph(view, how))
-  outcome_like(view, shots, 0)
+  outcome_of(view, shots, named: 0)
 }
 
 test "a bowl of soup that's turned by up to three degrees is straightened" {
@@ -1199,24 +1211,18 @@ test "a bowl of soup that's turned further is straightened or excluded" {
   expect outcome.places(1, Take { degrees }.camera(view)) or outcome.accepted().has(false)
 }
 
-// How far a corner is from the truth, in a picture that's framed like the unmoved first shot.
-fn Outcome.error_of_second(self, how: Take) -> F64 {
-  expect @accepted() == [true, true]
-  misplacement(view, @placements()[1], still, how.camera(view))
-}
-
 test "a turned bowl of soup is straightened between shots with opposite focus" {
   set_time_limit(120s)
   (scene, turned) = (Tabletop.plain.with_soup(), Take { ..fine, degrees: 3.0 })
   shots = [scene.half_soft(view, 300, 3.0, fine)[0], scene.half_soft(view, 300, 3.0, turned)[1]]
-  expect outcome_like(view, shots, 0).error_of_second(turned) <= 2.0
+  expect outcome_of(view, shots, named: 0).places_all([fine, turned], 2.0)
 }
 
 test "a blurred bowl of soup isn't taken for a turned one" {
   set_time_limit(120s)
   takes = [0.0, 4.0, 8.0][..].map(blur => Take { ..fine, blur })
   outcome =
-    outcome_like(view, takes.map(how => Tabletop.plain.with_soup().photograph(view, how)), 0)
+    outcome_of(view, takes.map(how => Tabletop.plain.with_soup().photograph(view, how)), named: 0)
   expect outcome.places_all(takes) and outcome.turns() == [0.0, 0.0, 0.0]
 }
 
@@ -1230,14 +1236,14 @@ test "blur on a burnt-out backdrop isn't taken for a change of scale, and doesn'
   )
 
   shots = [scene.photograph(view, fine), scene.photograph(view, how)]
-  expect outcome_like(view, shots, 0).error_of_second(how) <= tolerance
+  expect outcome_of(view, shots, named: 0).places_all([fine, how], tolerance)
 }
 
 test "a burnt-out backdrop doesn't squash a tart that's sharp from back to front by turns" {
   set_time_limit(120s)
   takes = [100.0, 200.0, 300.0][..].map(sharp_row => Take { ..fine, sharp_row })
   shots = takes.map(how => dinners.tart_on_white(350).photograph(view, how))
-  expect outcome_like(view, shots, 0).places_all(takes)
+  expect outcome_of(view, shots, named: 0).places_all(takes)
 }
 
 test "a cake that's turned by ten degrees is excluded for its turn" {
@@ -1254,7 +1260,7 @@ test "all of a burnt-out plate's rim comes from the sharp shot" {
   set_time_limit(120s)
   scene = Dinner { discs: dinners.crumbs() + [Disc { ..plate, color: [350; 3] }] + five_berries() }
   shots = [0.0, each(3.0, 4.0, 5.0)][..].map(blur => scene.photograph(view, Take { ..fine, blur }))
-  outcome = outcome_like(view, shots, 0)
+  outcome = outcome_of(view, shots, named: 0)
   expect outcome.accepted() == [true, true]
   for at, level in outcome.merged { expect (Int(level) - shots[0][at]).abs() <= 2 }
 }

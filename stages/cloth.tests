@@ -1,13 +1,7 @@
-import ./luma
+import ./planes { finest_band }
 import ./tables { Table, Weave }
 
 const shape = Frame { width: 75, height: 50 }
-
-fn finest_band(shot: [u8]) -> List<F32> {
-  var bands = List.filled(pyramid.size(shape), F32(0))
-  luma.split(shape, shot, edit bands)
-  copy bands[..shape.area()]
-}
 
 test "a cloth is seen, and has a dish just when one stands on it" {
   scene = Table {
@@ -16,13 +10,13 @@ test "a cloth is seen, and has a dish just when one stands on it" {
     dish: each(:cake, :nothing),
   }
 
-  band = finest_band(scene.photograph(shape))
+  band = finest_band(shape, scene.photograph(shape))
   cloth = Cloth(shape, band)
   expect cloth.is_seen and (cloth.extras() == :dish) == (scene.dish == :cake)
 }
 
 test "the dish keeps a berry, and none of the cloth around the plate" {
-  band = finest_band(Table {}.photograph(shape))
+  band = finest_band(shape, Table {}.photograph(shape))
   dish = Cloth(shape, band).dish()
   expect dish[25 * 75 + 46] < -10.0
   for at, value in dish {

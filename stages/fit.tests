@@ -1,14 +1,11 @@
-import ./luma
 import ./placement { unmoved }
-import ./pyramid
+import ./planes { finest_band }
 import ./scenes { Camera, misplacement, photograph }
 
 const band = Frame { width: 72, height: 48 }
 
-fn finest_band(seed: Int, camera: Camera) -> List<F32> {
-  var bands = List.filled(pyramid.size(band), F32(0))
-  luma.split(band, photograph(band, seed, camera), edit bands)
-  bands
+fn waves(seed: Int, camera: Camera) -> List<F32> {
+  finest_band(band, photograph(band, seed, camera))
 }
 
 fn refined(picture: [F32], shot: [F32]) -> (Fit, F64)? {
@@ -16,7 +13,7 @@ fn refined(picture: [F32], shot: [F32]) -> (Fit, F64)? {
 }
 
 test "a band fits itself exactly" {
-  plane = finest_band(1, Camera {})
+  plane = waves(1, Camera {})
   (fit, agreement) = try refined(plane, plane)
   expect fit == Fit { placement: unmoved }
   expect agreement.is_near(1.0, 1e-9)
@@ -32,19 +29,19 @@ test "a fit is good to a tenth of a pixel, whatever the focus and exposure" {
     exposure: each(0.5, 1.0),
   }
 
-  (fit, agreement) = try refined(finest_band(1, picture), finest_band(1, shot))
+  (fit, agreement) = try refined(waves(1, picture), waves(1, shot))
   expect misplacement(band, fit.placement, picture, shot) < 0.1
   expect agreement > 0.8
 }
 
 test "a turn is measured" {
   turn = each(-0.015, 0.01)
-  (fit, _) = try refined(finest_band(1, Camera {}), finest_band(1, Camera { turn }))
+  (fit, _) = try refined(waves(1, Camera {}), waves(1, Camera { turn }))
   expect fit.placement.turn.to_radians().is_near(turn, 0.001)
 }
 
 fn reading_of(seed: Int, shot: Camera) -> Reading? {
-  (ours, theirs) = (finest_band(seed, Camera {}), finest_band(seed, shot))
+  (ours, theirs) = (waves(seed, Camera {}), waves(seed, shot))
   read_turn(band, ours, theirs, (try refined(ours, theirs)).0)
 }
 
@@ -65,7 +62,7 @@ test "rings give no reading of a turn" {
 }
 
 test "a straightened fit stays straight" {
-  (picture, shot) = (finest_band(1, Camera {}), finest_band(1, Camera { turn: 0.01, shift_x: 0.5 }))
+  (picture, shot) = (waves(1, Camera {}), waves(1, Camera { turn: 0.01, shift_x: 0.5 }))
   turned = Fit { placement: unmoved }.turned_about(band.center(), 0.6)
   (fit, _) = try refine(band, picture, shot, turned.held_at(band, 0.0))
   expect fit.placement.turn == 0.0 and fit.placement.shift_x.is_near(0.5, 0.2)
@@ -79,5 +76,5 @@ test "stripes are fitted across, and left alone along their length" {
 }
 
 test "a blank band has no fit" {
-  expect refined(finest_band(1, Camera {}), List.filled(band.area(), F32(0))) is none
+  expect refined(waves(1, Camera {}), List.filled(band.area(), F32(0))) is none
 }

@@ -1,14 +1,9 @@
-import ./luma
-import ./pyramid
+import ./planes { finest_band }
 import ./scenes { Camera, misplacement, photograph }
 
 const band = Frame { width: 60, height: 40 }
 
-fn finest_band(camera: Camera) -> List<F32> {
-  var bands = List.filled(pyramid.size(band), F32(0))
-  luma.split(band, photograph(band, 1, camera), edit bands)
-  bands
-}
+fn waves(camera: Camera) -> List<F32> { finest_band(band, photograph(band, 1, camera)) }
 
 // Half a step in each direction is 0.71 pixels, and half a step of scale is 0.45 more at a corner.
 test "the search lands within half a step of the truth" {
@@ -19,7 +14,7 @@ test "the search lands within half a step of the truth" {
     left_blur: 1.0,
   }
 
-  found = best_placement(band, finest_band(Camera {}), finest_band(camera), unturned)
+  found = best_placement(band, waves(Camera {}), waves(camera), unturned)
   expect misplacement(band, found, Camera {}, camera) < 1.16
 }
 
@@ -32,7 +27,7 @@ test "the search finds a turn, along with a shift and a change of scale" {
     turn: each(-0.052, 0.03, 0.052),
   }
 
-  found = best_placement(band, finest_band(Camera {}), finest_band(camera), turned)
+  found = best_placement(band, waves(Camera {}), waves(camera), turned)
   expect misplacement(band, found, Camera {}, camera) < 1.36
 }
 
@@ -42,6 +37,6 @@ test "a repeating pattern gets the shortest shift that matches" {
 }
 
 test "a blank shot stays where it is" {
-  expect best_placement(band, finest_band(Camera {}), List.filled(band.area(), F32(0)), unturned)
+  expect best_placement(band, waves(Camera {}), List.filled(band.area(), F32(0)), unturned)
     == unmoved
 }

@@ -5,20 +5,22 @@ import ./verdict { Verdict }
 
 const shape = Frame { width: 96, height: 48 }
 
-fn chosen(cameras: [Camera], verdicts: [Verdict], reference: Size = 0) -> List<u16> {
-  shots = cameras.map(camera => photograph(shape, 1, camera))
-  var workspace = List.filled(workspace_size(shape), F32.nan())
-  var sources = List.filled(shape.area(), u16(999))
-  alignment = Alignment { reference, verdicts }
-  choose(
-    shape,
-    shots.map(shot => shot[..]),
-    alignment,
-    List.filled(shots.size, []),
-    edit workspace,
-    edit sources,
-  )
+// The map for shots that have no glare. The buffers start full of rubbish.
+fn sources_of(
+  frame: Frame,
+  shots: [List<u8>],
+  verdicts: [Verdict],
+  reference: Size = 0,
+) -> List<u16> {
+  var workspace = List.filled(workspace_size(frame), F32.nan())
+  var sources = List.filled(frame.area(), u16(999))
+  (alignment, glare) = (Alignment { reference, verdicts }, List.filled(shots.size, List<Patch>()))
+  choose(frame, shots.map(shot => shot[..]), alignment, glare, edit workspace, edit sources)
   sources
+}
+
+fn chosen(cameras: [Camera], verdicts: [Verdict], reference: Size = 0) -> List<u16> {
+  sources_of(shape, cameras.map(camera => photograph(shape, 1, camera)), verdicts, reference)
 }
 
 test "each side comes from the shot that's sharp there" {
@@ -82,17 +84,7 @@ test "a plain plate next to a sharp edge comes from the shot in which that edge 
     u8((120 + (at / 3 % 256 - 128) * 100 / blur).clamp(20, 220))
   }))
 
-  var workspace = List.filled(workspace_size(wide), F32.nan())
-  var sources = List.filled(wide.area(), u16(999))
-  alignment = Alignment { reference: 0, verdicts: [:accepted(unmoved), :accepted(unmoved)] }
-  choose(
-    wide,
-    shots.map(shot => shot[..]),
-    alignment,
-    List.filled(shots.size, []),
-    edit workspace,
-    edit sources,
-  )
+  sources = sources_of(wide, shots[..], [:accepted(unmoved); 2])
   expect sources.chunk(128, 256)[88..168].all(source => source == 1)
 }
 
@@ -103,18 +95,7 @@ fn halo_beside_rim(table: u8, plate: u8, radius: Int) -> Int {
   sharp = List.filled_by(3 * 600, at => if at < 3 * 300 { table } else { plate })
   rows = [sharp, Blur.in_light.soften(line, sharp, radius, (_, _) => true)]
   shots = rows[..].map(row => List.filled_by(3 * frame.area(), at => row[at % row.size]))
-
-  var workspace = List.filled(workspace_size(frame), F32.nan())
-  var sources = List.filled(frame.area(), u16(999))
-  alignment = Alignment { reference: 0, verdicts: [:accepted(unmoved), :accepted(unmoved)] }
-  choose(
-    frame,
-    shots.map(shot => shot[..]),
-    alignment,
-    List.filled(shots.size, []),
-    edit workspace,
-    edit sources,
-  )
+  sources = sources_of(frame, shots, [:accepted(unmoved); 2])
 
   var worst = 0
   for x, source in sources.chunk(300, 600) {
