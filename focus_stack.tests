@@ -111,7 +111,7 @@ fn Stray.draw(self) -> List<u8> {
     :black => List.filled(3 * shape.area(), u8(0))
     :static => snow(shape, 1)
     :other_scene => photograph(shape, 2)
-    :turned => photograph(shape, 1, Camera { turn: 0.2 })
+    :turned => photograph(shape, 1, Camera { turn_tangent: 0.2 })
     :far => photograph(shape, 1, Camera { shift_x: 35.0 })
   }
 }

@@ -186,14 +186,16 @@ fn Take.sees(self, point: Int, turn: (F64, F64)) -> (F64, F64) {
   (plate.x + cosine * right + sine * down, plate.y - sine * right + cosine * down)
 }
 
-fn Take.turn(self) -> (F64, F64) { (@degrees.to_radians().sin(), @degrees.to_radians().cos()) }
+fn Take.sine_and_cosine(self) -> (F64, F64) {
+  (@degrees.to_radians().sin(), @degrees.to_radians().cos())
+}
 
 // A camera that's held in the same way, for a frame of any size.
 pub fn Take.camera(self, frame: Frame) -> Camera {
   (angle, unit) = (@degrees.to_radians(), F64(frame.width) / 600.0)
   Camera {
     zoom: @scale / angle.cos(),
-    turn: angle.tan(),
+    turn_tangent: angle.tan(),
     shift_x: unit * @right,
     shift_y: unit * @down,
   }
@@ -232,7 +234,7 @@ fn Dinner.light(self, frame: Frame, how: Take) -> List<F64> {
 
   mottles =
     [@mottle] + List.filled<Mottle?>(1 + @slabs.size, none) + @discs.map(disc => disc.mottle)
-  (points, turn) = (width / frame.width, how.turn())
+  (points, turn) = (width / frame.width, how.sine_and_cosine())
   var light = List.filled(3 * frame.area(), 0.0)
   for point, index in on_top {
     at = point / width / points * frame.width + point % width / points
@@ -254,7 +256,7 @@ fn Dinner.light(self, frame: Frame, how: Take) -> List<F64> {
 fn Dinner.under_discs(self, width: Int, height: Int, how: Take) -> List<Int> {
   if @square is none and @slabs.is_empty() { return List.filled(width * height, 0) }
 
-  turn = how.turn()
+  turn = how.sine_and_cosine()
   List.filled_by(width * height, point => {
     (x, y) = how.sees(point, turn)
     for index, slab in reverse @slabs {

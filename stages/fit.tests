@@ -35,9 +35,9 @@ test "a fit is good to a tenth of a pixel, whatever the focus and exposure" {
 }
 
 test "a turn is measured" {
-  turn = each(-0.015, 0.01)
-  (fit, _) = try refined(waves(1, Camera {}), waves(1, Camera { turn }))
-  expect fit.placement.turn.to_radians().is_near(turn, 0.001)
+  turn_tangent = each(-0.015, 0.01)
+  (fit, _) = try refined(waves(1, Camera {}), waves(1, Camera { turn_tangent }))
+  expect fit.placement.turn.to_radians().is_near(turn_tangent, 0.001)
 }
 
 fn reading_of(seed: Int, shot: Camera) -> Reading? {
@@ -46,11 +46,11 @@ fn reading_of(seed: Int, shot: Camera) -> Reading? {
 }
 
 test "a reading is within a few errors of the turn, and grain makes its error larger" {
-  (seed, turn) = (each(1..9), each(-0.01, 0.0, 0.004))
-  clean = try reading_of(seed, Camera { turn, shift_x: 0.3 })
-  grainy = try reading_of(seed, Camera { turn, shift_x: 0.3, noise: 25.0 })
+  (seed, turn_tangent) = (each(1..9), each(-0.01, 0.0, 0.004))
+  clean = try reading_of(seed, Camera { turn_tangent, shift_x: 0.3 })
+  grainy = try reading_of(seed, Camera { turn_tangent, shift_x: 0.3, noise: 25.0 })
   for reading in [clean, grainy] {
-    expect reading.angle.is_near(turn.to_degrees(), 3.0 * reading.error)
+    expect reading.angle.is_near(turn_tangent.to_degrees(), 3.0 * reading.error)
   }
 
   expect clean.error < 0.04 and clean.error < grainy.error < 0.2
@@ -62,7 +62,7 @@ test "rings give no reading of a turn" {
 }
 
 test "a straightened fit stays straight" {
-  (picture, shot) = (waves(1, Camera {}), waves(1, Camera { turn: 0.01, shift_x: 0.5 }))
+  (picture, shot) = (waves(1, Camera {}), waves(1, Camera { turn_tangent: 0.01, shift_x: 0.5 }))
   turned = Fit { placement: unmoved }.turned_about(band.center(), 0.6)
   (fit, _) = try refine(band, picture, shot, turned.held_at(band, 0.0))
   expect fit.placement.turn == 0.0 and fit.placement.shift_x.is_near(0.5, 0.2)

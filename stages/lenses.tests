@@ -33,7 +33,10 @@ pub fn Blur.sharp(
       x = F64(at % frame.width * points + point % points) - F64(points) * camera.shift_x
       y = F64(at / frame.width * points + point / points) - F64(points) * camera.shift_y
       (across, down) = ((x - 299.5) / camera.zoom, (y - 199.5) / camera.zoom)
-      color = color_at(299.5 + across + camera.turn * down, 199.5 + down - camera.turn * across)
+      color = color_at(
+        299.5 + across + camera.turn_tangent * down,
+        199.5 + down - camera.turn_tangent * across,
+      )
       for channel in 0..3 { sum[channel] += amounts[color[channel]] }
     }
 

@@ -79,7 +79,7 @@ fn error_between(seed: Int, picture: Camera, shot: Camera) -> F64? {
 }
 
 test "a turned shot is placed, even if the turn is slight" {
-  expect error_between(1, Camera {}, Camera { turn: each(0.03, 0.005) }) is some(error)
+  expect error_between(1, Camera {}, Camera { turn_tangent: each(0.03, 0.005) }) is some(error)
     and error < 0.1
 }
 
@@ -95,20 +95,21 @@ test "a turn of up to three degrees is found, together with any small move" (
     zoom: 1.0 + 0.001 * F64(zoom),
     shift_x: 0.12 * F64(across),
     shift_y: 0.08 * F64(down),
-    turn: 0.000525 * F64(turn),
+    turn_tangent: 0.000525 * F64(turn),
     right_blur: 2.0,
     noise: 2.0,
   }
 
   // A turn that moves the corners by under a pixel may be in doubt, and is then left as it is.
-  tolerance = if shot.turn.abs() * shape.radius() < 1.0 { 1.0 } else { 0.5 }
+  tolerance = if shot.turn_tangent.abs() * shape.radius() < 1.0 { 1.0 } else { 0.5 }
   expect error_between(seed, Camera { left_blur: 2.0, noise: 2.0 }, shot) is some(error)
     and error < tolerance
 }
 
 test "a shot that's turned further is placed or excluded, and past ten degrees it's excluded" {
   (seed, degrees) = (each(1..5), F64(each(-30..31)) / 2.0)
-  if error_between(seed, Camera {}, Camera { turn: degrees.to_radians().tan() }) is some(error) {
+  if error_between(seed, Camera {}, Camera { turn_tangent: degrees.to_radians().tan() })
+      is some(error) {
     expect error < 0.5 and degrees.abs() <= 10.0
   }
 }
@@ -212,10 +213,12 @@ test "on any cloth, a small tart is enough to tell one check from the next" {
 test "on any cloth, a turned shot is placed, unless it's turned too far" {
   set_time_limit(120s)
   setting = Setting { weave: each(Weave.all), square: each(10, 20), dish: each(:cake, :macarons) }
-  moved =
-    each(Camera { turn: 0.02 }, Camera { turn: -0.052, zoom: 0.94, shift_x: 26.0, shift_y: -15.0 })
+  moved = each(
+    Camera { turn_tangent: 0.02 },
+    Camera { turn_tangent: -0.052, zoom: 0.94, shift_x: 26.0, shift_y: -15.0 },
+  )
   expect setting.error(moved) is some(error) and error <= setting.tolerance()
-  expect setting.error(Camera { ..moved, turn: 0.2 }) is none
+  expect setting.error(Camera { ..moved, turn_tangent: 0.2 }) is none
 }
 
 // Finer squares are past the limit that README.md gives.
@@ -350,11 +353,15 @@ data Tripod {
   noise: Noise,
 }
 
-fn Tripod.verdict(self, turn: F64 = 0.0) -> Verdict {
+fn Tripod.verdict(self, turn_tangent: F64 = 0.0) -> Verdict {
   color = [dark, [120, 115, 110], [250, 250, 250]][Int(@backdrop)]
   scene = Backdrop { color, has_plate: true, food: @food }
   camera = Camera { shift_x: F64(@across), shift_y: 0.6 * F64(@down) }
-  shots = [0.0, turn].map(angle => scene.photograph(view, Camera { ..camera, turn: angle }))
+  shots = [0.0, turn_tangent].map(tangent => scene.photograph(view, Camera {
+    ..camera,
+    turn_tangent: tangent,
+  }))
+
   picture = Blur.in_light.soften(view, shots[0], @radius, (x, y) => @is_near(x, y))
   shot = Blur.in_light.soften(view, shots[1], @radius, (x, y) => not @is_near(x, y))
   sensor = Camera { noise: F64(@noise) }
@@ -397,9 +404,9 @@ test "a plate on a plain backdrop that was turned by three degrees is straighten
 }
 
 test "heavy blur doesn't hide a slight turn, if there's detail everywhere" {
-  (seed, turn) = (each(1..5), each(-0.02, 0.02))
+  (seed, turn_tangent) = (each(1..5), each(-0.02, 0.02))
   (picture, shot) =
-    (Camera { left_blur: 3.0, noise: 4.0 }, Camera { turn, right_blur: 3.0, noise: 4.0 })
+    (Camera { left_blur: 3.0, noise: 4.0 }, Camera { turn_tangent, right_blur: 3.0, noise: 4.0 })
   expect error_between(seed, picture, shot) is some(error) and error < 0.5
 }
 

@@ -7,12 +7,13 @@ import ./frame { Frame }
 import ./placement { Placement }
 
 // The blur is a Gaussian's deviation in pixels. The scene's left and right halves lie at different
-// depths. The camera zooms and turns about the center of the frame.
+// depths. The camera zooms and turns about the center of the frame. Its turn is the tangent of the
+// angle, so 0.052 is the 3 degrees that a Placement would give.
 pub data Camera {
   zoom: F64 = 1.0,
   shift_x: F64 = 0.0,
   shift_y: F64 = 0.0,
-  turn: F64 = 0.0,
+  turn_tangent: F64 = 0.0,
   left_blur: F64 = 0.0,
   right_blur: F64 = 0.0,
   exposure: F64 = 1.0,
@@ -66,14 +67,14 @@ fn waves_of(seed: Int, camera: Camera) -> List<Wave> {
 
 // Where a point of the scene is in a photograph. Both are measured from the center.
 fn Camera.shows(self, x: F64, y: F64) -> (F64, F64) {
-  zoom = @zoom / (1.0 + @turn * @turn)
-  (zoom * (x - @turn * y) + @shift_x, zoom * (y + @turn * x) + @shift_y)
+  zoom = @zoom / (1.0 + @turn_tangent * @turn_tangent)
+  (zoom * (x - @turn_tangent * y) + @shift_x, zoom * (y + @turn_tangent * x) + @shift_y)
 }
 
 // The other way round.
 fn Camera.sees(self, x: F64, y: F64) -> (F64, F64) {
   (across, down) = ((x - @shift_x) / @zoom, (y - @shift_y) / @zoom)
-  (across + @turn * down, down - @turn * across)
+  (across + @turn_tangent * down, down - @turn_tangent * across)
 }
 
 // Where a placement puts a point, in README.md's words.

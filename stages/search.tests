@@ -24,7 +24,7 @@ test "the search finds a turn, along with a shift and a change of scale" {
     zoom: each(0.92, 1.06),
     shift_x: each(-5.3, 2.6),
     shift_y: 1.4,
-    turn: each(-0.052, 0.03, 0.052),
+    turn_tangent: each(-0.052, 0.03, 0.052),
   }
 
   found = best_placement(band, waves(Camera {}), waves(camera), turned)

@@ -139,8 +139,8 @@ test "drifting shots that are out of order are all placed" {
 // much as can be corrected, and some show another scene.
 fn wandering(edit rng: random.Rng) -> List<List<u8>> {
   List.filled_by(4 + rng.below(2), index => {
-    turn = if rng.below(3) == 0 { 0.3 * rng.float() - 0.15 } else { 0.0 }
-    camera = Camera { shift_x: 6.0 * F64(index) + 3.0 * rng.float(), turn }
+    turn_tangent = if rng.below(3) == 0 { 0.3 * rng.float() - 0.15 } else { 0.0 }
+    camera = Camera { shift_x: 6.0 * F64(index) + 3.0 * rng.float(), turn_tangent }
     photograph(shape, if rng.below(6) == 0 { 2 } else { 1 }, camera)
   })
 }
@@ -158,7 +158,7 @@ test "the order never decides which shots are accepted" (seed: u16) {
 // The smaller step moves the corners by two thirds of a pixel, and the larger is three degrees.
 test "turns add up through a line of neighbors" {
   step = each(0.015, 0.052)
-  turning = List.filled_by(7, index => Camera { turn: step * F64(index) })
+  turning = List.filled_by(7, index => Camera { turn_tangent: step * F64(index) })
   alignment = aligned(turning.map(camera => photograph(shape, 1, camera)))
   for index, verdict in alignment.verdicts {
     :accepted(placement) = verdict else panic("shot {index} was excluded")
@@ -177,7 +177,7 @@ type Accident = bumped | turned | zoomed
 fn Accident.befall(self, camera: Camera, share: F64) -> Camera {
   match self {
     :bumped => Camera { ..camera, shift_x: 14.0 * share }
-    :turned => Camera { ..camera, turn: 0.18 * share }
+    :turned => Camera { ..camera, turn_tangent: 0.18 * share }
     :zoomed => Camera { ..camera, zoom: 1.0 + 0.3 * share }
   }
 }
@@ -193,7 +193,7 @@ test "whatever befalls one shot, the good ones are all accepted" (
   var trembling = List.filled_by(5, _ => Camera {
     zoom: 0.98 + 0.04 * rng.float(),
     shift_x: 6.0 * rng.float() - 3.0,
-    turn: 0.016 * rng.float() - 0.008,
+    turn_tangent: 0.016 * rng.float() - 0.008,
   })
 
   unlucky = if is_middle { 2 } else { rng.below(5) }
