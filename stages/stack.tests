@@ -6,6 +6,7 @@ import ./scenes { Camera, misplacement, photograph, snow }
 import ./tables { Table }
 
 const shape = Frame { width: 72, height: 48 }
+const dinner_view = Frame { width: 300, height: 200 }
 
 const cameras = [
   Camera { zoom: 0.98, shift_x: 1.5, left_blur: 1.0 },
@@ -28,6 +29,25 @@ fn Alignment.between(self, picture: Int, shot: Int) -> Placement {
 }
 
 fn blank() -> List<u8> { List.filled(3 * shape.area(), u8(7)) }
+
+// What became of a shot. One that's crooked was accepted, but with a corner over a pixel off.
+type Fate = placed | crooked | excluded
+
+// Each shot gets a grain of its own. They're judged from the sharpest one that's accepted.
+fn fates_of(scene: Dinner, takes: [Take]) -> List<Fate> {
+  shots =
+    List.filled_by(takes.size, seed => scene.photograph(dinner_view, Take { ..takes[seed], seed }))
+  alignment = aligned(shots, dinner_view)
+  origin = alignment.accepted().min_by(index => takes[index].blur) else panic("none was accepted")
+  List.filled_by(takes.size, index => {
+    if alignment.verdicts[index] is :excluded(_) { return Fate.excluded }
+    (picture, shot) = (takes[origin].camera(dinner_view), takes[index].camera(dinner_view))
+    error = misplacement(dinner_view, alignment.between(origin, index), picture, shot)
+    if error <= 1.0 { :placed } else { :crooked }
+  })
+}
+
+// Framing.
 
 test "the picture is framed like the most magnified shot" {
   alignment = aligned(cameras.map(camera => photograph(shape, 1, camera)))
@@ -61,6 +81,8 @@ test "a named shot that's nearly black frames the picture, if it lines up" {
   alignment = aligned(shots, named: 3)
   expect alignment.reference == 3 and not accepted(alignment).has(false)
 }
+
+// Choosing the group, in any order.
 
 test "a stray shot is the only one excluded, wherever it is" {
   var shots = cameras.map(camera => photograph(shape, 1, camera))
@@ -202,6 +224,21 @@ test "whatever befalls one shot, the good ones are all accepted" (
   for index, verdict in alignment.verdicts { expect verdict is :accepted(_) or index == unlucky }
 }
 
+test "a good shot that lines up only with a nearly black one stays excluded" {
+  set_time_limit(120s)
+  light = each(0.015, 1.0)
+  views = [(0.0, Take {}), (0.0, Take { blur: 4.0 }), (55.0, Take { light }), (110.0, Take {})]
+  shots = views[..].map(((shift, how)) => {
+    Dinner { discs: dinners.moved([plate] + dinners.five_berries(), shift, 0.0) }.photograph(
+      dinner_view, how,
+    )
+  })
+
+  expect accepted(aligned(shots, dinner_view)) == [true, true, true, light == 1.0]
+}
+
+// Shots that missed focus.
+
 // It has bands that are finer than the searched one.
 const view = Frame { width: 192, height: 128 }
 
@@ -255,7 +292,7 @@ test "sharp shots line up with each other, whichever others missed focus" (
   expect error_among_sharp(seed, radii) < 0.05
 }
 
-const dinner_view = Frame { width: 300, height: 200 }
+// Food that moved.
 
 // Berries on a plate. A glossy one has a glint with `glow` times the light of white.
 data Serving {
@@ -389,6 +426,32 @@ test "a blurred shot doesn't vouch for a turned plate" (blur: HeavyBlur, seed: u
   expect accepted(aligned(order.map(at => shots[at]), dinner_view)) == order.map(at => at != 3)
 }
 
+// The berries outweigh the table, so a fit would follow them and put the table out of line.
+test "a plate that was spun a little on a faint table isn't taken for a turned camera" {
+  set_time_limit(120s)
+  (berries, degrees) = (dinners.five_berries(), each(-6.0, 5.0))
+  shots = [berries, dinners.turned(berries, degrees)].map(food => {
+    dinners.among_crumbs(food, [70, 60, 50]).photograph(dinner_view)
+  })
+
+  expect accepted(aligned(shots, dinner_view)).has(false)
+}
+
+test "a far turned shot doesn't get in by a plate that was spun most of the way back" {
+  set_time_limit(120s)
+  (berries, degrees) = (dinners.five_berries(), each(-16.0, 22.0, 35.0))
+  table =
+    each(dinners.on_cloth([]), dinners.among_crumbs([]), dinners.among_crumbs([], [70, 60, 50]))
+  shots = [(0.0, 0.0), (degrees, 2.0 - degrees)][..].map(((turn, spin)) => {
+    scene = Dinner { ..table, discs: table.discs + dinners.turned(berries, spin) }
+    scene.photograph(dinner_view, Take { degrees: turn })
+  })
+
+  expect accepted(aligned(shots, dinner_view)).has(false)
+}
+
+// Turns.
+
 // Each has something white or pale that shows how the camera was held.
 type Pale = checks | crumbs | sugar | cream | icing
 
@@ -404,23 +467,6 @@ fn Pale.scene(self, is_glossy: Bool) -> Dinner {
 
   if is_glossy and self is :cream | :icing { scene.discs = dinners.glossy(scene.discs, 16.0) }
   scene
-}
-
-// What became of a shot. One that's crooked was accepted, but with a corner over a pixel off.
-type Fate = placed | crooked | excluded
-
-// Each shot gets a grain of its own. They're judged from the sharpest one that's accepted.
-fn fates_of(scene: Dinner, takes: [Take]) -> List<Fate> {
-  shots =
-    List.filled_by(takes.size, seed => scene.photograph(dinner_view, Take { ..takes[seed], seed }))
-  alignment = aligned(shots, dinner_view)
-  origin = alignment.accepted().min_by(index => takes[index].blur) else panic("none was accepted")
-  List.filled_by(takes.size, index => {
-    if alignment.verdicts[index] is :excluded(_) { return Fate.excluded }
-    (picture, shot) = (takes[origin].camera(dinner_view), takes[index].camera(dinner_view))
-    error = misplacement(dinner_view, alignment.between(origin, index), picture, shot)
-    if error <= 1.0 { :placed } else { :crooked }
-  })
 }
 
 // The turn is in tenths of a degree.
@@ -522,43 +568,6 @@ test "a blurred shot doesn't vouch for a turned one, in any order" {
   }
 }
 
-test "a good shot that lines up only with a nearly black one stays excluded" {
-  set_time_limit(120s)
-  light = each(0.015, 1.0)
-  views = [(0.0, Take {}), (0.0, Take { blur: 4.0 }), (55.0, Take { light }), (110.0, Take {})]
-  shots = views[..].map(((shift, how)) => {
-    Dinner { discs: dinners.moved([plate] + dinners.five_berries(), shift, 0.0) }.photograph(
-      dinner_view, how,
-    )
-  })
-
-  expect accepted(aligned(shots, dinner_view)) == [true, true, true, light == 1.0]
-}
-
-// The berries outweigh the table, so a fit would follow them and put the table out of line.
-test "a plate that was spun a little on a faint table isn't taken for a turned camera" {
-  set_time_limit(120s)
-  (berries, degrees) = (dinners.five_berries(), each(-6.0, 5.0))
-  shots = [berries, dinners.turned(berries, degrees)].map(food => {
-    dinners.among_crumbs(food, [70, 60, 50]).photograph(dinner_view)
-  })
-
-  expect accepted(aligned(shots, dinner_view)).has(false)
-}
-
-test "a far turned shot doesn't get in by a plate that was spun most of the way back" {
-  set_time_limit(120s)
-  (berries, degrees) = (dinners.five_berries(), each(-16.0, 22.0, 35.0))
-  table =
-    each(dinners.on_cloth([]), dinners.among_crumbs([]), dinners.among_crumbs([], [70, 60, 50]))
-  shots = [(0.0, 0.0), (degrees, 2.0 - degrees)][..].map(((turn, spin)) => {
-    scene = Dinner { ..table, discs: table.discs + dinners.turned(berries, spin) }
-    scene.photograph(dinner_view, Take { degrees: turn })
-  })
-
-  expect accepted(aligned(shots, dinner_view)).has(false)
-}
-
 // Their glints excuse the berries for being out of place, so shots that are far apart seem to
 // match.
 test "glossy berries on a plate are placed through their neighbors, however far they drift" {
@@ -579,6 +588,8 @@ test "glossy berries on a plate don't hide that a shot is far turned" {
   takes = [Take {}, Take { degrees: each(-14.0, 20.0, 30.0, -42.0), blur: each(0.0, 4.0) }]
   expect fates_of(scene, takes).has(:excluded)
 }
+
+// Round bowls.
 
 // Matte pieces, strewn over a round bowl that needn't be in the middle of the frame.
 data Bowl {
@@ -648,6 +659,8 @@ test "a shot that has blurred the peas away doesn't vouch for a turned bowl, in 
     expect (fate == :excluded) == (order[index] == 0)
   }
 }
+
+// Burnt-out backdrops and plates.
 
 // A tart with berries, and something around it that's from just white to nearly two stops over: the
 // backdrop, or a plate on a dark table. The scale is in thousandths.
