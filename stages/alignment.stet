@@ -37,7 +37,11 @@ pub fn Alignment.only_accepted(self, shots: [[u8]]) -> List<[u8]> {
   })
 }
 
-pub fn Alignment.placement_of(self, shot: Int) -> Placement { @verdicts[shot].placement() }
+pub fn Alignment.placement_of(self, shot: Int) -> Placement {
+  claim @verdicts[shot] is :accepted(placement) and identical(result, placement)
+
+  @verdicts[shot].placement()
+}
 
 pub fn Alignment.accepted(self) -> List<Int> { accepted_among(@verdicts) }
 
